@@ -1,0 +1,110 @@
+// The poles that carry a cable, and how a distance along the fiber becomes a place among them.
+//
+// There are three distances. Fiber is what the light travels. Cable is a little shorter, since the
+// fiber winds inside it and it sags between poles. Route is what a person walks, which leaves out
+// the spare cable that's coiled on the poles.
+import ./units { Length, Meters }
+
+// `at` is the route distance from the instrument, and `coil` is the spare cable kept on the pole.
+pub data Pole { name: Text, at: Length, coil: Length = 0, note: Text = "" }
+
+// How much longer the fiber is than the cable, in percent.
+pub type Percent = Decimal(2)
+pub type Slack = Percent where 0 <= it <= 10, "must be from 0 to 10%"
+
+pub type Route { pub readonly poles: List<Pole>, pub slack: Slack }
+  claim every later in 0..@poles.size {
+    every earlier in 0..later { @poles[earlier].at <= @poles[later].at }
+  }
+
+pub fn Route.new(take poles: List<Pole> = [], slack: Slack = 0) -> Route {
+  claim is_permutation(result.poles, old poles) and result.slack == slack
+
+  poles.sort_by(pole => pole.at)
+  Route { poles, slack }
+}
+
+// `passed` counts the poles that are behind the place, coils and all. If the place is inside the
+// next pole's coil, `into_coil` says how much of that coil comes before it.
+pub data Place { along: Meters, passed: Size, into_coil: Meters? = none }
+
+spec fn coiled(poles: [Pole]) -> Meters { poles.sum(pole => pole.coil) }
+
+// The distance to walk from the instrument to the last pole.
+pub fn Route.length(self) -> Meters { @poles.last()?.at else 0 }
+
+pub fn Route.spare_cable(self) -> Meters { @poles.sum(pole => pole.coil) }
+
+pub fn Route.cable_length(self) -> Meters { @length() + @spare_cable() }
+
+pub fn Route.cable_for(self, fiber: Length) -> Length {
+  // The answer is the nearest tenth of a meter.
+  claim 2 * (result.units * (10_000 + @slack.units) - fiber.units * 10_000).abs()
+    <= 10_000 + @slack.units
+  claim result <= fiber
+
+  stretch = 10_000 + @slack.units
+  Meters.units((fiber.units * 10_000 + stretch / 2) / stretch)
+}
+
+pub fn Route.fiber_for(self, cable: Meters) -> F64 {
+  units.to_float(cable) * F64(10_000 + @slack.units) / 10_000.0
+}
+
+pub fn Route.place_of_cable(self, cable: Length) -> Place {
+  // Every meter of cable is either walked or coiled, and never both.
+  claim result.passed <= @poles.size
+  claim cable == result.along + coiled(@poles[..result.passed]) + (result.into_coil else 0)
+
+  // The place really is between the poles that it names.
+  claim every index, pole in @poles {
+    if index < result.passed { pole.at <= result.along } else { result.along <= pole.at }
+  }
+
+  // All of a coil is at its pole.
+  claim if result.into_coil is some(depth) {
+    result.passed < @poles.size
+      and result.along == @poles[result.passed].at
+      and 0 <= depth < @poles[result.passed].coil
+  }
+
+  // No pole is passed until all of its coil has been, and none is passed over.
+  claim if result.into_coil is none and result.passed < @poles.size {
+    result.along < @poles[result.passed].at
+  }
+
+  // Nobody is sent behind the instrument, or farther than the cable could reach.
+  claim 0 <= result.along <= cable
+
+  var spare: Meters = 0
+  for index, pole in @poles {
+    depth = cable - spare - pole.at
+    if depth < 0 { return Place { along: cable - spare, passed: index } }
+    if depth < pole.coil {
+      return Place { along: pole.at, passed: index, into_coil: depth }
+    }
+
+    spare += pole.coil
+  }
+
+  Place { along: cable - spare, passed: @poles.size }
+}
+
+pub fn Route.place_of(self, fiber: Length) -> Place { @place_of_cable(@cable_for(fiber)) }
+
+// More cable never leads back along the route, and never leads on by more than its own length.
+pub proof fn places_keep_their_order(route: Route, near: Length, far: Length) {
+  require near <= far
+  claim 0 <= route.place_of_cable(far).along - route.place_of_cable(near).along <= far - near
+
+  (first, second) = (route.place_of_cable(near).passed, route.place_of_cable(far).passed)
+  if first < second { coils_add_up(route.poles, first, second) }
+  if second < first { coils_add_up(route.poles, second, first) }
+}
+
+proof fn coils_add_up(poles: [Pole], first: Size, second: Size) {
+  require first < second <= poles.size
+  claim coiled(poles[..first]) + poles[first].coil <= coiled(poles[..second])
+
+  if first + 1 < second { coils_add_up(poles, first, second - 1) }
+}
