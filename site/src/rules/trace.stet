@@ -1,0 +1,37 @@
+// What the instrument records: the level of the returning light, at evenly spaced distances.
+import ./units { Length }
+
+pub const min_samples = 50
+
+pub type Nanoseconds = Int where 1 <= it <= 20_000, "must be from 1 to 20,000 ns"
+
+// The light has to go out and come back, so a nanosecond covers about a tenth of a meter.
+pub const meters_per_nanosecond = 0.102
+
+// `start` and `spacing` are in meters. `levels` are in one-way decibels, as instruments show them.
+pub data Trace { start: F64, spacing: F64, pulse: Nanoseconds, levels: List<F64> }
+  where spacing > 0.0 and levels.size >= min_samples
+
+pub fn Trace.meters_at(self, index: Int) -> F64 { @start + F64(index) * @spacing }
+
+pub fn Trace.distance_at(self, index: Int) -> Length { units.length(@meters_at(index)) }
+
+pub fn Trace.end(self) -> F64 { @meters_at(@levels.size - 1) }
+
+// Returns the sample that's nearest to a distance.
+pub fn Trace.index_at(self, meters: F64) -> Int {
+  ((meters - @start) / @spacing).round().to_int_clamped(0, @levels.size - 1)
+}
+
+pub fn Trace.pulse_meters(self) -> F64 { F64(@pulse) * meters_per_nanosecond }
+
+// Returns how many samples cover a length, which is at least one and at most all of them.
+pub fn Trace.samples_in(self, meters: F64) -> Int {
+  (meters / @spacing).round().to_int_clamped(1, @levels.size)
+}
+
+pub fn Trace.pulse_samples(self) -> Int { @samples_in(@pulse_meters()) }
+
+// The share of a pulse that plain fiber scatters back, in decibels. It's the yardstick that turns
+// a spike's height into a reflectance.
+pub fn backscatter(pulse: Nanoseconds) -> F64 { 10.0 * F64(pulse).log10() - 80.0 }
