@@ -1,0 +1,70 @@
+// Measures a loss as the gap between two least-squares lines, one on each side of an event.
+import ./marks { Mark, Span, is_clear }
+import ./signal { Signal }
+import ./units { Decibels }
+
+// A line through the samples in `span`. `level` is its height at their middle.
+pub data Line { span: Span, level: F64, slope: F64 }
+
+fn middle_of(span: Span) -> F64 { F64(span.from + span.to - 1) / 2.0 }
+
+// The sum of the squared distances from each sample to the middle.
+fn spread_of(span: Span) -> F64 {
+  count = F64(span.size())
+  count * (count * count - 1.0) / 12.0
+}
+
+pub fn Line.level_at(self, index: F64) -> F64 { @level + @slope * (index - middle_of(@span)) }
+
+// This is given only the span's own samples, so that it can't read any others.
+fn line_through(samples: [F64], span: Span) -> Line {
+  claim result.span == span
+
+  level = samples.sum() / F64(samples.size)
+  var moment = 0.0
+  for i, sample in samples {
+    moment += (F64(span.from + i) - middle_of(span)) * (sample - level)
+  }
+
+  Line { span, level, slope: moment / spread_of(span) }
+}
+
+// The standard error of the line's height, which grows as it's carried away from its samples.
+fn Line.error_at(self, index: Size, signal: Signal) -> F64 {
+  count = @span.size()
+  lever = (F64(index) - middle_of(@span)).powi(2) * F64(count) / spread_of(@span)
+  signal.error_at(@span.from + count / 2, count) * (1.0 + lever).sqrt()
+}
+
+// The true loss is almost always within `margin` of `loss`.
+pub data Measurement { before: Line, after: Line, loss: Decibels, margin: Decibels }
+
+pub spec fn Measurement.avoids(self, all_marks: [Mark]) -> Bool {
+  is_clear(@before.span, all_marks) and is_clear(@after.span, all_marks)
+}
+
+// Measures the loss across `span`, from up to `reach` samples on each side. Returns none if either
+// side has too little clear fiber.
+pub fn measure(signal: Signal, all_marks: [Mark], span: Span, reach: Size) -> Measurement? {
+  require span.to <= signal.levels.size
+
+  claim if result is some(measured) {
+    measured.avoids(all_marks)
+      and measured.before.span.to == span.from
+      and measured.after.span.from == span.to
+  }
+
+  before = marks.clear_before(all_marks, span.from, max(0, span.from - reach))
+  after = marks.clear_after(all_marks, span.to, min(signal.levels.size, span.to + reach))
+  if min(before.size(), after.size()) < signal.shortest_fit() { return none }
+
+  left = line_through(signal.levels[before.from..before.to], before)
+  right = line_through(signal.levels[after.from..after.to], after)
+  error = left.error_at(span.from, signal).hypot(right.error_at(span.from, signal))
+  Measurement {
+    before: left,
+    after: right,
+    loss: units.decibels(left.level_at(F64(span.from)) - right.level_at(F64(span.from))),
+    margin: units.decibels(max(0.01, 3.0 * error)),
+  }
+}

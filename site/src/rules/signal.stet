@@ -1,0 +1,114 @@
+// A trace's levels, with the statistics that are needed to tell an event from the noise.
+import ./trace { Trace }
+
+// `pulse` is the pulse's length in samples. `slope` is the typical change in level from one sample
+// to the next. Neighboring samples share their noise, and it takes `memory` of them to be worth
+// one that's independent.
+pub type Signal {
+  pub readonly levels: List<F64>,
+  pub readonly pulse: Int,
+  pub readonly slope: F64,
+  pub readonly memory: F64,
+  sums: List<F64>,
+  block_size: Int,
+  block_noise: List<F64>,
+}
+
+// No instrument is quieter than this, and a trace that seems to be has only been rounded.
+const least_noise = 0.002
+
+// Takes the statistics from the first `count` samples, which should all be lit fiber.
+pub fn Signal.new(trace: Trace, count: Int) -> Signal {
+  levels = trace.levels[..count]
+  pulse = trace.pulse_samples()
+  blocks = max(1, count / max(96, 16 * pulse))
+  block_size = max(1, count / blocks)
+
+  var sums: List<F64> = [0.0]
+  for i, level in levels { sums.push(sums[i] + level) }
+
+  var signal = Signal {
+    levels,
+    pulse,
+    slope: typical_slope(levels, min(max(64, 12 * pulse), count / 8)),
+    memory: 1.0,
+    sums,
+    block_size,
+    block_noise: List.filled_by(
+      blocks,
+      block => roughness(levels[block * block_size..min(count, (block + 1) * block_size)], pulse),
+    ),
+  }
+
+  signal.memory = signal.measure_memory()
+  signal
+}
+
+// Returns the value that this share of the others are below, or 0 if there are none.
+pub fn quantile(values: [F64], share: F64) -> F64 {
+  if values.is_empty() { return 0.0 }
+  values.sorted()[(F64(values.size) * share).to_int_clamped(0, values.size - 1)]
+}
+
+pub fn median(values: [F64]) -> F64 { quantile(values, 0.5) }
+
+// Medians are used throughout, since the events are few and shouldn't count.
+pub fn typical_slope(levels: [F64], lag: Int) -> F64 {
+  if lag < 1 { return 0.0 }
+  median(List.filled_by(max(0, levels.size - lag), i => levels[i + lag] - levels[i])) / F64(lag)
+}
+
+// The median size of `a - 2b + c`, for three independent samples whose standard deviation is 1.
+const median_bend = 1.652
+
+// Estimates the standard deviation of the noise in one sample.
+pub fn roughness(levels: [F64], pulse: Int) -> F64 {
+  lag = max(1, pulse / 2)
+  bends = List.filled_by(
+    max(0, levels.size - 2 * lag),
+    i => (levels[i] - 2.0 * levels[i + lag] + levels[i + 2 * lag]).abs(),
+  )
+
+  max(median(bends) / median_bend, least_noise)
+}
+
+// Compares how much the means of short runs vary with how much single samples do.
+fn Signal.measure_memory(self) -> F64 {
+  run = max(4, @pulse)
+  bends = List.filled_by(max(0, @levels.size - 3 * run), i => {
+    bend = @mean(i, i + run) - 2.0 * @mean(i + run, i + 2 * run) + @mean(i + 2 * run, i + 3 * run)
+    bend.abs() / @block_noise[@block_of(i + run)]
+  })
+
+  (F64(run) * (median(bends) / median_bend).powi(2)).clamp(1.0, F64(run))
+}
+
+fn Signal.block_of(self, index: Int) -> Int { min(index / @block_size, @block_noise.size - 1) }
+
+// The noise jumps after a large loss, so this takes the worst of the neighborhood.
+pub fn Signal.noise_at(self, index: Int) -> F64 {
+  block = @block_of(index)
+  max(
+    @block_noise[block],
+    max(@block_noise[max(0, block - 1)], @block_noise[@block_of(index + @block_size)]),
+  )
+}
+
+// The standard error of the mean of `count` samples near this one.
+pub fn Signal.error_at(self, index: Int, count: Int) -> F64 {
+  @noise_at(index) * min(1.0, @memory / F64(count)).sqrt()
+}
+
+pub fn Signal.mean(self, from: Int, to: Int) -> F64 {
+  require 0 <= from < to <= @levels.size
+
+  (@sums[to] - @sums[from]) / F64(to - from)
+}
+
+// The mean of these samples, as it would be if the fiber had no slope.
+pub fn Signal.leveled_mean(self, from: Int, to: Int) -> F64 {
+  @mean(from, to) - @slope * F64(from + to - 1) / 2.0
+}
+
+// The fewest samples that a line is fitted to. Events with fewer between them can't be separated.
+pub fn Signal.shortest_fit(self) -> Size { max(10, 2 * @pulse) }
