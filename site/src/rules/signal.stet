@@ -112,3 +112,19 @@ pub fn Signal.leveled_mean(self, from: Int, to: Int) -> F64 {
 
 // The fewest samples that a line is fitted to. Events with fewer between them can't be separated.
 pub fn Signal.shortest_fit(self) -> Size { max(10, 2 * @pulse) }
+
+// The fewest samples whose mean is worth comparing with another's.
+pub fn Signal.shortest_run(self) -> Size { max(4, @pulse / 2) }
+
+// The standard error of the difference between two means, each of `count` samples near this one.
+pub fn Signal.error_of_difference(self, index: Int, count: Int) -> F64 {
+  (2.0).sqrt() * @error_at(index, count)
+}
+
+// Whether three runs of samples in a row follow the fiber's slope, to within the noise.
+pub fn Signal.is_straight(self, from: Int, run: Int) -> Bool {
+  tolerance = max(0.01 + 0.5 * @slope.abs() * F64(run), 2.5 * @error_of_difference(from, run))
+  middle = @leveled_mean(from + run, from + 2 * run)
+  @leveled_mean(from, from + run).is_near(middle, tolerance)
+    and @leveled_mean(from + 2 * run, from + 3 * run).is_near(middle, tolerance)
+}

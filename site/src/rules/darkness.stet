@@ -1,0 +1,73 @@
+// Finds where the fiber's own light gives out, and the trace is only noise.
+import ./marks { Mark, Span, Spike }
+import ./signal { median, quantile }
+import ./trace { Trace }
+import ./units
+
+// The trace is noise from the sample `from` on, and the noise seldom gets above `ceiling`.
+pub data Darkness { from: Size, ceiling: F64 }
+
+// Lit fiber is smoother than this, in decibels, and falls by more than this each kilometer.
+const roughest_fiber = 0.25
+const least_attenuation = 0.08
+
+// Returns none if the fiber is still lit at the end of the trace.
+pub fn find(trace: Trace) -> Darkness? {
+  count = trace.levels.size
+
+  // The last few samples give a first guess, and then all that seem dark give a better one.
+  guess = darkness_like(trace, count - max(12, count / 50))
+  darkness = darkness_like(trace, min(guess.from, count - 12))
+  if could_be_fiber(trace, darkness.from) { none } else { darkness }
+}
+
+// Takes the samples from `sample_from` on for noise, and finds where the trace sinks to them.
+fn darkness_like(trace: Trace, sample_from: Int) -> Darkness {
+  levels = trace.levels[..]
+  ceiling = quantile(levels[sample_from..], 0.85) + 2.0
+
+  // A trace may start a little before the pulse does.
+  launch = levels[..levels.size / 10].find_where(level => level > ceiling + 1.0) else 0
+
+  // The trace has to stay down, or one bad sample would be taken for a break.
+  stay = max(10, 2 * trace.pulse_samples())
+  for i in launch..levels.size {
+    if levels[i] <= ceiling and median(levels[i..min(i + stay, levels.size)]) <= ceiling {
+      return Darkness { from: i, ceiling }
+    }
+  }
+
+  Darkness { from: levels.size, ceiling }
+}
+
+// A smooth stretch counts as fiber unless it's plainly too flat, so that a short trace of a good
+// fiber isn't reported as a break.
+fn could_be_fiber(trace: Trace, from: Size) -> Bool {
+  levels = trace.levels[from..]
+  noise = signal.roughness(levels, trace.pulse_samples())
+  if noise > roughest_fiber { return false }
+
+  lag = max(1, levels.size / 4)
+  fall = -signal.typical_slope(levels, lag) * F64(lag)
+  doubt = 3.0 * noise * min(1.0, F64(trace.pulse_samples()) / F64(lag)).sqrt()
+  is_constant = quantile(levels, 0.25) == quantile(levels, 0.6)
+  not is_constant and fall + doubt >= least_attenuation * F64(lag) * trace.spacing / 1000.0
+}
+
+// Returns the spikes that stand out of the noise. Most of them will prove to be ghosts.
+pub fn Darkness.spikes(self, trace: Trace) -> List<Mark> {
+  levels = trace.levels[..]
+  var found = List<Mark>(), from = @from
+  while from < levels.size {
+    to = from + (levels[from..].find_where(level => level <= @ceiling) else (levels.size - from))
+    peak = levels[from..to].max() else @ceiling
+    if peak > @ceiling + 1.5 and 2 * (to - from) >= trace.pulse_samples() {
+      spike = Spike { peak: units.decibels(peak), height: units.decibels(peak - @ceiling) }
+      found.push(Mark { span: Span { from, to }, shape: :spike(spike) })
+    }
+
+    from = to + 1
+  }
+
+  found
+}

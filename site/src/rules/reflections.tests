@@ -1,0 +1,41 @@
+import ./helpers { connector, shoot, splice }
+import ./trace { Trace }
+
+fn spikes(trace: Trace) -> List<Mark> { find(Signal(trace, trace.levels.size)) }
+
+test "a spike is placed at its foot, however long the pulse" {
+  found =
+    spikes(shoot([connector(1500.0, 0.3), connector(4000.0, 0.3)], pulse: each(30, 100, 1000)))
+  expect found.map(mark => mark.span.from) == [1500, 4000]
+}
+
+test "a stronger reflection blinds for longer, and is clipped" {
+  found = spikes(shoot([
+    connector(1500.0, 0.0, reflectance: -55.0),
+    connector(4000.0, 0.0, reflectance: -20.0),
+  ]))
+  expect found[0].span.size() + 10 < found[1].span.size() < 70
+  expect found.map(mark => mark.spike()?.is_clipped) == [false, true]
+}
+
+test "the blind stretch covers all of the tail that can be seen" {
+  (reflectance, pulse) = (each(-55.0, -40.0, -18.0), each(30, 100, 1000))
+  plain = shoot([splice(1500.0, 0.3)], pulse: pulse)
+  spiked = shoot([connector(1500.0, 0.3, reflectance: reflectance)], pulse: pulse)
+  first_clear = spikes(spiked)[0].span.to
+  expect spiked.levels[first_clear].is_near(plain.levels[first_clear], 0.01)
+}
+
+test "a second spike is seen on the tail of the first" {
+  found = spikes(shoot([connector(1500.0, 0.3), connector(1518.0, 0.3)]))
+  expect found.map(mark => mark.span.from) == [1500, 1518]
+}
+
+test "a gainer isn't a reflection" {
+  expect spikes(shoot([splice(1500.0, -0.4)], pulse: each(30, 100, 1000))).is_empty()
+}
+
+test "the launch is blind until its spike has died away" {
+  trace = shoot([], port: -18.0)
+  expect 30 < launch(Signal(trace, 6000)).span.to < 70
+}
