@@ -11,6 +11,9 @@ pub data Darkness { from: Size, ceiling: F64 }
 const roughest_fiber = 0.25
 const least_attenuation = 0.08
 
+// Instruments call a fall of this many decibels the end of the fiber.
+const least_break = 5.0
+
 // Returns none if the fiber is still lit at the end of the trace.
 pub fn find(trace: Trace) -> Darkness? {
   count = trace.levels.size
@@ -52,6 +55,13 @@ fn could_be_fiber(trace: Trace, from: Size) -> Bool {
   doubt = 3.0 * noise * min(1.0, F64(trace.pulse_samples()) / F64(lag)).sqrt()
   is_constant = quantile(levels, 0.25) == quantile(levels, 0.6)
   not is_constant and fall + doubt >= least_attenuation * F64(lag) * trace.spacing / 1000.0
+}
+
+// Whether the fall from `level` is too deep for a bad joint. After a shallower one, the fiber may
+// well go on, too faint to see.
+pub fn Darkness.is_far_below(self, level: F64, trace: Trace) -> Bool {
+  to = min(trace.levels.size, @from + max(200, 20 * trace.pulse_samples()))
+  level - median(trace.levels[@from..to]) >= least_break
 }
 
 // Returns the spikes that stand out of the noise. Most of them will prove to be ghosts.

@@ -30,7 +30,7 @@ pub fn Signal.new(trace: Trace, count: Int) -> Signal {
   var signal = Signal {
     levels,
     pulse,
-    slope: typical_slope(levels, min(max(64, 12 * pulse), count / 8)),
+    slope: typical_slope(levels, min(max(48, 2 * pulse), count / 8)),
     memory: 1.0,
     sums,
     block_size,
@@ -127,4 +127,12 @@ pub fn Signal.is_straight(self, from: Int, run: Int) -> Bool {
   middle = @leveled_mean(from + run, from + 2 * run)
   @leveled_mean(from, from + run).is_near(middle, tolerance)
     and @leveled_mean(from + 2 * run, from + 3 * run).is_near(middle, tolerance)
+}
+
+// The smallest change between neighbors. In a coarsely rounded trace, each such change looks like
+// a step.
+pub fn Signal.resolution(self) -> F64 {
+  changes = List.filled_by(max(0, @levels.size - 1), i => (@levels[i + 1] - @levels[i]).abs())
+  small = changes.filter(change => 0.0 < change <= 0.11)
+  small.min() else 0.0
 }

@@ -1,0 +1,58 @@
+// Runs each search over a trace, and gathers their marks.
+import ./darkness { Darkness }
+import ./marks { Mark, Span }
+import ./reflections
+import ./signal { Signal }
+import ./steps
+import ./trace { Trace }
+
+// How the light ends. It stops at an event, fades into the noise, or outlasts the trace.
+pub type Ending = stops | fades | runs_off
+
+// `signal` and `lit_marks` cover the lit fiber. `dark_marks` are the spikes beyond it.
+pub data Scan { signal: Signal, lit_marks: List<Mark>, dark_marks: List<Mark>, ending: Ending }
+
+pub fn run(trace: Trace) -> Scan {
+  dark = darkness.find(trace)
+  signal = Signal(trace, max(1, dark?.from else trace.levels.size))
+  var lit_marks = [reflections.launch(signal)] + reflections.find(signal)
+
+  var ending = Ending.runs_off, dark_marks = List<Mark>()
+  if dark is some(found) {
+    ending = ending_at(mark_end(signal, edit lit_marks, found), signal, found, trace)
+    if found.from > 0 { dark_marks = found.spikes(trace) }
+  }
+
+  for stretch in stretches_between(lit_marks, signal.levels.size) {
+    lit_marks.append(steps.find(signal, stretch))
+  }
+
+  Scan { signal, lit_marks, dark_marks, ending }
+}
+
+// Sees to it that a mark runs up to the dark, and returns where that starts. Returns none if the
+// trace only sinks there little by little.
+fn mark_end(signal: Signal, edit lit_marks: List<Mark>, dark: Darkness) -> Size? {
+  count = signal.levels.size
+  clear_from = lit_marks.map(mark => mark.span.to).max() else 0
+  if count - clear_from < signal.shortest_fit() {
+    edit last = lit_marks[lit_marks.size - 1]
+    last.span = Span { from: last.span.from, to: count }
+    return last.span.from
+  }
+
+  plunge = try steps.plunge(signal, Span { from: clear_from, to: count }, dark.ceiling)
+  lit_marks.push(plunge)
+  plunge.span.from
+}
+
+fn ending_at(end: Size?, signal: Signal, dark: Darkness, trace: Trace) -> Ending {
+  at = end else return :fades
+  if at == 0 { return :stops }
+  last_level = signal.mean(max(0, at - signal.shortest_run()), at)
+  if dark.is_far_below(last_level, trace) { :stops } else { :fades }
+}
+
+fn stretches_between(found: [Mark], count: Size) -> List<Span> {
+  marks.cluster(found, 1).map(it => marks.clear_after(found, it.span.to, count))
+}

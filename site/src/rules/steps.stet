@@ -1,0 +1,93 @@
+// Finds the places where the trace steps down, or up, with no reflection.
+import ./marks { Mark, Span }
+import ./signal { Signal }
+
+// A step has to be this many decibels, and this many standard errors, to count.
+pub const least_step = 0.04
+const certainty = 5.0
+
+// `score` is the step's size in standard errors.
+data Candidate { at: Int, drop: F64, score: F64 }
+
+// Takes the clearest step in the stretch, and then looks again on each side of it.
+pub fn find(signal: Signal, stretch: Span) -> List<Mark> {
+  least = max(least_step, 1.5 * signal.resolution())
+  var found = List<Mark>(), waiting: List<Span> = [stretch]
+  while waiting.pop() is some(part) {
+    best = clearest_step(signal, part, least) else continue
+    span = span_of(signal, part, best)
+    found.push(Mark { span, shape: :step })
+    waiting.push(Span { from: part.from, to: span.from })
+    waiting.push(Span { from: span.to, to: part.to })
+  }
+
+  found
+}
+
+fn clearest_step(signal: Signal, part: Span, least: F64) -> Candidate? {
+  window = max(64, 12 * signal.pulse)
+  ramp = signal.pulse + signal.pulse / 4 + 1
+  var best: Candidate? = none
+  for at in part.from + signal.shortest_run()..=part.to - ramp - signal.shortest_run() {
+    (from, resumed, to) = (max(part.from, at - window), at + ramp, min(part.to, at + ramp + window))
+    drop = signal.leveled_mean(from, at) - signal.leveled_mean(resumed, to)
+    if drop.abs() < least { continue }
+
+    score = drop.abs() / signal.error_at(at, at - from).hypot(signal.error_at(at, to - resumed))
+    if score <= max(certainty, best?.score else 0.0) { continue }
+
+    // Fiber that's steeper than the rest also seems to drop, but not once its own slope is used.
+    middle = at + ramp / 2
+    own_drop = carried_to(signal, from, at, middle) - carried_to(signal, resumed, to, middle)
+    if own_drop * drop.sign() > max(0.75 * least, drop.abs() / 3.0) {
+      best = Candidate { at, drop, score }
+    }
+  }
+
+  best
+}
+
+// Returns the level at `target` of a line through the means of the two halves of these samples.
+fn carried_to(signal: Signal, from: Int, to: Int, target: Int) -> F64 {
+  middle = (from + to) / 2
+  slope = (signal.mean(middle, to) - signal.mean(from, middle)) / (F64(to - from) / 2.0)
+  signal.mean(from, to) + slope * (F64(target) - F64(from + to - 1) / 2.0)
+}
+
+// A step is a ramp as long as the pulse, and then a tail that's longer for a deeper step.
+fn span_of(signal: Signal, part: Span, step: Candidate) -> Span {
+  pulse = signal.pulse
+  nearby = List.filled_by(2 * pulse + 1, i => step.at + i - pulse / 2)
+  middles = nearby.filter(at => part.from < at < part.to)
+  middle = middles.max_by(at => fall_across(signal, part, at) * step.drop.sign()) else step.at
+
+  // Decibels stretch the bottom of a deep ramp, which moves its middle on.
+  depth = min(step.drop.abs(), 10.0)
+  lead = (F64(pulse) * (0.65 + 0.05 * depth)).round().to_int_clamped(0, 2 * pulse)
+  tail = (F64(pulse) * (0.5 + 0.15 * depth)).round().to_int_clamped(0, 2 * pulse) + 3
+  from = max(part.from, middle - lead)
+  Span { from, to: min(part.to, from + pulse + tail) }
+}
+
+fn fall_across(signal: Signal, part: Span, at: Int) -> F64 {
+  reach = max(signal.pulse, signal.shortest_run())
+  signal.leveled_mean(max(part.from, at - reach), at)
+    - signal.leveled_mean(at, min(part.to, at + reach))
+}
+
+// Finds where the last stretch of fiber falls into the noise, whose top is at `ceiling`. Returns
+// none if it only sinks there little by little.
+pub fn plunge(signal: Signal, stretch: Span, ceiling: F64) -> Mark? {
+  run = signal.shortest_run()
+  var from = stretch.to - 3 * run
+  while from > stretch.from and not signal.is_straight(from, run) { from -= 1 }
+  from = max(from, stretch.from)
+
+  shelf_end = min(stretch.to, from + 2 * run)
+  shelf = signal.leveled_mean(from, shelf_end) + signal.slope * F64(from + 3 * run)
+  noise = signal.noise_at(from)
+  if shelf - ceiling < max(1.0, 4.0 * noise) { return none }
+
+  last_lit = signal.levels[from..stretch.to].find_last_where(level => level >= shelf - noise) else 0
+  Mark { span: Span { from: from + last_lit + 1, to: stretch.to }, shape: :plunge }
+}
