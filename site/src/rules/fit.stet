@@ -39,32 +39,48 @@ fn Line.error_at(self, index: Size, signal: Signal) -> F64 {
 // The true loss is almost always within `margin` of `loss`.
 pub data Measurement { before: Line, after: Line, loss: Decibels, margin: Decibels }
 
+pub spec fn Measurement.flanks(self, span: Span) -> Bool {
+  @before.span.to == span.from and @after.span.from == span.to
+}
+
 pub spec fn Measurement.avoids(self, all_marks: [Mark]) -> Bool {
   is_clear(@before.span, all_marks) and is_clear(@after.span, all_marks)
 }
 
-// Measures the loss across `span`, from up to `reach` samples on each side. Returns none if either
-// side has too little clear fiber.
+// Fits a line to as many as `reach` clear samples that end at `to`, if there are enough.
+pub fn line_before(signal: Signal, all_marks: [Mark], to: Size, reach: Size) -> Line? {
+  require to <= signal.levels.size
+  claim if result is some(line) { is_clear(line.span, all_marks) and line.span.to == to }
+
+  line_in(signal, marks.clear_before(all_marks, to, max(0, to - reach)))
+}
+
+pub fn line_after(signal: Signal, all_marks: [Mark], from: Size, reach: Size) -> Line? {
+  require from <= signal.levels.size
+  claim if result is some(line) { is_clear(line.span, all_marks) and line.span.from == from }
+
+  line_in(signal, marks.clear_after(all_marks, from, min(signal.levels.size, from + reach)))
+}
+
+fn line_in(signal: Signal, span: Span) -> Line? {
+  claim (result is none) == (span.size() < signal.shortest_fit())
+
+  if span.size() < signal.shortest_fit() { return none }
+  line_through(signal.levels[span.from..span.to], span)
+}
+
+// Measures the loss across `span`. Returns none if either side has too little clear fiber.
 pub fn measure(signal: Signal, all_marks: [Mark], span: Span, reach: Size) -> Measurement? {
   require span.to <= signal.levels.size
+  claim if result is some(measured) { measured.flanks(span) and measured.avoids(all_marks) }
 
-  claim if result is some(measured) {
-    measured.avoids(all_marks)
-      and measured.before.span.to == span.from
-      and measured.after.span.from == span.to
-  }
-
-  before = marks.clear_before(all_marks, span.from, max(0, span.from - reach))
-  after = marks.clear_after(all_marks, span.to, min(signal.levels.size, span.to + reach))
-  if min(before.size(), after.size()) < signal.shortest_fit() { return none }
-
-  left = line_through(signal.levels[before.from..before.to], before)
-  right = line_through(signal.levels[after.from..after.to], after)
-  error = left.error_at(span.from, signal).hypot(right.error_at(span.from, signal))
+  before = try line_before(signal, all_marks, span.from, reach)
+  after = try line_after(signal, all_marks, span.to, reach)
+  error = before.error_at(span.from, signal).hypot(after.error_at(span.from, signal))
   Measurement {
-    before: left,
-    after: right,
-    loss: units.decibels(left.level_at(F64(span.from)) - right.level_at(F64(span.from))),
+    before,
+    after,
+    loss: units.decibels(before.level_at(F64(span.from)) - after.level_at(F64(span.from))),
     margin: units.decibels(max(0.01, 3.0 * error)),
   }
 }

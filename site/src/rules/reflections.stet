@@ -87,11 +87,14 @@ fn foot_of(signal: Signal, edge: Int) -> Int {
   half = max(1, signal.pulse / 2)
   earliest = max(1, edge - half)
   before = signal.mean(max(0, earliest - half), earliest)
-  lifted = before + max(3.0 * signal.noise_at(edge), 0.05 * rise(signal, edge, half))
+  least = max(3.0 * signal.noise_at(edge), 0.05 * rise(signal, edge, half))
 
   var foot = edge
-  while foot > earliest
-      and signal.levels[foot - 1] > max(lifted, signal.levels[foot - 2] - signal.noise_at(edge)) {
+  while foot > earliest {
+    // On another spike's tail, the climb starts below the level before it.
+    (level, climb) = (signal.levels[foot - 1], signal.levels[foot - 1] - signal.levels[foot - 2])
+    is_lifted = level > before + least and climb > -signal.noise_at(edge)
+    if not is_lifted and climb <= least { break }
     foot -= 1
   }
 

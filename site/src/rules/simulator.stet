@@ -25,7 +25,7 @@ pub data Fiber { features: List<Feature>, attenuation: F64 = 0.35 }
 pub data Shot { pulse: Nanoseconds, range: F64, seed: Int, spacing: F64 = 1.0, signal: F64 = 16.0 }
 
 // The receiver clips at this many decibels above the first backscatter.
-const headroom = 7.0
+const headroom = 9.0
 
 // The level of the noise, and the lowest level that the instrument reports.
 const noise_level = -30.0

@@ -1,0 +1,148 @@
+// The whole reading of a trace: its events, each with its loss.
+import ./echoes { Mirror }
+import ./events { Event, Loss, Reflectance }
+import ./fit { Measurement }
+import ./marks { Cluster, Mark, Span, Spike }
+import ./scan { Ending }
+import ./signal { Signal }
+import ./trace { Trace, backscatter }
+import ./units { Decibels }
+
+// `signal` covers the lit fiber, and `reach` is the most samples that a line is fitted to.
+pub type Survey {
+  pub readonly events: List<Event>,
+  pub readonly ending: Ending,
+  marks: List<Mark>,
+  signal: Signal,
+  reach: Size,
+}
+  // Every mark that was found is in just one event.
+  claim is_permutation(@events.map(event => event.cluster).flat_map(it => it.marks), @marks)
+
+  // No loss is fitted through a blind stretch, whether its own event's or another's.
+  claim every event in @events {
+    is_sound(event.loss, event.cluster.span, @marks, @signal, @ending)
+  }
+
+  // Events that are reported apart have room for a line between them.
+  claim every later in 0..@events.size {
+    every earlier in 0..later {
+      @events[earlier].cluster.span.to + @signal.shortest_fit() <= @events[later].cluster.span.from
+    }
+  }
+
+spec fn is_sound(
+  loss: Loss,
+  span: Span,
+  all_marks: [Mark],
+  signal: Signal,
+  ending: Ending,
+) -> Bool {
+  match loss {
+    :measured(measured) => measured.flanks(span) and measured.avoids(all_marks)
+    // Only a spike beyond the end of the light is excused from being measured.
+    :unlit => ending is :stops and span.from >= signal.levels.size
+    :total => ending is :stops
+    :unknown => true
+  }
+}
+
+pub fn Survey.new(trace: Trace) -> Survey {
+  found = scan.run(trace)
+  (signal, ending) = (found.signal, found.ending)
+  all_marks = found.lit_marks + found.dark_marks
+  reach = max(trace.samples_in(1000.0), 40 * signal.pulse)
+
+  clusters = marks.cluster(all_marks, signal.shortest_fit())
+  var listed = List<Event>(), mirrors = List<Mirror>()
+  for index, cluster in clusters {
+    invariant listed.map(event => event.cluster) == clusters[..index]
+
+    loss = loss_across(cluster.span, all_marks, signal, ending, reach)
+    event = describe(index + 1, cluster, loss, trace, mirrors)
+    if event.kind() is not :ghost and cluster.span.from < signal.levels.size {
+      mirrors.append(mirrors_in(cluster, trace))
+    }
+
+    listed.push(event)
+  }
+
+  Survey { events: listed, ending, marks: all_marks, signal, reach }
+}
+
+fn loss_across(span: Span, all_marks: [Mark], signal: Signal, ending: Ending, reach: Size) -> Loss {
+  claim is_sound(result, span, all_marks, signal, ending)
+
+  if span.to < signal.levels.size {
+    return :measured(fit.measure(signal, all_marks, span, reach) else return :unknown)
+  }
+
+  if ending is not :stops { return :unknown }
+  if span.from < signal.levels.size { :total } else { :unlit }
+}
+
+fn describe(number: Int, cluster: Cluster, loss: Loss, trace: Trace, mirrors: [Mirror]) -> Event {
+  claim result.cluster == cluster and identical(result.loss, loss)
+
+  at = trace.distance_at(cluster.span.from)
+  tallest = cluster.marks.filter_map(mark => mark.spike()).max_by(spike => spike.height)
+  tolerance = units.length(trace.pulse_meters() / 2.0 + 4.0 * trace.spacing)
+  Event {
+    number,
+    cluster,
+    at,
+    last_at: trace.distance_at(cluster.marks[cluster.marks.size - 1].span.from),
+    clear_at: trace.distance_at(cluster.span.to),
+    loss,
+    // Out in the noise, there's no backscatter to compare a spike with.
+    reflectance: if loss is :unlit {
+      none
+    } else {
+      tallest.map(spike => reflectance_of(spike, trace))
+    },
+    echo: if tallest is some(spike) {
+      echoes.explain(at, spike.peak, mirrors, tolerance)
+    } else {
+      none
+    },
+  }
+}
+
+fn reflectance_of(spike: Spike, trace: Trace) -> Reflectance {
+  height = max(F64(spike.height.units) / 1000.0, 0.01)
+  above_backscatter = 10.0 * ((10.0).pow(height / 5.0) - 1.0).log10()
+  decibels = units.decibels(backscatter(trace.pulse) + above_backscatter)
+  Reflectance { decibels, is_clipped: spike.is_clipped }
+}
+
+// Anything weaker than this leaves no echo that could be seen.
+const strong_reflectance: Decibels = -35
+
+fn mirrors_in(cluster: Cluster, trace: Trace) -> List<Mirror> {
+  cluster.marks.filter_map(mark => {
+    spike = try mark.spike()
+    is_strong = spike.is_clipped or reflectance_of(spike, trace).decibels >= strong_reflectance
+    if is_strong {
+      Mirror { at: trace.distance_at(mark.span.from), peak: spike.peak }
+    } else {
+      none
+    }
+  })
+}
+
+// The number of samples before the light gives out.
+pub fn Survey.lit_size(self) -> Size { @signal.levels.size }
+
+pub fn Survey.end(self) -> Event? { @events.first_where(event => event.loss is :total) }
+
+// The loss of the fiber and all its events, from the launch to where the light ends.
+pub fn Survey.total_loss(self) -> Decibels? {
+  launch = (try @events.first()).cluster.span
+  last = @events.first_where(event => event.cluster.span.to >= @lit_size())?.cluster.span.from
+  end = min(last else @lit_size(), @lit_size())
+  if launch.to >= end { return none }
+
+  first_line = try fit.line_after(@signal, @marks, launch.to, @reach)
+  last_line = try fit.line_before(@signal, @marks, end, @reach)
+  units.decibels(first_line.level_at(0.0) - last_line.level_at(F64(end)))
+}
