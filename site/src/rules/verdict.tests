@@ -1,0 +1,56 @@
+import ./helpers { cut, shoot, splice }
+import ./route { Pole }
+
+// There are 4,000 m of route and 4,200 m of cable, which holds 4,242 m of fiber.
+fn line() -> Route {
+  poles = [
+    Pole { name: "A", at: 0 },
+    Pole { name: "B", at: 1000, coil: 100 },
+    Pole { name: "C", at: 3000, coil: 100 },
+    Pole { name: "D", at: 4000 },
+  ]
+
+  Route(poles, slack: 1)
+}
+
+fn judged(trace: Trace, route: Route = line()) -> Verdict { judge(trace, Survey(trace), route) }
+
+fn ending_at(meters: F64) -> Verdict { judged(shoot([cut(meters, reflectance: -40.0)])) }
+
+test "a break is placed by taking off the slack and the coils before it" {
+  :broken(location) = ending_at(2121.0) else panic("it's broken")
+  expect location.place == Place { along: 2000, passed: 2 }
+
+  // The doubt is 1 + 5.1 + 4.2 m of fiber, which is 10.2 m of cable.
+  expect (location.earliest.along, location.latest.along) == (1989.8, 2010.2)
+}
+
+test "a break deep in a coil leaves only one pole to visit" {
+  :broken(location) = ending_at(1060.0) else panic("it's broken")
+  expect (location.earliest.along, location.latest.along) == (1000, 1000)
+}
+
+test "a fiber as long as the route, but not its coils, is broken" {
+  expect ending_at(4040.0) is :broken(_)
+  expect ending_at(4225.0) is :broken(_)
+  expect ending_at(each(4230.0, 4242.0, 4255.0)) is :whole(_)
+  expect ending_at(4260.0) is :beyond_route(_)
+}
+
+test "without poles, an end is only an end" {
+  expect judged(shoot([cut(2000.0, reflectance: -40.0)]), route: Route()) == :no_route(2000)
+}
+
+test "no place is named when the trace shows no end" {
+  expect judged(shoot([])) is :runs_off(_)
+  expect judged(shoot([splice(500.0, 3.0), splice(1000.0, 3.0)], signal: 10.0)) is :fades(_)
+  expect judged(shoot([cut(each(0.5, 15.0))])) is :no_light
+}
+
+test "any levels at all get a verdict" (levels: List<i8>, repeats: u8, pulse: trace.Nanoseconds) {
+  var padded = levels.flat_map(level => List.filled(1 + Int(repeats % 40), F64(level) / 4.0))
+  padded.grow_by(trace.min_samples, padded.last() else 0.0)
+  odd = Trace { start: 0.0, spacing: each(0.1, 8.0), pulse, levels: padded }
+  _ = judged(odd)
+  _ = Survey(odd).total_loss()
+}
