@@ -18,16 +18,25 @@ const least_break = 5.0
 pub fn find(trace: Trace) -> Darkness? {
   count = trace.levels.size
 
-  // The last few samples give a first guess, and then all that seem dark give a better one.
-  guess = darkness_like(trace, count - max(12, count / 50))
-  darkness = darkness_like(trace, min(guess.from, count - 12))
+  // An echo may be anywhere in the dark, so the first guess is the quietest part of the trace.
+  // Then all that seems dark gives a better one.
+  guess = darkness_under(trace, ceiling_of(trace.levels[count / 10..], count / 50, 0.0))
+  dark_levels = trace.levels[min(guess.from, count - 12)..]
+  darkness = darkness_under(trace, ceiling_of(dark_levels, count / 50, 0.3))
   if could_be_fiber(trace, darkness.from) { none } else { darkness }
 }
 
-// Takes the samples from `sample_from` on for noise, and finds where the trace sinks to them.
-fn darkness_like(trace: Trace, sample_from: Int) -> Darkness {
+// Finds the top of the noise in each block of samples, and returns the one that's `rank` of the
+// way from the lowest to the highest.
+fn ceiling_of(levels: [F64], block_size: Int, rank: F64) -> F64 {
+  size = max(12, min(block_size, levels.size))
+  starts = List.filled_by(levels.size / size, i => levels.size - (i + 1) * size)
+  quantile(starts.map(from => quantile(levels[from..from + size], 0.85)), rank) + 2.1
+}
+
+// Finds where the trace sinks to the ceiling.
+fn darkness_under(trace: Trace, ceiling: F64) -> Darkness {
   levels = trace.levels[..]
-  ceiling = quantile(levels[sample_from..], 0.85) + 2.0
 
   // A trace may start a little before the pulse does.
   launch = levels[..levels.size / 10].find_where(level => level > ceiling + 1.0) else 0

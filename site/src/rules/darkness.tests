@@ -33,3 +33,8 @@ test "an echo stands out of the dark, and plain noise doesn't" {
   plain = shoot([cut(3000.0)])
   expect find(plain)?.spikes(plain).size == 0
 }
+
+test "an echo at the very end of the trace isn't taken for the noise" {
+  trace = shoot([connector(2950.0, 0.3, reflectance: -16.0), cut(3500.0)], pulse: 1000, port: -16.0)
+  expect 3500 < (find(trace)?.from else 0) < 3750
+}

@@ -19,3 +19,9 @@ test "an echo needs a source that's brighter than itself" {
   expect explain(2000, -5, two_mirrors, 5) is none
   expect explain(2000, -20, [], 5) is none
 }
+
+test "a weak reflection only echoes with the help of a strong one" {
+  weak = Mirror { at: 1700, peak: -6, is_strong: false }
+  expect explain(2700, -20, [Mirror { at: 1000, peak: none }, weak], 5) is not none
+  expect explain(3400, -20, [Mirror { at: 1000, peak: none }, weak], 5) is none
+}

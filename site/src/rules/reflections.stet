@@ -3,8 +3,7 @@ import ./marks { Mark, Span, Spike }
 import ./signal { Signal }
 import ./units
 
-// A rise has to be this many decibels, and this many standard errors, to count.
-const least_rise = 0.1
+// A rise has to be this many standard errors to count.
 const certainty = 5.0
 
 // Every trace starts blind, whether or not the instrument's own connector shows as a spike.
@@ -55,7 +54,8 @@ fn rise(signal: Signal, at: Int, half: Int) -> F64 {
 }
 
 fn is_rising(signal: Signal, at: Int, half: Int) -> Bool {
-  rise(signal, at, half) > max(least_rise, certainty * signal.error_of_difference(at, half))
+  rise(signal, at, half)
+    > max(signal.least_change, certainty * signal.error_of_difference(at, half))
 }
 
 // Returns none if the trace stays up, since that's a gainer and not a reflection.
@@ -69,9 +69,9 @@ fn spike_at(signal: Signal, edge: Int, highest: F64) -> Mark? {
   // A tall spike may be clipped, and then its top is longer than the pulse.
   longest = edge + 4 + pulse * (2.0 + height).to_int_clamped(2, 12)
   half = max(1, pulse / 2)
+  fallen = peak - 0.6 * height - signal.slope * F64(edge)
   var off_top = min(levels.size, edge + half)
-  while off_top + half <= levels.size
-      and signal.mean(off_top, off_top + half) > peak - height * 0.6 {
+  while off_top + half <= levels.size and signal.leveled_mean(off_top, off_top + half) > fallen {
     if off_top >= longest { return none }
     off_top += 1
   }

@@ -17,39 +17,33 @@ pub fn run(trace: Trace) -> Scan {
   signal = Signal(trace, max(1, dark?.from else trace.levels.size))
   var lit_marks = [reflections.launch(signal)] + reflections.find(signal)
 
-  var ending = Ending.runs_off, dark_marks = List<Mark>()
-  if dark is some(found) {
-    ending = ending_at(mark_end(signal, edit lit_marks, found), signal, found, trace)
-    if found.from > 0 { dark_marks = found.spikes(trace) }
-  }
-
+  if dark is some(found) { mark_end(signal, edit lit_marks, found) }
   for stretch in stretches_between(lit_marks, signal.levels.size) {
     lit_marks.append(steps.find(signal, stretch))
   }
 
-  Scan { signal, lit_marks, dark_marks, ending }
+  found = dark else return Scan { signal, lit_marks, dark_marks: [], ending: :runs_off }
+  ending = ending_of(signal, lit_marks, found, trace)
+  Scan { signal, lit_marks, dark_marks: found.spikes(trace), ending }
 }
 
-// Sees to it that a mark runs up to the dark, and returns where that starts. Returns none if the
-// trace only sinks there little by little.
-fn mark_end(signal: Signal, edit lit_marks: List<Mark>, dark: Darkness) -> Size? {
+// Sees to it that a mark runs up to the dark, unless the trace only sinks there little by little.
+fn mark_end(signal: Signal, edit lit_marks: List<Mark>, dark: Darkness) {
   count = signal.levels.size
   clear_from = lit_marks.map(mark => mark.span.to).max() else 0
   if count - clear_from < signal.shortest_fit() {
     edit last = lit_marks[lit_marks.size - 1]
     last.span = Span { from: last.span.from, to: count }
-    return last.span.from
+  } else if steps.plunge(signal, Span { from: clear_from, to: count }, dark.ceiling) is some(mark) {
+    lit_marks.push(mark)
   }
-
-  plunge = try steps.plunge(signal, Span { from: clear_from, to: count }, dark.ceiling)
-  lit_marks.push(plunge)
-  plunge.span.from
 }
 
-fn ending_at(end: Size?, signal: Signal, dark: Darkness, trace: Trace) -> Ending {
-  at = end else return :fades
-  if at == 0 { return :stops }
-  last_level = signal.mean(max(0, at - signal.shortest_run()), at)
+fn ending_of(signal: Signal, lit_marks: [Mark], dark: Darkness, trace: Trace) -> Ending {
+  last = marks.cluster(lit_marks, signal.shortest_fit()).last()?.span else return :fades
+  if last.to < signal.levels.size { return :fades }
+  if last.from == 0 { return :stops }
+  last_level = signal.mean(max(0, last.from - signal.shortest_run()), last.from)
   if dark.is_far_below(last_level, trace) { :stops } else { :fades }
 }
 

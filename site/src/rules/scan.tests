@@ -49,3 +49,9 @@ test "light that sinks into the noise hasn't met a break" {
 test "a fiber can be longer than the trace" {
   expect run(shoot([connector(3000.0, 0.3)])).ending == :runs_off
 }
+
+test "a break is seen to begin before a ghost that lands on its fall" {
+  trace = shoot([connector(1500.0, 0.4, reflectance: -18.0), cut(2975.0)], pulse: 300, port: -20.0)
+  expect run(trace).ending == :stops
+  expect are_near(starts(trace), [1500, 2975, 3000], 8)
+}

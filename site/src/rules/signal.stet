@@ -3,12 +3,13 @@ import ./trace { Trace }
 
 // `pulse` is the pulse's length in samples. `slope` is the typical change in level from one sample
 // to the next. Neighboring samples share their noise, and it takes `memory` of them to be worth
-// one that's independent.
+// one that's independent. A rise or a step smaller than `least_change` is ignored.
 pub type Signal {
   pub readonly levels: List<F64>,
   pub readonly pulse: Int,
   pub readonly slope: F64,
   pub readonly memory: F64,
+  pub readonly least_change: F64,
   sums: List<F64>,
   block_size: Int,
   block_noise: List<F64>,
@@ -16,6 +17,9 @@ pub type Signal {
 
 // No instrument is quieter than this, and a trace that seems to be has only been rounded.
 const least_noise = 0.002
+
+// Instruments don't report anything smaller than about this, in decibels.
+const least_event = 0.04
 
 // Takes the statistics from the first `count` samples, which should all be lit fiber.
 pub fn Signal.new(trace: Trace, count: Int) -> Signal {
@@ -30,8 +34,9 @@ pub fn Signal.new(trace: Trace, count: Int) -> Signal {
   var signal = Signal {
     levels,
     pulse,
-    slope: typical_slope(levels, min(max(48, 2 * pulse), count / 8)),
+    slope: typical_slope(levels, min(max(48, pulse / 2), count / 8)),
     memory: 1.0,
+    least_change: max(least_event, 1.5 * resolution(levels)),
     sums,
     block_size,
     block_noise: List.filled_by(
@@ -58,8 +63,17 @@ pub fn typical_slope(levels: [F64], lag: Int) -> F64 {
   median(List.filled_by(max(0, levels.size - lag), i => levels[i + lag] - levels[i])) / F64(lag)
 }
 
-// The median size of `a - 2b + c`, for three independent samples whose standard deviation is 1.
+// A bend is the size of `a - 2b + c`. For independent values whose standard deviation is 1, a
+// fifth of the bends are under the first of these, and half are under the second.
+const low_bend = 0.62
 const median_bend = 1.652
+
+// Returns the standard deviation that would give these bends. With a long pulse, most of them may
+// belong to events, so the smallest are used to decide which to leave out.
+fn deviation_behind(bends: [F64]) -> F64 {
+  largest = 12.0 * quantile(bends, 0.2) / low_bend
+  median(if largest > 0.0 { bends.filter(bend => bend <= largest) } else { bends }) / median_bend
+}
 
 // Estimates the standard deviation of the noise in one sample.
 pub fn roughness(levels: [F64], pulse: Int) -> F64 {
@@ -69,7 +83,7 @@ pub fn roughness(levels: [F64], pulse: Int) -> F64 {
     i => (levels[i] - 2.0 * levels[i + lag] + levels[i + 2 * lag]).abs(),
   )
 
-  max(median(bends) / median_bend, least_noise)
+  max(deviation_behind(bends), least_noise)
 }
 
 // Compares how much the means of short runs vary with how much single samples do.
@@ -80,7 +94,7 @@ fn Signal.measure_memory(self) -> F64 {
     bend.abs() / @block_noise[@block_of(i + run)]
   })
 
-  (F64(run) * (median(bends) / median_bend).powi(2)).clamp(1.0, F64(run))
+  (F64(run) * deviation_behind(bends).powi(2)).clamp(1.0, F64(run))
 }
 
 fn Signal.block_of(self, index: Int) -> Int { min(index / @block_size, @block_noise.size - 1) }
@@ -129,10 +143,8 @@ pub fn Signal.is_straight(self, from: Int, run: Int) -> Bool {
     and @leveled_mean(from + 2 * run, from + 3 * run).is_near(middle, tolerance)
 }
 
-// The smallest change between neighbors. In a coarsely rounded trace, each such change looks like
-// a step.
-pub fn Signal.resolution(self) -> F64 {
-  changes = List.filled_by(max(0, @levels.size - 1), i => (@levels[i + 1] - @levels[i]).abs())
-  small = changes.filter(change => 0.0 < change <= 0.11)
-  small.min() else 0.0
+// Returns the smallest change between neighbors, which shows how coarsely they were rounded.
+fn resolution(levels: [F64]) -> F64 {
+  changes = List.filled_by(max(0, levels.size - 1), i => (levels[i + 1] - levels[i]).abs())
+  changes.filter(change => 0.0 < change <= 0.11).min() else 0.0
 }

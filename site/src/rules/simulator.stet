@@ -63,7 +63,8 @@ fn Fiber.returned(self, meters: F64) -> F64 {
 }
 
 fn Fiber.mirrors(self) -> List<(F64, F64)> {
-  @features.filter_map(feature => (feature.at, ratio(try feature.reflectance)))
+  lit = @features.filter(feature => @returned(feature.at) > 0.0)
+  lit.filter_map(feature => (feature.at, ratio(try feature.reflectance)))
 }
 
 // Each of these is a distance, and the share of the pulse that comes back from there.

@@ -2,19 +2,22 @@
 import ./marks { Mark, Span }
 import ./signal { Signal }
 
-// A step has to be this many decibels, and this many standard errors, to count.
-pub const least_step = 0.04
+// A step has to be this many standard errors to count.
 const certainty = 5.0
 
-// `score` is the step's size in standard errors.
+// `score` is the step's size, weighted by how many samples show it.
 data Candidate { at: Int, drop: F64, score: F64 }
 
 // Takes the clearest step in the stretch, and then looks again on each side of it.
 pub fn find(signal: Signal, stretch: Span) -> List<Mark> {
-  least = max(least_step, 1.5 * signal.resolution())
   var found = List<Mark>(), waiting: List<Span> = [stretch]
+  if unfinished_step(signal, stretch) is some(mark) {
+    found.push(mark)
+    waiting = [Span { from: stretch.from, to: mark.span.from }]
+  }
+
   while waiting.pop() is some(part) {
-    best = clearest_step(signal, part, least) else continue
+    best = clearest_step(signal, part) else continue
     span = span_of(signal, part, best)
     found.push(Mark { span, shape: :step })
     waiting.push(Span { from: part.from, to: span.from })
@@ -24,22 +27,24 @@ pub fn find(signal: Signal, stretch: Span) -> List<Mark> {
   found
 }
 
-fn clearest_step(signal: Signal, part: Span, least: F64) -> Candidate? {
-  window = max(64, 12 * signal.pulse)
+fn clearest_step(signal: Signal, part: Span) -> Candidate? {
+  window = 80 + 4 * signal.pulse
   ramp = signal.pulse + signal.pulse / 4 + 1
   var best: Candidate? = none
   for at in part.from + signal.shortest_run()..=part.to - ramp - signal.shortest_run() {
     (from, resumed, to) = (max(part.from, at - window), at + ramp, min(part.to, at + ramp + window))
     drop = signal.leveled_mean(from, at) - signal.leveled_mean(resumed, to)
-    if drop.abs() < least { continue }
+    if drop.abs() < signal.least_change { continue }
 
-    score = drop.abs() / signal.error_at(at, at - from).hypot(signal.error_at(at, to - resumed))
-    if score <= max(certainty, best?.score else 0.0) { continue }
+    // The noise is left out of the score, since its estimate jumps from place to place.
+    score = drop.abs() / (1.0 / F64(at - from) + 1.0 / F64(to - resumed)).sqrt()
+    error = signal.error_at(at, at - from).hypot(signal.error_at(at, to - resumed))
+    if score <= (best?.score else 0.0) or drop.abs() < certainty * error { continue }
 
     // Fiber that's steeper than the rest also seems to drop, but not once its own slope is used.
     middle = at + ramp / 2
     own_drop = carried_to(signal, from, at, middle) - carried_to(signal, resumed, to, middle)
-    if own_drop * drop.sign() > max(0.75 * least, drop.abs() / 3.0) {
+    if own_drop * drop.sign() > max(0.75 * signal.least_change, drop.abs() / 3.0) {
       best = Candidate { at, drop, score }
     }
   }
@@ -75,19 +80,37 @@ fn fall_across(signal: Signal, part: Span, at: Int) -> F64 {
     - signal.leveled_mean(at, min(part.to, at + reach))
 }
 
+// Finds a fall that's still under way where the stretch ends, as when a spike cuts it short.
+fn unfinished_step(signal: Signal, stretch: Span) -> Mark? {
+  run = signal.shortest_run()
+  if stretch.size() < 4 * run { return none }
+  (shelf, span) = last_fall(signal, stretch)
+  drop = shelf - signal.mean(stretch.to - run, stretch.to) + signal.slope * F64(span.size())
+  if drop < max(signal.least_change, certainty * signal.error_of_difference(span.from, run)) {
+    return none
+  }
+
+  if span.size() > 2 * signal.pulse + run { none } else { Mark { span, shape: :step } }
+}
+
 // Finds where the last stretch of fiber falls into the noise, whose top is at `ceiling`. Returns
 // none if it only sinks there little by little.
 pub fn plunge(signal: Signal, stretch: Span, ceiling: F64) -> Mark? {
+  (shelf, span) = last_fall(signal, stretch)
+  if shelf - ceiling < max(1.0, 4.0 * signal.noise_at(span.from)) { return none }
+  Mark { span, shape: :plunge }
+}
+
+// Goes back from the end of a stretch until it runs straight. Returns the level there, and the
+// samples that have fallen below it.
+fn last_fall(signal: Signal, stretch: Span) -> (F64, Span) {
   run = signal.shortest_run()
-  var from = stretch.to - 3 * run
+  var from = max(stretch.from, stretch.to - 3 * run)
   while from > stretch.from and not signal.is_straight(from, run) { from -= 1 }
-  from = max(from, stretch.from)
 
   shelf_end = min(stretch.to, from + 2 * run)
   shelf = signal.leveled_mean(from, shelf_end) + signal.slope * F64(from + 3 * run)
-  noise = signal.noise_at(from)
-  if shelf - ceiling < max(1.0, 4.0 * noise) { return none }
-
-  last_lit = signal.levels[from..stretch.to].find_last_where(level => level >= shelf - noise) else 0
-  Mark { span: Span { from: from + last_lit + 1, to: stretch.to }, shape: :plunge }
+  lowest = shelf - signal.noise_at(from)
+  last_on_shelf = signal.levels[from..stretch.to].find_last_where(level => level >= lowest) else 0
+  (shelf, Span { from: from + last_on_shelf + 1, to: stretch.to })
 }

@@ -115,18 +115,15 @@ fn reflectance_of(spike: Spike, trace: Trace) -> Reflectance {
   Reflectance { decibels, is_clipped: spike.is_clipped }
 }
 
-// Anything weaker than this leaves no echo that could be seen.
+// Light that bounces twice off anything weaker than this is too faint to see.
 const strong_reflectance: Decibels = -35
 
 fn mirrors_in(cluster: Cluster, trace: Trace) -> List<Mirror> {
   cluster.marks.filter_map(mark => {
     spike = try mark.spike()
     is_strong = spike.is_clipped or reflectance_of(spike, trace).decibels >= strong_reflectance
-    if is_strong {
-      Mirror { at: trace.distance_at(mark.span.from), peak: spike.peak }
-    } else {
-      none
-    }
+    peak = if spike.is_clipped { none } else { some(spike.peak) }
+    Mirror { at: trace.distance_at(mark.span.from), peak, is_strong }
   })
 }
 

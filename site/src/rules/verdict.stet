@@ -13,6 +13,8 @@ pub type Verdict =
   | no_light
   | broken(Location)
   | whole(Location)
+  // The light stops among events that can't be separated, and the far end is one of them.
+  | unclear(Location)
   // The light goes on past the last pole, so the table is short, or is for another cable.
   | beyond_route(Location)
   // There are no poles to compare the fiber's end with.
@@ -26,66 +28,66 @@ pub fn tolerance(trace: Trace, fiber: Length) -> Length {
   units.length(trace.spacing + trace.pulse_meters() / 2.0 + 0.002 * units.to_float(fiber))
 }
 
-// Locates something that lies from `first` to `last` along the fiber, give or take `doubt`.
-pub fn locate(route: Route, first: Length, last: Length, doubt: Length) -> Location {
-  claim result.fiber == last and result.place == route.place_of(last)
+// Where something is along the fiber: most likely at `likely`, and surely from `from` to `to`.
+pub data Estimate { from: Length, likely: Length, to: Length }
+
+pub fn locate(route: Route, estimate: Estimate) -> Location {
+  claim result.fiber == estimate.likely and result.place == route.place_of(estimate.likely)
 
   Location {
-    fiber: last,
-    place: route.place_of(last),
-    earliest: route.place_of(max(0, min(first, last) - doubt)),
-    latest: route.place_of(min(last + doubt, 1_000_000)),
+    fiber: estimate.likely,
+    place: route.place_of(estimate.likely),
+    earliest: route.place_of(estimate.from),
+    latest: route.place_of(estimate.to),
   }
 }
 
-// Whoever searches the stretch will pass the fault, if it's within the doubt along the fiber.
-pub proof fn search_covers_the_fault(
-  route: Route,
-  first: Length,
-  last: Length,
-  doubt: Length,
-  fault: Length,
-) {
-  require first - doubt <= fault <= last + doubt and first <= last
-  claim locate(route, first, last, doubt).earliest.along <= route.place_of(fault).along
-  claim route.place_of(fault).along <= locate(route, first, last, doubt).latest.along
+// Whoever searches the stretch will pass the fault, wherever it is within the estimate.
+pub proof fn search_covers_the_fault(route: Route, estimate: Estimate, fault: Length) {
+  require estimate.from <= fault <= estimate.to
+  claim locate(route, estimate).earliest.along <= route.place_of(fault).along
+  claim route.place_of(fault).along <= locate(route, estimate).latest.along
 
-  (from, to) = (max(0, first - doubt), min(last + doubt, 1_000_000))
-  places_keep_their_order(route, route.cable_for(from), route.cable_for(fault))
-  places_keep_their_order(route, route.cable_for(fault), route.cable_for(to))
+  places_keep_their_order(route, route.cable_for(estimate.from), route.cable_for(fault))
+  places_keep_their_order(route, route.cable_for(fault), route.cable_for(estimate.to))
 }
 
-// Judges a fiber whose light stops from `first` to `last`, give or take `doubt`.
-fn judge_end(route: Route, first: Length, last: Length, doubt: Length) -> Verdict {
-  // A fiber that stops short of the cable's end, coils and all, is never called whole.
-  claim if route.length() > 0 and last + doubt <= 1_000_000 {
-    (result is :broken(_)) == (route.cable_for(last + doubt) < route.cable_length())
-  }
+// Judges a fiber whose light may have stopped anywhere in the estimate. Its likely end may be as
+// far on as `reached`.
+fn judge_end(route: Route, estimate: Estimate, reached: Length) -> Verdict {
+  // A fiber is broken just when it has to stop short of the cable's end, coils and all.
+  claim (result is :broken(_))
+    == (route.length() > 0 and route.cable_for(estimate.to) < route.cable_length())
 
-  if route.length() == 0 { return :no_route(last) }
-  location = locate(route, first, last, doubt)
-  if route.cable_for(min(last + doubt, 1_000_000)) < route.cable_length() {
-    return :broken(location)
-  }
+  // It's never called whole on the strength of something that can't be told apart from its end.
+  claim if result is :whole(_) { route.cable_for(reached) >= route.cable_length() }
 
-  if route.cable_for(max(0, first - doubt)) > route.cable_length() {
-    return :beyond_route(location)
-  }
-
+  if route.length() == 0 { return :no_route(estimate.likely) }
+  location = locate(route, estimate)
+  if route.cable_for(estimate.to) < route.cable_length() { return :broken(location) }
+  if route.cable_for(reached) < route.cable_length() { return :unclear(location) }
+  if route.cable_for(estimate.from) > route.cable_length() { return :beyond_route(location) }
   :whole(location)
 }
 
 pub fn judge(trace: Trace, survey: Survey, route: Route) -> Verdict {
   if survey.end() is some(end) {
     if end.number == 1 { return :no_light }
-    return judge_end(route, end.at, end.last_at, tolerance(trace, end.last_at))
+    reached = min(end.at + tolerance(trace, end.at), 1_000_000)
+    return judge_end(route, estimate_end(trace, end), reached)
   }
 
   last_lit = trace.distance_at(survey.lit_size() - 1)
-  location = locate(route, last_lit, last_lit, 0)
+  location = locate(route, Estimate { from: last_lit, likely: last_lit, to: last_lit })
   if survey.ending is :fades { :fades(location) } else { :runs_off(location) }
 }
 
-pub fn locate_event(trace: Trace, route: Route, event: Event) -> Location {
-  locate(route, event.at, event.last_at, tolerance(trace, event.last_at))
+fn estimate_end(trace: Trace, end: Event) -> Estimate {
+  doubt = tolerance(trace, end.last_at)
+
+  // The break may be hidden in the blind stretch of a connector just before it. The light takes a
+  // pulse's length to drain away, so it can't be any nearer than that to the dark.
+  hidden = units.length(units.to_float(end.clear_at) - trace.pulse_meters())
+  to = max(min(end.last_at + doubt, 1_000_000), hidden)
+  Estimate { from: max(0, end.at - doubt), likely: end.at, to }
 }

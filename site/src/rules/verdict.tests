@@ -1,4 +1,4 @@
-import ./helpers { cut, shoot, splice }
+import ./helpers { connector, cut, shoot, splice }
 import ./route { Pole }
 
 // There are 4,000 m of route and 4,200 m of cable, which holds 4,242 m of fiber.
@@ -21,8 +21,9 @@ test "a break is placed by taking off the slack and the coils before it" {
   :broken(location) = ending_at(2121.0) else panic("it's broken")
   expect location.place == Place { along: 2000, passed: 2 }
 
-  // The doubt is 1 + 5.1 + 4.2 m of fiber, which is 10.2 m of cable.
-  expect (location.earliest.along, location.latest.along) == (1989.8, 2010.2)
+  // The doubt is 1 + 5.1 + 4.2 m of fiber, which is 10.2 m of cable. The far side is longer, as
+  // the spike blinds the trace for 28 m, and a break could hide in the first 17.8 of them.
+  expect (location.earliest.along, location.latest.along) == (1989.8, 2017.6)
 }
 
 test "a break deep in a coil leaves only one pole to visit" {
@@ -32,7 +33,8 @@ test "a break deep in a coil leaves only one pole to visit" {
 
 test "a fiber as long as the route, but not its coils, is broken" {
   expect ending_at(4040.0) is :broken(_)
-  expect ending_at(4225.0) is :broken(_)
+  expect ending_at(4220.0) is :broken(_)
+  expect ending_at(4226.0) is :unclear(_)
   expect ending_at(each(4230.0, 4242.0, 4255.0)) is :whole(_)
   expect ending_at(4260.0) is :beyond_route(_)
 }
@@ -53,4 +55,15 @@ test "any levels at all get a verdict" (levels: List<i8>, repeats: u8, pulse: tr
   odd = Trace { start: 0.0, spacing: each(0.1, 8.0), pulse, levels: padded }
   _ = judged(odd)
   _ = Survey(odd).total_loss()
+}
+
+test "the search takes in a break that hides in a connector's blind stretch" {
+  trace = shoot([connector(2000.0, 0.5, reflectance: -17.0), cut(2290.0)], pulse: 1000)
+  :broken(location) = judged(trace) else panic("it's broken")
+  expect location.latest.along >= line().place_of(2290).along
+}
+
+test "a ghost just past a break doesn't make the fiber whole" {
+  fiber = [connector(2120.0, 0.5, reflectance: -17.0), cut(4000.0, reflectance: -30.0)]
+  expect judged(shoot(fiber, pulse: 1000, port: -18.0)) is :unclear(_)
 }
