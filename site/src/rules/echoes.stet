@@ -32,9 +32,10 @@ pub fn explain(at: Length, peak: Decibels, mirrors: [Mirror], tolerance: Length)
 
 // Lists the echoes that could be bright enough to see, with the fewest bounces first.
 fn echoes_among(mirrors: List<Mirror>) -> List<Echo> {
+  turns = [instrument] + mirrors
   var echoes = List<Echo>()
   for bounces in 1..=4 {
-    for turn in [instrument] + mirrors {
+    for turn in turns {
       for first in mirrors {
         for again in mirrors {
           weak_bounces = weakness(first) + bounces * (weakness(turn) + weakness(again))

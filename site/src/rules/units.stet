@@ -18,5 +18,34 @@ pub fn decibels(level: F64) -> Decibels {
 
 pub fn to_float(meters: Meters) -> F64 { F64(meters.units) / 10.0 }
 
+pub table Unit | in_meters: F64 {
+  meters       | 1.0
+  kilometers   | 1000.0
+  feet         | 0.3048
+}
+
+table unit_called(word: Str) -> Unit? {
+  "m" or "meters" or "metres"          => :meters
+  "km" or "kilometers" or "kilometres" => :kilometers
+  "ft" or "feet"                       => :feet
+  else                                 => none
+}
+
+// Returns the words of a column's heading, such as "Distance (km)", in lower case.
+pub fn words_in(heading: Str) -> List<Text> {
+  letters = heading.lower_ascii().bytes.map(byte => if byte is 'a'..='z' { byte } else { ' ' })
+  letters.utf8_lossy().words().map(word => "{word}")
+}
+
+pub fn unit_named_in(heading: Str) -> Unit? {
+  words_in(heading).filter_map(word => unit_called(word)).first()
+}
+
+// Reads a number that may have a decimal comma, quotes or a typeset minus sign.
+pub fn read_number(text: Str) -> F64? {
+  text.trim().replace("\"", "").replace(",", ".").replace("−", "-").to_float()
+}
+
+expect unit_named_in("Distance_KM,Level (dB)") == :kilometers and unit_named_in("Column") is none
 expect length(12.34) == 12.3 and length(-5.0) == 0 and length(1e12) == 1_000_000
 expect decibels(-0.1236) == -0.124

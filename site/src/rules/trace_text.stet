@@ -1,0 +1,182 @@
+// Reads and writes a trace as text, with a distance and a level on each line.
+import ./darkness
+import ./reflections
+import ./signal { Signal, median }
+import ./trace { Nanoseconds, Trace }
+import ./units { Unit }
+
+pub const max_samples = 300_000
+
+// The text couldn't be read, for a reason that's meant for the person who gave it.
+pub data Unreadable { reason: Text }
+
+// A trace, and what had to be decided to read it.
+pub data Reading { trace: Trace, unit: Unit, is_pulse_guessed: Bool, is_flipped: Bool }
+
+data Point { line: Int, distance: F64, level: F64 }
+
+// `unit` and `pulse` override what the text says or suggests.
+pub fn read(text: Str, unit: Unit? = none, pulse: Nanoseconds? = none) -> Reading {
+  (header, all_points) = split_header(text)
+
+  // Negative distances are inside a launch lead that the instrument has taken off.
+  points = all_points.filter(point => point.distance >= 0.0)
+  if points.size < trace.min_samples {
+    fail Unreadable {
+      reason: "A trace needs at least {trace.min_samples} points, and this has {points.size}.",
+    }
+  }
+
+  (first, last) = (points[0].distance, points[points.size - 1].distance)
+  step = (last - first) / F64(points.size - 1)
+  chosen = unit else unit_in(header) else if step < 0.04 { Unit.kilometers } else { Unit.meters }
+  check_spacing(points, step, chosen)
+
+  var levels = points.map(point => point.level)
+  is_flipped = is_rising(levels)
+  if is_flipped { levels = levels.map(level => -level) }
+
+  given = pulse else pulse_in(header)
+  var found = Trace {
+    start: first * chosen.in_meters,
+    spacing: step * chosen.in_meters,
+    pulse: given else 1,
+    levels,
+  }
+
+  if given is none { found.pulse = guess_pulse(found) }
+  Reading { trace: found, unit: chosen, is_pulse_guessed: given is none, is_flipped }
+}
+
+// Returns the lines that come before the numbers, and then the numbers.
+fn split_header(text: Str) -> (List<Text>, List<Point>) {
+  var header = List<Text>(), points = List<Point>()
+  for index, line in (text.strip_prefix("\u{feff}") else text).lines() {
+    if line.is_blank() { continue }
+    if pair_in(line.trim()) is some((distance, level)) {
+      if level.abs() > 1000.0 {
+        fail Unreadable { reason: "The level on line {index + 1} isn't in decibels." }
+      }
+
+      points.push(Point { line: index + 1, distance, level })
+    } else if points.is_empty() {
+      header.push(line)
+    } else if not line.starts_with("#") {
+      fail Unreadable {
+        reason: "Line {index + 1} should be a distance and a level, but is “{line.first_bytes(40)}”.",
+      }
+    }
+
+    if points.size > max_samples {
+      fail Unreadable { reason: "A trace can have at most {max_samples.with_commas()} points." }
+    }
+  }
+
+  if points.is_empty() {
+    fail Unreadable { reason: "No line here has just two numbers, a distance and then a level." }
+  }
+
+  (header, points)
+}
+
+// A comma only separates the numbers if nothing else does, since it may be a decimal mark.
+fn pair_in(line: Str) -> (F64, F64)? {
+  pair_around(line, ';')
+    else pair_around(line, '\t')
+    else pair_around(line.replace(", ", " "), ' ')
+    else if line.bytes.count(byte => byte == ',') == 1 { pair_around(line, ',') } else { none }
+}
+
+fn pair_around(line: Str, separator: u8) -> (F64, F64)? {
+  (left, some(right)) = line.cut(separator) else return none
+  (try units.read_number(left), try units.read_number(right))
+}
+
+// Only the columns' headings count. An earlier line may give the range in another unit.
+fn unit_in(header: [Text]) -> Unit? {
+  headings = (try header.last()).lower_ascii()
+  if headings.contains("dist") or headings.contains("db") {
+    units.unit_named_in(headings)
+  } else {
+    none
+  }
+}
+
+fn pulse_in(header: [Text]) -> Nanoseconds? {
+  line = (try header.first_where(it => it.lower_ascii().contains("pulse"))).lower_ascii()
+  rest = line.bytes[try line.bytes.find_bytes("pulse")..].utf8_lossy()
+  digits = rest.bytes.map(byte => if byte.is_digit() or byte == '.' { byte } else { ' ' })
+  number = try digits.utf8_lossy().words().filter_map(word => word.to_float()).first()
+  is_micro = units.words_in(rest).has("us") or rest.contains("µs") or rest.contains("μs")
+  Nanoseconds.of(try (if is_micro { number * 1000.0 } else { number }).round().to_int())
+}
+
+fn check_spacing(points: [Point], step: F64, unit: Unit) {
+  (first, last) = (points[0].distance, points[points.size - 1].distance)
+  if last * unit.in_meters > F64(units.max_meters) {
+    fail Unreadable { reason: "In {unit.name}, this trace would be over 1,000 km long." }
+  }
+
+  for i in 1..points.size {
+    if points[i].distance < points[i - 1].distance {
+      fail Unreadable { reason: "The distance goes backward on line {points[i].line}." }
+    }
+  }
+
+  if step * unit.in_meters < 0.001 { fail Unreadable { reason: "The distances hardly increase." } }
+
+  // Distances may have been rounded to the meter.
+  allowed = max(step, 1.0 / unit.in_meters)
+  for i, point in points {
+    if (point.distance - first - F64(i) * step).abs() <= allowed { continue }
+    gaps = List.filled_by(points.size - 1, at => at + 1)
+    widest = gaps.max_by(at => points[at].distance - points[at - 1].distance) else i
+    fail Unreadable {
+      reason: "The points have to be evenly spaced, but there's a gap before line {points[widest].line}.",
+    }
+  }
+}
+
+// Some instruments write the loss so far, which rises, in place of the level.
+fn is_rising(levels: [F64]) -> Bool {
+  fifth = levels.size / 5
+  median(levels[levels.size - fifth..]) > median(levels[..fifth]) + 0.2
+}
+
+// A reflection is a picture of the pulse. The tallest gives a first guess, which is too long if it
+// was clipped, and that's enough to find the others.
+fn guess_pulse(unknown: Trace) -> Nanoseconds {
+  highest = unknown.levels.max() else 0.0
+  tallest = width_from(unknown.levels, unknown.levels.find(highest) else 0, highest - 1.0)
+  if tallest > unknown.levels.size / 20 { return nanoseconds(4, unknown) }
+
+  rough = Trace { ..unknown, pulse: nanoseconds(tallest, unknown) }
+  lit = Signal(rough, max(1, darkness.find(rough)?.from else rough.levels.size))
+  widths = reflections.find(lit).filter_map(mark => {
+    spike = try mark.spike()
+    if spike.height < 2 { return none }
+    shoulder = F64(spike.peak.units) / 1000.0 - 1.0
+    top = mark.span.from + try rough.levels[mark.span.from..].find_where(level => level >= shoulder)
+    some(width_from(rough.levels, top, shoulder))
+  })
+
+  nanoseconds(min(tallest, widths.min() else tallest), unknown)
+}
+
+// Counts the samples around `top` that are at or above `shoulder`.
+fn width_from(levels: [F64], top: Int, shoulder: F64) -> Int {
+  before = levels[..top].find_last_where(level => level < shoulder) else -1
+  after = levels[top..].find_where(level => level < shoulder) else (levels.size - top)
+  top + after - before - 1
+}
+
+fn nanoseconds(samples: Int, of: Trace) -> Nanoseconds {
+  (F64(samples) * of.spacing / trace.meters_per_nanosecond).round().to_int_clamped(1, 20_000)
+}
+
+pub fn write(written: Trace) -> Text {
+  var text = "# Pulse width: {written.pulse} ns\nDistance (m),Level (dB)\n"
+  for i, level in written.levels { text.add("{written.meters_at(i).round_to(3)},{level}\n") }
+
+  text
+}

@@ -1,0 +1,80 @@
+import ./helpers { connector, cut, shoot }
+
+// Sixty lines, falling 0.01 dB in each.
+fn lines(line: fn(Int, Text) -> Text) -> Text {
+  List.filled_by(60, i => line(i, (-0.01 * F64(i)).to_fixed(2))).join("\n")
+}
+
+fn plain() -> Text { lines((i, level) => "{2 * i},{level}") }
+
+fn reason(text: Str) -> Text {
+  _ = read(text) catch problem { return problem.reason }
+  "It was read."
+}
+
+test "what's written reads back the same" {
+  written = shoot([connector(1000.0, 0.3), cut(3000.0)], pulse: 300)
+  expect read(write(written))
+    == Reading { trace: written, unit: :meters, is_pulse_guessed: false, is_flipped: false }
+}
+
+test "columns can be separated in any usual way" {
+  between = each(",", ", ", ";", "\t", " ", "   ")
+  expect read(lines((i, level) => " {2 * i}{between}{level}\r")).trace == read(plain()).trace
+}
+
+test "a comma can be a decimal mark" {
+  between = each(";", "\t", " ")
+  found = read(lines((i, level) => "{2 * i},5{between}{level.replace(".", ",")}")).trace
+  expect (found.start, found.spacing, found.levels[59]) == (0.5, 2.0, -0.59)
+}
+
+test "the unit comes from the person, or the heading, or else the size of the steps" {
+  expect read("Distance (ft),dB\n" + plain()).trace.spacing == 0.6096
+  expect read("Distance (ft),dB\n" + plain(), unit: :meters).trace.spacing == 2.0
+  expect read("Range: 5 km\n" + plain()).unit == :meters
+  expect read(lines((i, level) => "{F64(i) / 500.0} {level}")).trace.spacing.is_near(2.0, 1e-9)
+}
+
+test "the pulse comes from the person, or the header" {
+  expect read("Port 2 pulse width: 0.5 us\n" + plain()).trace.pulse == 500
+  expect read("PulseWidth=30ns\n" + plain()).trace.pulse == 30
+  expect read("PulseWidth=30ns\n" + plain(), pulse: 50).trace.pulse == 50
+}
+
+test "otherwise the pulse is measured from the reflections" {
+  pulse = each(100, 300, 1000)
+  text = write(
+    shoot([connector(1000.0, 0.3, reflectance: -42.0), cut(3000.0)], pulse: pulse, port: -20.0)
+  )
+  reading = read(text.cut('\n').1 else "")
+  expect reading.is_pulse_guessed and (reading.trace.pulse - pulse).abs() <= pulse / 4
+}
+
+test "a trace of rising loss is turned over" {
+  reading = read(lines((i, level) => "{2 * i},{level.replace("-", "")}"))
+  expect reading.is_flipped and reading.trace.levels[59] == -0.59
+}
+
+test "points before zero are left out" {
+  expect read("-4,9\n-2,9\n" + plain()).trace == read(plain()).trace
+}
+
+test "a mistake is explained, with its line" {
+  expect reason("hello") == "No line here has just two numbers, a distance and then a level."
+  expect reason("1,2,3\n2,3,4") == "No line here has just two numbers, a distance and then a level."
+  expect reason("0,1\n1,1") == "A trace needs at least 50 points, and this has 2."
+  expect reason("0,1\n\n1,oops") == "Line 3 should be a distance and a level, but is “1,oops”."
+  expect reason(plain() + "\n120,5000") == "The level on line 61 isn't in decibels."
+  expect reason(plain() + "\n3,0") == "The distance goes backward on line 61."
+  expect reason(plain() + "\n900,0")
+    == "The points have to be evenly spaced, but there's a gap before line 61."
+  expect reason(lines((_, level) => "7,{level}")) == "The distances hardly increase."
+  expect reason(plain() + "\n1e9,0") == "In meters, this trace would be over 1,000 km long."
+}
+
+test "any levels are read or refused" (levels: List<F64>, junk: Text) {
+  _ = reason(
+    junk + "\n" + lines((i, level) => "{i} {levels.get(i % 7).map(it => "{it}") else level}")
+  )
+}
