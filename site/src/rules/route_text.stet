@@ -1,0 +1,103 @@
+// Reads a table of poles, as it comes from a spreadsheet or a CSV file.
+import csv
+import ./route { Pole }
+import ./trace_text { Unreadable }
+import ./units { Length, Unit }
+
+pub const max_poles = 5000
+
+// Which cell of a row holds what. With `has_spans`, each distance is from the pole before.
+data Layout {
+  name: Int? = 0,
+  distance: Int = 1,
+  coil: Int? = 2,
+  note: Int? = 3,
+  has_spans: Bool = false,
+  distance_unit: Unit = :meters,
+  coil_unit: Unit = :meters,
+}
+
+pub fn read(text: Str) -> List<Pole> {
+  separator = csv.guess_separator(text)
+  all_rows = csv.rows(csv.repair(text, separator), separator) catch problem {
+    fail Unreadable { reason: "Line {problem.line} can't be split into cells." }
+  }
+
+  rows = all_rows.filter(row => not row.all(cell => cell.is_blank()))
+  headed = layout_from(rows.first() else fail Unreadable { reason: "There are no poles here." })
+  if rows.size > max_poles {
+    fail Unreadable { reason: "A route can have at most 5,000 poles." }
+  }
+
+  var poles = List<Pole>()
+  for index, row in rows {
+    if index == 0 and headed is not none { continue }
+    poles.push(pole_from(row, headed else Layout {}, index + 1, poles.last()?.at else 0))
+  }
+
+  if poles.is_empty() { fail Unreadable { reason: "There are no poles here." } }
+  poles
+}
+
+// Returns none if the row isn't a row of headings.
+fn layout_from(row: [Text]) -> Layout? {
+  if row.any(cell => units.read_number(cell) is not none) { return none }
+  coil = column_with(row, ["coil", "coils", "spare", "loop", "slack"])
+  total = column_with(row, ["distance", "chainage", "station"])
+  span = column_with(row, ["span"])
+  distance = try (total else span)
+  Layout {
+    name: column_with(row, ["pole", "name", "id", "structure"]),
+    distance,
+    coil,
+    note: column_with(row, ["note", "notes", "comment", "comments"]),
+    has_spans: total is none or total == span,
+    distance_unit: units.unit_named_in(row[distance]) else :meters,
+    coil_unit: units.unit_named_in(cell_at(row, coil)) else :meters,
+  }
+}
+
+fn column_with(headings: [Text], words: [Str]) -> Int? {
+  headings.find_where(heading => units.words_in(heading).any(word => words.has(word)))
+}
+
+fn cell_at(row: [Text], column: Int?) -> Text {
+  cell = row.get(column else return "") else return ""
+  cell.trim()
+}
+
+fn pole_from(row: [Text], layout: Layout, number: Int, previous: Length) -> Pole {
+  (name, coil_text) = (cell_at(row, layout.name), cell_at(row, layout.coil))
+  distance = length_in(cell_at(row, layout.distance), layout.distance_unit, "distance", number)
+  at = Length.of(if layout.has_spans { previous + distance } else { distance })
+    else fail Unreadable { reason: "The route is over 1,000 km long by row {number}." }
+
+  Pole {
+    name: if name.is_empty() { "Pole at {units.to_float(at)} m" } else { name },
+    at,
+    coil: if coil_text.is_empty() {
+      0
+    } else {
+      length_in(coil_text, layout.coil_unit, "coil", number)
+    },
+    note: cell_at(row, layout.note),
+  }
+}
+
+fn length_in(cell: Str, unit: Unit, what: Str, number: Int) -> Length {
+  // A guess could put a pole a thousand times too near.
+  if cell.cut(',') is (_, some(decimals)) and decimals.size == 3 and unit is not :kilometers {
+    fail Unreadable {
+      reason: "“{cell}” in row {number} could be read in two ways. Leave out the comma.",
+    }
+  }
+
+  meters = (units.read_number(cell) else -1.0) * unit.in_meters
+  if not (0.0 <= meters <= F64(units.max_meters)) {
+    fail Unreadable {
+      reason: "The {what} in row {number} should be a length, but is “{cell.first_bytes(40)}”.",
+    }
+  }
+
+  units.length(meters)
+}

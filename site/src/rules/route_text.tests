@@ -1,0 +1,36 @@
+const lane = [
+  Pole { name: "A", at: 0, coil: 20, note: "Hut" },
+  Pole { name: "B", at: 80.5 },
+  Pole { name: "C", at: 150, coil: 30 },
+]
+
+fn reason(text: Str) -> Text {
+  _ = read(text) catch problem { return problem.reason }
+  "It was read."
+}
+
+test "without headings, the cells are a name, a distance, a coil and a note" {
+  expect read("A,0,20,Hut\nB, 80.5\n\nC,150,30\n") == lane
+  expect read("A\t0\t20\tHut\nB\t80,5\t\t\nC\t150\t30\t") == lane
+}
+
+test "headings can give another order, and other units" {
+  expect read("Note;Coil (m);Distance (km);Pole\nHut;20;0;A\n;;0,0805;B\n;30;0,150;C") == lane
+}
+
+test "spans are added up" {
+  expect read("Pole,Span,Spare,Note\nA,0,20,Hut\nB,80.5,,\nC,69.5,30,") == lane
+}
+
+test "a mistake is explained, with its row" {
+  expect reason(" ") == "There are no poles here."
+  expect reason("Pole,Distance") == "There are no poles here."
+  expect reason("A,0\nB,far") == "The distance in row 2 should be a length, but is “far”."
+  expect reason("A,0,-5") == "The coil in row 1 should be a length, but is “-5”."
+  expect reason("A\t0\nB\t1,250")
+    == "“1,250” in row 2 could be read in two ways. Leave out the comma."
+}
+
+test "any text is read or refused" (cells: List<List<Text>>) {
+  _ = reason(cells.map(row => row.join(",")).join("\n"))
+}
