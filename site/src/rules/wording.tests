@@ -1,0 +1,39 @@
+import ./route { Pole }
+import ./verdict { Estimate }
+
+fn lane() -> Route {
+  Route([
+    Pole { name: "A", at: 10 },
+    Pole { name: "B", at: 100, coil: 30 },
+    Pole { name: "C", at: 250 },
+  ])
+}
+
+fn searching(from: units.Length, to: units.Length) -> Text {
+  search(lane(), verdict.locate(lane(), Estimate { from, likely: from, to }))
+}
+
+expect distance(1234.5) == "1,234.5 m" and distance(12) == "12 m" and paces(1234.5) == "1,235 m"
+expect loss(-0.114) == "−0.11 dB" and loss(-0.004) == "0.00 dB" and loss(1.1) == "1.10 dB"
+
+test "a place is named from the pole behind it" {
+  names = [4.0, 10.0, 55.0, 99.8, 115.0, 130.0, 170.0, 300.0].map(
+    fiber => place(lane(), lane().place_of(units.length(fiber)))
+  )
+  expect names == [
+    "6 m before A", "at A", "45 m past A", "at B", "in the coil at B", "at B", "40 m past B",
+    "20 m past C",
+  ]
+  expect place(Route(), Route().place_of(75)) == "75 m from the instrument"
+}
+
+test "a search names both of its limits, unless they're the same" {
+  expect searching(90, 120) == "Search from 80 m past A to the coil at B."
+  expect searching(10, 20) == "Search from A to 10 m past A."
+  expect searching(105, 125) == "There's only one place to look, in the coil at B."
+}
+
+test "an echo's path is told in order" {
+  expect echo_story(Echo { first: 1700, turn: 1000, again: 1700, bounces: 2 })
+    == "This is an echo of the reflection at 1,700 m. The light went back to the one at 1,000 m and out again, 2 times over, and so came home late."
+}
