@@ -1,0 +1,52 @@
+// The parts that the main trace and the close-up are both drawn from.
+import ../drawing/frame { Frame }
+import ../job
+import ../rules/events { Event }
+import ../rules/units
+import ../rules/wording
+
+pub view Grid(within: Frame) {
+  (across, up) = (within.across, within.up)
+
+  <g class="grid">
+    for i, meters in frame.ticks(within.meters, across.size() / 90.0) key i {
+      x = within.x(meters)
+      <line x1={x} x2={x} y1={up.to} y2={up.from}/>
+      if x < across.to - 12.0 {
+        <text class="distance" x={x} y={up.from + 15.0}>
+          {wording.distance(units.length(meters))}
+        </text>
+      }
+    }
+    for i, level in frame.ticks(within.levels, -up.size() / 36.0) key i {
+      y = within.y(level)
+      <line x1={across.from} x2={across.to} y1={y} y2={y}/>
+      <text class="level" x={across.from - 7.0} y={y + 4.0}>
+        {"{level + 0.0}".replace("-", "−")}
+      </text>
+    }
+    <text class="level" x={across.from - 7.0} y={up.to - 8.0}>"dB"</text>
+  </g>
+}
+
+// Shows only the part of its children that's inside the frame.
+pub view Clipped(within: Frame, children: view()) {
+  (left, top) = (within.across.from, within.up.to)
+  (width, height) = (within.across.size(), -within.up.size())
+
+  <svg x={left} y={top} width={width} height={height} viewBox="{left} {top} {width} {height}">
+    children()
+  </svg>
+}
+
+pub view Curve(within: Frame) {
+  <path class="curve" d={within.path_of(job.trace)}/>
+}
+
+// Shades the stretch of an event through which no line is fitted.
+pub view Blind(within: Frame, of: Event) {
+  left = within.x(units.to_float(of.at))
+  width = (within.x(units.to_float(of.clear_at)) - left).round_to(1)
+
+  <rect class="blind" x={left} y={within.up.to} width={max(width, 1.0)} height={-within.up.size()}/>
+}
