@@ -15,7 +15,7 @@
   --fit: #6ee7a8;
 }
 
-body { background: light-dark(#f5f4f0, #090c12); }
+html, body { background: light-dark(#f5f4f0, #090c12); }
 
 main {
   max-width: 1344px;
@@ -50,3 +50,50 @@ h1 svg {
 .story p { margin: 0; color: var(--muted-foreground); }
 
 svg text { font-size: 11px; font-variant-numeric: tabular-nums; }
+
+h2 { font-size: 1.05rem; }
+
+.panel {
+  --background: var(--card);
+  min-width: 0;
+  padding: 1rem 1.2rem;
+  border: 1px solid var(--border);
+  border-radius: 14px;
+  background: var(--card);
+}
+
+.panel > header {
+  display: flex;
+  flex-wrap: wrap;
+  align-items: center;
+  justify-content: space-between;
+  gap: 0.5rem 1rem;
+  min-height: 1.9rem;
+  margin-bottom: 0.6rem;
+}
+
+.panel h2 { display: flex; align-items: center; gap: 0.5rem; margin: 0; }
+
+.findings { display: grid; grid-template-columns: minmax(0, 1fr) 27rem; gap: 0.8rem; }
+
+@media (width < 1100px) {
+  .findings { grid-template-columns: minmax(0, 1fr); }
+}
+
+/* An event has the same color wherever it's shown. */
+[data-hue] { --hue: #c9d4e5; }
+[data-hue="fault"] { --hue: var(--fault); }
+[data-hue="lossy"] { --hue: #ffa24d; }
+[data-hue="ghost"] { --hue: var(--ghost); }
+
+.event-number {
+  display: inline-grid;
+  place-items: center;
+  min-width: 1.45rem;
+  height: 1.45rem;
+  border-radius: 1rem;
+  background: var(--hue);
+  color: var(--screen);
+  font-size: 0.78rem;
+  font-weight: 700;
+}

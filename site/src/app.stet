@@ -3,6 +3,8 @@ import icons { Icon }
 import widgets/tabs
 import ./job
 import ./rules/samples { Sample }
+import ./views/close_up { CloseUp }
+import ./views/event_table { EventTable }
 import ./views/scope { Scope }
 import ./views/summary { Summary }
 
@@ -24,6 +26,7 @@ view Page() {
       <Story/>
       <Summary/>
       <Scope/>
+      <div class="findings"><EventTable/><CloseUp/></div>
     </tabs.Panel>
   </main>
 }

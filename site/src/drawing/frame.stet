@@ -1,4 +1,5 @@
 // Maps distances and levels to a box of pixels, and turns a trace into a path there.
+import ../rules/signal
 import ../rules/trace { Trace }
 
 // A range of meters, decibels or pixels. For pixels that count downward, `from` is the greater.
@@ -37,29 +38,41 @@ fn samples_within(trace: Trace, meters: Range) -> (Int, Int) {
   (max(0, trace.index_at(meters.from) - 1), min(trace.levels.size, trace.index_at(meters.to) + 2))
 }
 
-// Returns a range of levels that holds this part of the trace, with a little room round it.
-pub fn levels_within(trace: Trace, meters: Range) -> Range {
+// Returns a range of levels that holds this part of the trace, with a little room round it. The
+// samples from `dark_from` on are noise, whose lower half is of no interest.
+pub fn levels_within(trace: Trace, meters: Range, dark_from: Int) -> Range {
   (from, to) = samples_within(trace, meters)
-  (low, high) = (trace.levels[from..to].min() else 0.0, trace.levels[from..to].max() else 0.0)
+  lit = trace.levels[from..dark_from.clamp(from, to)]
+  dark = trace.levels[dark_from.clamp(from, to)..to]
+  high = trace.levels[from..to].max() else 0.0
+  low = min(lit.min() else high, if dark.is_empty() { high } else { signal.median(dark) })
   room = max(0.03 * (high - low), 0.25)
   Range { from: low - room, to: high + room }
 }
 
-// Where several samples share a pixel, the lowest and the highest are drawn, so no spike is lost.
-pub fn Frame.path_of(self, trace: Trace) -> Text {
-  (from, to) = samples_within(trace, @meters)
-  per_pixel = (F64(to - from) / @across.size()).to_int_clamped(1, to - from)
-  var path = ""
+// Draws the samples from `first` up to `last`. Where several share a pixel, the lowest and the
+// highest are drawn, so that no spike is lost.
+pub fn Frame.path_of(self, trace: Trace, first: Int, last: Int) -> Text {
+  shown = samples_within(trace, @meters)
+  per_pixel = (F64(shown.1 - shown.0) / @across.size()).to_int_clamped(1, trace.levels.size)
+  (from, to) = (max(shown.0, first), min(shown.1, last))
+  if from >= to { return "" }
+
+  var path = "M{@x(trace.meters_at(from))} {@y(trace.levels[from])}"
   for column, levels in trace.levels[from..to].chunks(per_pixel) {
-    low = levels.find(levels.min() else continue) else continue
-    high = levels.find(levels.max() else continue) else continue
-    for at in [min(low, high), max(low, high)][..if low == high { 1 } else { 2 }] {
-      meters = trace.meters_at(from + column * per_pixel + at)
-      path.add("{if path.is_empty() { "M" } else { "L" }}{@x(meters)} {@y(levels[at])}")
+    for at in extremes_of(levels) {
+      path.add("L{@x(trace.meters_at(from + column * per_pixel + at))} {@y(levels[at])}")
     }
   }
 
   path
+}
+
+// Returns where the lowest and the highest levels are, in order.
+fn extremes_of(levels: [F64]) -> List<Int> {
+  low = levels.find(levels.min() else return []) else return []
+  high = levels.find(levels.max() else return []) else return []
+  if low == high { [low] } else { [min(low, high), max(low, high)] }
 }
 
 // Moves labels that are in order to the right, so that they're at least `gap` apart, and then back

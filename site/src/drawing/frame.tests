@@ -11,7 +11,8 @@ const coarse = Frame {
 test "a spike one sample wide survives being drawn small" {
   var levels = List.filled(1000, -8.0)
   levels[437] = -1.0
-  expect coarse.path_of(Trace { start: 0.0, spacing: 1.0, pulse: 10, levels }).contains("L4.4 10L")
+  expect coarse.path_of(Trace { start: 0.0, spacing: 1.0, pulse: 10, levels }, 0, 1000)
+    .contains("L4.4 10L")
 }
 
 test "ticks are round numbers" {

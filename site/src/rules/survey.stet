@@ -143,3 +143,17 @@ pub fn Survey.total_loss(self) -> Decibels? {
   last_line = try fit.line_before(@signal, @marks, end, @reach)
   units.decibels(first_line.level_at(0.0) - last_line.level_at(F64(end)))
 }
+
+// Returns the event that covers this distance, or else the nearest one that's within `slack` of it.
+pub fn Survey.event_near(self, meters: F64, slack: F64) -> Event? {
+  @events.filter(event => gap_to(event, meters) <= slack).min_by(event => gap_to(event, meters))
+}
+
+fn gap_to(event: Event, meters: F64) -> F64 {
+  max(0.0, max(units.to_float(event.at) - meters, meters - units.to_float(event.clear_at)))
+}
+
+// The event that most needs a look: the end of the light, or else the worst loss.
+pub fn Survey.chief_event(self) -> Event? {
+  @end() else @events.max_by(event => event.measurement()?.loss else 0)
+}

@@ -93,6 +93,11 @@ pub fn title(event: Event, found: Verdict) -> Text {
   if event.count() > 1 { "{name}, with {event.count() - 1} more" } else { name }
 }
 
+// A ghost has a distance, but nothing is there.
+pub fn place_of(route: Route, event: Event) -> Text {
+  if event.kind() is :ghost { "nowhere" } else { place(route, route.place_of(event.at)) }
+}
+
 pub fn loss_of(event: Event) -> Text {
   match event.loss {
     :measured(measured) => if event.kind() is :ghost { "none" } else { loss(measured.loss) }

@@ -2,6 +2,7 @@
 import ../drawing/frame { Frame }
 import ../job
 import ../rules/events { Event }
+import ../rules/fit { Line, Measurement }
 import ../rules/units
 import ../rules/wording
 
@@ -25,7 +26,7 @@ pub view Grid(within: Frame) {
         {"{level + 0.0}".replace("-", "−")}
       </text>
     }
-    <text class="level" x={across.from - 7.0} y={up.to - 8.0}>"dB"</text>
+    <text class="level" x={across.from - 14.0} y={up.to - 8.0}>"dB"</text>
   </g>
 }
 
@@ -40,7 +41,39 @@ pub view Clipped(within: Frame, children: view()) {
 }
 
 pub view Curve(within: Frame) {
-  <path class="curve" d={within.path_of(job.trace)}/>
+  lit = job.survey.lit_size()
+
+  <path class="noise" d={within.path_of(job.trace, lit - 1, job.trace.levels.size)}/>
+  <path class="curve" d={within.path_of(job.trace, 0, lit)}/>
+}
+
+// Each line is solid over the samples that it was fitted to. The later one is carried back,
+// dashed, to where the loss is read off.
+pub view Fit(within: Frame, measured: Measurement) {
+  (before, after) = (measured.before, measured.after)
+
+  <g class="fit">
+    <Segment within={within} line={before} from={before.span.from} to={before.span.to}/>
+    <Segment within={within} line={after} from={after.span.from} to={after.span.to}/>
+    <g class="carried">
+      <Segment within={within} line={after} from={before.span.to} to={after.span.from}/>
+    </g>
+  </g>
+}
+
+view Segment(within: Frame, line: Line, from: Int, to: Int) {
+  <line
+    x1={within.x(job.trace.meters_at(from))}
+    y1={within.y(line.level_at(F64(from)))}
+    x2={within.x(job.trace.meters_at(to))}
+    y2={within.y(line.level_at(F64(to)))}
+  />
+}
+
+pub fn hue(of: Event) -> Literal {
+  if of.kind() is :ghost { return "ghost" }
+  if of.kind() is :end and job.verdict is :broken(_) | :no_light { return "fault" }
+  if of.is_too_lossy() { "lossy" } else { "plain" }
 }
 
 // Shades the stretch of an event through which no line is fitted.

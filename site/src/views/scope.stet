@@ -1,7 +1,9 @@
 // The instrument's screen.
 import ../drawing/frame { Frame, Range }
+import ../focus
 import ../job
 import ../rules/samples
+import ./flags { Flags }
 import ./plot
 
 const plot_top = 44.0
@@ -24,7 +26,7 @@ live shown = Range { from: job.trace.start, to: job.trace.end() }
 
 live within = Frame {
   meters: @shown,
-  levels: frame.levels_within(job.trace, @shown),
+  levels: frame.levels_within(job.trace, @shown, job.survey.lit_size()),
   across: Range { from: gutter, to: @width - 10.0 },
   up: Range { from: @plot_bottom, to: plot_top },
 }
@@ -41,8 +43,12 @@ pub view Scope() {
       <plot.Grid within={@within}/>
       <plot.Clipped within={@within}>
         for event in job.survey.events { <plot.Blind within={@within} of={event}/> }
+        if focus.event?.measurement() is some(measured) {
+          <plot.Fit within={@within} measured={measured}/>
+        }
         <plot.Curve within={@within}/>
       </plot.Clipped>
+      <Flags within={@within}/>
     </svg>
   </section>
 }

@@ -1,0 +1,13 @@
+.close-up > header { flex-wrap: nowrap; }
+.close-up > header > div { display: flex; }
+
+.picture { display: block; width: 100%; max-width: 34rem; border-radius: 10px; background: var(--screen); }
+.caption { fill: var(--screen-text); text-anchor: middle; }
+.gap { fill: none; stroke: #fff; stroke-width: 1.4; }
+.picture .gap-size { fill: #fff; font-size: 13px; font-weight: 600; text-anchor: end; }
+
+p { margin: 0.7rem 0 0; }
+
+.figures { display: grid; grid-template-columns: auto 1fr; gap: 0.15rem 0.9rem; margin: 0.7rem 0 0; }
+.figures dt { margin: 0; color: var(--muted-foreground); font-weight: 400; }
+.figures dd { margin: 0; font-variant-numeric: tabular-nums; }

@@ -1,0 +1,122 @@
+// The chosen event at close range, with the lines that its loss was read from.
+import icons { Icon }
+import ../drawing/frame { Frame, Range }
+import ../focus
+import ../job
+import ../rules/fit { Line, Measurement }
+import ../rules/units
+import ../rules/wording
+import ./plot
+
+pub view CloseUp() {
+  <section class="panel close-up" aria-label="Close-up">
+    <header>
+      <h2>
+        if focus.event is some(it) {
+          <span class="event-number" data-hue={plot.hue(it)}>"{it.number}"</span>
+          <span>"{wording.title(it, job.verdict)} at {wording.distance(it.at)}"</span>
+        }
+      </h2>
+      <div>
+        <Stepper is_forward={false} label="Previous event"/>
+        <Stepper is_forward={true} label="Next event"/>
+      </div>
+    </header>
+    if focus.event is some(it) {
+      <Picture
+        span={Range { from: units.to_float(it.at), to: units.to_float(it.clear_at) }}
+        measured={it.measurement()}
+      />
+      <p class="explanation">{wording.explanation(it)}</p>
+      if it.measurement() is some(measured) { <Figures measured={measured}/> }
+      if it.is_too_lossy() {
+        <p class="warning allowance">
+          "That's over the {wording.loss(it.allowance())} that TIA-568 allows."
+        </p>
+      }
+    }
+  </section>
+}
+
+view Stepper(is_forward: Bool, label: Str) {
+  <button
+    class="ghost icon small"
+    aria-label={label}
+    disabled={focus.neighbor(is_forward) is none}
+    on.click={focus.step(is_forward)}
+  >
+    <Icon name={if is_forward { icons.chevron_right } else { icons.chevron_left }}/>
+  </button>
+}
+
+fn frame_around(span: Range, measured: Measurement?) -> Frame {
+  side = max(2.5 * span.size(), 30.0 * job.trace.spacing)
+  meters = Range {
+    from: max(job.trace.start, span.from - side),
+    to: min(job.trace.end(), span.to + side),
+  }
+
+  Frame {
+    meters,
+    levels: measured.map(it => levels_around(it))
+      else frame.levels_within(job.trace, meters, job.survey.lit_size()),
+    across: Range { from: 46.0, to: 392.0 },
+    up: Range { from: 178.0, to: 22.0 },
+  }
+}
+
+// A spike can be a hundred times as tall as its loss, so it's left to run out of the picture.
+fn levels_around(measured: Measurement) -> Range {
+  at = F64(measured.before.span.to)
+  (before, after) = (measured.before.level_at(at), measured.after.level_at(at))
+  drift =
+    measured.before.slope.abs() * 4.0 * F64(measured.after.span.from - measured.before.span.to)
+  room =
+    max(0.6 * (before - after).abs(), max(0.1, 8.0 * F64(measured.margin.units) / 1000.0)) + drift
+  Range { from: min(before, after) - room, to: max(before, after) + room }
+}
+
+view Picture(span: Range, measured: Measurement?) {
+  live within = frame_around(span, measured)
+
+  <svg class="picture" viewBox="0 0 400 200" role="img" aria-label="The trace at close range">
+    <plot.Grid within={@within}/>
+    <plot.Clipped within={@within}>
+      for it in job.survey.events { <plot.Blind within={@within} of={it}/> }
+      if measured is some(lines) { <plot.Fit within={@within} measured={lines}/> }
+      <plot.Curve within={@within}/>
+      if measured is some(lines) { <Gap within={@within} measured={lines}/> }
+    </plot.Clipped>
+    <text class="caption" x={@within.x(span.value_at(0.5))} y="15">"not fitted"</text>
+  </svg>
+}
+
+// The distance between the two lines, which is the loss.
+view Gap(within: Frame, measured: Measurement) {
+  at = measured.before.span.to
+  x = within.x(job.trace.meters_at(at))
+  (top, bottom) =
+    (within.y(measured.before.level_at(F64(at))), within.y(measured.after.level_at(F64(at))))
+
+  <path class="gap" d="M{x - 4.0} {top}h8m-4 0V{bottom}m-4 0h8"/>
+  <text class="gap-size" x={x - 8.0} y={max(top, bottom) + 17.0}>
+    {wording.loss(measured.loss)}
+  </text>
+}
+
+view Figures(measured: Measurement) {
+  <dl class="figures">
+    <dt>"Loss"</dt>
+    <dd><strong>"{wording.figure(measured.loss)} ± {wording.loss(measured.margin)}"</strong></dd>
+    <dt>"Line before"</dt>
+    <dd>{describe(measured.before)}</dd>
+    <dt>"Line after"</dt>
+    <dd>{describe(measured.after)}</dd>
+  </dl>
+}
+
+fn describe(line: Line) -> Text {
+  (from, to) = (job.trace.distance_at(line.span.from), job.trace.distance_at(line.span.to - 1))
+  per_kilometer = units.decibels(-line.slope * 1000.0 / job.trace.spacing)
+  "{wording.distance(from)} to {wording.distance(to)}, falling {wording.loss(per_kilometer)}/km"
+}

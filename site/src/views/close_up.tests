@@ -1,0 +1,61 @@
+import test_tabs { BrowserTab, css, open_tab }
+
+with test_tabs
+
+fn heading(tab: BrowserTab) -> List<Text> { tab.texts(css(".close-up h2 span:last-child")) }
+
+fn number_in(tab: BrowserTab, selector: Str, name: Str) -> F64 {
+  tab.attribute(css(selector), name)?.to_float() else panic("{selector} has no {name}")
+}
+
+test "the break is shown first, and the arrows stop at each end" {
+  tab = open_tab("/")
+  expect heading(tab) == ["Break at 5,411 m"]
+  tab.click("Next event")
+  expect heading(tab) == ["Ghost at 7,340 m"] and tab.is_disabled("Next event")
+  for _ in 0..7 { tab.click("Previous event") }
+  expect heading(tab) == ["Launch at 0 m"] and tab.is_disabled("Previous event")
+}
+
+test "a connector's lines stop at its blind stretch, and at its neighbors" {
+  tab = open_tab("/")
+  tab.click("Event 3, Connector")
+  expect tab.has_text(css(".explanation"), "blinds the receiver for 43 m")
+  expect tab.texts(css(".figures dd")) == [
+    "0.52 ± 0.01 dB",
+    "929 m to 1,928 m, falling 0.35 dB/km",
+    "1,972 m to 2,738 m, falling 0.35 dB/km",
+  ]
+
+  (left, width) = (
+    number_in(tab, ".picture .blind:nth-of-type(3)", "x"),
+    number_in(tab, ".picture .blind:nth-of-type(3)", "width"),
+  )
+  expect number_in(tab, ".picture .fit > line:nth-child(1)", "x2") == left
+  expect number_in(tab, ".picture .fit > line:nth-child(2)", "x1").is_near(left + width, 0.11)
+  expect number_in(tab, ".picture .fit > line:nth-child(2)", "y1")
+    > number_in(tab, ".picture .fit > line:nth-child(1)", "y2")
+}
+
+test "a ghost is explained, and a real loss in a ghost's place isn't dismissed" {
+  tab = open_tab("/")
+  tab.click("Hall of mirrors")
+  tab.click("Event 3, Ghost")
+  expect tab.has_text(css(".explanation"), "an echo of the reflection at 1,202 m")
+  expect tab.count(css(".echo")) == 1
+  tab.click("Event 5, Connector")
+  expect tab.has_text(css(".explanation"), "a ghost takes no light and this does, so it's real")
+  expect tab.texts(css(".allowance")) == ["That's over the 0.75 dB that TIA-568 allows."]
+  expect tab.count(css(".echo")) == 0
+}
+
+test "the choice follows a group as a shorter pulse parts it, but not to another trace" {
+  tab = open_tab("/")
+  tab.click("Crowded cabinet")
+  tab.click("Event 3, 2 events together")
+  expect tab.texts(css(".figures strong")) == ["0.65 ± 0.01 dB"]
+  tab.click("30 ns")
+  expect heading(tab) == ["Connector at 1,952 m"]
+  tab.click("After the storm")
+  expect heading(tab) == ["Break at 5,411 m"]
+}

@@ -1,0 +1,1 @@
+.row-link { display: inline-flex; align-items: center; gap: 0.55rem; font-weight: 500; }
