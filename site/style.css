@@ -1,7 +1,7 @@
 @import "stet/look";
 
 /* Single-mode fiber comes in a yellow jacket. */
-@palette { color: #e6a700; gray: cool; buttons: ink }
+@palette { color: #e6a700; gray: neutral; buttons: ink }
 
 :root {
   --radius: 10px;
@@ -54,7 +54,6 @@ svg text { font-size: 11px; font-variant-numeric: tabular-nums; }
 h2 { font-size: 1.05rem; }
 
 .panel {
-  --background: var(--card);
   min-width: 0;
   padding: 1rem 1.2rem;
   border: 1px solid var(--border);

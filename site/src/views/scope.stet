@@ -5,6 +5,7 @@ import ../job
 import ../rules/samples
 import ./flags { Flags }
 import ./plot
+import ./route_strip { RouteStrip }
 
 const plot_top = 44.0
 const gutter = 40.0
@@ -22,6 +23,9 @@ task follow_window {
 }
 
 live plot_bottom = if @width < 600.0 { 250.0 } else { 300.0 }
+live strip_top = @plot_bottom + 24.0
+live has_route = not job.route.poles.is_empty()
+live height = @strip_top + (if @has_route { route_strip.strip_height } else { 0.0 })
 live shown = Range { from: job.trace.start, to: job.trace.end() }
 
 live within = Frame {
@@ -34,12 +38,7 @@ live within = Frame {
 pub view Scope() {
   <section class="scope dark" aria-label="Trace">
     <header><Pulses/></header>
-    <svg
-      class="chart"
-      viewBox="0 0 {@width} {@plot_bottom + 24.0}"
-      role="img"
-      aria-label="The trace"
-    >
+    <svg class="chart" viewBox="0 0 {@width} {@height}" role="img" aria-label="The trace">
       <plot.Grid within={@within}/>
       <plot.Clipped within={@within}>
         for event in job.survey.events { <plot.Blind within={@within} of={event}/> }
@@ -49,6 +48,7 @@ pub view Scope() {
         <plot.Curve within={@within}/>
       </plot.Clipped>
       <Flags within={@within}/>
+      if @has_route { <RouteStrip above={@within} top={@strip_top}/> }
     </svg>
   </section>
 }

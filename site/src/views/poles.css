@@ -1,0 +1,12 @@
+.poles { fill: none; stroke-width: 1.1; }
+.poles.large { stroke-width: 2.2; }
+.timber { stroke: #8a7a66; }
+.large .timber { stroke-width: 3.5; stroke-linecap: round; }
+.wire { stroke: #4a5a75; }
+.wire.lit { stroke: var(--light); }
+.coil { stroke: var(--coil); stroke-width: 1.6; }
+.large .coil { stroke-width: 3; }
+text { fill: var(--screen-text); text-anchor: middle; }
+
+.break-mark circle { fill: var(--fault); }
+.break-mark path { stroke: var(--screen); stroke-width: 1.8; stroke-linecap: round; }
