@@ -1,4 +1,5 @@
 import test_tabs { css, open_tab }
+import ./rules/route
 
 with test_tabs
 
@@ -22,3 +23,20 @@ test "another mystery is another trace" {
   tab.click("Another mystery")
   expect tab.attribute(css(".chart .curve"), "d") != first
 }
+
+// Pole 60 has 460 m of coils before it, and 5,411 m of fiber at 1.5% is 5,331 m of cable.
+test "the working takes the slack and the coils off the fiber" {
+  tab = open_tab("/")
+  expect tab.texts(css(".working dd")) == ["5,411 m", "− 80 m", "− 460 m", "= 4,871 m"]
+}
+
+test "the sketch has the poles on each side of the break, and how far it is from both" {
+  tab = open_tab("/")
+  expect tab.texts(css(".sketch .poles text")) == ["Pole 59", "Pole 60", "Pole 61", "Pole 62"]
+  span = job_route().poles[61].at - job_route().poles[60].at
+  expect tab.texts(css(".sketch .measure text")) == ["34 m", "{(span - 34).to_int(:half_up)} m"]
+  tab.click("The chewed coil")
+  expect tab.texts(css(".sketch .measure text")) == ["64 m into a 120 m coil"]
+}
+
+fn job_route() -> route.Route { Sample.storm.site().route }

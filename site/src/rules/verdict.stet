@@ -91,3 +91,24 @@ fn estimate_end(trace: Trace, end: Event) -> Estimate {
   to = max(min(end.last_at + doubt, 1_000_000), hidden)
   Estimate { from: max(0, end.at - doubt), likely: end.at, to }
 }
+
+// The place where the light ends, if the verdict names one.
+pub fn Verdict.end(self) -> Location? {
+  match self {
+    :broken(location) | :whole(location) | :unclear(location) | :beyond_route(location) => location
+    :no_light | :no_route(_) | :fades(_) | :runs_off(_) => none
+  }
+}
+
+// How a length of fiber comes down to a length of route, in whole meters.
+pub data Working { fiber: Int, slack: Int, coils: Int, route: Int }
+
+pub fn working(route: Route, location: Location) -> Working {
+  // Rounding doesn't spoil the subtraction that's shown.
+  claim result.fiber - result.slack - result.coils == result.route
+
+  fiber = location.fiber.to_int(:half_up)
+  cable = route.cable_for(location.fiber).to_int(:half_up)
+  along = location.place.along.to_int(:half_up)
+  Working { fiber, slack: fiber - cable, coils: cable - along, route: along }
+}

@@ -22,3 +22,13 @@
 }
 
 .advice { margin: 0.3rem 0 0; font-size: 1.02rem; }
+
+.working { display: flex; flex-wrap: wrap; gap: 0.4rem clamp(0.6rem, 2vw, 1.1rem); margin: 0; }
+.working div { display: flex; flex-direction: column-reverse; align-items: end; }
+.working dt { margin: 0; color: var(--muted-foreground); font-size: 0.8rem; font-weight: 400; }
+.working dd { margin: 0; font-size: clamp(0.95rem, 2vw, 1.15rem); font-weight: 600; }
+.working .coils dd { color: light-dark(#0b7483, var(--coil)); }
+
+@media (width < 900px) {
+  .summary { grid-auto-flow: row; }
+}

@@ -1,7 +1,8 @@
 // The answer: whether the fiber is broken, and where to go.
 import ../job
-import ../rules/verdict { Verdict }
+import ../rules/verdict { Location, Verdict }
 import ../rules/wording
+import ./sketch { Sketch }
 
 table tone(found: Verdict) -> Literal {
   :broken(_) or :no_light => "danger"
@@ -16,6 +17,19 @@ pub view Summary() {
         <h2>{wording.headline(job.route, job.verdict)}</h2>
         <p class="advice">{wording.advice(job.route, job.verdict)}</p>
       </div>
+      if job.verdict.end() is some(location) { <Working location={location}/> }
     </div>
+    if job.verdict.end() is some(location) { <Sketch location={location}/> }
   </section>
+}
+
+view Working(location: Location) {
+  sum = verdict.working(job.route, location)
+
+  <dl class="working">
+    <div><dt>"of fiber"</dt><dd>"{sum.fiber.with_commas()} m"</dd></div>
+    <div><dt>"of slack"</dt><dd>"− {sum.slack.with_commas()} m"</dd></div>
+    <div class="coils"><dt>"in spare coils"</dt><dd>"− {sum.coils.with_commas()} m"</dd></div>
+    <div><dt>"along the route"</dt><dd>"= {sum.route.with_commas()} m"</dd></div>
+  </dl>
 }
