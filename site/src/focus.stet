@@ -1,15 +1,20 @@
 // What the person is looking at. It's kept as a distance, and not as an event's number, so that it
 // stays put when another pulse width joins or parts the events.
+import ./drawing/frame { Range }
 import ./job
 import ./rules/events { Event }
 import ./rules/units
 
+// Closer than this, there would be too few samples to see a shape.
+const fewest_samples = 40.0
+
 var chosen: F64? = none
+var zoom: Range? = none
 
 task start_over {
   restart on job.opened_count
 
-  @chosen = none
+  (@chosen, @zoom) = (none, none)
 }
 
 pub live event = if @chosen is some(meters) {
@@ -18,7 +23,48 @@ pub live event = if @chosen is some(meters) {
   job.survey.chief_event()
 }
 
-pub fn choose(wanted: Event) { @chosen = units.to_float(wanted.at) }
+// The sample that was chosen, if there's no event there.
+pub live spot = if @event is none {
+  @chosen.map(meters => job.trace.index_at(meters))
+} else {
+  none
+}
+
+pub live measurement = if @spot is some(index) {
+  job.survey.measure_at(index)
+} else {
+  @event?.measurement()
+}
+
+live whole = Range { from: job.trace.start, to: job.trace.end() }
+live narrowest = fewest_samples * job.trace.spacing
+
+// The meters of fiber that are on the screen.
+pub live shown = @zoom else @whole
+pub live can_zoom_in = @shown.size() > 1.01 * @narrowest
+pub live can_zoom_out = @shown.size() < 0.99 * @whole.size()
+
+pub fn move(scale: F64, share: F64, shift: F64) {
+  @zoom = @shown.zoomed(scale, share, shift, @whole, @narrowest)
+}
+
+// Zooms about whatever is chosen, if that's on the screen.
+pub fn magnify(scale: F64) {
+  meters = @event.map(it => units.to_float(it.at)) else @chosen else -1.0
+  share = if @shown.has(meters) { @shown.share_at(meters) } else { 0.5 }
+  move(scale, share, share - 0.5)
+}
+
+pub fn choose(wanted: Event) {
+  meters = units.to_float(wanted.at)
+  @chosen = meters
+  if not @shown.has(meters) { move(1.0, 0.5, @shown.share_at(meters) - 0.5) }
+}
+
+// Chooses the event that's within `slack` of this distance, or else the spot itself.
+pub fn choose_near(meters: F64, slack: F64) {
+  @chosen = job.survey.event_near(meters, slack).map(it => units.to_float(it.at)) else meters
+}
 
 // Goes on to the next event, or back to the one before.
 pub fn step(is_forward: Bool) {

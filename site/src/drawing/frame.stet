@@ -13,6 +13,14 @@ pub fn Range.share_at(self, value: F64) -> F64 { (value - @from) / @size() }
 
 pub fn Range.value_at(self, share: F64) -> F64 { @from + share * @size() }
 
+// Magnifies the range by `scale` about the point that's `share` of the way along it, and then
+// slides it on by `shift` of its size. It stays within `whole`, and at least `least` in size.
+pub fn Range.zoomed(self, scale: F64, share: F64, shift: F64, whole: Range, least: F64) -> Range {
+  size = min(max(@size() / max(scale, 1e-9), least), whole.size())
+  from = max(whole.from, min(@value_at(share) + (shift - share) * size, whole.to - size))
+  Range { from, to: from + size }
+}
+
 pub data Frame { meters: Range, levels: Range, across: Range, up: Range }
 
 pub fn Frame.x(self, meters: F64) -> F64 { @across.value_at(@meters.share_at(meters)).round_to(1) }

@@ -24,3 +24,11 @@ test "ticks are round numbers" {
 test "crowded labels are moved apart, and stay in the picture" {
   expect spread([10.0, 12.0, 95.0, 99.0], 20.0, 100.0) == [10.0, 30.0, 80.0, 100.0]
 }
+
+test "zooming keeps the point under the pointer, and stays within the trace" {
+  whole = range(0.0, 1000.0)
+  expect whole.zoomed(2.0, 0.8, 0.0, whole, 10.0) == range(400.0, 900.0)
+  expect whole.zoomed(1e6, 0.5, 0.0, whole, 10.0) == range(495.0, 505.0)
+  expect range(400.0, 900.0).zoomed(1.0, 0.5, 0.9, whole, 10.0) == range(500.0, 1000.0)
+  expect range(400.0, 900.0).zoomed(0.0, 0.5, 0.0, whole, 10.0) == whole
+}

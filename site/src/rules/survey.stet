@@ -157,3 +157,15 @@ fn gap_to(event: Event, meters: F64) -> F64 {
 pub fn Survey.chief_event(self) -> Event? {
   @end() else @events.max_by(event => event.measurement()?.loss else 0)
 }
+
+// Measures the loss where no event was found, as for a splice that's too good to be noticed.
+pub fn Survey.measure_at(self, index: Size) -> Measurement? {
+  claim if result is some(measured) { measured.avoids(@marks) }
+
+  span = Span { from: index, to: index + @signal.shortest_fit() }
+  if span.to > @lit_size() { return none }
+
+  // An event inside the span would be measured as if it were here.
+  if marks.clear_after(@marks, span.from, span.to) != span { return none }
+  fit.measure(@signal, @marks, span, @reach)
+}

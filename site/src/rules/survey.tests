@@ -83,3 +83,10 @@ test "a loss over its allowance is flagged" {
   flags = Survey(shoot(fiber)).events.map(event => event.is_too_lossy())
   expect flags == [false, false, true, false, true]
 }
+
+test "a splice that's too good to be found can still be measured" {
+  survey = Survey(shoot([splice(1500.0, 0.025), connector(3000.0, 0.5), cut(4000.0)]))
+  expect kinds(survey) == [:launch, :connector, :end]
+  expect ((survey.measure_at(1500)?.loss else 0) - 0.025).abs() <= 0.003
+  expect survey.measure_at(each(2990, 3010, 3040, 5000)) is none
+}

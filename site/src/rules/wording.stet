@@ -38,7 +38,7 @@ pub fn place(route: Route, spot: Place) -> Text {
 
 pub fn search(route: Route, location: Location) -> Text {
   (from, to) = (place(route, location.earliest), place(route, location.latest))
-  if from == to { return "There's only one place to look, {from}." }
+  if from == to { return "The whole margin of error is {from}." }
   "Search from {as_limit(from)} to {as_limit(to)}."
 }
 

@@ -30,7 +30,7 @@ test "a place is named from the pole behind it" {
 test "a search names both of its limits, unless they're the same" {
   expect searching(90, 120) == "Search from 80 m past A to the coil at B."
   expect searching(10, 20) == "Search from A to 10 m past A."
-  expect searching(105, 125) == "There's only one place to look, in the coil at B."
+  expect searching(105, 125) == "The whole margin of error is in the coil at B."
 }
 
 test "an echo's path is told in order" {

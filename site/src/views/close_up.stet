@@ -15,6 +15,8 @@ pub view CloseUp() {
         if focus.event is some(it) {
           <span class="event-number" data-hue={plot.hue(it)}>"{it.number}"</span>
           <span>"{wording.title(it, job.verdict)} at {wording.distance(it.at)}"</span>
+        } else if focus.spot is some(index) {
+          <span>"Your mark at {wording.distance(job.trace.distance_at(index))}"</span>
         }
       </h2>
       <div>
@@ -34,8 +36,34 @@ pub view CloseUp() {
           "That's over the {wording.loss(it.allowance())} that TIA-568 allows."
         </p>
       }
+    } else if focus.spot is some(index) {
+      <Spot index={index}/>
     }
   </section>
+}
+
+view Spot(index: Int) {
+  live to = focus.measurement?.after.span.from else index
+  live place = wording.place(job.route, job.route.place_of(job.trace.distance_at(index)))
+
+  <Picture
+    span={Range { from: job.trace.meters_at(index), to: job.trace.meters_at(@to) }}
+    measured={focus.measurement}
+  />
+  if focus.measurement is some(measured) {
+    <p class="explanation">
+      "This is {@place}. No event was found here, but a very good splice may still show."
+    </p>
+    <Figures measured={measured}/>
+  } else if index >= job.survey.lit_size() {
+    <p class="explanation">
+      "This is {@place}. There's only noise here, so there's nothing to measure."
+    </p>
+  } else {
+    <p class="explanation">
+      "This is {@place}. It's too near an event or an end for a line on each side."
+    </p>
+  }
 }
 
 view Stepper(is_forward: Bool, label: Str) {
@@ -87,7 +115,9 @@ view Picture(span: Range, measured: Measurement?) {
       <plot.Curve within={@within}/>
       if measured is some(lines) { <Gap within={@within} measured={lines}/> }
     </plot.Clipped>
-    <text class="caption" x={@within.x(span.value_at(0.5))} y="15">"not fitted"</text>
+    if span.size() > 0.0 {
+      <text class="caption" x={@within.x(span.value_at(0.5))} y="15">"not fitted"</text>
+    }
   </svg>
 }
 

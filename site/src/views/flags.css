@@ -10,3 +10,5 @@
 .flag.chosen .digits { fill: var(--screen); }
 
 .echo { fill: none; stroke: var(--ghost); stroke-width: 1.5; stroke-linecap: round; }
+.flag circle, .flag text { cursor: pointer; }
+.flag path { pointer-events: none; }

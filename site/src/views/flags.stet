@@ -25,7 +25,15 @@ pub view Flags(within: Frame) {
   for i, it in @shown {
     x = @places.get(i) else continue
     has_room = (@places.get(i + 1) else within.across.to + 10.0) - x >= room_for_words
-    <g class="flag" class.chosen={focus.event?.number == it.number} data-hue={plot.hue(it)}>
+    <g
+      class="flag"
+      class.chosen={focus.event?.number == it.number}
+      data-hue={plot.hue(it)}
+      on.pointerdown={
+        event.stop_propagation()
+        focus.choose(it)
+      }
+    >
       <path d="M{x} {flag_y}v10L{within.x(units.to_float(it.at))} {within.up.to}V{within.up.from}"/>
       <circle cx={x} cy={flag_y} r="10"/>
       <text class="digits" x={x} y={flag_y + 4.0}>"{it.number}"</text>

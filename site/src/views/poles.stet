@@ -22,7 +22,7 @@ pub view Poles(within: Frame) {
     <path class="timber" d={@line.timber_path()}/>
     <path class="wire" d={@line.wire_path()}/>
     <plot.Clipped
-      within={Frame { ..within, across: Range { from: within.across.from, to: @lit_right } }}
+      within={Frame { ..within, across: Range { from: within.across.from - 20.0, to: @lit_right } }}
     >
       <path class="wire lit" d={@line.wire_path()}/>
     </plot.Clipped>

@@ -10,4 +10,19 @@
 .scope > header { display: flex; flex-wrap: wrap; align-items: center; gap: 0.4rem 1.2rem; padding: 0 0.6rem; }
 .pulses { display: flex; align-items: center; gap: 0.5rem; }
 
-.chart { display: block; width: 100%; height: auto; }
+.readout { flex: 1; min-width: 0; margin: 0; overflow: hidden; text-overflow: ellipsis; white-space: nowrap; }
+.readout { font-variant-numeric: tabular-nums; }
+.hint { color: var(--screen-text); font-size: 0.85rem; }
+
+.zoom { margin-inline-start: auto; }
+.zoom > :global(*) { position: static; }
+
+.chart { display: block; width: 100%; height: auto; cursor: crosshair; touch-action: pan-y; user-select: none; }
+.chart:focus:not(:focus-visible) { outline: none; }
+.chart:focus-visible { outline-offset: -2px; border-radius: 10px; }
+.spot { stroke: var(--fit); stroke-width: 1.2; }
+.hovered { fill: var(--screen); stroke: #fff; stroke-width: 1.5; }
+
+@media (width < 700px) {
+  .readout { flex-basis: 100%; order: 1; }
+}
