@@ -96,3 +96,10 @@ h2 { font-size: 1.05rem; }
   font-size: 0.78rem;
   font-weight: 700;
 }
+
+/* The whole page takes a dropped file. */
+.drop-zone.page { min-height: 100dvh; border-radius: 0; outline-offset: -6px; }
+
+dialog:has(.pasted) { width: min(36rem, 100% - 1rem); max-width: none; }
+textarea.pasted { height: 11rem; font-family: ui-monospace, monospace; font-size: 0.85rem; field-sizing: fixed; }
+.outcome { min-height: 3em; margin: 0; overflow-wrap: anywhere; }

@@ -1,43 +1,63 @@
 // A page that reads a fiber's reflectometer trace, and says which pole to drive to.
 import icons { Icon }
+import uploads
+import widgets/dialog
 import widgets/tabs
 import ./job
-import ./rules/samples { Sample }
 import ./views/close_up { CloseUp }
 import ./views/event_table { EventTable }
 import ./views/scope { Scope }
+import ./views/story { Story }
 import ./views/summary { Summary }
+import ./views/trace_dialog { TraceDialog }
 
 view Page() {
-  <main>
-    <header class="masthead">
-      <h1><Icon name={icons.activity}/>"Fiber Cable Fault Trace"</h1>
-    </header>
-    <tabs.Tabs
-      id="jobs"
-      aria-label="Traces"
-      items={Sample.all}
-      selected={job.sample}
-      on.select={job.open(value)}
+  <div
+    on.paste={
+      if not event.in_text_field and event.text.has('\n') { trace_dialog.open(text: event.text) }
+    }
+  >
+    <uploads.DropZone
+      class="page"
+      on.files={if value.first() is some(file) { trace_dialog.open_file(file) }}
     >
-      view label(sample) { {sample.title} }
-    </tabs.Tabs>
-    <tabs.Panel id="jobs" class="job">
-      <Story/>
-      <Summary/>
-      <Scope/>
-      <div class="findings"><EventTable/><CloseUp/></div>
-    </tabs.Panel>
-  </main>
+      <main>
+        <Masthead/>
+        <Job/>
+      </main>
+    </uploads.DropZone>
+    <TraceDialog/>
+    <dialog.ConfirmDialog/>
+  </div>
 }
 
-view Story() {
-  <div class="story">
-    <p>{job.sample.story}</p>
-    if job.sample is :mystery {
-      <button class="small" on.click={job.new_mystery()}>
-        <Icon name={icons.dices}/>"Another mystery"
+view Masthead() {
+  <header class="masthead">
+    <h1><Icon name={icons.activity}/>"Fiber Cable Fault Trace"</h1>
+    <div class="row">
+      <button class="primary" on.click={trace_dialog.open()}>
+        <Icon name={icons.clipboard_paste}/>"Paste a trace"
       </button>
+    </div>
+  </header>
+}
+
+view Job() {
+  <tabs.Tabs
+    id="jobs"
+    aria-label="Traces"
+    items={job.sources}
+    selected={job.source}
+    on.select={if value != job.source { job.open(value) }}
+  >
+    view label(source) {
+      if source is :sample(sample) { {sample.title} } else { "Your trace" }
     }
-  </div>
+  </tabs.Tabs>
+  <tabs.Panel id="jobs" class="job">
+    <Story/>
+    <Summary/>
+    <Scope/>
+    <div class="findings"><EventTable/><CloseUp/></div>
+  </tabs.Panel>
 }

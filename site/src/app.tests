@@ -1,5 +1,6 @@
 import test_tabs { css, open_tab }
 import ./rules/route
+import ./rules/samples { Sample }
 
 with test_tabs
 

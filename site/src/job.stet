@@ -1,31 +1,71 @@
 // The job in hand: a trace, its route, and all that follows from the two.
-import ./rules/samples { Sample }
+import json { Json }
+import storage
+import ./rules/route as routes { Route }
+import ./rules/samples { Sample, Site }
 import ./rules/survey { Survey }
-import ./rules/trace { Nanoseconds }
+import ./rules/trace { Nanoseconds, Trace }
 import ./rules/verdict as verdicts
 
-pub var sample = Sample.storm
+pub type Source = sample(Sample) | own
+
+data SavedTrace { name: Text = "", trace: Trace? = none }
+SavedTrace is Json
+
+live saved =
+  storage.slot("trace", SavedTrace {}, on.outside_change: if @source is :own { @opened_count += 1 })
+
+// Until the person chooses, the page shows their own trace if there is one.
+var wanted = Source.own
 var sample_pulse: Nanoseconds = 100
 var mystery_seed = Random.below(1_000_000)
 
 // This changes whenever another trace is opened, but not when the same fiber is shot again.
 pub var opened_count = 0
 
-pub live site = @sample.site(seed: @mystery_seed)
-pub live trace = @site.shoot(@sample_pulse)
-pub live route = @site.route
+live has_own = @saved.value.trace is not none
+pub live own_name = @saved.value.name
+pub live source: Source = if @wanted is :own and not @has_own { :sample(:storm) } else { @wanted }
+
+pub live sources =
+  Sample.all.map(it => Source.sample(it)) + (if @has_own { [Source.own] } else { [] })
+
+// What's really on the fiber, which is only known for a sample.
+pub live site: Site? = if @source is :sample(it) { it.site(seed: @mystery_seed) } else { none }
+
+pub live trace =
+  @site?.shoot(@sample_pulse) else @saved.value.trace else panic("there's always a source")
+
+pub live route = @site?.route else Route()
 pub live survey = Survey(@trace)
 pub live verdict = verdicts.judge(@trace, @survey, @route)
 
-pub fn open(chosen: Sample) {
-  @sample = chosen
+pub fn open(chosen: Source) {
+  @wanted = chosen
   @sample_pulse = 100
   @opened_count += 1
 }
 
 pub fn new_mystery() {
   @mystery_seed = Random.below(1_000_000)
-  open(:mystery)
+  open(:sample(:mystery))
 }
 
-pub fn set_pulse(pulse: Nanoseconds) { @sample_pulse = pulse }
+pub fn open_own(name: Str, opened: Trace) {
+  @saved.set(SavedTrace { name, trace: opened })
+  open(:own)
+}
+
+pub fn forget_own() {
+  @saved.set(SavedTrace {})
+  open(:sample(:storm))
+}
+
+// A sample is shot again. The person's own trace is only read again, as if it had this pulse.
+pub fn set_pulse(pulse: Nanoseconds) {
+  if @source is :own {
+    @saved.change(it => if edit it.trace is some(own) { own.pulse = pulse })
+  } else {
+    @sample_pulse = pulse
+  }
+}

@@ -41,7 +41,7 @@ spec fn is_sound(
   match loss {
     :measured(measured) => measured.flanks(span) and measured.avoids(all_marks)
     // Only a spike beyond the end of the light is excused from being measured.
-    :unlit => ending is :stops and span.from >= signal.levels.size
+    :unlit => ending is :stops and span.from > signal.levels.size
     :total => ending is :stops
     :unknown => true
   }
@@ -78,7 +78,7 @@ fn loss_across(span: Span, all_marks: [Mark], signal: Signal, ending: Ending, re
   }
 
   if ending is not :stops { return :unknown }
-  if span.from < signal.levels.size { :total } else { :unlit }
+  if span.from <= signal.levels.size { :total } else { :unlit }
 }
 
 fn describe(number: Int, cluster: Cluster, loss: Loss, trace: Trace, mirrors: [Mirror]) -> Event {

@@ -90,3 +90,10 @@ test "a splice that's too good to be found can still be measured" {
   expect ((survey.measure_at(1500)?.loss else 0) - 0.025).abs() <= 0.003
   expect survey.measure_at(each(2990, 3010, 3040, 5000)) is none
 }
+
+test "a break can go from full light to none between two samples" {
+  var abrupt = shoot([cut(3000.0)])
+  for i in 3000..3040 { abrupt.levels[i] = -32.0 }
+  expect kinds(Survey(abrupt)) == [:launch, :end]
+  expect 2998 <= (Survey(abrupt).end()?.at else 0) <= 3000
+}

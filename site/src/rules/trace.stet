@@ -1,4 +1,5 @@
 // What the instrument records: the level of the returning light, at evenly spaced distances.
+import json { Json }
 import ./units { Length }
 
 pub const min_samples = 50
@@ -11,6 +12,8 @@ pub const meters_per_nanosecond = 0.102
 // `start` and `spacing` are in meters. `levels` are in one-way decibels, as instruments show them.
 pub data Trace { start: F64, spacing: F64, pulse: Nanoseconds, levels: List<F64> }
   where spacing > 0.0 and levels.size >= min_samples
+
+pub Trace is Json
 
 pub fn Trace.meters_at(self, index: Int) -> F64 { @start + F64(index) * @spacing }
 

@@ -8,7 +8,7 @@
 }
 
 .scope > header { display: flex; flex-wrap: wrap; align-items: center; gap: 0.4rem 1.2rem; padding: 0 0.6rem; }
-.pulses { display: flex; align-items: center; gap: 0.5rem; }
+
 
 .readout { flex: 1; min-width: 0; margin: 0; overflow: hidden; text-overflow: ellipsis; white-space: nowrap; }
 .readout { font-variant-numeric: tabular-nums; }

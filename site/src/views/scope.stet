@@ -4,11 +4,11 @@ import extra/zoomable/buttons
 import ../drawing/frame { Frame, Range }
 import ../focus
 import ../job
-import ../rules/samples
 import ../rules/units
 import ../rules/wording
 import ./flags { Flags }
 import ./plot
+import ./pulses { Pulses }
 import ./route_strip { RouteStrip }
 
 const plot_top = 44.0
@@ -152,21 +152,4 @@ view Readout() {
       </span>
     }
   </p>
-}
-
-view Pulses() {
-  <div class="pulses">
-    <span class="muted">"Pulse"</span>
-    <div class="segmented" role="group" aria-label="Pulse width">
-      for pulse in samples.pulses {
-        <button
-          class="small"
-          aria-pressed={pulse == job.trace.pulse}
-          on.click={job.set_pulse(pulse)}
-        >
-          "{pulse} ns"
-        </button>
-      }
-    </div>
-  </div>
 }

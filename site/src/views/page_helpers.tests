@@ -1,0 +1,28 @@
+import test_tabs { BrowserTab, css }
+
+// A trace that's written by hand, and owes nothing to the simulator. It has a point every 2 m, a
+// 0.25 dB splice at 400 m, a 0.6 dB connector at 800 m, and a break at 1,200 m.
+pub fn hand_made_trace() -> Text {
+  rows = List.filled_by(800, i => "{2 * i},{level_at(2 * i).to_fixed(3)}")
+  "Pulse width 100 ns\nDistance (m),Level (dB)\n" + rows.join("\n")
+}
+
+fn level_at(meters: Int) -> F64 {
+  if meters >= 1200 { return -40.0 + F64(meters * meters % 7) / 2.0 }
+  losses = (if meters >= 400 { 0.25 } else { 0.0 }) + (if meters >= 800 { 0.6 } else { 0.0 })
+  spike = if 800 <= meters < 810 { 5.0 } else { 0.0 }
+  -10.0 - 0.0002 * F64(meters) - losses + spike
+}
+
+pub fn fill_in(tab: BrowserTab, text: Str) {
+  tab.type("Distances and levels", "")
+  tab.paste("Distances and levels", text)
+}
+
+pub fn paste_trace(tab: BrowserTab, text: Str = hand_made_trace()) {
+  tab.click("Paste a trace")
+  fill_in(tab, text)
+  tab.click("Read the trace")
+}
+
+pub fn headline(tab: BrowserTab) -> Text { tab.texts(css(".summary h2")).join("") }

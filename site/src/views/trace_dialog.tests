@@ -1,0 +1,93 @@
+import test_tabs { css, open_tab }
+import ./page_helpers { fill_in, hand_made_trace, headline, paste_trace }
+
+with test_tabs
+
+test "a pasted trace is read, and is there after a reload" {
+  tab = open_tab("/")
+  paste_trace(tab)
+  expect headline(tab) == "The fiber ends at 1,200 m"
+  expect tab.texts(css(".events tbody td:nth-child(3)"))
+    == ["not measured", "0.25 dB", "0.60 dB", "all"]
+  tab.reload()
+  expect headline(tab) == "The fiber ends at 1,200 m"
+}
+
+test "the preview follows the text and the settings" {
+  tab = open_tab("/")
+  tab.click("Paste a trace")
+  expect tab.is_disabled("Read the trace")
+  tab.type("Distances and levels", "0,1\n1,what")
+  expect tab.texts(css(".outcome")) == ["Line 2 should be a distance and a level, but is “1,what”."]
+  expect tab.is_disabled("Read the trace")
+
+  fill_in(tab, hand_made_trace())
+  expect tab.texts(css(".outcome"))
+    == ["800 points in meters, out to 1,598 m. The pulse is 100 ns."]
+  tab.type("Distances are in", "feet")
+  tab.type("Pulse width in ns", "30")
+  expect tab.texts(css(".outcome")) == ["800 points in feet, out to 487 m. The pulse is 30 ns."]
+}
+
+test "canceling changes nothing, and leaves nothing for next time" {
+  tab = open_tab("/")
+  tab.click("Paste a trace")
+  fill_in(tab, hand_made_trace())
+  tab.type("Pulse width in ns", "30")
+  tab.click("Cancel")
+  expect headline(tab) == "Break 34 m past Pole 60" and not tab.is_visible("Your trace")
+  tab.click("Paste a trace")
+  expect tab.value("Distances and levels") == "" and tab.value("Pulse width in ns") == ""
+}
+
+test "a trace can be pasted or dropped anywhere on the page" {
+  tab = open_tab("/")
+  tab.paste(css(".chart"), hand_made_trace())
+  expect tab.is_enabled("Read the trace")
+  tab.click("Cancel")
+
+  tab.add_file("north.csv", "text/csv", hand_made_trace().bytes)
+  tab.drop_files(css(".summary"), ["north.csv"])
+  tab.click("Read the trace")
+  expect tab.texts(css(".story p")) == ["north.csv, with 800 points."]
+}
+
+test "an instrument's binary file is turned away with advice" {
+  tab = open_tab("/")
+  tab.add_file("north.sor", "application/octet-stream", [0x4d, 0xff, 0xfe, 0])
+  tab.drop_files(css(".summary"), ["north.sor"])
+  expect tab.has_text(css(".outcome"), "Export it from your instrument's software as CSV")
+  fill_in(tab, hand_made_trace())
+  expect tab.is_enabled("Read the trace")
+}
+
+test "a corrected pulse width is kept, and an impossible one is refused" {
+  tab = open_tab("/")
+  paste_trace(tab)
+  for typed in ["150", "0"] {
+    tab.type("Pulse in ns", typed)
+    tab.press("enter")
+  }
+
+  tab.reload()
+  expect tab.value("Pulse in ns") == "150"
+}
+
+test "a trace is only forgotten after asking, and then in every tab" {
+  (tab, other) = (open_tab("/"), open_tab("/"))
+  paste_trace(tab)
+  expect headline(other) == "The fiber ends at 1,200 m"
+  tab.click("Forget this trace")
+  tab.click("Cancel")
+  expect tab.is_visible("Your trace")
+  tab.click("Forget this trace")
+  tab.click("Forget it")
+  expect headline(tab) == "Break 34 m past Pole 60" and headline(other) == headline(tab)
+}
+
+test "a trace that can't be saved is still read" {
+  tab = open_tab("/")
+  tab.set_storage_full(true)
+  paste_trace(tab)
+  expect headline(tab) == "The fiber ends at 1,200 m"
+}
