@@ -6,6 +6,8 @@ import widgets/tabs
 import ./job
 import ./views/close_up { CloseUp }
 import ./views/event_table { EventTable }
+import ./views/pole_table { PoleTable }
+import ./views/route_settings { RouteSettings }
 import ./views/scope { Scope }
 import ./views/story { Story }
 import ./views/summary { Summary }
@@ -59,5 +61,6 @@ view Job() {
     <Summary/>
     <Scope/>
     <div class="findings"><EventTable/><CloseUp/></div>
+    <div class="findings"><PoleTable/><RouteSettings key={job.opened_count}/></div>
   </tabs.Panel>
 }

@@ -1,7 +1,8 @@
 // The job in hand: a trace, its route, and all that follows from the two.
 import json { Json }
 import storage
-import ./rules/route as routes { Route }
+import extra/undo
+import ./rules/route as routes { Pole, Route, Slack }
 import ./rules/samples { Sample, Site }
 import ./rules/survey { Survey }
 import ./rules/trace { Nanoseconds, Trace }
@@ -13,7 +14,18 @@ data SavedTrace { name: Text = "", trace: Trace? = none }
 SavedTrace is Json
 
 live saved =
-  storage.slot("trace", SavedTrace {}, on.outside_change: if @source is :own { @opened_count += 1 })
+  storage.slot("trace", SavedTrace {}, on.outside_change: if @wanted is :own { start_over() })
+
+// The route is kept apart from the trace, since one cable is tested many times.
+data SavedRoute { poles: List<Pole> = [], slack: Slack = 0 }
+SavedRoute is Json
+
+live saved_route =
+  storage.slot("route", SavedRoute {}, on.outside_change: if @source is :own { @history.clear() })
+
+// Changes to a sample's route are only for trying things out, and go when it's closed.
+var altered_route: Route? = none
+var history = undo.History<Route>.new(max_steps: 100)
 
 // Until the person chooses, the page shows their own trace if there is one.
 var wanted = Source.own
@@ -36,13 +48,24 @@ pub live site: Site? = if @source is :sample(it) { it.site(seed: @mystery_seed) 
 pub live trace =
   @site?.shoot(@sample_pulse) else @saved.value.trace else panic("there's always a source")
 
-pub live route = @site?.route else Route()
+pub live route = if @site is some(it) {
+  @altered_route else it.route
+} else {
+  Route(@saved_route.value.poles, slack: @saved_route.value.slack)
+}
+
 pub live survey = Survey(@trace)
 pub live verdict = verdicts.judge(@trace, @survey, @route)
 
 pub fn open(chosen: Source) {
   @wanted = chosen
   @sample_pulse = 100
+  start_over()
+}
+
+fn start_over() {
+  @altered_route = none
+  @history.clear()
   @opened_count += 1
 }
 
@@ -67,5 +90,30 @@ pub fn set_pulse(pulse: Nanoseconds) {
     @saved.change(it => if edit it.trace is some(own) { own.pulse = pulse })
   } else {
     @sample_pulse = pulse
+  }
+}
+
+pub live can_undo = @history.can_undo()
+
+pub fn set_poles(poles: List<Pole>) { change_route(Route(poles, slack: @route.slack)) }
+
+pub fn set_slack(slack: Slack) { change_route(Route(@route.poles, slack: slack)) }
+
+fn change_route(changed: Route) {
+  if changed == @route { return }
+  @history.record(@route)
+  keep_route(changed)
+}
+
+pub fn undo_route() {
+  var earlier = copy @route
+  if @history.undo(edit earlier) { keep_route(earlier) }
+}
+
+fn keep_route(kept: Route) {
+  if @source is :own {
+    @saved_route.set(SavedRoute { poles: kept.poles, slack: kept.slack })
+  } else {
+    @altered_route = kept
   }
 }

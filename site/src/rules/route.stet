@@ -3,10 +3,12 @@
 // There are three distances. Fiber is what the light travels. Cable is a little shorter, since the
 // fiber winds inside it and it sags between poles. Route is what a person walks, which leaves out
 // the spare cable that's coiled on the poles.
+import json { Json }
 import ./units { Length, Meters }
 
 // `at` is the route distance from the instrument, and `coil` is the spare cable kept on the pole.
 pub data Pole { name: Text, at: Length, coil: Length = 0, note: Text = "" }
+pub Pole is Json
 
 // How much longer the fiber is than the cable, in percent.
 pub type Percent = Decimal(2)

@@ -26,3 +26,14 @@ pub fn paste_trace(tab: BrowserTab, text: Str = hand_made_trace()) {
 }
 
 pub fn headline(tab: BrowserTab) -> Text { tab.texts(css(".summary h2")).join("") }
+
+pub fn add_pole(tab: BrowserTab, name: Str, at: Str, coil: Str = "") {
+  tab.type("New pole", name)
+  tab.type("At (m)", at)
+  tab.type("Coil (m)", coil)
+  tab.click("Add")
+}
+
+pub fn pole_column(tab: BrowserTab, number: Int) -> List<Text> {
+  tab.texts(css(".pole-table tbody td:nth-child({number + 1})"))
+}

@@ -1,0 +1,99 @@
+import test_tabs { BrowserTab, css, open_tab }
+import ./page_helpers { add_pole, headline, paste_trace, pole_column }
+
+with test_tabs
+
+// The hand-made trace breaks at 1,200 m. The poles are added out of order on purpose.
+fn open_own_job() -> BrowserTab {
+  tab = open_tab("/")
+  paste_trace(tab)
+  add_pole(tab, "Mill", "1500")
+  add_pole(tab, "Hut", "0", coil: "50")
+  add_pole(tab, "Bridge", "1000", coil: "30")
+  tab
+}
+
+fn change_cell(tab: BrowserTab, showing: Str, typed: Str) {
+  tab.double_click(css(".pole-table td", text: showing))
+  tab.type(css(".pole-table td input:not([type=checkbox])"), typed)
+  tab.press("enter")
+}
+
+test "poles turn the break into a place, and are there after a reload" {
+  tab = open_own_job()
+  tab.reload()
+  expect headline(tab) == "Break 120 m past Bridge"
+  expect pole_column(tab, 1) == ["Hut", "Bridge", "Mill"]
+  expect pole_column(tab, 4) == ["0 m", "1,050 m", "1,580 m"]
+  expect tab.texts(css(".totals strong")) == ["1,500 m", "80 m"]
+}
+
+test "a longer coil brings the break nearer, and leaves the route as long" {
+  tab = open_own_job()
+  change_cell(tab, "50 m", "150")
+  expect headline(tab) == "Break 20 m past Bridge"
+  change_cell(tab, "30 m", "90")
+  expect headline(tab) == "Break in the coil at Bridge"
+  expect tab.texts(css(".totals strong")) == ["1,500 m", "240 m"]
+  expect tab.texts(css(".result strong")) == [headline(tab)]
+  tab.click("Undo")
+  expect headline(tab) == "Break 20 m past Bridge"
+}
+
+test "slack brings the break nearer too" {
+  tab = open_own_job()
+  tab.type("Slack, in percent", "2")
+  tab.press("enter")
+  expect tab.texts(css(".working dd")) == ["1,200 m", "− 23 m", "− 80 m", "= 1,097 m"]
+}
+
+test "a negative coil is refused" {
+  tab = open_own_job()
+  change_cell(tab, "30 m", "-30")
+  expect headline(tab) == "Break 120 m past Bridge"
+}
+
+test "a pole that's moved takes its place in order" {
+  tab = open_own_job()
+  change_cell(tab, "1,000 m", "1600")
+  expect pole_column(tab, 1) == ["Hut", "Mill", "Bridge"]
+  expect headline(tab) == "Break 1,150 m past Hut"
+}
+
+test "ticked poles are removed, and the ticks go with them" {
+  tab = open_own_job()
+  tab.click(test_tabs.in_row("Bridge", css("input[type=checkbox]")))
+  tab.click("Remove 1 pole")
+  expect pole_column(tab, 1) == ["Hut", "Mill"] and not tab.is_visible("Remove 1 pole")
+  tab.click("Undo")
+  expect pole_column(tab, 1) == ["Hut", "Bridge", "Mill"]
+}
+
+test "a pole needs a name and a distance" {
+  tab = open_tab("/")
+  tab.type("New pole", "Oak")
+  expect tab.is_disabled("Add")
+  tab.type("At (m)", "4850")
+  tab.click("Add")
+  expect headline(tab) == "Break 21 m past Oak" and tab.is_disabled("Add")
+}
+
+test "a sample's changes don't reach the person's own route, by Undo or otherwise" {
+  tab = open_own_job()
+  tab.click("After the storm")
+  expect tab.is_disabled("Undo")
+  add_pole(tab, "Oak", "4850")
+  tab.click("Your trace")
+  expect pole_column(tab, 1) == ["Hut", "Bridge", "Mill"] and tab.is_disabled("Undo")
+  tab.click("After the storm")
+  expect headline(tab) == "Break 34 m past Pole 60"
+}
+
+test "two tabs build one route, and neither undoes the other's work" {
+  tab = open_own_job()
+  other = open_tab("/")
+  add_pole(other, "Oak", "1100")
+  expect headline(tab) == "Break 20 m past Oak" and tab.is_disabled("Undo")
+  add_pole(tab, "Elm", "1110")
+  expect pole_column(other, 1) == ["Hut", "Bridge", "Oak", "Elm", "Mill"]
+}
