@@ -7,16 +7,19 @@ import ./job
 import ./views/close_up { CloseUp }
 import ./views/event_table { EventTable }
 import ./views/pole_table { PoleTable }
+import ./views/poles_dialog { PolesDialog }
 import ./views/route_settings { RouteSettings }
 import ./views/scope { Scope }
 import ./views/story { Story }
 import ./views/summary { Summary }
 import ./views/trace_dialog { TraceDialog }
 
+var is_pasting_poles = false
+
 view Page() {
   <div
     on.paste={
-      if not event.in_text_field and event.text.has('\n') { trace_dialog.open(text: event.text) }
+      if not event.in_text_field and not @is_pasting_poles and event.text.has('\n') { trace_dialog.open(text: event.text) }
     }
   >
     <uploads.DropZone
@@ -29,6 +32,7 @@ view Page() {
       </main>
     </uploads.DropZone>
     <TraceDialog/>
+    if @is_pasting_poles { <PolesDialog on.close={@is_pasting_poles = false}/> }
     <dialog.ConfirmDialog/>
   </div>
 }
@@ -61,6 +65,6 @@ view Job() {
     <Summary/>
     <Scope/>
     <div class="findings"><EventTable/><CloseUp/></div>
-    <div class="findings"><PoleTable/><RouteSettings key={job.opened_count}/></div>
+    <div class="findings"><PoleTable on.import_poles={@is_pasting_poles = true}/><RouteSettings key={job.opened_count}/></div>
   </tabs.Panel>
 }

@@ -55,7 +55,7 @@ fn remove(rows: [Row]) {
   job.set_poles(poles)
 }
 
-pub view PoleTable() {
+pub view PoleTable(on.import_poles) {
   live columns = [
     data_table.column("name", "Pole", sortable: false, width: 130),
     data_table.column("at", "Along the route", sortable: false, width: 140),
@@ -87,6 +87,7 @@ pub view PoleTable() {
         <button class="small ghost" disabled={not job.can_undo} on.click={job.undo_route()}>
           <Icon name={icons.undo_2}/>"Undo"
         </button>
+        <button class="small" on.click={on.import_poles()}><Icon name={icons.clipboard_paste}/>"Paste poles"</button>
       </div>
     </header>
     <grid.Grid

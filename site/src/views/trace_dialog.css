@@ -1,2 +1,1 @@
 .settings { display: grid; grid-template-columns: 1fr 1fr; gap: 0.8rem; }
-.file { margin-inline-end: auto; }

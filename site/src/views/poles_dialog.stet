@@ -1,0 +1,86 @@
+// Takes in a whole table of poles, in place of the route's.
+import icons { Icon }
+import uploads
+import widgets/dialog
+import ../job
+import ../rules/route { Pole, Route }
+import ../rules/route_text
+import ../rules/wording
+
+const example = "Pole, Distance (m), Coil (m), Note\nOffice, 0, 100, Launch lead\nPole 1, 70\nPole 2, 135, 30, Splice closure\n…"
+
+type Preview = empty | ready(List<Pole>) | refused(Text)
+
+fn preview_of(text: Str) -> Preview {
+  if text.is_blank() { return :empty }
+  :ready(route_text.read(text) catch problem { return :refused(problem.reason) })
+}
+
+pub view PolesDialog(on.close) {
+  var text = ""
+  var is_file_unreadable = false
+  live preview = if @is_file_unreadable {
+    Preview.refused("That isn't a text file. Save it as CSV.")
+  } else {
+    preview_of(@text)
+  }
+
+  action open_first(files: List<File>) {
+    restart if running
+
+    contents = await Files.read_text(files.first() else return)
+    (@text, @is_file_unreadable) = (contents else "", contents is none)
+  }
+
+  fn submit() {
+    :ready(poles) = @preview else return
+    job.set_poles(poles)
+    on.close()
+  }
+
+  <dialog.AlertDialog aria-label="Your poles" on.close={on.close()}>
+    <form on.submit={submit()}>
+      <h2>"Your poles"</h2>
+      <uploads.DropZone on.files={open_first(value)}>
+        <label>
+          "A row for each pole"
+          <textarea
+            class="pasted"
+            autofocus
+            spellcheck="false"
+            placeholder={example}
+            value={edit @text}
+            on.input={@is_file_unreadable = false}
+          ></textarea>
+        </label>
+      </uploads.DropZone>
+      <p class="outcome" role="status">
+        match @preview {
+          :empty => <span class="muted">
+            "Distances are along the route from the instrument. Head the column “Span” if each is from the pole before."
+          </span>
+          :refused(reason) => <span class="danger">{reason}</span>
+          :ready(poles) => "{summary_of(Route(poles))}"
+        }
+      </p>
+      <footer>
+        <uploads.FileButton class="file" multiple={false} on.files={open_first(value)}>
+          <Icon name={icons.folder_open}/>"Choose a file"
+        </uploads.FileButton>
+        <button type="button" on.click={on.close()}>"Cancel"</button>
+        <button class="primary" disabled={@preview is not :ready(_)}>"Use these poles"</button>
+      </footer>
+    </form>
+  </dialog.AlertDialog>
+}
+
+fn summary_of(pasted: Route) -> Text {
+  (length, spare) = (wording.distance(pasted.length()), wording.distance(pasted.spare_cable()))
+  replaced = if job.route.poles.is_empty() {
+    ""
+  } else {
+    " They'll replace the poles that are there now."
+  }
+
+  "{pasted.poles.size.with_noun("pole", "poles")} along {length}, with {spare} in coils.{replaced}"
+}

@@ -1,0 +1,36 @@
+import test_tabs { css, open_tab }
+import ./page_helpers { headline, paste_trace }
+
+with test_tabs
+
+test "pasted poles are summed up first, and then place the break" {
+  tab = open_tab("/")
+  paste_trace(tab)
+  tab.click("Paste poles")
+  tab.paste("A row for each pole", "Pole\tSpan\tCoil\nHut\t0\t50\nBridge\t1000\t30\nMill\t500\t\n")
+  expect tab.texts(css(".outcome")) == ["3 poles along 1,500 m, with 80 m in coils."]
+  tab.click("Use these poles")
+  expect headline(tab) == "Break 120 m past Bridge"
+}
+
+test "a bad row is pointed out, and replacing the poles can be undone" {
+  tab = open_tab("/")
+  tab.click("Paste poles")
+  tab.paste("A row for each pole", "A,0\nB,far")
+  expect tab.texts(css(".outcome")) == ["The distance in row 2 should be a length, but is “far”."]
+  expect tab.is_disabled("Use these poles")
+
+  tab.type("A row for each pole", "A,0\nB,900")
+  tab.click("Use these poles")
+  expect headline(tab) == "The fiber outruns the route"
+  tab.click("Undo")
+  expect headline(tab) == "Break 34 m past Pole 60"
+}
+
+test "a file that's dropped on the dialog is taken as poles, and not as a trace" {
+  tab = open_tab("/")
+  tab.click("Paste poles")
+  tab.add_file("poles.csv", "text/csv", "A,0\nB,900".bytes)
+  tab.drop_files("A row for each pole", ["poles.csv"])
+  expect tab.is_enabled("Use these poles") and not tab.is_visible("Read the trace")
+}
