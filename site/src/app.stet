@@ -3,6 +3,7 @@ import icons { Icon }
 import uploads
 import widgets/dialog
 import widgets/tabs
+import widgets/toasts
 import ./job
 import ./views/close_up { CloseUp }
 import ./views/event_table { EventTable }
@@ -10,6 +11,7 @@ import ./views/pole_table { PoleTable }
 import ./views/poles_dialog { PolesDialog }
 import ./views/route_settings { RouteSettings }
 import ./views/scope { Scope }
+import ./views/share_menu { ShareMenu }
 import ./views/story { Story }
 import ./views/summary { Summary }
 import ./views/trace_dialog { TraceDialog }
@@ -34,6 +36,7 @@ view Page() {
     <TraceDialog/>
     if @is_pasting_poles { <PolesDialog on.close={@is_pasting_poles = false}/> }
     <dialog.ConfirmDialog/>
+    <toasts.ToastList/>
   </div>
 }
 
@@ -41,6 +44,7 @@ view Masthead() {
   <header class="masthead">
     <h1><Icon name={icons.activity}/>"Fiber Cable Fault Trace"</h1>
     <div class="row">
+      <ShareMenu/>
       <button class="primary" on.click={trace_dialog.open()}>
         <Icon name={icons.clipboard_paste}/>"Paste a trace"
       </button>

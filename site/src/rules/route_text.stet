@@ -63,7 +63,7 @@ fn column_with(headings: [Text], words: [Str]) -> Int? {
 
 fn cell_at(row: [Text], column: Int?) -> Text {
   cell = row.get(column else return "") else return ""
-  cell.trim()
+  csv.unescape_formula(cell.trim())
 }
 
 fn pole_from(row: [Text], layout: Layout, number: Int, previous: Length) -> Pole {
@@ -100,4 +100,14 @@ fn length_in(cell: Str, unit: Unit, what: Str, number: Int) -> Length {
   }
 
   units.length(meters)
+}
+
+pub fn write(poles: [Pole]) -> Text {
+  var sheet = csv.Writer.for_people(',')
+  sheet.write_row(["Pole", "Distance (m)", "Coil (m)", "Note"])
+  for pole in poles {
+    sheet.write_row([pole.name, "{pole.at}", "{pole.coil}", pole.note])
+  }
+
+  sheet.take_text()
 }

@@ -34,3 +34,8 @@ test "a mistake is explained, with its row" {
 test "any text is read or refused" (cells: List<List<Text>>) {
   _ = reason(cells.map(row => row.join(",")).join("\n"))
 }
+
+test "what's written reads back the same" {
+  poles = lane[..] + [Pole { name: "=D, \"east\"", at: 200, note: "Ask at the farm; dog" }]
+  expect read(write(poles)) == poles
+}

@@ -1,0 +1,41 @@
+// What leaves the page: a note for the crew, and the events as a spreadsheet.
+import csv
+import ./route { Route }
+import ./survey { Survey }
+import ./verdict { Verdict }
+import ./wording
+
+pub fn crew_note(survey: Survey, route: Route, found: Verdict) -> Text {
+  var lines: List<Text> = ["{wording.headline(route, found)}.", wording.advice(route, found)]
+  if found.end() is some(location) {
+    sum = verdict.working(route, location)
+    lines.push("That's {sum.fiber.with_commas()} m of fiber, and {sum.route.with_commas()} m along the route.")
+  }
+
+  for event in survey.events.filter(it => it.is_too_lossy()) {
+    lines.push("High loss: {wording.loss_of(event)} {wording.place_of(route, event)} ({wording.title(event, found)}).")
+  }
+
+  lines.join("\n")
+}
+
+pub fn event_sheet(survey: Survey, route: Route, found: Verdict) -> Text {
+  var sheet = csv.Writer.for_people(',')
+  sheet.write_row(["Number", "Event", "Fiber distance (m)", "Clear from (m)", "Loss (dB)", "Margin (dB)", "Reflectance", "On the route"])
+  for event in survey.events {
+    measured = event.measurement()
+    sheet.write_row([
+      "{event.number}",
+      wording.title(event, found),
+      "{event.at}",
+      "{event.clear_at}",
+      measured.map(it => "{it.loss}") else wording.loss_of(event),
+      measured.map(it => "{it.margin}") else "",
+      wording.reflectance_of(event),
+      wording.place_of(route, event),
+    ])
+  }
+
+  // Excel needs this mark to read the file as UTF-8.
+  "\u{feff}{sheet.take_text()}"
+}
