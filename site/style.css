@@ -104,3 +104,6 @@ dialog:has(.pasted) { width: min(36rem, 100% - 1rem); max-width: none; }
 textarea.pasted { height: 11rem; font-family: ui-monospace, monospace; font-size: 0.85rem; field-sizing: fixed; }
 .outcome { min-height: 3em; margin: 0; overflow-wrap: anywhere; }
 footer .file { margin-inline-end: auto; }
+
+.answer { --popover-width: min(27rem, 94vw); }
+.answer ul { display: grid; gap: 0.3rem; margin: 0; padding-inline-start: 1.1rem; }

@@ -9,6 +9,7 @@ import ./views/close_up { CloseUp }
 import ./views/event_table { EventTable }
 import ./views/pole_table { PoleTable }
 import ./views/poles_dialog { PolesDialog }
+import ./views/primer { Primer }
 import ./views/route_settings { RouteSettings }
 import ./views/scope { Scope }
 import ./views/share_menu { ShareMenu }
@@ -21,7 +22,9 @@ var is_pasting_poles = false
 view Page() {
   <div
     on.paste={
-      if not event.in_text_field and not @is_pasting_poles and event.text.has('\n') { trace_dialog.open(text: event.text) }
+      if not event.in_text_field and not @is_pasting_poles and event.text.has('\n') {
+        trace_dialog.open(text: event.text)
+      }
     }
   >
     <uploads.DropZone
@@ -31,6 +34,7 @@ view Page() {
       <main>
         <Masthead/>
         <Job/>
+        <Primer/>
       </main>
     </uploads.DropZone>
     <TraceDialog/>
@@ -69,6 +73,8 @@ view Job() {
     <Summary/>
     <Scope/>
     <div class="findings"><EventTable/><CloseUp/></div>
-    <div class="findings"><PoleTable on.import_poles={@is_pasting_poles = true}/><RouteSettings key={job.opened_count}/></div>
+    <div class="findings">
+      <PoleTable on.import_poles={@is_pasting_poles = true}/><RouteSettings key={job.opened_count}/>
+    </div>
   </tabs.Panel>
 }

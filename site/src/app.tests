@@ -41,3 +41,26 @@ test "the sketch has the poles on each side of the break, and how far it is from
 }
 
 fn job_route() -> route.Route { Sample.storm.site().route }
+
+test "a sample's truth can be set beside the findings" {
+  tab = open_tab("/")
+  tab.click("The chewed coil")
+  tab.click("What's really there")
+  expect tab.texts(css(".answer li")) == [
+    "A 0.10 dB splice at 1,464 m, in the coil at Pole 15",
+    "A 0.38 dB connector at 2,819 m, in the coil at Pole 30",
+    "A 1.10 dB tight bend at 3,486 m, in the coil at Pole 37",
+    "The break at 4,398 m, in the coil at Pole 46",
+  ]
+}
+
+test "the page fits a phone" {
+  tab = open_tab("/")
+  tab.resize(360, 740)
+  expect not tab.overflows_horizontally(css("html"))
+}
+
+test "no run of clicks and keys makes the page panic" {
+  set_time_limit(180s)
+  open_tab("/").run_random_steps(80)
+}

@@ -9,11 +9,15 @@ pub fn crew_note(survey: Survey, route: Route, found: Verdict) -> Text {
   var lines: List<Text> = ["{wording.headline(route, found)}.", wording.advice(route, found)]
   if found.end() is some(location) {
     sum = verdict.working(route, location)
-    lines.push("That's {sum.fiber.with_commas()} m of fiber, and {sum.route.with_commas()} m along the route.")
+    lines.push(
+      "That's {sum.fiber.with_commas()} m of fiber, and {sum.route.with_commas()} m along the route."
+    )
   }
 
   for event in survey.events.filter(it => it.is_too_lossy()) {
-    lines.push("High loss: {wording.loss_of(event)} {wording.place_of(route, event)} ({wording.title(event, found)}).")
+    lines.push(
+      "High loss: {wording.loss_of(event)} {wording.place_of(route, event)} ({wording.title(event, found)})."
+    )
   }
 
   lines.join("\n")
@@ -21,7 +25,10 @@ pub fn crew_note(survey: Survey, route: Route, found: Verdict) -> Text {
 
 pub fn event_sheet(survey: Survey, route: Route, found: Verdict) -> Text {
   var sheet = csv.Writer.for_people(',')
-  sheet.write_row(["Number", "Event", "Fiber distance (m)", "Clear from (m)", "Loss (dB)", "Margin (dB)", "Reflectance", "On the route"])
+  sheet.write_row([
+    "Number", "Event", "Fiber distance (m)", "Clear from (m)", "Loss (dB)", "Margin (dB)",
+    "Reflectance", "On the route",
+  ])
   for event in survey.events {
     measured = event.measurement()
     sheet.write_row([

@@ -10,7 +10,7 @@ pub table Sample | title: Str        | story: Str {
   mirrors        | "Hall of mirrors" | "One dirty connector fills the trace with echoes, and a real fault hides among them."
   cabinet        | "Crowded cabinet" | "This new line is whole, but its joints are packed close. Shorten the pulse to part them."
   chewed         | "The chewed coil" | "The light stops with no flash at all. Squirrels have been seen on the spare loops."
-  mystery        | "Mystery fault"   | "This line is made up on the spot. Read the trace yourself, and then check the answer."
+  mystery        | "Mystery fault"   | "This line is made up on the spot, and the page sees only its trace and its poles."
 }
 
 pub const pulses: List<Nanoseconds> = [30, 100, 300, 1000]

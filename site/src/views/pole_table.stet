@@ -1,4 +1,5 @@
 // The route's poles, which are edited like a spreadsheet.
+import browser
 import fields
 import icons { Icon }
 import extra/data_table
@@ -55,6 +56,12 @@ fn remove(rows: [Row]) {
   job.set_poles(poles)
 }
 
+// The grid takes the focus at a press. Left to itself, it scrolls the page as it does, and the
+// click then lands on another row.
+fn focus_in_place() {
+  document.element("table[role=grid]").focus(prevent_scroll: true)
+}
+
 pub view PoleTable(on.import_poles) {
   live columns = [
     data_table.column("name", "Pole", sortable: false, width: 130),
@@ -87,13 +94,16 @@ pub view PoleTable(on.import_poles) {
         <button class="small ghost" disabled={not job.can_undo} on.click={job.undo_route()}>
           <Icon name={icons.undo_2}/>"Undo"
         </button>
-        <button class="small" on.click={on.import_poles()}><Icon name={icons.clipboard_paste}/>"Paste poles"</button>
+        <button class="small" on.click={on.import_poles()}>
+          <Icon name={icons.clipboard_paste}/>"Paste poles"
+        </button>
       </div>
     </header>
     <grid.Grid
       table={@table}
       cursor={@cursor}
       label="Poles"
+      on.pointerdown={if @cursor.editing is none { focus_in_place() }}
       empty="There are no poles yet. Paste a table of them, or add them one at a time."
       style.max-height="23rem"
     >

@@ -97,3 +97,20 @@ test "two tabs build one route, and neither undoes the other's work" {
   add_pole(tab, "Elm", "1110")
   expect pole_column(other, 1) == ["Hut", "Bridge", "Oak", "Elm", "Mill"]
 }
+
+test "a press on a row at the edge of the window doesn't move the row" {
+  tab = open_tab("/")
+  cell = css(".pole-table td", text: "Pole 3")
+  tab.point_at(cell, 5.0, 5.0)
+  before = tab.bounding_box(cell)
+  tab.pointer_down()
+  expect tab.bounding_box(cell) == before
+}
+
+test "an empty table says what to do, and takes a click" {
+  tab = open_tab("/")
+  paste_trace(tab)
+  expect tab.has_text(css(".pole-table"), "There are no poles yet.")
+  tab.click(css(".pole-table .table-message"))
+  expect tab.texts(css(".totals strong")) == ["0 m", "0 m"]
+}

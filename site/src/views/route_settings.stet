@@ -17,14 +17,21 @@ pub view RouteSettings() {
     <div>
       <label>
         "Slack, in percent"
-        <input aria-describedby="slack-hint" inputmode="decimal" value={job.route.slack} on.change={job.set_slack(value)}/>
+        <input
+          aria-describedby="slack-hint"
+          inputmode="decimal"
+          value={job.route.slack}
+          on.change={job.set_slack(value)}
+        />
       </label>
       <small id="slack-hint" class="muted">
         "How much longer the fiber is for its twist inside the cable and its sag, often 1 to 3%."
       </small>
     </div>
     <NewPole/>
-    <p class="result">"With this route: " <strong>{wording.headline(job.route, job.verdict)}</strong></p>
+    <p class="result">
+      "With this route: " <strong>{wording.headline(job.route, job.verdict)}</strong>
+    </p>
     if job.source is not :own {
       <small class="muted">"Changes to a sample's route last until you open another trace."</small>
     }

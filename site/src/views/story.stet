@@ -1,7 +1,12 @@
 // A line about the trace that's open, and what can be done with it.
 import icons { Icon }
 import widgets/dialog
+import widgets/menus
 import ../job
+import ../rules/samples { Site }
+import ../rules/simulator { Feature }
+import ../rules/units
+import ../rules/wording
 
 pub view Story() {
   <div class="story">
@@ -13,6 +18,7 @@ pub view Story() {
             <Icon name={icons.dices}/>"Another mystery"
           </button>
         }
+        if job.site is some(site) { <Answer site={site}/> }
       }
       :own => {
         <p>"{job.own_name}, with {job.trace.levels.size.with_commas()} points."</p>
@@ -22,6 +28,23 @@ pub view Story() {
       }
     }
   </div>
+}
+
+// The analysis never sees this, so it shows how well that has done.
+view Answer(site: Site) {
+  <menus.Popover class="small ghost" popup_label="What's really there" popup_class="answer">
+    view label() { <Icon name={icons.eye}/>"What's really there" }
+    <ul>
+      for i, feature in site.lit_features()[1..] key i { <li>{describe(feature, site)}</li> }
+    </ul>
+  </menus.Popover>
+}
+
+fn describe(feature: Feature, site: Site) -> Text {
+  fiber = units.length(feature.at)
+  size = if feature.is_end() { "The" } else { "A {wording.loss(units.decibels(feature.loss))}" }
+  place = wording.place(site.route, site.route.place_of(fiber))
+  "{size} {feature.cause.label} at {wording.paces(fiber)}, {place}"
 }
 
 fn forget() {
