@@ -55,10 +55,10 @@ h2 { font-size: 1.05rem; }
 
 .panel {
   min-width: 0;
-  padding: 1rem 1.2rem;
+  padding: 1rem clamp(0.8rem, 2vw, 1.2rem);
   border: 1px solid var(--border);
   border-radius: 14px;
-  background: var(--card);
+  background: var(--background);
 }
 
 .panel > header {
@@ -77,6 +77,9 @@ h2 { font-size: 1.05rem; }
 
 @media (width < 1100px) {
   .findings { grid-template-columns: minmax(0, 1fr); }
+
+  /* The close-up stays next to the trace, so that a tap there shows its result. */
+  .findings > .close-up { order: -1; }
 }
 
 /* An event has the same color wherever it's shown. */

@@ -10,7 +10,7 @@ pub view Grid(within: Frame) {
   (across, up) = (within.across, within.up)
 
   <g class="grid">
-    for i, meters in frame.ticks(within.meters, across.size() / 90.0) key i {
+    for i, meters in frame.ticks(within.meters, across.size() / 66.0) key i {
       x = within.x(meters)
       <line x1={x} x2={x} y1={up.to} y2={up.from}/>
       if x < across.to - 12.0 {

@@ -64,11 +64,11 @@ fn focus_in_place() {
 
 pub view PoleTable(on.import_poles) {
   live columns = [
-    data_table.column("name", "Pole", sortable: false, width: 130),
-    data_table.column("at", "Along the route", sortable: false, width: 140),
-    data_table.column("coil", "Spare coil", sortable: false, width: 110),
-    data_table.column("fiber", "Fiber distance", sortable: false, width: 130),
-    data_table.column("note", "Note", sortable: false, width: 170),
+    data_table.column("name", "Pole", sortable: false, width: 104),
+    data_table.column("at", "Route", sortable: false, width: 96),
+    data_table.column("coil", "Coil", sortable: false, width: 80),
+    data_table.column("fiber", "Fiber", sortable: false, width: 96),
+    data_table.column("note", "Note", sortable: false, width: 190),
   ]
   live rows = rows_of(job.route)
   live table =

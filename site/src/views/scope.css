@@ -24,5 +24,6 @@
 .hovered { fill: var(--screen); stroke: #fff; stroke-width: 1.5; }
 
 @media (width < 700px) {
-  .readout { flex-basis: 100%; order: 1; }
+  .scope > header > :global(.pulses) { flex-basis: 100%; }
+  .readout { font-size: 0.8rem; }
 }

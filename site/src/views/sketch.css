@@ -16,3 +16,8 @@
 @media (width < 900px) {
   .sketch { width: 100%; height: auto; min-height: 0; }
 }
+
+/* The whole picture shrinks on a phone, so its words start out larger. */
+@media (width < 520px) {
+  .sketch :global(text), .sketch .measure text { font-size: 16px; }
+}

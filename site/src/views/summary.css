@@ -5,7 +5,7 @@
   grid-template-columns: minmax(0, 1fr);
   border: 1px solid var(--border);
   border-radius: 14px;
-  background: var(--card);
+  background: var(--background);
   overflow: hidden;
 }
 
