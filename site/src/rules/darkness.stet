@@ -73,6 +73,13 @@ pub fn Darkness.is_far_below(self, level: F64, trace: Trace) -> Bool {
   level - median(trace.levels[@from..to]) >= least_break
 }
 
+// Whether the noise alone could make this spike. In decibels it grows as the light sinks, and on a
+// long tail it does that too fast to be measured.
+pub fn Darkness.could_make(self, spike: Spike) -> Bool {
+  base = units.to_level(spike.peak - spike.height)
+  units.to_level(spike.height) < 3.0 * (10.0).pow((@ceiling - base) / 5.0)
+}
+
 // Returns the spikes that stand out of the noise. Most of them will prove to be ghosts.
 pub fn Darkness.spikes(self, trace: Trace) -> List<Mark> {
   levels = trace.levels[..]

@@ -17,7 +17,11 @@ pub fn run(trace: Trace) -> Scan {
   signal = Signal(trace, max(1, dark?.from else trace.levels.size))
   var lit_marks = [reflections.launch(signal)] + reflections.find(signal)
 
-  if dark is some(found) { mark_end(signal, edit lit_marks, found) }
+  if dark is some(found) {
+    lit_marks.retain(mark => mark.spike() is not some(spike) or not found.could_make(spike))
+    mark_end(signal, edit lit_marks, found)
+  }
+
   for stretch in stretches_between(lit_marks, signal.levels.size) {
     lit_marks.append(steps.find(signal, stretch))
   }

@@ -55,3 +55,13 @@ test "a break is seen to begin before a ghost that lands on its fall" {
   expect run(trace).ending == :stops
   expect are_near(starts(trace), [1500, 2975, 3000], 8)
 }
+
+test "the noise on a break's long tail isn't taken for more spikes" {
+  var trace = shoot([cut(3000.0, reflectance: -35.0)], seed: each(1..9))
+  for i in 3010..4000 {
+    tail = 1e-3 * (F64(3010 - i) / 40.0).exp()
+    trace.levels[i] = 5.0 * ((10.0).pow(trace.levels[i] / 5.0) + tail).log10()
+  }
+
+  expect run(trace).ending == :stops and starts(trace) == [3000]
+}

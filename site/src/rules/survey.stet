@@ -109,7 +109,7 @@ fn describe(number: Int, cluster: Cluster, loss: Loss, trace: Trace, mirrors: [M
 }
 
 fn reflectance_of(spike: Spike, trace: Trace) -> Reflectance {
-  height = max(F64(spike.height.units) / 1000.0, 0.01)
+  height = max(units.to_level(spike.height), 0.01)
   above_backscatter = 10.0 * ((10.0).pow(height / 5.0) - 1.0).log10()
   decibels = units.decibels(backscatter(trace.pulse) + above_backscatter)
   Reflectance { decibels, is_clipped: spike.is_clipped }

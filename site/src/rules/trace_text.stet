@@ -155,7 +155,7 @@ fn guess_pulse(unknown: Trace) -> Nanoseconds {
   widths = reflections.find(lit).filter_map(mark => {
     spike = try mark.spike()
     if spike.height < 2 { return none }
-    shoulder = F64(spike.peak.units) / 1000.0 - 1.0
+    shoulder = units.to_level(spike.peak) - 1.0
     top = mark.span.from + try rough.levels[mark.span.from..].find_where(level => level >= shoulder)
     some(width_from(rough.levels, top, shoulder))
   })

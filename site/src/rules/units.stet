@@ -18,6 +18,8 @@ pub fn decibels(level: F64) -> Decibels {
 
 pub fn to_float(meters: Meters) -> F64 { F64(meters.units) / 10.0 }
 
+pub fn to_level(figure: Decibels) -> F64 { F64(figure.units) / 1000.0 }
+
 pub table Unit | in_meters: F64 {
   meters       | 1.0
   kilometers   | 1000.0

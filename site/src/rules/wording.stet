@@ -15,7 +15,7 @@ pub fn distance(meters: Meters) -> Text {
 pub fn paces(meters: Meters) -> Text { "{meters.to_int(:half_up).with_commas()} m" }
 
 pub fn figure(decibels: Decibels, places: Int = 2) -> Text {
-  rounded = (F64(decibels.units) / 1000.0).round_to(places)
+  rounded = units.to_level(decibels).round_to(places)
   digits = rounded.abs().to_fixed(places)
   if rounded < 0.0 { "−{digits}" } else { digits }
 }
