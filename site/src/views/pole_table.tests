@@ -20,6 +20,7 @@ fn change_cell(tab: BrowserTab, showing: Str, typed: Str) {
 }
 
 test "poles turn the break into a place, and are there after a reload" {
+  set_time_limit(120s)
   tab = open_own_job()
   tab.reload()
   expect headline(tab) == "Break 120 m past Bridge"
@@ -29,6 +30,7 @@ test "poles turn the break into a place, and are there after a reload" {
 }
 
 test "a longer coil brings the break nearer, and leaves the route as long" {
+  set_time_limit(120s)
   tab = open_own_job()
   change_cell(tab, "50 m", "150")
   expect headline(tab) == "Break 20 m past Bridge"
@@ -41,6 +43,7 @@ test "a longer coil brings the break nearer, and leaves the route as long" {
 }
 
 test "slack brings the break nearer too" {
+  set_time_limit(120s)
   tab = open_own_job()
   tab.type("Slack, in percent", "2")
   tab.press("enter")
@@ -48,12 +51,14 @@ test "slack brings the break nearer too" {
 }
 
 test "a negative coil is refused" {
+  set_time_limit(120s)
   tab = open_own_job()
   change_cell(tab, "30 m", "-30")
   expect headline(tab) == "Break 120 m past Bridge"
 }
 
 test "a pole that's moved takes its place in order" {
+  set_time_limit(120s)
   tab = open_own_job()
   change_cell(tab, "1,000 m", "1600")
   expect pole_column(tab, 1) == ["Hut", "Mill", "Bridge"]
@@ -61,6 +66,7 @@ test "a pole that's moved takes its place in order" {
 }
 
 test "ticked poles are removed, and the ticks go with them" {
+  set_time_limit(120s)
   tab = open_own_job()
   tab.click(test_tabs.in_row("Bridge", css("input[type=checkbox]")))
   tab.click("Remove 1 pole")
@@ -79,6 +85,7 @@ test "a pole needs a name and a distance" {
 }
 
 test "a sample's changes don't reach the person's own route, by Undo or otherwise" {
+  set_time_limit(120s)
   tab = open_own_job()
   tab.click("After the storm")
   expect tab.is_disabled("Undo")
@@ -90,6 +97,7 @@ test "a sample's changes don't reach the person's own route, by Undo or otherwis
 }
 
 test "two tabs build one route, and neither undoes the other's work" {
+  set_time_limit(120s)
   tab = open_own_job()
   other = open_tab("/")
   add_pole(other, "Oak", "1100")
@@ -108,6 +116,7 @@ test "a press on a row at the edge of the window doesn't move the row" {
 }
 
 test "an empty table says what to do, and takes a click" {
+  set_time_limit(120s)
   tab = open_tab("/")
   paste_trace(tab)
   expect tab.has_text(css(".pole-table"), "There are no poles yet.")

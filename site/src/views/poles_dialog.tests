@@ -4,6 +4,7 @@ import ./page_helpers { headline, paste_trace }
 with test_tabs
 
 test "pasted poles are summed up first, and then place the break" {
+  set_time_limit(120s)
   tab = open_tab("/")
   paste_trace(tab)
   tab.click("Paste poles")

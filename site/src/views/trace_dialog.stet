@@ -13,31 +13,41 @@ const max_file_bytes = 20_000_000
 
 const example = "Distance (m), Level (dB)\n0, -5.00\n1, -5.02\n2, -9.87\n…"
 
+// A text field takes seconds to lay out more than this.
+const max_field_bytes = 300_000
+
+// `held` is a text that's too long for the field, and is used until something is typed there.
 // `file_problem` says why the latest file couldn't be read.
 data Draft {
   text: Text = "",
-  name: Text = "Pasted trace",
+  held: Text? = none,
+  name: Text,
   unit: Unit? = none,
   pulse: Nanoseconds? = none,
   file_problem: Text? = none,
 }
 
+fn draft_of(text: Str, name: Str = "Pasted trace") -> Draft {
+  if text.size > max_field_bytes { Draft { held: text, name } } else { Draft { text, name } }
+}
+
 type Preview = empty | ready(Reading) | refused(Text)
 
 var is_open = false
-var draft = Draft {}
+var draft = draft_of("")
 
 live preview = preview_of(@draft)
 
 fn preview_of(it: Draft) -> Preview {
   if it.file_problem is some(reason) { return :refused(reason) }
-  if it.text.is_blank() { return :empty }
-  :ready(trace_text.read(it.text, unit: it.unit, pulse: it.pulse) catch problem {
+  text = it.held else it.text
+  if text.is_blank() { return :empty }
+  :ready(trace_text.read(text, unit: it.unit, pulse: it.pulse) catch problem {
     return :refused(problem.reason)
   })
 }
 
-pub fn open(text: Str = "") { (@is_open, @draft) = (true, Draft { text }) }
+pub fn open(text: Str = "") { (@is_open, @draft) = (true, draft_of(text)) }
 
 pub action open_file(file: File) {
   restart if running
@@ -46,17 +56,24 @@ pub action open_file(file: File) {
   text = if Files.size(file) > max_file_bytes { none } else { await Files.read_text(file) }
   @is_open = true
   @draft = if text is some(contents) and not name.lower_ascii().ends_with(".sor") {
-    Draft { text: contents, name }
+    draft_of(contents, name: name)
   } else {
     Draft {
+      ..draft_of(""),
       file_problem: "{name} isn't a text file of a trace. Export it from your instrument's software as CSV.",
     }
   }
 }
 
+fn hold_if_long(event: TextEvent) {
+  if event.text.size <= max_field_bytes { return }
+  event.prevent_default()
+  @draft = Draft { ..draft_of(event.text), unit: @draft.unit, pulse: @draft.pulse }
+}
+
 fn close() {
   open_file.stop()
-  (@is_open, @draft) = (false, Draft {})
+  (@is_open, @draft) = (false, draft_of(""))
 }
 
 fn submit() {
@@ -77,9 +94,10 @@ pub view TraceDialog() {
             class="pasted"
             autofocus
             spellcheck="false"
-            placeholder={example}
+            placeholder={@draft.held.map(text => "{text.first_bytes(100)}…") else example}
             value={edit @draft.text}
-            on.input={@draft.file_problem = none}
+            on.input={(@draft.held, @draft.file_problem) = (none, none)}
+            on.paste={hold_if_long(event)}
           ></textarea>
         </label>
       </uploads.DropZone>

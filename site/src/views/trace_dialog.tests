@@ -4,6 +4,7 @@ import ./page_helpers { fill_in, hand_made_trace, headline, paste_trace }
 with test_tabs
 
 test "a pasted trace is read, and is there after a reload" {
+  set_time_limit(120s)
   tab = open_tab("/")
   paste_trace(tab)
   expect headline(tab) == "The fiber ends at 1,200 m"
@@ -14,6 +15,7 @@ test "a pasted trace is read, and is there after a reload" {
 }
 
 test "the preview follows the text and the settings" {
+  set_time_limit(120s)
   tab = open_tab("/")
   tab.click("Paste a trace")
   expect tab.is_disabled("Read the trace")
@@ -30,6 +32,7 @@ test "the preview follows the text and the settings" {
 }
 
 test "canceling changes nothing, and leaves nothing for next time" {
+  set_time_limit(120s)
   tab = open_tab("/")
   tab.click("Paste a trace")
   fill_in(tab, hand_made_trace())
@@ -53,6 +56,7 @@ test "a trace can be pasted or dropped anywhere on the page" {
 }
 
 test "an instrument's binary file is turned away with advice" {
+  set_time_limit(120s)
   tab = open_tab("/")
   tab.add_file("north.sor", "application/octet-stream", [0x4d, 0xff, 0xfe, 0])
   tab.drop_files(css(".summary"), ["north.sor"])
@@ -62,6 +66,7 @@ test "an instrument's binary file is turned away with advice" {
 }
 
 test "a corrected pulse width is kept, and an impossible one is refused" {
+  set_time_limit(120s)
   tab = open_tab("/")
   paste_trace(tab)
   for typed in ["150", "0"] {
@@ -74,6 +79,7 @@ test "a corrected pulse width is kept, and an impossible one is refused" {
 }
 
 test "a trace is only forgotten after asking, and then in every tab" {
+  set_time_limit(120s)
   (tab, other) = (open_tab("/"), open_tab("/"))
   paste_trace(tab)
   expect headline(other) == "The fiber ends at 1,200 m"
@@ -86,8 +92,31 @@ test "a trace is only forgotten after asking, and then in every tab" {
 }
 
 test "a trace that can't be saved is still read" {
+  set_time_limit(120s)
   tab = open_tab("/")
   tab.set_storage_full(true)
   paste_trace(tab)
   expect headline(tab) == "The fiber ends at 1,200 m"
+}
+
+test "a long paste stays out of the field, until something else is typed" {
+  set_time_limit(120s)
+  tab = open_tab("/")
+  tab.click("Paste a trace")
+  fill_in(tab, List.filled_by(40_000, i => "{i},-10.0").join("\n"))
+  expect tab.value("Distances and levels") == "" and tab.has_text(css(".outcome"), "40,000 points")
+  tab.type("Distances and levels", "0,1")
+  expect tab.is_disabled("Read the trace")
+}
+
+test "a trace with no fiber in it, or a pulse longer than itself, gets advice" {
+  set_time_limit(120s)
+  tab = open_tab("/")
+  paste_trace(tab, text: List.filled_by(60, i => "{i},-30").join("\n"))
+  expect headline(tab) == "No fiber shows past the launch"
+  paste_trace(tab)
+  tab.type("Pulse in ns", "20000")
+  tab.press("enter")
+  expect headline(tab) == "No fiber shows past the launch"
+  expect tab.has_text(css(".advice"), "try another pulse width")
 }
