@@ -70,7 +70,7 @@ view Job() {
   </tabs.Tabs>
   <tabs.Panel id="jobs" class="job">
     <Story/>
-    <Summary/>
+    <Summary on.import_poles={@is_pasting_poles = true}/>
     <Scope/>
     <div class="findings"><EventTable/><CloseUp/></div>
     <div class="findings">

@@ -53,7 +53,10 @@ pub fn levels_within(trace: Trace, meters: Range, dark_from: Int) -> Range {
   lit = trace.levels[from..dark_from.clamp(from, to)]
   dark = trace.levels[dark_from.clamp(from, to)..to]
   high = trace.levels[from..to].max() else 0.0
-  low = min(lit.min() else high, if dark.is_empty() { high } else { signal.median(dark[max(0, dark.size - 2000)..]) })
+  low = min(
+    lit.min() else high,
+    if dark.is_empty() { high } else { signal.median(dark[max(0, dark.size - 2000)..]) },
+  )
   room = max(0.03 * (high - low), 0.25)
   Range { from: low - room, to: high + room }
 }

@@ -16,7 +16,7 @@ pub fn crew_note(survey: Survey, route: Route, found: Verdict) -> Text {
 
   for event in survey.events.filter(it => it.is_too_lossy()) {
     lines.push(
-      "High loss: {wording.loss_of(event)} {wording.place_of(route, event)} ({wording.title(event, found)})."
+      "High loss: {wording.loss_of(event)} {wording.place(route, route.place_of(event.at))} ({wording.title(event, found)})."
     )
   }
 

@@ -95,7 +95,8 @@ pub fn title(event: Event, found: Verdict) -> Text {
 
 // A ghost has a distance, but nothing is there.
 pub fn place_of(route: Route, event: Event) -> Text {
-  if event.kind() is :ghost { "nowhere" } else { place(route, route.place_of(event.at)) }
+  if event.kind() is :ghost { return "nowhere" }
+  if route.poles.is_empty() { "no poles yet" } else { place(route, route.place_of(event.at)) }
 }
 
 pub fn loss_of(event: Event) -> Text {
@@ -150,7 +151,7 @@ fn end_story(event: Event) -> Text {
   }
 
   if event.reflectance is none {
-    return "There's no spike, which suggests crushed or shattered glass."
+    return "There's no spike, as with crushed glass or an angled connector."
   }
 
   "The spike is light bouncing off the end of the glass."

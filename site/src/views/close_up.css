@@ -11,3 +11,8 @@ p { margin: 0.7rem 0 0; }
 .figures { display: grid; grid-template-columns: auto 1fr; gap: 0.15rem 0.9rem; margin: 0.7rem 0 0; }
 .figures dt { margin: 0; color: var(--muted-foreground); font-weight: 400; }
 .figures dd { margin: 0; font-variant-numeric: tabular-nums; }
+
+@media (760px <= width < 1100px) {
+  .close-up { display: flow-root; }
+  .picture { float: inline-start; width: 25rem; margin-inline-end: 1.2rem; }
+}

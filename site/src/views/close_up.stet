@@ -99,8 +99,7 @@ fn levels_around(measured: Measurement) -> Range {
   (before, after) = (measured.before.level_at(at), measured.after.level_at(at))
   drift =
     measured.before.slope.abs() * 4.0 * F64(measured.after.span.from - measured.before.span.to)
-  room =
-    max(0.6 * (before - after).abs(), max(0.1, 8.0 * units.to_level(measured.margin))) + drift
+  room = max(0.6 * (before - after).abs(), max(0.1, 8.0 * units.to_level(measured.margin))) + drift
   Range { from: min(before, after) - room, to: max(before, after) + room }
 }
 

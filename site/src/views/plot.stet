@@ -43,8 +43,8 @@ pub view Clipped(within: Frame, children: view()) {
 pub view Curve(within: Frame) {
   lit = job.survey.lit_size()
 
-  <path class="noise" d={within.path_of(job.trace, lit - 1, job.trace.levels.size)}/>
-  <path class="curve" d={within.path_of(job.trace, 0, lit)}/>
+  <path class="noise" d={within.path_of(job.trace, lit, job.trace.levels.size)}/>
+  <path class="curve" d={within.path_of(job.trace, 0, lit + 1)}/>
 }
 
 // Each line is solid over the samples that it was fitted to. The later one is carried back,

@@ -7,7 +7,8 @@ test "pasted poles are summed up first, and then place the break" {
   set_time_limit(120s)
   tab = open_tab("/")
   paste_trace(tab)
-  tab.click("Paste poles")
+  expect tab.texts(css(".events tbody td:nth-child(5)")).all(place => place == "no poles yet")
+  tab.click("Add the poles")
   tab.paste("A row for each pole", "Pole\tSpan\tCoil\nHut\t0\t50\nBridge\t1000\t30\nMill\t500\t\n")
   expect tab.texts(css(".outcome")) == ["3 poles along 1,500 m, with 80 m in coils."]
   tab.click("Use these poles")

@@ -148,7 +148,9 @@ view Readout() {
       if @has_route { ", {wording.place(job.route, job.route.place_of(fiber))}" }
     } else {
       <span class="hint narrow-only">"Tap to measure, and pinch to zoom."</span>
-      <span class="hint wide-only">"Click anywhere to measure. Ctrl-scroll to zoom, and drag to pan."</span>
+      <span class="hint wide-only">
+        "Click anywhere to measure. Ctrl-scroll to zoom, and drag to pan."
+      </span>
     }
   </p>
 }

@@ -10,7 +10,7 @@ table tone(found: Verdict) -> Literal {
   else                    => "warning"
 }
 
-pub view Summary() {
+pub view Summary(on.import_poles) {
   <section class="summary" data-tone={tone(job.verdict)} aria-label="Verdict">
     <div class="words">
       <div role="status">
@@ -18,6 +18,9 @@ pub view Summary() {
         <p class="advice">{wording.advice(job.route, job.verdict)}</p>
       </div>
       if job.verdict.end() is some(location) { <Working location={location}/> }
+      if job.route.poles.is_empty() {
+        <div><button on.click={on.import_poles()}>"Add the poles"</button></div>
+      }
     </div>
     if job.verdict.end() is some(location) { <Sketch location={location}/> }
   </section>
