@@ -47,6 +47,23 @@ pub spec fn Measurement.avoids(self, all_marks: [Mark]) -> Bool {
   is_clear(@before.span, all_marks) and is_clear(@after.span, all_marks)
 }
 
+// Whether the line comes from the samples in its own span, and from no others.
+pub spec fn Line.is_fitted_to(self, levels: [F64]) -> Bool {
+  @span.to <= levels.size and identical(self, line_through(levels[@span.from..@span.to], @span))
+}
+
+// Whether the loss comes from two such lines, and from nothing else.
+pub spec fn Measurement.is_read_from(self, levels: [F64]) -> Bool {
+  @before.is_fitted_to(levels)
+    and @after.is_fitted_to(levels)
+    and @loss == gap_between(@before, @after)
+}
+
+// The loss is read off where the first line ends, which is where the event begins.
+fn gap_between(before: Line, after: Line) -> Decibels {
+  units.decibels(before.level_at(F64(before.span.to)) - after.level_at(F64(before.span.to)))
+}
+
 // Fits a line to as many as `reach` clear samples that end at `to`, if there are enough.
 pub fn line_before(signal: Signal, all_marks: [Mark], to: Size, reach: Size) -> Line? {
   require to <= signal.levels.size
@@ -64,6 +81,7 @@ pub fn line_after(signal: Signal, all_marks: [Mark], from: Size, reach: Size) ->
 
 fn line_in(signal: Signal, span: Span) -> Line? {
   claim (result is none) == (span.size() < signal.shortest_fit())
+  claim if result is some(line) { line.span == span and line.is_fitted_to(signal.levels) }
 
   if span.size() < signal.shortest_fit() { return none }
   line_through(signal.levels[span.from..span.to], span)
@@ -73,6 +91,7 @@ fn line_in(signal: Signal, span: Span) -> Line? {
 pub fn measure(signal: Signal, all_marks: [Mark], span: Span, reach: Size) -> Measurement? {
   require span.to <= signal.levels.size
   claim if result is some(measured) { measured.flanks(span) and measured.avoids(all_marks) }
+  claim if result is some(measured) { measured.is_read_from(signal.levels) }
 
   before = try line_before(signal, all_marks, span.from, reach)
   after = try line_after(signal, all_marks, span.to, reach)
@@ -80,7 +99,7 @@ pub fn measure(signal: Signal, all_marks: [Mark], span: Span, reach: Size) -> Me
   Measurement {
     before,
     after,
-    loss: units.decibels(before.level_at(F64(span.from)) - after.level_at(F64(span.from))),
+    loss: gap_between(before, after),
     margin: units.decibels(max(0.01, 3.0 * error)),
   }
 }

@@ -39,7 +39,8 @@ spec fn is_sound(
   ending: Ending,
 ) -> Bool {
   match loss {
-    :measured(measured) => measured.flanks(span) and measured.avoids(all_marks)
+    :measured(measured) =>
+      measured.flanks(span) and measured.avoids(all_marks) and measured.is_read_from(signal.levels)
     // Only a spike beyond the end of the light is excused from being measured.
     :unlit => ending is :stops and span.from > signal.levels.size
     :total => ending is :stops
@@ -160,7 +161,9 @@ pub fn Survey.chief_event(self) -> Event? {
 
 // Measures the loss where no event was found, as for a splice that's too good to be noticed.
 pub fn Survey.measure_at(self, index: Size) -> Measurement? {
-  claim if result is some(measured) { measured.avoids(@marks) }
+  claim if result is some(measured) {
+    measured.avoids(@marks) and measured.is_read_from(@signal.levels)
+  }
 
   span = Span { from: index, to: index + @signal.shortest_fit() }
   if span.to > @lit_size() { return none }
