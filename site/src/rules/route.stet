@@ -98,15 +98,4 @@ pub fn Route.place_of(self, fiber: Length) -> Place { @place_of_cable(@cable_for
 pub proof fn places_keep_their_order(route: Route, near: Length, far: Length) {
   require near <= far
   claim 0 <= route.place_of_cable(far).along - route.place_of_cable(near).along <= far - near
-
-  (first, second) = (route.place_of_cable(near).passed, route.place_of_cable(far).passed)
-  if first < second { coils_add_up(route.poles, first, second) }
-  if second < first { coils_add_up(route.poles, second, first) }
-}
-
-proof fn coils_add_up(poles: [Pole], first: Size, second: Size) {
-  require first < second <= poles.size
-  claim coiled(poles[..first]) + poles[first].coil <= coiled(poles[..second])
-
-  if first + 1 < second { coils_add_up(poles, first, second - 1) }
 }
