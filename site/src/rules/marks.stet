@@ -29,7 +29,7 @@ pub type Cluster { pub readonly span: Span, pub readonly marks: List<Mark> }
   claim any mark in @marks { mark.span.to == @span.to }
 
 // Whether each mark but the first has less than `gap` clear samples before it.
-spec fn is_chained(marks: [Mark], gap: Size) -> Bool {
+pub spec fn is_chained(marks: [Mark], gap: Size) -> Bool {
   every later in 1..marks.size {
     any earlier in 0..later { marks[later].span.from < marks[earlier].span.to + gap }
   }

@@ -2,7 +2,7 @@
 import ./echoes { Mirror }
 import ./events { Event, Loss, Reflectance }
 import ./fit { Measurement }
-import ./marks { Cluster, Mark, Span, Spike }
+import ./marks { Cluster, Mark, Span, Spike, is_chained }
 import ./scan { Ending }
 import ./signal { Signal }
 import ./trace { Trace, backscatter }
@@ -30,6 +30,8 @@ pub type Survey {
       @events[earlier].cluster.span.to + @signal.shortest_fit() <= @events[later].cluster.span.from
     }
   }
+  // Those that are reported together don't.
+  claim every event in @events { is_chained(event.cluster.marks, @signal.shortest_fit()) }
 
 spec fn is_sound(
   loss: Loss,
