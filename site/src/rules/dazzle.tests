@@ -1,5 +1,6 @@
 // Reflections that hold the trace at its ceiling, or leave a long tail.
-import ./events { Event, Kind }
+import random
+import ./events { Kind }
 import ./route { Route }
 import ./sketches { Dazzle, Sketch, five_poles, headline }
 import ./survey { Survey }
@@ -78,4 +79,75 @@ test "a slow, noisy tail after a bright break isn't fading" {
   dazzles: List<Dazzle> = [Dazzle { at: 1200.0, top: each(0.0, 40.0), fall: each(0.1, 0.05, 0.02) }]
   shot = Sketch { pulse: 30, end: 1200.0, dazzles, noise: each(0.02, 0.1) }.trace()
   expect headline(shot) == "Break 150 m past C"
+}
+
+// A line with a gainer, a splice, a connector and a break. The launch, the connector and the break
+// may each dazzle, for any length that leaves 100 m of fiber before the next event.
+fn random_sketch(seed: Int) -> Sketch {
+  var rng = random.new(seed), losses = List<(F64, F64)>(), dazzles = List<Dazzle>(), at = 0.0
+  order = rng.sample([0.5, -0.5 - 5.0 * rng.float(), 0.0], 1 + rng.below(3))
+  for loss in [0.0] + order {
+    if loss != 0.0 {
+      losses.push((at, loss))
+    } else if at > 0.0 or rng.chance(0.5) {
+      dazzle = random_dazzle(edit rng, at, 350.0)
+      dazzles.push(dazzle)
+      if at > 0.0 { losses.push((at, 0.3 + rng.float())) }
+      at += (1.5 * (dazzle.top + 17.0 / dazzle.fall)).ceil()
+    }
+
+    at += F64(100 + rng.below(100))
+  }
+
+  dazzles.push(random_dazzle(edit rng, at, 2400.0 - at))
+  noise = rng.choice([0.0, 0.005, 0.02]) else 0.0
+  Sketch { pulse: rng.choice([5, 10, 30, 100]) else 10, end: at, losses, dazzles, noise, seed }
+}
+
+// Its top and its first 24 dB of tail take up to `room` meters, and usually far less.
+fn random_dazzle(edit rng: random.Rng, at: F64, room: F64) -> Dazzle {
+  top = (room / 2.0).pow(rng.float()).floor()
+  Dazzle { at, top, fall: 24.0 / (room / 2.0).pow(rng.float()) }
+}
+
+// Lists each way in which the survey differs from what was drawn.
+fn mistakes(sketch: Sketch) -> List<Text> {
+  shot = sketch.trace()
+  survey = Survey(shot)
+  truth = [(0.0, 0.0)] + sketch.losses + [(sketch.end, 0.0)]
+  if survey.events.size != truth.size or survey.end() is none {
+    return ["{survey.events.map(it => "{it.kind().name} at {it.at}").join(", ")}"]
+  }
+
+  var found = List<Text>()
+  for index, (at, loss) in truth {
+    event = survey.events[index]
+    is_spike = at > 0.0 and sketch.dazzles.any(it => it.at == at)
+    doubt = if is_spike { 1.0 } else { 1.0 + shot.pulse_meters() }
+    if not units.to_float(event.at).is_near(at, doubt) { found.push("{at} is put at {event.at}") }
+    if is_spike != (event.reflectance is not none) { found.push("{at} is the wrong kind") }
+    if loss != 0.0 and not units.to_level(event.measurement()?.loss else 0).is_near(loss, 0.05) {
+      found.push("{at} doesn't lose {loss}")
+    }
+  }
+
+  // The page also fits lines wherever it's clicked.
+  clicked = List.filled_by(50, i => 100 * i).filter_map(index => survey.measure_at(index))
+  for measured in survey.events.filter_map(event => event.measurement()) + clicked {
+    for span in [measured.before.span, measured.after.span] {
+      for index in span.from..span.to {
+        meters = shot.meters_at(index)
+        if sketch.dazzles.any(it => it.level_at(meters) > sketch.fiber_at(meters)) {
+          return found + ["a line is fitted on the dazzle at {meters}"]
+        }
+      }
+    }
+  }
+
+  found
+}
+
+test "each dazzle is one reflection, and no line is fitted on it, however long it lasts" {
+  set_time_limit(120s)
+  expect mistakes(random_sketch(each(0..100))) == []
 }
