@@ -8,11 +8,11 @@ import ./units
 pub data Darkness { from: Size, ceiling: F64 }
 
 // Lit fiber is smoother than this, in decibels, and falls by more than this each kilometer.
-const roughest_fiber = 0.25
+pub const roughest_fiber = 0.25
 const least_attenuation = 0.08
 
 // Instruments call a fall of this many decibels the end of the fiber.
-const least_break = 5.0
+pub const least_break = 5.0
 
 // Returns none if the fiber is still lit at the end of the trace.
 pub fn find(trace: Trace) -> Darkness? {
@@ -23,8 +23,24 @@ pub fn find(trace: Trace) -> Darkness? {
   guess = darkness_under(trace, ceiling_of(trace.levels[count / 10..], count / 50, 0.0))
   dark_levels = trace.levels[min(guess.from, count - 12)..]
   darkness = darkness_under(trace, ceiling_of(dark_levels, count / 50, 0.3))
-  if could_be_fiber(trace, darkness.from) { none } else { darkness }
+  if could_be_fiber(trace, darkness) { none } else { darkness }
 }
+
+// Returns the stretch that the trace ends on, unless it's plainly fiber. It may be a floor that's
+// too noisy to seem flat, or a tail that's still falling, so only a deep fall shows that it's dark.
+pub fn suspect(trace: Trace) -> Darkness? {
+  darkness = darkness_under(trace, last_level(trace) + 2.1)
+  levels = trace.levels[darkness.from..]
+  (first, second) = (levels[..levels.size / 2], levels[levels.size / 2..])
+  if is_plainly_fiber(first, trace) and is_plainly_fiber(second, trace) { none } else { darkness }
+}
+
+// Whether the trace ends so far below `level` that a suspected darkness must be real.
+pub fn ends_deep_below(level: F64, trace: Trace) -> Bool {
+  level - last_level(trace) >= 2.0 * least_break
+}
+
+fn last_level(trace: Trace) -> F64 { median(trace.levels[trace.levels.size - 12..]) }
 
 // Finds the top of the noise in each block of samples, and returns the one that's `rank` of the
 // way from the lowest to the highest.
@@ -54,16 +70,29 @@ fn darkness_under(trace: Trace, ceiling: F64) -> Darkness {
 
 // A smooth stretch counts as fiber unless it's plainly too flat, so that a short trace of a good
 // fiber isn't reported as a break.
-fn could_be_fiber(trace: Trace, from: Size) -> Bool {
-  levels = trace.levels[from..]
-  noise = signal.roughness(levels, trace.pulse_samples())
-  if noise > roughest_fiber { return false }
+fn could_be_fiber(trace: Trace, darkness: Darkness) -> Bool {
+  // A long dazzle would hide the slope.
+  levels = trace.levels[darkness.from..].filter(level => level <= darkness.ceiling + 1.0)
+  if signal.roughness(levels, trace.pulse_samples()) > roughest_fiber { return false }
 
+  (attenuation, doubt) = attenuation_of(levels, trace)
+  is_constant = quantile(levels, 0.25) == quantile(levels, 0.6)
+  not is_constant and attenuation + doubt >= least_attenuation
+}
+
+fn is_plainly_fiber(levels: [F64], trace: Trace) -> Bool {
+  (attenuation, doubt) = attenuation_of(levels, trace)
+  least_attenuation + doubt <= attenuation <= signal.most_attenuation
+}
+
+// Returns how many decibels these levels fall in a kilometer, and how much of that may be noise.
+fn attenuation_of(levels: [F64], trace: Trace) -> (F64, F64) {
   lag = max(1, levels.size / 4)
   fall = -signal.typical_slope(levels, lag) * F64(lag)
+  noise = signal.roughness(levels, trace.pulse_samples())
   doubt = 3.0 * noise * min(1.0, F64(trace.pulse_samples()) / F64(lag)).sqrt()
-  is_constant = quantile(levels, 0.25) == quantile(levels, 0.6)
-  not is_constant and fall + doubt >= least_attenuation * F64(lag) * trace.spacing / 1000.0
+  kilometers = F64(lag) * trace.spacing / 1000.0
+  (fall / kilometers, doubt / kilometers)
 }
 
 // Whether the fall from `level` is too deep for a bad joint. After a shallower one, the fiber may

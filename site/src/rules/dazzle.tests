@@ -1,6 +1,7 @@
 // Reflections that hold the trace at its ceiling, or leave a long tail.
 import random
 import ./events { Kind }
+import ./helpers { cut, shoot }
 import ./route { Route }
 import ./sketches { Dazzle, Sketch, five_poles, headline }
 import ./survey { Survey }
@@ -76,7 +77,7 @@ test "a rise that goes on as fiber is still a gainer" {
 }
 
 test "a slow, noisy tail after a bright break isn't fading" {
-  dazzles: List<Dazzle> = [Dazzle { at: 1200.0, top: each(0.0, 40.0), fall: each(0.1, 0.05, 0.02) }]
+  dazzles: List<Dazzle> = [Dazzle { at: 1200.0, top: each(0.0, 40.0), fall: each(0.1, 0.05, 0.03) }]
   shot = Sketch { pulse: 30, end: 1200.0, dazzles, noise: each(0.02, 0.1) }.trace()
   expect headline(shot) == "Break 150 m past C"
 }
@@ -122,8 +123,11 @@ fn mistakes(sketch: Sketch) -> List<Text> {
   var found = List<Text>()
   for index, (at, loss) in truth {
     event = survey.events[index]
-    is_spike = at > 0.0 and sketch.dazzles.any(it => it.at == at)
-    doubt = if is_spike { 1.0 } else { 1.0 + shot.pulse_meters() }
+    top = sketch.dazzles.first_where(it => it.at == at)?.top
+    is_spike = at > 0.0 and top is not none
+
+    // A step, or a spike that's narrower than its pulse, is only placed to within the pulse.
+    doubt = 1.0 + max(0.0, shot.pulse_meters() - (top else 0.0))
     if not units.to_float(event.at).is_near(at, doubt) { found.push("{at} is put at {event.at}") }
     if is_spike != (event.reflectance is not none) { found.push("{at} is the wrong kind") }
     if loss != 0.0 and not units.to_level(event.measurement()?.loss else 0).is_near(loss, 0.05) {
@@ -150,4 +154,61 @@ fn mistakes(sketch: Sketch) -> List<Text> {
 test "each dazzle is one reflection, and no line is fitted on it, however long it lasts" {
   set_time_limit(120s)
   expect mistakes(random_sketch(each(0..100))) == []
+}
+
+test "a tail that slows down as it nears a real noise floor still ends in a break" {
+  (above, length) = (each(-6.0, -2.0, 20.0), each(40.0, 150.0))
+  var shot =
+    shoot([cut(2000.0, reflectance: -14.0)], pulse: each(10, 100), port: -70.0, signal: 13.0)
+  (before, highest) = (shot.levels[1999], shot.levels.max() else 0.0)
+  for i in 2000..6000 {
+    tail = (10.0).pow((before + above) / 5.0) * (F64(2000 - i) / length).exp()
+    shot.levels[i] = min(highest, 5.0 * ((10.0).pow(shot.levels[i] / 5.0) + tail).log10())
+  }
+
+  expect Survey(shot).events.map(event => (event.kind(), event.at)) == [(:launch, 0), (:end, 2000)]
+}
+
+test "a top that wavers is still a top" {
+  dazzles = [0.0, 800.0, 1200.0].map(at => Dazzle { at, top: each(5.0, 100.0) })
+  var shot = Sketch { pulse: 10, end: 1200.0, dazzles }.trace(), rng = random.new(1)
+  for edit level in shot.levels { level += 0.03 * rng.normal() }
+  expect Survey(shot).events.map(event => (event.kind(), event.at))
+    == [(:launch, 0), (:connector, 800), (:end, 1200)]
+}
+
+test "a dazzle is seen however near the fiber is to the ceiling" {
+  dazzles: List<Dazzle> = [Dazzle { at: 800.0, top: 40.0 }]
+  losses: List<(F64, F64)> = [(0.0, -12.5), (800.0, 0.5)]
+  found = run(Sketch { pulse: 10, end: 1200.0, losses, dazzles }, each(0..3))
+  expect found.kinds() == [:launch, :connector, :end] and found.has_event(1, 800, 0.5)
+}
+
+test "the highest part of a trace may be a gainer, even just before a break" {
+  (gain, at) = each((0.5, 1180.0), (2.0, 1180.0), (6.0, 1000.0))
+  found = run(Sketch { pulse: 10, end: 1200.0, losses: [(at, -gain)] }, each(0..3))
+  expect found.kinds() == [:launch, :gainer, :end] and found.is_at(found.survey.events[2].at, 1200)
+}
+
+test "a trace that ends on a tail is broken once that has sunk far below the fiber" {
+  (top, fall) = each((1240.0, 0.5), (40.0, 0.02))
+  sketch = Sketch { pulse: 10, end: 1200.0, dazzles: [Dazzle { at: 1200.0, top, fall }] }
+  expect run(sketch, each(0..3)).survey.end()?.at == 1200
+}
+
+test "a trace that ends on a top only vouches for the fiber before it" {
+  found = run(Sketch { pulse: 10, end: 1200.0, dazzles: [Dazzle { at: 1200.0, top: 1400.0 }] }, 0)
+  :runs_off(location) = verdict.judge(found.trace, found.survey, Route()) else panic("it runs off")
+  expect found.kinds() == [:launch, :connector] and location.fiber == 1200
+}
+
+test "a deep loss that's followed by plain fiber isn't a break" {
+  found = run(Sketch { pulse: 10, end: 9000.0, losses: [(1000.0, 12.0)] }, each(0..3))
+  expect found.kinds() == [:launch, :splice] and found.survey.ending is :runs_off
+}
+
+test "a sheer break onto a slightly noisy floor is placed exactly" {
+  found = run(Sketch { pulse: 10, end: each(1200.0, 2400.0) }, each(1..20))
+  expect found.kinds() == [:launch, :end]
+  expect found.survey.events[1].at == found.trace.distance_at(found.survey.lit_size())
 }

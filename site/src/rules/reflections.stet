@@ -1,4 +1,5 @@
 // Finds the spikes on lit fiber, and how long the receiver is blind after each.
+import ./darkness
 import ./marks { Mark, Span, Spike }
 import ./signal { Signal }
 import ./units
@@ -6,28 +7,56 @@ import ./units
 // A rise has to be this many standard errors to count.
 const certainty = 5.0
 
+// A rise of more than this many decibels is far likelier to be a reflection than a gainer.
+const tall = 3.0
+
+// A tall reflection's top may waver by this many decibels.
+const waver = 0.25
+
 // Every trace starts blind, whether or not the instrument's own connector shows as a spike.
 pub fn launch(signal: Signal) -> Mark {
   (top, peak) = launch_peak(signal)
-  nearby = signal.levels[top..min(signal.levels.size, top + 12 * signal.pulse + 12)]
-  off_top = top + (nearby.find_where(level => level < peak - 0.5) else 0)
-  Mark { span: Span { from: 0, to: blind_until(signal, 0, off_top) }, shape: :launch }
+
+  // Nothing comes before the launch to show its height, so a top that wavers is known by its tail.
+  level_end = end_of_top(signal, top, is_tall: true)
+  is_tall = peak > signal.mean(0, signal.levels.size) + tall and signal.is_on_tail(level_end)
+  top_end = end_of_top(signal, top, is_tall: is_tall)
+  nearby = signal.levels[top_end..min(signal.levels.size, top_end + 12 * signal.pulse + 12)]
+  fallen = nearby.find_where(level => level < peak - 0.5).map(offset => top_end + offset)
+  off_top = if fallen is some(index) and not slopes_as_fiber(signal, top, index) {
+    index
+  } else if signal.is_on_tail(top_end) {
+    top_end
+  } else {
+    top
+  }
+
+  Mark { span: Span { from: 0, to: blind_until(signal, 0, top_end, off_top) }, shape: :launch }
 }
 
 // Returns where the trace first reaches the fiber's level, and how high it gets just after that.
 fn launch_peak(signal: Signal) -> (Int, F64) {
   levels = signal.levels[..]
   usual = signal.mean(0, levels.size)
-  lit = levels.find_where(level => level >= usual - 3.0) else 0
+  reached = levels.find_where(level => level >= usual - 3.0) else 0
+
+  // A long dazzle farther on lifts the mean, and may leave the first of the fiber under it.
+  lit = if is_like_fiber(signal, levels[..reached]) { 0 } else { reached }
   first = levels[lit..min(levels.size, lit + signal.pulse + 2)]
   peak = first.max() else usual
   (lit + (first.find_where(level => level == peak) else 0), peak)
 }
 
+// Before the pulse, a trace is either rough or dead flat.
+fn is_like_fiber(lit: Signal, levels: [F64]) -> Bool {
+  levels.size >= lit.shortest_fit()
+    and signal.roughness(levels, lit.pulse) <= darkness.roughest_fiber
+    and levels[..levels.size / 2].any(level => level != levels[0])
+}
+
 pub fn find(signal: Signal) -> List<Mark> {
   half = max(1, signal.pulse / 2)
   last = signal.levels.size - half
-  highest = signal.levels.max() else 0.0
 
   var found = List<Mark>(), at = launch_peak(signal).0 + half
   while at <= last {
@@ -38,7 +67,7 @@ pub fn find(signal: Signal) -> List<Mark> {
       at += 1
     }
 
-    if edge is some(steepest) and spike_at(signal, steepest, highest) is some(mark) {
+    if edge is some(steepest) and spike_at(signal, steepest) is some(mark) {
       found.push(mark)
       at = max(at, mark.span.from + signal.pulse)
     }
@@ -59,27 +88,57 @@ fn is_rising(signal: Signal, at: Int, half: Int) -> Bool {
 }
 
 // Returns none if the trace stays up, since that's a gainer and not a reflection.
-fn spike_at(signal: Signal, edge: Int, highest: F64) -> Mark? {
+fn spike_at(signal: Signal, edge: Int) -> Mark? {
   (levels, pulse) = (signal.levels[..], signal.pulse)
   onset = foot_of(signal, edge)
   base = signal.mean(max(0, onset - max(1, pulse / 4)), onset)
-  peak = levels[edge..min(levels.size, edge + pulse + 1)].max() else base
+  first = levels[edge..min(levels.size, edge + pulse + 1)]
+  peak = first.max() else base
   height = peak - base
+  top_end = end_of_top(signal, edge + (first.find(peak) else 0), is_tall: height > tall)
 
-  // A tall spike may be clipped, and then its top is longer than the pulse.
-  longest = edge + 4 + pulse * (2.0 + height).to_int_clamped(2, 12)
+  // A reflection comes down soon after its top, or else has a tail that's on its way down.
+  longest = max(edge, top_end - 2 * pulse) + 4 + pulse * (2.0 + height).to_int_clamped(2, 12)
   half = max(1, pulse / 2)
   fallen = peak - 0.6 * height - signal.slope * F64(edge)
   var off_top = min(levels.size, edge + half)
   while off_top + half <= levels.size and signal.leveled_mean(off_top, off_top + half) > fallen {
-    if off_top >= longest { return none }
+    if off_top >= longest {
+      if signal.is_on_tail(top_end) { break }
+      return none
+    }
+
     off_top += 1
   }
 
-  is_clipped =
-    height > 3.0 and levels[edge..off_top].count(level => level > highest - 0.002) > max(2, pulse)
+  is_clipped = height > tall
+    and levels[edge..off_top].count(level => signal.is_at_ceiling(level)) > max(2, pulse)
   spike = Spike { peak: units.decibels(peak), height: units.decibels(height), is_clipped }
-  Mark { span: Span { from: onset, to: blind_until(signal, onset, off_top) }, shape: :spike(spike) }
+  to = blind_until(signal, onset, top_end, off_top)
+  Mark { span: Span { from: onset, to }, shape: :spike(spike) }
+}
+
+// A dazzled receiver holds the trace at its ceiling, for any length of time. Returns where that
+// ends, or else the summit of the climb that `near_summit` is on.
+fn end_of_top(signal: Signal, near_summit: Int, is_tall: Bool = false) -> Int {
+  levels = signal.levels[..]
+  var summit = near_summit
+  while summit + 1 < levels.size and levels[summit + 1] > levels[summit] { summit += 1 }
+
+  rest = levels[summit..]
+  held = summit + (rest.find_where(level => not signal.is_at_ceiling(level)) else rest.size)
+  if not is_tall { return held }
+  level_end = summit + (rest.find_where(level => not level.is_near(rest[0], waver)) else rest.size)
+  rises_again = (levels.get(level_end) else rest[0]) > rest[0]
+  if rises_again or slopes_as_fiber(signal, summit, level_end) { held } else { level_end }
+}
+
+// The last third is left out, since a tail may have begun there.
+fn slopes_as_fiber(signal: Signal, from: Int, to: Int) -> Bool {
+  run = (to - from) / 3
+  if run == 0 { return false }
+  fall = signal.mean(from, from + run) - signal.mean(from + run, from + 2 * run)
+  3.0 * signal.error_of_difference(from, run) < fall <= signal.steepest * F64(run)
 }
 
 // Returns the first sample of the climb that's steepest at `edge`.
@@ -103,13 +162,15 @@ fn foot_of(signal: Signal, edge: Int) -> Int {
 
 // The blind stretch lasts until the trace runs straight again, and a little longer, since the end
 // of the tail is hidden in the noise.
-fn blind_until(signal: Signal, onset: Int, off_top: Int) -> Size {
+fn blind_until(signal: Signal, onset: Int, top_end: Int, off_top: Int) -> Size {
+  // A longer fall has a longer hidden end, but a longer top doesn't.
+  from = max(onset, top_end - 6 * signal.pulse)
   var settled = max(off_top, onset + signal.pulse)
   loop {
-    run = max(signal.shortest_run(), (settled - onset) / 6)
+    run = max(signal.shortest_run(), (settled - from) / 6)
     if settled + 3 * run > signal.levels.size { return signal.levels.size }
-    if signal.is_straight(settled, run) {
-      return min(signal.levels.size, settled + max(run, (settled - onset) / 4))
+    if signal.is_straight(settled, run) and not signal.is_on_tail(settled) {
+      return min(signal.levels.size, settled + max(run, (settled - from) / 4))
     }
 
     settled += 1

@@ -14,6 +14,19 @@ pub data Scan { signal: Signal, lit_marks: List<Mark>, dark_marks: List<Mark>, e
 
 pub fn run(trace: Trace) -> Scan {
   dark = darkness.find(trace)
+  if dark is none and darkness.suspect(trace) is some(suspected) {
+    found = run_until(trace, suspected)
+    if found.ending is :stops
+        and level_before_last_event(found.signal, found.lit_marks) is some(level)
+        and darkness.ends_deep_below(level, trace) {
+      return found
+    }
+  }
+
+  run_until(trace, dark)
+}
+
+fn run_until(trace: Trace, dark: Darkness?) -> Scan {
   signal = Signal(trace, max(1, dark?.from else trace.levels.size))
   var lit_marks = [reflections.launch(signal)] + reflections.find(signal)
 
@@ -35,20 +48,38 @@ pub fn run(trace: Trace) -> Scan {
 fn mark_end(signal: Signal, edit lit_marks: List<Mark>, dark: Darkness) {
   count = signal.levels.size
   clear_from = lit_marks.map(mark => mark.span.to).max() else 0
-  if count - clear_from < signal.shortest_fit() {
-    edit last = lit_marks[lit_marks.size - 1]
-    last.span = Span { from: last.span.from, to: count }
-  } else if steps.plunge(signal, Span { from: clear_from, to: count }, dark.ceiling) is some(mark) {
-    lit_marks.push(mark)
+  rest = Span { from: clear_from, to: count }
+  if rest.size() >= signal.shortest_fit() {
+    if steps.plunge(signal, rest, dark.ceiling) is some(mark) {
+      lit_marks.push(mark)
+      return
+    }
+
+    if not is_steeper_than_fiber(signal, rest) { return }
   }
+
+  // What's left is too short for a line, or is the end of a tail that the noise has disguised.
+  edit last = lit_marks[lit_marks.size - 1]
+  last.span = Span { from: last.span.from, to: count }
+}
+
+fn is_steeper_than_fiber(signal: Signal, stretch: Span) -> Bool {
+  half = stretch.size() / 2
+  signal.mean(stretch.from, stretch.from + half) - signal.mean(stretch.to - half, stretch.to)
+    > signal.steepest * F64(half)
 }
 
 fn ending_of(signal: Signal, lit_marks: [Mark], dark: Darkness, trace: Trace) -> Ending {
   last = marks.cluster(lit_marks, signal.shortest_fit()).last()?.span else return :fades
   if last.to < signal.levels.size { return :fades }
-  if last.from == 0 { return :stops }
-  last_level = signal.mean(max(0, last.from - signal.shortest_run()), last.from)
-  if dark.is_far_below(last_level, trace) { :stops } else { :fades }
+  level = level_before_last_event(signal, lit_marks) else return :stops
+  if dark.is_far_below(level, trace) { :stops } else { :fades }
+}
+
+// Returns none if the last event is the launch.
+fn level_before_last_event(signal: Signal, lit_marks: [Mark]) -> F64? {
+  from = (try marks.cluster(lit_marks, signal.shortest_fit()).last()).span.from
+  if from == 0 { none } else { signal.mean(max(0, from - signal.shortest_run()), from) }
 }
 
 fn stretches_between(found: [Mark], count: Size) -> List<Span> {

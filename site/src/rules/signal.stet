@@ -3,13 +3,16 @@ import ./trace { Trace }
 
 // `pulse` is the pulse's length in samples. `slope` is the typical change in level from one sample
 // to the next. Neighboring samples share their noise, and it takes `memory` of them to be worth
-// one that's independent. A rise or a step smaller than `least_change` is ignored.
+// one that's independent. A rise or a step smaller than `least_change` is ignored. No fiber falls
+// by more than `steepest` from one sample to the next.
 pub type Signal {
   pub readonly levels: List<F64>,
   pub readonly pulse: Int,
   pub readonly slope: F64,
   pub readonly memory: F64,
   pub readonly least_change: F64,
+  pub readonly steepest: F64,
+  ceiling: F64,
   sums: List<F64>,
   block_size: Int,
   block_noise: List<F64>,
@@ -21,9 +24,25 @@ const least_noise = 0.002
 // Instruments don't report anything smaller than about this, in decibels.
 const least_event = 0.04
 
-// Takes the statistics from the first `count` samples, which should all be lit fiber.
+// In decibels a kilometer. Multimode fiber comes nearest, at about 3.
+pub const most_attenuation = 5.0
+
+// Takes the statistics from the first `count` samples, which should all be lit.
 pub fn Signal.new(trace: Trace, count: Int) -> Signal {
-  levels = trace.levels[..count]
+  var signal = signal_of(trace.levels[..count], trace)
+
+  // A long top or tail may outnumber the fiber, and then even a median is misled.
+  fiber = signal.undazzled_levels()
+  if 0 < fiber.size < count {
+    plain = signal_of(fiber, trace)
+    (signal.slope, signal.memory) = (plain.slope, plain.memory)
+  }
+
+  signal
+}
+
+fn signal_of(levels: [F64], trace: Trace) -> Signal {
+  count = levels.size
   pulse = trace.pulse_samples()
   blocks = max(1, count / max(96, 16 * pulse))
   block_size = max(1, count / blocks)
@@ -37,6 +56,8 @@ pub fn Signal.new(trace: Trace, count: Int) -> Signal {
     slope: typical_slope(levels, min(max(48, pulse / 2), count / 8)),
     memory: 1.0,
     least_change: max(least_event, 1.5 * resolution(levels)),
+    steepest: most_attenuation * trace.spacing / 1000.0,
+    ceiling: ceiling_of(levels),
     sums,
     block_size,
     block_noise: List.filled_by(
@@ -47,6 +68,36 @@ pub fn Signal.new(trace: Trace, count: Int) -> Signal {
 
   signal.memory = signal.measure_memory()
   signal
+}
+
+// Leaves out each window that's mostly at the ceiling, or is on a tail. The windows are too long
+// for an ordinary spike to fill.
+fn Signal.undazzled_levels(self) -> List<F64> {
+  size = max(96, 6 * @pulse)
+  var kept = List<F64>(), next = 0
+  for from in 0..@levels.size by size / 8 {
+    to = min(@levels.size, from + size)
+    is_top = 2 * @levels[from..to].count(level => @is_at_ceiling(level)) > size
+    if not is_top and not @falls_steadily(from, size / 4) { continue }
+    kept.extend(@levels[min(next, from)..from])
+    next = to
+  }
+
+  kept + @levels[next..]
+}
+
+// The instrument's ceiling isn't written down. It's taken to be the trace's highest level, or one
+// just under that where the trace is held still, since the noise on a tail may stray above it.
+fn ceiling_of(levels: [F64]) -> F64 {
+  highest = levels.max() else 0.0
+  var held: F64? = none
+  for i in 2..levels.size {
+    if levels[i] > (held else highest - 0.5) and levels[i - 2] == levels[i - 1] == levels[i] {
+      held = levels[i]
+    }
+  }
+
+  held else highest
 }
 
 // Returns the value that this share of the others are below, or 0 if there are none.
@@ -141,6 +192,30 @@ pub fn Signal.is_straight(self, from: Int, run: Int) -> Bool {
   middle = @leveled_mean(from + run, from + 2 * run)
   @leveled_mean(from, from + run).is_near(middle, tolerance)
     and @leveled_mean(from + 2 * run, from + 3 * run).is_near(middle, tolerance)
+}
+
+pub fn Signal.is_at_ceiling(self, level: F64) -> Bool { (level - @ceiling).abs() < 0.002 }
+
+// Whether the trace falls from here on, faster than any fiber and for longer than a step. The noise
+// hides a slow fall from short runs, so longer ones are tried until it can't.
+pub fn Signal.is_on_tail(self, from: Int) -> Bool {
+  var run = max(4, @pulse)
+  while from + 4 * run <= @levels.size {
+    if @falls_steadily(from, run) { return true }
+    if @steepest * F64(run) > 3.0 * @error_of_difference(from, run) { break }
+    run *= 2
+  }
+
+  false
+}
+
+// Whether each of four runs in a row is lower than the last, by more than fiber or noise explains.
+fn Signal.falls_steadily(self, from: Int, run: Int) -> Bool {
+  if from + 4 * run > @levels.size { return false }
+  least = max(@steepest * F64(run), 3.0 * @error_of_difference(from, run))
+  [from, from + run, from + 2 * run].all(at => {
+    @mean(at, at + run) - @mean(at + run, at + 2 * run) > least
+  })
 }
 
 // Returns the smallest change between neighbors, which shows how coarsely they were rounded.

@@ -71,7 +71,14 @@ fn span_of(signal: Signal, part: Span, step: Candidate) -> Span {
   lead = (F64(pulse) * (0.65 + 0.05 * depth)).round().to_int_clamped(0, 2 * pulse)
   tail = (F64(pulse) * (0.5 + 0.15 * depth)).round().to_int_clamped(0, 2 * pulse) + 3
   from = max(part.from, middle - lead)
-  Span { from, to: min(part.to, from + pulse + tail) }
+  to = min(part.to, from + pulse + tail)
+  Span { from: if is_sheer_step(signal, middle, step.drop) { middle } else { from }, to }
+}
+
+// Whether all of a step is made between this sample and the one before, so that it has no ramp.
+fn is_sheer_step(signal: Signal, at: Int, drop: F64) -> Bool {
+  jump = (signal.levels[at - 1] - signal.levels[at]) * drop.sign()
+  jump > max(0.9 * drop.abs(), 2.0 * certainty * signal.error_of_difference(at, 1))
 }
 
 fn fall_across(signal: Signal, part: Span, at: Int) -> F64 {
@@ -98,7 +105,11 @@ fn unfinished_step(signal: Signal, stretch: Span) -> Mark? {
 pub fn plunge(signal: Signal, stretch: Span, ceiling: F64) -> Mark? {
   (shelf, span) = last_fall(signal, stretch)
   if shelf - ceiling < max(1.0, 4.0 * signal.noise_at(span.from)) { return none }
-  Mark { span, shape: :plunge }
+
+  // A sheer fall is all in the dark, and a dip just before it is only noise.
+  dip = shelf - signal.levels[stretch.to - 1]
+  is_sheer = dip < max(signal.least_change, 4.0 * signal.noise_at(span.from))
+  Mark { span: if is_sheer { Span { from: span.to, to: span.to } } else { span }, shape: :plunge }
 }
 
 // Goes back from the end of a stretch until it runs straight. Returns the level there, and the

@@ -1,4 +1,5 @@
 // Sets what the trace shows beside the route, to say whether the fiber is broken and where to go.
+import ./darkness
 import ./events { Event }
 import ./route { Place, Route, places_keep_their_order }
 import ./survey { Survey }
@@ -77,7 +78,12 @@ pub fn judge(trace: Trace, survey: Survey, route: Route) -> Verdict {
     return judge_end(route, estimate_end(trace, end), reached)
   }
 
-  last_lit = trace.distance_at(survey.lit_size() - 1)
+  // If the trace ends in a reflection's blind stretch, the fiber was last seen before it.
+  var last_lit = trace.distance_at(survey.lit_size() - 1)
+  if survey.ending is :runs_off and survey.events.last() is some(last) {
+    if last.cluster.span.to >= survey.lit_size() { last_lit = last.at }
+  }
+
   location = locate(route, Estimate { from: last_lit, likely: last_lit, to: last_lit })
   if survey.ending is :fades { :fades(location) } else { :runs_off(location) }
 }
@@ -87,9 +93,17 @@ fn estimate_end(trace: Trace, end: Event) -> Estimate {
 
   // The break may be hidden in the blind stretch of a connector just before it. The light takes a
   // pulse's length to drain away, so it can't be any nearer than that to the dark.
-  hidden = units.length(units.to_float(end.clear_at) - trace.pulse_meters())
+  drained = units.to_float(end.clear_at) - trace.pulse_meters()
+  hidden = units.length(min(drained, last_cover(trace, end) + 2.0 * trace.pulse_meters()))
   to = max(min(end.last_at + doubt, 1_000_000), hidden)
   Estimate { from: max(0, end.at - doubt), likely: end.at, to }
+}
+
+// A long tail hides no fiber once it has sunk a break's depth below it. Returns where that is.
+fn last_cover(trace: Trace, end: Event) -> F64 {
+  span = end.cluster.span
+  lowest = trace.levels[max(0, span.from - 1)] - darkness.least_break
+  trace.meters_at(trace.levels[..span.to].find_last_where(level => level > lowest) else span.to)
 }
 
 // The place where the light ends, if the verdict names one.
