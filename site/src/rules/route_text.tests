@@ -1,3 +1,5 @@
+import ./sketches { Sketch }
+
 const lane = [
   Pole { name: "A", at: 0, coil: 20, note: "Hut" },
   Pole { name: "B", at: 80.5 },
@@ -38,4 +40,22 @@ test "any text is read or refused" (cells: List<List<Text>>) {
 test "what's written reads back the same" {
   poles = lane[..] + [Pole { name: "=D, \"east\"", at: 200, note: "Ask at the farm; dog" }]
   expect read(write(poles)) == poles
+}
+
+// The ticket's fiber is broken at 1,200 m.
+fn headline_for(heading: Str, rows: Str) -> Text {
+  shot = Sketch { pulse: 30, end: 1200.0 }.trace()
+  sketches.headline(shot, poles: read("{heading}\n{rows.replace(" ", "\n")}"))
+}
+
+test "storage, reserves and loops are coils" {
+  heading = "Pole,Distance (m),{each("Storage (m)", "Reserve", "Loops (m)")}"
+  expect headline_for(heading, "A,0,0 B,500,50 C,1000,0 D,1500,0 E,2000,0") == "Break 150 m past C"
+}
+
+test "a coil with no unit follows the distances" {
+  expect headline_for("Pole,Distance (ft),Coil", "A,0,0 B,1500,150 C,3000,0 D,4500,0 E,6000,0")
+    == "Break 240 m past C"
+  expect headline_for("Pole,Distance (km),Coil", "A,0,0 B,0.5,50 C,1,0 D,1.5,0 E,2,0")
+    == "Break 150 m past C"
 }

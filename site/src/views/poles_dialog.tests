@@ -36,3 +36,12 @@ test "a file that's dropped on the dialog is taken as poles, and not as a trace"
   tab.drop_files("A row for each pole", ["poles.csv"])
   expect tab.is_enabled("Use these poles") and not tab.is_visible("Read the trace")
 }
+
+test "a column that isn't understood is named before the poles are used" {
+  tab = open_tab("/")
+  tab.click("Paste poles")
+  tab.paste("A row for each pole", "Pole,Distance (m),Extra\nA,0,0\nB,500,50")
+  expect tab.texts(css(".columns")) == [
+    "The distances are from “Distance (m)”, in meters. No coil column was found. The page leaves out “Extra”.",
+  ]
+}
