@@ -17,7 +17,26 @@ data Layout {
   coil_unit: Unit = :meters,
 }
 
-pub fn read(text: Str) -> List<Pole> {
+spec fn Layout.uses(self, column: Int) -> Bool {
+  column == @distance or @name == column or @coil == column or @note == column
+}
+
+// The poles, and how they were read from the table's `rows`.
+pub type Reading {
+  pub readonly poles: List<Pole>,
+  rows: List<List<Text>>,
+  layout: Layout,
+  left_out: Set<Int>,
+}
+  // Nothing in the table is passed over unless its column is listed, and no other column is listed.
+  claim every row in @rows {
+    every column, cell in row {
+      cell.is_blank() or @layout.uses(column) or @left_out.has(column)
+    }
+  }
+  claim every column in @left_out { not @layout.uses(column) }
+
+pub fn read(text: Str) -> Reading {
   separator = csv.guess_separator(text)
   all_rows = csv.rows(csv.repair(text, separator), separator) catch problem {
     fail Unreadable { reason: "Line {problem.line} can't be split into cells." }
@@ -36,7 +55,7 @@ pub fn read(text: Str) -> List<Pole> {
   }
 
   if poles.is_empty() { fail Unreadable { reason: "There are no poles here." } }
-  poles
+  Reading { poles, rows, layout: headed else Layout {}, left_out: Set() }
 }
 
 // Returns none if the row isn't a row of headings.

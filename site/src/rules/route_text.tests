@@ -12,16 +12,16 @@ fn reason(text: Str) -> Text {
 }
 
 test "without headings, the cells are a name, a distance, a coil and a note" {
-  expect read("A,0,20,Hut\nB, 80.5\n\nC,150,30\n") == lane
-  expect read("A\t0\t20\tHut\nB\t80,5\t\t\nC\t150\t30\t") == lane
+  expect read("A,0,20,Hut\nB, 80.5\n\nC,150,30\n").poles == lane
+  expect read("A\t0\t20\tHut\nB\t80,5\t\t\nC\t150\t30\t").poles == lane
 }
 
 test "headings can give another order, and other units" {
-  expect read("Note;Coil (m);Distance (km);Pole\nHut;20;0;A\n;;0,0805;B\n;30;0,150;C") == lane
+  expect read("Note;Coil (m);Distance (km);Pole\nHut;20;0;A\n;;0,0805;B\n;30;0,150;C").poles == lane
 }
 
 test "spans are added up" {
-  expect read("Pole,Span,Spare,Note\nA,0,20,Hut\nB,80.5,,\nC,69.5,30,") == lane
+  expect read("Pole,Span,Spare,Note\nA,0,20,Hut\nB,80.5,,\nC,69.5,30,").poles == lane
 }
 
 test "a mistake is explained, with its row" {
@@ -39,13 +39,13 @@ test "any text is read or refused" (cells: List<List<Text>>) {
 
 test "what's written reads back the same" {
   poles = lane[..] + [Pole { name: "=D, \"east\"", at: 200, note: "Ask at the farm; dog" }]
-  expect read(write(poles)) == poles
+  expect read(write(poles)).poles == poles
 }
 
 // The ticket's fiber is broken at 1,200 m.
 fn headline_for(heading: Str, rows: Str) -> Text {
   shot = Sketch { pulse: 30, end: 1200.0 }.trace()
-  sketches.headline(shot, poles: read("{heading}\n{rows.replace(" ", "\n")}"))
+  sketches.headline(shot, poles: read("{heading}\n{rows.replace(" ", "\n")}").poles)
 }
 
 test "storage, reserves and loops are coils" {
@@ -58,4 +58,43 @@ test "a coil with no unit follows the distances" {
     == "Break 240 m past C"
   expect headline_for("Pole,Distance (km),Coil", "A,0,0 B,0.5,50 C,1,0 D,1.5,0 E,2,0")
     == "Break 150 m past C"
+}
+
+// A unit's word in a heading, its length in meters, and that of a coil that has no unit beside it.
+const unit_words: List<(Text, F64, F64)> = [
+  ("m", 1.0, 1.0),
+  ("km", 1000.0, 1.0),
+  ("ft", 0.3048, 0.3048),
+]
+
+const coil_words: List<Text> = [
+  "Coil", "Coils", "Spare", "Spares", "Loop", "Loops", "Slack", "Slacks", "Storage", "Storages",
+  "Reserve", "Reserves",
+]
+
+// Each step is a span and a coil, in decimeters.
+test "a route is the same however its coils are headed, and in any units" (
+  steps: List<(u16, u8)>,
+  distance_pick: u8,
+  coil_pick: u8,
+  word_pick: u8,
+  has_coil_unit: Bool,
+  has_spans: Bool,
+) {
+  (distance_word, distance_size, implied_size) = unit_words[Int(distance_pick) % unit_words.size]
+  (coil_word, own_size, _) = unit_words[Int(coil_pick) % unit_words.size]
+  coil_size = if has_coil_unit { own_size } else { implied_size }
+  var text = "Pole,{if has_spans { "Span" } else { "Distance" }} ({distance_word}),"
+  text.add(coil_words[Int(word_pick) % coil_words.size])
+  if has_coil_unit { text.add(" ({coil_word})") }
+
+  var poles = List<Pole>(), at = 0.0
+  for (span, coil) in [(u16(0), u8(200))] + steps[..min(steps.size, 100)] {
+    at += F64(span) / 10.0
+    distance = (if has_spans { F64(span) / 10.0 } else { at }) / distance_size
+    text.add("\nP,{distance.to_fixed(7)},{(F64(coil) / 10.0 / coil_size).to_fixed(7)}")
+    poles.push(Pole { name: "P", at: units.length(at), coil: units.length(F64(coil) / 10.0) })
+  }
+
+  expect read(text).poles == poles
 }

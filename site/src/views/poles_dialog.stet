@@ -3,13 +3,13 @@ import icons { Icon }
 import uploads
 import widgets/dialog
 import ../job
-import ../rules/route { Pole, Route }
-import ../rules/route_text
+import ../rules/route { Route }
+import ../rules/route_text { Reading }
 import ../rules/wording
 
 const example = "Pole, Distance (m), Coil (m), Note\nOffice, 0, 100, Launch lead\nPole 1, 70\nPole 2, 135, 30, Splice closure\n…"
 
-type Preview = empty | ready(List<Pole>) | refused(Text)
+type Preview = empty | ready(Reading) | refused(Text)
 
 fn preview_of(text: Str) -> Preview {
   if text.is_blank() { return :empty }
@@ -33,8 +33,8 @@ pub view PolesDialog(on.close) {
   }
 
   fn submit() {
-    :ready(poles) = @preview else return
-    job.set_poles(poles)
+    :ready(reading) = @preview else return
+    job.set_poles(reading.poles)
     on.close()
   }
 
@@ -60,7 +60,7 @@ pub view PolesDialog(on.close) {
             "Distances are along the route from the instrument. Head the column “Span” if each is from the pole before."
           </span>
           :refused(reason) => <span class="danger">{reason}</span>
-          :ready(poles) => "{summary_of(Route(poles))}"
+          :ready(reading) => "{summary_of(Route(reading.poles))}"
         }
       </p>
       <footer>
