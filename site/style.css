@@ -106,6 +106,7 @@ h2 { font-size: 1.05rem; }
 dialog:has(.pasted) { width: min(36rem, 100% - 1rem); max-width: none; }
 textarea.pasted { height: 11rem; font-family: ui-monospace, monospace; font-size: 0.85rem; field-sizing: fixed; }
 .outcome { min-height: 3em; margin: 0; overflow-wrap: anywhere; }
+.columns { margin: 0; overflow-wrap: anywhere; }
 footer .file { margin-inline-end: auto; }
 
 .answer { --popover-width: min(27rem, 94vw); }

@@ -6,18 +6,25 @@ import ./units { Length, Unit }
 
 pub const max_poles = 5000
 
+const coil_words = ["coil", "coils", "spare", "loop", "slack"]
+
+const vaguer_coil_words = [
+  "spares", "loops", "slacks", "storage", "storages", "reserve", "reserves",
+]
+
 // Which cell of a row holds what. With `has_spans`, each distance is from the pole before.
 data Layout {
   name: Int? = 0,
   distance: Int = 1,
   coil: Int? = 2,
   note: Int? = 3,
+  has_headings: Bool = false,
   has_spans: Bool = false,
   distance_unit: Unit = :meters,
   coil_unit: Unit = :meters,
 }
 
-spec fn Layout.uses(self, column: Int) -> Bool {
+fn Layout.uses(self, column: Int) -> Bool {
   column == @distance or @name == column or @coil == column or @note == column
 }
 
@@ -43,41 +50,111 @@ pub fn read(text: Str) -> Reading {
   }
 
   rows = all_rows.filter(row => not row.all(cell => cell.is_blank()))
-  headed = layout_from(rows.first() else fail Unreadable { reason: "There are no poles here." })
+  first = rows.first() else fail Unreadable { reason: "There are no poles here." }
+  layout = layout_from(first) else unheaded_layout(rows)
   if rows.size > max_poles {
     fail Unreadable { reason: "A route can have at most 5,000 poles." }
   }
 
   var poles = List<Pole>()
   for index, row in rows {
-    if index == 0 and headed is not none { continue }
-    poles.push(pole_from(row, headed else Layout {}, index + 1, poles.last()?.at else 0))
+    if index == 0 and layout.has_headings { continue }
+    poles.push(pole_from(row, layout, index + 1, poles.last()?.at else 0))
   }
 
   if poles.is_empty() { fail Unreadable { reason: "There are no poles here." } }
-  Reading { poles, rows, layout: headed else Layout {}, left_out: Set() }
+  Reading { poles, rows, layout, left_out: unused_columns(rows, layout) }
+}
+
+fn unused_columns(rows: [List<Text>], layout: Layout) -> Set<Int> {
+  claim every row in rows {
+    every column, cell in row { cell.is_blank() or layout.uses(column) or result.has(column) }
+  }
+
+  claim every column in result { not layout.uses(column) }
+
+  var unused = Set<Int>()
+  for row in rows {
+    for column, cell in row {
+      if not cell.is_blank() and not layout.uses(column) { unused.add(column) }
+    }
+  }
+
+  unused
+}
+
+// Says which columns were taken for the distance and the coil, and which were left out.
+pub fn Reading.columns_in_words(self) -> Text {
+  lengths = if @layout.has_spans { "spans" } else { "distances" }
+  var words = "The {lengths} are from {@title(@layout.distance)}, in {@layout.distance_unit.name}."
+  words.add(
+    if @layout.coil is some(column) {
+      " The coils are from {@title(column)}, in {@layout.coil_unit.name}."
+    } else {
+      " No coil column was found."
+    }
+  )
+
+  var titles = List<(Int, Text)>()
+  for column in @left_out { titles.push((column, @title(column))) }
+  if titles.is_empty() { return words }
+  "{words} The page leaves out {titles.sorted().map(((_, title)) => title).join(", ")}."
+}
+
+// Whether the coils may have been missed.
+pub fn Reading.needs_a_look(self) -> Bool { @layout.coil is none or @left_out.size > 0 }
+
+// A column goes by its heading, unless it has none of its own.
+fn Reading.title(self, column: Int) -> Text {
+  heading = if @layout.has_headings { cell_at(@rows[0], column) } else { "" }
+  if heading.is_empty() { return "column {column + 1}" }
+  is_shared = @rows[0].count(other => other.trim() == heading) > 1
+  if is_shared { "“{heading}” in column {column + 1}" } else { "“{heading}”" }
+}
+
+fn unheaded_layout(rows: [List<Text>]) -> Layout {
+  usual = Layout {}
+  if rows.all(row => cell_at(row, usual.coil).is_empty()) { Layout { coil: none } } else { usual }
 }
 
 // Returns none if the row isn't a row of headings.
 fn layout_from(row: [Text]) -> Layout? {
   if row.any(cell => units.read_number(cell) is not none) { return none }
-  coil = column_with(row, ["coil", "coils", "spare", "loop", "slack"])
   total = column_with(row, ["distance", "chainage", "station"])
   span = column_with(row, ["span"])
   distance = try (total else span)
+  name = column_with(row, ["pole", "name", "id", "structure"])
+  note = column_with(row, ["note", "notes", "comment", "comments"])
+
+  // The vaguer words come last, since "Loops" may be a count and "Storage notes" aren't coils.
+  coil = column_with(row, coil_words, except: [distance])
+    else column_with(row, vaguer_coil_words, except: [distance, name, note])
+
+  distance_unit = units.unit_named_in(row[distance]) else :meters
   Layout {
-    name: column_with(row, ["pole", "name", "id", "structure"]),
+    name,
     distance,
     coil,
-    note: column_with(row, ["note", "notes", "comment", "comments"]),
+    note,
+    has_headings: true,
     has_spans: total is none or total == span,
-    distance_unit: units.unit_named_in(row[distance]) else :meters,
-    coil_unit: units.unit_named_in(cell_at(row, coil)) else :meters,
+    distance_unit,
+    coil_unit: units.unit_named_in(cell_at(row, coil)) else coil_unit_beside(distance_unit),
   }
 }
 
-fn column_with(headings: [Text], words: [Str]) -> Int? {
-  headings.find_where(heading => units.words_in(heading).any(word => words.has(word)))
+table coil_unit_beside(distance_unit: Unit) -> Unit {
+  :meters or :kilometers => :meters
+  :feet                  => :feet
+}
+
+fn column_with(headings: [Text], words: [Str], except: List<Int?> = []) -> Int? {
+  for column, heading in headings {
+    if except.has(column) { continue }
+    if units.words_in(heading).any(word => words.has(word)) { return column }
+  }
+
+  none
 }
 
 fn cell_at(row: [Text], column: Int?) -> Text {

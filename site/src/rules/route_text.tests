@@ -7,7 +7,7 @@ const lane = [
 ]
 
 fn reason(text: Str) -> Text {
-  _ = read(text) catch problem { return problem.reason }
+  _ = read(text).columns_in_words() catch problem { return problem.reason }
   "It was read."
 }
 
@@ -60,6 +60,36 @@ test "a coil with no unit follows the distances" {
     == "Break 150 m past C"
 }
 
+fn columns(text: Str) -> Text { read(text).columns_in_words() }
+
+test "the columns that are taken are named, each with its unit" {
+  expect columns("Pole,Distance (ft),Coil\nA,0,0")
+    == "The distances are from “Distance (ft)”, in feet. The coils are from “Coil”, in feet."
+  expect columns("Reserve (ft),Span\n0,0")
+    == "The spans are from “Span”, in meters. The coils are from “Reserve (ft)”, in feet."
+  expect columns("A,0\nB,9,5")
+    == "The distances are from column 2, in meters. The coils are from column 3, in meters."
+  expect columns("A,0,\nB,9,")
+    == "The distances are from column 2, in meters. No coil column was found."
+}
+
+fn left_out(text: Str) -> Text { columns(text).cut_text("The page leaves out ").1 else "" }
+
+test "each column that's left out is named, with or without a heading" {
+  expect left_out("Mast,Distance,Span,Coil,Storage\nA,0,0,0,") == "“Mast”, “Span”, “Storage”."
+  expect left_out("Pole,Distance,Coil,Coil\nA,0,1,2") == "“Coil” in column 4."
+  expect left_out("Pole,Distance,,Coil\nA,0,,0,7\nB,9,5,0") == "column 3, column 5."
+  expect left_out("A,0,0,Hut\nB,9,0,,50") == "column 5."
+  expect left_out("Pole,Distance,Coil,Note,\nA,0,0,Hut,") == ""
+}
+
+test "a coil word in another column's heading doesn't take the coils' place" {
+  expect read("Loops,Distance,Coil (m)\n3,70,20").poles[0].coil == 20
+  expect read("Distance to storage,Reserve\n70,20").poles[0].coil == 20
+  expect read("Pole,Distance,Storage notes\nA,70,Hut").poles
+    == [Pole { name: "A", at: 70, note: "Hut" }]
+}
+
 // A unit's word in a heading, its length in meters, and that of a coil that has no unit beside it.
 const unit_words: List<(Text, F64, F64)> = [
   ("m", 1.0, 1.0),
@@ -67,7 +97,7 @@ const unit_words: List<(Text, F64, F64)> = [
   ("ft", 0.3048, 0.3048),
 ]
 
-const coil_words: List<Text> = [
+const coil_headings: List<Text> = [
   "Coil", "Coils", "Spare", "Spares", "Loop", "Loops", "Slack", "Slacks", "Storage", "Storages",
   "Reserve", "Reserves",
 ]
@@ -85,7 +115,7 @@ test "a route is the same however its coils are headed, and in any units" (
   (coil_word, own_size, _) = unit_words[Int(coil_pick) % unit_words.size]
   coil_size = if has_coil_unit { own_size } else { implied_size }
   var text = "Pole,{if has_spans { "Span" } else { "Distance" }} ({distance_word}),"
-  text.add(coil_words[Int(word_pick) % coil_words.size])
+  text.add(coil_headings[Int(word_pick) % coil_headings.size])
   if has_coil_unit { text.add(" ({coil_word})") }
 
   var poles = List<Pole>(), at = 0.0

@@ -54,6 +54,11 @@ pub view PolesDialog(on.close) {
           ></textarea>
         </label>
       </uploads.DropZone>
+      <p class="columns" role="status">
+        if @preview is :ready(reading) {
+          <span class.warning={reading.needs_a_look()}>{reading.columns_in_words()}</span>
+        }
+      </p>
       <p class="outcome" role="status">
         match @preview {
           :empty => <span class="muted">
