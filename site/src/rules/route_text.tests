@@ -60,6 +60,11 @@ test "a coil with no unit follows the distances" {
     == "Break 150 m past C"
 }
 
+test "poles can be in miles" {
+  expect headline_for("Pole,Distance (mi),Coil", "A,0,0 B,0.25,150 C,0.5,0 D,1,0")
+    == "Break 350 m past C"
+}
+
 fn columns(text: Str) -> Text { read(text).columns_in_words() }
 
 test "the columns that are taken are named, each with its unit" {

@@ -1,4 +1,5 @@
 import ./helpers { connector, cut, shoot }
+import ./sketches { Sketch }
 
 // Sixty lines, falling 0.01 dB in each.
 fn lines(line: fn(Int, Text) -> Text) -> Text {
@@ -77,4 +78,21 @@ test "any levels are read or refused" (levels: List<F64>, junk: Text) {
   _ = reason(
     junk + "\n" + lines((i, level) => "{i} {levels.get(i % 7).map(it => "{it}") else level}")
   )
+}
+
+// The ticket's fiber, which is broken at 1,200 m, with its distances in a unit of this many meters.
+fn written_in(heading: Str, size: F64, between: Str = ",") -> Text {
+  shot = Sketch { pulse: 30, end: 1200.0 }.trace()
+  rows =
+    List.filled_by(5000, i => "{(shot.meters_at(i) / size).to_fixed(6)}{between}{shot.levels[i]}")
+  "Pulse width: 30 ns\n{heading}\n{rows.join("\n")}"
+}
+
+test "the unit in the distance's heading is used" {
+  (heading, size) = each(
+    ("Distance (mi),Level (dB)", 1609.344),
+    ("Distance (kft),Level (dB)", 304.8),
+    ("Position (ft),Level", 0.3048),
+  )
+  expect sketches.headline(read(written_in(heading, size)).trace) == "Break 150 m past C"
 }
