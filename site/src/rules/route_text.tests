@@ -1,3 +1,4 @@
+import ./helpers { unit_words }
 import ./sketches { Sketch }
 
 const lane = [
@@ -95,13 +96,6 @@ test "a coil word in another column's heading doesn't take the coils' place" {
     == [Pole { name: "A", at: 70, note: "Hut" }]
 }
 
-// A unit's word in a heading, its length in meters, and that of a coil that has no unit beside it.
-const unit_words: List<(Text, F64, F64)> = [
-  ("m", 1.0, 1.0),
-  ("km", 1000.0, 1.0),
-  ("ft", 0.3048, 0.3048),
-]
-
 const coil_headings: List<Text> = [
   "Coil", "Coils", "Spare", "Spares", "Loop", "Loops", "Slack", "Slacks", "Storage", "Storages",
   "Reserve", "Reserves",
@@ -132,4 +126,15 @@ test "a route is the same however its coils are headed, and in any units" (
   }
 
   expect read(text).poles == poles
+}
+
+test "spans add up to the same place as distances do, however many there are" {
+  (word, size, _) = unit_words[each(0..unit_words.size)]
+  span = (45.72 / size).to_fixed(9)
+  expect read("Pole,Span ({word})" + "\nP,{span}".repeat(100)).poles[99].at == 4572
+}
+
+test "a comma before three digits is a decimal mark in any large unit" {
+  (word, meters) = each(("km", 1250.0), ("mi", 2011.7), ("kft", 381.0))
+  expect read("Pole;Distance ({word})\nA;1,250").poles[0].at == units.length(meters)
 }

@@ -1,4 +1,4 @@
-import ./helpers { connector, cut, shoot }
+import ./helpers { connector, cut, shoot, unit_words }
 import ./sketches { Sketch }
 
 // Sixty lines, falling 0.01 dB in each.
@@ -81,10 +81,9 @@ test "any levels are read or refused" (levels: List<F64>, junk: Text) {
 }
 
 // The ticket's fiber, which is broken at 1,200 m, with its distances in a unit of this many meters.
-fn written_in(heading: Str, size: F64, between: Str = ",") -> Text {
+fn written_in(heading: Str, size: F64) -> Text {
   shot = Sketch { pulse: 30, end: 1200.0 }.trace()
-  rows =
-    List.filled_by(5000, i => "{(shot.meters_at(i) / size).to_fixed(6)}{between}{shot.levels[i]}")
+  rows = List.filled_by(5000, i => "{(shot.meters_at(i) / size).to_fixed(6)},{shot.levels[i]}")
   "Pulse width: 30 ns\n{heading}\n{rows.join("\n")}"
 }
 
@@ -95,4 +94,55 @@ test "the unit in the distance's heading is used" {
     ("Position (ft),Level", 0.3048),
   )
   expect sketches.headline(read(written_in(heading, size)).trace) == "Break 150 m past C"
+}
+
+test "a stated unit is used, however the heading is put" {
+  (word, size, _) = unit_words[each(0..unit_words.size)]
+  name = each("Distance", "Position", "Range", "X1")
+  stated = each("{name} ({word})", "{name}_{word.upper_ascii()}", "\"{name} [{word}]\"")
+  between = each(",", ";", "\t", " ")
+  level = each("Level", "Loss (dB/km)")
+  text = lines((i, it) => "{(2.0 * F64(i) / size).to_fixed(9)}{between}{it}")
+  found = read("Range: 5 km\n{stated}{between}{level}\n{text}").trace
+  expect found.spacing.is_near(2.0, 1e-6)
+}
+
+// With no unit, the steps of `plain` are taken as meters.
+fn unit_under(header: Str) -> Text { read("{header}\n{plain()}").unit.name }
+
+test "a unit that isn't the distance column's is never used" {
+  expect unit_under(
+    each(
+      "Range: 5 km",
+      "Range: 5 mi, Pulse: 30 ns",
+      "Range 5 km, auto",
+      "Range,5 km",
+      "Range,5km",
+      "Range (km),5",
+      "Range (km): 5",
+      "Distance range: 5 km",
+      "Range: 5 km, 20 dB",
+      "Mile End Road",
+      "Site: Mile End, north",
+      "Range (km),auto\nDistance,Level",
+      "Distance,Loss (dB/km)",
+    )
+  ) == "meters"
+}
+
+test "a heading is found among other lines, and with other words in it" {
+  expect unit_under(
+    each(
+      "ft,dB",
+      "Position,Level\n(ft),(dB)",
+      "Position (ft),Level\n-----,-----",
+      "Position (ft),Level\nPulse width: 30 ns",
+      "Position (ft),1550 nm",
+      "Position 1 (ft),Trace 1",
+      "Distance from mile post (ft),Level",
+      "Distance, ft;Level, dB",
+      "Distance (ft)",
+      "Distance unit: ft",
+    )
+  ) == "feet"
 }
