@@ -2,7 +2,7 @@
 import csv
 import ./route { Pole }
 import ./trace_text { Unreadable }
-import ./units { Length, Unit }
+import ./units { Unit }
 
 pub const max_poles = 5000
 
@@ -56,10 +56,13 @@ pub fn read(text: Str) -> Reading {
     fail Unreadable { reason: "A route can have at most 5,000 poles." }
   }
 
-  var poles = List<Pole>()
+  // The spans are added up before they're rounded, or a long route would drift.
+  var poles = List<Pole>(), walked = 0.0
   for index, row in rows {
     if index == 0 and layout.has_headings { continue }
-    poles.push(pole_from(row, layout, index + 1, poles.last()?.at else 0))
+    distance = meters_in(cell_at(row, layout.distance), layout.distance_unit, "distance", index + 1)
+    walked = if layout.has_spans { walked + distance } else { distance }
+    poles.push(pole_from(row, layout, index + 1, walked))
   }
 
   if poles.is_empty() { fail Unreadable { reason: "There are no poles here." } }
@@ -144,8 +147,8 @@ fn layout_from(row: [Text]) -> Layout? {
 }
 
 table coil_unit_beside(distance_unit: Unit) -> Unit {
-  :meters or :kilometers => :meters
-  :feet                  => :feet
+  :meters or :kilometers       => :meters
+  :feet or :kilofeet or :miles => :feet
 }
 
 fn column_with(headings: [Text], words: [Str], except: List<Int?> = []) -> Int? {
@@ -162,27 +165,28 @@ fn cell_at(row: [Text], column: Int?) -> Text {
   csv.unescape_formula(cell.trim())
 }
 
-fn pole_from(row: [Text], layout: Layout, number: Int, previous: Length) -> Pole {
+fn pole_from(row: [Text], layout: Layout, number: Int, walked: F64) -> Pole {
   (name, coil_text) = (cell_at(row, layout.name), cell_at(row, layout.coil))
-  distance = length_in(cell_at(row, layout.distance), layout.distance_unit, "distance", number)
-  at = Length.of(if layout.has_spans { previous + distance } else { distance })
-    else fail Unreadable { reason: "The route is over 1,000 km long by row {number}." }
+  if walked > F64(units.max_meters) {
+    fail Unreadable { reason: "The route is over 1,000 km long by row {number}." }
+  }
 
+  at = units.length(walked)
   Pole {
     name: if name.is_empty() { "Pole at {units.to_float(at)} m" } else { name },
     at,
     coil: if coil_text.is_empty() {
       0
     } else {
-      length_in(coil_text, layout.coil_unit, "coil", number)
+      units.length(meters_in(coil_text, layout.coil_unit, "coil", number))
     },
     note: cell_at(row, layout.note),
   }
 }
 
-fn length_in(cell: Str, unit: Unit, what: Str, number: Int) -> Length {
+fn meters_in(cell: Str, unit: Unit, what: Str, number: Int) -> F64 {
   // A guess could put a pole a thousand times too near.
-  if cell.cut(',') is (_, some(decimals)) and decimals.size == 3 and unit is not :kilometers {
+  if cell.cut(',') is (_, some(decimals)) and decimals.size == 3 and unit is :meters | :feet {
     fail Unreadable {
       reason: "“{cell}” in row {number} could be read in two ways. Leave out the comma.",
     }
@@ -195,7 +199,7 @@ fn length_in(cell: Str, unit: Unit, what: Str, number: Int) -> Length {
     }
   }
 
-  units.length(meters)
+  meters
 }
 
 pub fn write(poles: [Pole]) -> Text {

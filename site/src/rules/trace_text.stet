@@ -15,6 +15,9 @@ pub data Reading { trace: Trace, unit: Unit, is_pulse_guessed: Bool, is_flipped:
 
 data Point { line: Int, distance: F64, level: F64 }
 
+// The lines before the numbers. With `is_spaced`, only blanks separate the numbers' columns.
+data Header { lines: List<Text> = [], is_spaced: Bool = false }
+
 // `unit` and `pulse` override what the text says or suggests.
 pub fn read(text: Str, unit: Unit? = none, pulse: Nanoseconds? = none) -> Reading {
   (header, all_points) = split_header(text)
@@ -36,7 +39,7 @@ pub fn read(text: Str, unit: Unit? = none, pulse: Nanoseconds? = none) -> Readin
   is_flipped = is_rising(levels)
   if is_flipped { levels = levels.map(level => -level) }
 
-  given = pulse else pulse_in(header)
+  given = pulse else pulse_in(header.lines)
   var found = Trace {
     start: first * chosen.in_meters,
     spacing: step * chosen.in_meters,
@@ -48,9 +51,8 @@ pub fn read(text: Str, unit: Unit? = none, pulse: Nanoseconds? = none) -> Readin
   Reading { trace: found, unit: chosen, is_pulse_guessed: given is none, is_flipped }
 }
 
-// Returns the lines that come before the numbers, and then the numbers.
-fn split_header(text: Str) -> (List<Text>, List<Point>) {
-  var header = List<Text>(), points = List<Point>()
+fn split_header(text: Str) -> (Header, List<Point>) {
+  var header = Header {}, points = List<Point>()
   for index, line in (text.strip_prefix("\u{feff}") else text).lines() {
     if line.is_blank() { continue }
     if pair_in(line.trim()) is some((distance, level)) {
@@ -58,9 +60,13 @@ fn split_header(text: Str) -> (List<Text>, List<Point>) {
         fail Unreadable { reason: "The level on line {index + 1} isn't in decibels." }
       }
 
+      if points.is_empty() {
+        header.is_spaced = line.replace(", ", ",").words().list().size == 2
+      }
+
       points.push(Point { line: index + 1, distance, level })
     } else if points.is_empty() {
-      header.push(line)
+      header.lines.push(line)
     } else if not line.starts_with("#") {
       fail Unreadable {
         reason: "Line {index + 1} should be a distance and a level, but is “{line.first_bytes(40)}”.",
@@ -92,14 +98,40 @@ fn pair_around(line: Str, separator: u8) -> (F64, F64)? {
   (try units.read_number(left), try units.read_number(right))
 }
 
-// Only the columns' headings count. An earlier line may give the range in another unit.
-fn unit_in(header: [Text]) -> Unit? {
-  headings = (try header.last()).lower_ascii()
-  if headings.contains("dist") or headings.contains("db") {
-    units.unit_named_in(headings)
-  } else {
-    none
-  }
+// Only the distance's own heading counts. Another line may give the range in another unit, and the
+// level's heading may have "dB/km" in it.
+fn unit_in(header: Header) -> Unit? {
+  line = (try header.lines.last_where(it => is_headings(it, header.is_spaced))).trim()
+  (first, some(last)) =
+    line.cut_last(separator_in(line) else ' ') else return units.unit_named_in(line)
+
+  // A lone word at the end may be the rest of the first heading, as in "Distance (ft)".
+  units.unit_named_in(if units.words_in(last).size == 1 { line } else { first })
+}
+
+fn separator_in(line: Str) -> u8? { ";\t,".bytes.first_where(separator => line.has(separator)) }
+
+// Whether a line names the columns, and isn't a title, a rule or a setting.
+fn is_headings(line: Str, is_spaced: Bool) -> Bool {
+  if units.words_in(line).is_empty() or gives_a_length(line) { return false }
+  lower = line.lower_ascii()
+  if lower.contains("dist") or lower.contains("db") { return true }
+  (is_spaced or separator_in(line) is not none) and not line.has(':') and not line.has('=')
+}
+
+// Whether a number goes with the line's first unit, as in "Range: 5 km" or "Range (km),5".
+fn gives_a_length(line: Str) -> Bool {
+  spaced = line.bytes.map(byte => if ",;:=\"".has(byte) { ' ' } else { byte }).utf8_lossy()
+  parts = spaced.words().list()
+  at = parts.find_where(part => units.unit_named_in(part) is not none) else return false
+  is_bracketed = parts[at][0] is '(' | '['
+  parts[at][0].is_digit()
+    or (is_number(parts.get(at - 1)) and not is_bracketed)
+    or (is_number(parts.get(at + 1)) and parts.get(at + 2) != "nm")
+}
+
+fn is_number(part: Str?) -> Bool {
+  part is some(text) and units.read_number(text.strip_prefix("(") else text) is not none
 }
 
 fn pulse_in(header: [Text]) -> Nanoseconds? {

@@ -33,6 +33,7 @@ test "a comma can be a decimal mark" {
 test "the unit comes from the person, or the heading, or else the size of the steps" {
   expect read("Distance (ft),dB\n" + plain()).trace.spacing == 0.6096
   expect read("Distance (ft),dB\n" + plain(), unit: :meters).trace.spacing == 2.0
+  expect read("Distance (ft),dB\n" + plain(), unit: :miles).trace.spacing == 3218.688
   expect read("Range: 5 km\n" + plain()).unit == :meters
   expect read(lines((i, level) => "{F64(i) / 500.0} {level}")).trace.spacing.is_near(2.0, 1e-9)
 }
@@ -118,6 +119,8 @@ test "a unit that isn't the distance column's is never used" {
       "Range 5 km, auto",
       "Range,5 km",
       "Range,5km",
+      "\"Range\",\"5km\"",
+      "Range (5 km), auto",
       "Range (km),5",
       "Range (km): 5",
       "Distance range: 5 km",

@@ -24,12 +24,16 @@ pub table Unit | in_meters: F64 {
   meters       | 1.0
   kilometers   | 1000.0
   feet         | 0.3048
+  kilofeet     | 304.8
+  miles        | 1609.344
 }
 
 table unit_called(word: Str) -> Unit? {
   "m" or "meters" or "metres"          => :meters
   "km" or "kilometers" or "kilometres" => :kilometers
   "ft" or "feet"                       => :feet
+  "kft" or "kilofeet" => :kilofeet
+  "mi" or "mile" or "miles" => :miles
   else                                 => none
 }
 
@@ -39,8 +43,10 @@ pub fn words_in(heading: Str) -> List<Text> {
   letters.utf8_lossy().words().map(word => "{word}")
 }
 
+// One in brackets comes first, as in "Distance from mile post (ft)".
 pub fn unit_named_in(heading: Str) -> Unit? {
-  words_in(heading).filter_map(word => unit_called(word)).first()
+  bracketed = heading.replace("[", "(")
+  words_in("{bracketed.cut('(').1 else ""} {heading}").filter_map(word => unit_called(word)).first()
 }
 
 // Reads a number that may have a decimal comma, quotes or a typeset minus sign.
