@@ -1,0 +1,24 @@
+import test_tabs { css, open_tab }
+import ../rules/route_text
+import ../rules/sketches { Dazzle, Sketch, five_poles }
+import ../rules/trace_text
+import ./page_helpers { headline, paste_trace }
+
+test "the page lists each dazzle once, and sends the crew to the break" with test_tabs {
+  set_time_limit(120s)
+  dazzles: List<Dazzle> = [Dazzle { at: 800.0, top: 20.0 }, Dazzle { at: 1200.0, top: 40.0 }]
+  shot = Sketch { pulse: 10, end: 1200.0, losses: [(800.0, 0.5)], dazzles }.trace()
+  tab = open_tab("/")
+  paste_trace(tab, text: trace_text.write(shot))
+  tab.click("Add the poles")
+  tab.paste("A row for each pole", route_text.write(five_poles).replace("Coil", "Storage"))
+  expect tab.has_text(css(".columns"), "The coils are from “Storage (m)”, in meters.")
+  tab.click("Use these poles")
+
+  // The tail is 5 dB under the fiber 80 m after the break, so nothing could hide beyond that.
+  expect headline(tab) == "Break 150 m past C"
+  expect tab.texts(css(".advice")) == ["Search from 147 m past C to 232 m past C."]
+  expect tab.texts(css(".events tbody td:nth-child(2)")) == ["0 m", "800 m", "1,200 m"]
+  expect tab.texts(css(".events tbody td:nth-child(3)")) == ["not measured", "0.50 dB", "all"]
+  expect tab.texts(css(".total")) == ["The lit fiber loses 0.92 dB in all"]
+}
