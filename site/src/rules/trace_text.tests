@@ -1,5 +1,5 @@
 import ./helpers { connector, cut, shoot, unit_words }
-import ./sketches { Sketch }
+import ./sketches { Dazzle, Sketch }
 
 // Sixty lines, falling 0.01 dB in each.
 fn lines(line: fn(Int, Text) -> Text) -> Text {
@@ -56,6 +56,12 @@ test "otherwise the pulse is measured from the reflections" {
 test "a trace of rising loss is turned over" {
   reading = read(lines((i, level) => "{2 * i},{level.replace("-", "")}"))
   expect reading.is_flipped and reading.trace.levels[59] == -0.59
+}
+
+test "a trace that ends on a long top or tail isn't turned over" {
+  dazzles: List<Dazzle> = [Dazzle { at: 2000.0, top: each(40.0, 400.0), fall: each(0.5, 0.02) }]
+  shot = Sketch { pulse: 10, end: 2000.0, dazzles, noise: each(0.0, 0.02) }.trace()
+  expect not read(write(shot)).is_flipped
 }
 
 test "points before zero are left out" {
