@@ -80,7 +80,7 @@ fn could_be_fiber(trace: Trace, darkness: Darkness) -> Bool {
   not is_constant and attenuation + doubt >= least_attenuation
 }
 
-fn is_plainly_fiber(levels: [F64], trace: Trace) -> Bool {
+pub fn is_plainly_fiber(levels: [F64], trace: Trace) -> Bool {
   (attenuation, doubt) = attenuation_of(levels, trace)
   least_attenuation + doubt <= attenuation <= signal.most_attenuation
 }

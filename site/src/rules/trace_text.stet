@@ -35,18 +35,16 @@ pub fn read(text: Str, unit: Unit? = none, pulse: Nanoseconds? = none) -> Readin
   chosen = unit else unit_in(header) else if step < 0.04 { Unit.kilometers } else { Unit.meters }
   check_spacing(points, step, chosen)
 
-  var levels = points.map(point => point.level)
-  is_flipped = is_rising(levels)
-  if is_flipped { levels = levels.map(level => -level) }
-
   given = pulse else pulse_in(header.lines)
   var found = Trace {
     start: first * chosen.in_meters,
     spacing: step * chosen.in_meters,
     pulse: given else 1,
-    levels,
+    levels: points.map(point => point.level),
   }
 
+  is_flipped = is_rising(found)
+  if is_flipped { found.levels = found.levels.map(level => -level) }
   if given is none { found.pulse = guess_pulse(found) }
   Reading { trace: found, unit: chosen, is_pulse_guessed: given is none, is_flipped }
 }
@@ -169,10 +167,12 @@ fn check_spacing(points: [Point], step: F64, unit: Unit) {
   }
 }
 
-// Some instruments write the loss so far, which rises, in place of the level.
-fn is_rising(levels: [F64]) -> Bool {
-  fifth = levels.size / 5
+// Some instruments write the loss so far, which rises, in place of the level. A long dazzle can
+// also leave a trace's end high, but then its start still falls.
+fn is_rising(found: Trace) -> Bool {
+  (levels, fifth) = (found.levels[..], found.levels.size / 5)
   median(levels[levels.size - fifth..]) > median(levels[..fifth]) + 0.2
+    and not darkness.is_plainly_fiber(levels[..fifth], found)
 }
 
 // A reflection is a picture of the pulse. The tallest gives a first guess, which is too long if it

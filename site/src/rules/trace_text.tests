@@ -64,6 +64,11 @@ test "a trace that ends on a long top or tail isn't turned over" {
   expect not read(write(shot)).is_flipped
 }
 
+test "a noisy trace of losses is still turned back" {
+  shot = shoot([connector(1000.0, 0.3), cut(3000.0)], pulse: each(30, 1000), seed: each(1..4))
+  expect read(write(Trace { ..shot, levels: shot.levels.map(level => -level) })).trace == shot
+}
+
 test "points before zero are left out" {
   expect read("-4,9\n-2,9\n" + plain()).trace == read(plain()).trace
 }
