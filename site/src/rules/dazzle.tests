@@ -212,3 +212,9 @@ test "a sheer break onto a slightly noisy floor is placed exactly" {
   expect found.kinds() == [:launch, :end]
   expect found.survey.events[1].at == found.trace.distance_at(found.survey.lit_size())
 }
+
+test "a tail that's only a little steeper than fiber doesn't spoil the fiber's slope" {
+  dazzles: List<Dazzle> = [Dazzle { at: 0.0, top: 10.0, fall: each(0.01, 0.02) }]
+  shot = Sketch { pulse: 10, end: 2300.0, dazzles, noise: 0.15, seed: each(0..4) }.trace()
+  expect Survey(shot).events.map(event => (event.kind(), event.at)) == [(:launch, 0), (:end, 2300)]
+}
