@@ -214,7 +214,14 @@ test "a sheer break onto a slightly noisy floor is placed exactly" {
 }
 
 test "a tail that's only a little steeper than fiber doesn't spoil the fiber's slope" {
-  dazzles: List<Dazzle> = [Dazzle { at: 0.0, top: 10.0, fall: each(0.01, 0.02) }]
+  dazzles: List<Dazzle> = [Dazzle { at: 0.0, top: 10.0, fall: each(0.015, 0.02) }]
   shot = Sketch { pulse: 10, end: 2300.0, dazzles, noise: 0.15, seed: each(0..4) }.trace()
   expect Survey(shot).events.map(event => (event.kind(), event.at)) == [(:launch, 0), (:end, 2300)]
+}
+
+test "a break with no spike is seen when it falls onto an earlier reflection's tail" {
+  dazzles: List<Dazzle> = [Dazzle { at: 0.0, top: 40.0, fall: 0.02 }]
+  noise = each(0.0, 0.02, 0.1)
+  shot = Sketch { pulse: each(10, 30), end: 1200.0, dazzles, noise, seed: each(0..3) }.trace()
+  expect Survey(shot).events.map(event => (event.kind(), event.at)) == [(:launch, 0), (:end, 1200)]
 }

@@ -40,6 +40,7 @@ fn run_until(trace: Trace, dark: Darkness?) -> Scan {
   }
 
   found = dark else return Scan { signal, lit_marks, dark_marks: [], ending: :runs_off }
+  mark_last_tail(signal, edit lit_marks)
   ending = ending_of(signal, lit_marks, found, trace)
   Scan { signal, lit_marks, dark_marks: found.spikes(trace), ending }
 }
@@ -48,25 +49,32 @@ fn run_until(trace: Trace, dark: Darkness?) -> Scan {
 fn mark_end(signal: Signal, edit lit_marks: List<Mark>, dark: Darkness) {
   count = signal.levels.size
   clear_from = lit_marks.map(mark => mark.span.to).max() else 0
-  rest = Span { from: clear_from, to: count }
-  if rest.size() >= signal.shortest_fit() {
-    if steps.plunge(signal, rest, dark.ceiling) is some(mark) {
-      lit_marks.push(mark)
-      return
-    }
-
-    if not is_steeper_than_fiber(signal, rest) { return }
+  if count - clear_from < signal.shortest_fit() {
+    edit last = lit_marks[lit_marks.size - 1]
+    last.span = Span { from: last.span.from, to: count }
+  } else if steps.plunge(signal, Span { from: clear_from, to: count }, dark.ceiling) is some(mark) {
+    lit_marks.push(mark)
   }
-
-  // What's left is too short for a line, or is the end of a tail that the noise has disguised.
-  edit last = lit_marks[lit_marks.size - 1]
-  last.span = Span { from: last.span.from, to: count }
 }
 
-fn is_steeper_than_fiber(signal: Signal, stretch: Span) -> Bool {
-  half = stretch.size() / 2
-  signal.mean(stretch.from, stretch.from + half) - signal.mean(stretch.to - half, stretch.to)
-    > signal.steepest * F64(half)
+// A noisy tail can pass for fiber with steps in it. So if the trace falls steeply all the way from
+// the last reflection or deep step into the dark, that mark takes in all the rest.
+fn mark_last_tail(signal: Signal, edit lit_marks: List<Mark>) {
+  count = signal.levels.size
+  sources =
+    lit_marks.filter(mark => mark.shape is :launch | :spike(_) or is_deep_step(signal, mark))
+  source = sources.max_by(mark => mark.span.to) else return
+  if source.shape is not :step and lit_marks.any(mark => mark.shape is :plunge) { return }
+
+  (from, run) = (source.span.to, (count - source.span.to) / 3)
+  if run == 0 or not signal.falls_by(from, run, 2, signal.steepest * F64(run)) { return }
+  lit_marks.retain(mark => mark != source and mark.span.from < from)
+  lit_marks.push(Mark { ..source, span: Span { from: source.span.from, to: count } })
+}
+
+fn is_deep_step(signal: Signal, mark: Mark) -> Bool {
+  mark.shape is :step
+    and signal.levels[mark.span.from - 1] - signal.levels[mark.span.to - 1] >= darkness.least_break
 }
 
 fn ending_of(signal: Signal, lit_marks: [Mark], dark: Darkness, trace: Trace) -> Ending {

@@ -78,9 +78,9 @@ fn Signal.undazzled_levels(self) -> List<F64> {
   for from in 0..@levels.size by size / 8 {
     to = min(@levels.size, from + size)
     is_top = 2 * @levels[from..to].count(level => @is_at_ceiling(level)) > size
-    if not is_top and not @falls_steadily(from, size / 4) { continue }
+    end = if is_top { to } else { @tail_seen_until(from, size / 4) else continue }
     kept.extend(@levels[min(next, from)..from])
-    next = to
+    next = max(next, end)
   }
 
   kept + @levels[next..]
@@ -196,26 +196,32 @@ pub fn Signal.is_straight(self, from: Int, run: Int) -> Bool {
 
 pub fn Signal.is_at_ceiling(self, level: F64) -> Bool { (level - @ceiling).abs() < 0.002 }
 
-// Whether the trace falls from here on, faster than any fiber and for longer than a step. The noise
-// hides a slow fall from short runs, so longer ones are tried until it can't.
+// Whether the trace falls from here on, faster than any fiber and for longer than a step.
 pub fn Signal.is_on_tail(self, from: Int) -> Bool {
-  var run = max(4, @pulse)
+  @tail_seen_until(from, max(4, @pulse)) is not none
+}
+
+// Returns the end of the four runs that show a tail here. The noise hides a slow fall from short
+// runs, so longer ones are tried until it can't.
+fn Signal.tail_seen_until(self, from: Int, shortest: Int) -> Int? {
+  var run = shortest
   while from + 4 * run <= @levels.size {
-    if @falls_steadily(from, run) { return true }
-    if @steepest * F64(run) > 3.0 * @error_of_difference(from, run) { break }
+    (by_fiber, by_noise) = (@steepest * F64(run), 3.0 * @error_of_difference(from, run))
+    if @falls_by(from, run, 3, max(by_fiber, by_noise)) { return from + 4 * run }
+    if by_fiber > by_noise { break }
     run *= 2
   }
 
-  false
+  none
 }
 
-// Whether each of four runs in a row is lower than the last, by more than fiber or noise explains.
-fn Signal.falls_steadily(self, from: Int, run: Int) -> Bool {
-  if from + 4 * run > @levels.size { return false }
-  least = max(@steepest * F64(run), 3.0 * @error_of_difference(from, run))
-  [from, from + run, from + 2 * run].all(at => {
-    @mean(at, at + run) - @mean(at + run, at + 2 * run) > least
-  })
+// Whether the trace falls by more than `least` from one run to the next, so many times in a row.
+pub fn Signal.falls_by(self, from: Int, run: Int, times: Int, least: F64) -> Bool {
+  for at in from..from + times * run by run {
+    if @mean(at, at + run) - @mean(at + run, at + 2 * run) <= least { return false }
+  }
+
+  true
 }
 
 // Returns the smallest change between neighbors, which shows how coarsely they were rounded.
