@@ -32,8 +32,8 @@ table unit_called(word: Str) -> Unit? {
   "m" or "meters" or "metres"          => :meters
   "km" or "kilometers" or "kilometres" => :kilometers
   "ft" or "feet"                       => :feet
-  "kft" or "kilofeet" => :kilofeet
-  "mi" or "mile" or "miles" => :miles
+  "kft" or "kilofeet"                  => :kilofeet
+  "mi" or "mile" or "miles"            => :miles
   else                                 => none
 }
 
