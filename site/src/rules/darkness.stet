@@ -73,7 +73,11 @@ fn darkness_under(trace: Trace, ceiling: F64) -> Darkness {
 fn could_be_fiber(trace: Trace, darkness: Darkness) -> Bool {
   // A long dazzle would hide the slope.
   levels = trace.levels[darkness.from..].filter(level => level <= darkness.ceiling + 1.0)
-  if signal.roughness(levels, trace.pulse_samples()) > roughest_fiber { return false }
+
+  // Half of the noise may be held at the instrument's floor, where it would seem smooth.
+  floor = levels.min() else 0.0
+  lifted = levels.filter(level => level > floor)
+  if signal.roughness(lifted, trace.pulse_samples()) > roughest_fiber { return false }
 
   (attenuation, doubt) = attenuation_of(levels, trace)
   is_constant = quantile(levels, 0.25) == quantile(levels, 0.6)

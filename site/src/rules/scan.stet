@@ -1,6 +1,6 @@
 // Runs each search over a trace, and gathers their marks.
 import ./darkness { Darkness }
-import ./marks { Mark, Span }
+import ./marks { Cluster, Mark, Span }
 import ./reflections
 import ./signal { Signal }
 import ./steps
@@ -39,8 +39,9 @@ fn run_until(trace: Trace, dark: Darkness?) -> Scan {
     lit_marks.append(steps.find(signal, stretch))
   }
 
+  mark_last_fall(signal, edit lit_marks, dark)
   found = dark else return Scan { signal, lit_marks, dark_marks: [], ending: :runs_off }
-  mark_last_tail(signal, edit lit_marks)
+  mark_last_tail(signal, edit lit_marks, found)
   ending = ending_of(signal, lit_marks, found, trace)
   Scan { signal, lit_marks, dark_marks: found.spikes(trace), ending }
 }
@@ -57,9 +58,50 @@ fn mark_end(signal: Signal, edit lit_marks: List<Mark>, dark: Darkness) {
   }
 }
 
+// The foot of a tail is faint and rough, so its slope may not show. So after a mark that takes the
+// trace far from its level, fiber has to show itself. If none does, the mark takes in all the rest.
+fn mark_last_fall(signal: Signal, edit lit_marks: List<Mark>, dark: Darkness?) {
+  count = signal.levels.size
+  var fall: Span? = none
+  for cluster in reverse marks.cluster(lit_marks, signal.shortest_fit()) {
+    after = marks.clear_after(lit_marks, cluster.span.to, count)
+    if cluster.span.from == 0 or signal.is_too_level_for_tail(after.from, after.to) { break }
+    if after.size() > 0 and leaves_the_fiber(signal, cluster, after) { fall = cluster.span }
+  }
+
+  span = fall else return
+  lit_marks.retain(mark => mark.span.from < span.to or could_be_end(signal, mark, dark))
+  for edit mark in lit_marks {
+    if mark.span.to == span.to { mark.span = Span { from: mark.span.from, to: count } }
+  }
+}
+
+// A reflection that shifts the trace by this many decibels is likelier to have a tail than a loss.
+const least_shift = 2.0
+
+fn leaves_the_fiber(signal: Signal, cluster: Cluster, after: Span) -> Bool {
+  before = signal.level_before(cluster.span.from)
+  if cluster.marks.all(mark => mark.spike() is none) {
+    return before - signal.mean(after.from, after.to) >= darkness.least_break
+  }
+
+  [min(after.to, after.from + signal.shortest_run()), after.to].any(
+    index => (before - signal.level_before(index)).abs() >= least_shift
+  )
+}
+
+// The noise on a tail makes small steps. Anything more may be the real end, and has to be searched.
+fn could_be_end(signal: Signal, mark: Mark, dark: Darkness?) -> Bool {
+  if mark.shape is :plunge and dark is some(found) {
+    return signal.level_before(mark.span.from) - found.ceiling >= darkness.least_break
+  }
+
+  mark.shape is :spike(_) or is_deep_step(signal, mark)
+}
+
 // A noisy tail can pass for fiber with steps in it. So if the trace falls steeply all the way from
 // the last reflection or deep step into the dark, that mark takes in all the rest.
-fn mark_last_tail(signal: Signal, edit lit_marks: List<Mark>) {
+fn mark_last_tail(signal: Signal, edit lit_marks: List<Mark>, dark: Darkness) {
   count = signal.levels.size
   sources =
     lit_marks.filter(mark => mark.shape is :launch | :spike(_) or is_deep_step(signal, mark))
@@ -68,7 +110,9 @@ fn mark_last_tail(signal: Signal, edit lit_marks: List<Mark>) {
 
   (from, run) = (source.span.to, (count - source.span.to) / 3)
   if run == 0 or not signal.falls_by(from, run, 2, signal.steepest * F64(run)) { return }
-  lit_marks.retain(mark => mark != source and mark.span.from < from)
+  lit_marks.retain(
+    mark => mark != source and (mark.span.from < from or could_be_end(signal, mark, dark))
+  )
   lit_marks.push(Mark { ..source, span: Span { from: source.span.from, to: count } })
 }
 
@@ -87,7 +131,7 @@ fn ending_of(signal: Signal, lit_marks: [Mark], dark: Darkness, trace: Trace) ->
 // Returns none if the last event is the launch.
 fn level_before_last_event(signal: Signal, lit_marks: [Mark]) -> F64? {
   from = (try marks.cluster(lit_marks, signal.shortest_fit()).last()).span.from
-  if from == 0 { none } else { signal.mean(max(0, from - signal.shortest_run()), from) }
+  if from == 0 { none } else { signal.level_before(from) }
 }
 
 fn stretches_between(found: [Mark], count: Size) -> List<Span> {

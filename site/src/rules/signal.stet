@@ -27,6 +27,9 @@ const least_event = 0.04
 // In decibels a kilometer. Multimode fiber comes nearest, at about 3.
 pub const most_attenuation = 5.0
 
+// A tail that's worth the name falls by more than this from one half of a stretch to the other.
+const least_tail_fall = 0.2
+
 // Takes the statistics from the first `count` samples, which should all be lit.
 pub fn Signal.new(trace: Trace, count: Int) -> Signal {
   var signal = signal_of(trace.levels[..count], trace)
@@ -170,6 +173,10 @@ pub fn Signal.mean(self, from: Int, to: Int) -> F64 {
   (@sums[to] - @sums[from]) / F64(to - from)
 }
 
+pub fn Signal.level_before(self, index: Int) -> F64 {
+  @mean(max(0, index - @shortest_run()), index)
+}
+
 // The mean of these samples, as it would be if the fiber had no slope.
 pub fn Signal.leveled_mean(self, from: Int, to: Int) -> F64 {
   @mean(from, to) - @slope * F64(from + to - 1) / 2.0
@@ -213,6 +220,21 @@ fn Signal.tail_seen_until(self, from: Int, shortest: Int) -> Int? {
   }
 
   none
+}
+
+// Whether these samples fall too slowly to be a tail, even allowing for the noise.
+pub fn Signal.is_too_level_for_tail(self, from: Int, to: Int) -> Bool {
+  run = (to - from) / 2
+  if run == 0 { return false }
+  fall = @mean(from, from + run) - @mean(from + run, from + 2 * run)
+
+  // A short stretch may be far rougher than its neighborhood.
+  noise = max(@noise_at(from + run), roughness(@levels[from..to], @pulse))
+  error = noise * (2.0 * min(1.0, @memory / F64(run))).sqrt()
+
+  // Only a very short one can seem that level by chance.
+  allowed = if run < 2 * @shortest_fit() { 0.0 } else { least_tail_fall }
+  fall.abs() + 3.0 * error <= max(@steepest * F64(run), allowed)
 }
 
 // Whether the trace falls by more than `least` from one run to the next, so many times in a row.

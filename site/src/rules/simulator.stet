@@ -32,6 +32,13 @@ const noise_level = -30.0
 const lowest_level = -35.0
 
 pub fn shoot(fiber: Fiber, shot: Shot) -> Trace {
+  lag = (0.12 * F64(shot.pulse) * trace.meters_per_nanosecond + 0.6) / shot.spacing
+  levels = receive(light(fiber, shot), shot, lag)
+  Trace { start: 0.0, spacing: shot.spacing, pulse: shot.pulse, levels }
+}
+
+// The power that reaches the receiver at each sample, as a share of the first backscatter.
+pub fn light(fiber: Fiber, shot: Shot) -> List<F64> {
   count = (shot.range / shot.spacing).to_int_clamped(trace.min_samples, 1_000_000)
   pulse_meters = F64(shot.pulse) * trace.meters_per_nanosecond
   width = (pulse_meters / shot.spacing).round().to_int_clamped(1, count)
@@ -43,15 +50,13 @@ pub fn shoot(fiber: Fiber, shot: Shot) -> Trace {
     for i in first..min(first + width, count) { power[i] += height }
   }
 
-  lag = (0.12 * pulse_meters + 0.6) / shot.spacing
-  levels = receive(power, shot, lag)
-  Trace { start: 0.0, spacing: shot.spacing, pulse: shot.pulse, levels }
+  power
 }
 
 fn ratio(decibels: F64) -> F64 { (10.0).pow(decibels / 10.0) }
 
 // The share of the light that survives the trip to this distance and back.
-fn Fiber.returned(self, meters: F64) -> F64 {
+pub fn Fiber.returned(self, meters: F64) -> F64 {
   var loss = @attenuation * meters / 1000.0
   for feature in @features {
     if feature.at >= meters { continue }

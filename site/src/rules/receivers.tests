@@ -1,0 +1,195 @@
+// Receivers other than the simulator's, and random lines to try them on.
+import random
+import ./helpers { connector, cut, splice }
+import ./route { Pole, Route }
+import ./simulator { Feature, Fiber, Shot }
+import ./survey { Survey }
+import ./trace { Nanoseconds, Trace }
+import ./units
+import ./verdict { Verdict }
+import ./wording
+
+// The noise is even in power, and its deviation is the level 0. `tail_share` of the light goes to a
+// tail that decays over `tail_meters`, and the rest, with the noise, over `lag_meters`. Levels are
+// held between `floor` and `ceiling`. Power that the noise makes negative is shown at the floor,
+// unless it's rectified.
+pub data Receiver {
+  tail_share: F64 = 0.002,
+  tail_meters: F64 = 11.0,
+  lag_meters: F64 = 0.0,
+  floor: F64 = -5.0,
+  ceiling: F64 = 60.0,
+  is_rectified: Bool = false,
+}
+
+// The fiber is `margin` decibels above the noise where it ends, and its cable is `cable` long.
+pub data Line { fiber: Fiber, end: F64, cable: F64, margin: F64, shot: Shot }
+
+pub fn Receiver.trace(self, line: Line) -> Trace {
+  shot = line.shot
+  gain = (10.0).pow(line.margin / 5.0) / line.fiber.returned(line.end)
+  (slow, fast) = ((-shot.spacing / @tail_meters).exp(), (-shot.spacing / @lag_meters).exp())
+
+  var rng = random.new(shot.seed), tail = 0.0, prompt = 0.0, noise = 0.0, levels = List<F64>()
+  for light in simulator.light(line.fiber, shot) {
+    tail = slow * tail + (1.0 - slow) * light
+    prompt = fast * prompt + (1.0 - fast) * light
+    noise = fast * noise + (1.0 - fast * fast).sqrt() * rng.normal()
+    power = gain * ((1.0 - @tail_share) * prompt + @tail_share * tail) + noise
+    level = 5.0 * max(if @is_rectified { power.abs() } else { power }, 1e-9).log10()
+    levels.push(level.clamp(@floor, @ceiling).round_to(3))
+  }
+
+  Trace { start: 0.0, spacing: shot.spacing, pulse: shot.pulse, levels }
+}
+
+fn between(edit rng: random.Rng, low: F64, high: F64) -> F64 { low + (high - low) * rng.float() }
+
+// Its tail is the usual one, and its speed, floor and ceiling are drawn.
+fn random_receiver(seed: Int, pulse: Nanoseconds = 10) -> Receiver {
+  var rng = random.stream(seed, 2)
+  Receiver {
+    lag_meters: if rng.chance(0.3) { 0.0 } else { between(edit rng, 0.0, 0.07 * F64(pulse)) },
+    floor: if rng.chance(0.2) { -20.0 } else { between(edit rng, -8.0, 1.0) },
+    ceiling: if rng.chance(0.5) { 60.0 } else { between(edit rng, 26.0, 32.0) },
+    is_rectified: rng.chance(0.5),
+  }
+}
+
+// It has splices and connectors, and ends at a break or at the far end, usually with a spike.
+fn random_line(seed: Int, pulse: Nanoseconds = 10, spacing: F64 = 0.16) -> Line {
+  var rng = random.stream(seed, 1)
+  cable = (spacing * between(edit rng, 6000.0, 16_000.0)).round()
+  end = if rng.chance(0.3) { cable } else { (cable * between(edit rng, 0.3, 0.9)).round() }
+
+  port = between(edit rng, -55.0, -30.0)
+  var features: List<Feature> = [Feature { cause: :instrument, at: 0.0, reflectance: port }]
+  var at = spacing * between(edit rng, 1200.0, 4000.0)
+  while at < end - 1200.0 * spacing {
+    features.push(
+      if rng.chance(0.5) {
+        splice(at, between(edit rng, 0.1, 0.6))
+      } else {
+        connector(at, between(edit rng, 0.2, 0.8), reflectance: between(edit rng, -55.0, -25.0))
+      }
+    )
+    at += spacing * between(edit rng, 1200.0, 4000.0)
+  }
+
+  reflectance = if rng.chance(0.85) { some(between(edit rng, -55.0, -14.0)) } else { none }
+  features.push(cut(end, reflectance: reflectance))
+  shot = Shot { pulse, range: cable * between(edit rng, 1.1, 1.5), seed, spacing }
+  Line { fiber: Fiber { features }, end, cable, margin: between(edit rng, 11.0, 16.0), shot }
+}
+
+fn Line.route(self) -> Route {
+  Route([Pole { name: "A", at: 0 }, Pole { name: "B", at: units.length(@cable) }])
+}
+
+// Lists each way in which the page is wrong about where the light ends.
+fn end_mistakes(line: Line, receiver: Receiver) -> List<Text> {
+  shot = receiver.trace(line)
+  (survey, route, end) = (Survey(shot), line.route(), units.length(line.end))
+  found = verdict.judge(shot, survey, route)
+  is_right = match found {
+    :broken(it) => line.end < line.cable and it.earliest.along <= end <= it.latest.along
+    :whole(_) => line.end == line.cable
+    else => false
+  }
+
+  var wrong = List<Text>()
+  if not is_right {
+    wrong.push("{wording.headline(route, found)}. {wording.advice(route, found)}")
+  }
+
+  for event in survey.events {
+    measured = event.measurement() else continue
+    if shot.meters_at(measured.after.span.to - 1) > line.end + shot.pulse_meters() {
+      wrong.push("the line after {event.at} is fitted beyond the end, at {end}")
+    }
+  }
+
+  wrong
+}
+
+// 3,000 m of cable that's broken at 1,536 m, in a trace that goes on to 2,624 m.
+pub fn broken_line(reflectance: F64, margin: F64, seed: Int) -> Line {
+  features: List<Feature> = [splice(700.0, 0.2), cut(1536.0, reflectance: reflectance)]
+  shot = Shot { pulse: 10, range: 2624.1, seed, spacing: 0.16 }
+  Line { fiber: Fiber { features }, end: 1536.0, cable: 3000.0, margin, shot }
+}
+
+test "noise that's half held at the instrument's floor isn't fiber" {
+  set_time_limit(120s)
+  receiver = Receiver { floor: each(-20.0, -5.0, -3.5), lag_meters: each(0.0, 0.2, 0.5) }
+  expect end_mistakes(broken_line(each(-45.0, -30.0), 12.0, each(0..6)), receiver) == []
+}
+
+test "the faint, rough foot of a break's tail isn't fiber" {
+  set_time_limit(120s)
+  line = broken_line(each(-50.0, -47.0, -44.0), each(11.0, 13.0, 16.0), each(0..6))
+  expect end_mistakes(line, Receiver { lag_meters: 0.5, is_rectified: each(false, true) }) == []
+}
+
+test "the end is found on random lines, with a tail of 0.2% that decays over 11 m" {
+  set_time_limit(240s)
+  seed = each(0..460)
+  expect end_mistakes(random_line(seed), random_receiver(seed)) == []
+}
+
+test "the end is found with other tails, pulses and margins" {
+  set_time_limit(240s)
+  (pulse, spacing) = each((5, 0.16), (10, 1.0), (30, 0.5), (100, 1.0))
+  seed = each(0..60)
+  var rng = random.stream(seed, 3)
+  line = Line {
+    ..random_line(seed, pulse: pulse, spacing: spacing),
+    margin: between(edit rng, 7.0, 22.0),
+  }
+
+  receiver = Receiver {
+    ..random_receiver(seed, pulse: pulse),
+    tail_share: 0.0002 * (100.0).pow(rng.float()),
+    tail_meters: 0.3 * F64(pulse) * (10.0).pow(rng.float()),
+  }
+
+  expect end_mistakes(line, receiver) == []
+}
+
+fn judged(line: Line, receiver: Receiver) -> Verdict {
+  shot = receiver.trace(line)
+  verdict.judge(shot, Survey(shot), line.route())
+}
+
+test "light that sinks into any receiver's noise is only said to fade" {
+  set_time_limit(120s)
+  seed = each(0..60)
+  fiber = Fiber { features: [splice(2000.0, 0.3)], attenuation: 1.0 }
+  shot = Shot { pulse: 100, range: 16_000.0, seed, spacing: 2.0 }
+
+  // The light is as strong as the noise at 12 km, and is a break's depth above it at 7 km.
+  line = Line { fiber, end: 12_000.0, cable: 20_000.0, margin: 0.0, shot }
+  :fades(location) = judged(line, random_receiver(seed, pulse: 100)) else panic("it fades")
+  expect 7000 <= location.fiber <= 12_000
+}
+
+test "a deep loss isn't the end while any receiver shows fiber after it" {
+  set_time_limit(120s)
+  seed = each(0..30)
+  var line = broken_line(-40.0, 11.0, seed)
+  line.fiber.features.insert(1, splice(each(1000.0, 1400.0), 8.0))
+  :broken(location) = judged(line, random_receiver(seed)) else panic("it's broken")
+  expect (location.fiber - 1536).abs() <= 1
+}
+
+test "a break just after a deep loss is still searched" {
+  set_time_limit(120s)
+  seed = each(0..10)
+  var line = broken_line(-40.0, 11.0, seed)
+  line.fiber.features = [
+    splice(each(1526.0, 1516.0, 1496.0), 8.0),
+    cut(1536.0, reflectance: each(none, -40.0)),
+  ]
+  :broken(location) = judged(line, random_receiver(seed)) else panic("it's broken")
+  expect location.earliest.along <= 1536 <= location.latest.along
+}
