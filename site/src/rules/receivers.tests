@@ -156,6 +156,47 @@ test "the end is found with other tails, pulses and margins" {
   expect end_mistakes(line, receiver) == []
 }
 
+// Lists each way in which the page is wrong about the lit fiber's splices and connectors.
+fn joint_mistakes(line: Line, receiver: Receiver) -> List<Text> {
+  survey = Survey(receiver.trace(line))
+  var wrong = List<Text>()
+  for feature in line.fiber.features.filter(it => it.loss > 0.0) {
+    measured = survey.event_near(feature.at, 1.0)?.measurement()
+    if measured is not some(it) or not units.to_level(it.loss).is_near(feature.loss, 0.03) {
+      wrong.push("{feature.at} loses {feature.loss}, not {measured?.loss else 0}")
+    }
+  }
+
+  // An echo has no loss, so any other event with one is a tail or the noise.
+  for event in survey.events.filter(it => (it.measurement()?.loss else 0).abs() > 0.03) {
+    if not line.fiber.features.any(it => survey.event_near(it.at, 1.0)?.number == event.number) {
+      wrong.push("nothing is at {event.at}")
+    }
+  }
+
+  wrong
+}
+
+test "no loss is fitted through the last of a connector's tail, on random lines" {
+  set_time_limit(240s)
+  seed = each(0..460)
+  expect joint_mistakes(random_line(seed), random_receiver(seed)) == []
+}
+
+test "splices soon after a connector aren't taken for its tail" {
+  set_time_limit(120s)
+  (seed, gap) = (each(0..10), each(60.0, 100.0))
+  var line = broken_line(-40.0, each(11.0, 16.0), seed)
+  line.fiber.features = [
+    connector(700.0, 0.4, reflectance: -50.0),
+    splice(700.0 + gap, 0.3),
+    splice(700.0 + 2.0 * gap, 0.2),
+    splice(700.0 + 4.0 * gap, 0.1),
+    cut(1536.0),
+  ]
+  expect joint_mistakes(line, random_receiver(seed)) == []
+}
+
 fn judged(line: Line, receiver: Receiver) -> Verdict {
   shot = receiver.trace(line)
   verdict.judge(shot, Survey(shot), line.route())

@@ -169,7 +169,9 @@ fn blind_until(signal: Signal, onset: Int, top_end: Int, off_top: Int) -> Size {
   loop {
     run = max(signal.shortest_run(), (settled - from) / 6)
     if settled + 3 * run > signal.levels.size { return signal.levels.size }
-    if signal.is_straight(settled, run) and not signal.is_on_tail(settled) {
+    if signal.is_straight(settled, run)
+        and not signal.is_on_tail(settled)
+        and not signal.is_settling(settled) {
       return min(signal.levels.size, settled + max(run, (settled - from) / 4))
     }
 

@@ -39,3 +39,10 @@ test "the launch is blind until its spike has died away" {
   trace = shoot([], port: -18.0)
   expect 30 < launch(Signal(trace, 6000)).span.to < 70
 }
+
+test "two splices soon after a connector aren't the last of its tail" {
+  (gap, pulse) = each((30.0, 30), (60.0, 100))
+  fiber = [connector(2000.0, 0.4), splice(2000.0 + gap, 0.2), splice(2000.0 + 2.5 * gap, 0.15)]
+  found = spikes(shoot(fiber, pulse: pulse, seed: each(0..4), signal: 12.0))
+  expect F64(found[0].span.to) < 2000.0 + gap - 10.0
+}

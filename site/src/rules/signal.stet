@@ -30,6 +30,9 @@ pub const most_attenuation = 5.0
 // A tail that's worth the name falls by more than this from one half of a stretch to the other.
 const least_tail_fall = 0.2
 
+// A tail that has more decibels than this still to fall is steep enough to be known by that.
+const most_settling = 0.15
+
 // Takes the statistics from the first `count` samples, which should all be lit.
 pub fn Signal.new(trace: Trace, count: Int) -> Signal {
   var signal = signal_of(trace.levels[..count], trace)
@@ -206,6 +209,36 @@ pub fn Signal.is_at_ceiling(self, level: F64) -> Bool { (level - @ceiling).abs()
 // Whether the trace falls from here on, faster than any fiber and for longer than a step.
 pub fn Signal.is_on_tail(self, from: Int) -> Bool {
   @tail_seen_until(from, max(4, @pulse)) is not none
+}
+
+// Whether the trace is still settling from here on. The last of a tail may be no steeper than bad
+// fiber, but it slows down, and fiber doesn't. It has to sink three times, since one step can make
+// it sink twice. Two splices could do that, so it's only trusted while it's faint.
+pub fn Signal.is_settling(self, from: Int) -> Bool {
+  var run = @shortest_run()
+  while from + 8 * run <= @levels.size {
+    if @sink_across(from, from + run, from + 2 * run) is some(first)
+        and @sink_across(from + run, from + 2 * run, from + 4 * run) is some(second)
+        and @sink_across(from + 2 * run, from + 4 * run, from + 8 * run) is some(last)
+        and last < 2.0 * first
+        and first + second + last <= most_settling {
+      return true
+    }
+
+    // Runs that can show a decibel a kilometer are long enough.
+    if 0.2 * @steepest * F64(run) > 3.0 * @error_of_difference(from, run) { break }
+    run += run / 2
+  }
+
+  false
+}
+
+// Returns how much lower the samples after `middle` are than the fiber's slope would leave them,
+// unless that may only be noise.
+fn Signal.sink_across(self, from: Int, middle: Int, to: Int) -> F64? {
+  error = @error_at(from, middle - from).hypot(@error_at(from, to - middle))
+  sink = @leveled_mean(from, middle) - @leveled_mean(middle, to)
+  if sink > max(0.005, 3.0 * error) { sink } else { none }
 }
 
 // Returns the end of the four runs that show a tail here. The noise hides a slow fall from short
