@@ -1,5 +1,5 @@
 // Measures a loss as the gap between two least-squares lines, one on each side of an event.
-import ./marks { Mark, Span, is_clear }
+import ./marks { Mark, Span, is_clear, stands_apart }
 import ./signal { Signal }
 import ./units { Decibels }
 
@@ -47,6 +47,28 @@ pub spec fn Measurement.avoids(self, all_marks: [Mark]) -> Bool {
   is_clear(@before.span, all_marks) and is_clear(@after.span, all_marks)
 }
 
+// Whether each line has at least `fewest` samples, and goes on for `reach` unless a mark or an end
+// of the lit fiber stops it.
+pub spec fn Measurement.uses_all_it_can(
+  self,
+  all_marks: [Mark],
+  lit_size: Size,
+  fewest: Size,
+  reach: Size,
+) -> Bool {
+  @before.span.size() >= fewest
+    and @after.span.size() >= fewest
+    and (@before.span.from == max(0, @before.span.to - reach)
+      or any mark in all_marks { mark.span.to == @before.span.from })
+    and (@after.span.to == min(lit_size, @after.span.from + reach)
+      or any mark in all_marks { mark.span.from == @after.span.to })
+}
+
+// Whether the lit fiber is long enough for a line on each side of the span.
+pub spec fn has_room(span: Span, signal: Signal) -> Bool {
+  signal.shortest_fit() <= span.from and span.to + signal.shortest_fit() <= signal.levels.size
+}
+
 // Whether the line comes from the samples in its own span, and from no others.
 pub spec fn Line.is_fitted_to(self, levels: [F64]) -> Bool {
   @span.to <= levels.size and identical(self, line_through(levels[@span.from..@span.to], @span))
@@ -92,6 +114,13 @@ pub fn measure(signal: Signal, all_marks: [Mark], span: Span, reach: Size) -> Me
   require span.to <= signal.levels.size
   claim if result is some(measured) { measured.flanks(span) and measured.avoids(all_marks) }
   claim if result is some(measured) { measured.is_read_from(signal.levels) }
+  claim if result is some(measured) {
+    measured.uses_all_it_can(all_marks, signal.levels.size, signal.shortest_fit(), reach)
+  }
+
+  claim if stands_apart(span, all_marks, signal.shortest_fit()) and reach >= signal.shortest_fit() {
+    (result is not none) == has_room(span, signal)
+  }
 
   before = try line_before(signal, all_marks, span.from, reach)
   after = try line_after(signal, all_marks, span.to, reach)

@@ -66,6 +66,28 @@ pub fn cluster(marks: [Mark], gap: Size) -> List<Cluster> {
   clusters
 }
 
+// Whether every mark is either inside the span, or at least `gap` samples from it.
+pub spec fn stands_apart(span: Span, all_marks: [Mark], gap: Size) -> Bool {
+  every mark in all_marks {
+    mark.span.to + gap <= span.from
+      or span.to + gap <= mark.span.from
+      or (span.from <= mark.span.from and mark.span.to <= span.to)
+  }
+}
+
+pub proof fn cluster_stands_apart(clusters: [Cluster], index: Int, all_marks: [Mark], gap: Size) {
+  require 0 <= index < clusters.size
+  require is_permutation(clusters.flat_map(it => it.marks), all_marks)
+  require every later in 0..clusters.size {
+    every earlier in 0..later { clusters[earlier].span.to + gap <= clusters[later].span.from }
+  }
+
+  claim stands_apart(clusters[index].span, all_marks, gap)
+
+  prove every it in clusters { stands_apart(clusters[index].span, it.marks, gap) }
+  prove stands_apart(clusters[index].span, clusters.flat_map(it => it.marks), gap)
+}
+
 pub spec fn is_clear(span: Span, marks: [Mark]) -> Bool {
   every mark in marks { min(span.to, mark.span.to) <= max(span.from, mark.span.from) }
 }
@@ -89,6 +111,10 @@ pub fn clear_before(marks: [Mark], to: Size, limit: Size) -> Span {
 pub fn clear_after(marks: [Mark], from: Size, limit: Size) -> Span {
   require from <= limit
   claim result.from == from and result.to <= limit and is_clear(result, marks)
+  claim every mark in marks {
+    mark.span.to <= from or result.to <= max(mark.span.from, from)
+  }
+
   claim result.to == limit or any mark in marks {
     from < mark.span.to and result.to == max(mark.span.from, from)
   }

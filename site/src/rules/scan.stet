@@ -13,6 +13,8 @@ pub type Ending = stops | fades | runs_off
 pub data Scan { signal: Signal, lit_marks: List<Mark>, dark_marks: List<Mark>, ending: Ending }
 
 pub fn run(trace: Trace) -> Scan {
+  claim result.signal.is_start_of(trace)
+
   dark = darkness.find(trace)
   if dark is none and darkness.suspect(trace) is some(suspected) {
     found = run_until(trace, suspected)
@@ -27,6 +29,8 @@ pub fn run(trace: Trace) -> Scan {
 }
 
 fn run_until(trace: Trace, dark: Darkness?) -> Scan {
+  claim result.signal.is_start_of(trace)
+
   signal = Signal(trace, max(1, dark?.from else trace.levels.size))
   var lit_marks = [reflections.launch(signal)] + reflections.find(signal)
 

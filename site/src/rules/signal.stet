@@ -35,6 +35,8 @@ const most_settling = 0.15
 
 // Takes the statistics from the first `count` samples, which should all be lit.
 pub fn Signal.new(trace: Trace, count: Int) -> Signal {
+  claim result.is_start_of(trace) and result.levels.size == count
+
   var signal = signal_of(trace.levels[..count], trace)
 
   // A long top or tail may outnumber the fiber, and then even a median is misled.
@@ -47,7 +49,16 @@ pub fn Signal.new(trace: Trace, count: Int) -> Signal {
   signal
 }
 
+// Whether this has the trace's own pulse and its first levels, unchanged.
+pub spec fn Signal.is_start_of(self, trace: Trace) -> Bool {
+  @pulse == trace.pulse_samples()
+    and @levels.size <= trace.levels.size
+    and identical(@levels[..], trace.levels[..@levels.size])
+}
+
 fn signal_of(levels: [F64], trace: Trace) -> Signal {
+  claim identical(result.levels[..], levels) and result.pulse == trace.pulse_samples()
+
   count = levels.size
   pulse = trace.pulse_samples()
   blocks = max(1, count / max(96, 16 * pulse))
@@ -186,7 +197,12 @@ pub fn Signal.leveled_mean(self, from: Int, to: Int) -> F64 {
 }
 
 // The fewest samples that a line is fitted to. Events with fewer between them can't be separated.
-pub fn Signal.shortest_fit(self) -> Size { max(10, 2 * @pulse) }
+pub fn Signal.shortest_fit(self) -> Size {
+  // The other claims about room for a line rest on this, so it's pinned to what README.md says.
+  claim result >= 10 and result >= 2 * @pulse and (result == 10 or result == 2 * @pulse)
+
+  max(10, 2 * @pulse)
+}
 
 // The fewest samples whose mean is worth comparing with another's.
 pub fn Signal.shortest_run(self) -> Size { max(4, @pulse / 2) }

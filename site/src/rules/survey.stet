@@ -1,7 +1,7 @@
 // The whole reading of a trace: its events, each with its loss.
 import ./echoes { Mirror }
 import ./events { Event, Loss, Reflectance }
-import ./fit { Measurement }
+import ./fit { Line, Measurement }
 import ./marks { Cluster, Mark, Span, Spike, is_chained }
 import ./scan { Ending }
 import ./signal { Signal }
@@ -23,6 +23,13 @@ pub type Survey {
   claim every event in @events {
     is_sound(event.loss, event.cluster.span, @marks, @signal, @ending)
   }
+
+  // A loss is measured wherever it can be: only an end of the lit fiber can leave no room for a
+  // line. And each line uses all the clear fiber within reach.
+  claim every event in @events {
+    is_thorough(event.loss, event.cluster.span, @marks, @signal, @reach)
+  }
+  claim @reach >= @signal.shortest_fit()
 
   // Events that are reported apart have room for a line between them.
   claim every later in 0..@events.size {
@@ -50,7 +57,25 @@ spec fn is_sound(
   }
 }
 
+spec fn is_thorough(
+  loss: Loss,
+  span: Span,
+  all_marks: [Mark],
+  signal: Signal,
+  reach: Size,
+) -> Bool {
+  if loss is :measured(measured) {
+    measured.uses_all_it_can(all_marks, signal.levels.size, signal.shortest_fit(), reach)
+  } else {
+    not fit.has_room(span, signal)
+  }
+}
+
 pub fn Survey.new(trace: Trace) -> Survey {
+  // The lines are fitted to this trace's own levels.
+  claim result.signal.is_start_of(trace)
+  claim result.reach >= trace.samples_in(1000.0)
+
   found = scan.run(trace)
   (signal, ending) = (found.signal, found.ending)
   all_marks = found.lit_marks + found.dark_marks
@@ -61,6 +86,7 @@ pub fn Survey.new(trace: Trace) -> Survey {
   for index, cluster in clusters {
     invariant listed.map(event => event.cluster) == clusters[..index]
 
+    proof marks.cluster_stands_apart(clusters, index, all_marks, signal.shortest_fit())
     loss = loss_across(cluster.span, all_marks, signal, ending, reach)
     event = describe(index + 1, cluster, loss, trace, mirrors)
     if event.kind() is not :ghost and cluster.span.from < signal.levels.size {
@@ -74,7 +100,10 @@ pub fn Survey.new(trace: Trace) -> Survey {
 }
 
 fn loss_across(span: Span, all_marks: [Mark], signal: Signal, ending: Ending, reach: Size) -> Loss {
+  proved require marks.stands_apart(span, all_marks, signal.shortest_fit())
+  proved require reach >= signal.shortest_fit()
   claim is_sound(result, span, all_marks, signal, ending)
+  claim is_thorough(result, span, all_marks, signal, reach)
 
   if span.to < signal.levels.size {
     return :measured(fit.measure(signal, all_marks, span, reach) else return :unknown)
@@ -137,14 +166,27 @@ pub fn Survey.end(self) -> Event? { @events.first_where(event => event.loss is :
 
 // The loss of the fiber and all its events, from the launch to where the light ends.
 pub fn Survey.total_loss(self) -> Decibels? {
+  (first, last) = try @outer_lines()
+  units.decibels(first.level_at(0.0) - last.level_at(F64(last.span.to)))
+}
+
+// The lines just after the launch, and just before the light ends.
+fn Survey.outer_lines(self) -> (Line, Line)? {
+  claim if result is some((first, last)) {
+    marks.is_clear(first.span, @marks)
+      and first.is_fitted_to(@signal.levels)
+      and marks.is_clear(last.span, @marks)
+      and last.is_fitted_to(@signal.levels)
+  }
+
   launch = (try @events.first()).cluster.span
-  last = @events.first_where(event => event.cluster.span.to >= @lit_size())?.cluster.span.from
-  end = min(last else @lit_size(), @lit_size())
+  blind_from = @events.first_where(event => event.cluster.span.to >= @lit_size())?.cluster.span.from
+  end = min(blind_from else @lit_size(), @lit_size())
   if launch.to >= end { return none }
 
   first_line = try fit.line_after(@signal, @marks, launch.to, @reach)
   last_line = try fit.line_before(@signal, @marks, end, @reach)
-  units.decibels(first_line.level_at(0.0) - last_line.level_at(F64(end)))
+  (first_line, last_line)
 }
 
 // Returns the event that covers this distance, or else the nearest one that's within `slack` of it.
@@ -165,6 +207,21 @@ pub fn Survey.chief_event(self) -> Event? {
 pub fn Survey.measure_at(self, index: Size) -> Measurement? {
   claim if result is some(measured) {
     measured.avoids(@marks) and measured.is_read_from(@signal.levels)
+  }
+
+  // The lines are on each side of the click, and no event is between them.
+  spec fewest = @signal.shortest_fit()
+  claim if result is some(measured) {
+    measured.before.span.to == index
+      and measured.after.span.from == index + fewest
+      and every mark in @marks { mark.span.to <= index or index + fewest <= mark.span.from }
+  }
+
+  // A click is measured wherever there's room.
+  claim if fewest <= index <= @lit_size() - 2 * fewest and every mark in @marks {
+    mark.span.to + fewest <= index or index + 2 * fewest <= mark.span.from
+  } {
+    result is not none
   }
 
   span = Span { from: index, to: index + @signal.shortest_fit() }
