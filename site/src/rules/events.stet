@@ -3,6 +3,7 @@
 import ./echoes { Echo }
 import ./fit { Measurement }
 import ./marks { Cluster }
+import ./trace { Trace }
 import ./units { Decibels, Length }
 
 // A loss is `total` where the light stops, and `unlit` beyond that, where there's none to lose.
@@ -23,6 +24,12 @@ pub data Event {
   loss: Loss,
   reflectance: Reflectance? = none,
   echo: Echo? = none,
+}
+
+pub spec fn Event.is_placed_on(self, trace: Trace) -> Bool {
+  @at == trace.distance_at(@cluster.span.from)
+    and @last_at == trace.distance_at(@cluster.marks[@cluster.marks.size - 1].span.from)
+    and @clear_at == trace.distance_at(@cluster.span.to)
 }
 
 // A stray is a spike out in the noise that isn't known to be a ghost.

@@ -9,6 +9,9 @@ pub fn Span.size(self) -> Size { @to - @from }
 
 pub fn Span.has(self, index: Int) -> Bool { @from <= index < @to }
 
+// Whether the span has this sample, or ends just before it.
+pub fn Span.reaches(self, index: Int) -> Bool { @from <= index <= @to }
+
 // `peak` is the spike's level, and `height` is how far that is above the trace just before it.
 pub data Spike { peak: Decibels, height: Decibels, is_clipped: Bool = false }
 
@@ -27,6 +30,7 @@ pub type Cluster { pub readonly span: Span, pub readonly marks: List<Mark> }
   claim @marks.size > 0 and @span.from == @marks[0].span.from
   claim every mark in @marks { @span.from <= mark.span.from and mark.span.to <= @span.to }
   claim any mark in @marks { mark.span.to == @span.to }
+  claim every mark in @marks { mark.span.from <= @marks[@marks.size - 1].span.from }
 
 // Whether each mark but the first has less than `gap` clear samples before it.
 pub spec fn is_chained(marks: [Mark], gap: Size) -> Bool {
@@ -86,6 +90,14 @@ pub proof fn cluster_stands_apart(clusters: [Cluster], index: Int, all_marks: [M
 
   prove every it in clusters { stands_apart(clusters[index].span, it.marks, gap) }
   prove stands_apart(clusters[index].span, clusters.flat_map(it => it.marks), gap)
+}
+
+pub proof fn a_cluster_reaches(clusters: [Cluster], all_marks: [Mark], index: Int) {
+  require is_permutation(clusters.flat_map(it => it.marks), all_marks)
+  require any mark in all_marks { mark.span.reaches(index) }
+  claim any it in clusters { it.span.reaches(index) }
+
+  prove any mark in clusters.flat_map(it => it.marks) { mark.span.reaches(index) }
 }
 
 pub spec fn is_clear(span: Span, marks: [Mark]) -> Bool {

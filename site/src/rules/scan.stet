@@ -12,8 +12,17 @@ pub type Ending = stops | fades | runs_off
 // `signal` and `lit_marks` cover the lit fiber. `dark_marks` are the spikes beyond it.
 pub data Scan { signal: Signal, lit_marks: List<Mark>, dark_marks: List<Mark>, ending: Ending }
 
+// If the light stops, it stops in a mark. If it's said to outlast the trace, it does.
+pub spec fn Scan.ends_as_it_says(self, trace: Trace) -> Bool {
+  match @ending {
+    :stops => any mark in @lit_marks { mark.span.reaches(@signal.levels.size) }
+    :fades => true
+    :runs_off => @signal.levels.size == trace.levels.size
+  }
+}
+
 pub fn run(trace: Trace) -> Scan {
-  claim result.signal.is_start_of(trace)
+  claim result.signal.is_start_of(trace) and result.ends_as_it_says(trace)
 
   dark = darkness.find(trace)
   if dark is none and darkness.suspect(trace) is some(suspected) {
@@ -29,7 +38,7 @@ pub fn run(trace: Trace) -> Scan {
 }
 
 fn run_until(trace: Trace, dark: Darkness?) -> Scan {
-  claim result.signal.is_start_of(trace)
+  claim result.signal.is_start_of(trace) and result.ends_as_it_says(trace)
 
   signal = Signal(trace, max(1, dark?.from else trace.levels.size))
   var lit_marks = [reflections.launch(signal)] + reflections.find(signal)
@@ -126,8 +135,7 @@ fn is_deep_step(signal: Signal, mark: Mark) -> Bool {
 }
 
 fn ending_of(signal: Signal, lit_marks: [Mark], dark: Darkness, trace: Trace) -> Ending {
-  last = marks.cluster(lit_marks, signal.shortest_fit()).last()?.span else return :fades
-  if last.to < signal.levels.size { return :fades }
+  if not lit_marks.any(mark => mark.span.reaches(signal.levels.size)) { return :fades }
   level = level_before_last_event(signal, lit_marks) else return :stops
   if dark.is_far_below(level, trace) { :stops } else { :fades }
 }

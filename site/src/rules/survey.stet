@@ -40,6 +40,14 @@ pub type Survey {
   // Those that are reported together don't.
   claim every event in @events { is_chained(event.cluster.marks, @signal.shortest_fit()) }
 
+  // If the light stops, all of it is lost at the event that reaches the dark, and at no other.
+  claim (@ending is :stops) == any event in @events { event.loss is :total }
+  claim every event in @events {
+    (event.loss is :total)
+      == (@ending is :stops and event.cluster.span.reaches(@signal.levels.size))
+  }
+  claim every index, event in @events { event.number == index + 1 }
+
 spec fn is_sound(
   loss: Loss,
   span: Span,
@@ -75,6 +83,8 @@ pub fn Survey.new(trace: Trace) -> Survey {
   // The lines are fitted to this trace's own levels.
   claim result.signal.is_start_of(trace)
   claim result.reach >= trace.samples_in(1000.0)
+  claim every event in result.events { event.is_placed_on(trace) }
+  claim if result.ending is :runs_off { result.lit_size() == trace.levels.size }
 
   found = scan.run(trace)
   (signal, ending) = (found.signal, found.ending)
@@ -85,6 +95,10 @@ pub fn Survey.new(trace: Trace) -> Survey {
   var listed = List<Event>(), mirrors = List<Mirror>()
   for index, cluster in clusters {
     invariant listed.map(event => event.cluster) == clusters[..index]
+    invariant every event in listed {
+      (event.loss is :total)
+        == (ending is :stops and event.cluster.span.reaches(signal.levels.size))
+    }
 
     proof marks.cluster_stands_apart(clusters, index, all_marks, signal.shortest_fit())
     loss = loss_across(cluster.span, all_marks, signal, ending, reach)
@@ -96,6 +110,17 @@ pub fn Survey.new(trace: Trace) -> Survey {
     listed.push(event)
   }
 
+  prove if ending is :stops {
+    any event in listed { event.loss is :total }
+  } by {
+    prove any mark in all_marks { mark.span.reaches(signal.levels.size) }
+    marks.a_cluster_reaches(clusters, all_marks, signal.levels.size)
+    if clusters.find_where(it => it.span.reaches(signal.levels.size)) is some(index) {
+      prove listed[index].cluster == clusters[index]
+      prove listed[index].loss is :total
+    }
+  }
+
   Survey { events: listed, ending, marks: all_marks, signal, reach }
 }
 
@@ -104,6 +129,7 @@ fn loss_across(span: Span, all_marks: [Mark], signal: Signal, ending: Ending, re
   proved require reach >= signal.shortest_fit()
   claim is_sound(result, span, all_marks, signal, ending)
   claim is_thorough(result, span, all_marks, signal, reach)
+  claim (result is :total) == (ending is :stops and span.reaches(signal.levels.size))
 
   if span.to < signal.levels.size {
     return :measured(fit.measure(signal, all_marks, span, reach) else return :unknown)
@@ -115,6 +141,7 @@ fn loss_across(span: Span, all_marks: [Mark], signal: Signal, ending: Ending, re
 
 fn describe(number: Int, cluster: Cluster, loss: Loss, trace: Trace, mirrors: [Mirror]) -> Event {
   claim result.cluster == cluster and identical(result.loss, loss)
+  claim result.number == number and result.is_placed_on(trace)
 
   at = trace.distance_at(cluster.span.from)
   tallest = cluster.marks.filter_map(mark => mark.spike()).max_by(spike => spike.height)
@@ -162,7 +189,17 @@ fn mirrors_in(cluster: Cluster, trace: Trace) -> List<Mirror> {
 // The number of samples before the light gives out.
 pub fn Survey.lit_size(self) -> Size { @signal.levels.size }
 
-pub fn Survey.end(self) -> Event? { @events.first_where(event => event.loss is :total) }
+// The event at which the light stops.
+pub fn Survey.end(self) -> Event? {
+  claim (result is not none) == (@ending is :stops)
+  claim if result is some(end) {
+    end.cluster.span.from <= @lit_size() <= end.cluster.span.to
+      and 1 <= end.number <= @events.size
+      and identical(end, @events[end.number - 1])
+  }
+
+  @events.first_where(event => event.loss is :total)
+}
 
 // The loss of the fiber and all its events, from the launch to where the light ends.
 pub fn Survey.total_loss(self) -> Decibels? {

@@ -19,6 +19,21 @@ pub fn Trace.meters_at(self, index: Int) -> F64 { @start + F64(index) * @spacing
 
 pub fn Trace.distance_at(self, index: Int) -> Length { units.length(@meters_at(index)) }
 
+// This only rules out distances that are too large for floats to keep in order.
+pub spec fn Trace.is_earthly(self) -> Bool { @start.abs() <= 1e9 and @spacing <= 1e9 }
+
+// A later sample is never nearer.
+pub proof fn distances_keep_their_order(trace: Trace, near: Size, far: Size) {
+  require near <= far and trace.is_earthly()
+  claim trace.distance_at(near) <= trace.distance_at(far)
+
+  prove F64(near) <= F64(far)
+  prove F64(near) * trace.spacing <= F64(far) * trace.spacing
+  prove trace.meters_at(near) <= trace.meters_at(far)
+  prove trace.meters_at(near) * 10.0 <= trace.meters_at(far) * 10.0
+  prove (trace.meters_at(near) * 10.0).round() <= (trace.meters_at(far) * 10.0).round()
+}
+
 pub fn Trace.end(self) -> F64 { @meters_at(@levels.size - 1) }
 
 // Returns the sample that's nearest to a distance.
