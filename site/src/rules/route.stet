@@ -37,7 +37,17 @@ pub fn Route.length(self) -> Meters { @poles.last()?.at else 0 }
 
 pub fn Route.spare_cable(self) -> Meters { @poles.sum(pole => pole.coil) }
 
-pub fn Route.cable_length(self) -> Meters { @length() + @spare_cable() }
+pub fn Route.cable_length(self) -> Meters {
+  // It's the way to the farthest pole, and every coil once.
+  claim every pole in @poles { pole.at + coiled(@poles) <= result }
+  claim if @poles.is_empty() {
+    result == 0
+  } else {
+    any pole in @poles { pole.at + coiled(@poles) == result }
+  }
+
+  @length() + @spare_cable()
+}
 
 pub fn Route.cable_for(self, fiber: Length) -> Length {
   // The answer is the nearest tenth of a meter.
@@ -92,10 +102,24 @@ pub fn Route.place_of_cable(self, cable: Length) -> Place {
   Place { along: cable - spare, passed: @poles.size }
 }
 
-pub fn Route.place_of(self, fiber: Length) -> Place { @place_of_cable(@cable_for(fiber)) }
+pub fn Route.place_of(self, fiber: Length) -> Place {
+  // The slack comes off first, and then the coils.
+  claim @cable_for(fiber)
+    == result.along + coiled(@poles[..result.passed]) + (result.into_coil else 0)
+
+  @place_of_cable(@cable_for(fiber))
+}
 
 // More cable never leads back along the route, and never leads on by more than its own length.
 pub proof fn places_keep_their_order(route: Route, near: Length, far: Length) {
   require near <= far
   claim 0 <= route.place_of_cable(far).along - route.place_of_cable(near).along <= far - near
+}
+
+pub proof fn fibers_keep_their_order(route: Route, near: Length, far: Length) {
+  require near <= far
+  claim route.cable_for(near) <= route.cable_for(far)
+  claim route.place_of(near).along <= route.place_of(far).along
+
+  places_keep_their_order(route, route.cable_for(near), route.cable_for(far))
 }

@@ -1,9 +1,9 @@
 // Sets what the trace shows beside the route, to say whether the fiber is broken and where to go.
 import ./darkness
 import ./events { Event }
-import ./route { Place, Route, places_keep_their_order }
+import ./route { Place, Route, fibers_keep_their_order }
 import ./survey { Survey }
-import ./trace { Trace }
+import ./trace { Trace, distances_keep_their_order }
 import ./units { Length }
 
 // The best estimate of a place, and the stretch of route that should be searched for it.
@@ -26,6 +26,13 @@ pub type Verdict =
 // How far off a distance may be: a sample, half a pulse, and 0.2% for the glass's exact index and
 // the cable's exact slack.
 pub fn tolerance(trace: Trace, fiber: Length) -> Length {
+  claim if trace.spacing <= 1000.0 {
+    (
+      F64(result.units) / 10.0
+        - (trace.spacing + 0.051 * F64(trace.pulse) + F64(fiber.units) / 5000.0)
+    ).abs() <= 0.06
+  }
+
   units.length(trace.spacing + trace.pulse_meters() / 2.0 + 0.002 * units.to_float(fiber))
 }
 
@@ -49,8 +56,8 @@ pub proof fn search_covers_the_fault(route: Route, estimate: Estimate, fault: Le
   claim locate(route, estimate).earliest.along <= route.place_of(fault).along
   claim route.place_of(fault).along <= locate(route, estimate).latest.along
 
-  places_keep_their_order(route, route.cable_for(estimate.from), route.cable_for(fault))
-  places_keep_their_order(route, route.cable_for(fault), route.cable_for(estimate.to))
+  fibers_keep_their_order(route, estimate.from, fault)
+  fibers_keep_their_order(route, fault, estimate.to)
 }
 
 // Judges a fiber whose light may have stopped anywhere in the estimate. Its likely end may be as
@@ -71,12 +78,66 @@ fn judge_end(route: Route, estimate: Estimate, reached: Length) -> Verdict {
   :whole(location)
 }
 
-pub fn judge(trace: Trace, survey: Survey, route: Route) -> Verdict {
-  if survey.end() is some(end) {
-    if end.number == 1 { return :no_light }
-    reached = min(end.at + tolerance(trace, end.at), 1_000_000)
-    return judge_end(route, estimate_end(trace, end), reached)
+// Whether a crew that searches the stretch will pass this distance of fiber.
+pub spec fn Location.takes_in(self, route: Route, fiber: Length) -> Bool {
+  @earliest.along <= route.place_of(fiber).along <= @latest.along
+}
+
+// The least that's searched: from the end's first mark to its last, and the tolerance on each side.
+spec fn nearest(trace: Trace, end: Event) -> Length {
+  max(0, end.at - tolerance(trace, end.last_at))
+}
+
+spec fn farthest(trace: Trace, end: Event) -> Length {
+  min(end.last_at + tolerance(trace, end.last_at), 1_000_000)
+}
+
+// The verdict names the event's own place, and has the crew search all around it, but no more of
+// the dark than the tolerance.
+spec fn is_located_at(found: Verdict, end: Event, trace: Trace, route: Route) -> Bool {
+  if end.number == 1 { return found is :no_light }
+  if route.length() == 0 { return found == :no_route(end.at) }
+  found.end() is some(location)
+    and location.fiber == end.at
+    and location.place == route.place_of(end.at)
+    and location.earliest == route.place_of(nearest(trace, end))
+    and location.latest.along >= route.place_of(farthest(trace, end)).along
+    and location.latest.along >= route.place_of(last_hiding_place(trace, end)).along
+    and location.latest.along <= route.place_of(max(farthest(trace, end), end.clear_at)).along
+}
+
+// A fiber is never called broken if it may reach the cable's end, and always is if it can't.
+spec fn is_rightly_broken(found: Verdict, end: Event, trace: Trace, route: Route) -> Bool {
+  if found is :broken(_) {
+    route.cable_for(farthest(trace, end)) < route.cable_length()
+  } else {
+    route.cable_for(max(farthest(trace, end), end.clear_at)) >= route.cable_length()
   }
+}
+
+// Otherwise it's whole just when the event's first mark is at the cable's end, within the
+// tolerance.
+spec fn is_rightly_whole(found: Verdict, end: Event, trace: Trace, route: Route) -> Bool {
+  is_short =
+    route.cable_for(min(end.at + tolerance(trace, end.at), 1_000_000)) < route.cable_length()
+  is_long = route.cable_for(nearest(trace, end)) > route.cable_length()
+  match found {
+    :whole(_) => not is_short and not is_long
+    :unclear(_) => is_short
+    :beyond_route(_) => is_long
+    else => true
+  }
+}
+
+pub fn judge(trace: Trace, survey: Survey, route: Route) -> Verdict {
+  claim (result is :fades(_)) == (survey.ending is :fades)
+  claim (result is :runs_off(_)) == (survey.ending is :runs_off)
+  claim if survey.end() is some(end) { is_located_at(result, end, trace, route) }
+  claim if survey.end() is some(end) and result.end() is not none {
+    is_rightly_broken(result, end, trace, route) and is_rightly_whole(result, end, trace, route)
+  }
+
+  if survey.end() is some(end) { return judge_event(trace, end, route) }
 
   // If the trace ends in a reflection's blind stretch, the fiber was last seen before it.
   var last_lit = trace.distance_at(survey.lit_size() - 1)
@@ -88,22 +149,85 @@ pub fn judge(trace: Trace, survey: Survey, route: Route) -> Verdict {
   if survey.ending is :fades { :fades(location) } else { :runs_off(location) }
 }
 
+fn judge_event(trace: Trace, end: Event, route: Route) -> Verdict {
+  claim result is not :fades(_) | :runs_off(_)
+  claim is_located_at(result, end, trace, route)
+  claim if result.end() is not none {
+    is_rightly_broken(result, end, trace, route) and is_rightly_whole(result, end, trace, route)
+  }
+
+  if end.number == 1 { return :no_light }
+  estimate = estimate_end(trace, end)
+  proof fibers_keep_their_order(route, farthest(trace, end), estimate.to)
+  proof fibers_keep_their_order(route, last_hiding_place(trace, end), estimate.to)
+  proof fibers_keep_their_order(route, estimate.to, max(farthest(trace, end), end.clear_at))
+  judge_end(route, estimate, min(end.at + tolerance(trace, end.at), 1_000_000))
+}
+
 fn estimate_end(trace: Trace, end: Event) -> Estimate {
   doubt = tolerance(trace, end.last_at)
-
-  // The break may be hidden in the blind stretch of a connector just before it. The light takes a
-  // pulse's length to drain away, so it can't be any nearer than that to the dark.
-  drained = units.to_float(end.clear_at) - trace.pulse_meters()
-  hidden = units.length(min(drained, last_cover(trace, end) + 2.0 * trace.pulse_meters()))
-  to = max(min(end.last_at + doubt, 1_000_000), hidden)
+  to = max(min(end.last_at + doubt, 1_000_000), last_hiding_place(trace, end))
   Estimate { from: max(0, end.at - doubt), likely: end.at, to }
 }
 
+// The break may be hidden in the blind stretch of a connector just before it. The light takes a
+// pulse's length to drain away, so it can't be any nearer than that to the dark.
+fn last_hiding_place(trace: Trace, end: Event) -> Length {
+  claim result <= end.clear_at
+
+  pulse = units.length(trace.pulse_meters())
+  max(0, min(end.clear_at - pulse, trace.distance_at(last_cover(trace, end)) + 2 * pulse))
+}
+
 // A long tail hides no fiber once it has sunk a break's depth below it. Returns where that is.
-fn last_cover(trace: Trace, end: Event) -> F64 {
+fn last_cover(trace: Trace, end: Event) -> Size {
+  claim every index in 0..end.cluster.span.to {
+    if could_cover(trace, end, index) { index <= result }
+  }
+
   span = end.cluster.span
   lowest = trace.levels[max(0, span.from - 1)] - darkness.least_break
-  trace.meters_at(trace.levels[..span.to].find_last_where(level => level > lowest) else span.to)
+  trace.levels[..span.to].find_last_where(level => level > lowest) else span.to
+}
+
+// Whether this sample is less than 5 dB below the fiber just before the event.
+spec fn could_cover(trace: Trace, end: Event, index: Int) -> Bool {
+  trace.levels[index] > trace.levels[max(0, end.cluster.span.from - 1)] - 5.0
+}
+
+// From the trace to the crew: they pass every mark of the event at which the light stops, and every
+// sample of it that could hide a break, up to a pulse before the dark.
+pub proof fn search_covers_the_end(
+  trace: Trace,
+  survey: Survey,
+  route: Route,
+  end: Event,
+  location: Location,
+  index: Size,
+) {
+  require trace.is_earthly() and every event in survey.events { event.is_placed_on(trace) }
+  require survey.end() is some(it) and identical(it, end)
+  require judge(trace, survey, route) returns _
+  require judge(trace, survey, route).end() == location
+
+  spec is_mark = any mark in end.cluster.marks { mark.span.from == index }
+  spec is_cover = end.cluster.span.has(index)
+    and could_cover(trace, end, index)
+    and trace.distance_at(index) + units.length(trace.pulse_meters()) <= end.clear_at
+  claim if is_mark or is_cover { location.takes_in(route, trace.distance_at(index)) }
+
+  if is_mark or is_cover {
+    distances_keep_their_order(trace, end.cluster.span.from, index)
+    fibers_keep_their_order(route, nearest(trace, end), trace.distance_at(index))
+  }
+
+  if is_mark {
+    distances_keep_their_order(trace, index, end.cluster.marks[end.count() - 1].span.from)
+    fibers_keep_their_order(route, trace.distance_at(index), farthest(trace, end))
+  } else if is_cover {
+    distances_keep_their_order(trace, index, last_cover(trace, end))
+    fibers_keep_their_order(route, trace.distance_at(index), last_hiding_place(trace, end))
+  }
 }
 
 // The place where the light ends, if the verdict names one.
