@@ -234,3 +234,23 @@ test "a break just after a deep loss is still searched" {
   :broken(location) = judged(line, random_receiver(seed)) else panic("it's broken")
   expect location.earliest.along <= 1536 <= location.latest.along
 }
+
+test "a trace that ends soon after a break never vouches for fiber beyond it" {
+  set_time_limit(120s)
+  seed = each(0..200)
+  var line = random_line(seed)
+  line.shot.range = line.end + 2.0 + 0.5 * F64(seed)
+  match judged(line, random_receiver(seed)) {
+    :runs_off(it) => expect units.to_float(it.fiber).is_near(line.end, 1.0)
+    :broken(it) => expect it.earliest.along <= units.length(line.end) <= it.latest.along
+    :whole(_) => expect line.end == line.cable
+    else => panic("the end is plain to see")
+  }
+}
+
+test "a faint fiber is lost where it ends, and not at the foot of its tail" {
+  seed = each(0..20)
+  found = judged(broken_line(-20.0, 3.5, seed), Receiver { is_rectified: true })
+  :fades(location) = found else panic("it's too faint to show a break")
+  expect (location.fiber - 1536).abs() <= 1
+}

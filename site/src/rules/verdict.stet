@@ -129,6 +129,37 @@ spec fn is_rightly_whole(found: Verdict, end: Event, trace: Trace, route: Route)
   }
 }
 
+// Whether the trace shows that the light gets past this event. The launch only needs fiber after
+// it, and any other needs a measured loss. If that's as deep as a break, it has to be sure, and the
+// line after it has to slope as fiber does.
+spec fn is_passed(event: Event, trace: Trace, survey: Survey) -> Bool {
+  event.cluster.span.to < survey.lit_size() and match event.loss {
+    :measured(it) =>
+      it.loss < 5 or (it.margin <= 0.1 and 0.08 <= it.after.attenuation(trace.spacing) <= 5)
+    else => event.number == 1
+  }
+}
+
+// "There's no break in the first N m" is said of all the fiber that's shown to be lit, and no more.
+spec fn is_vouched_for(fiber: Length, trace: Trace, survey: Survey) -> Bool {
+  last_lit = trace.distance_at(survey.lit_size() - 1)
+  fiber <= last_lit
+    and (every event in survey.events { fiber <= event.at or is_passed(event, trace, survey) })
+    and (fiber == last_lit
+      or any event in survey.events { fiber == event.at and not is_passed(event, trace, survey) })
+}
+
+// Fading light is lost at its last sample, or at an event that has no line after it.
+spec fn is_lost_at(fiber: Length, trace: Trace, survey: Survey) -> Bool {
+  last_lit = trace.distance_at(survey.lit_size() - 1)
+  fiber <= last_lit
+    and (every event in survey.events {
+      fiber <= event.at or event.cluster.span.to < survey.lit_size()
+    })
+    and (fiber == last_lit
+      or any event in survey.events { fiber == event.at and event.loss is not :measured(_) })
+}
+
 pub fn judge(trace: Trace, survey: Survey, route: Route) -> Verdict {
   claim (result is :fades(_)) == (survey.ending is :fades)
   claim (result is :runs_off(_)) == (survey.ending is :runs_off)
@@ -137,16 +168,37 @@ pub fn judge(trace: Trace, survey: Survey, route: Route) -> Verdict {
     is_rightly_broken(result, end, trace, route) and is_rightly_whole(result, end, trace, route)
   }
 
-  if survey.end() is some(end) { return judge_event(trace, end, route) }
-
-  // If the trace ends in a reflection's blind stretch, the fiber was last seen before it.
-  var last_lit = trace.distance_at(survey.lit_size() - 1)
-  if survey.ending is :runs_off and survey.events.last() is some(last) {
-    if last.cluster.span.to >= survey.lit_size() { last_lit = last.at }
+  claim if result is :runs_off(it) {
+    is_vouched_for(it.fiber, trace, survey) and it.place == route.place_of(it.fiber)
   }
 
-  location = locate(route, Estimate { from: last_lit, likely: last_lit, to: last_lit })
+  claim if result is :fades(it) {
+    is_lost_at(it.fiber, trace, survey) and it.place == route.place_of(it.fiber)
+  }
+
+  if survey.end() is some(end) { return judge_event(trace, end, route) }
+
+  seen = last_seen(trace, survey)
+  location = locate(route, Estimate { from: seen, likely: seen, to: seen })
   if survey.ending is :fades { :fades(location) } else { :runs_off(location) }
+}
+
+// With no end to name, the fiber is only vouched for up to the first event that may be one.
+fn last_seen(trace: Trace, survey: Survey) -> Length {
+  last_lit = trace.distance_at(survey.lit_size() - 1)
+  doubtful = survey.events.filter(event => may_be_end(event, trace, survey))
+  min(last_lit, doubtful.map(event => event.at).min() else last_lit)
+}
+
+fn may_be_end(event: Event, trace: Trace, survey: Survey) -> Bool {
+  if event.cluster.span.to >= survey.lit_size() { return true }
+  measured = event.measurement() else return event.number > 1
+
+  // If the dark was never found, it may have passed for the fiber after a deep loss.
+  attenuation = measured.after.attenuation(trace.spacing)
+  survey.ending is :runs_off
+    and measured.loss >= 5
+    and (measured.margin > 0.1 or attenuation < 0.08 or attenuation > 5)
 }
 
 fn judge_event(trace: Trace, end: Event, route: Route) -> Verdict {

@@ -67,3 +67,25 @@ test "a ghost just past a break doesn't make the fiber whole" {
   fiber = [connector(2120.0, 0.5, reflectance: -17.0), cut(4000.0, reflectance: -30.0)]
   expect judged(shoot(fiber, pulse: 1000, port: -18.0)) is :unclear(_)
 }
+
+fn vouched_for(trace: Trace) -> Length {
+  :runs_off(location) = judged(trace) else panic("it runs off")
+  location.fiber
+}
+
+test "plain fiber is vouched for to its last sample, even past a deep loss" {
+  expect vouched_for(shoot([])) == 5999
+  expect vouched_for(shoot([connector(1000.0, 0.5), splice(3000.0, each(0.3, 7.0))])) == 5999
+}
+
+test "nothing is vouched for past an event with no room for a line after it" {
+  expect (vouched_for(shoot([splice(5972.0, 3.0)], seed: each(1..5))) - 5972).abs() <= 3
+  expect vouched_for(shoot([connector(5960.0, 0.5)], seed: each(1..5))) == 5960
+}
+
+test "nothing is vouched for past a deep loss unless what follows slopes as fiber" {
+  var shot = shoot([splice(5800.0, 7.0)])
+  for i in 5800..6000 { shot.levels[i] += 0.0005 * F64(i - 5800) }
+  expect Survey(shot).events.map(event => event.measurement() is not none) == [false, true]
+  expect vouched_for(shot) == 5800
+}

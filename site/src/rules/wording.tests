@@ -37,3 +37,39 @@ test "an echo's path is told in order" {
   expect echo_story(Echo { first: 1700, turn: 1000, again: 1700, bounces: 2 })
     == "This is an echo of the reflection at 1,700 m. The light went back to the one at 1,000 m and out again, 2 times over, and so came home late."
 }
+
+// No claim covers the words, so each verdict's are spelled out, with a distance that's different in
+// each of its parts. 170 m of fiber is 140 m of route.
+test "each verdict is put into words with its own distances" {
+  location = verdict.locate(lane(), Estimate { from: 150, likely: 170, to: 200 })
+  stretch = "Search from 20 m past B to 70 m past B."
+  (found, words) = each(
+    (Verdict.broken(location), "Break 40 m past B. {stretch}"),
+    (
+      Verdict.whole(location),
+      "The fiber is whole. The light reaches the end of the cable, as nearly as this trace can tell.",
+    ),
+    (
+      Verdict.unclear(location),
+      "Too close to the far end to call. It may be broken or whole, so try a shorter pulse. {stretch}",
+    ),
+    (
+      Verdict.beyond_route(location),
+      "The fiber outruns the route. It ends 40 m past B, the last in the table. Check for missing poles, coils or slack.",
+    ),
+    (
+      Verdict.no_route(170),
+      "The fiber ends at 170 m. Add the route's poles to learn whether that's a break, and where it is.",
+    ),
+    (
+      Verdict.fades(location),
+      "The light fades into the noise. It's lost about 40 m past B, with no clear break. A longer pulse will see farther.",
+    ),
+    (
+      Verdict.runs_off(location),
+      "The trace ends before the fiber does. There's no break in the first 170 m of fiber. Test again with a longer range.",
+    ),
+  )
+
+  expect "{headline(lane(), found)}. {advice(lane(), found)}" == words
+}

@@ -146,6 +146,6 @@ view Figures(measured: Measurement) {
 
 fn describe(line: Line) -> Text {
   (from, to) = (job.trace.distance_at(line.span.from), job.trace.distance_at(line.span.to - 1))
-  per_kilometer = units.decibels(-line.slope * 1000.0 / job.trace.spacing)
+  per_kilometer = line.attenuation(job.trace.spacing)
   "{wording.distance(from)} to {wording.distance(to)}, falling {wording.loss(per_kilometer)}/km"
 }
