@@ -120,7 +120,9 @@ pub fn Darkness.spikes(self, trace: Trace) -> List<Mark> {
   while from < levels.size {
     to = from + (levels[from..].find_where(level => level <= @ceiling) else (levels.size - from))
     peak = levels[from..to].max() else @ceiling
-    if peak > @ceiling + 1.5 and 2 * (to - from) >= trace.pulse_samples() {
+    if peak > @ceiling + 1.5
+        and 2 * (to - from) >= trace.pulse_samples()
+        and @stands_out(peak, to, trace) {
       spike = Spike { peak: units.decibels(peak), height: units.decibels(peak - @ceiling) }
       found.push(Mark { span: Span { from, to }, shape: :spike(spike) })
     }
@@ -130,3 +132,13 @@ pub fn Darkness.spikes(self, trace: Trace) -> List<Mark> {
 
   found
 }
+
+// The foot of a tail lifts the noise that rides on it, so its light is taken off the peak's.
+fn Darkness.stands_out(self, peak: F64, after: Int, trace: Trace) -> Bool {
+  following =
+    trace.levels[after..min(trace.levels.size, after + max(20, 8 * trace.pulse_samples()))]
+  if following.is_empty() { return true }
+  power_of(peak) - power_of(min(median(following), @ceiling)) > 1.7 * power_of(@ceiling)
+}
+
+fn power_of(level: F64) -> F64 { (10.0).pow(level / 5.0) }

@@ -17,7 +17,9 @@ fn spread_of(span: Span) -> F64 {
 pub fn Line.level_at(self, index: F64) -> F64 { @level + @slope * (index - middle_of(@span)) }
 
 // How much the line falls in a kilometer, if its samples are `spacing` meters apart.
-pub fn Line.attenuation(self, spacing: F64) -> Decibels { units.decibels(-@slope * 1000.0 / spacing) }
+pub fn Line.attenuation(self, spacing: F64) -> Decibels {
+  units.decibels(-@slope * 1000.0 / spacing)
+}
 
 // This is given only the span's own samples, so that it can't read any others.
 fn line_through(samples: [F64], span: Span) -> Line {

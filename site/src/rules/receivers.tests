@@ -254,3 +254,30 @@ test "a faint fiber is lost where it ends, and not at the foot of its tail" {
   :fades(location) = found else panic("it's too faint to show a break")
   expect (location.fiber - 1536).abs() <= 1
 }
+
+test "a break with no spike has a short search, however the noise breaks up its tail" {
+  set_time_limit(120s)
+  seed = each(0..40)
+  var line = broken_line(-40.0, each(18.0, 21.0), seed)
+  line.fiber.features = [cut(1536.0)]
+  receiver = Receiver {
+    ..random_receiver(seed),
+    tail_share: each(0.0005, 0.002),
+    tail_meters: 25.0,
+  }
+
+  expect end_mistakes(line, receiver) == []
+
+  // The fall takes up to 4 m, and the tolerance is 4 m more.
+  expect (judged(line, receiver).end()?.latest.along else 0) <= 1544
+}
+
+test "faint fiber is seen after a deep loss, and a spike is heeded where it can't be" {
+  set_time_limit(120s)
+  seed = each(0..10)
+  (gap, expected) = each((80.0, "The fiber is whole"), (8.0, "Too close to the far end to call"))
+  var line = Line { ..broken_line(-40.0, 7.0, seed), cable: 1536.0 }
+  line.fiber.features = [splice(1536.0 - gap, 8.0), cut(1536.0, reflectance: -40.0)]
+  expect wording.headline(line.route(), judged(line, random_receiver(seed))) == expected
+  expect Survey(random_receiver(seed).trace(line)).end()?.reflectance is not none
+}

@@ -46,3 +46,10 @@ test "two splices soon after a connector aren't the last of its tail" {
   found = spikes(shoot(fiber, pulse: pulse, seed: each(0..4), signal: 12.0))
   expect F64(found[0].span.to) < 2000.0 + gap - 10.0
 }
+
+test "steeper fiber after a connector isn't the last of its tail" {
+  var trace = shoot([connector(2000.0, 0.4)], seed: each(0..4), signal: each(12.0, 14.0, 16.0))
+  for i in 2000..2600 { trace.levels[i] -= 0.001 * F64(i - 2000) }
+  for i in 2600..6000 { trace.levels[i] -= 0.6 }
+  expect spikes(trace)[0].span.to < 2050
+}

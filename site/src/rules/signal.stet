@@ -278,7 +278,7 @@ pub fn Signal.is_too_level_for_tail(self, from: Int, to: Int) -> Bool {
   fall = @mean(from, from + run) - @mean(from + run, from + 2 * run)
 
   // A short stretch may be far rougher than its neighborhood.
-  noise = max(@noise_at(from + run), roughness(@levels[from..to], @pulse))
+  noise = max(@noise_at(from + run), roughness(@levels[max(from, to - @block_size)..to], @pulse))
   error = noise * (2.0 * min(1.0, @memory / F64(run))).sqrt()
 
   // Only a very short one can seem that level by chance.

@@ -97,3 +97,23 @@ test "a break can go from full light to none between two samples" {
   expect kinds(Survey(abrupt)) == [:launch, :end]
   expect 2998 <= (Survey(abrupt).end()?.at else 0) <= 3000
 }
+
+test "a loss is allowed up to 0.3 dB at a splice, and 0.75 dB at a connector" {
+  fiber = [
+    splice(800.0, 0.29), splice(1600.0, 0.31), connector(2400.0, 0.74), connector(3200.0, 0.76),
+  ]
+  flags = Survey(shoot(fiber)).events.map(event => event.is_too_lossy())
+  expect flags == [false, false, true, false, true]
+}
+
+test "a ghost isn't taken for the source of another echo" {
+  survey = Survey(
+    shoot(
+      [connector(1400.0, 0.4, reflectance: -14.0), connector(5600.0, 0.0, reflectance: -62.0)],
+      port: -14.0,
+    )
+  )
+  expect survey.events.all(
+    it => it.echo is not some(echo) or (echo.first, echo.again) == (1400, 1400)
+  )
+}

@@ -297,6 +297,11 @@ pub fn working(route: Route, location: Location) -> Working {
   // Rounding doesn't spoil the subtraction that's shown.
   claim result.fiber - result.slack - result.coils == result.route
 
+  // Each step of it is the true figure, to the nearest meter.
+  claim (10 * result.fiber - location.fiber.units).abs() <= 5
+  claim (10 * (result.fiber - result.slack) - route.cable_for(location.fiber).units).abs() <= 5
+  claim (10 * result.route - location.place.along.units).abs() <= 5
+
   fiber = location.fiber.to_int(:half_up)
   cable = route.cable_for(location.fiber).to_int(:half_up)
   along = location.place.along.to_int(:half_up)
