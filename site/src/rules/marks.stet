@@ -79,6 +79,7 @@ pub spec fn stands_apart(span: Span, all_marks: [Mark], gap: Size) -> Bool {
   }
 }
 
+// No other event's mark is within `gap` of an event.
 pub proof fn cluster_stands_apart(clusters: [Cluster], index: Int, all_marks: [Mark], gap: Size) {
   require 0 <= index < clusters.size
   require is_permutation(clusters.flat_map(it => it.marks), all_marks)
@@ -87,11 +88,9 @@ pub proof fn cluster_stands_apart(clusters: [Cluster], index: Int, all_marks: [M
   }
 
   claim stands_apart(clusters[index].span, all_marks, gap)
-
-  prove every it in clusters { stands_apart(clusters[index].span, it.marks, gap) }
-  prove stands_apart(clusters[index].span, clusters.flat_map(it => it.marks), gap)
 }
 
+// What a mark reaches, its event does.
 pub proof fn a_cluster_reaches(clusters: [Cluster], all_marks: [Mark], index: Int) {
   require is_permutation(clusters.flat_map(it => it.marks), all_marks)
   require any mark in all_marks { mark.span.reaches(index) }

@@ -121,5 +121,6 @@ pub proof fn fibers_keep_their_order(route: Route, near: Length, far: Length) {
   claim route.cable_for(near) <= route.cable_for(far)
   claim route.place_of(near).along <= route.place_of(far).along
 
+  // Taking off the slack keeps the order, and so does taking off the coils.
   places_keep_their_order(route, route.cable_for(near), route.cable_for(far))
 }

@@ -110,14 +110,13 @@ pub fn Survey.new(trace: Trace) -> Survey {
     listed.push(event)
   }
 
+  // The mark in which the light stops is in some event, and that one loses it all.
   prove if ending is :stops {
     any event in listed { event.loss is :total }
   } by {
-    prove any mark in all_marks { mark.span.reaches(signal.levels.size) }
     marks.a_cluster_reaches(clusters, all_marks, signal.levels.size)
     if clusters.find_where(it => it.span.reaches(signal.levels.size)) is some(index) {
       prove listed[index].cluster == clusters[index]
-      prove listed[index].loss is :total
     }
   }
 

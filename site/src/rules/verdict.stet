@@ -56,7 +56,10 @@ pub proof fn search_covers_the_fault(route: Route, estimate: Estimate, fault: Le
   claim locate(route, estimate).earliest.along <= route.place_of(fault).along
   claim route.place_of(fault).along <= locate(route, estimate).latest.along
 
+  // The fault is in order with one limit,
   fibers_keep_their_order(route, estimate.from, fault)
+
+  // and with the other.
   fibers_keep_their_order(route, fault, estimate.to)
 }
 
