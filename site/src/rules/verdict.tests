@@ -89,3 +89,10 @@ test "nothing is vouched for past a deep loss unless what follows slopes as fibe
   expect Survey(shot).events.map(event => event.measurement() is not none) == [false, true]
   expect vouched_for(shot) == 5800
 }
+
+test "noise isn't fiber just because the end of the range is padded far below it" {
+  var shot = shoot([cut(2121.0, reflectance: -40.0)])
+  for i in 4242..6000 { shot.levels[i] = -65.535 }
+  :broken(location) = judged(shot) else panic("it's broken")
+  expect location.fiber == 2121
+}
