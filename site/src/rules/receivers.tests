@@ -12,7 +12,7 @@ import ./wording
 // The noise is even in power, and its deviation is the level 0. `tail_share` of the light goes to a
 // tail that decays over `tail_meters`, and the rest, with the noise, over `lag_meters`. Levels are
 // held between `floor` and `ceiling`. Power that the noise makes negative is shown at the floor,
-// unless it's rectified.
+// unless it's rectified. With `padding`, a distance and a level, nothing is recorded from there on.
 pub data Receiver {
   tail_share: F64 = 0.002,
   tail_meters: F64 = 11.0,
@@ -20,6 +20,7 @@ pub data Receiver {
   floor: F64 = -5.0,
   ceiling: F64 = 60.0,
   is_rectified: Bool = false,
+  padding: (F64, F64)? = none,
 }
 
 // The fiber is `margin` decibels above the noise where it ends, and its cable is `cable` long.
@@ -38,6 +39,10 @@ pub fn Receiver.trace(self, line: Line) -> Trace {
     power = gain * ((1.0 - @tail_share) * prompt + @tail_share * tail) + noise
     level = 5.0 * max(if @is_rectified { power.abs() } else { power }, 1e-9).log10()
     levels.push(level.clamp(@floor, @ceiling).round_to(3))
+  }
+
+  if @padding is some((from, level)) {
+    levels[(from / shot.spacing).to_int_clamped(0, levels.size)..].fill(level)
   }
 
   Trace { start: 0.0, spacing: shot.spacing, pulse: shot.pulse, levels }
@@ -280,4 +285,14 @@ test "faint fiber is seen after a deep loss, and a spike is heeded where it can'
   line.fiber.features = [splice(1536.0 - gap, 8.0), cut(1536.0, reflectance: -40.0)]
   expect wording.headline(line.route(), judged(line, random_receiver(seed))) == expected
   expect Survey(random_receiver(seed).trace(line)).end()?.reflectance is not none
+}
+
+test "the end is found wherever the noise after it gives way to padding, and at any level" {
+  set_time_limit(120s)
+  seed = each(0..100)
+  var rng = random.stream(seed, 4)
+  (line, receiver) = (random_line(seed), random_receiver(seed))
+  from = between(edit rng, line.end + 90.0, line.shot.range)
+  level = rng.choice([receiver.floor, -25.0, -60.0]) else 0.0
+  expect end_mistakes(line, Receiver { ..receiver, padding: (from, level) }) == []
 }
