@@ -1,7 +1,7 @@
 // Finds where the fiber's own light gives out, and the trace is only noise.
 import ./marks { Mark, Span, Spike }
 import ./signal { median, quantile }
-import ./trace { Trace }
+import ./trace { Trace, min_samples }
 import ./units
 
 // The trace is noise from the sample `from` on, and the noise seldom gets above `ceiling`.
@@ -16,13 +16,31 @@ pub const least_break = 5.0
 
 // Returns none if the fiber is still lit at the end of the trace.
 pub fn find(trace: Trace) -> Darkness? {
+  noise_before_padding(trace) else quiet_end(trace, trace.levels.size / 50)
+}
+
+// An instrument may fill the last of its range with one level. That can be far under the noise,
+// which would then pass for faint fiber.
+fn noise_before_padding(trace: Trace) -> Darkness? {
+  filler = trace.levels[trace.levels.size - 1]
+  count = 1 + try trace.levels.find_last_where(level => level != filler)
+  fewest = max(min_samples, 4 * trace.pulse_samples())
+  if count < fewest or trace.levels.size - count < 12 { return none }
+
+  darkness = try quiet_end(Trace { ..trace, levels: trace.levels[..count] }, fewest)
+  noise = trace.levels[darkness.from..count]
+  if noise.size >= fewest and is_rough(noise, trace.pulse_samples()) { darkness } else { none }
+}
+
+// The noise is judged in blocks of `block_size` samples, so it has to last for one of them.
+fn quiet_end(trace: Trace, block_size: Int) -> Darkness? {
   count = trace.levels.size
 
   // An echo may be anywhere in the dark, so the first guess is the quietest part of the trace.
   // Then all that seems dark gives a better one.
-  guess = darkness_under(trace, ceiling_of(trace.levels[count / 10..], count / 50, 0.0))
+  guess = darkness_under(trace, ceiling_of(trace.levels[count / 10..], block_size, 0.0))
   dark_levels = trace.levels[min(guess.from, count - 12)..]
-  darkness = darkness_under(trace, ceiling_of(dark_levels, count / 50, 0.3))
+  darkness = darkness_under(trace, ceiling_of(dark_levels, block_size, 0.3))
   if could_be_fiber(trace, darkness) { none } else { darkness }
 }
 
@@ -73,15 +91,17 @@ fn darkness_under(trace: Trace, ceiling: F64) -> Darkness {
 fn could_be_fiber(trace: Trace, darkness: Darkness) -> Bool {
   // A long dazzle would hide the slope.
   levels = trace.levels[darkness.from..].filter(level => level <= darkness.ceiling + 1.0)
-
-  // Half of the noise may be held at the instrument's floor, where it would seem smooth.
-  floor = levels.min() else 0.0
-  lifted = levels.filter(level => level > floor)
-  if signal.roughness(lifted, trace.pulse_samples()) > roughest_fiber { return false }
+  if is_rough(levels, trace.pulse_samples()) { return false }
 
   (attenuation, doubt) = attenuation_of(levels, trace)
   is_constant = quantile(levels, 0.25) == quantile(levels, 0.6)
   not is_constant and attenuation + doubt >= least_attenuation
+}
+
+// Half of the noise may be held at the instrument's floor, where it would seem smooth.
+fn is_rough(levels: [F64], pulse: Int) -> Bool {
+  floor = levels.min() else 0.0
+  signal.roughness(levels.filter(level => level > floor), pulse) > roughest_fiber
 }
 
 pub fn is_plainly_fiber(levels: [F64], trace: Trace) -> Bool {
