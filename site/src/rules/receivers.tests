@@ -296,3 +296,19 @@ test "the end is found wherever the noise after it gives way to padding, and at 
   level = rng.choice([receiver.floor, -25.0, -60.0]) else 0.0
   expect end_mistakes(line, Receiver { ..receiver, padding: (from, level) }) == []
 }
+
+// A whole fiber with a good splice every `gap` meters, whose light is as faint as the noise at 70
+// km.
+fn long_haul(seed: Int, pulse: Nanoseconds, gap: Int) -> Line {
+  var rng = random.stream(seed, 5), features = List<Feature>()
+  for at in gap..100_000 by gap {
+    features.push(splice(F64(at), between(edit rng, 0.02, 0.12)))
+  }
+
+  shot = Shot { pulse, range: 100_000.0, seed, spacing: 20.0 }
+  Line { fiber: Fiber { features }, end: 70_000.0, cable: 120_000.0, margin: 0.0, shot }
+}
+
+test "splices that a long pulse runs together aren't a break when the light fades under them" {
+  expect judged(long_haul(1, 20_000, 4000), Receiver { lag_meters: 200.0 }) is :fades(_)
+}
