@@ -312,3 +312,15 @@ fn long_haul(seed: Int, pulse: Nanoseconds, gap: Int) -> Line {
 test "splices that a long pulse runs together aren't a break when the light fades under them" {
   expect judged(long_haul(1, 20_000, 4000), Receiver { lag_meters: 200.0 }) is :fades(_)
 }
+
+test "no crew is sent to a whole fiber that only fades, with any long pulse or receiver" {
+  set_time_limit(120s)
+  (pulse, seed) = (each(2500, 10_000, 20_000), each(0..30))
+  var rng = random.stream(seed, 6)
+  receiver = Receiver {
+    ..random_receiver(seed),
+    lag_meters: between(edit rng, 0.0, 0.03 * F64(pulse)),
+  }
+
+  expect judged(long_haul(seed, pulse, 4000 + rng.below(8000)), receiver) is :fades(_)
+}
