@@ -14,6 +14,9 @@ const least_attenuation = 0.08
 // Instruments call a fall of this many decibels the end of the fiber.
 pub const least_break = 5.0
 
+// The middle of the noise is about this many decibels under its ceiling.
+const noise_depth = 3.0
+
 // Returns none if the fiber is still lit at the end of the trace.
 pub fn find(trace: Trace) -> Darkness? {
   noise_before_padding(trace) else quiet_end(trace, trace.levels.size / 50)
@@ -123,7 +126,9 @@ fn attenuation_of(levels: [F64], trace: Trace) -> (F64, F64) {
 // well go on, too faint to see.
 pub fn Darkness.is_far_below(self, level: F64, trace: Trace) -> Bool {
   to = min(trace.levels.size, @from + max(200, 20 * trace.pulse_samples()))
-  level - median(trace.levels[@from..to]) >= least_break
+
+  // Half of the noise may be at the instrument's floor, which says nothing of how faint it is.
+  level - max(median(trace.levels[@from..to]), @ceiling - noise_depth) >= least_break
 }
 
 // Whether the noise alone could make this spike. In decibels it grows as the light sinks, and on a

@@ -5,6 +5,7 @@ import ./reflections
 import ./signal { Signal }
 import ./steps
 import ./trace { Trace }
+import ./units
 
 // How the light ends. It stops at an event, fades into the noise, or outlasts the trace.
 pub type Ending = stops | fades | runs_off
@@ -28,7 +29,7 @@ pub fn run(trace: Trace) -> Scan {
   if dark is none and darkness.suspect(trace) is some(suspected) {
     found = run_until(trace, suspected)
     if found.ending is :stops
-        and level_before_last_event(found.signal, found.lit_marks) is some(level)
+        and level_without_last_event(found.signal, found.lit_marks) is some(level)
         and darkness.ends_deep_below(level, trace) {
       return found
     }
@@ -136,14 +137,20 @@ fn is_deep_step(signal: Signal, mark: Mark) -> Bool {
 
 fn ending_of(signal: Signal, lit_marks: [Mark], dark: Darkness, trace: Trace) -> Ending {
   if not lit_marks.any(mark => mark.span.reaches(signal.levels.size)) { return :fades }
-  level = level_before_last_event(signal, lit_marks) else return :stops
+  level = level_without_last_event(signal, lit_marks) else return :stops
   if dark.is_far_below(level, trace) { :stops } else { :fades }
 }
 
-// Returns none if the last event is the launch.
-fn level_before_last_event(signal: Signal, lit_marks: [Mark]) -> F64? {
-  from = (try marks.cluster(lit_marks, signal.shortest_fit()).last()).span.from
-  if from == 0 { none } else { signal.level_before(from) }
+// Returns the level that plain fiber would have at the last event's last bright spike, or else
+// where the dark begins. With a long pulse, a chain of splices may last while the fiber fades under
+// it. Returns none if the last event is the launch.
+fn level_without_last_event(signal: Signal, lit_marks: [Mark]) -> F64? {
+  last = try marks.cluster(lit_marks, signal.shortest_fit()).last()
+  if last.span.from == 0 { return none }
+  bright = last.marks.last_where(mark => units.to_level(mark.spike()?.height else 0) >= least_shift)
+  to = bright?.span.from else signal.levels.size
+  slope = signal.slope.clamp(-signal.steepest, 0.0)
+  signal.level_before(last.span.from) + slope * F64(to - last.span.from)
 }
 
 fn stretches_between(found: [Mark], count: Size) -> List<Span> {
