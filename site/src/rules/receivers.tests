@@ -324,3 +324,27 @@ test "no crew is sent to a whole fiber that only fades, with any long pulse or r
 
   expect judged(long_haul(seed, pulse, 4000 + rng.below(8000)), receiver) is :fades(_)
 }
+
+// A break with nothing before it but the instrument's own connector.
+fn bare_line(end: F64, reflectance: F64?, shot: Shot, port: F64 = -35.0) -> Line {
+  instrument = Feature { cause: :instrument, at: 0.0, reflectance: port }
+  fiber = Fiber { features: [instrument, cut(end, reflectance: reflectance)] }
+  Line { fiber, end, cable: 2.0 * shot.range, margin: 15.0, shot }
+}
+
+// The page may be unable to place a break, but it must never send the crew past it.
+fn expect_no_pass(line: Line, receiver: Receiver) {
+  (end, pulse) = (units.length(line.end), units.length(0.102 * F64(line.shot.pulse)))
+  match judged(line, receiver) {
+    :broken(it) => expect it.earliest.along <= end <= it.latest.along
+    :runs_off(it) => expect it.fiber <= end + pulse
+    :no_light => expect end <= 16 * pulse
+    else => panic("the end is plain to see")
+  }
+}
+
+test "the search doesn't start beyond a break that's just past the launch" {
+  shot = Shot { pulse: 100, range: 4000.0, seed: 1 }
+  receiver = Receiver { tail_share: 0.0, lag_meters: 0.7, floor: 0.0, is_rectified: true }
+  expect_no_pass(bare_line(24.5, -50.0, shot), receiver)
+}
