@@ -348,3 +348,27 @@ test "the search doesn't start beyond a break that's just past the launch" {
   receiver = Receiver { tail_share: 0.0, lag_meters: 0.7, floor: 0.0, is_rectified: true }
   expect_no_pass(bare_line(24.5, -50.0, shot), receiver)
 }
+
+test "no crew is sent past a break, however near it is to either end of the trace" {
+  set_time_limit(120s)
+  (pulse, spacing) = each((100, 1.0), (300, 2.0), (1000, 4.0))
+  seed = each(0..150)
+  var rng = random.stream(seed, 7)
+  shot = Shot { pulse, range: 4000.0 * spacing, seed, spacing }
+  gap = between(edit rng, 0.0, 1.2 * F64(pulse))
+  end = if rng.chance(0.7) { gap } else { shot.range - gap - 0.1 * F64(pulse) }
+  reflectance = if rng.chance(0.6) { some(between(edit rng, -55.0, -14.0)) } else { none }
+  line = bare_line(end, reflectance, shot, port: between(edit rng, -55.0, -30.0))
+  expect_no_pass(line, random_receiver(seed, pulse: pulse))
+}
+
+test "no crew is sent past a break with no spike, however slowly the receiver follows it down" {
+  set_time_limit(120s)
+  (pulse, spacing) = each((300, 2.0), (1000, 4.0), (2500, 8.0))
+  seed = each(0..100)
+  var rng = random.stream(seed, 8)
+  shot = Shot { pulse, range: 2000.0 * spacing, seed, spacing }
+  line = bare_line(shot.range * between(edit rng, 0.4, 0.8), none, shot)
+  lag_meters = between(edit rng, 0.03, 0.07) * F64(pulse)
+  expect_no_pass(line, Receiver { ..random_receiver(seed), tail_share: 0.0, lag_meters })
+}
