@@ -53,6 +53,7 @@ fn run_until(trace: Trace, dark: Darkness?) -> Scan {
     lit_marks.append(steps.find(signal, stretch))
   }
 
+  mark_missed_fall(signal, edit lit_marks, dark)
   mark_last_fall(signal, edit lit_marks, dark)
   found = dark else return Scan { signal, lit_marks, dark_marks: [], ending: :runs_off }
   mark_last_tail(signal, edit lit_marks, found)
@@ -70,6 +71,29 @@ fn mark_end(signal: Signal, edit lit_marks: List<Mark>, dark: Darkness) {
   } else if steps.plunge(signal, Span { from: clear_from, to: count }, dark.ceiling) is some(mark) {
     lit_marks.push(mark)
   }
+}
+
+// The searches judge by the noise, which is overrated where the end fills much of the trace, and a
+// step's mark is too short for a slow fall. Either can leave the start of the end unmarked.
+fn mark_missed_fall(signal: Signal, edit lit_marks: List<Mark>, dark: Darkness?) {
+  count = signal.levels.size
+  last = marks.cluster(lit_marks, signal.shortest_fit()).last() else return
+  to = if last.span.reaches(count) { last.span.from } else { count }
+  stretch = marks.clear_before(lit_marks, to, max(0, to - max(200, 16 * signal.pulse)))
+  if is_cramped_and_uneven(signal, stretch) {
+    lit_marks.push(Mark { span: stretch, shape: :step })
+  } else if steps.departure(signal, stretch, dark?.ceiling) is some(mark) {
+    lit_marks.push(mark)
+  }
+}
+
+// This near the launch, there may be no fiber to go by, so it has to be plainly level.
+fn is_cramped_and_uneven(signal: Signal, stretch: Span) -> Bool {
+  levels = signal.levels[stretch.from..stretch.to]
+  spread = (levels.max() else 0.0) - (levels.min() else 0.0)
+
+  // Ordinary fiber falls a tenth as steeply as the worst.
+  stretch.to < 4 * signal.shortest_fit() and spread > 0.5 + 0.1 * signal.steepest * F64(levels.size)
 }
 
 // The foot of a tail is faint and rough, so its slope may not show. So after a mark that takes the

@@ -1,6 +1,6 @@
 // Finds the places where the trace steps down, or up, with no reflection.
 import ./marks { Mark, Span }
-import ./signal { Signal }
+import ./signal { Signal, median, typical_slope }
 
 // A step has to be this many standard errors to count.
 const certainty = 5.0
@@ -110,6 +110,28 @@ pub fn plunge(signal: Signal, stretch: Span, ceiling: F64) -> Mark? {
   dip = shelf - signal.levels[stretch.to - 1]
   is_sheer = dip < max(signal.least_change, 4.0 * signal.noise_at(span.from))
   Mark { span: if is_sheer { Span { from: span.to, to: span.to } } else { span }, shape: :plunge }
+}
+
+// Fiber that's this many decibels above the noise's ceiling never strays so far from its own line.
+const plain_departure = 2.0
+
+// Marks the end of a stretch, if that has plainly left the line that most of it follows.
+// However the noise was judged, it excuses no more than `plain_departure`.
+pub fn departure(signal: Signal, stretch: Span, ceiling: F64?) -> Mark? {
+  levels = signal.levels[stretch.from..stretch.to]
+  slope = typical_slope(levels, levels.size / 8).clamp(-signal.steepest, 0.0)
+  leveled = List.filled_by(levels.size, i => levels[i] + slope * F64(levels.size - i))
+  shelf = median(leveled)
+  if ceiling is some(top) and shelf - top < plain_departure { return none }
+
+  offset = median(leveled[max(0, leveled.size - signal.shortest_run())..]) - shelf
+  on_shelf = leveled.find_last_where(it => (it - shelf) * offset.sign() < signal.least_change)
+  span = Span { from: stretch.from + 1 + (try on_shelf), to: stretch.to }
+  by_noise = (certainty * signal.noise_at(stretch.to)).clamp(0.25, plain_departure)
+
+  // Another kind of fiber leaves the line too, but by under a decibel a kilometer.
+  by_fiber = 0.2 * signal.steepest * F64(span.size())
+  if offset.abs() > max(by_noise, by_fiber) { Mark { span, shape: :step } } else { none }
 }
 
 // Goes back from the end of a stretch until it runs straight. Returns the level there, and the
