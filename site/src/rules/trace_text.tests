@@ -160,3 +160,12 @@ test "a heading is found among other lines, and with other words in it" {
     )
   ) == "feet"
 }
+
+test "a trace that's nearly all noise isn't turned over by chance" {
+  expect not read(write(shoot([cut(10.0)], pulse: 300, seed: each(1..8)))).is_flipped
+}
+
+test "a trace of losses is turned back even if it's nearly all noise" {
+  shot = shoot([cut(60.0)], pulse: 30)
+  expect read(write(Trace { ..shot, levels: shot.levels.map(level => -level) })).is_flipped
+}
