@@ -169,3 +169,13 @@ test "a trace of losses is turned back even if it's nearly all noise" {
   shot = shoot([cut(60.0)], pulse: 30)
   expect read(write(Trace { ..shot, levels: shot.levels.map(level => -level) })).is_flipped
 }
+
+test "levels and losses both come back as levels, wherever the fiber ends" {
+  set_time_limit(120s)
+  end = cut(each(60.0, 300.0, 900.0, 3000.0, 5500.0, 9000.0), reflectance: each(none, -14.0))
+  shot = shoot([end], pulse: each(30, 300, 1000), seed: each(1..3))
+  sign = each(1.0, -1.0)
+  found = read(write(Trace { ..shot, levels: shot.levels.map(level => sign * level) }))
+  expect found.is_flipped == (sign < 0.0)
+  expect found.trace == shot
+}
