@@ -102,7 +102,7 @@ fn could_be_fiber(trace: Trace, darkness: Darkness) -> Bool {
 }
 
 // Half of the noise may be held at the instrument's floor, where it would seem smooth.
-fn is_rough(levels: [F64], pulse: Int) -> Bool {
+pub fn is_rough(levels: [F64], pulse: Int) -> Bool {
   floor = levels.min() else 0.0
   signal.roughness(levels.filter(level => level > floor), pulse) > roughest_fiber
 }

@@ -1,7 +1,7 @@
 // Reads and writes a trace as text, with a distance and a level on each line.
 import ./darkness
 import ./reflections
-import ./signal { Signal, median }
+import ./signal { Signal, median, quantile }
 import ./trace { Nanoseconds, Trace }
 import ./units { Unit }
 
@@ -167,12 +167,34 @@ fn check_spacing(points: [Point], step: F64, unit: Unit) {
   }
 }
 
-// Some instruments write the loss so far, which rises, in place of the level. A long dazzle can
-// also leave a trace's end high, but then its start still falls.
+// Some instruments write the loss so far, which rises, in place of the level. Plain fiber at the
+// start settles that, since a long dazzle can also leave a trace's end high.
 fn is_rising(found: Trace) -> Bool {
   (levels, fifth) = (found.levels[..], found.levels.size / 5)
-  median(levels[levels.size - fifth..]) > median(levels[..fifth]) + 0.2
-    and not darkness.is_plainly_fiber(levels[..fifth], found)
+  if darkness.is_plainly_fiber(levels[..fifth], found) { return false }
+
+  // This takes two fifths, since a trace of levels also rises while the pulse is going in.
+  turned = levels[..2 * fifth].map(level => -level)
+  turned.chunks(fifth).all(part => darkness.is_plainly_fiber(part, found))
+    or starts_below_end(levels, fifth)
+}
+
+fn starts_below_end(levels: [F64], fifth: Int) -> Bool {
+  // The end may be noise, so the start has to lie clear of most of it.
+  end = levels[levels.size - fifth..]
+  (low, high) = (quantile(end, 0.15), quantile(end, 0.85))
+  is_dark = [low, high].has(median(end)) or darkness.is_rough(end, min(16, fifth / 4))
+
+  // After an early break, only the very start is lit, and that's far from the noise.
+  var size = fifth, gap = 0.2
+  while size >= 5 {
+    start = median(levels[..size])
+    if start < low - gap { return true }
+    if start > high + gap or not is_dark { return false }
+    (size, gap) = (size / 2, 2.0)
+  }
+
+  false
 }
 
 // A reflection is a picture of the pulse. The tallest gives a first guess, which is too long if it
