@@ -179,3 +179,13 @@ test "levels and losses both come back as levels, wherever the fiber ends" {
   expect found.is_flipped == (sign < 0.0)
   expect found.trace == shot
 }
+
+fn pulse_under(header: Str) -> Int? {
+  reading = read("{header}\n{plain()}")
+  if reading.is_pulse_guessed { none } else { reading.trace.pulse }
+}
+
+test "a comma doesn't cut the pulse width short, and a count of pulses isn't one" {
+  expect pulse_under("Pulse width: 1,000 ns") == 1000
+  expect pulse_under("Pulses averaged: 4096\nPulse width: 100 ns") == 100
+}
