@@ -189,3 +189,41 @@ test "a comma doesn't cut the pulse width short, and a count of pulses isn't one
   expect pulse_under("Pulse width: 1,000 ns") == 1000
   expect pulse_under("Pulses averaged: 4096\nPulse width: 100 ns") == 100
 }
+
+const other_lines: List<Text> = [
+  "Pulses averaged: 16", "Pulse count,4096", "Pulse period: 15 us", "Pulse mode: auto",
+  "Customer: Pulse Networks, 12 High St", "Pulse: auto, Wavelength: 1550 nm",
+  "Pulse length: 10 m", "Impulse test 2", "Pulse width: auto, Averages: 64",
+]
+
+test "a pulse width is read in any usual spelling, whatever else mentions a pulse" {
+  (number, unit, width) = each(
+    ("30", "ns", 30),
+    ("2500", "nsec", 2500),
+    ("10,000", "ns", 10_000),
+    ("1.0E+02", "ns", 100),
+    ("2.5", "µs", 2500),
+    ("2,5", "μs", 2500),
+    ("0,100", "us", 100),
+    (".1", "usec", 100),
+    ("1", "microsecond", 1000),
+    ("1e-7", "s", 100),
+  )
+  line = each(
+    "Pulse width: {number} {unit}",
+    "PulseWidth={number}{unit}, Region: US",
+    "Pulse duration ({unit});{number}",
+    "Pulse width used: {number} {unit}",
+    "Pulse\t{number}\t{unit}",
+  )
+  expect pulse_under("{other_lines.join("\n")}\n{line}") == width
+}
+
+test "a pulse width that isn't plainly given is guessed, and never misread" {
+  unclear: List<Text> = [
+    "Pulse width: 10 000 ns",
+    "Pulse (1550 nm): 100 ns",
+    "100 ns pulse, 1550 nm",
+  ]
+  for line in other_lines + unclear { expect pulse_under(line) is none }
+}
