@@ -1,5 +1,6 @@
 // Reads and writes a trace as text, with a distance and a level on each line.
 import ./darkness
+import ./pulse_text
 import ./reflections
 import ./signal { Signal, median, quantile }
 import ./trace { Nanoseconds, Trace }
@@ -35,7 +36,7 @@ pub fn read(text: Str, unit: Unit? = none, pulse: Nanoseconds? = none) -> Readin
   chosen = unit else unit_in(header) else if step < 0.04 { Unit.kilometers } else { Unit.meters }
   check_spacing(points, step, chosen)
 
-  given = pulse else pulse_in(header.lines)
+  given = pulse else pulse_text.read(header.lines)
   var found = Trace {
     start: first * chosen.in_meters,
     spacing: step * chosen.in_meters,
@@ -130,15 +131,6 @@ fn gives_a_length(line: Str) -> Bool {
 
 fn is_number(part: Str?) -> Bool {
   part is some(text) and units.read_number(text.strip_prefix("(") else text) is not none
-}
-
-fn pulse_in(header: [Text]) -> Nanoseconds? {
-  line = (try header.first_where(it => it.lower_ascii().contains("pulse"))).lower_ascii()
-  rest = line.bytes[try line.bytes.find_bytes("pulse")..].utf8_lossy()
-  digits = rest.bytes.map(byte => if byte.is_digit() or byte == '.' { byte } else { ' ' })
-  number = try digits.utf8_lossy().words().filter_map(word => word.to_float()).first()
-  is_micro = units.words_in(rest).has("us") or rest.contains("µs") or rest.contains("μs")
-  Nanoseconds.of(try (if is_micro { number * 1000.0 } else { number }).round().to_int())
 }
 
 fn check_spacing(points: [Point], step: F64, unit: Unit) {
