@@ -138,3 +138,8 @@ test "a comma before three digits is a decimal mark in any large unit" {
   (word, meters) = each(("km", 1250.0), ("mi", 2011.7), ("kft", 381.0))
   expect read("Pole;Distance ({word})\nA;1,250").poles[0].at == units.length(meters)
 }
+
+test "a row of totals isn't one more pole" {
+  expect headline_for("Pole,Span,Coil", "A,0,0 B,500,50 C,650,0 Total,1150,50")
+    == "The fiber is whole"
+}
