@@ -143,3 +143,21 @@ test "a row of totals isn't one more pole" {
   expect headline_for("Pole,Span,Coil", "A,0,0 B,500,50 C,650,0 Total,1150,50")
     == "The fiber is whole"
 }
+
+// Each step is a span and a coil, in meters.
+test "adding up a table doesn't change its route, and the page says what it left out" (
+  steps: List<(u8, u8)>,
+  has_spans: Bool,
+) {
+  var text = "Pole,{if has_spans { "Span" } else { "Distance" }},Coil\nHut,0,100"
+  var at = 0
+  var coils = 100
+  for (span, coil) in steps[..min(steps.size, 100)] + [(u8(70), u8(0))] {
+    (at, coils) = (at + Int(span), coils + Int(coil))
+    text.add("\nTotal garage,{if has_spans { Int(span) } else { at }},{coil}")
+  }
+
+  summed = read("{text}\n{each("Total", "TOTALS:", "Grand total", "Sum", "")},{at},{coils}")
+  expect summed.poles == read(text).poles and summed.poles.size == text.lines().size - 1
+  expect summed.needs_a_look() and not read(text).needs_a_look()
+}
