@@ -2,7 +2,7 @@
 import csv
 import ./route { Pole }
 import ./trace_text { Unreadable }
-import ./units { Unit }
+import ./units { Meters, Unit }
 
 pub const max_poles = 5000
 
@@ -28,9 +28,10 @@ fn Layout.uses(self, column: Int) -> Bool {
   column == @distance or @name == column or @coil == column or @note == column
 }
 
-// The poles, and how they were read from the table's `rows`.
+// The poles, and how they were read from the table's `rows`. Each of `warnings` is about a row.
 pub type Reading {
   pub readonly poles: List<Pole>,
+  pub readonly warnings: List<Text>,
   rows: List<List<Text>>,
   layout: Layout,
   left_out: Set<Int>,
@@ -57,16 +58,47 @@ pub fn read(text: Str) -> Reading {
   }
 
   // The spans are added up before they're rounded, or a long route would drift.
-  var poles = List<Pole>(), walked = 0.0
+  var poles = List<Pole>(), warnings = List<Text>(), walked = 0.0
   for index, row in rows {
     if index == 0 and layout.has_headings { continue }
+    if is_called_total(row) or (index == rows.size - 1 and is_bare_total(rows, layout, poles)) {
+      warnings.push("Row {index + 1} is left out, as a total.")
+      continue
+    }
+
     distance = meters_in(cell_at(row, layout.distance), layout.distance_unit, "distance", index + 1)
     walked = if layout.has_spans { walked + distance } else { distance }
     poles.push(pole_from(row, layout, index + 1, walked))
   }
 
   if poles.is_empty() { fail Unreadable { reason: "There are no poles here." } }
-  Reading { poles, rows, layout, left_out: unused_columns(rows, layout) }
+  Reading { poles, warnings, rows, layout, left_out: unused_columns(rows, layout) }
+}
+
+// The label has to be the whole of its cell, since a pole may stand at the Total garage.
+fn is_called_total(row: [Text]) -> Bool {
+  label = units.words_in(row.first_where(cell => not cell.is_blank()) else "").join(" ")
+  label is "total" | "totals" | "grand total" | "total length" | "subtotal" | "sub total" | "sum"
+}
+
+// Whether the last row has no name, though the one before has, and only adds up the poles.
+fn is_bare_total(rows: [List<Text>], layout: Layout, poles: [Pole]) -> Bool {
+  [.., before, row] = rows else return false
+  last = poles.last() else return false
+  cell_at(row, layout.name).is_empty()
+    and not cell_at(before, layout.name).is_empty()
+    and is_about(cell_at(row, layout.distance), layout.distance_unit, last.at)
+    and (cell_at(row, layout.coil).is_empty()
+      or is_about(cell_at(row, layout.coil), layout.coil_unit, poles.sum(pole => pole.coil)))
+}
+
+// Each length was rounded as it was read, so their sum may be a little off.
+fn is_about(cell: Str, unit: Unit, sum: Meters) -> Bool {
+  meters = units.to_float(sum)
+  ((units.read_number(cell) else return false) * unit.in_meters).is_near(
+    meters,
+    0.1 + meters / 500.0,
+  )
 }
 
 fn unused_columns(rows: [List<Text>], layout: Layout) -> Set<Int> {
@@ -104,8 +136,10 @@ pub fn Reading.columns_in_words(self) -> Text {
   "{words} The page leaves out {titles.sorted().map(((_, title)) => title).join(", ")}."
 }
 
-// Whether the coils may have been missed.
-pub fn Reading.needs_a_look(self) -> Bool { @layout.coil is none or @left_out.size > 0 }
+// Whether the coils may have been missed, or a row misread.
+pub fn Reading.needs_a_look(self) -> Bool {
+  @layout.coil is none or @left_out.size > 0 or not @warnings.is_empty()
+}
 
 // A column goes by its heading, unless it has none of its own.
 fn Reading.title(self, column: Int) -> Text {

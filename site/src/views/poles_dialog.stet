@@ -56,7 +56,10 @@ pub view PolesDialog(on.close) {
       </uploads.DropZone>
       <p class="columns" role="status">
         if @preview is :ready(reading) {
-          <span class.warning={reading.needs_a_look()}>{reading.columns_in_words()}</span>
+          <span class.warning={reading.needs_a_look()}>
+            {reading.columns_in_words()}
+            for warning in reading.warnings { " {warning}" }
+          </span>
         }
       </p>
       <p class="outcome" role="status">

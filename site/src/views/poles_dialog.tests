@@ -45,3 +45,11 @@ test "a column that isn't understood is named before the poles are used" {
     "The distances are from “Distance (m)”, in meters. No coil column was found. The page leaves out “Extra”.",
   ]
 }
+
+test "a row of totals is named, and isn't counted" {
+  tab = open_tab("/")
+  tab.click("Paste poles")
+  tab.paste("A row for each pole", "Pole,Span,Coil\nA,0,20\nB,500,50\nTotal,500,70")
+  expect tab.has_text(css(".columns .warning"), "in meters. Row 4 is left out, as a total.")
+  expect tab.has_text(css(".outcome"), "2 poles along 500 m, with 70 m in coils.")
+}
