@@ -161,3 +161,12 @@ test "adding up a table doesn't change its route, and the page says what it left
   expect summed.poles == read(text).poles and summed.poles.size == text.lines().size - 1
   expect summed.needs_a_look() and not read(text).needs_a_look()
 }
+
+test "slack in percent isn't a coil" {
+  expect read("Pole,Distance,Slack (%),Coil\nA,70,2,30").poles
+    == [Pole { name: "A", at: 70, coil: 30 }]
+}
+
+test "a distance to a pole isn't the pole's name" {
+  expect read("Distance to pole,Pole\n70,A").poles == [Pole { name: "A", at: 70 }]
+}
