@@ -28,6 +28,13 @@ fn Layout.uses(self, column: Int) -> Bool {
   column == @distance or @name == column or @coil == column or @note == column
 }
 
+// Whether no column has two roles.
+spec fn Layout.is_distinct(self) -> Bool {
+  (@name != @distance and @coil != @distance and @note != @distance)
+    and (@coil is none or (@coil != @name and @coil != @note))
+    and (@name is none or @name != @note)
+}
+
 // The poles, and how they were read from the table's `rows`. Each of `warnings` is about a row.
 pub type Reading {
   pub readonly poles: List<Pole>,
@@ -43,6 +50,7 @@ pub type Reading {
     }
   }
   claim every column in @left_out { not @layout.uses(column) }
+  claim @layout.is_distinct()
 
 pub fn read(text: Str) -> Reading {
   separator = csv.guess_separator(text)

@@ -170,3 +170,29 @@ test "slack in percent isn't a coil" {
 test "a distance to a pole isn't the pole's name" {
   expect read("Distance to pole,Pole\n70,A").poles == [Pole { name: "A", at: 70 }]
 }
+
+test "a column that isn't a length is never the coils, wherever it stands" {
+  other = each(
+    "Slack (%)",
+    "Slack, in percent",
+    "Spare fibers",
+    "Spare fibres",
+    "Coil ID",
+    "Coil #",
+    "Loop count",
+    "No. of loops",
+    "Number of coils",
+    "Coil type",
+    "Coil notes",
+  )
+  coil = each("Coil", "Storage", "Spare fiber", "Spare fibers (m)")
+  for text in [
+    "Pole;Distance;{other};{coil}\nA;70;2;30",
+    "Pole;{coil};{other};Distance\nA;30;2;70",
+  ] {
+    expect read(text).poles.map(it => (it.name, it.at, it.coil)) == [("A", 70, 30)]
+  }
+
+  alone = read("Pole;Distance;{other}\nA;70;2")
+  expect alone.poles[0].coil == 0 and alone.needs_a_look()
+}
