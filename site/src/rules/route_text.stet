@@ -12,6 +12,11 @@ const vaguer_coil_words = [
   "spares", "loops", "slacks", "storage", "storages", "reserve", "reserves",
 ]
 
+const note_words = ["note", "notes", "comment", "comments"]
+
+// A heading with one of these is about coils, but doesn't give their length.
+const other_measures = ["percent", "fibers", "fibres", "count", "number", "no", "id", "type"]
+
 // Which cell of a row holds what. With `has_spans`, each distance is from the pole before.
 data Layout {
   name: Int? = 0,
@@ -164,16 +169,19 @@ fn unheaded_layout(rows: [List<Text>]) -> Layout {
 
 // Returns none if the row isn't a row of headings.
 fn layout_from(row: [Text]) -> Layout? {
+  claim if result is some(layout) { layout.is_distinct() }
+
   if row.any(cell => units.read_number(cell) is not none) { return none }
   total = column_with(row, ["distance", "chainage", "station"])
   span = column_with(row, ["span"])
   distance = try (total else span)
-  name = column_with(row, ["pole", "name", "id", "structure"])
-  note = column_with(row, ["note", "notes", "comment", "comments"])
+  lengths: List<Text> = row.map(heading => if may_be_length(heading) { heading } else { "" })
+  plain_coil = column_with(lengths, coil_words, except: [distance])
+  name = column_with(row, ["pole", "name", "id", "structure"], except: [distance, plain_coil])
+  note = column_with(row, note_words, except: [distance, plain_coil, name])
 
-  // The vaguer words come last, since "Loops" may be a count and "Storage notes" aren't coils.
-  coil = column_with(row, coil_words, except: [distance])
-    else column_with(row, vaguer_coil_words, except: [distance, name, note])
+  // The vaguer words come last, since "Loops" may be a count and "Storage pole" isn't a coil.
+  coil = plain_coil else column_with(lengths, vaguer_coil_words, except: [distance, name, note])
 
   distance_unit = units.unit_named_in(row[distance]) else :meters
   Layout {
@@ -188,12 +196,23 @@ fn layout_from(row: [Text]) -> Layout? {
   }
 }
 
+fn may_be_length(heading: Str) -> Bool {
+  if units.unit_named_in(heading) is not none { return true }
+  not heading.has('%')
+    and not heading.has('#')
+    and not units.words_in(heading).any(word => other_measures.has(word) or note_words.has(word))
+}
+
 table coil_unit_beside(distance_unit: Unit) -> Unit {
   :meters or :kilometers       => :meters
   :feet or :kilofeet or :miles => :feet
 }
 
 fn column_with(headings: [Text], words: [Str], except: List<Int?> = []) -> Int? {
+  claim if result is some(column) {
+    every taken in except { taken != column }
+  }
+
   for column, heading in headings {
     if except.has(column) { continue }
     if units.words_in(heading).any(word => words.has(word)) { return column }
