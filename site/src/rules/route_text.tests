@@ -196,3 +196,13 @@ test "a column that isn't a length is never the coils, wherever it stands" {
   alone = read("Pole;Distance;{other}\nA;70;2")
   expect alone.poles[0].coil == 0 and alone.needs_a_look()
 }
+
+test "a span to the next pole doesn't move each pole on by one" {
+  expect headline_for("Pole,Span to next pole,Coil", "A,500,0 B,500,50 C,500,0 D,0,0")
+    == "Break 150 m past C"
+}
+
+test "distances from the previous pole are added up" {
+  expect headline_for("Pole,Distance from previous pole,Coil", "A,0,0 B,500,50 C,500,0 D,500,0")
+    == "Break 150 m past C"
+}
