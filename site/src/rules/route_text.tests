@@ -206,3 +206,30 @@ test "distances from the previous pole are added up" {
   expect headline_for("Pole,Distance from previous pole,Coil", "A,0,0 B,500,50 C,500,0 D,500,0")
     == "Break 150 m past C"
 }
+
+test "a route is the same whichever way its distances are measured" (spans: List<u8>) {
+  steps = spans[..min(spans.size, 100)].map(span => Int(span))
+  places = List.filled_by(steps.size + 1, i => steps[..i].sum())
+  (heading, cells) = each(
+    ("Distance from office", places.map(at => "{at}")),
+    (
+      each("Span", "Distance from previous pole", "Prev. distance"),
+      ([0] + steps).map(it => "{it}"),
+    ),
+    (each("Span to next pole", "Distance to next"), steps.map(it => "{it}") + [each("", "0")]),
+  )
+
+  found = read("Pole,{heading},Coil\n{cells.map(cell => "P,{cell},5").join("\n")}")
+  expect found.poles.map(pole => pole.at) == places.map(at => units.length(F64(at)))
+  expect not found.needs_a_look()
+}
+
+test "distances that may not be what they seem are pointed out" {
+  (text, start) = each(
+    ("Pole,Distance,Coil\nA,0,0\nB,80,0\nC,60,30", "Row 4 is nearer than the one before"),
+    ("Pole;Distance;Coil\nA;0;0\nB;900;0\nC;1.250;0", "Row 4 is nearer than the one before"),
+    ("A,0,0\nB,900,0\nC,1,250,30", "Row 3 is nearer than the one before"),
+    ("Pole,Span to next,Coil\nA,80,0\nB,60,0", "The span in row 3 leads to no pole"),
+  )
+  expect read(text).warnings.map(warning => warning.first_bytes(start.size)) == [start]
+}
