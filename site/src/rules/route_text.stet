@@ -17,14 +17,21 @@ const note_words = ["note", "notes", "comment", "comments"]
 // A heading with one of these is about coils, but doesn't give their length.
 const other_measures = ["percent", "fibers", "fibres", "count", "number", "no", "id", "type"]
 
-// Which cell of a row holds what. With `has_spans`, each distance is from the pole before.
+// How the distance in a pole's row is measured.
+table Measure   | label: Str {
+  from_start    | "distances"
+  from_previous | "spans"
+  to_next       | "spans to the next pole"
+}
+
+// Which cell of a row holds what.
 data Layout {
   name: Int? = 0,
   distance: Int = 1,
   coil: Int? = 2,
   note: Int? = 3,
   has_headings: Bool = false,
-  has_spans: Bool = false,
+  measure: Measure = :from_start,
   distance_unit: Unit = :meters,
   coil_unit: Unit = :meters,
 }
@@ -70,8 +77,17 @@ pub fn read(text: Str) -> Reading {
     fail Unreadable { reason: "A route can have at most 5,000 poles." }
   }
 
+  (poles, warnings) = poles_in(rows, layout)
+  if poles.is_empty() { fail Unreadable { reason: "There are no poles here." } }
+  Reading { poles, warnings, rows, layout, left_out: unused_columns(rows, layout) }
+}
+
+// Returns the poles, and any warnings about their rows.
+fn poles_in(rows: [List<Text>], layout: Layout) -> (List<Pole>, List<Text>) {
+  var poles = List<Pole>(), warnings = List<Text>(), backward: Int? = none, previous: Int? = none
+
   // The spans are added up before they're rounded, or a long route would drift.
-  var poles = List<Pole>(), warnings = List<Text>(), walked = 0.0
+  var walked = 0.0
   for index, row in rows {
     if index == 0 and layout.has_headings { continue }
     if is_called_total(row) or (index == rows.size - 1 and is_bare_total(rows, layout, poles)) {
@@ -79,13 +95,34 @@ pub fn read(text: Str) -> Reading {
       continue
     }
 
-    distance = meters_in(cell_at(row, layout.distance), layout.distance_unit, "distance", index + 1)
-    walked = if layout.has_spans { walked + distance } else { distance }
-    poles.push(pole_from(row, layout, index + 1, walked))
+    reached = match layout.measure {
+      :from_start => distance_in(rows, index, layout)
+      :from_previous => walked + distance_in(rows, index, layout)
+      :to_next => if previous is some(at) { walked + distance_in(rows, at, layout) } else { 0.0 }
+    }
+
+    if reached < walked and backward is none { backward = index }
+    poles.push(pole_from(row, layout, index + 1, reached))
+    (walked, previous) = (reached, index)
   }
 
-  if poles.is_empty() { fail Unreadable { reason: "There are no poles here." } }
-  Reading { poles, warnings, rows, layout, left_out: unused_columns(rows, layout) }
+  if backward is some(index) {
+    warnings.push(
+      "Row {index + 1} is nearer than the one before, so the poles will be sorted. If each distance is from the pole before, head the column “Span”."
+    )
+  }
+
+  if layout.measure is :to_next
+      and previous is some(index)
+      and (units.read_number(cell_at(rows[index], layout.distance)) else 0.0) > 0.0 {
+    warnings.push("The span in row {index + 1} leads to no pole, so add a row for the far end.")
+  }
+
+  (poles, warnings)
+}
+
+fn distance_in(rows: [List<Text>], index: Int, layout: Layout) -> F64 {
+  meters_in(cell_at(rows[index], layout.distance), layout.distance_unit, "distance", index + 1)
 }
 
 // The label has to be the whole of its cell, since a pole may stand at the Total garage.
@@ -133,7 +170,7 @@ fn unused_columns(rows: [List<Text>], layout: Layout) -> Set<Int> {
 
 // Says which columns were taken for the distance and the coil, and which were left out.
 pub fn Reading.columns_in_words(self) -> Text {
-  lengths = if @layout.has_spans { "spans" } else { "distances" }
+  lengths = @layout.measure.label
   var words = "The {lengths} are from {@title(@layout.distance)}, in {@layout.distance_unit.name}."
   words.add(
     if @layout.coil is some(column) {
@@ -172,9 +209,8 @@ fn layout_from(row: [Text]) -> Layout? {
   claim if result is some(layout) { layout.is_distinct() }
 
   if row.any(cell => units.read_number(cell) is not none) { return none }
-  total = column_with(row, ["distance", "chainage", "station"])
-  span = column_with(row, ["span"])
-  distance = try (total else span)
+  distance =
+    try (column_with(row, ["distance", "chainage", "station"]) else column_with(row, ["span"]))
   lengths: List<Text> = row.map(heading => if may_be_length(heading) { heading } else { "" })
   plain_coil = column_with(lengths, coil_words, except: [distance])
   name = column_with(row, ["pole", "name", "id", "structure"], except: [distance, plain_coil])
@@ -190,10 +226,16 @@ fn layout_from(row: [Text]) -> Layout? {
     coil,
     note,
     has_headings: true,
-    has_spans: total is none or total == span,
+    measure: measure_in(row[distance]),
     distance_unit,
     coil_unit: units.unit_named_in(cell_at(row, coil)) else coil_unit_beside(distance_unit),
   }
+}
+
+fn measure_in(heading: Str) -> Measure {
+  words = units.words_in(heading)
+  if words.has("next") { return :to_next }
+  if words.any(word => word is "span" | "previous" | "prev") { :from_previous } else { :from_start }
 }
 
 fn may_be_length(heading: Str) -> Bool {
