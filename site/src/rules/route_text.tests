@@ -233,3 +233,13 @@ test "distances that may not be what they seem are pointed out" {
   )
   expect read(text).warnings.map(warning => warning.first_bytes(start.size)) == [start]
 }
+
+test "a mistake's row is the one that a spreadsheet shows" {
+  expect reason("A,0\n\n,\nB,far") == "The distance in row 4 should be a length, but is “far”."
+}
+
+test "the most poles are read, with headings or without, and one more is refused" {
+  heading = each("", "Pole,Distance\n")
+  expect read(heading + "P,1\n".repeat(max_poles)).poles.size == 5000
+  expect reason(heading + "P,1\n".repeat(max_poles + 1)) == "A route can have at most 5,000 poles."
+}
