@@ -65,25 +65,37 @@ pub type Reading {
   claim @layout.is_distinct()
 
 pub fn read(text: Str) -> Reading {
-  separator = csv.guess_separator(text)
-  all_rows = csv.rows(csv.repair(text, separator), separator) catch problem {
-    fail Unreadable { reason: "Line {problem.line} can't be split into cells." }
-  }
-
-  rows = all_rows.filter(row => not row.all(cell => cell.is_blank()))
+  (rows, numbers) = filled_rows(text)
   first = rows.first() else fail Unreadable { reason: "There are no poles here." }
   layout = layout_from(first) else unheaded_layout(rows)
-  if rows.size > max_poles {
+  (poles, warnings) = poles_in(rows, numbers, layout)
+  if poles.is_empty() { fail Unreadable { reason: "There are no poles here." } }
+  if poles.size > max_poles {
     fail Unreadable { reason: "A route can have at most 5,000 poles." }
   }
 
-  (poles, warnings) = poles_in(rows, layout)
-  if poles.is_empty() { fail Unreadable { reason: "There are no poles here." } }
   Reading { poles, warnings, rows, layout, left_out: unused_columns(rows, layout) }
 }
 
+// Returns the rows that aren't blank, and the number that a spreadsheet shows beside each.
+fn filled_rows(text: Str) -> (List<List<Text>>, List<Int>) {
+  separator = csv.guess_separator(text)
+  repaired = csv.repair(text, separator)
+  var reader = csv.reader(repaired, separator), rows = List<List<Text>>(), numbers = List<Int>()
+  loop {
+    has_row = reader.next() catch problem {
+      fail Unreadable { reason: "Line {problem.line} can't be split into cells." }
+    }
+
+    if not has_row { return (rows, numbers) }
+    if reader.row.all(cell => cell.is_blank()) { continue }
+    rows.push(reader.row)
+    numbers.push(reader.row_number)
+  }
+}
+
 // Returns the poles, and any warnings about their rows.
-fn poles_in(rows: [List<Text>], layout: Layout) -> (List<Pole>, List<Text>) {
+fn poles_in(rows: [List<Text>], numbers: [Int], layout: Layout) -> (List<Pole>, List<Text>) {
   var poles = List<Pole>(), warnings = List<Text>(), backward: Int? = none, previous: Int? = none
 
   // The spans are added up before they're rounded, or a long route would drift.
@@ -91,38 +103,44 @@ fn poles_in(rows: [List<Text>], layout: Layout) -> (List<Pole>, List<Text>) {
   for index, row in rows {
     if index == 0 and layout.has_headings { continue }
     if is_called_total(row) or (index == rows.size - 1 and is_bare_total(rows, layout, poles)) {
-      warnings.push("Row {index + 1} is left out, as a total.")
+      warnings.push("Row {numbers[index]} is left out, as a total.")
       continue
     }
 
     reached = match layout.measure {
-      :from_start => distance_in(rows, index, layout)
-      :from_previous => walked + distance_in(rows, index, layout)
-      :to_next => if previous is some(at) { walked + distance_in(rows, at, layout) } else { 0.0 }
+      :from_start => distance_in(row, layout, numbers[index])
+      :from_previous => walked + distance_in(row, layout, numbers[index])
+      :to_next => if previous is some(at) {
+        walked + distance_in(rows[at], layout, numbers[at])
+      } else {
+        0.0
+      }
     }
 
     if reached < walked and backward is none { backward = index }
-    poles.push(pole_from(row, layout, index + 1, reached))
+    poles.push(pole_from(row, layout, numbers[index], reached))
     (walked, previous) = (reached, index)
   }
 
   if backward is some(index) {
     warnings.push(
-      "Row {index + 1} is nearer than the one before, so the poles will be sorted. If each distance is from the pole before, head the column “Span”."
+      "Row {numbers[index]} is nearer than the one before, so the poles will be sorted. If each distance is from the pole before, head the column “Span”."
     )
   }
 
   if layout.measure is :to_next
       and previous is some(index)
       and (units.read_number(cell_at(rows[index], layout.distance)) else 0.0) > 0.0 {
-    warnings.push("The span in row {index + 1} leads to no pole, so add a row for the far end.")
+    warnings.push(
+      "The span in row {numbers[index]} leads to no pole, so add a row for the far end."
+    )
   }
 
   (poles, warnings)
 }
 
-fn distance_in(rows: [List<Text>], index: Int, layout: Layout) -> F64 {
-  meters_in(cell_at(rows[index], layout.distance), layout.distance_unit, "distance", index + 1)
+fn distance_in(row: [Text], layout: Layout, number: Int) -> F64 {
+  meters_in(cell_at(row, layout.distance), layout.distance_unit, "distance", number)
 }
 
 // The label has to be the whole of its cell, since a pole may stand at the Total garage.
