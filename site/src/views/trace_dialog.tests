@@ -124,3 +124,12 @@ test "a trace with no fiber in it, or a pulse longer than itself, gets advice" {
   expect headline(tab) == "No fiber shows past the launch"
   expect tab.has_text(css(".advice"), "try another pulse width")
 }
+
+test "a trace that Windows wrote, with a µ in its header, is a text file" {
+  tab = open_tab("/")
+  rows = hand_made_trace().cut('\n').1 else ""
+  tab.add_file("north.csv", "text/csv", concat(["Pulse width: 0.1 ", [u8(0xb5)], "s\n{rows}"]))
+  tab.drop_files(css(".summary"), ["north.csv"])
+  expect tab.texts(css(".outcome"))
+    == ["800 points in meters, out to 1,598 m. The pulse is 100 ns."]
+}
