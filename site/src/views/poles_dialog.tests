@@ -53,3 +53,29 @@ test "a row of totals is named, and isn't counted" {
   expect tab.has_text(css(".columns .warning"), "in meters. Row 4 is left out, as a total.")
   expect tab.has_text(css(".outcome"), "2 poles along 500 m, with 70 m in coils.")
 }
+
+fn utf16_file(text: Str) -> List<u8> {
+  var codes = List<u16>(), bytes = List<u8>()
+  codes.extend_utf16("\u{feff}{text}")
+  for code in codes { bytes.put_le16(code) }
+  bytes
+}
+
+test "a file is read in each encoding that a spreadsheet saves" {
+  set_time_limit(120s)
+  text = "Café d’Œuf,0\nB,900"
+  windows = concat(["Caf", [u8(0xe9)], " d", [u8(0x92), 0x8c], "uf,0\nB,900"])
+  tab = open_tab("/")
+  tab.add_file("poles.csv", "text/csv", each(concat(["\u{feff}", text]), windows, utf16_file(text)))
+  tab.click("Paste poles")
+  tab.drop_files("A row for each pole", ["poles.csv"])
+  expect tab.value("A row for each pole") == text
+}
+
+test "a spreadsheet's own file isn't taken for text" {
+  tab = open_tab("/")
+  tab.add_file("poles.xlsx", "application/zip", [0x50, 0x4b, 3, 4, 0x14, 0, 0xe9])
+  tab.click("Paste poles")
+  tab.drop_files("A row for each pole", ["poles.xlsx"])
+  expect tab.texts(css(".outcome")) == ["That isn't a text file. Save it as CSV."]
+}
