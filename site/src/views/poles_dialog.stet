@@ -3,6 +3,7 @@ import icons { Icon }
 import uploads
 import widgets/dialog
 import ../job
+import ../rules/file_text
 import ../rules/route { Route }
 import ../rules/route_text { Reading }
 import ../rules/wording
@@ -28,7 +29,8 @@ pub view PolesDialog(on.close) {
   action open_first(files: List<File>) {
     restart if running
 
-    contents = await Files.read_text(files.first() else return)
+    bytes = await Files.read_bytes(files.first() else return)
+    contents = if bytes is some(all) { file_text.decode(all) } else { none }
     (@text, @is_file_unreadable) = (contents else "", contents is none)
   }
 

@@ -3,6 +3,7 @@ import icons { Icon }
 import uploads
 import widgets/dialog
 import ../job
+import ../rules/file_text
 import ../rules/trace { Nanoseconds }
 import ../rules/trace_text { Reading }
 import ../rules/units { Unit }
@@ -53,7 +54,8 @@ pub action open_file(file: File) {
   restart if running
 
   name = Files.name(file)
-  text = if Files.size(file) > max_file_bytes { none } else { await Files.read_text(file) }
+  bytes = if Files.size(file) > max_file_bytes { none } else { await Files.read_bytes(file) }
+  text = if bytes is some(all) { file_text.decode(all) } else { none }
   @is_open = true
   @draft = if text is some(contents) and not name.lower_ascii().ends_with(".sor") {
     draft_of(contents, name: name)
