@@ -86,3 +86,15 @@ test "a drag that's interrupted doesn't go on panning" {
   point_at_meters(tab, 7000.0)
   expect axis(tab) == before and heading(tab) == "Break at 5,411 m"
 }
+
+fn type_meters(tab: BrowserTab, meters: Str) {
+  tab.type("Measure at (m of fiber)", meters)
+  tab.press("enter")
+}
+
+test "a spot can be measured with only the keyboard" {
+  tab = open_tab("/")
+  type_meters(tab, "1400")
+  expect heading(tab) == "Your mark at 1,400 m"
+  expect tab.texts(css(".figures strong")) == ["0.00 ± 0.01 dB"]
+}
