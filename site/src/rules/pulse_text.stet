@@ -7,10 +7,10 @@ const in_number = ascii_set("0123456789.,e+-")
 const width_words = ["width", "duration", "length"]
 
 table nanoseconds_in(word: Str) -> F64? {
-  "ns" or "nsec" or "nanosecond" or "nanoseconds"   => 1.0
+  "ns" or "nsec" or "nanosecond" or "nanoseconds" => 1.0
   "us" or "usec" or "microsecond" or "microseconds" => 1e3
-  "s" or "sec" or "seconds"                         => 1e9
-  else                                              => none
+  "s" or "sec" or "seconds" => 1e9
+  else                      => none
 }
 
 pub fn read(header: [Text]) -> Nanoseconds? { header.filter_map(line => width_on(line)).first() }
@@ -43,11 +43,15 @@ fn scale_of(label: [Text], next: Str) -> F64? {
   label.filter_map(word => nanoseconds_in(word)).first() else 1.0
 }
 
-// Before three digits of nanoseconds, a comma marks the thousands. Otherwise it's a decimal mark, or
-// else it ends the cell, and what follows it hardly counts.
+// Before three digits of nanoseconds, a comma marks the thousands. Otherwise it's a decimal mark,
+// or else it ends the cell, and what follows it hardly counts.
 fn number_in(text: Str, scale: F64) -> F64? {
   (whole, some(rest)) = text.cut(',') else return text.to_float()
   digits = rest.cut(',').0
   if digits.is_empty() { return whole.to_float() }
-  (if scale == 1.0 and digits.size == 3 { "{whole}{digits}" } else { "{whole}.{digits}" }).to_float()
+  (if scale == 1.0 and digits.size == 3 {
+    "{whole}{digits}"
+  } else {
+    "{whole}.{digits}"
+  }).to_float()
 }

@@ -98,3 +98,26 @@ test "a spot can be measured with only the keyboard" {
   expect heading(tab) == "Your mark at 1,400 m"
   expect tab.texts(css(".figures strong")) == ["0.00 ± 0.01 dB"]
 }
+
+test "a typed distance shows all that the pointer does there" {
+  set_time_limit(120s)
+  tab = open_tab("/")
+  click_meters(tab, each(300.0, 1400.0, 6500.0))
+  clicked = (tab.texts(css(".close-up")), tab.texts(css(".readout")))
+  meters = heading(tab).replace("Your mark at ", "").replace(" m", "").replace(",", "")
+
+  typed = open_tab("/")
+  type_meters(typed, meters)
+  expect (typed.texts(css(".close-up")), typed.texts(css(".readout"))) == clicked
+}
+
+test "a typed distance is brought into view, and chooses the event that it's in" {
+  tab = open_tab("/")
+  for _ in 0..3 { tab.click("Zoom in") }
+  type_meters(tab, "1400")
+  expect axis(tab).has("1,400 m")
+  type_meters(tab, "1940")
+  expect heading(tab) == "Connector at 1,929 m"
+  type_meters(tab, "9000")
+  expect heading(tab) == "Your mark at 7,999 m"
+}
