@@ -55,8 +55,10 @@ pub fn magnify(scale: F64) {
   move(scale, share, share - 0.5)
 }
 
-pub fn choose(wanted: Event) {
-  meters = units.to_float(wanted.at)
+pub fn choose(wanted: Event) { go_to(units.to_float(wanted.at)) }
+
+// Chooses a distance, and brings it onto the screen.
+pub fn go_to(meters: F64) {
   @chosen = meters
   if not @shown.has(meters) { move(1.0, 0.5, @shown.share_at(meters) - 0.5) }
 }

@@ -12,6 +12,10 @@ p { margin: 0.7rem 0 0; }
 .figures dt { margin: 0; color: var(--muted-foreground); font-weight: 400; }
 .figures dd { margin: 0; font-variant-numeric: tabular-nums; }
 
+.measure-at { display: flex; align-items: end; gap: 0.5rem; margin-top: 0.9rem; }
+.measure-at input { width: 10rem; }
+.measure-at button { align-self: end; }
+
 @media (760px <= width < 1100px) {
   .close-up { display: flow-root; }
   .picture { float: inline-start; width: 25rem; margin-inline-end: 1.2rem; }

@@ -4,7 +4,7 @@ import ../drawing/frame { Frame, Range }
 import ../focus
 import ../job
 import ../rules/fit { Line, Measurement }
-import ../rules/units
+import ../rules/units { Length }
 import ../rules/wording
 import ./plot
 
@@ -39,7 +39,21 @@ pub view CloseUp() {
     } else if focus.spot is some(index) {
       <Spot index={index}/>
     }
+    <MeasureAt/>
   </section>
+}
+
+// The keyboard's way to do what a click on the trace does.
+view MeasureAt() {
+  var fiber: Length? = none
+
+  <form
+    class="measure-at"
+    on.submit={if @fiber is some(meters) { focus.go_to(units.to_float(meters)) }}
+  >
+    <label>"Measure at (m of fiber)" <input inputmode="decimal" value={edit @fiber}/></label>
+    <button disabled={@fiber is none}>"Measure"</button>
+  </form>
 }
 
 view Spot(index: Int) {

@@ -141,7 +141,7 @@ view Picture() {
 
 view Readout() {
   <p class="readout">
-    if @hovered is some(index) {
+    if (@hovered else focus.spot) is some(index) {
       fiber = job.trace.distance_at(index)
       <strong>{wording.distance(fiber)}</strong>
       ", {wording.loss(units.decibels(job.trace.levels[index]))}"
