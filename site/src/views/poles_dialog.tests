@@ -79,3 +79,12 @@ test "a spreadsheet's own file isn't taken for text" {
   tab.drop_files("A row for each pole", ["poles.xlsx"])
   expect tab.texts(css(".outcome")) == ["That isn't a text file. Save it as CSV."]
 }
+
+const not_kept =
+  "They won't be kept, since a sample is open. To keep them, open your own trace first."
+
+test "poles that are pasted before any trace aren't lost without a warning" {
+  tab = open_tab("/")
+  tab.click("Paste poles")
+  expect tab.is_visible(not_kept)
+}
