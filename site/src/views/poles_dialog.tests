@@ -88,3 +88,16 @@ test "poles that are pasted before any trace aren't lost without a warning" {
   tab.click("Paste poles")
   expect tab.is_visible(not_kept)
 }
+
+test "pasted poles are kept just when the page doesn't warn that they won't be" {
+  set_time_limit(120s)
+  tab = open_tab("/")
+  if each(false, true) { paste_trace(tab) }
+  if each(false, true) { tab.click("The chewed coil") }
+  tab.click("Paste poles")
+  tab.paste("A row for each pole", "Hut,0,50\nBridge,1000,30\nMill,1500")
+  was_warned = tab.is_visible(not_kept)
+  tab.click("Use these poles")
+  paste_trace(tab)
+  expect (headline(tab) == "Break 120 m past Bridge") == not was_warned
+}
