@@ -43,6 +43,11 @@ pub view PolesDialog(on.close) {
   <dialog.AlertDialog aria-label="Your poles" on.close={on.close()}>
     <form on.submit={submit()}>
       <h2>"Your poles"</h2>
+      if job.source is not :own {
+        <p class="warning">
+          "They won't be kept, since a sample is open. To keep them, open your own trace first."
+        </p>
+      }
       <uploads.DropZone on.files={open_first(value)}>
         <label>
           "A row for each pole"
