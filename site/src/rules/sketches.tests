@@ -16,12 +16,14 @@ pub fn Dazzle.level_at(self, meters: F64) -> F64 {
   if meters < @at { floor } else { ceiling - @fall * max(0.0, meters - @at - @top) }
 }
 
-// Each of `losses` is a distance and a loss. `noise` is added to what's under the ceiling.
+// Each of `losses` is a distance and a loss, and each of `spikes` a distance and the level of the six
+// points from there. `noise` is added to all that isn't held at the ceiling.
 pub data Sketch {
   pulse: Nanoseconds,
   end: F64,
   losses: List<(F64, F64)> = [],
   dazzles: List<Dazzle> = [],
+  spikes: List<(F64, F64)> = [],
   noise: F64 = 0.0,
   seed: Int = 0,
 }
@@ -37,8 +39,9 @@ pub fn Sketch.trace(self) -> Trace {
   var rng = random.new(@seed), levels = List<F64>()
   for i in 0..5000 {
     meters = 0.5 * F64(i)
-    level = max(@fiber_at(meters), @dazzles.map(it => it.level_at(meters)).max() else floor)
-    levels.push((if level < ceiling { level + @noise * rng.normal() } else { level }).round_to(3))
+    level = @spikes.first_where(((at, _)) => at <= meters < at + 3.0).map(it => it.1)
+      else max(@fiber_at(meters), @dazzles.map(it => it.level_at(meters)).max() else floor)
+    levels.push((if level != ceiling { level + @noise * rng.normal() } else { level }).round_to(3))
   }
 
   Trace { start: 0.0, spacing: 0.5, pulse: @pulse, levels }
