@@ -372,3 +372,44 @@ test "no crew is sent past a break with no spike, however slowly the receiver fo
   lag_meters = between(edit rng, 0.03, 0.07) * F64(pulse)
   expect_no_pass(line, Receiver { ..random_receiver(seed), tail_share: 0.0, lag_meters })
 }
+
+fn headline_of(line: Line, receiver: Receiver) -> Text {
+  wording.headline(line.route(), judged(line, receiver))
+}
+
+test "a fiber whose far end shows past a splitter has a heavy loss there, with any receiver" {
+  set_time_limit(120s)
+  (pulse, spacing) = each((10, 0.16), (30, 0.5), (100, 1.0))
+  seed = each(0..60)
+  var rng = random.stream(seed, 9)
+  var line = random_line(seed, pulse: pulse, spacing: spacing)
+  (splitter, loss) = (line.end, line.margin + between(edit rng, 5.0, 9.0))
+  line.end = (splitter + spacing * between(edit rng, 100.0, 500.0)).round()
+  (line.cable, line.margin) = (line.end, line.margin - loss)
+  line.fiber.features.retain(feature => not feature.is_end())
+  line.fiber.features.extend([splice(splitter, loss), cut(line.end, reflectance: -14.0)])
+
+  receiver = random_receiver(seed, pulse: pulse)
+  expect headline_of(line, receiver).starts_with("Heavy loss")
+  expect judged(line, receiver).end() is some(it)
+    and it.earliest.along <= units.length(splitter) <= it.latest.along
+}
+
+// Two bright connectors that are close together have three ghosts, which make one event.
+test "ghosts at the cable's end never hide a break, whether they're alone or together" {
+  set_time_limit(120s)
+  seed = each(0..20)
+  var rng = random.stream(seed, 10)
+  (at, gap) = (between(edit rng, 900.0, 1400.0).round(), each(0.0, 6.0))
+  mirrors = if gap == 0.0 { [at][..] } else { [at, at + gap][..] }
+  features = [Feature { cause: :instrument, at: 0.0, reflectance: -20.0 }]
+    + mirrors.map(meters => connector(meters, 0.3, reflectance: -20.0))
+    + [cut(1536.0)]
+  shot = Shot { pulse: 30, range: 3000.0, seed, spacing: 0.5 }
+  line = Line { fiber: Fiber { features }, end: 1536.0, cable: 2.0 * at + gap, margin: 12.0, shot }
+
+  receiver = Receiver { is_rectified: rng.chance(0.5) }
+  ghosts = Survey(receiver.trace(line)).event_near(line.cable, 1.0)
+  expect ghosts?.count() == if gap == 0.0 { 1 } else { 3 }
+  expect headline_of(line, receiver).starts_with("Break")
+}

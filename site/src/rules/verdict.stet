@@ -132,6 +132,13 @@ spec fn is_rightly_whole(found: Verdict, end: Event, trace: Trace, route: Route)
   }
 }
 
+// Whether the cable's end, slack and coils counted, is within the tolerance of this distance.
+spec fn is_cable_end(fiber: Length, trace: Trace, route: Route) -> Bool {
+  route.cable_for(max(0, fiber - tolerance(trace, fiber)))
+    <= route.cable_length()
+    <= route.cable_for(min(fiber + tolerance(trace, fiber), 1_000_000))
+}
+
 // Whether the trace shows that the light gets past this event. The launch only needs fiber after
 // it, and any other needs a measured loss. If that's as deep as a break, it has to be sure, and the
 // line after it has to slope as fiber does.
@@ -169,6 +176,13 @@ pub fn judge(trace: Trace, survey: Survey, route: Route) -> Verdict {
   claim if survey.end() is some(end) { is_located_at(result, end, trace, route) }
   claim if survey.end() is some(end) and result.end() is not none {
     is_rightly_broken(result, end, trace, route) and is_rightly_whole(result, end, trace, route)
+  }
+
+  // No crew is sent to splice a fiber whose far end shows.
+  claim if result is :broken(_) {
+    every event in survey.events {
+      event.kind() is not :stray or not is_cable_end(event.at, trace, route)
+    }
   }
 
   claim if result is :runs_off(it) {
