@@ -413,3 +413,14 @@ test "ghosts at the cable's end never hide a break, whether they're alone or tog
   expect ghosts?.count() == if gap == 0.0 { 1 } else { 3 }
   expect headline_of(line, receiver).starts_with("Break")
 }
+
+// Lists the spikes beyond the end that aren't known for ghosts, though nothing is really there.
+fn missed_ghosts(line: Line, receiver: Receiver) -> List<Text> {
+  events = Survey(receiver.trace(line)).events
+  expect events.any(event => event.loss is :unlit)
+  events.filter(event => event.kind() is :stray).map(event => "{event.at}")
+}
+
+test "the ghosts of a break and a connector that both reach the ceiling aren't strays" {
+  expect missed_ghosts(random_line(374), random_receiver(374)) == []
+}
