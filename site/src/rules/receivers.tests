@@ -424,3 +424,14 @@ fn missed_ghosts(line: Line, receiver: Receiver) -> List<Text> {
 test "the ghosts of a break and a connector that both reach the ceiling aren't strays" {
   expect missed_ghosts(random_line(374), random_receiver(374)) == []
 }
+
+test "ghosts are known for what they are, however low the ceiling that clips their sources" {
+  set_time_limit(120s)
+  seed = each(0..60)
+  var rng = random.stream(seed, 11)
+  var line = broken_line(between(edit rng, -22.0, -14.0), 14.0, seed)
+  bright = connector(between(edit rng, 600.0, 1300.0), 0.3, reflectance: -20.0)
+  line.fiber.features[0] = bright
+  receiver = Receiver { ceiling: between(edit rng, 20.0, 36.0), is_rectified: rng.chance(0.5) }
+  expect missed_ghosts(line, receiver) == []
+}
