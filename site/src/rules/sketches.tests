@@ -16,8 +16,8 @@ pub fn Dazzle.level_at(self, meters: F64) -> F64 {
   if meters < @at { floor } else { ceiling - @fall * max(0.0, meters - @at - @top) }
 }
 
-// Each of `losses` is a distance and a loss, and each of `spikes` a distance and the level of the six
-// points from there. `noise` is added to all that isn't held at the ceiling.
+// Each of `losses` is a distance and a loss, and each of `spikes` a distance and the level of the
+// six points from there. `noise` is added to all that isn't held at the ceiling.
 pub data Sketch {
   pulse: Nanoseconds,
   end: F64,

@@ -92,6 +92,7 @@ pub fn Survey.new(trace: Trace) -> Survey {
   reach = max(trace.samples_in(1000.0), 40 * signal.pulse)
 
   clusters = marks.cluster(all_marks, signal.shortest_fit())
+  ceiling = shared_top(trace.levels)
   var listed = List<Event>(), mirrors = List<Mirror>()
   for index, cluster in clusters {
     invariant listed.map(event => event.cluster) == clusters[..index]
@@ -104,7 +105,7 @@ pub fn Survey.new(trace: Trace) -> Survey {
     loss = loss_across(cluster.span, all_marks, signal, ending, reach)
     event = describe(index + 1, cluster, loss, trace, mirrors)
     if event.kind() is not :ghost and cluster.span.from < signal.levels.size {
-      mirrors.append(mirrors_in(cluster, trace))
+      mirrors.append(mirrors_in(cluster, trace, ceiling))
     }
 
     listed.push(event)
@@ -176,11 +177,24 @@ fn reflectance_of(spike: Spike, trace: Trace) -> Reflectance {
 // Light that bounces twice off anything weaker than this is too faint to see.
 const strong_reflectance: Decibels = -35
 
-fn mirrors_in(cluster: Cluster, trace: Trace) -> List<Mirror> {
+// A fast receiver leaves no long top on a spike that it clips. But if the trace leaves its highest
+// level and comes back to just that level, it's the ceiling.
+fn shared_top(levels: [F64]) -> Decibels? {
+  highest = try levels.max()
+  (first, last) = (try levels.find(highest), try levels.find_last_where(level => level == highest))
+  if levels[first..last].any(level => level < highest - 1.0) {
+    units.decibels(highest)
+  } else {
+    none
+  }
+}
+
+fn mirrors_in(cluster: Cluster, trace: Trace, ceiling: Decibels?) -> List<Mirror> {
   cluster.marks.filter_map(mark => {
     spike = try mark.spike()
-    is_strong = spike.is_clipped or reflectance_of(spike, trace).decibels >= strong_reflectance
-    peak = if spike.is_clipped { none } else { some(spike.peak) }
+    is_clipped = spike.is_clipped or spike.peak == ceiling
+    is_strong = is_clipped or reflectance_of(spike, trace).decibels >= strong_reflectance
+    peak = if is_clipped { none } else { some(spike.peak) }
     Mirror { at: trace.distance_at(mark.span.from), peak, is_strong }
   })
 }
