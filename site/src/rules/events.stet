@@ -15,6 +15,7 @@ pub data Reflectance { decibels: Decibels, is_clipped: Bool }
 
 // `at` and `last_at` are where its first and last marks begin, and the trace is clear again from
 // `clear_at`. `echo` says that an echo would arrive here, whether or not that's all there is.
+// In the dark, `strays` are where those of its spikes begin that no echo explains.
 pub data Event {
   key number: Int,
   cluster: Cluster,
@@ -24,12 +25,18 @@ pub data Event {
   loss: Loss,
   reflectance: Reflectance? = none,
   echo: Echo? = none,
+  strays: List<Length> = [],
 }
 
 pub spec fn Event.is_placed_on(self, trace: Trace) -> Bool {
   @at == trace.distance_at(@cluster.span.from)
     and @last_at == trace.distance_at(@cluster.marks[@cluster.marks.size - 1].span.from)
     and @clear_at == trace.distance_at(@cluster.span.to)
+    and every stray in @strays {
+      any mark in @cluster.marks {
+        mark.shape is :spike(_) and stray == trace.distance_at(mark.span.from)
+      }
+    }
 }
 
 // A stray is a spike out in the noise that isn't known to be a ghost.

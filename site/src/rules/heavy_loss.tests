@@ -3,6 +3,7 @@ import ./route { Route }
 import ./sketches { Sketch, five_poles }
 import ./survey { Survey }
 import ./trace { Trace }
+import ./units
 import ./verdict
 import ./wording
 
@@ -68,4 +69,33 @@ test "a fall shortly before the far end is a heavy loss too" {
   words = words_for(drawn(1980.0, [(2050.0, -24.0)], each(0..10)))
   expect words.headline == "Heavy loss 430 m past D"
   expect words.advice == "{some_light} Search from 424 m past D to 436 m past D."
+}
+
+// The tolerance is 6.1 m, and the points are half a meter apart.
+test "the far end's spike may begin up to the tolerance from the cable's end, on either side" {
+  (spike, start) =
+    each((2043.5, "Break"), (2044.0, "Heavy loss"), (2056.0, "Heavy loss"), (2056.5, "Break"))
+  expect words_for(drawn(1200.0, [(spike, -24.0)], 0)).headline == "{start} 150 m past C"
+}
+
+test "the far end shows even if it's joined to a ghost or a stray, before it or after" {
+  (source, other) = each((1021.5, 2043.0), (1028.5, 2057.0))
+  level = each(3.0, -10.0)
+  words = words_for(drawn(1200.0, [(source, level), (other, -24.0), (2050.0, -24.0)], each(0..4)))
+  expect words.headline == "Heavy loss 150 m past C"
+  expect words.events.last()
+    == "Far end, with 1 more at {wording.paces(units.length(min(other, 2050.0)))}"
+}
+
+test "a ghost at the cable's end doesn't show it by being joined to a stray that's too far off" {
+  spikes: List<(F64, F64)> = [(1025.0, 3.0), (2050.0, -24.0), (each(2043.0, 2057.0), -24.0)]
+  expect words_for(drawn(1200.0, spikes, each(0..4))).headline == "Break 150 m past C"
+}
+
+test "only one spike is the far end, and the others keep their titles" {
+  spikes: List<(F64, F64)> = [(1800.0, -24.0), (2044.0, -24.0), (2054.0, -24.0), (2200.0, -24.0)]
+  expect words_for(drawn(1200.0, spikes, 0)).events == [
+    "Heavy loss at 1,200 m", "Stray reflection at 1,800 m", "Stray reflection at 2,044 m",
+    "Far end at 2,054 m", "Stray reflection at 2,200 m",
+  ]
 }

@@ -16,7 +16,7 @@ pub fn crew_note(survey: Survey, route: Route, found: Verdict) -> Text {
 
   for event in survey.events.filter(it => it.is_too_lossy()) {
     lines.push(
-      "High loss: {wording.loss_of(event)} {wording.place(route, route.place_of(event.at))} ({wording.title(event, found)})."
+      "High loss: {wording.loss_of(event, found)} {wording.place(route, route.place_of(event.at))} ({wording.title(event, found)})."
     )
   }
 
@@ -36,7 +36,7 @@ pub fn event_sheet(survey: Survey, route: Route, found: Verdict) -> Text {
       wording.title(event, found),
       "{event.at}",
       "{event.clear_at}",
-      measured.map(it => "{it.loss}") else wording.loss_of(event),
+      measured.map(it => "{it.loss}") else wording.loss_of(event, found),
       measured.map(it => "{it.margin}") else "",
       wording.reflectance_of(event),
       wording.place_of(route, event),

@@ -1,12 +1,12 @@
 // The whole reading of a trace: its events, each with its loss.
-import ./echoes { Mirror }
+import ./echoes { Echo, Mirror }
 import ./events { Event, Loss, Reflectance }
 import ./fit { Line, Measurement }
 import ./marks { Cluster, Mark, Span, Spike, is_chained }
 import ./scan { Ending }
 import ./signal { Signal }
 import ./trace { Trace, backscatter }
-import ./units { Decibels }
+import ./units { Decibels, Length }
 
 // `signal` covers the lit fiber, and `reach` is the most samples that a line is fitted to.
 pub type Survey {
@@ -47,6 +47,16 @@ pub type Survey {
       == (@ending is :stops and event.cluster.span.reaches(@signal.levels.size))
   }
   claim every index, event in @events { event.number == index + 1 }
+  claim every event in @events { lists_its_strays(event) }
+
+// Only an event in the dark has strays. A lone spike there is one just if it isn't a ghost.
+spec fn lists_its_strays(event: Event) -> Bool {
+  match event.kind() {
+    :stray => event.strays == [event.at]
+    :ghost => event.strays.is_empty()
+    else => event.loss is :unlit or event.strays.is_empty()
+  }
+}
 
 spec fn is_sound(
   loss: Loss,
@@ -141,11 +151,10 @@ fn loss_across(span: Span, all_marks: [Mark], signal: Signal, ending: Ending, re
 
 fn describe(number: Int, cluster: Cluster, loss: Loss, trace: Trace, mirrors: [Mirror]) -> Event {
   claim result.cluster == cluster and identical(result.loss, loss)
-  claim result.number == number and result.is_placed_on(trace)
+  claim result.number == number and result.is_placed_on(trace) and lists_its_strays(result)
 
   at = trace.distance_at(cluster.span.from)
   tallest = cluster.marks.filter_map(mark => mark.spike()).max_by(spike => spike.height)
-  tolerance = units.length(trace.pulse_meters() / 2.0 + 4.0 * trace.spacing)
   Event {
     number,
     cluster,
@@ -159,12 +168,22 @@ fn describe(number: Int, cluster: Cluster, loss: Loss, trace: Trace, mirrors: [M
     } else {
       tallest.map(spike => reflectance_of(spike, trace))
     },
-    echo: if tallest is some(spike) {
-      echoes.explain(at, spike.peak, mirrors, tolerance)
-    } else {
-      none
-    },
+    echo: if tallest is some(spike) { echo_at(at, spike, trace, mirrors) } else { none },
+    strays: if loss is :unlit { strays_in(cluster, trace, mirrors) } else { [] },
   }
+}
+
+fn echo_at(at: Length, spike: Spike, trace: Trace, mirrors: [Mirror]) -> Echo? {
+  tolerance = units.length(trace.pulse_meters() / 2.0 + 4.0 * trace.spacing)
+  echoes.explain(at, spike.peak, mirrors, tolerance)
+}
+
+// Each spike is judged alone, since a ghost may be joined to other ghosts, or to a real reflection.
+fn strays_in(cluster: Cluster, trace: Trace, mirrors: [Mirror]) -> List<Length> {
+  cluster.marks.filter_map(mark => {
+    at = trace.distance_at(mark.span.from)
+    if echo_at(at, try mark.spike(), trace, mirrors) is none { some(at) } else { none }
+  })
 }
 
 fn reflectance_of(spike: Spike, trace: Trace) -> Reflectance {

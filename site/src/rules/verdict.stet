@@ -13,6 +13,9 @@ pub type Verdict =
   // The light stops before the launch's blind stretch is over.
   | no_light
   | broken(Location)
+  // The trace falls as at a break, but the event with the number `far_end` shows that light gets
+  // by.
+  | heavy_loss(location: Location, far_end: Int)
   | whole(Location)
   // The light stops among events that can't be separated, and the far end is one of them.
   | unclear(Location)
@@ -109,9 +112,10 @@ spec fn is_located_at(found: Verdict, end: Event, trace: Trace, route: Route) ->
     and location.latest.along <= route.place_of(max(farthest(trace, end), end.clear_at)).along
 }
 
-// A fiber is never called broken if it may reach the cable's end, and always is if it can't.
-spec fn is_rightly_broken(found: Verdict, end: Event, trace: Trace, route: Route) -> Bool {
-  if found is :broken(_) {
+// There's never a break or a heavy loss if the fall may be at the cable's end, and there's always
+// one if it can't be.
+spec fn is_rightly_short(found: Verdict, end: Event, trace: Trace, route: Route) -> Bool {
+  if found is :broken(_) | :heavy_loss(_, _) {
     route.cable_for(farthest(trace, end)) < route.cable_length()
   } else {
     route.cable_for(max(farthest(trace, end), end.clear_at)) >= route.cable_length()
@@ -175,14 +179,27 @@ pub fn judge(trace: Trace, survey: Survey, route: Route) -> Verdict {
   claim (result is :runs_off(_)) == (survey.ending is :runs_off)
   claim if survey.end() is some(end) { is_located_at(result, end, trace, route) }
   claim if survey.end() is some(end) and result.end() is not none {
-    is_rightly_broken(result, end, trace, route) and is_rightly_whole(result, end, trace, route)
+    is_rightly_short(result, end, trace, route) and is_rightly_whole(result, end, trace, route)
   }
 
   // No crew is sent to splice a fiber whose far end shows.
   claim if result is :broken(_) {
     every event in survey.events {
-      event.kind() is not :stray or not is_cable_end(event.at, trace, route)
+      (event.kind() is not :stray or not is_cable_end(event.at, trace, route))
+        and every stray in event.strays { not is_cable_end(stray, trace, route) }
     }
+  }
+
+  // A heavy loss is just where a break would be, and it takes a spike in the dark that's no ghost.
+  claim if result is :heavy_loss(location, number) {
+    survey.end() is some(end)
+      and judge_event(trace, end, route) == :broken(location)
+      and any event in survey.events {
+        event.number == number
+          and event.loss is :unlit
+          and event.kind() is not :ghost
+          and any stray in event.strays { is_cable_end(stray, trace, route) }
+      }
   }
 
   claim if result is :runs_off(it) {
@@ -193,11 +210,32 @@ pub fn judge(trace: Trace, survey: Survey, route: Route) -> Verdict {
     is_lost_at(it.fiber, trace, survey) and it.place == route.place_of(it.fiber)
   }
 
-  if survey.end() is some(end) { return judge_event(trace, end, route) }
+  if survey.end() is some(end) {
+    found = judge_event(trace, end, route)
+    if found is :broken(location) and far_end(trace, survey, route) is some(spike) {
+      return :heavy_loss(location, spike.number)
+    }
+
+    return found
+  }
 
   seen = last_seen(trace, survey)
   location = locate(route, Estimate { from: seen, likely: seen, to: seen })
   if survey.ending is :fades { :fades(location) } else { :runs_off(location) }
+}
+
+// Returns the last event that has a stray at the cable's end. Any before it can't be the end.
+fn far_end(trace: Trace, survey: Survey, route: Route) -> Event? {
+  claim (result is none) == every event in survey.events {
+    every stray in event.strays { not is_cable_end(stray, trace, route) }
+  }
+
+  survey.events.last_where(event => event.strays.any(at => {
+    doubt = tolerance(trace, at)
+    route.cable_for(max(0, at - doubt))
+      <= route.cable_length()
+      <= route.cable_for(min(at + doubt, 1_000_000))
+  }))
 }
 
 // With no end to name, the fiber is only vouched for up to the first event that may be one.
@@ -219,10 +257,10 @@ fn may_be_end(event: Event, trace: Trace, survey: Survey) -> Bool {
 }
 
 fn judge_event(trace: Trace, end: Event, route: Route) -> Verdict {
-  claim result is not :fades(_) | :runs_off(_)
+  claim result is not :fades(_) | :runs_off(_) | :heavy_loss(_, _)
   claim is_located_at(result, end, trace, route)
   claim if result.end() is not none {
-    is_rightly_broken(result, end, trace, route) and is_rightly_whole(result, end, trace, route)
+    is_rightly_short(result, end, trace, route) and is_rightly_whole(result, end, trace, route)
   }
 
   if end.number == 1 { return :no_light }
@@ -299,12 +337,18 @@ pub proof fn search_covers_the_end(
   }
 }
 
-// The place where the light ends, if the verdict names one.
+// The place where the trace falls into the dark, if the verdict names one.
 pub fn Verdict.end(self) -> Location? {
   match self {
     :broken(location) | :whole(location) | :unclear(location) | :beyond_route(location) => location
+    :heavy_loss(location, _) => location
     :no_light | :no_route(_) | :fades(_) | :runs_off(_) => none
   }
+}
+
+// Whether this event has the spike that shows a heavy loss not to be a break.
+pub fn Verdict.has_far_end_at(self, event: Event) -> Bool {
+  self is :heavy_loss(_, number) and number == event.number
 }
 
 // How a length of fiber comes down to a length of route, in whole meters.

@@ -50,6 +50,7 @@ pub fn headline(route: Route, found: Verdict) -> Text {
   match found {
     :no_light => "No fiber shows past the launch"
     :broken(location) => "Break {place(route, location.place)}"
+    :heavy_loss(location, _) => "Heavy loss {place(route, location.place)}"
     :whole(_) => "The fiber is whole"
     :unclear(_) => "Too close to the far end to call"
     :beyond_route(_) => "The fiber outruns the route"
@@ -64,6 +65,7 @@ pub fn advice(route: Route, found: Verdict) -> Text {
     :no_light =>
       "Check the launch lead and its connectors. If they're good, try another pulse width."
     :broken(location) => search(route, location)
+    :heavy_loss(location, _) => "Some light still reaches the far end, so this may be a splitter, a tight bend or a crack. {search(route, location)}"
     :whole(_) => "The light reaches the end of the cable, as nearly as this trace can tell."
     :unclear(location) =>
       "It may be broken or whole, so try a shorter pulse. {search(route, location)}"
@@ -85,11 +87,18 @@ table kind_name(kind: Kind) -> Str {
   :stray     => "Stray reflection"
 }
 
-// Only the route can tell a break from the fiber's proper end.
+// Only the route can tell a break or a heavy loss from the fiber's proper end, and the far end from
+// a stray. Returns none for an event that the verdict doesn't name.
+pub fn role(event: Event, found: Verdict) -> Str? {
+  if event.kind() is :end and found is :broken(_) { return "Break" }
+  if event.kind() is :end and found is :heavy_loss(_, _) { return "Heavy loss" }
+  if found.has_far_end_at(event) { "Far end" } else { none }
+}
+
 pub fn title(event: Event, found: Verdict) -> Text {
-  kind = event.kind()
-  name = if kind is :end and found is :broken(_) { "Break" } else { kind_name(kind) }
-  if kind is :group { return "{event.count()} events together" }
+  (kind, named) = (event.kind(), role(event, found))
+  if kind is :group and named is none { return "{event.count()} events together" }
+  name = named else kind_name(kind)
   if event.count() > 1 { "{name}, with {event.count() - 1} more" } else { name }
 }
 
@@ -99,10 +108,10 @@ pub fn place_of(route: Route, event: Event) -> Text {
   if route.poles.is_empty() { "no poles yet" } else { place(route, route.place_of(event.at)) }
 }
 
-pub fn loss_of(event: Event) -> Text {
+pub fn loss_of(event: Event, found: Verdict) -> Text {
   match event.loss {
     :measured(measured) => if event.kind() is :ghost { "none" } else { loss(measured.loss) }
-    :total => "all"
+    :total => if found is :heavy_loss(_, _) { "too deep to measure" } else { "all" }
     :unlit => "none"
     :unknown => "not measured"
   }
@@ -115,7 +124,11 @@ pub fn reflectance_of(event: Event) -> Text {
 }
 
 // Says what an event is, and how that's known.
-pub fn explanation(event: Event) -> Text {
+pub fn explanation(event: Event, found: Verdict) -> Text {
+  if found.has_far_end_at(event) {
+    return "A spike stands out of the noise where the cable ends, and no echo explains it. So some light still gets this far."
+  }
+
   blind = paces(event.clear_at - event.at)
   match event.kind() {
     :launch => "The instrument is blinded by its own pulse for the first {blind}, so nothing there is measured."
@@ -124,6 +137,7 @@ pub fn explanation(event: Event) -> Text {
     :connector => "Its spike blinds the receiver for {blind}. The lines stay clear of that stretch, so anything hidden in it counts toward this loss.{suspicion(event)}"
     :ghost => "{event.echo.map(echo => echo_story(echo)) else ""} It takes no light, so there's nothing here to visit."
     :group => "These are within {paces(event.last_at - event.at)}, which leaves no room for a line between them, so they're reported together. A shorter pulse may part them."
+    :end if found is :heavy_loss(_, _) => "The trace falls into the noise here, which leaves no line to measure the loss by. The far end's spike shows that some light gets through."
     :end => "Only noise comes back from beyond here. {end_story(event)}"
     :stray => "This stands out of the noise, and no echo explains it. A little light may be getting through to a real reflection."
   }

@@ -46,6 +46,10 @@ test "each verdict is put into words with its own distances" {
   (found, words) = each(
     (Verdict.broken(location), "Break 40 m past B. {stretch}"),
     (
+      Verdict.heavy_loss(location, 3),
+      "Heavy loss 40 m past B. Some light still reaches the far end, so this may be a splitter, a tight bend or a crack. {stretch}",
+    ),
+    (
       Verdict.whole(location),
       "The fiber is whole. The light reaches the end of the cable, as nearly as this trace can tell.",
     ),

@@ -29,7 +29,7 @@ pub view CloseUp() {
         span={Range { from: units.to_float(it.at), to: units.to_float(it.clear_at) }}
         measured={it.measurement()}
       />
-      <p class="explanation">{wording.explanation(it)}</p>
+      <p class="explanation">{wording.explanation(it, job.verdict)}</p>
       if it.measurement() is some(measured) { <Figures measured={measured}/> }
       if it.is_too_lossy() {
         <p class="warning allowance">

@@ -74,7 +74,7 @@ view Cell(of: Event, row: Row, field: Str) {
     "distance" => "{wording.distance(of.at)}"
     "loss" => {
       if of.is_too_lossy() { <span class="badge warning">"high"</span> " " }
-      {wording.loss_of(of)}
+      {wording.loss_of(of, job.verdict)}
     }
     "reflectance" => "{wording.reflectance_of(of)}"
     else => "{row.place}"
