@@ -11,6 +11,7 @@
   --light: #ffd34d;
   --coil: #4fd1e0;
   --fault: #ff6b6b;
+  --lossy: #ffa24d;
   --ghost: #b9a0ff;
   --fit: #6ee7a8;
 }
@@ -85,7 +86,7 @@ h2 { font-size: 1.05rem; }
 /* An event has the same color wherever it's shown. */
 [data-hue] { --hue: #c9d4e5; }
 [data-hue="fault"] { --hue: var(--fault); }
-[data-hue="lossy"] { --hue: #ffa24d; }
+[data-hue="lossy"] { --hue: var(--lossy); }
 [data-hue="ghost"] { --hue: var(--ghost); }
 
 .event-number {

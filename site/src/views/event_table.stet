@@ -46,7 +46,8 @@ pub view EventTable() {
     <header>
       <h2>"Events"</h2>
       if job.survey.total_loss() is some(total) {
-        <span class="muted total">"The lit fiber loses {wording.loss(total)} in all"</span>
+        extent = if job.verdict is :heavy_loss(_, _) { "before the heavy loss" } else { "in all" }
+        <span class="muted total">"The lit fiber loses {wording.loss(total)} {extent}"</span>
       }
     </header>
     <data_table.Table table={@table} label="Events">

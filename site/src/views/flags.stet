@@ -11,7 +11,7 @@ const flag_y = 20.0
 const flag_gap = 23.0
 
 // A flag only gets its words if it has this many pixels to itself.
-const room_for_words = 72.0
+fn room_for(words: Str) -> F64 { max(72.0, 24.0 + 6.0 * F64(words.char_count())) }
 
 pub view Flags(within: Frame) {
   live shown = job.survey.events.filter(it => within.meters.has(units.to_float(it.at)))
@@ -24,7 +24,7 @@ pub view Flags(within: Frame) {
   if focus.event is some(it) and it.kind() is :ghost { <EchoArc within={within} ghost={it}/> }
   for i, it in @shown {
     x = @places.get(i) else continue
-    has_room = (@places.get(i + 1) else within.across.to + 10.0) - x >= room_for_words
+    has_room = (@places.get(i + 1) else within.across.to + 10.0) - x >= room_for(words_for(it))
     <g
       class="flag"
       class.chosen={focus.event?.number == it.number}
@@ -45,8 +45,9 @@ pub view Flags(within: Frame) {
 }
 
 fn words_for(it: Event) -> Text {
+  if wording.role(it, job.verdict) is some(role) { return role.lower_ascii() }
   match it.kind() {
-    :end => if job.verdict is :broken(_) { "break" } else { "end" }
+    :end => "end"
     :launch | :ghost | :stray => it.kind().name
     else => it.measurement().map(measured => wording.loss(measured.loss)) else ""
   }

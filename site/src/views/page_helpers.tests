@@ -25,6 +25,18 @@ pub fn paste_trace(tab: BrowserTab, text: Str = hand_made_trace()) {
   tab.click("Read the trace")
 }
 
+// These are the `five_poles` of the sketches, if they're in meters.
+pub fn paste_poles(tab: BrowserTab, headings: Str = "Pole,Distance (m),Coil (m)") {
+  tab.click("Paste poles")
+  tab.paste("A row for each pole", "{headings}\nA,0,0\nB,500,50\nC,1000,0\nD,1500,0\nE,2000,0")
+  tab.click("Use these poles")
+}
+
+pub fn share(tab: BrowserTab, item: Str) {
+  tab.click("Share")
+  tab.click(item)
+}
+
 pub fn headline(tab: BrowserTab) -> Text { tab.texts(css(".summary h2")).join("") }
 
 pub fn add_pole(tab: BrowserTab, name: Str, at: Str, coil: Str = "") {

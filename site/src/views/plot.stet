@@ -73,6 +73,7 @@ view Segment(within: Frame, line: Line, from: Int, to: Int) {
 pub fn hue(of: Event) -> Literal {
   if of.kind() is :ghost { return "ghost" }
   if of.kind() is :end and job.verdict is :broken(_) | :no_light { return "fault" }
+  if of.kind() is :end and job.verdict is :heavy_loss(_, _) { return "lossy" }
   if of.is_too_lossy() { "lossy" } else { "plain" }
 }
 

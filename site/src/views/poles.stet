@@ -5,10 +5,11 @@ import ../job
 import ../rules/units
 import ./plot
 
-// How far along the route the trace shows light.
+// How far along the route the trace shows the fiber's own light.
 live lit_until = match job.verdict {
   :broken(location) | :unclear(location) | :fades(location) | :runs_off(location) =>
     location.place.along
+  :heavy_loss(location, _) => location.place.along
   :no_light => 0
   else => job.route.length()
 }
@@ -21,6 +22,7 @@ pub view Poles(within: Frame) {
   <g class="poles" class.large={@line.height() > 60.0}>
     <path class="timber" d={@line.timber_path()}/>
     <path class="wire" d={@line.wire_path()}/>
+    if job.verdict is :heavy_loss(_, _) { <path class="wire faint" d={@line.wire_path()}/> }
     <plot.Clipped
       within={Frame { ..within, across: Range { from: within.across.from - 20.0, to: @lit_right } }}
     >
@@ -35,9 +37,10 @@ pub view Poles(within: Frame) {
   </g>
 }
 
-// Marks the break on the wire, or on the coil that it's in.
-pub view BreakMark(within: Frame) {
-  :broken(location) = job.verdict else return
+// Marks a break or a heavy loss on the wire, or on the coil that it's in.
+pub view FaultMark(within: Frame) {
+  :broken(location) | :heavy_loss(location, _) = job.verdict else return
+  is_break = job.verdict is :broken(_)
   line = PoleLine(job.route, within)
   x = within.x(units.to_float(location.place.along))
   y = if location.place.into_coil is none {
@@ -47,10 +50,10 @@ pub view BreakMark(within: Frame) {
   }
 
   <g
-    class="break-mark"
+    class={if is_break { "break-mark" } else { "loss-mark" }}
     transform="translate({x} {y}) scale({if line.height() > 60.0 { 1.4 } else { 1.0 }})"
   >
     <circle r="7"/>
-    <path d="M-2.6 -2.6l5.2 5.2m0 -5.2l-5.2 5.2"/>
+    <path d={if is_break { "M-2.6 -2.6l5.2 5.2m0 -5.2l-5.2 5.2" } else { "M0 -3.6v3.8m0 3.2v0.2" }}/>
   </g>
 }

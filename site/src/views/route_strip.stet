@@ -6,7 +6,7 @@ import ../focus
 import ../job
 import ../rules/units
 import ./plot
-import ./poles { BreakMark, Poles }
+import ./poles { FaultMark, Poles }
 
 pub const strip_height = 104.0
 
@@ -52,7 +52,7 @@ pub view RouteStrip(above: Frame, top: F64) {
     }
     <path class="ground" d="M{@whole.across.from} {@below.up.from}H{@whole.across.to}"/>
     <Poles within={@below}/>
-    <BreakMark within={@below}/>
+    <FaultMark within={@below}/>
   </plot.Clipped>
 }
 

@@ -1,12 +1,7 @@
-import test_tabs { BrowserTab, open_tab }
-import ./page_helpers { headline }
+import test_tabs { open_tab }
+import ./page_helpers { headline, share }
 
 with test_tabs
-
-fn share(tab: BrowserTab, item: Str) {
-  tab.click("Share")
-  tab.click(item)
-}
 
 test "the crew's note has the break, and the bad splice that's on the way" {
   tab = open_tab("/")

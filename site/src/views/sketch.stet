@@ -5,7 +5,7 @@ import ../rules/route { Place }
 import ../rules/units
 import ../rules/verdict { Location }
 import ../rules/wording
-import ./poles { BreakMark, Poles }
+import ./poles { FaultMark, Poles }
 
 const width = 520.0
 const ground = 140.0
@@ -33,11 +33,13 @@ pub view Sketch(location: Location) {
     class="sketch"
     viewBox="0 0 {width} 164"
     role="img"
-    aria-label="The poles near where the light ends"
+    aria-label={
+      if job.verdict is :heavy_loss(_, _) { "The poles near the heavy loss" } else { "The poles near where the light ends" }
+    }
   >
     <path class="hills" d="M-200 140V108Q-60 70 60 112T250 104T420 116T720 96V140Z"/>
     <rect class="ground" x="-200" y={ground} width={width + 400.0} height="80"/>
-    if job.verdict is :broken(_) | :unclear(_) {
+    if job.verdict is :broken(_) | :heavy_loss(_, _) | :unclear(_) {
       left = @within.x(units.to_float(location.earliest.along))
       right = @within.x(units.to_float(location.latest.along))
       <rect class="search" x={left - 3.0} y="40" width={right - left + 6.0} height={ground - 40.0}/>
@@ -47,7 +49,7 @@ pub view Sketch(location: Location) {
       <Measures within={@within} place={location.place}/>
     }
     <Poles within={@within}/>
-    <BreakMark within={@within}/>
+    <FaultMark within={@within}/>
   </svg>
 }
 
