@@ -227,3 +227,10 @@ test "a pulse width that isn't plainly given is guessed, and never misread" {
   ]
   for line in other_lines + unclear { expect pulse_under(line) is none }
 }
+
+test "writing a trace out and reading it back never changes what's known of its pulse" {
+  fiber = [connector(1000.0, 0.3, reflectance: each(-42.0, -20.0)), cut(3000.0)]
+  text = write(shoot(fiber, pulse: each(30, 300, 1000)))
+  first = read(each(text, text.cut('\n').1 else ""), pulse: each(none, 50))
+  expect read(write(first.trace)) == first
+}

@@ -89,3 +89,30 @@ test "a trace that was kept before guesses were recorded opens, and its width is
   expect headline(tab) == "The fiber ends at 1,200 m" and tab.value("Pulse in ns") == "29"
   expect warnings(tab) == (false, false)
 }
+
+fn times_shown(tab: BrowserTab, words: Str) -> Int {
+  tab.screen().split_text(words).list().size - 1
+}
+
+// Each pole makes the cable longer, so the same fall gets each verdict in turn.
+test "wherever any verdict is shown or taken away, so is the warning of a guess" {
+  set_time_limit(120s)
+  tab = open_tab("/")
+  paste_trace(tab, text: bare_trace())
+  for (at, verdict) in [
+    ("0", "The fiber ends at 1,200 m"),
+    ("900", "The fiber outruns the route"),
+    ("1200", "The fiber is whole"),
+    ("2000", "Break at P1200"),
+  ] {
+    page_helpers.add_pole(tab, "P{at}", at)
+    expect headline(tab) == verdict
+    expect times_shown(tab, warning) == times_shown(tab, verdict)
+    expect warnings(tab) == (true, true)
+    expect downloaded(tab, item: "Download the events").contains(warning)
+  }
+
+  enter_pulse(tab, "30")
+  expect times_shown(tab, warning) == 0
+  expect not downloaded(tab, item: "Download the events").contains(warning)
+}
