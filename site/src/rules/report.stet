@@ -2,11 +2,15 @@
 import csv
 import ./route { Route }
 import ./survey { Survey }
+import ./trace { Trace }
 import ./verdict { Verdict }
 import ./wording
 
-pub fn crew_note(survey: Survey, route: Route, found: Verdict) -> Text {
+pub fn crew_note(trace: Trace, survey: Survey, route: Route, found: Verdict) -> Text {
+  claim if trace.is_pulse_guessed { result.contains(wording.guess_warning) }
+
   var lines: List<Text> = ["{wording.headline(route, found)}.", wording.advice(route, found)]
+  if trace.is_pulse_guessed { lines.push(wording.guess_warning) }
   if found.end() is some(location) {
     sum = verdict.working(route, location)
     lines.push(
@@ -23,7 +27,7 @@ pub fn crew_note(survey: Survey, route: Route, found: Verdict) -> Text {
   lines.join("\n")
 }
 
-pub fn event_sheet(survey: Survey, route: Route, found: Verdict) -> Text {
+pub fn event_sheet(trace: Trace, survey: Survey, route: Route, found: Verdict) -> Text {
   var sheet = csv.Writer.for_people(',')
   sheet.write_row([
     "Number", "Event", "Fiber distance (m)", "Clear from (m)", "Loss (dB)", "Margin (dB)",
@@ -42,6 +46,9 @@ pub fn event_sheet(survey: Survey, route: Route, found: Verdict) -> Text {
       wording.place_of(route, event),
     ])
   }
+
+  // The sheet carries the verdict too, in the title of the last lit event.
+  if trace.is_pulse_guessed { sheet.write_row([wording.guess_warning]) }
 
   // Excel needs this mark to read the file as UTF-8.
   "\u{feff}{sheet.take_text()}"

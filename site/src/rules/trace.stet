@@ -10,7 +10,7 @@ pub type Nanoseconds = Int where 1 <= it <= 20_000, "must be from 1 to 20,000 ns
 pub const meters_per_nanosecond = 0.102
 
 // `start` and `spacing` are in meters. `levels` are in one-way decibels, as instruments show them.
-pub data Trace { start: F64, spacing: F64, pulse: Nanoseconds, levels: List<F64> }
+pub data Trace { start: F64, spacing: F64, pulse: Nanoseconds, is_pulse_guessed: Bool = false, levels: List<F64> }
   where spacing > 0.0 and levels.size >= min_samples
 
 pub Trace is Json
@@ -39,6 +39,11 @@ pub fn Trace.end(self) -> F64 { @meters_at(@levels.size - 1) }
 // Returns the sample that's nearest to a distance.
 pub fn Trace.index_at(self, meters: F64) -> Int {
   ((meters - @start) / @spacing).round().to_int_clamped(0, @levels.size - 1)
+}
+
+// The width, unless it's only a guess.
+pub fn Trace.known_pulse(self) -> Nanoseconds? {
+  if @is_pulse_guessed { none } else { @pulse }
 }
 
 pub fn Trace.pulse_meters(self) -> F64 { F64(@pulse) * meters_per_nanosecond }

@@ -12,7 +12,7 @@ pub const max_samples = 300_000
 pub data Unreadable { reason: Text }
 
 // A trace, and what had to be decided to read it.
-pub data Reading { trace: Trace, unit: Unit, is_pulse_guessed: Bool, is_flipped: Bool }
+pub data Reading { trace: Trace, unit: Unit, is_flipped: Bool }
 
 data Point { line: Int, distance: F64, level: F64 }
 
@@ -41,13 +41,14 @@ pub fn read(text: Str, unit: Unit? = none, pulse: Nanoseconds? = none) -> Readin
     start: first * chosen.in_meters,
     spacing: step * chosen.in_meters,
     pulse: given else 1,
+    is_pulse_guessed: given is none,
     levels: points.map(point => point.level),
   }
 
   is_flipped = is_rising(found)
   if is_flipped { found.levels = found.levels.map(level => -level) }
   if given is none { found.pulse = guess_pulse(found) }
-  Reading { trace: found, unit: chosen, is_pulse_guessed: given is none, is_flipped }
+  Reading { trace: found, unit: chosen, is_flipped }
 }
 
 fn split_header(text: Str) -> (Header, List<Point>) {
@@ -221,7 +222,8 @@ fn nanoseconds(samples: Int, of: Trace) -> Nanoseconds {
 }
 
 pub fn write(written: Trace) -> Text {
-  var text = "# Pulse width: {written.pulse} ns\nDistance (m),Level (dB)\n"
+  var text = written.known_pulse().map(pulse => "# Pulse width: {pulse} ns\n") else ""
+  text.add("Distance (m),Level (dB)\n")
   for i, level in written.levels { text.add("{written.meters_at(i).round_to(3)},{level}\n") }
 
   text

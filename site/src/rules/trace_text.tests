@@ -15,8 +15,7 @@ fn reason(text: Str) -> Text {
 
 test "what's written reads back the same" {
   written = shoot([connector(1000.0, 0.3), cut(3000.0)], pulse: 300)
-  expect read(write(written))
-    == Reading { trace: written, unit: :meters, is_pulse_guessed: false, is_flipped: false }
+  expect read(write(written)) == Reading { trace: written, unit: :meters, is_flipped: false }
 }
 
 test "columns can be separated in any usual way" {
@@ -50,7 +49,7 @@ test "otherwise the pulse is measured from the reflections" {
     shoot([connector(1000.0, 0.3, reflectance: -42.0), cut(3000.0)], pulse: pulse, port: -20.0)
   )
   reading = read(text.cut('\n').1 else "")
-  expect reading.is_pulse_guessed and (reading.trace.pulse - pulse).abs() <= pulse / 4
+  expect reading.trace.is_pulse_guessed and (reading.trace.pulse - pulse).abs() <= pulse / 4
 }
 
 test "a trace of rising loss is turned over" {
@@ -180,10 +179,7 @@ test "levels and losses both come back as levels, wherever the fiber ends" {
   expect found.trace == shot
 }
 
-fn pulse_under(header: Str) -> Int? {
-  reading = read("{header}\n{plain()}")
-  if reading.is_pulse_guessed { none } else { reading.trace.pulse }
-}
+fn pulse_under(header: Str) -> Nanoseconds? { read("{header}\n{plain()}").trace.known_pulse() }
 
 test "a comma doesn't cut the pulse width short, and a count of pulses isn't one" {
   expect pulse_under("Pulse width: 1,000 ns") == 1000

@@ -6,7 +6,13 @@ pub view Pulses() {
   if job.source is :own {
     <label class="pulses">
       <span class="muted">"Pulse in ns"</span>
-      <input inputmode="numeric" value={job.trace.pulse} on.change={job.set_pulse(value)}/>
+      // A guess is only the placeholder, so entering that same width is a change too.
+      <input
+        inputmode="numeric"
+        placeholder={if job.trace.is_pulse_guessed { "{job.trace.pulse}?" } else { "" }}
+        value={job.trace.known_pulse()}
+        on.change={if value is some(pulse) { job.set_pulse(pulse) }}
+      />
     </label>
   } else {
     <div class="pulses">

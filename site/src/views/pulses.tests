@@ -116,3 +116,22 @@ test "wherever any verdict is shown or taken away, so is the warning of a guess"
   expect times_shown(tab, warning) == 0
   expect not downloaded(tab, item: "Download the events").contains(warning)
 }
+
+test "a guess isn't shown as if it were typed, and only a real width replaces it" {
+  set_time_limit(120s)
+  tab = open_guessed()
+  expect tab.value("Pulse in ns") == "" and tab.attribute("Pulse in ns", "placeholder") == "29?"
+  for typed in ["0", "soon", ""] { enter_pulse(tab, typed) }
+  expect warnings(tab) == (true, true)
+
+  for typed in ["40", ""] { enter_pulse(tab, typed) }
+  expect tab.value("Pulse in ns") == "40" and warnings(tab) == (false, false)
+}
+
+test "a width that's entered in one tab ends the warning in another" {
+  set_time_limit(120s)
+  (tab, other) = (open_guessed(), open_tab("/"))
+  expect warnings(other) == (true, true)
+  enter_pulse(tab, "29")
+  expect warnings(other) == (false, false) and other.value("Pulse in ns") == "29"
+}

@@ -3,6 +3,7 @@ import ../job
 import ../rules/route { Pole }
 import ../rules/units { Length }
 import ../rules/wording
+import ./summary { GuessWarning }
 
 pub view RouteSettings() {
   <section class="panel stack">
@@ -32,6 +33,7 @@ pub view RouteSettings() {
     <p class="result">
       "With this route: " <strong>{wording.headline(job.route, job.verdict)}</strong>
     </p>
+    <GuessWarning/>
     if job.source is not :own {
       <small class="muted">"Changes to a sample's route last until you open another trace."</small>
     }

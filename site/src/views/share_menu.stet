@@ -10,7 +10,7 @@ import ../rules/trace_text
 action copy_note() {
   skip if running
 
-  if await Clipboard.write(report.crew_note(job.survey, job.route, job.verdict)) {
+  if await Clipboard.write(report.crew_note(job.trace, job.survey, job.route, job.verdict)) {
     toasts.show("The note is copied.", kind: :success)
   } else {
     toasts.show("This browser wouldn't copy it.", kind: :error)
@@ -26,7 +26,10 @@ pub view ShareMenu() {
     view label() { <Icon name={icons.share}/>"Share" }
     <menus.MenuItem on.click={copy_note()}>"Copy a note for the crew"</menus.MenuItem>
     <menus.MenuItem
-      on.click={download("events.csv", report.event_sheet(job.survey, job.route, job.verdict))}
+      on.click={download(
+        "events.csv",
+        report.event_sheet(job.trace, job.survey, job.route, job.verdict),
+      )}
     >
       "Download the events"
     </menus.MenuItem>

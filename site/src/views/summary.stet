@@ -16,6 +16,7 @@ pub view Summary(on.import_poles) {
       <div role="status">
         <h2>{wording.headline(job.route, job.verdict)}</h2>
         <p class="advice">{wording.advice(job.route, job.verdict)}</p>
+        <GuessWarning/>
       </div>
       if job.verdict.end() is some(location) { <Working location={location}/> }
       if job.route.poles.is_empty() {
@@ -24,6 +25,11 @@ pub view Summary(on.import_poles) {
     </div>
     if job.verdict.end() is some(location) { <Sketch location={location}/> }
   </section>
+}
+
+// This belongs beside the verdict, wherever that's shown.
+pub view GuessWarning() {
+  if job.trace.is_pulse_guessed { <p class="warning guess">{wording.guess_warning}</p> }
 }
 
 view Working(location: Location) {

@@ -149,7 +149,7 @@ fn summary_of(reading: Reading) -> Text {
   length = wording.paces(found.distance_at(count - 1))
   var words = "{count.with_commas()} points in {reading.unit.name}, out to {length}."
   words.add(
-    if reading.is_pulse_guessed {
+    if found.is_pulse_guessed {
       " The pulse is guessed to be {found.pulse} ns, so enter it if you know it."
     } else {
       " The pulse is {found.pulse} ns."
