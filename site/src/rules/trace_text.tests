@@ -103,6 +103,7 @@ test "the unit in the distance's heading is used" {
     ("Distance (mi),Level (dB)", 1609.344),
     ("Distance (kft),Level (dB)", 304.8),
     ("Position (ft),Level", 0.3048),
+    ("Distance (yards),Level (dB)", 0.9144),
   )
   expect sketches.headline(read(written_in(heading, size)).trace) == "Break 150 m past C"
 }

@@ -1,4 +1,6 @@
 import test_tabs { css, open_tab }
+import ../rules/sketches { Sketch }
+import ../rules/trace_text
 import ./page_helpers { headline, paste_trace }
 
 with test_tabs
@@ -100,4 +102,19 @@ test "pasted poles are kept just when the page doesn't warn that they won't be" 
   tab.click("Use these poles")
   paste_trace(tab)
   expect (headline(tab) == "Break 120 m past Bridge") == not was_warned
+}
+
+test "poles in yards aren't read as meters, and nor are their coils" {
+  set_time_limit(120s)
+  tab = open_tab("/")
+  paste_trace(tab, text: trace_text.write(Sketch { pulse: 30, end: 1200.0 }.trace()))
+  tab.click("Paste poles")
+  tab.paste(
+    "A row for each pole",
+    "Pole,Distance (yd),Coil\nA,0,0\nB,500,50\nC,1000,0\nD,1500,0\nE,2000,0",
+  )
+  expect tab.texts(css(".columns"))
+    == ["The distances are from “Distance (yd)”, in yards. The coils are from “Coil”, in yards."]
+  tab.click("Use these poles")
+  expect headline(tab) == "Break 240 m past C"
 }

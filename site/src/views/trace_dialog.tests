@@ -29,6 +29,8 @@ test "the preview follows the text and the settings" {
   tab.type("Distances are in", "feet")
   tab.type("Pulse width in ns", "30")
   expect tab.texts(css(".outcome")) == ["800 points in feet, out to 487 m. The pulse is 30 ns."]
+  tab.type("Distances are in", "yards")
+  expect tab.has_text(css(".outcome"), "800 points in yards, out to 1,461 m.")
   tab.type("Distances are in", "kilofeet")
   expect tab.has_text(css(".outcome"), "800 points in kilofeet, out to 487,070 m.")
   tab.type("Distances are in", "miles")
