@@ -139,6 +139,24 @@ test "a comma before three digits is a decimal mark in any large unit" {
   expect read("Pole;Distance ({word})\nA;1,250").poles[0].at == units.length(meters)
 }
 
+test "a comma before three digits is refused in any small unit" {
+  (word, size, _) = unit_words[each(0..unit_words.size)]
+  text = each("Pole;Distance ({word})\nA;1,250", "Pole;Distance;Coil ({word})\nA;0;1,250")
+  expect reason(text).ends_with("Leave out the comma.") == (size <= 1.0)
+}
+
+test "a yard that's a place isn't taken for the unit" {
+  (heading, at) = each(
+    ("Distance from yard", 100.0),
+    ("Distance from the yard", 100.0),
+    ("Distance from rail yard in feet", 30.5),
+    ("Yard distance (ft)", 30.5),
+    ("Distance from the yard in yards", 91.4),
+    ("Distance from mile post (yard)", 91.4),
+  )
+  expect read("Pole;{heading}\nA;100").poles[0].at == units.length(at)
+}
+
 test "a row of totals isn't one more pole" {
   expect headline_for("Pole,Span,Coil", "A,0,0 B,500,50 C,650,0 Total,1150,50")
     == "The fiber is whole"

@@ -190,7 +190,7 @@ test "a comma doesn't cut the pulse width short, and a count of pulses isn't one
 const other_lines: List<Text> = [
   "Pulses averaged: 16", "Pulse count,4096", "Pulse period: 15 us", "Pulse mode: auto",
   "Customer: Pulse Networks, 12 High St", "Pulse: auto, Wavelength: 1550 nm",
-  "Pulse length: 10 m", "Impulse test 2", "Pulse width: auto, Averages: 64",
+  "Pulse length: 10 m", "Pulse length: 11 yd", "Impulse test 2", "Pulse width: auto, Averages: 64",
 ]
 
 test "a pulse width is read in any usual spelling, whatever else mentions a pulse" {
