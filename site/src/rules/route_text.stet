@@ -266,6 +266,7 @@ fn may_be_length(heading: Str) -> Bool {
 table coil_unit_beside(distance_unit: Unit) -> Unit {
   :meters or :kilometers       => :meters
   :feet or :kilofeet or :miles => :feet
+  :yards                       => :yards
 }
 
 fn column_with(headings: [Text], words: [Str], except: List<Int?> = []) -> Int? {
@@ -307,7 +308,9 @@ fn pole_from(row: [Text], layout: Layout, number: Int, walked: F64) -> Pole {
 
 fn meters_in(cell: Str, unit: Unit, what: Str, number: Int) -> F64 {
   // A guess could put a pole a thousand times too near.
-  if cell.cut(',') is (_, some(decimals)) and decimals.size == 3 and unit is :meters | :feet {
+  if cell.cut(',') is (_, some(decimals))
+      and decimals.size == 3
+      and unit is :meters | :feet | :yards {
     fail Unreadable {
       reason: "“{cell}” in row {number} could be read in two ways. Leave out the comma.",
     }

@@ -24,6 +24,7 @@ pub table Unit | in_meters: F64 {
   meters       | 1.0
   kilometers   | 1000.0
   feet         | 0.3048
+  yards        | 0.9144
   kilofeet     | 304.8
   miles        | 1609.344
 }
@@ -32,6 +33,7 @@ table unit_called(word: Str) -> Unit? {
   "m" or "meters" or "metres"          => :meters
   "km" or "kilometers" or "kilometres" => :kilometers
   "ft" or "feet"                       => :feet
+  "yd" or "yds" or "yards"             => :yards
   "kft" or "kilofeet"                  => :kilofeet
   "mi" or "mile" or "miles"            => :miles
   else                                 => none
@@ -46,7 +48,15 @@ pub fn words_in(heading: Str) -> List<Text> {
 // One in brackets comes first, as in "Distance from mile post (ft)".
 pub fn unit_named_in(heading: Str) -> Unit? {
   bracketed = heading.replace("[", "(")
-  words_in("{bracketed.cut('(').1 else ""} {heading}").filter_map(word => unit_called(word)).first()
+  unit_among(words_in(bracketed.cut('(').1 else "")) else unit_among(words_in(heading))
+}
+
+// "Yard" comes last, since it's also a place, as in "Yard distance in feet" or "From the yard".
+fn unit_among(words: [Text]) -> Unit? {
+  if words.filter_map(word => unit_called(word)).first() is some(unit) { return unit }
+  at = try words.find_last_where(word => word == "yard")
+  is_place = (words.get(at - 1) else "") is "from" | "to" | "at" | "the"
+  if is_place { none } else { :yards }
 }
 
 // Reads a number that may have a decimal comma, quotes or a typeset minus sign.
