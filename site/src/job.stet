@@ -87,7 +87,9 @@ pub fn forget_own() {
 // A sample is shot again. The person's own trace is only read again, as if it had this pulse.
 pub fn set_pulse(pulse: Nanoseconds) {
   if @source is :own {
-    @saved.change(it => if edit it.trace is some(own) { (own.pulse, own.is_pulse_guessed) = (pulse, false) })
+    @saved.change(it => if edit it.trace is some(own) {
+      (own.pulse, own.is_pulse_guessed) = (pulse, false)
+    })
   } else {
     @sample_pulse = pulse
   }

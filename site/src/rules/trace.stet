@@ -10,8 +10,13 @@ pub type Nanoseconds = Int where 1 <= it <= 20_000, "must be from 1 to 20,000 ns
 pub const meters_per_nanosecond = 0.102
 
 // `start` and `spacing` are in meters. `levels` are in one-way decibels, as instruments show them.
-pub data Trace { start: F64, spacing: F64, pulse: Nanoseconds, is_pulse_guessed: Bool = false, levels: List<F64> }
-  where spacing > 0.0 and levels.size >= min_samples
+pub data Trace {
+  start: F64,
+  spacing: F64,
+  pulse: Nanoseconds,
+  is_pulse_guessed: Bool = false,
+  levels: List<F64>,
+} where spacing > 0.0 and levels.size >= min_samples
 
 pub Trace is Json
 

@@ -13,8 +13,7 @@ pub type Verdict =
   // The light stops before the launch's blind stretch is over.
   | no_light
   | broken(Location)
-  // The trace falls as at a break, but the event with the number `far_end` shows that light gets
-  // by.
+  // The trace falls as at a break, but the event numbered `far_end` shows that light gets by.
   | heavy_loss(location: Location, far_end: Int)
   | whole(Location)
   // The light stops among events that can't be separated, and the far end is one of them.
@@ -224,7 +223,7 @@ pub fn judge(trace: Trace, survey: Survey, route: Route) -> Verdict {
   if survey.ending is :fades { :fades(location) } else { :runs_off(location) }
 }
 
-// Returns the last event that has a stray at the cable's end. Any before it can't be the end.
+// Returns the event that has a stray at the cable's end. If several do, the glass ends at the last.
 fn far_end(trace: Trace, survey: Survey, route: Route) -> Event? {
   claim (result is none) == every event in survey.events {
     every stray in event.strays { not is_cable_end(stray, trace, route) }

@@ -77,7 +77,8 @@ pub fn advice(route: Route, found: Verdict) -> Text {
 }
 
 // This goes with any verdict that rests on a guessed pulse.
-pub const guess_warning = "The pulse width is a guess, so this may be wrong. Enter it if you know it."
+pub const guess_warning =
+  "The pulse width is a guess, so this may be wrong. Enter it if you know it."
 
 table kind_name(kind: Kind) -> Str {
   :launch    => "Launch"

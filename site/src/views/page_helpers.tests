@@ -28,7 +28,10 @@ pub fn paste_trace(tab: BrowserTab, text: Str = hand_made_trace()) {
 // These are the `five_poles` of the sketches.
 pub fn paste_poles(tab: BrowserTab) {
   tab.click("Paste poles")
-  tab.paste("A row for each pole", "Pole,Distance (m),Coil (m)\nA,0,0\nB,500,50\nC,1000,0\nD,1500,0\nE,2000,0")
+  tab.paste(
+    "A row for each pole",
+    "Pole,Distance (m),Coil (m)\nA,0,0\nB,500,50\nC,1000,0\nD,1500,0\nE,2000,0",
+  )
   tab.click("Use these poles")
 }
 

@@ -54,6 +54,8 @@ pub view FaultMark(within: Frame) {
     transform="translate({x} {y}) scale({if line.height() > 60.0 { 1.4 } else { 1.0 }})"
   >
     <circle r="7"/>
-    <path d={if is_break { "M-2.6 -2.6l5.2 5.2m0 -5.2l-5.2 5.2" } else { "M0 -3.6v3.8m0 3.2v0.2" }}/>
+    <path
+      d={if is_break { "M-2.6 -2.6l5.2 5.2m0 -5.2l-5.2 5.2" } else { "M0 -3.6v3.8m0 3.2v0.2" }}
+    />
   </g>
 }

@@ -34,7 +34,11 @@ pub view Sketch(location: Location) {
     viewBox="0 0 {width} 164"
     role="img"
     aria-label={
-      if job.verdict is :heavy_loss(_, _) { "The poles near the heavy loss" } else { "The poles near where the light ends" }
+      if job.verdict is :heavy_loss(_, _) {
+        "The poles near the heavy loss"
+      } else {
+        "The poles near where the light ends"
+      }
     }
   >
     <path class="hills" d="M-200 140V108Q-60 70 60 112T250 104T420 116T720 96V140Z"/>
