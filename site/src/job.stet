@@ -2,9 +2,10 @@
 import json { Json }
 import storage
 import extra/undo
-import ./rules/route as routes { Pole, Route, Slack }
+import ./rules/route as routes { Pole, Route }
 import ./rules/samples { Sample, Site }
 import ./rules/survey { Survey }
+import ./rules/ties { Slack }
 import ./rules/trace { Nanoseconds, Trace }
 import ./rules/verdict as verdicts
 

@@ -4,17 +4,16 @@
 // fiber winds inside it and it sags between poles. Route is what a person walks, which leaves out
 // the spare cable that's coiled on the poles.
 import json { Json }
+import ./ties { Cable, Point, Slack, Ties }
 import ./units { Length, Meters }
 
 // `at` is the route distance from the instrument, and `coil` is the spare cable kept on the pole.
-pub data Pole { name: Text, at: Length, coil: Length = 0, note: Text = "" }
+// `tie` is the fiber distance of its closure, if that's known.
+pub data Pole { name: Text, at: Length, coil: Length = 0, note: Text = "", tie: Length? = none }
 pub Pole is Json
 
-// How much longer the fiber is than the cable, in percent.
-pub type Percent = Decimal(2)
-pub type Slack = Percent where 0 <= it <= 10, "must be from 0 to 10%"
-
-pub type Route { pub readonly poles: List<Pole>, pub slack: Slack }
+// `slack` applies past the last tie in use.
+pub type Route { pub readonly poles: List<Pole>, pub readonly ties: Ties, pub slack: Slack }
   claim every later in 0..@poles.size {
     every earlier in 0..later { @poles[earlier].at <= @poles[later].at }
   }
@@ -23,7 +22,23 @@ pub fn Route.new(take poles: List<Pole> = [], slack: Slack = 0) -> Route {
   claim is_permutation(result.poles, old poles) and result.slack == slack
 
   poles.sort_by(pole => pole.at)
-  Route { poles, slack }
+  Route { ties: ties_on(poles), poles, slack }
+}
+
+fn ties_on(poles: [Pole]) -> Ties {
+  var found = Ties(), spare: Meters = 0
+  for index, pole in poles {
+    if pole.tie is some(fiber) {
+      // A launch lead ends in its connector, and the cable in its terminal.
+      is_at_end = pole.at == 0 or index == poles.size - 1
+      depth = if is_at_end { pole.coil } else { pole.coil.div(2, :down) }
+      found.add(index, Point { cable: pole.at + spare + depth, fiber })
+    }
+
+    spare += pole.coil
+  }
+
+  found
 }
 
 // `passed` counts the poles that are behind the place, coils and all. If the place is inside the
@@ -49,21 +64,20 @@ pub fn Route.cable_length(self) -> Meters {
   @length() + @spare_cable()
 }
 
-pub fn Route.cable_for(self, fiber: Length) -> Length {
-  // The answer is the nearest tenth of a meter.
-  claim 2 * (result.units * (10_000 + @slack.units) - fiber.units * 10_000).abs()
-    <= 10_000 + @slack.units
-  claim result <= fiber
+pub fn Route.cable_for(self, fiber: Length) -> Cable {
+  // With no tie in use, only the slack comes off, and the answer is the nearest tenth of a meter.
+  claim if @ties.used.is_empty() {
+    2 * (result.units * (10_000 + @slack.units) - fiber.units * 10_000).abs()
+        <= 10_000 + @slack.units
+      and result <= fiber
+  }
 
-  stretch = 10_000 + @slack.units
-  Meters.units((fiber.units * 10_000 + stretch / 2) / stretch)
+  @ties.cable_for(fiber, @slack)
 }
 
-pub fn Route.fiber_for(self, cable: Meters) -> F64 {
-  units.to_float(cable) * F64(10_000 + @slack.units) / 10_000.0
-}
+pub fn Route.fiber_for(self, cable: Meters) -> F64 { @ties.fiber_for(cable, @slack) }
 
-pub fn Route.place_of_cable(self, cable: Length) -> Place {
+pub fn Route.place_of_cable(self, cable: Cable) -> Place {
   // Every meter of cable is either walked or coiled, and never both.
   claim result.passed <= @poles.size
   claim cable == result.along + coiled(@poles[..result.passed]) + (result.into_coil else 0)
@@ -111,7 +125,7 @@ pub fn Route.place_of(self, fiber: Length) -> Place {
 }
 
 // More cable never leads back along the route, and never leads on by more than its own length.
-pub proof fn places_keep_their_order(route: Route, near: Length, far: Length) {
+pub proof fn places_keep_their_order(route: Route, near: Cable, far: Cable) {
   require near <= far
   claim 0 <= route.place_of_cable(far).along - route.place_of_cable(near).along <= far - near
 }

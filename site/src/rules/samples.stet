@@ -1,7 +1,8 @@
 // The generated jobs. Each is a line of poles, with a fiber strung along it.
 import random
-import ./route { Pole, Route, Slack }
+import ./route { Pole, Route }
 import ./simulator { Cause, Feature, Fiber, Shot }
+import ./ties { Slack }
 import ./trace { Nanoseconds, Trace }
 import ./units
 
