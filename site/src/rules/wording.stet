@@ -2,6 +2,7 @@
 import ./echoes { Echo }
 import ./events { Event, Kind }
 import ./route { Place, Route }
+import ./ties { Percent }
 import ./units { Decibels, Meters }
 import ./verdict { Location, Verdict }
 
@@ -21,6 +22,13 @@ pub fn figure(decibels: Decibels, places: Int = 2) -> Text {
 }
 
 pub fn loss(decibels: Decibels) -> Text { "{figure(decibels)} dB" }
+
+pub fn percent(share: Percent) -> Text { "{if share < 0 { "−" } else { "" }}{share.abs()}%" }
+
+// A term of the working. Taking off a negative slack adds to the length.
+pub fn taken_off(meters: Int) -> Text {
+  "{if meters < 0 { "+" } else { "−" }} {meters.abs().with_commas()} m"
+}
 
 pub fn place(route: Route, spot: Place) -> Text {
   (behind, ahead) = (route.poles.get(spot.passed - 1), route.poles.get(spot.passed))

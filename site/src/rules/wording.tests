@@ -15,6 +15,8 @@ fn searching(from: units.Length, to: units.Length) -> Text {
 
 expect distance(1234.5) == "1,234.5 m" and distance(12) == "12 m" and paces(1234.5) == "1,235 m"
 expect loss(-0.114) == "−0.11 dB" and loss(-0.004) == "0.00 dB" and loss(1.1) == "1.10 dB"
+expect percent(2) == "2.00%" and percent(-0.05) == "−0.05%" and percent(0) == "0.00%"
+expect taken_off(1255) == "− 1,255 m" and taken_off(0) == "− 0 m" and taken_off(-5) == "+ 5 m"
 
 test "a place is named from the pole behind it" {
   names = [4.0, 10.0, 55.0, 99.8, 115.0, 130.0, 170.0, 300.0].map(

@@ -25,13 +25,13 @@ pub fn paste_trace(tab: BrowserTab, text: Str = hand_made_trace()) {
   tab.click("Read the trace")
 }
 
-// These are the `five_poles` of the sketches.
-pub fn paste_poles(tab: BrowserTab) {
+// Unless others are given, these are the `five_poles` of the sketches.
+pub fn paste_poles(
+  tab: BrowserTab,
+  text: Str = "Pole,Distance (m),Coil (m)\nA,0,0\nB,500,50\nC,1000,0\nD,1500,0\nE,2000,0",
+) {
   tab.click("Paste poles")
-  tab.paste(
-    "A row for each pole",
-    "Pole,Distance (m),Coil (m)\nA,0,0\nB,500,50\nC,1000,0\nD,1500,0\nE,2000,0",
-  )
+  tab.paste("A row for each pole", text)
   tab.click("Use these poles")
 }
 

@@ -6,13 +6,26 @@ import extra/data_table
 import extra/data_table/grid
 import ../job
 import ../rules/route { Pole }
+import ../rules/ties { Percent }
 import ../rules/units { Length, Meters }
 import ../rules/wording
 
 type Name = Text where not it.is_blank(), "can't be blank"
 
 // `position` is the pole's place in the route, and `fiber` is how far the light goes to reach it.
-data Row { position: Int, name: Name, at: Length, coil: Length?, fiber: Meters, note: Text }
+// `slack` is what its tie implies.
+data Row {
+  position: Int,
+  name: Name,
+  at: Length,
+  coil: Length?,
+  fiber: Meters,
+  tie: Length?,
+  slack: Percent? = none,
+  is_misfit: Bool = false,
+  note: Text,
+}
+
 Row is fields.Fields
 
 fn rows_of(line: route.Route) -> List<Row> {
@@ -24,10 +37,15 @@ fn rows_of(line: route.Route) -> List<Row> {
       at: pole.at,
       coil: if pole.coil > 0 { pole.coil } else { none },
       fiber: units.length(line.fiber_for(pole.at + spare).round()),
+      tie: pole.tie,
       note: pole.note,
     })
 
     spare += pole.coil
+  }
+
+  for tie in line.ties.used + line.ties.misfits {
+    (rows[tie.pole].slack, rows[tie.pole].is_misfit) = (tie.implied_slack(), not tie.fits())
   }
 
   rows
@@ -44,6 +62,7 @@ fn apply(edits: [grid.Edit<Row>]) {
       at: row.at,
       coil: row.coil else 0,
       note: row.note,
+      tie: row.tie,
     }
   }
 
@@ -63,17 +82,25 @@ fn focus_in_place() {
 }
 
 pub view PoleTable(on.import_poles) {
+  // The table only fits its panel if there's no "not used" to make room for.
+  live slack_width: data_table.Width = if job.route.ties.misfits.is_empty() { 96 } else { 172 }
   live columns = [
     data_table.column("name", "Pole", sortable: false, width: 104),
     data_table.column("at", "Route", sortable: false, width: 96),
     data_table.column("coil", "Coil", sortable: false, width: 80),
     data_table.column("fiber", "Fiber", sortable: false, width: 96),
-    data_table.column("note", "Note", sortable: false, width: 190),
+    data_table.column("tie", "Tie", sortable: false, width: 96),
+    data_table.column("slack", "Slack", sortable: false, width: @slack_width),
+    data_table.column("note", "Note", sortable: false, width: 140),
   ]
   live rows = rows_of(job.route)
   live table =
     data_table.table(@rows, row => "{row.position}", @columns, is_paged: false, selectable: true)
-  live cursor = grid.cursor(@table, can_edit: (_, field) => field != "fiber", on.edit: apply(value))
+  live cursor = grid.cursor(
+    @table,
+    can_edit: (_, field) => field is not "fiber" | "slack",
+    on.edit: apply(value),
+  )
 
   // A tick belongs to a position, which another pole may take when the route changes.
   task drop_ticks {
@@ -107,7 +134,10 @@ pub view PoleTable(on.import_poles) {
       empty="There are no poles yet. Paste a table of them, or add them one at a time."
       style.max-height="23rem"
     >
-      view cell(row, field) { "{text_of(row, field)}" }
+      view cell(row, field) {
+        if field == "slack" and row.is_misfit { <span class="badge warning">"not used"</span> " " }
+        "{text_of(row, field)}"
+      }
     </grid.Grid>
   </section>
 }
@@ -118,6 +148,8 @@ fn text_of(row: Row, field: Str) -> Text {
     "at" => wording.distance(row.at)
     "coil" => row.coil.map(coil => wording.distance(coil)) else ""
     "fiber" => wording.distance(row.fiber)
+    "tie" => row.tie.map(tie => wording.distance(tie)) else ""
+    "slack" => row.slack.map(slack => wording.percent(slack)) else ""
     else => row.note
   }
 }

@@ -27,6 +27,7 @@ pub view RouteSettings() {
       </label>
       <small id="slack-hint" class="muted">
         "How much longer the fiber is for its twist inside the cable and its sag, often 1 to 3%."
+        if not job.route.ties.used.is_empty() { " It only applies past the last tie in use." }
       </small>
     </div>
     <NewPole/>

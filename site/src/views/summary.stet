@@ -37,8 +37,8 @@ view Working(location: Location) {
 
   <dl class="working">
     <div><dt>"of fiber"</dt><dd>"{sum.fiber.with_commas()} m"</dd></div>
-    <div><dt>"of slack"</dt><dd>"− {sum.slack.with_commas()} m"</dd></div>
-    <div class="coils"><dt>"in spare coils"</dt><dd>"− {sum.coils.with_commas()} m"</dd></div>
+    <div><dt>"of slack"</dt><dd>{wording.taken_off(sum.slack)}</dd></div>
+    <div class="coils"><dt>"in spare coils"</dt><dd>{wording.taken_off(sum.coils)}</dd></div>
     <div><dt>"along the route"</dt><dd>"= {sum.route.with_commas()} m"</dd></div>
   </dl>
 }
