@@ -11,11 +11,13 @@ pub fn crew_note(trace: Trace, survey: Survey, route: Route, found: Verdict) -> 
 
   var lines: List<Text> = ["{wording.headline(route, found)}.", wording.advice(route, found)]
   if trace.is_pulse_guessed { lines.push(wording.guess_warning) }
+  if wording.misfit_warning(route) is some(warning) { lines.push(warning) }
   if found.end() is some(location) {
     sum = verdict.working(route, location)
     lines.push(
       "That's {sum.fiber.with_commas()} m of fiber, and {sum.route.with_commas()} m along the route."
     )
+    if wording.tied_at(route, location) is some(tied) { lines.push(tied) }
   }
 
   for event in survey.events.filter(it => it.is_too_lossy()) {

@@ -84,6 +84,25 @@ pub fn advice(route: Route, found: Verdict) -> Text {
   }
 }
 
+// Names the last tie in use at or before the place, and the first after it.
+pub fn tied_at(route: Route, location: Location) -> Text? {
+  (used, passed) = (route.ties.used[..], route.ties.passed(location.fiber))
+  if used.is_empty() { return none }
+  around = used[max(0, passed - 1)..min(passed + 1, used.size)]
+  "Tied at {around.map(tie => route.poles[tie.pole].name).join(" and ")}."
+}
+
+pub fn misfit_warning(route: Route) -> Text? {
+  first = try route.ties.misfits.first()
+  others = match route.ties.misfits.size - 1 {
+    0 => ""
+    1 => " Nor is 1 other tie."
+    count => " Nor are {count.with_commas()} other ties."
+  }
+
+  "The tie at {route.poles[first.pole].name} doesn't fit the route, so it isn't used.{others}"
+}
+
 // This goes with any verdict that rests on a guessed pulse.
 pub const guess_warning =
   "The pulse width is a guess, so this may be wrong. Enter it if you know it."

@@ -1,4 +1,5 @@
 import ./route { Pole }
+import ./tied_lines { both_ties, long_route }
 import ./verdict { Estimate }
 
 fn lane() -> Route {
@@ -78,4 +79,26 @@ test "each verdict is put into words with its own distances" {
   )
 
   expect "{headline(lane(), found)}. {advice(lane(), found)}" == words
+}
+
+fn tied_at_fiber(line: Route, fiber: units.Length) -> Text? {
+  tied_at(line, verdict.locate(line, Estimate { from: fiber, likely: fiber, to: fiber }))
+}
+
+test "the ties in use on each side of a place are named" {
+  line = long_route(tied: both_ties[..] + [("D", 99), ("E", 20_600)])
+  expect tied_at_fiber(line, 5201.9) == "Tied at B."
+  expect tied_at_fiber(line, 5202) == "Tied at B and C."
+  expect tied_at_fiber(line, 10_455) == "Tied at C and E."
+  expect tied_at_fiber(line, 20_600) == "Tied at E."
+  expect tied_at_fiber(long_route(tied: [("D", 99)]), 5202) is none
+}
+
+test "the first tie that doesn't fit is named, and the others are counted" {
+  first = "The tie at B doesn't fit the route, so it isn't used."
+  expect misfit_warning(long_route(tied: both_ties)) is none
+  expect misfit_warning(long_route(tied: [("B", 9), ("C", 10_455)])) == first
+  expect misfit_warning(long_route(tied: [("B", 9), ("D", 9)])) == "{first} Nor is 1 other tie."
+  expect misfit_warning(long_route(tied: [("B", 9), ("C", 9), ("E", 9)]))
+    == "{first} Nor are 2 other ties."
 }

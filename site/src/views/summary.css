@@ -22,7 +22,7 @@
 }
 
 .advice { margin: 0.3rem 0 0; font-size: 1.02rem; }
-.guess { margin: 0.3rem 0 0; }
+.tied, .guess, .misfit { margin: 0.3rem 0 0; }
 
 .working { display: flex; flex-wrap: wrap; gap: 0.4rem clamp(0.6rem, 2vw, 1.1rem); margin: 0; }
 .working div { display: flex; flex-direction: column-reverse; align-items: end; }

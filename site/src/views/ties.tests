@@ -2,7 +2,7 @@ import test_tabs { BrowserTab, css, open_tab }
 import ../rules/tied_lines { long_trace }
 import ../rules/trace { Trace }
 import ../rules/trace_text
-import ./page_helpers { headline, paste_poles, paste_trace, pole_column }
+import ./page_helpers { headline, paste_poles, paste_trace, pole_column, share }
 
 with test_tabs
 
@@ -33,6 +33,14 @@ fn type_cell(tab: BrowserTab, pole: Str, column: Int, typed: Str) {
 
 fn working(tab: BrowserTab) -> Text { tab.texts(css(".working dd")).join(" ") }
 
+// The headline, and each sentence under it.
+fn verdict(tab: BrowserTab) -> List<Text> { tab.texts(css(".summary [role=status] > *")) }
+
+fn note(tab: BrowserTab) -> List<Text> {
+  share(tab, "Copy a note for the crew")
+  (tab.copied() else panic("nothing was copied")).lines().map(line => copy line)
+}
+
 test "a tie on the launch lead can imply a negative slack, and the working then has a plus" {
   set_time_limit(120s)
   tab = open_job(long_trace(1495))
@@ -48,6 +56,17 @@ test "a tie on the launch lead can imply a negative slack, and the working then 
   expect headline(tab) == "Break 995 m past A"
 }
 
+const misfit = "The tie at B doesn't fit the route, so it isn't used."
+
+test "with no working, the ties in use aren't named, but one that doesn't fit still is" {
+  set_time_limit(120s)
+  tab = open_job(long_trace(25_000))
+  type_cell(tab, "B", tie_column, "5700")
+  type_cell(tab, "C", tie_column, "10455")
+  expect headline(tab) == "The trace ends before the fiber does"
+  expect verdict(tab)[2..] == [misfit] and note(tab)[2..] == [misfit]
+}
+
 test "a tie that doesn't fit is marked, and is judged afresh after every change" {
   set_time_limit(120s)
   tab = open_job(spliced())
@@ -56,8 +75,12 @@ test "a tie that doesn't fit is marked, and is judged afresh after every change"
   expect pole_column(tab, tie_column) == ["", "5,700 m", "10,455 m", "", ""]
   expect pole_column(tab, slack_column) == ["", "not used 11.76%", "2.50%", "", ""]
   expect headline(tab) == "Break 1,000 m past C"
+  expect verdict(tab)[2..] == ["Tied at C.", misfit]
+  expect note(tab)[2..]
+    == [misfit, "That's 11,455 m of fiber, and 11,000 m along the route.", "Tied at C."]
 
   type_cell(tab, "B", route_column, "5500")
+  expect verdict(tab)[2..] == ["Tied at C."] and not note(tab).has(misfit)
   expect pole_column(tab, slack_column) == ["", "1.79%", "3.37%", "", ""]
 
   type_cell(tab, "B", route_column, "5000")
