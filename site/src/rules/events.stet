@@ -99,6 +99,19 @@ pub fn Event.kind(self) -> Kind {
   if @loss is :unlit { :stray } else { :connector }
 }
 
+// Only a lone event that's really out on the fiber can be at a pole.
+pub fn Event.can_be_tied(self) -> Bool {
+  claim if @kind() is :launch | :ghost | :group { not result }
+  claim if @kind() is :splice | :gainer | :connector | :stray { result }
+
+  @count() == 1 and @cluster.marks[0].shape is not :launch and @kind() is not :ghost
+}
+
+// Whether it begins within a sample and half a pulse of this distance.
+pub fn Event.begins_near(self, fiber: Length, trace: Trace) -> Bool {
+  (@at - fiber).abs() <= units.length(trace.spacing + trace.pulse_meters() / 2.0)
+}
+
 // The most that this event should lose. The limits for each part are those of TIA-568.
 pub fn Event.allowance(self) -> Decibels { @cluster.marks.sum(mark => allowance_for(mark.shape)) }
 

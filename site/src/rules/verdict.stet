@@ -3,6 +3,7 @@ import ./darkness
 import ./events { Event }
 import ./route { Place, Route, fibers_keep_their_order }
 import ./survey { Survey }
+import ./ties { Tie }
 import ./trace { Trace, distances_keep_their_order }
 import ./units { Length }
 
@@ -38,6 +39,52 @@ pub fn tolerance(trace: Trace, fiber: Length) -> Length {
   units.length(trace.spacing + trace.pulse_meters() / 2.0 + 0.002 * units.to_float(fiber))
 }
 
+// How far off a distance may be, this far past a confirmed tie: a sample and half a pulse for each
+// of the two, and 0.2% of the fiber between them.
+fn tied_tolerance(trace: Trace, past: Length) -> Length {
+  claim if trace.spacing <= 1000.0 {
+    (
+      F64(result.units) / 10.0
+        - (2.0 * trace.spacing + 0.102 * F64(trace.pulse) + F64(past.units) / 5000.0)
+    ).abs() <= 0.06
+  }
+
+  units.length(2.0 * trace.spacing + trace.pulse_meters() + 0.002 * units.to_float(past))
+}
+
+// Whether this trace shows the tie's closure too, before the fall.
+spec fn is_confirmed(tie: Tie, trace: Trace, survey: Survey, end: Event) -> Bool {
+  any event in survey.events {
+    event.number < end.number and event.can_be_tied() and event.begins_near(tie.at.fiber, trace)
+  }
+}
+
+// How much is searched on each side of the event at which the light stops.
+fn search_tolerance(trace: Trace, survey: Survey, route: Route, end: Event) -> Length {
+  spec usual = tolerance(trace, end.last_at)
+  spec used = route.ties.used[..]
+
+  // No tie widens the search, and only one that's confirmed narrows it.
+  claim result <= usual
+  claim if every tie in used { not is_confirmed(tie, trace, survey, end) } { result == usual }
+
+  // It goes by the last that's confirmed.
+  claim every index, tie in used {
+    if is_confirmed(tie, trace, survey, end) and every later in index + 1..used.size {
+      not is_confirmed(used[later], trace, survey, end)
+    } {
+      result == min(usual, tied_tolerance(trace, max(0, end.last_at - tie.at.fiber)))
+    }
+  }
+
+  untied = tolerance(trace, end.last_at)
+  confirmed = route.ties.used.last_where(tie => survey.events.any(event => {
+    event.number < end.number and event.begins_near(tie.at.fiber, trace) and event.can_be_tied()
+  })) else return untied
+
+  min(untied, tied_tolerance(trace, max(0, end.last_at - confirmed.at.fiber)))
+}
+
 // Where something is along the fiber: most likely at `likely`, and surely from `from` to `to`.
 pub data Estimate { from: Length, likely: Length, to: Length }
 
@@ -66,8 +113,8 @@ pub proof fn search_covers_the_fault(route: Route, estimate: Estimate, fault: Le
 }
 
 // Judges a fiber whose light may have stopped anywhere in the estimate. Its likely end may be as
-// far on as `reached`.
-fn judge_end(route: Route, estimate: Estimate, reached: Length) -> Verdict {
+// far on as `reached`. The crew is sent to `location`.
+fn judge_end(route: Route, estimate: Estimate, reached: Length, location: Location) -> Verdict {
   // A fiber is broken just when it has to stop short of the cable's end, coils and all.
   claim (result is :broken(_))
     == (route.length() > 0 and route.cable_for(estimate.to) < route.cable_length())
@@ -76,7 +123,6 @@ fn judge_end(route: Route, estimate: Estimate, reached: Length) -> Verdict {
   claim if result is :whole(_) { route.cable_for(reached) >= route.cable_length() }
 
   if route.length() == 0 { return :no_route(estimate.likely) }
-  location = locate(route, estimate)
   if route.cable_for(estimate.to) < route.cable_length() { return :broken(location) }
   if route.cable_for(reached) < route.cable_length() { return :unclear(location) }
   if route.cable_for(estimate.from) > route.cable_length() { return :beyond_route(location) }
@@ -88,36 +134,39 @@ pub spec fn Location.takes_in(self, route: Route, fiber: Length) -> Bool {
   @earliest.along <= route.place_of(fiber).along <= @latest.along
 }
 
-// The least that's searched: from the end's first mark to its last, and the tolerance on each side.
-spec fn nearest(trace: Trace, end: Event) -> Length {
-  max(0, end.at - tolerance(trace, end.last_at))
-}
+// The least that's searched: from the end's first mark to its last, and `doubt` on each side.
+spec fn nearest(end: Event, doubt: Length) -> Length { max(0, end.at - doubt) }
 
-spec fn farthest(trace: Trace, end: Event) -> Length {
-  min(end.last_at + tolerance(trace, end.last_at), 1_000_000)
-}
+spec fn farthest(end: Event, doubt: Length) -> Length { min(end.last_at + doubt, 1_000_000) }
 
 // The verdict names the event's own place, and has the crew search all around it, but no more of
-// the dark than the tolerance.
-spec fn is_located_at(found: Verdict, end: Event, trace: Trace, route: Route) -> Bool {
+// the dark than `doubt`.
+spec fn is_located_at(
+  found: Verdict,
+  end: Event,
+  trace: Trace,
+  route: Route,
+  doubt: Length,
+) -> Bool {
   if end.number == 1 { return found is :no_light }
   if route.length() == 0 { return found == :no_route(end.at) }
   found.end() is some(location)
     and location.fiber == end.at
     and location.place == route.place_of(end.at)
-    and location.earliest == route.place_of(nearest(trace, end))
-    and location.latest.along >= route.place_of(farthest(trace, end)).along
+    and location.earliest == route.place_of(nearest(end, doubt))
+    and location.latest.along >= route.place_of(farthest(end, doubt)).along
     and location.latest.along >= route.place_of(last_hiding_place(trace, end)).along
-    and location.latest.along <= route.place_of(max(farthest(trace, end), end.clear_at)).along
+    and location.latest.along <= route.place_of(max(farthest(end, doubt), end.clear_at)).along
 }
 
 // There's never a break or a heavy loss if the fall may be at the cable's end, and there's always
-// one if it can't be.
+// one if it can't be. This goes by the usual tolerance, whatever ties are confirmed.
 spec fn is_rightly_short(found: Verdict, end: Event, trace: Trace, route: Route) -> Bool {
+  limit = farthest(end, tolerance(trace, end.last_at))
   if found is :broken(_) | :heavy_loss(_, _) {
-    route.cable_for(farthest(trace, end)) < route.cable_length()
+    route.cable_for(limit) < route.cable_length()
   } else {
-    route.cable_for(max(farthest(trace, end), end.clear_at)) >= route.cable_length()
+    route.cable_for(max(limit, end.clear_at)) >= route.cable_length()
   }
 }
 
@@ -126,7 +175,7 @@ spec fn is_rightly_short(found: Verdict, end: Event, trace: Trace, route: Route)
 spec fn is_rightly_whole(found: Verdict, end: Event, trace: Trace, route: Route) -> Bool {
   is_short =
     route.cable_for(min(end.at + tolerance(trace, end.at), 1_000_000)) < route.cable_length()
-  is_long = route.cable_for(nearest(trace, end)) > route.cable_length()
+  is_long = route.cable_for(nearest(end, tolerance(trace, end.last_at))) > route.cable_length()
   match found {
     :whole(_) => not is_short and not is_long
     :unclear(_) => is_short
@@ -176,7 +225,10 @@ spec fn is_lost_at(fiber: Length, trace: Trace, survey: Survey) -> Bool {
 pub fn judge(trace: Trace, survey: Survey, route: Route) -> Verdict {
   claim (result is :fades(_)) == (survey.ending is :fades)
   claim (result is :runs_off(_)) == (survey.ending is :runs_off)
-  claim if survey.end() is some(end) { is_located_at(result, end, trace, route) }
+  claim if survey.end() is some(end) {
+    is_located_at(result, end, trace, route, search_tolerance(trace, survey, route, end))
+  }
+
   claim if survey.end() is some(end) and result.end() is not none {
     is_rightly_short(result, end, trace, route) and is_rightly_whole(result, end, trace, route)
   }
@@ -192,7 +244,8 @@ pub fn judge(trace: Trace, survey: Survey, route: Route) -> Verdict {
   // A heavy loss is just where a break would be, and it takes a spike in the dark that's no ghost.
   claim if result is :heavy_loss(location, number) {
     survey.end() is some(end)
-      and judge_event(trace, end, route) == :broken(location)
+      and judge_event(trace, end, route, search_tolerance(trace, survey, route, end))
+        == :broken(location)
       and any event in survey.events {
         event.number == number
           and event.loss is :unlit
@@ -210,7 +263,7 @@ pub fn judge(trace: Trace, survey: Survey, route: Route) -> Verdict {
   }
 
   if survey.end() is some(end) {
-    found = judge_event(trace, end, route)
+    found = judge_event(trace, end, route, search_tolerance(trace, survey, route, end))
     if found is :broken(location) and far_end(trace, survey, route) is some(spike) {
       return :heavy_loss(location, spike.number)
     }
@@ -255,23 +308,30 @@ fn may_be_end(event: Event, trace: Trace, survey: Survey) -> Bool {
     and (measured.margin > 0.1 or attenuation < 0.08 or attenuation > 5)
 }
 
-fn judge_event(trace: Trace, end: Event, route: Route) -> Verdict {
+// `doubt` only sets the search. The verdict keeps the usual tolerance, since a tie may have come
+// from another instrument.
+fn judge_event(trace: Trace, end: Event, route: Route, doubt: Length) -> Verdict {
   claim result is not :fades(_) | :runs_off(_) | :heavy_loss(_, _)
-  claim is_located_at(result, end, trace, route)
+  claim is_located_at(result, end, trace, route, doubt)
   claim if result.end() is not none {
     is_rightly_short(result, end, trace, route) and is_rightly_whole(result, end, trace, route)
   }
 
   if end.number == 1 { return :no_light }
-  estimate = estimate_end(trace, end)
-  proof fibers_keep_their_order(route, farthest(trace, end), estimate.to)
-  proof fibers_keep_their_order(route, last_hiding_place(trace, end), estimate.to)
-  proof fibers_keep_their_order(route, estimate.to, max(farthest(trace, end), end.clear_at))
-  judge_end(route, estimate, min(end.at + tolerance(trace, end.at), 1_000_000))
+  searched = estimate_end(trace, end, doubt)
+  proof fibers_keep_their_order(route, farthest(end, doubt), searched.to)
+  proof fibers_keep_their_order(route, last_hiding_place(trace, end), searched.to)
+  proof fibers_keep_their_order(route, searched.to, max(farthest(end, doubt), end.clear_at))
+
+  usual = tolerance(trace, end.last_at)
+  estimate = estimate_end(trace, end, usual)
+  proof fibers_keep_their_order(route, farthest(end, usual), estimate.to)
+  proof fibers_keep_their_order(route, estimate.to, max(farthest(end, usual), end.clear_at))
+  reached = min(end.at + tolerance(trace, end.at), 1_000_000)
+  judge_end(route, estimate, reached, locate(route, searched))
 }
 
-fn estimate_end(trace: Trace, end: Event) -> Estimate {
-  doubt = tolerance(trace, end.last_at)
+fn estimate_end(trace: Trace, end: Event, doubt: Length) -> Estimate {
   to = max(min(end.last_at + doubt, 1_000_000), last_hiding_place(trace, end))
   Estimate { from: max(0, end.at - doubt), likely: end.at, to }
 }
@@ -322,14 +382,15 @@ pub proof fn search_covers_the_end(
     and trace.distance_at(index) + units.length(trace.pulse_meters()) <= end.clear_at
   claim if is_mark or is_cover { location.takes_in(route, trace.distance_at(index)) }
 
+  spec doubt = search_tolerance(trace, survey, route, end)
   if is_mark or is_cover {
     distances_keep_their_order(trace, end.cluster.span.from, index)
-    fibers_keep_their_order(route, nearest(trace, end), trace.distance_at(index))
+    fibers_keep_their_order(route, nearest(end, doubt), trace.distance_at(index))
   }
 
   if is_mark {
     distances_keep_their_order(trace, index, end.cluster.marks[end.count() - 1].span.from)
-    fibers_keep_their_order(route, trace.distance_at(index), farthest(trace, end))
+    fibers_keep_their_order(route, trace.distance_at(index), farthest(end, doubt))
   } else if is_cover {
     distances_keep_their_order(trace, index, last_cover(trace, end))
     fibers_keep_their_order(route, trace.distance_at(index), last_hiding_place(trace, end))
