@@ -130,13 +130,19 @@ pub view PoleTable(on.import_poles) {
       table={@table}
       cursor={@cursor}
       label="Poles"
-      on.pointerdown={if @cursor.editing is none { focus_in_place() }}
+      on.pointerdown={focus_in_place()}
       empty="There are no poles yet. Paste a table of them, or add them one at a time."
       style.max-height="23rem"
     >
       view cell(row, field) {
         if field == "slack" and row.is_misfit { <span class="badge warning">"not used"</span> " " }
         "{text_of(row, field)}"
+      }
+      view editor(editing) {
+        // A press in the field only moves the caret, so the grid mustn't take the focus.
+        <div style.display="contents" on.pointerdown={event.stop_propagation()}>
+          <grid.Editor cursor={@cursor} editing={editing}/>
+        </div>
       }
     </grid.Grid>
   </section>

@@ -115,6 +115,21 @@ test "a press on a row at the edge of the window doesn't move the row" {
   expect tab.bounding_box(cell) == before
 }
 
+test "a press on a row doesn't move it while another cell is being edited, and keeps the edit" {
+  tab = open_tab("/")
+  field = css(".pole-table td input:not([type=checkbox])")
+  tab.double_click(css(".pole-table td", text: "Office"))
+  tab.type(field, "Hut")
+  tab.click(field)
+  expect tab.is_focused(field)
+
+  target = each("Select Pole 2", css(".pole-table td", text: "Pole 2"))
+  tab.point_at(target, 5.0, 5.0)
+  before = tab.bounding_box(target)
+  tab.pointer_down()
+  expect tab.bounding_box(target) == before and pole_column(tab, 1)[0] == "Hut"
+}
+
 test "an empty table says what to do, and takes a click" {
   set_time_limit(120s)
   tab = open_tab("/")
