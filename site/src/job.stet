@@ -2,11 +2,13 @@
 import json { Json }
 import storage
 import extra/undo
+import ./rules/events { Event }
 import ./rules/route as routes { Pole, Route }
 import ./rules/samples { Sample, Site }
 import ./rules/survey { Survey }
 import ./rules/ties { Slack }
 import ./rules/trace { Nanoseconds, Trace }
+import ./rules/tying
 import ./rules/verdict as verdicts
 
 pub type Source = sample(Sample) | own
@@ -99,6 +101,10 @@ pub fn set_pulse(pulse: Nanoseconds) {
 pub live can_undo = @history.can_undo()
 
 pub fn set_poles(poles: List<Pole>) { change_route(Route(poles, slack: @route.slack)) }
+
+pub fn tie(event: Event, position: Size) {
+  set_poles(tying.with_tie(@route.poles, position, event, @trace))
+}
 
 pub fn set_slack(slack: Slack) { change_route(Route(@route.poles, slack: slack)) }
 

@@ -7,6 +7,7 @@ import ../rules/fit { Line, Measurement }
 import ../rules/units { Length }
 import ../rules/wording
 import ./plot
+import ./tie_form { TieForm }
 
 pub view CloseUp() {
   <section class="panel close-up" aria-label="Close-up">
@@ -36,6 +37,7 @@ pub view CloseUp() {
           "That's over the {wording.loss(it.allowance())} that TIA-568 allows."
         </p>
       }
+      if it.can_be_tied() and not job.route.poles.is_empty() { <TieForm of={it}/> }
     } else if focus.spot is some(index) {
       <Spot index={index}/>
     }

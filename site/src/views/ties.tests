@@ -107,3 +107,107 @@ test "a route that was kept before there were ties opens with none" {
   tab.reload()
   expect headline(tab) == "Break 1,127 m past A" and pole_column(tab, tie_column) == ["", ""]
 }
+
+// Ties an event to the pole that its close-up suggests.
+fn tie_event(tab: BrowserTab, event: Str, suggested: Str) {
+  tab.click(event)
+  expect tab.value("Tie to a pole") == suggested
+  tab.click(css(".tie-form button"))
+}
+
+fn tie_both_splices(tab: BrowserTab) {
+  tie_event(tab, "Event 2, Splice or bend", "B")
+  tie_event(tab, "Event 3, Splice or bend", "C")
+}
+
+fn expect_both_ties(tab: BrowserTab) {
+  expect pole_column(tab, slack_column) == ["", "2.00%", "3.00%", "", ""]
+  expect pole_column(tab, fiber_column) == ["0 m", "5,100 m", "10,455 m", "15,455 m", "20,455 m"]
+  expect tab.texts(css(".events tbody td:nth-child(5)"))
+    == ["at A", "in the coil at B", "at C", "1,000 m past C"]
+  expect verdict(tab)
+    == ["Break 1,000 m past C", "Search from 986 m past C to 1,014 m past C.", "Tied at C."]
+  expect working(tab) == "11,455 m − 255 m − 200 m = 11,000 m"
+  expect note(tab) == [
+    "Break 1,000 m past C.",
+    "Search from 986 m past C to 1,014 m past C.",
+    "That's 11,455 m of fiber, and 11,000 m along the route.",
+    "Tied at C.",
+  ]
+}
+
+test "two splices are tied from their close-ups, and every place follows" {
+  set_time_limit(120s)
+  tab = open_job(spliced())
+  expect headline(tab) == "Break 1,255 m past C"
+  tie_both_splices(tab)
+  expect_both_ties(tab)
+
+  tab.click("Undo")
+  expect headline(tab) == "Break 1,153 m past C"
+  tab.click(css(".tie-form button"))
+  tab.type("Slack, in percent", "2")
+  tab.press("enter")
+  expect headline(tab) == "Break 980 m past C"
+}
+
+test "ties outlast a reload, and are carried to a new trace" {
+  set_time_limit(120s)
+  tab = open_job(spliced())
+  tie_both_splices(tab)
+  tab.reload()
+  paste_trace(tab, text: trace_text.write(long_trace(8292, splices: [5202])))
+  expect verdict(tab)
+    == ["Break 2,900 m past B", "Search from 2,882 m past B to 2,918 m past B.", "Tied at B and C."]
+  paste_trace(tab, text: trace_text.write(long_trace(8292)))
+  expect verdict(tab)[1] == "Search from 2,878 m past B to 2,922 m past B."
+}
+
+test "a fiber that outruns the route is whole once its end is tied to the last pole" {
+  set_time_limit(120s)
+  tab = open_job(long_trace(20_604))
+  expect headline(tab) == "The fiber outruns the route"
+  tie_event(tab, "Event 2, End of fiber", "E")
+  expect pole_column(tab, slack_column)[4] == "2.00%"
+  expect headline(tab) == "The fiber is whole" and verdict(tab)[2] == "Tied at E."
+}
+
+test "another pole can be typed or picked, and tying an event again moves its tie" {
+  set_time_limit(120s)
+  tab = open_job(spliced())
+  tie_event(tab, "Event 2, Splice or bend", "B")
+  expect tab.texts(css(".tie-form .tied-to")) == ["Tied to B."]
+
+  tab.type("Tie to a pole", "Z")
+  expect tab.is_disabled(css(".tie-form button"))
+  tab.type("Tie to a pole", "d")
+  tab.press("enter")
+  expect pole_column(tab, tie_column) == ["", "", "", "5,202 m", ""]
+
+  tab.type("Tie to a pole", "")
+  expect tab.texts(css("[role=option]"))
+    == ["B 5,000 m", "C 10,000 m", "A 0 m", "D 15,000 m", "E 20,000 m"]
+  tab.click(css("[role=option]", text: "C 10,000 m"))
+  tab.click(css(".tie-form button"))
+  expect pole_column(tab, tie_column) == ["", "", "5,202 m", "", ""]
+
+  // One event's choice isn't offered for the next.
+  tab.type("Tie to a pole", "A")
+  tab.click("Event 4, Break")
+  expect tab.value("Tie to a pole") == "C"
+}
+
+test "the launch, a ghost and several events together can't be tied" {
+  set_time_limit(120s)
+  spikes: List<(Int, F64)> = [(3000, -10.0), (3020, -10.0), (6000, 3.0), (12_000, -24.0)]
+  tab = open_job(long_trace(6000, spikes: spikes))
+  for event in [
+    "Event 1, Launch",
+    "Event 2, 2 events together",
+    "Event 3, Break",
+    "Event 4, Ghost",
+  ] {
+    tab.click(event)
+    expect tab.is_visible("Tie to a pole") == (event == "Event 3, Break")
+  }
+}
