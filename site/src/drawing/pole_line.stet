@@ -4,7 +4,8 @@ import ../rules/route { Pole, Route }
 import ../rules/units
 import ./frame { Frame, Range }
 
-pub data Drawn { pole: Pole, x: F64 }
+// A pole isn't drawn as tied if its tie doesn't fit.
+pub data Drawn { pole: Pole, x: F64, is_tied: Bool }
 
 pub data PoleLine { poles: List<Drawn>, ground: F64, top: F64 }
 
@@ -13,8 +14,13 @@ pub fn PoleLine.new(route: Route, within: Frame) -> PoleLine {
   all = route.poles[..]
   first = max(0, all.partition_point(pole => units.to_float(pole.at) < within.meters.from) - 1)
   last = min(all.size, all.partition_point(pole => units.to_float(pole.at) <= within.meters.to) + 1)
-  poles =
-    all[first..max(first, last)].map(pole => Drawn { pole, x: within.x(units.to_float(pole.at)) })
+  tied = Set.of(route.ties.used.map(tie => Int(tie.pole)))
+  var poles = List<Drawn>()
+  for index in first..last {
+    pole = all[index]
+    poles.push(Drawn { pole, x: within.x(units.to_float(pole.at)), is_tied: tied.has(index) })
+  }
+
   PoleLine { poles, ground: within.up.from, top: within.up.to }
 }
 

@@ -1,3 +1,5 @@
+import ../rules/tied_lines { both_ties, long_route }
+
 fn lane() -> Route {
   poles = List.filled_by(6, i => Pole {
     name: "P{i}",
@@ -39,4 +41,9 @@ test "a coil starts after the earlier coils and the slack" {
     Coil { along: 100.0, fiber: Range { from: 102.0, to: 153.0 } },
     Coil { along: 300.0, fiber: Range { from: 357.0, to: 408.0 } },
   ]
+}
+
+test "a coil takes up the fiber that the ties on each side of its middle give it" {
+  expect coils_of(long_route(tied: both_ties))
+    == [Coil { along: 5000.0, fiber: Range { from: 5100.0, to: 5305.0 } }]
 }

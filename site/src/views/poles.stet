@@ -31,6 +31,11 @@ pub view Poles(within: Frame) {
     for i, it in @line.poles.filter(drawn => drawn.pole.coil > 0) key i {
       <circle class="coil" cx={it.x} cy={@line.arm() + 1.7 * @radius} r={@radius}/>
     }
+    for i, it in @line.poles.filter(drawn => drawn.is_tied) key i {
+      <path class="tie-mark" transform="translate({it.x} {@line.top + 0.6 * @line.height()})" d="M0 -5l4 5l-4 5l-4 -5z">
+        <title>"Tied at {it.pole.name}"</title>
+      </path>
+    }
     for i, it in @line.labeled(within.across) key i {
       <text x={it.x} y={@line.ground + 14.0}>{it.pole.name}</text>
     }

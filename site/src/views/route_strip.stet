@@ -19,9 +19,13 @@ fn along(fiber: F64) -> F64 {
 // `above` is the frame of the trace, and `top` is where the strip starts.
 pub view RouteStrip(above: Frame, top: F64) {
   live left = along(above.meters.from)
+
+  // With a negative slack, the route in view can be longer than its fiber, and has to be shrunk to
+  // fit. The 0.1 m is what rounding can add with any slack.
+  live right = max(@left + above.meters.size(), along(above.meters.to) - 0.1)
   live below = Frame {
     ..above,
-    meters: Range { from: @left, to: @left + above.meters.size() },
+    meters: Range { from: @left, to: @right },
     up: Range { from: top + 82.0, to: top + 48.0 },
   }
 

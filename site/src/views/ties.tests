@@ -211,3 +211,40 @@ test "the launch, a ghost and several events together can't be tied" {
     expect tab.is_visible("Tie to a pole") == (event == "Event 3, Break")
   }
 }
+
+fn marked(tab: BrowserTab, drawing: Str) -> List<F64> {
+  List.filled_by(tab.count(css("{drawing} .tie-mark")), i => {
+    x_of(tab, "{drawing} :nth-child({i + 1} of .tie-mark)")
+  })
+}
+
+fn x_of(tab: BrowserTab, mark: Str) -> F64 {
+  transform = tab.attribute(css(mark), "transform") else panic("there's no {mark}")
+  transform.replace("translate(", "").cut(' ').0.to_float() else panic("it's a number")
+}
+
+fn x_of_pole(tab: BrowserTab, drawing: Str, name: Str) -> F64 {
+  tab.attribute(css("{drawing} .poles text", text: name), "x")?.to_float() else panic("no {name}")
+}
+
+test "the poles whose ties are in use are marked in both drawings" {
+  set_time_limit(120s)
+  tab = open_job(spliced())
+  expect tab.count(css(".tie-mark")) == 0
+  tie_both_splices(tab)
+  type_cell(tab, "D", tie_column, "99")
+  for drawing in [".chart", ".sketch"] {
+    expect marked(tab, drawing) == [x_of_pole(tab, drawing, "B"), x_of_pole(tab, drawing, "C")]
+  }
+}
+
+test "a break stays in the picture when the route is longer than its fiber" {
+  set_time_limit(120s)
+  tab = open_job(long_trace(24_000))
+  type_cell(tab, "E", route_column, "27000")
+  type_cell(tab, "E", tie_column, "24752")
+  expect headline(tab) == "Break 11,174 m past D"
+  box = tab.attribute(css(".chart"), "viewBox") else panic("it has a box")
+  width = box.split(' ').list()[2].to_float() else panic("it's a number")
+  expect x_of(tab, ".chart .break-mark") < x_of_pole(tab, ".chart", "E") <= width
+}
