@@ -14,6 +14,8 @@ const vaguer_coil_words = [
 
 const note_words = ["note", "notes", "comment", "comments"]
 
+const tie_words = ["tie", "ties", "optical"]
+
 // A heading with one of these is about coils, but doesn't give their length.
 const other_measures = ["percent", "fibers", "fibres", "count", "number", "no", "id", "type"]
 
@@ -30,14 +32,16 @@ data Layout {
   distance: Int = 1,
   coil: Int? = 2,
   note: Int? = 3,
+  tie: Int? = none,
   has_headings: Bool = false,
   measure: Measure = :from_start,
   distance_unit: Unit = :meters,
   coil_unit: Unit = :meters,
+  tie_unit: Unit = :meters,
 }
 
 fn Layout.uses(self, column: Int) -> Bool {
-  column == @distance or @name == column or @coil == column or @note == column
+  column == @distance or @name == column or @coil == column or @note == column or @tie == column
 }
 
 // Whether no column has two roles.
@@ -45,6 +49,7 @@ spec fn Layout.is_distinct(self) -> Bool {
   (@name != @distance and @coil != @distance and @note != @distance)
     and (@coil is none or (@coil != @name and @coil != @note))
     and (@name is none or @name != @note)
+    and (@tie is none or (@tie != @distance and @tie != @name and @tie != @coil and @tie != @note))
 }
 
 // The poles, and how they were read from the table's `rows`. Each of `warnings` is about a row.
@@ -186,7 +191,7 @@ fn unused_columns(rows: [List<Text>], layout: Layout) -> Set<Int> {
   unused
 }
 
-// Says which columns were taken for the distance and the coil, and which were left out.
+// Says which columns were taken for the distance, the coil and any ties, and which were left out.
 pub fn Reading.columns_in_words(self) -> Text {
   lengths = @layout.measure.label
   var words = "The {lengths} are from {@title(@layout.distance)}, in {@layout.distance_unit.name}."
@@ -197,6 +202,10 @@ pub fn Reading.columns_in_words(self) -> Text {
       " No coil column was found."
     }
   )
+
+  if @layout.tie is some(column) {
+    words.add(" The ties are from {@title(column)}, in {@layout.tie_unit.name}.")
+  }
 
   var titles = List<(Int, Text)>()
   for column in @left_out { titles.push((column, @title(column))) }
@@ -224,15 +233,25 @@ fn unheaded_layout(rows: [List<Text>]) -> Layout {
 
 // Returns none if the row isn't a row of headings.
 fn layout_from(row: [Text]) -> Layout? {
-  claim if result is some(layout) { layout.is_distinct() }
+  claim if succeeds and result is some(layout) { layout.is_distinct() }
 
   if row.any(cell => units.read_number(cell) is not none) { return none }
-  distance =
-    try (column_with(row, ["distance", "chainage", "station"]) else column_with(row, ["span"]))
-  lengths: List<Text> = row.map(heading => if may_be_length(heading) { heading } else { "" })
+
+  // A heading such as "Optical distance" has no other role, even if an earlier column has the ties.
+  tie = column_with(row, tie_words)
+  rest: List<Text> = row.map(heading => if has_word(heading, tie_words) { "" } else { heading })
+  distance = column_with(rest, ["distance", "chainage", "station"])
+    else column_with(rest, ["span"]) else {
+      heading = row[try tie].trim()
+      fail Unreadable {
+        reason: "“{heading}” holds ties, so the distances along the route need a column of their own.",
+      }
+    }
+
+  lengths: List<Text> = rest.map(heading => if may_be_length(heading) { heading } else { "" })
   plain_coil = column_with(lengths, coil_words, except: [distance])
-  name = column_with(row, ["pole", "name", "id", "structure"], except: [distance, plain_coil])
-  note = column_with(row, note_words, except: [distance, plain_coil, name])
+  name = column_with(rest, ["pole", "name", "id", "structure"], except: [distance, plain_coil])
+  note = column_with(rest, note_words, except: [distance, plain_coil, name])
 
   // The vaguer words come last, since "Loops" may be a count and "Storage pole" isn't a coil.
   coil = plain_coil else column_with(lengths, vaguer_coil_words, except: [distance, name, note])
@@ -243,10 +262,12 @@ fn layout_from(row: [Text]) -> Layout? {
     distance,
     coil,
     note,
+    tie,
     has_headings: true,
     measure: measure_in(row[distance]),
     distance_unit,
     coil_unit: units.unit_named_in(cell_at(row, coil)) else coil_unit_beside(distance_unit),
+    tie_unit: units.unit_named_in(cell_at(row, tie)) else distance_unit,
   }
 }
 
@@ -269,6 +290,10 @@ table coil_unit_beside(distance_unit: Unit) -> Unit {
   :yards                       => :yards
 }
 
+fn has_word(heading: Str, words: [Str]) -> Bool {
+  units.words_in(heading).any(word => words.has(word))
+}
+
 fn column_with(headings: [Text], words: [Str], except: List<Int?> = []) -> Int? {
   claim if result is some(column) {
     every taken in except { taken != column }
@@ -276,7 +301,7 @@ fn column_with(headings: [Text], words: [Str], except: List<Int?> = []) -> Int? 
 
   for column, heading in headings {
     if except.has(column) { continue }
-    if units.words_in(heading).any(word => words.has(word)) { return column }
+    if has_word(heading, words) { return column }
   }
 
   none
@@ -293,7 +318,7 @@ fn pole_from(row: [Text], layout: Layout, number: Int, walked: F64) -> Pole {
     fail Unreadable { reason: "The route is over 1,000 km long by row {number}." }
   }
 
-  at = units.length(walked)
+  (at, tie_text) = (units.length(walked), cell_at(row, layout.tie))
   Pole {
     name: if name.is_empty() { "Pole at {units.to_float(at)} m" } else { name },
     at,
@@ -303,6 +328,11 @@ fn pole_from(row: [Text], layout: Layout, number: Int, walked: F64) -> Pole {
       units.length(meters_in(coil_text, layout.coil_unit, "coil", number))
     },
     note: cell_at(row, layout.note),
+    tie: if tie_text.is_empty() {
+      none
+    } else {
+      units.length(meters_in(tie_text, layout.tie_unit, "tie", number))
+    },
   }
 }
 
@@ -328,9 +358,12 @@ fn meters_in(cell: Str, unit: Unit, what: Str, number: Int) -> F64 {
 
 pub fn write(poles: [Pole]) -> Text {
   var sheet = csv.Writer.for_people(',')
-  sheet.write_row(["Pole", "Distance (m)", "Coil (m)", "Note"])
+  columns = if poles.any(pole => pole.tie is not none) { 5 } else { 4 }
+  headings: List<Text> = ["Pole", "Distance (m)", "Coil (m)", "Note", "Tie (m)"]
+  sheet.write_row(headings[..columns])
   for pole in poles {
-    sheet.write_row([pole.name, "{pole.at}", "{pole.coil}", pole.note])
+    tie = pole.tie.map(it => "{it}") else ""
+    sheet.write_row([pole.name, "{pole.at}", "{pole.coil}", pole.note, tie][..columns])
   }
 
   sheet.take_text()

@@ -261,3 +261,63 @@ test "the most poles are read, with headings or without, and one more is refused
   expect read(heading + "P,1\n".repeat(max_poles)).poles.size == 5000
   expect reason(heading + "P,1\n".repeat(max_poles + 1)) == "A route can have at most 5,000 poles."
 }
+
+fn ties_in(text: Str) -> List<units.Length?> { read(text).poles.map(pole => pole.tie) }
+
+test "a column of ties has no other role, wherever it stands" {
+  heading = each(
+    "Tie",
+    "TIES",
+    "Optical distance",
+    "Optical span to next",
+    "Tie station",
+    "Pole tie",
+    "Tie in coil",
+    "Storage tie",
+    "Optical note",
+  )
+  for text in [
+    "{heading};Pole;Span;Reserve;Note\n;A;0;20;\n95;B;70;5;Hut\n180;C;80;;",
+    "Pole;Span;Reserve;Note;{heading}\nA;0;20;;\nB;70;5;Hut;95\nC;80;;;180",
+  ] {
+    expect read(text).poles == [
+      Pole { name: "A", at: 0, coil: 20 },
+      Pole { name: "B", at: 70, coil: 5, note: "Hut", tie: 95 },
+      Pole { name: "C", at: 150, tie: 180 },
+    ]
+  }
+}
+
+test "a second column of ties is left out, and isn't taken for the distances" {
+  text = "Pole,Tie,Optical distance,Distance\nA,72,73,70"
+  expect read(text).poles == [Pole { name: "A", at: 70, tie: 72 }]
+  expect left_out(text) == "“Optical distance”."
+}
+
+test "a word that only has the letters of “tie” doesn't make a column of ties" {
+  expect left_out("Pole,Distance,Utilities,Tier\nA,70,2,3") == "“Utilities”, “Tier”."
+}
+
+test "ties are in the distances' unit, unless they state their own" {
+  (word, size, _) = unit_words[each(0..unit_words.size)]
+  expect ties_in("Pole,Distance ({word}),Tie\nA,0,\nB,10,11") == [none, units.length(11.0 * size)]
+  expect ties_in("Pole,Distance (ft),Tie ({word})\nB,10,11") == [units.length(11.0 * size)]
+}
+
+test "a blank is no tie, but a zero is one" {
+  expect ties_in("Pole,Distance,Tie\nA,0,0\nB,10, \nC,20") == [0, none, none]
+}
+
+test "a mistake in the ties is explained" {
+  expect reason("Pole,Distance,Tie\nA,0,yes")
+    == "The tie in row 2 should be a length, but is “yes”."
+  expect reason("Pole;Distance;Tie\nA;0;1,250").ends_with("Leave out the comma.")
+  expect reason("Pole,Optical distance\nA,0")
+    == "“Optical distance” holds ties, so the distances along the route need a column of their own."
+}
+
+test "ties are written if there are any, and read back the same" (ties: List<units.Length?>) {
+  poles = lane[..] + ties.map(tie => Pole { name: "D", at: 200, tie })
+  expect read(write(poles)).poles == poles
+  expect write(lane).lines()[0] == "Pole,Distance (m),Coil (m),Note"
+}

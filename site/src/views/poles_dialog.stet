@@ -93,6 +93,8 @@ fn summary_of(pasted: Route) -> Text {
   (length, spare) = (wording.distance(pasted.length()), wording.distance(pasted.spare_cable()))
   replaced = if job.route.poles.is_empty() {
     ""
+  } else if job.route.poles.any(pole => pole.tie is not none) {
+    " They'll replace the poles that are there now, and their ties."
   } else {
     " They'll replace the poles that are there now."
   }

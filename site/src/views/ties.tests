@@ -248,3 +248,29 @@ test "a break stays in the picture when the route is longer than its fiber" {
   width = box.split(' ').list()[2].to_float() else panic("it's a number")
   expect x_of(tab, ".chart .break-mark") < x_of_pole(tab, ".chart", "E") <= width
 }
+
+test "ties are pasted with the poles, and come back from a download" {
+  set_time_limit(120s)
+  tab = open_tab("/")
+  paste_trace(tab, text: trace_text.write(spliced()))
+  tab.click("Paste poles")
+  tab.paste(
+    "A row for each pole",
+    "Pole,Optical distance (km),Distance (m),Coil (m)\nA,,0,0\nB,5.202,5000,200\nC,10.455,10000,0\nD,,15000,0\nE,,20000,0",
+  )
+  expect tab.texts(css(".columns")) == [
+    "The distances are from “Distance (m)”, in meters. The coils are from “Coil (m)”, in meters. The ties are from “Optical distance (km)”, in kilometers.",
+  ]
+  tab.click("Use these poles")
+  expect_both_ties(tab)
+
+  share(tab, "Download the poles")
+  tab.click("Paste poles")
+  tab.paste("A row for each pole", long_table)
+  expect tab.has_text(css(".outcome"), "the poles that are there now, and their ties.")
+  tab.click("Use these poles")
+  expect headline(tab) == "Break 1,255 m past C"
+
+  paste_poles(tab, text: tab.downloads()[0].text())
+  expect_both_ties(tab)
+}
