@@ -101,14 +101,23 @@ pub fn Event.kind(self) -> Kind {
 
 // Only a lone event that's really out on the fiber can be at a pole.
 pub fn Event.can_be_tied(self) -> Bool {
-  claim if @kind() is :launch | :ghost | :group { not result }
-  claim if @kind() is :splice | :gainer | :connector | :stray { result }
+  claim result == match @kind() {
+    :launch | :ghost | :group => false
+    :splice | :gainer | :connector | :stray => true
+    :end => @count() == 1 and @cluster.marks[0].shape is not :launch
+  }
 
   @count() == 1 and @cluster.marks[0].shape is not :launch and @kind() is not :ghost
 }
 
 // Whether it begins within a sample and half a pulse of this distance.
 pub fn Event.begins_near(self, fiber: Length, trace: Trace) -> Bool {
+  // The limit is rounded to a tenth of a meter.
+  spec excess = F64((@at - fiber).abs().units) / 10.0 - (trace.spacing + 0.051 * F64(trace.pulse))
+  claim if trace.spacing <= 1000.0 {
+    if result { excess <= 0.06 } else { excess > 0.0 }
+  }
+
   (@at - fiber).abs() <= units.length(trace.spacing + trace.pulse_meters() / 2.0)
 }
 

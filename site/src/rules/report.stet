@@ -8,6 +8,7 @@ import ./wording
 
 pub fn crew_note(trace: Trace, survey: Survey, route: Route, found: Verdict) -> Text {
   claim if trace.is_pulse_guessed { result.contains(wording.guess_warning) }
+  claim if wording.misfit_warning(route) is some(warning) { result.contains(warning) }
 
   var lines: List<Text> = ["{wording.headline(route, found)}.", wording.advice(route, found)]
   if trace.is_pulse_guessed { lines.push(wording.guess_warning) }

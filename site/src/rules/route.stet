@@ -4,7 +4,7 @@
 // fiber winds inside it and it sags between poles. Route is what a person walks, which leaves out
 // the spare cable that's coiled on the poles.
 import json { Json }
-import ./ties { Cable, Point, Slack, Ties }
+import ./ties { Cable, Point, Slack, Tie, Ties, cables_keep_their_order }
 import ./units { Length, Meters }
 
 // `at` is the route distance from the instrument, and `coil` is the spare cable kept on the pole.
@@ -17,6 +17,33 @@ pub type Route { pub readonly poles: List<Pole>, pub readonly ties: Ties, pub sl
   claim every later in 0..@poles.size {
     every earlier in 0..later { @poles[earlier].at <= @poles[later].at }
   }
+  claim are_ties_of(@ties, @poles, @poles.size)
+
+// How much cable there is before this pole's closure.
+spec fn closure_at(poles: [Pole], index: Int) -> Meters {
+  pole = poles[index]
+  is_at_end = pole.at == 0 or index == poles.size - 1
+  pole.at
+    + coiled(poles[..index])
+    + (if is_at_end { pole.coil } else { Meters.units(pole.coil.units / 2) })
+}
+
+spec fn is_on_its_pole(tie: Tie, poles: [Pole], count: Int) -> Bool {
+  tie.pole < count <= poles.size
+    and poles[tie.pole].tie == tie.at.fiber
+    and tie.at.cable == closure_at(poles, tie.pole)
+}
+
+// Whether these are the ties of the first `count` poles, with none made up and none left out.
+spec fn are_ties_of(found: Ties, poles: [Pole], count: Int) -> Bool {
+  (every tie in found.used { is_on_its_pole(tie, poles, count) })
+    and (every tie in found.misfits { is_on_its_pole(tie, poles, count) })
+    and every index in 0..count {
+      poles[index].tie is none
+        or (any tie in found.used { tie.pole == index })
+        or any tie in found.misfits { tie.pole == index }
+    }
+}
 
 pub fn Route.new(take poles: List<Pole> = [], slack: Slack = 0) -> Route {
   claim is_permutation(result.poles, old poles) and result.slack == slack
@@ -26,8 +53,12 @@ pub fn Route.new(take poles: List<Pole> = [], slack: Slack = 0) -> Route {
 }
 
 fn ties_on(poles: [Pole]) -> Ties {
+  claim are_ties_of(result, poles, poles.size)
+
   var found = Ties(), spare: Meters = 0
   for index, pole in poles {
+    invariant spare == coiled(poles[..index]) and are_ties_of(found, poles, index)
+
     if pole.tie is some(fiber) {
       // A launch lead ends in its connector, and the cable in its terminal.
       is_at_end = pole.at == 0 or index == poles.size - 1
@@ -136,5 +167,34 @@ pub proof fn fibers_keep_their_order(route: Route, near: Length, far: Length) {
   claim route.place_of(near).along <= route.place_of(far).along
 
   // Taking off the slack keeps the order, and so does taking off the coils.
+  cables_keep_their_order(route.ties, route.slack, near, far)
   places_keep_their_order(route, route.cable_for(near), route.cable_for(far))
+}
+
+// A tie in use is placed at its pole, and nothing on one side of it is placed on the other.
+pub proof fn ties_are_exact(route: Route, index: Size, fiber: Length) {
+  require index < route.ties.used.size
+
+  spec tie = route.ties.used[index]
+  spec pole = route.poles[tie.pole]
+  claim route.place_of(tie.at.fiber).along == pole.at
+
+  // That holds along the route, and inside the pole's coil too.
+  claim if fiber <= tie.at.fiber {
+    route.place_of(fiber).along <= pole.at
+      and route.cable_for(fiber) <= closure_at(route.poles, tie.pole)
+  }
+
+  claim if fiber >= tie.at.fiber {
+    route.place_of(fiber).along >= pole.at
+      and route.cable_for(fiber) >= closure_at(route.poles, tie.pole)
+  }
+
+  prove route.cable_for(tie.at.fiber) == tie.at.cable
+  prove route.place_of(tie.at.fiber).along == pole.at
+  if fiber <= tie.at.fiber {
+    fibers_keep_their_order(route, fiber, tie.at.fiber)
+  } else {
+    fibers_keep_their_order(route, tie.at.fiber, fiber)
+  }
 }

@@ -240,8 +240,8 @@ fn layout_from(row: [Text]) -> Layout? {
   // A heading such as "Optical distance" has no other role, even if an earlier column has the ties.
   tie = column_with(row, tie_words)
   rest: List<Text> = row.map(heading => if has_word(heading, tie_words) { "" } else { heading })
-  distance = column_with(rest, ["distance", "chainage", "station"])
-    else column_with(rest, ["span"]) else {
+  distance = column_with(rest, ["distance", "chainage", "station"], except: [tie])
+    else column_with(rest, ["span"], except: [tie]) else {
       heading = row[try tie].trim()
       fail Unreadable {
         reason: "“{heading}” holds ties, so the distances along the route need a column of their own.",
@@ -249,12 +249,13 @@ fn layout_from(row: [Text]) -> Layout? {
     }
 
   lengths: List<Text> = rest.map(heading => if may_be_length(heading) { heading } else { "" })
-  plain_coil = column_with(lengths, coil_words, except: [distance])
-  name = column_with(rest, ["pole", "name", "id", "structure"], except: [distance, plain_coil])
-  note = column_with(rest, note_words, except: [distance, plain_coil, name])
+  plain_coil = column_with(lengths, coil_words, except: [tie, distance])
+  name = column_with(rest, ["pole", "name", "id", "structure"], except: [tie, distance, plain_coil])
+  note = column_with(rest, note_words, except: [tie, distance, plain_coil, name])
 
   // The vaguer words come last, since "Loops" may be a count and "Storage pole" isn't a coil.
-  coil = plain_coil else column_with(lengths, vaguer_coil_words, except: [distance, name, note])
+  coil =
+    plain_coil else column_with(lengths, vaguer_coil_words, except: [tie, distance, name, note])
 
   distance_unit = units.unit_named_in(row[distance]) else :meters
   Layout {

@@ -49,12 +49,29 @@ pub type Ties { pub readonly used: List<Tie> = [], pub readonly misfits: List<Ti
     }
   }
 
+  claim every later in 0..@used.size {
+    every earlier in 0..later { @used[earlier].pole < @used[later].pole }
+  }
+
+  // One that isn't used was judged from the last in use before its pole.
+  claim every misfit in @misfits {
+    (misfit.since == instrument
+        or any tie in @used { tie.pole < misfit.pole and tie.at == misfit.since })
+      and every tie in @used { tie.pole > misfit.pole or tie.at.cable <= misfit.since.cable }
+  }
+
+  // The cable is never much longer than its fiber, which keeps the arithmetic in range.
+  claim every tie in @used { 9 * tie.since.cable <= 10 * tie.since.fiber }
+
 pub fn Ties.new() -> Ties { Ties {} }
 
 fn last_point(used: [Tie]) -> Point { used.last()?.at else instrument }
 
 // Judges the next tie outward.
 pub fn Ties.add(edit self, pole: Size, at: Point) {
+  proved require every earlier in @used { earlier.pole < pole }
+  proved require every earlier in @misfits { earlier.pole < pole }
+
   tie = Tie { pole, since: last_point(@used), at }
   if tie.fits() { @used.push(tie) } else { @misfits.push(tie) }
 }
@@ -69,6 +86,7 @@ pub fn Ties.passed(self, fiber: Length) -> Size {
 
 // From `start` on, there's this much `fiber` in this much `cable`.
 data Spread { start: Point, cable: Int, fiber: Int }
+  where 0 < fiber <= 10_000_000 and 0 < cable <= 2 * fiber and start.cable <= 2_000_000
 
 // Returns how the fiber lies once this many of the ties in use are passed.
 fn Ties.spread_after(self, passed: Size, slack: Slack) -> Spread {
@@ -83,13 +101,58 @@ fn Ties.spread_after(self, passed: Size, slack: Slack) -> Spread {
 }
 
 fn Spread.cable_for(self, fiber: Length) -> Cable {
-  require @cable > 0 and @fiber > 0 and @start.fiber <= fiber
+  require @start.fiber <= fiber
+
+  // The answer is the nearest tenth of a meter.
+  claim 2 * ((result - @start.cable).units * @fiber - (fiber - @start.fiber).units * @cable).abs()
+    <= @fiber
+  claim @start.cable <= result <= 4_000_001
 
   @start.cable + Meters.units(((fiber - @start.fiber).units * @cable + @fiber / 2) / @fiber)
 }
 
+// Whether `cable` is to `fiber` as `cable_share` is to `fiber_share`, to the nearest tenth of a
+// meter.
+spec fn is_in_ratio(cable: Meters, fiber: Meters, cable_share: Int, fiber_share: Int) -> Bool {
+  2 * (cable.units * fiber_share - fiber.units * cable_share).abs() <= fiber_share
+}
+
 pub fn Ties.cable_for(self, fiber: Length, slack: Slack) -> Cable {
+  // From each tie to the next, the fiber is spread evenly, to the nearest tenth of a meter.
+  claim every tie in @used {
+    if tie.since.fiber <= fiber < tie.at.fiber {
+      is_in_ratio(
+        result - tie.since.cable,
+        fiber - tie.since.fiber,
+        (tie.at.cable - tie.since.cable).units,
+        (tie.at.fiber - tie.since.fiber).units,
+      )
+    }
+  }
+
+  // Past the last, the slack applies.
+  spec last = last_point(@used)
+  claim if fiber >= last.fiber {
+    is_in_ratio(result - last.cable, fiber - last.fiber, 10_000, 10_000 + slack.units)
+  }
+
+  // Nothing crosses a tie, so a tie's own fiber is exactly at it.
+  claim every tie in @used {
+    (fiber > tie.at.fiber or result <= tie.at.cable)
+      and (fiber < tie.at.fiber or result >= tie.at.cable)
+  }
+
   @spread_after(@passed(fiber), slack).cable_for(fiber)
+}
+
+// More fiber is never less cable.
+pub proof fn cables_keep_their_order(ties: Ties, slack: Slack, near: Length, far: Length) {
+  require near <= far
+  claim ties.cable_for(near, slack) <= ties.cable_for(far, slack)
+
+  if ties.passed(near) < ties.passed(far) {
+    prove near <= ties.used[ties.passed(near)].at.fiber <= far
+  }
 }
 
 pub fn Ties.fiber_for(self, cable: Meters, slack: Slack) -> F64 {

@@ -78,11 +78,22 @@ fn search_tolerance(trace: Trace, survey: Survey, route: Route, end: Event) -> L
   }
 
   untied = tolerance(trace, end.last_at)
-  confirmed = route.ties.used.last_where(tie => survey.events.any(event => {
-    event.number < end.number and event.begins_near(tie.at.fiber, trace) and event.can_be_tied()
-  })) else return untied
+  confirmed = last_confirmed(route.ties.used, trace, survey, end) else return untied
+  min(untied, tied_tolerance(trace, max(0, end.last_at - route.ties.used[confirmed].at.fiber)))
+}
 
-  min(untied, tied_tolerance(trace, max(0, end.last_at - confirmed.at.fiber)))
+fn last_confirmed(used: [Tie], trace: Trace, survey: Survey, end: Event) -> Int? {
+  claim if result is some(index) {
+    0 <= index < used.size and is_confirmed(used[index], trace, survey, end)
+  }
+
+  claim every later in (result else -1) + 1..used.size {
+    not is_confirmed(used[later], trace, survey, end)
+  }
+
+  used.find_last_where(tie => survey.events.any(event => {
+    event.number < end.number and event.begins_near(tie.at.fiber, trace) and event.can_be_tied()
+  }))
 }
 
 // Where something is along the fiber: most likely at `likely`, and surely from `from` to `to`.
@@ -329,6 +340,26 @@ fn judge_event(trace: Trace, end: Event, route: Route, doubt: Length) -> Verdict
   proof fibers_keep_their_order(route, estimate.to, max(farthest(end, usual), end.clear_at))
   reached = min(end.at + tolerance(trace, end.at), 1_000_000)
   judge_end(route, estimate, reached, locate(route, searched))
+}
+
+// However narrow the search is, the verdict is the same.
+pub proof fn search_leaves_the_verdict_alone(
+  trace: Trace,
+  end: Event,
+  route: Route,
+  doubt: Length,
+) {
+  spec usual = tolerance(trace, end.last_at)
+
+  require judge_event(trace, end, route, doubt) returns _
+  require judge_event(trace, end, route, usual) returns _
+
+  claim match (judge_event(trace, end, route, doubt), judge_event(trace, end, route, usual)) {
+    (:broken(_), :broken(_)) | (:whole(_), :whole(_)) | (:unclear(_), :unclear(_)) => true
+    (:beyond_route(_), :beyond_route(_)) | (:no_route(_), :no_route(_)) | (:no_light, :no_light) =>
+      true
+    else => false
+  }
 }
 
 fn estimate_end(trace: Trace, end: Event, doubt: Length) -> Estimate {

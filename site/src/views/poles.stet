@@ -32,7 +32,11 @@ pub view Poles(within: Frame) {
       <circle class="coil" cx={it.x} cy={@line.arm() + 1.7 * @radius} r={@radius}/>
     }
     for i, it in @line.poles.filter(drawn => drawn.is_tied) key i {
-      <path class="tie-mark" transform="translate({it.x} {@line.top + 0.6 * @line.height()})" d="M0 -5l4 5l-4 5l-4 -5z">
+      <path
+        class="tie-mark"
+        transform="translate({it.x} {@line.top + 0.6 * @line.height()})"
+        d="M0 -5l4 5l-4 5l-4 -5z"
+      >
         <title>"Tied at {it.pole.name}"</title>
       </path>
     }

@@ -16,7 +16,8 @@ pub view Summary(on.import_poles) {
       <div role="status">
         <h2>{wording.headline(job.route, job.verdict)}</h2>
         <p class="advice">{wording.advice(job.route, job.verdict)}</p>
-        if job.verdict.end() is some(location) and wording.tied_at(job.route, location) is some(tied) {
+        if job.verdict.end() is some(location)
+            and wording.tied_at(job.route, location) is some(tied) {
           <p class="tied">{tied}</p>
         }
         <GuessWarning/>
