@@ -166,8 +166,10 @@ pub proof fn fibers_keep_their_order(route: Route, near: Length, far: Length) {
   claim route.cable_for(near) <= route.cable_for(far)
   claim route.place_of(near).along <= route.place_of(far).along
 
-  // Taking off the slack keeps the order, and so does taking off the coils.
+  // Taking off the slack keeps the order,
   cables_keep_their_order(route.ties, route.slack, near, far)
+
+  // and so does taking off the coils.
   places_keep_their_order(route, route.cable_for(near), route.cable_for(far))
 }
 
@@ -190,8 +192,7 @@ pub proof fn ties_are_exact(route: Route, index: Size, fiber: Length) {
       and route.cable_for(fiber) >= closure_at(route.poles, tie.pole)
   }
 
-  prove route.cable_for(tie.at.fiber) == tie.at.cable
-  prove route.place_of(tie.at.fiber).along == pole.at
+  // Everything else keeps its order with the tie.
   if fiber <= tie.at.fiber {
     fibers_keep_their_order(route, fiber, tie.at.fiber)
   } else {

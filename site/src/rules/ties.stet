@@ -149,10 +149,6 @@ pub fn Ties.cable_for(self, fiber: Length, slack: Slack) -> Cable {
 pub proof fn cables_keep_their_order(ties: Ties, slack: Slack, near: Length, far: Length) {
   require near <= far
   claim ties.cable_for(near, slack) <= ties.cable_for(far, slack)
-
-  if ties.passed(near) < ties.passed(far) {
-    prove near <= ties.used[ties.passed(near)].at.fiber <= far
-  }
 }
 
 pub fn Ties.fiber_for(self, cable: Meters, slack: Slack) -> F64 {
