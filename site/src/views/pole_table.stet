@@ -76,8 +76,10 @@ fn remove(rows: [Row]) {
 }
 
 // The grid takes the focus at a press. Left to itself, it scrolls the page as it does, and the
-// click then lands on another row.
-fn focus_in_place() {
+// click then lands on another row. A press in a cell's editor only moves the caret.
+fn focus_in_place(event: PointerEvent) {
+  field = browser.event_of(event.handle)?.target?.as<browser.HTMLInputElement>()
+  if field is some(input) and input.type != "checkbox" { return }
   document.element("table[role=grid]").focus(prevent_scroll: true)
 }
 
@@ -130,19 +132,13 @@ pub view PoleTable(on.import_poles) {
       table={@table}
       cursor={@cursor}
       label="Poles"
-      on.pointerdown={focus_in_place()}
+      on.pointerdown={focus_in_place(event)}
       empty="There are no poles yet. Paste a table of them, or add them one at a time."
       style.max-height="23rem"
     >
       view cell(row, field) {
         if field == "slack" and row.is_misfit { <span class="badge warning">"not used"</span> " " }
         "{text_of(row, field)}"
-      }
-      view editor(editing) {
-        // A press in the field only moves the caret, so the grid mustn't take the focus.
-        <div style.display="contents" on.pointerdown={event.stop_propagation()}>
-          <grid.Editor cursor={@cursor} editing={editing}/>
-        </div>
       }
     </grid.Grid>
   </section>
