@@ -84,7 +84,8 @@ pub fn Ties.passed(self, fiber: Length) -> Size {
   @used.partition_point(tie => tie.at.fiber <= fiber)
 }
 
-// From `start` on, there's this much `fiber` in this much `cable`.
+// From `start` on, there's this much `fiber` in this much `cable`. The limits follow from the
+// longest Length and the 10%, and let the prover see that nothing overflows.
 data Spread { start: Point, cable: Int, fiber: Int }
   where 0 < fiber <= 10_000_000 and 0 < cable <= 2 * fiber and start.cable <= 2_000_000
 

@@ -23,9 +23,10 @@ fn tie_of(poles: [Pole], event: Event, trace: Trace) -> Length? {
   if event.begins_near(nearest, trace) { nearest } else { none }
 }
 
-pub fn tied_pole(poles: [Pole], event: Event, trace: Trace) -> Pole? {
+// Returns the position of the pole that has this event's tie.
+pub fn tied_pole(poles: [Pole], event: Event, trace: Trace) -> Int? {
   tie = try tie_of(poles, event, trace)
-  poles.first_where(pole => pole.tie == tie)
+  poles.find_where(pole => pole.tie == tie)
 }
 
 // An event is only at one pole, so this moves any tie that it had.

@@ -33,9 +33,10 @@ pub view TieForm(of: Event) {
   }
 
   <form class="tie-form" on.submit={if @chosen is some(position) { job.tie(of, position) }}>
-    <label>
-      "Tie to a pole"
+    <label for="tie-pole">"Tie to a pole"</label>
+    <div class="choice">
       <combobox.Combobox
+        id="tie-pole"
         text={@typed else @chosen.map(it => name_of(it)) else ""}
         options={@options}
         no_options="No pole has that name."
@@ -47,11 +48,17 @@ pub view TieForm(of: Event) {
           "{pole.name} " <span class="muted">{wording.distance(pole.at)}</span>
         }
       </combobox.Combobox>
-    </label>
-    <button disabled={@chosen is none}>"Tie"</button>
-    <span class="tied-to" role="status">
-      if tying.tied_pole(job.route.poles, of, job.trace) is some(pole) { "Tied to {pole.name}." }
-    </span>
+      <button disabled={@chosen is none}>"Tie"</button>
+      <span class="tied-to" role="status">
+        if tying.tied_pole(job.route.poles, of, job.trace) is some(position) {
+          if job.route.ties.used.any(tie => tie.pole == position) {
+            "Tied to {name_of(position)}."
+          } else {
+            <span class="warning">"Tied to {name_of(position)}, but that doesn't fit the route."</span>
+          }
+        }
+      </span>
+    </div>
   </form>
 }
 

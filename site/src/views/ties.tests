@@ -183,6 +183,7 @@ test "another pole can be typed or picked, and tying an event again moves its ti
   tab.type("Tie to a pole", "d")
   tab.press("enter")
   expect pole_column(tab, tie_column) == ["", "", "", "5,202 m", ""]
+  expect tab.texts(css(".tie-form .tied-to")) == ["Tied to D, but that doesn't fit the route."]
 
   tab.type("Tie to a pole", "")
   expect tab.texts(css("[role=option]"))
