@@ -3,6 +3,7 @@ import random
 import ./events
 import ./helpers { connector, cut, shoot, splice }
 import ./route { Pole, Route }
+import ./route_text
 import ./simulator { Feature }
 import ./survey { Survey }
 import ./tied_lines { both_ties, long_route, long_trace }
@@ -101,4 +102,16 @@ test "a tied splice brings the search onto a break that the records would miss" 
 
   location = verdict.judge(shot, survey, line).end() else panic("it's broken")
   expect location.earliest.along <= units.length(closure + fault) <= location.latest.along
+}
+
+test "the most poles can all be tied" {
+  poles = List.filled_by(route_text.max_poles, i => Pole {
+    name: "P{i}",
+    at: units.length(4.0 * F64(i + 1)),
+    tie: units.length(4.1 * F64(i + 1)),
+  })
+
+  expect Route(poles).ties.used.size == 5000
+  expect words(long_trace(16_400, splices: [15_400]), line: Route(poles))
+    == "Break at P3999. Search from 2 m past P3995 to 2 m past P4002."
 }
