@@ -7,7 +7,7 @@
 .wire.faint { stroke: var(--light); stroke-dasharray: 2 4; opacity: 0.7; }
 .coil { stroke: var(--coil); stroke-width: 1.6; }
 .large .coil { stroke-width: 3; }
-.tie-mark { fill: var(--fit); stroke: var(--screen); stroke-width: 1; }
+.tie-mark { fill: var(--fit); }
 .large .tie-mark { stroke: var(--fit); stroke-width: 3; }
 text { fill: var(--screen-text); text-anchor: middle; }
 

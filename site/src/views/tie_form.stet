@@ -13,14 +13,14 @@ pub view TieForm(of: Event) {
 
   live nearest_first = tying.poles_near(job.route, of)
   live options = if @typed is some(text) {
-    wanted = unicode.name_key(text)
-    @nearest_first.filter(it => unicode.name_key(name_of(it)).contains(wanted))
+    wanted = unicode.lower(text.trim())
+    @nearest_first.filter(it => unicode.lower(name_of(it)).contains(wanted))
   } else {
     @nearest_first
   }
 
   live chosen = if @typed is some(text) {
-    @options.first_where(it => unicode.name_key(name_of(it)) == unicode.name_key(text))
+    @options.first_where(it => unicode.lower(name_of(it)) == unicode.lower(text.trim()))
   } else {
     @picked else @nearest_first.first()
   }
