@@ -54,7 +54,9 @@ pub view TieForm(of: Event) {
           if job.route.ties.used.any(tie => tie.pole == position) {
             "Tied to {name_of(position)}."
           } else {
-            <span class="warning">"Tied to {name_of(position)}, but that doesn't fit the route."</span>
+            <span class="warning">
+              "Tied to {name_of(position)}, but that doesn't fit the route."
+            </span>
           }
         }
       </span>
