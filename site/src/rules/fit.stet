@@ -16,6 +16,9 @@ fn spread_of(span: Span) -> F64 {
 
 pub fn Line.level_at(self, index: F64) -> F64 { @level + @slope * (index - middle_of(@span)) }
 
+// How many decibels the line falls from its first sample to its last.
+pub fn Line.fall(self) -> F64 { -@slope * F64(@span.size() - 1) }
+
 // How much the line falls in a kilometer, if its samples are `spacing` meters apart.
 pub fn Line.attenuation(self, spacing: F64) -> Decibels {
   units.decibels(-@slope * 1000.0 / spacing)
@@ -106,7 +109,8 @@ pub fn line_after(signal: Signal, all_marks: [Mark], from: Size, reach: Size) ->
   line_in(signal, marks.clear_after(all_marks, from, min(signal.levels.size, from + reach)))
 }
 
-fn line_in(signal: Signal, span: Span) -> Line? {
+// Fits a line to all of the span, if it has enough samples. The caller keeps it clear of the marks.
+pub fn line_in(signal: Signal, span: Span) -> Line? {
   claim (result is none) == (span.size() < signal.shortest_fit())
   claim if result is some(line) { line.span == span and line.is_fitted_to(signal.levels) }
 

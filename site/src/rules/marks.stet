@@ -12,6 +12,8 @@ pub fn Span.has(self, index: Int) -> Bool { @from <= index < @to }
 // Whether the span has this sample, or ends just before it.
 pub fn Span.reaches(self, index: Int) -> Bool { @from <= index <= @to }
 
+pub fn Span.overlaps(self, other: Span) -> Bool { max(@from, other.from) < min(@to, other.to) }
+
 // `peak` is the spike's level, and `height` is how far that is above the trace just before it.
 pub data Spike { peak: Decibels, height: Decibels, is_clipped: Bool = false }
 

@@ -12,8 +12,8 @@ import ./units { Decibels, Length }
 pub type Survey {
   pub readonly events: List<Event>,
   pub readonly ending: Ending,
-  marks: List<Mark>,
-  signal: Signal,
+  pub readonly marks: List<Mark>,
+  pub readonly signal: Signal,
   reach: Size,
 }
   // Every mark that was found is in just one event.

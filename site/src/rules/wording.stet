@@ -2,7 +2,9 @@
 import ./echoes { Echo }
 import ./events { Event, Kind }
 import ./route { Place, Route }
+import ./stretch { Stretch }
 import ./ties { Percent }
+import ./trace { Trace }
 import ./units { Decibels, Meters }
 import ./verdict { Location, Verdict }
 
@@ -52,6 +54,34 @@ pub fn search(route: Route, location: Location) -> Text {
 
 fn as_limit(where_it_is: Str) -> Str {
   where_it_is.strip_prefix("in ") else where_it_is.strip_prefix("at ") else where_it_is
+}
+
+// Gives a stretch's figures, or says why it has none.
+pub fn stretch_result(measured: Stretch, trace: Trace, found: Verdict) -> Text {
+  match measured.outcome {
+    :fitted(line) => {
+      // Rounding first to a thousandth would turn 0.6046 into 0.61.
+      fall = units.decibels(line.fall().round_to(2))
+      "It loses {loss(fall)}, at {figure(line.attenuation(trace.spacing), places: 3)} dB/km."
+    }
+    :outside =>
+      "It reaches outside the trace, which runs from {samples(trace, 0, trace.levels.size)}."
+    :dark => "It reaches into the dark, where there's only noise to measure."
+    :blocked(event) => "It runs into event {event.number} ({title(event, found)}), which covers {samples(trace, event.cluster.span.from, event.cluster.span.to)}. No line is fitted through an event or its blind stretch, so keep to one side of it."
+    :too_short(fewest) => "It's too short to measure. With this pulse, a line needs {fewest.with_commas()} samples, or about {distance(units.length(F64(fewest - 1) * trace.spacing))}."
+  }
+}
+
+// The distances of the samples from `from` up to `to`, which is left out.
+fn samples(trace: Trace, from: Int, to: Int) -> Text {
+  "{distance(trace.distance_at(from))} to {distance(trace.distance_at(to - 1))}"
+}
+
+pub fn stretch_places(route: Route, measured: Stretch) -> Text {
+  (from, to) =
+    (place(route, route.place_of(measured.from)), place(route, route.place_of(measured.to)))
+  if from == to { return "The whole stretch is {from}." }
+  "From {as_limit(from)} to {as_limit(to)}."
 }
 
 pub fn headline(route: Route, found: Verdict) -> Text {
