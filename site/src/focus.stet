@@ -1,14 +1,18 @@
-// What the person is looking at. It's kept as a distance, and not as an event's number, so that it
-// stays put when another pulse width joins or parts the events.
+// What the person is looking at. It's kept as distances, and not as an event's number or a line, so
+// that it stays put when another pulse width joins or parts the events.
 import ./drawing/frame { Range }
 import ./job
 import ./rules/events { Event }
-import ./rules/units
+import ./rules/stretch as stretches
+import ./rules/units { Length }
 
 // Closer than this, there would be too few samples to see a shape.
 const fewest_samples = 40.0
 
-var chosen: F64? = none
+// A point is an event or a spot, and a stretch has its two distances as they were given.
+type Choice = point(meters: F64) | stretch(one: Length, other: Length)
+
+var chosen: Choice? = none
 var zoom: Range? = none
 
 task start_over {
@@ -17,18 +21,29 @@ task start_over {
   (@chosen, @zoom) = (none, none)
 }
 
-pub live event = if @chosen is some(meters) {
-  job.survey.event_near(meters, job.trace.pulse_meters())
-} else {
-  job.survey.chief_event()
+pub live event = match @chosen {
+  some(:point(meters)) => job.survey.event_near(meters, job.trace.pulse_meters())
+  some(:stretch(_, _)) => none
+  none => job.survey.chief_event()
 }
 
 // The sample that was chosen, if there's no event there.
-pub live spot = if @event is none {
-  @chosen.map(meters => job.trace.index_at(meters))
+pub live spot = if @event is none and @chosen is some(:point(meters)) {
+  some(job.trace.index_at(meters))
 } else {
   none
 }
+
+pub live stretch = if @chosen is some(:stretch(one, other)) {
+  some(stretches.measure(job.trace, job.survey, one, other))
+} else {
+  none
+}
+
+live chosen_meters = @chosen.map(choice => match choice {
+  :point(meters) => meters
+  :stretch(one, other) => units.to_float(one + other) / 2.0
+})
 
 pub live measurement = if @spot is some(index) {
   job.survey.measure_at(index)
@@ -50,7 +65,7 @@ pub fn move(scale: F64, share: F64, shift: F64) {
 
 // Zooms about whatever is chosen, if that's on the screen.
 pub fn magnify(scale: F64) {
-  meters = @event.map(it => units.to_float(it.at)) else @chosen else -1.0
+  meters = @event.map(it => units.to_float(it.at)) else @chosen_meters else -1.0
   share = if @shown.has(meters) { @shown.share_at(meters) } else { 0.5 }
   move(scale, share, share - 0.5)
 }
@@ -59,14 +74,17 @@ pub fn choose(wanted: Event) { go_to(units.to_float(wanted.at)) }
 
 // Chooses a distance, and brings it onto the screen.
 pub fn go_to(meters: F64) {
-  @chosen = meters
+  @chosen = :point(meters)
   if not @shown.has(meters) { move(1.0, 0.5, @shown.share_at(meters) - 0.5) }
 }
 
 // Chooses the event that's within `slack` of this distance, or else the spot itself.
 pub fn choose_near(meters: F64, slack: F64) {
-  @chosen = job.survey.event_near(meters, slack).map(it => units.to_float(it.at)) else meters
+  @chosen =
+    :point(job.survey.event_near(meters, slack).map(it => units.to_float(it.at)) else meters)
 }
+
+pub fn choose_stretch(one: Length, other: Length) { @chosen = :stretch(one, other) }
 
 // Goes on to the next event, or back to the one before.
 pub fn step(is_forward: Bool) {
@@ -74,7 +92,7 @@ pub fn step(is_forward: Bool) {
 }
 
 pub fn neighbor(is_forward: Bool) -> Event? {
-  here = @event?.at else units.length(@chosen else 0.0)
+  here = @event?.at else @stretch?.from else units.length(@chosen_meters else 0.0)
   events = job.survey.events[..]
   if is_forward {
     events.first_where(it => it.at > here)

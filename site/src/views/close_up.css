@@ -12,9 +12,11 @@ p { margin: 0.7rem 0 0; }
 .figures dt { margin: 0; color: var(--muted-foreground); font-weight: 400; }
 .figures dd { margin: 0; font-variant-numeric: tabular-nums; }
 
-.measure-at { display: flex; align-items: end; gap: 0.5rem; margin-top: 0.9rem; }
+.measure-at, .measure-stretch { display: flex; align-items: end; gap: 0.5rem; margin-top: 0.9rem; }
 .measure-at input { width: 10rem; }
-.measure-at button { align-self: end; }
+.measure-at button, .measure-stretch button { align-self: end; }
+.measure-stretch { flex-wrap: wrap; }
+.measure-stretch input { width: 7.2rem; }
 
 @media (760px <= width < 1100px) {
   .close-up { display: flow-root; }

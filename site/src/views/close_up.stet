@@ -1,9 +1,10 @@
-// The chosen event at close range, with the lines that its loss was read from.
+// The chosen event, spot or stretch at close range, with the lines that its loss was read from.
 import icons { Icon }
 import ../drawing/frame { Frame, Range }
 import ../focus
 import ../job
 import ../rules/fit { Line, Measurement }
+import ../rules/stretch { Stretch }
 import ../rules/units { Length }
 import ../rules/wording
 import ./plot
@@ -18,6 +19,8 @@ pub view CloseUp() {
           <span>"{wording.title(it, job.verdict)} at {wording.distance(it.at)}"</span>
         } else if focus.spot is some(index) {
           <span>"Your mark at {wording.distance(job.trace.distance_at(index))}"</span>
+        } else if focus.stretch is some(it) {
+          <span>"Your stretch from {wording.distance(it.from)} to {wording.distance(it.to)}"</span>
         }
       </h2>
       <div>
@@ -40,8 +43,11 @@ pub view CloseUp() {
       if it.can_be_tied() and not job.route.poles.is_empty() { <TieForm of={it}/> }
     } else if focus.spot is some(index) {
       <Spot index={index}/>
+    } else if focus.stretch is some(it) {
+      <StretchResult of={it}/>
     }
     <MeasureAt/>
+    <MeasureStretch/>
   </section>
 }
 
@@ -56,6 +62,27 @@ view MeasureAt() {
     <label>"Measure at (m of fiber)" <input inputmode="decimal" value={edit @fiber}/></label>
     <button disabled={@fiber is none}>"Measure"</button>
   </form>
+}
+
+view MeasureStretch() {
+  var from: Length? = none
+  var to: Length? = none
+
+  <form
+    class="measure-stretch"
+    on.submit={if @from is some(one) and @to is some(other) { focus.choose_stretch(one, other) }}
+  >
+    <label>"From (m of fiber)" <input inputmode="decimal" value={edit @from}/></label>
+    <label>"To (m of fiber)" <input inputmode="decimal" value={edit @to}/></label>
+    <button disabled={@from is none or @to is none}>"Measure the stretch"</button>
+  </form>
+}
+
+view StretchResult(of: Stretch) {
+  <p class="explanation">{wording.stretch_result(of, job.trace, job.verdict)}</p>
+  if of.line() is not none and not job.route.poles.is_empty() {
+    <p class="explanation">{wording.stretch_places(job.route, of)}</p>
+  }
 }
 
 view Spot(index: Int) {

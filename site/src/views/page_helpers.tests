@@ -1,4 +1,6 @@
-import test_tabs { BrowserTab, css }
+import test_tabs { BrowserTab, css, open_tab }
+import ../rules/trace { Trace }
+import ../rules/trace_text
 
 // A trace that's written by hand, and owes nothing to the simulator. It has a point every 2 m, a
 // 0.25 dB splice at 400 m, a 0.6 dB connector at 800 m, and a break at 1,200 m.
@@ -51,4 +53,27 @@ pub fn add_pole(tab: BrowserTab, name: Str, at: Str, coil: Str = "") {
 
 pub fn pole_column(tab: BrowserTab, number: Int) -> List<Text> {
   tab.texts(css(".pole-table tbody td:nth-child({number + 1})"))
+}
+
+pub const long_table =
+  "Pole,Distance (m),Coil (m)\nA,0,0\nB,5000,200\nC,10000,0\nD,15000,0\nE,20000,0"
+
+pub fn open_job(shot: Trace) -> BrowserTab {
+  tab = open_tab("/")
+  paste_trace(tab, text: trace_text.write(shot))
+  paste_poles(tab, text: long_table)
+  tab
+}
+
+pub fn type_cell(tab: BrowserTab, pole: Str, column: Int, typed: Str) {
+  row = ("ABCDE".bytes.find(pole[0]) else panic("no pole {pole}")) + 1
+  tab.double_click(css(".pole-table tr[aria-rowindex='{row + 1}'] td:nth-child({column + 1})"))
+  tab.type(css(".pole-table td input:not([type=checkbox])"), typed)
+  tab.press("enter")
+}
+
+pub fn measure_stretch(tab: BrowserTab, from: Str, to: Str) {
+  tab.type("From (m of fiber)", from)
+  tab.type("To (m of fiber)", to)
+  tab.click("Measure the stretch")
 }

@@ -2,11 +2,11 @@ import test_tabs { BrowserTab, css, open_tab }
 import ../rules/tied_lines { long_trace }
 import ../rules/trace { Trace }
 import ../rules/trace_text
-import ./page_helpers { headline, paste_poles, paste_trace, pole_column, share }
+import ./page_helpers {
+  headline, long_table, open_job, paste_poles, paste_trace, pole_column, share, type_cell,
+}
 
 with test_tabs
-
-const long_table = "Pole,Distance (m),Coil (m)\nA,0,0\nB,5000,200\nC,10000,0\nD,15000,0\nE,20000,0"
 
 // The numbers of the pole table's columns.
 const route_column = 2
@@ -16,20 +16,6 @@ const tie_column = 5
 const slack_column = 6
 
 fn spliced() -> Trace { long_trace(11_455, splices: [5202, 10_455]) }
-
-fn open_job(shot: Trace) -> BrowserTab {
-  tab = open_tab("/")
-  paste_trace(tab, text: trace_text.write(shot))
-  paste_poles(tab, text: long_table)
-  tab
-}
-
-fn type_cell(tab: BrowserTab, pole: Str, column: Int, typed: Str) {
-  row = ("ABCDE".bytes.find(pole[0]) else panic("no pole {pole}")) + 1
-  tab.double_click(css(".pole-table tr[aria-rowindex='{row + 1}'] td:nth-child({column + 1})"))
-  tab.type(css(".pole-table td input:not([type=checkbox])"), typed)
-  tab.press("enter")
-}
 
 fn working(tab: BrowserTab) -> Text { tab.texts(css(".working dd")).join(" ") }
 
