@@ -84,7 +84,14 @@ pub fn choose_near(meters: F64, slack: F64) {
     :point(job.survey.event_near(meters, slack).map(it => units.to_float(it.at)) else meters)
 }
 
-pub fn choose_stretch(one: Length, other: Length) { @chosen = :stretch(one, other) }
+// Chooses a stretch, and brings all of its line onto the screen.
+pub fn choose_stretch(one: Length, other: Length) {
+  @chosen = :stretch(one, other)
+  ends = frame.meters_of(job.trace, @stretch?.line()?.span else return)
+  if @shown.has(ends.from) and @shown.has(ends.to) { return }
+  share = @shown.share_at(ends.value_at(0.5))
+  move(min(1.0, 0.8 * @shown.size() / ends.size()), share, share - 0.5)
+}
 
 // Goes on to the next event, or back to the one before.
 pub fn step(is_forward: Bool) {

@@ -1,4 +1,5 @@
 // Maps distances and levels to a box of pixels, and turns a trace into a path there.
+import ../rules/marks { Span }
 import ../rules/signal
 import ../rules/trace { Trace }
 
@@ -39,6 +40,11 @@ pub fn ticks(range: Range, most: F64) -> List<F64> {
     (last - first + 1.0).to_int_clamped(0, 100),
     i => ((first + F64(i)) * step).round_to(6),
   )
+}
+
+// The meters from a span's first sample to its last.
+pub fn meters_of(trace: Trace, span: Span) -> Range {
+  Range { from: trace.meters_at(span.from), to: trace.meters_at(span.to - 1) }
 }
 
 // The samples that lie in a range of meters, with one more at each end.

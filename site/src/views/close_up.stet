@@ -79,6 +79,7 @@ view MeasureStretch() {
 }
 
 view StretchResult(of: Stretch) {
+  if of.line() is some(line) { <StretchPicture line={line}/> }
   <p class="explanation">{wording.stretch_result(of, job.trace, job.verdict)}</p>
   if of.line() is not none and not job.route.poles.is_empty() {
     <p class="explanation">{wording.stretch_places(job.route, of)}</p>
@@ -120,20 +121,36 @@ view Stepper(is_forward: Bool, label: Str) {
   </button>
 }
 
-fn frame_around(span: Range, measured: Measurement?) -> Frame {
-  side = max(2.5 * span.size(), 30.0 * job.trace.spacing)
-  meters = Range {
-    from: max(job.trace.start, span.from - side),
-    to: min(job.trace.end(), span.to + side),
-  }
-
+fn frame_of(meters: Range, levels: Range) -> Frame {
   Frame {
     meters,
-    levels: measured.map(it => levels_around(it))
-      else frame.levels_within(job.trace, meters, job.survey.lit_size()),
+    levels,
     across: Range { from: 46.0, to: 392.0 },
     up: Range { from: 178.0, to: 22.0 },
   }
+}
+
+fn widened(span: Range, side: F64) -> Range {
+  Range { from: max(job.trace.start, span.from - side), to: min(job.trace.end(), span.to + side) }
+}
+
+fn frame_around(span: Range, measured: Measurement?) -> Frame {
+  meters = widened(span, max(2.5 * span.size(), 30.0 * job.trace.spacing))
+  levels = measured.map(it => levels_around(it))
+    else frame.levels_within(job.trace, meters, job.survey.lit_size())
+  frame_of(meters, levels)
+}
+
+// Only the line and its own samples set the levels, so a spike or a fall beside it can't flatten
+// it.
+fn frame_along(line: Line) -> Frame {
+  ends = frame.meters_of(job.trace, line.span)
+  levels = job.trace.levels[line.span.from..line.span.to]
+  half_fall = line.fall().abs() / 2.0
+  low = min(levels.min() else line.level, line.level - half_fall)
+  high = max(levels.max() else line.level, line.level + half_fall)
+  room = max(0.15 * (high - low), 0.05)
+  frame_of(widened(ends, 0.1 * ends.size()), Range { from: low - room, to: high + room })
 }
 
 // A spike can be a hundred times as tall as its loss, so it's left to run out of the picture.
@@ -160,6 +177,19 @@ view Picture(span: Range, measured: Measurement?) {
     if span.size() > 0.0 {
       <text class="caption" x={@within.x(span.value_at(0.5))} y="15">"not fitted"</text>
     }
+  </svg>
+}
+
+view StretchPicture(line: Line) {
+  live within = frame_along(line)
+
+  <svg class="picture" viewBox="0 0 400 200" role="img" aria-label="The stretch and its line">
+    <plot.Grid within={@within}/>
+    <plot.Clipped within={@within}>
+      for it in job.survey.events { <plot.Blind within={@within} of={it}/> }
+      <plot.Curve within={@within}/>
+      <plot.StretchLine within={@within} line={line}/>
+    </plot.Clipped>
   </svg>
 }
 

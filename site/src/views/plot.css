@@ -9,3 +9,4 @@
 
 .fit { stroke: var(--fit); stroke-width: 6; stroke-opacity: 0.45; }
 .fit .carried { stroke-width: 1.3; stroke-opacity: 1; stroke-dasharray: 3 3; }
+.stretch { stroke: var(--fit); stroke-width: 2.5; stroke-linecap: round; }

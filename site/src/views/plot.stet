@@ -61,6 +61,14 @@ pub view Fit(within: Frame, measured: Measurement) {
   </g>
 }
 
+// A stretch's line, from its first sample to its last. It goes over the curve, since the noise of a
+// long stretch would hide it.
+pub view StretchLine(within: Frame, line: Line) {
+  <g class="stretch">
+    <Segment within={within} line={line} from={line.span.from} to={line.span.to - 1}/>
+  </g>
+}
+
 view Segment(within: Frame, line: Line, from: Int, to: Int) {
   <line
     x1={within.x(job.trace.meters_at(from))}

@@ -130,6 +130,7 @@ view Picture() {
   for it in job.survey.events { <plot.Blind within={@within} of={it}/> }
   if focus.measurement is some(measured) { <plot.Fit within={@within} measured={measured}/> }
   <plot.Curve within={@within}/>
+  if focus.stretch?.line() is some(line) { <plot.StretchLine within={@within} line={line}/> }
   if focus.spot is some(index) {
     <path class="spot" d="M{@within.x(job.trace.meters_at(index))} {plot_top}V{@plot_bottom}"/>
   }

@@ -12,6 +12,11 @@ fn close_up(tab: BrowserTab) -> List<Text> {
 
 fn heading(tab: BrowserTab) -> Text { close_up(tab)[0] }
 
+// The stretch's lines on the trace and in the close-up, and any others that are drawn.
+fn line_count(tab: BrowserTab) -> (Int, Int, Int) {
+  (tab.count(css(".chart .stretch")), tab.count(css(".picture .stretch")), tab.count(css(".fit")))
+}
+
 const first_stretch: List<Text> = [
   "Your stretch from 1,000 m to 4,000 m",
   "It loses 0.60 dB, at 0.200 dB/km.",
@@ -82,20 +87,23 @@ test "another pulse width measures the stretch again" {
     "Your stretch from 2,000 m to 2,100 m",
     "It's too short to measure. With this pulse, a line needs 204 samples, or about 203 m.",
   ]
+  expect line_count(tab) == (0, 0, 0)
   tab.type("Pulse in ns", "100")
   tab.press("enter")
-  expect close_up(tab) == measured
+  expect close_up(tab) == measured and line_count(tab) == (1, 1, 0)
 }
 
 test "a stretch in the dark or outside the trace says so" {
   set_time_limit(120s)
   tab = open_job(plain())
   measure_stretch(tab, "19000", "22000")
+  expect line_count(tab) == (0, 0, 0)
   expect close_up(tab) == [
     "Your stretch from 19,000 m to 22,000 m",
     "It reaches into the dark, where there's only noise to measure.",
   ]
   measure_stretch(tab, "26000", "30000")
+  expect line_count(tab) == (0, 0, 0)
   expect close_up(tab) == [
     "Your stretch from 26,000 m to 30,000 m",
     "It reaches outside the trace, which runs from 0 m to 24,999 m.",
@@ -106,7 +114,9 @@ test "a longer pulse's blind stretch can reach a stretch that was clear" {
   tab = open_tab("/")
   measure_stretch(tab, "1972", "2600")
   expect close_up(tab)[1] == "It loses 0.22 dB, at 0.350 dB/km."
+  expect line_count(tab) == (1, 1, 0)
   tab.click("300 ns")
+  expect line_count(tab) == (0, 0, 0)
   expect close_up(tab)[1..] == [
     "It runs into event 3 (Connector), which covers 1,929 m to 2,033 m. No line is fitted through an event or its blind stretch, so keep to one side of it.",
   ]
@@ -126,14 +136,14 @@ test "choosing an event, reloading or opening another trace ends the stretch" {
   set_time_limit(120s)
   tab = open_job(plain())
   measure_stretch(tab, "1000", "4000")
-  expect close_up(tab) == first_stretch
+  expect close_up(tab) == first_stretch and line_count(tab) == (1, 1, 0)
   match each("event", "reload", "trace") {
     "event" => tab.click("Event 2, Break")
     "reload" => tab.reload()
     else => paste_trace(tab, text: trace_text.write(wet()))
   }
 
-  expect heading(tab) == "Break at 18,000 m"
+  expect heading(tab) == "Break at 18,000 m" and line_count(tab) == (0, 0, 0)
 }
 
 test "a spot ends the stretch too, and the arrows go on from its nearer end" {
@@ -172,4 +182,51 @@ test "a stretch changes no event and no verdict, and isn't kept or shared" {
     measure_stretch(tab, from, to)
     expect findings(tab) == before and close_up(tab)[1].starts_with(start)
   }
+}
+
+fn number_in(tab: BrowserTab, target: Str, name: Str) -> F64 {
+  tab.attribute(target, name)?.to_float() else panic("{target} has no {name}")
+}
+
+// Where the drawing's axis has this label.
+fn x_of(tab: BrowserTab, drawing: Str, label: Str) -> F64 {
+  number_in(tab, css("{drawing} .distance", text: label), "x")
+}
+
+fn y_of(tab: BrowserTab, drawing: Str, label: Str) -> F64 {
+  number_in(tab, css("{drawing} .level", text: label), "y") - 4.0
+}
+
+// The trace falls from −16.2 to −17.6 dB, with a knee in the middle. The fitted line is 0.15 dB
+// under the knee, and as far above each end.
+test "both drawings have the fitted line, from one end of the stretch to the other" {
+  set_time_limit(120s)
+  tab = open_job(wet())
+  measure_stretch(tab, "10000", "6000")
+  for (drawing, high, low) in [(".chart", -20.0, -30.0), (".picture", -16.5, -17.5)] {
+    line = css("{drawing} .stretch line")
+    expect number_in(tab, line, "x1") == x_of(tab, drawing, "6,000 m")
+    expect number_in(tab, line, "x2") == x_of(tab, drawing, "10,000 m")
+
+    (top, bottom) = (y_of(tab, drawing, "−{-high}"), y_of(tab, drawing, "−{-low}"))
+    for (end, level) in [("y1", -16.05), ("y2", -17.45)] {
+      y = top + (bottom - top) * (level - high) / (low - high)
+      expect number_in(tab, line, end).is_near(y, 0.25)
+    }
+  }
+}
+
+test "a stretch is brought into view, and zoomed about its middle" {
+  tab = open_tab("/")
+  for _ in 0..4 { tab.click("Zoom in") }
+  measure_stretch(tab, "900", "1900")
+  line = css(".chart .stretch line")
+  width = number_in(tab, css(".chart > svg:first-of-type"), "width")
+  (left, right) = (number_in(tab, line, "x1") - 40.0, number_in(tab, line, "x2") - 40.0)
+  expect left.is_near(0.1 * width, 0.1) and right.is_near(0.9 * width, 0.1)
+
+  tab.click("Show all")
+  for _ in 0..2 { tab.click("Zoom in") }
+  middle = (number_in(tab, line, "x1") + number_in(tab, line, "x2")) / 2.0 - 40.0
+  expect middle.is_near(0.5 * width, 0.1)
 }
