@@ -1,8 +1,9 @@
 import test_tabs { css, open_tab }
 import ../rules/helpers { connector, cut, splice }
 import ../rules/simulator { Fiber, Shot }
+import ../rules/trace { Trace }
 import ../rules/trace_text
-import ./page_helpers { headline }
+import ./page_helpers { headline, measure_stretch }
 
 test "the largest trace is read, kept and zoomed" with test_tabs {
   set_time_limit(180s)
@@ -29,4 +30,18 @@ test "the largest trace is read, kept and zoomed" with test_tabs {
   expect headline(tab) == "The fiber ends at 45,000 m"
   expect tab.texts(css(".events tbody td:nth-child(3)"))
     == ["not measured", "0.20 dB", "0.50 dB", "all"]
+}
+
+test "a stretch of nearly all the largest trace is measured" with test_tabs {
+  set_time_limit(180s)
+  levels = List.filled_by(trace_text.max_samples, i => -10.0 - 0.00005 * F64(i))
+  text = trace_text.write(Trace { start: 0.0, spacing: 0.25, pulse: 100, levels })
+
+  tab = open_tab("/")
+  tab.add_file("long.csv", "text/csv", text.bytes)
+  tab.drop_files(css(".summary"), ["long.csv"])
+  expect test_tabs.becomes_true(10s, () => tab.is_visible("Read the trace"))
+  tab.click("Read the trace")
+  measure_stretch(tab, "100", "74999.8")
+  expect tab.texts(css(".close-up .explanation")) == ["It loses 14.98 dB, at 0.200 dB/km."]
 }
