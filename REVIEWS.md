@@ -67,3 +67,59 @@ README.md names these gaps. I tried each, and each could hurt a user.
 - **A short stretch's rate has no margin.** On dry 0.2 dB/km fiber that's 9 dB above the noise, stretches of 100 and 200 m read from 0.034 to 0.415 dB/km. An unlisted step of 0.035 dB made 400 m read 0.331 dB/km. Either could pass for wet cable.
 - **A sound fiber can be given a break's verdict, in the same words as a real one.** I saw it with padding straight after lit fiber, and with a 14 dB splitter whose far end has no spike.
 - **A real break can go unnamed.** With the fiber 3.4 dB above the noise, it's "The light fades into the noise". At 60 m with a 100 ns pulse, it's "No fiber shows past the launch", and the advice is to check the launch lead.
+
+## 2027-01-09, at a079af2
+
+This second review looked where the first didn't, and the bugs above are still open. I tried about 2,700 lines from a simulator of my own: multimode, short, long-haul, coarsely sampled, and with a range far past the end, some also written as rising losses. I also tried rows of splices, single events from a 4 dB gain to an 11 dB loss, dips, negative distances, long pulses on 256,000 points, 20,000 odd traces, and about 65 more tables and headers. Those went through the page's rules built as a command. On the page I tried editing and moving poles, odd numbers in fields, two tabs, 5,000 poles, a long list of events and a phone's width. Nothing panicked or was slow, and 60 mysteries had their break inside the search at every pulse.
+
+Each bug was seen on the page, but for the remarks about simulated traces. The inputs are as above, except that **the pulse is 100 ns** unless it's given, so a connector's spike lasts 10 samples. **The five poles** are "Pole,Distance (m),Coil (m)" with A,0,0; B,500,50; C,1000,0; D,1500,0; E,2000,0.
+
+### Bugs, worst first
+
+9. **A row of plain splices makes a whole fiber broken, or is listed as gainers that aren't there.**
+   - Input: 800 points, one every 4 m from 0, at −15 − 0.0002x dB to four decimals, and −35 dB from 2,100 m on. There are six equal splices, at 300, 600, … 1,800 m. The poles are A,0,0; B,500,0; C,1000,0; D,2100,0.
+   - Right: "The fiber is whole" and the six splices, as the page says with a point every 2 m. There's no noise, and the splices are 29 pulses apart, so this isn't README.md's long pulse on a crowded line.
+   - Seen, with 0.5 dB splices: "Break 400 m past B", no splices, and a total of 0.18 dB for 3.42. With 0.4 dB: "No fiber shows past the launch". With 0.1 dB: no splices, and seven gainers between them, from 140 to 1,952 m.
+   - On simulated traces it mostly took splices under about 100 samples apart. A 39 km line with a point every 32 m, at 1,000 ns, had none of its twelve 0.1 dB splices listed. On a 2,081 m line at 4 m and 30 ns, the end was put at 896 m.
+
+10. **A short dip after a reflection hides all the fiber beyond it, and its break.**
+    - Input: the long trace, with a connector at 9,000 m (0.50 dB, a 12 dB spike). The 11 samples after the spike are at −35 dB, as when a dazzled receiver undershoots. The fiber is then 14 dB or more above the dark for another 9 km.
+    - Right: that connector and "Break 2,800 m past D", as the page says when the dip has 10 samples.
+    - Seen: "The light fades into the noise. It's lost about 3,800 m past B, with no clear break. A longer pulse will see farther." No break is listed. With 30 samples, the rest of the fiber is a second "Connector" at 9,040 m. Simulated traces with noise and a smooth undershoot got the same verdict.
+    - One low sample is enough for false events. In the short trace, −35 dB at 600 m gives a "Gainer" of −1.52 dB at 478 m and another of −1.93 dB at 602 m.
+
+11. **A pole's length with a dot for the thousands is read a thousand times too short.**
+    - Input: the short trace, and the rows `Pole;Span (m);Coil (m)`, `A;0;0`, `B;1.000;50,5`, `C;500;0` and `D;900;0`, as a German spreadsheet writes them.
+    - Right: "Break 150 m past B", as with `1000`, or else a refusal, as "1,000" gets. The same row uses the comma as its decimal mark.
+    - Seen: no warning, "4 poles along 1,401 m", and "Break 649 m past C". With distances of 0, 1.000, 1.500 and 2.000, it's "4 poles along 2 m" and "The fiber outruns the route".
+
+12. **A header's pulse width is misread, and then counts as known.**
+    - Input: the long trace with a 1,000 ns pulse and a connector at 9,000 m (0.30 dB, a 5 dB spike of 102 samples). Its header says "Pulse width: 1.000 ns" or "Pulse width: 1 microsec".
+    - Right: a connector of 0.30 dB, as with "1000 ns", or else a guess with its warning. README.md says that a width that isn't plainly given is guessed.
+    - Seen: the pulse is 1 ns, with no warning. There's a gainer of −4.70 dB, and a "high" splice of 5.00 dB at 9,102 m. So a line is fitted along the top of the spike, which the spec forbids.
+    - Another line can also win over the real one. The short trace under "Instrument: OptiPulse 3000" and then "Pulse width: 100 ns" gets 3,000 ns, and "No fiber shows past the launch".
+
+13. **After a pole is moved, what you type next goes to another pole.**
+    - Input: the short trace and the five poles. Double-click C's "Route", type 1600, press Tab, type 70 and press Enter.
+    - Right: C is at 1,600 m with a coil of 70 m.
+    - Seen: C has no coil, and D has the 70 m. If you click C's box in place of pressing Tab, D is ticked, and "Remove 1 pole" removes D.
+
+14. **With the launch lead at negative distances, a ghost becomes a connector to visit.**
+    - Input: the long trace, with connectors at 500 m (1.50 dB, a 6 dB spike) and 3,500 m (0.30 dB, a 14 dB spike), and a 3 dB spike with no loss at 7,000 m. Then take 500 from every distance, as an instrument does when its zero is set at the lead's end.
+    - Right: "Ghost" and "nowhere", as the page says before the 500 is taken off. The file still starts at the instrument, at −500 m.
+    - Seen: "Connector", 0.00 dB, "1,300 m past B". The failing connector at 0 is now the launch and isn't measured, so the total is 3.80 dB for 5.40. Neither the dialog nor README.md says that points before 0 are dropped.
+
+15. **An open cell undoes another tab's change to the same pole.**
+    - Input: the short trace and the five poles. Open B's "Coil" and type 70. In a second tab, change B's "Route" to 600, which both tabs then show. Press Enter in the first.
+    - Right: B is at 600 m with a coil of 70 m.
+    - Seen: B is back at 500 m, in both tabs and after a reload, with no warning.
+
+Bug 4 has one more form, in which the cell says just "Total". With "No,Pole,Span (m),Coil (m)" and 1,A,0,0; 2,B,500,50; 3,C,650,0; 4,Total,1150,50, the total is a pole, and the short trace's whole fiber is "Break at C".
+
+### For the owner to decide
+
+Each of these follows a rule that README.md or the code gives, and each could hurt a user.
+
+- **A ghost can excuse a bad splice.** On the long trace, a 0.90 dB splice at 6,030 m is "high", and is in the crew's note. Add the 3 dB ghost, at 6,000 m, of a 14 dB spike at 3,000 m, and it's "2 events together" at 0.90 dB, neither "high" nor in the note. Joined events get the sum of their parts' limits, which README.md doesn't say. Should a spike that may be an echo count for 0.75 dB?
+- **Any "span" is taken as the one before its pole.** With the short trace, "From pole,To pole,Span (m),Coil (m)" and A,B,500,50; B,C,500,0; C,D,500,0, each name is a span too far on, and the break that's past C is "150 m past B". The dialog only says that "To pole" is left out. "Cumulative span (m)" with 0, 500, 1000 and 1150, and 50 m coiled at the second pole, is added up to 2,650 m, so a whole fiber is broken.
+- **A row that's given twice counts its coil twice.** With B,500,50 twice, "Break 150 m past C" becomes "Break 100 m past C", and the search leaves the break out. There's no warning. Should two poles with one name and distance get one?
