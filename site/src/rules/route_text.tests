@@ -1,5 +1,6 @@
 import ./helpers { unit_words }
 import ./sketches { Sketch }
+import ./tied_lines
 
 const lane = [
   Pole { name: "A", at: 0, coil: 20, note: "Hut" },
@@ -320,4 +321,25 @@ test "ties are written if there are any, and read back the same" (ties: List<uni
   poles = lane[..] + ties.map(tie => Pole { name: "D", at: 200, tie })
   expect read(write(poles)).poles == poles
   expect write(lane).lines()[0] == "Pole,Distance (m),Coil (m),Note"
+}
+
+// These fibers end at 18,000 m.
+fn long_headline(text: Str) -> Text {
+  sketches.headline(tied_lines.long_trace(18_000), poles: read(text).poles)
+}
+
+test "a last row of totals is left out, with another word in its name or a number before it" {
+  text = each(
+    "Pole,Span (m),Coil (m)\nA,0,0\nB,5000,200\nC,12800,0\n{each("Total (m)", "Route total")},17800,200",
+    "No,Pole,Span (m),Coil (m)\n1,A,0,0\n2,B,5000,200\n3,C,12800,0\n4,Total,17800,200",
+    "Pole,Distance (m),Coil (m)\nA,0,0\nB,5000,200\nC,17800,0\nRoute total,17800,200",
+  )
+  expect read(text).warnings == ["Row 5 is left out, as a total."]
+  expect read(text).poles.map(pole => pole.at) == [0, 5000, 17_800]
+  expect long_headline(text) == "The fiber is whole"
+}
+
+test "a last pole at the Total garage is still a pole" {
+  text = "Pole,Span (m),Coil (m)\nA,0,0\nB,5000,200\nC,10000,0\nTotal garage,5000,0"
+  expect read(text).poles.size == 4 and long_headline(text) == "Break 2,800 m past C"
 }
