@@ -343,3 +343,30 @@ test "a last pole at the Total garage is still a pole" {
   text = "Pole,Span (m),Coil (m)\nA,0,0\nB,5000,200\nC,10000,0\nTotal garage,5000,0"
   expect read(text).poles.size == 4 and long_headline(text) == "Break 2,800 m past C"
 }
+
+// Each step is a span, in meters. The last row is `beyond` past what the poles before it come to.
+test "a last row that's named for a total is one just when it adds up, however it's laid out" (
+  steps: List<u8>,
+  is_numbered: Bool,
+  beyond: u8,
+) {
+  spans = [0, 70] + steps[..min(steps.size, 100)].map(span => Int(span))
+  (length, farther) = (spans.sum(), each(0, 10 + Int(beyond)) * 10)
+  (heading, cells) = each(
+    ("Span", spans),
+    ("Distance", List.filled_by(spans.size, i => spans[..=i].sum())),
+    ("Span to next", spans[1..] + [0]),
+  )
+
+  name = each("Total (m)", "Route total", "TOTALS, all spans", "Total garage", "Totalling Road")
+  var rows = ["Pole;{heading};Coil"] + cells.map(cell => "P;{cell};5")
+  rows.push("{name};{length + farther};0")
+  if is_numbered {
+    rows = List.filled_by(rows.size, i => "{if i == 0 { "No" } else { "{i}" }};{rows[i]}")
+  }
+
+  is_total = farther == 0 and name != "Totalling Road"
+  found = read(rows.join("\n"))
+  expect found.poles.size == spans.size + if is_total { 0 } else { 1 }
+  expect found.warnings.has("Row {rows.size} is left out, as a total.") == is_total
+}
