@@ -107,7 +107,9 @@ fn poles_in(rows: [List<Text>], numbers: [Int], layout: Layout) -> (List<Pole>, 
   var walked = 0.0
   for index, row in rows {
     if index == 0 and layout.has_headings { continue }
-    if is_called_total(row) or (index == rows.size - 1 and is_bare_total(rows, layout, poles)) {
+    is_last_total = index == rows.size - 1
+      and (is_bare_total(rows, layout, poles) or is_named_total(rows, layout, poles))
+    if is_called_total(row) or is_last_total {
       warnings.push("Row {numbers[index]} is left out, as a total.")
       continue
     }
@@ -150,8 +152,29 @@ fn distance_in(row: [Text], layout: Layout, number: Int) -> F64 {
 
 // The label has to be the whole of its cell, since a pole may stand at the Total garage.
 fn is_called_total(row: [Text]) -> Bool {
-  label = units.words_in(row.first_where(cell => not cell.is_blank()) else "").join(" ")
+  label = units.words_in(label_of(row)).join(" ")
   label is "total" | "totals" | "grand total" | "total length" | "subtotal" | "sub total" | "sum"
+}
+
+fn label_of(row: [Text]) -> Text { row.first_where(cell => not cell.is_blank()) else "" }
+
+// Whether the last row has "total" in its name, and its length is what the poles come to.
+fn is_named_total(rows: [List<Text>], layout: Layout, poles: [Pole]) -> Bool {
+  [.., before, row] = rows else return false
+  name = if layout.name is none { label_of(row) } else { cell_at(row, layout.name) }
+  if not has_word(name, ["total", "totals"]) { return false }
+
+  farthest = poles.map(pole => pole.at).max() else return false
+  (cell, unit) = (cell_at(row, layout.distance), layout.distance_unit)
+  match layout.measure {
+    // Nothing was added up, so there's no rounding to allow for.
+    :from_start => (meters_of(cell, unit) else return false).is_near(units.to_float(farthest), 0.5)
+    :from_previous => is_about(cell, unit, farthest)
+    :to_next => {
+      last_span = meters_of(cell_at(before, layout.distance), unit) else 0.0
+      is_about(cell, unit, farthest + units.length(last_span))
+    }
+  }
 }
 
 // Whether the last row has no name, though the one before has, and only adds up the poles.
@@ -168,11 +191,10 @@ fn is_bare_total(rows: [List<Text>], layout: Layout, poles: [Pole]) -> Bool {
 // Each length was rounded as it was read, so their sum may be a little off.
 fn is_about(cell: Str, unit: Unit, sum: Meters) -> Bool {
   meters = units.to_float(sum)
-  ((units.read_number(cell) else return false) * unit.in_meters).is_near(
-    meters,
-    0.1 + meters / 500.0,
-  )
+  (meters_of(cell, unit) else return false).is_near(meters, 0.1 + meters / 500.0)
 }
+
+fn meters_of(cell: Str, unit: Unit) -> F64? { (try units.read_number(cell)) * unit.in_meters }
 
 fn unused_columns(rows: [List<Text>], layout: Layout) -> Set<Int> {
   claim every row in rows {
@@ -347,7 +369,7 @@ fn meters_in(cell: Str, unit: Unit, what: Str, number: Int) -> F64 {
     }
   }
 
-  meters = (units.read_number(cell) else -1.0) * unit.in_meters
+  meters = meters_of(cell, unit) else -1.0
   if not (0.0 <= meters <= F64(units.max_meters)) {
     fail Unreadable {
       reason: "The {what} in row {number} should be a length, but is “{cell.first_bytes(40)}”.",

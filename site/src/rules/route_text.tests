@@ -171,10 +171,15 @@ test "adding up a table doesn't change its route, and the page says what it left
   var text = "Pole,{if has_spans { "Span" } else { "Distance" }},Coil\nHut,0,100"
   var at = 0
   var coils = 100
-  for (span, coil) in steps[..min(steps.size, 100)] + [(u8(70), u8(0))] {
+  for (span, coil) in steps[..min(steps.size, 100)] {
     (at, coils) = (at + Int(span), coils + Int(coil))
     text.add("\nTotal garage,{if has_spans { Int(span) } else { at }},{coil}")
   }
+
+  // The last pole's length is never what those before it come to.
+  last_span = at + 70
+  at += last_span
+  text.add("\nTotal garage,{if has_spans { last_span } else { at }},0")
 
   summed = read("{text}\n{each("Total", "TOTALS:", "Grand total", "Sum", "")},{at},{coils}")
   expect summed.poles == read(text).poles and summed.poles.size == text.lines().size - 1
@@ -369,4 +374,16 @@ test "a last row that's named for a total is one just when it adds up, however i
   found = read(rows.join("\n"))
   expect found.poles.size == spans.size + if is_total { 0 } else { 1 }
   expect found.warnings.has("Row {rows.size} is left out, as a total.") == is_total
+}
+
+test "a pole just past the one before isn't a total, whatever it's called" {
+  expect read("Pole,Distance\nA,0\nB,17800\nTotal garage,17810").poles.size == 3
+}
+
+test "a total is known with no column of names, and after a span that leads to no pole" {
+  expect read("Mast,Span\nA,0\nB,500\nRoute total,500").poles.size == 2
+  expect read("Pole,Span to next\nA,500\nB,500\nRoute total,1000").warnings == [
+    "Row 4 is left out, as a total.",
+    "The span in row 3 leads to no pole, so add a row for the far end.",
+  ]
 }
