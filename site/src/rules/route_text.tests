@@ -387,3 +387,10 @@ test "a total is known with no column of names, and after a span that leads to n
     "The span in row 3 leads to no pole, so add a row for the far end.",
   ]
 }
+
+test "a count of coils isn't taken for their length, if a later column has that" {
+  text = "Pole,Distance (m),Coils,Coil length (m)\nA,0,0,0\nB,5000,1,200\nC,10000,0,0\nD,15000,0,0\nE,20000,0,0"
+  expect long_headline(text) == "Break 2,800 m past D"
+  expect columns(text)
+    == "The distances are from “Distance (m)”, in meters. The coils are from “Coil length (m)”, in meters. The page leaves out “Coils”."
+}
