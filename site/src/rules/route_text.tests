@@ -394,3 +394,21 @@ test "a count of coils isn't taken for their length, if a later column has that"
   expect columns(text)
     == "The distances are from “Distance (m)”, in meters. The coils are from “Coil length (m)”, in meters. The page leaves out “Coils”."
 }
+
+// Each pick is a heading's word, and whether it states a unit. A column's cell is its number.
+test "the coils are from the first heading that states a unit, wherever it stands" (
+  picks: List<(u8, Bool)>,
+  unit_pick: u8,
+) {
+  (word, size, _) = unit_words[Int(unit_pick) % unit_words.size]
+  chosen = picks[..min(picks.size, 5)] + [(unit_pick, true)]
+  headings = chosen.map(((pick, has_unit)) => {
+    heading = coil_headings[Int(pick) % coil_headings.size]
+    if has_unit { "{heading} ({word})" } else { heading }
+  })
+
+  cells = List.filled_by(chosen.size, i => "{i + 1}")
+  first = chosen.find_where(it => it.1) else panic("the last has a unit")
+  expect read("Pole;Distance;{headings.join(";")}\nA;70;{cells.join(";")}").poles
+    == [Pole { name: "A", at: 70, coil: units.length(F64(first + 1) * size) }]
+}
