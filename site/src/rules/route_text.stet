@@ -270,14 +270,18 @@ fn layout_from(row: [Text]) -> Layout? {
       }
     }
 
+  with_units: List<Text> = rest.map(it => if units.unit_named_in(it) is none { "" } else { it })
+  sure_coil = column_with(with_units, coil_words[..] + vaguer_coil_words, except: [tie, distance])
   lengths: List<Text> = rest.map(heading => if may_be_length(heading) { heading } else { "" })
   plain_coil = column_with(lengths, coil_words, except: [tie, distance])
-  name = column_with(rest, ["pole", "name", "id", "structure"], except: [tie, distance, plain_coil])
-  note = column_with(rest, note_words, except: [tie, distance, plain_coil, name])
+  taken: List<Int?> = [tie, distance, sure_coil, plain_coil]
+  name = column_with(rest, ["pole", "name", "id", "structure"], except: taken)
+  note = column_with(rest, note_words, except: taken + [name])
 
-  // The vaguer words come last, since "Loops" may be a count and "Storage pole" isn't a coil.
-  coil =
-    plain_coil else column_with(lengths, vaguer_coil_words, except: [tie, distance, name, note])
+  // A stated unit comes first, since "Coils" may be a count. The vaguer words come last, since
+  // "Storage pole" isn't a coil.
+  vague_coil = column_with(lengths, vaguer_coil_words, except: [tie, distance, name, note])
+  coil = sure_coil else plain_coil else vague_coil
 
   distance_unit = units.unit_named_in(row[distance]) else :meters
   Layout {

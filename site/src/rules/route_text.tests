@@ -412,3 +412,12 @@ test "the coils are from the first heading that states a unit, wherever it stand
   expect read("Pole;Distance;{headings.join(";")}\nA;70;{cells.join(";")}").poles
     == [Pole { name: "A", at: 70, coil: units.length(F64(first + 1) * size) }]
 }
+
+test "with no unit stated, a plain word for the coils comes before a vaguer one" {
+  expect read("Pole,Distance,Storage,Coils,Spare\nA,70,1,2,3").poles[0].coil == 2
+}
+
+test "a count of coils that gives way isn't taken for the name" {
+  expect read("Coils at pole,Pole,Distance,Storage (m)\n2,A,70,30").poles
+    == [Pole { name: "A", at: 70, coil: 30 }]
+}
