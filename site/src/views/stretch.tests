@@ -230,3 +230,19 @@ test "a stretch is brought into view, and zoomed about its middle" {
   middle = (number_in(tab, line, "x1") + number_in(tab, line, "x2")) / 2.0 - 40.0
   expect middle.is_near(0.5 * width, 0.1)
 }
+
+fn measure_at(tab: BrowserTab, meters: Str) -> List<Text> {
+  tab.type("Measure at (m of fiber)", meters)
+  tab.click("Measure")
+  close_up(tab) + tab.texts(css(".close-up .figures dd"))
+}
+
+test "a distance may be given in centimeters" {
+  set_time_limit(120s)
+  tab = open_job(plain())
+  measure_stretch(tab, "2100.25", "4099.755")
+  expect close_up(tab)[..2]
+    == ["Your stretch from 2,100 m to 4,100 m", "It loses 0.40 dB, at 0.200 dB/km."]
+  expect measure_at(tab, "2100.25") == measure_at(tab, "2100")
+  expect heading(tab) == "Your mark at 2,100 m"
+}
