@@ -246,3 +246,17 @@ test "a distance may be given in centimeters" {
   expect measure_at(tab, "2100.25") == measure_at(tab, "2100")
   expect heading(tab) == "Your mark at 2,100 m"
 }
+
+// Rounding to a tenth first would send the ones that are just under a half to the wrong sample.
+test "every field goes to the nearest sample, however many decimals it's given" {
+  set_time_limit(120s)
+  tab = open_job(plain())
+  for places in [2, 3, 4, 9] {
+    for (digits, nearest) in [("0", 700), ("25", 700), ("46", 700), ("499", 700), ("51", 701)] {
+      decimals = digits.pad_end(places, fill: '0')
+      measure_stretch(tab, "700.{decimals}", "2700.{decimals}")
+      expect heading(tab) == "Your stretch from {nearest} m to 2,{nearest} m"
+      expect measure_at(tab, "700.{decimals}")[0] == "Your mark at {nearest} m"
+    }
+  }
+}
