@@ -4,13 +4,13 @@ import ./drawing/frame { Range }
 import ./job
 import ./rules/events { Event }
 import ./rules/stretch as stretches
-import ./rules/units { Length }
+import ./rules/units { Distance }
 
 // Closer than this, there would be too few samples to see a shape.
 const fewest_samples = 40.0
 
 // A point is an event or a spot, and a stretch has its two distances as they were given.
-type Choice = point(meters: F64) | stretch(one: Length, other: Length)
+type Choice = point(meters: F64) | stretch(one: Distance, other: Distance)
 
 var chosen: Choice? = none
 var zoom: Range? = none
@@ -42,7 +42,7 @@ pub live stretch = if @chosen is some(:stretch(one, other)) {
 
 live chosen_meters = @chosen.map(choice => match choice {
   :point(meters) => meters
-  :stretch(one, other) => units.to_float(one + other) / 2.0
+  :stretch(one, other) => (one + other) / 2.0
 })
 
 pub live measurement = if @spot is some(index) {
@@ -78,6 +78,11 @@ pub fn go_to(meters: F64) {
   if not @shown.has(meters) { move(1.0, 0.5, @shown.share_at(meters) - 0.5) }
 }
 
+// Chooses the sample that's nearest to a typed distance.
+pub fn choose_distance(meters: Distance) {
+  go_to(stretches.sample_at(job.trace, meters).map(it => job.trace.meters_at(it)) else meters)
+}
+
 // Chooses the event that's within `slack` of this distance, or else the spot itself.
 pub fn choose_near(meters: F64, slack: F64) {
   @chosen =
@@ -85,7 +90,7 @@ pub fn choose_near(meters: F64, slack: F64) {
 }
 
 // Chooses a stretch, and brings all of its line onto the screen.
-pub fn choose_stretch(one: Length, other: Length) {
+pub fn choose_stretch(one: Distance, other: Distance) {
   @chosen = :stretch(one, other)
   ends = frame.meters_of(job.trace, @stretch?.line()?.span else return)
   if @shown.has(ends.from) and @shown.has(ends.to) { return }

@@ -4,7 +4,7 @@ import ./fit { Line }
 import ./marks { Span, is_clear }
 import ./survey { Survey }
 import ./trace { Trace }
-import ./units { Length }
+import ./units { Distance, Length }
 
 pub type Outcome =
   | fitted(Line)
@@ -22,10 +22,8 @@ pub fn Stretch.line(self) -> Line? {
   if @outcome is :fitted(line) { line } else { none }
 }
 
-spec fn is_outside(fiber: Length, trace: Trace) -> Bool {
-  not (units.length(trace.start - trace.spacing / 2.0)
-    <= fiber
-    <= units.length(trace.end() + trace.spacing / 2.0))
+spec fn is_outside(fiber: Distance, trace: Trace) -> Bool {
+  fiber < trace.start - trace.spacing / 2.0 or fiber > trace.end() + trace.spacing / 2.0
 }
 
 // The samples from `first` to `last` are fitted unless there's a reason, and the reason is true.
@@ -48,9 +46,9 @@ spec fn has_any_of(event: Event, first: Int, last: Int) -> Bool {
   max(first, event.cluster.span.from) <= min(last, event.cluster.span.to - 1)
 }
 
-pub fn measure(trace: Trace, survey: Survey, one: Length, other: Length) -> Stretch {
-  spec start = trace.index_at(units.to_float(min(one, other)))
-  spec end = trace.index_at(units.to_float(max(one, other)))
+pub fn measure(trace: Trace, survey: Survey, one: Distance, other: Distance) -> Stretch {
+  spec start = trace.index_at(min(one, other))
+  spec end = trace.index_at(max(one, other))
 
   // No loss is fitted through a blind stretch or the dark, and the line has only the trace's own
   // samples in it.
@@ -74,8 +72,8 @@ pub fn measure(trace: Trace, survey: Survey, one: Length, other: Length) -> Stre
   (near, far) = (min(one, other), max(one, other))
   (first, last) = (sample_at(trace, near), sample_at(trace, far))
   Stretch {
-    from: if first is some(index) { trace.distance_at(index) } else { near },
-    to: if last is some(index) { trace.distance_at(index) } else { far },
+    from: if first is some(index) { trace.distance_at(index) } else { units.length(near) },
+    to: if last is some(index) { trace.distance_at(index) } else { units.length(far) },
     outcome: if first is some(from) and last is some(to) {
       fit_along(survey, Span { from, to: to + 1 })
     } else {
@@ -84,19 +82,21 @@ pub fn measure(trace: Trace, survey: Survey, one: Length, other: Length) -> Stre
   }
 }
 
-pub proof fn order_makes_no_difference(trace: Trace, survey: Survey, one: Length, other: Length) {
+pub proof fn order_makes_no_difference(
+  trace: Trace,
+  survey: Survey,
+  one: Distance,
+  other: Distance,
+) {
   require measure(trace, survey, one, other) returns _
   claim identical(measure(trace, survey, one, other), measure(trace, survey, other, one))
 }
 
 // Returns the nearest sample, unless the distance is over half a sample outside the trace.
-fn sample_at(trace: Trace, fiber: Length) -> Size? {
+pub fn sample_at(trace: Trace, fiber: F64) -> Size? {
   leeway = trace.spacing / 2.0
-  if fiber < units.length(trace.start - leeway) or fiber > units.length(trace.end() + leeway) {
-    return none
-  }
-
-  trace.index_at(units.to_float(fiber))
+  if fiber < trace.start - leeway or fiber > trace.end() + leeway { return none }
+  trace.index_at(fiber)
 }
 
 fn fit_along(survey: Survey, span: Span) -> Outcome {

@@ -8,7 +8,10 @@ import ./wording
 fn results(shot: Trace, ends: List<(Length, Length)>) -> List<Text> {
   found = Survey(shot)
   judged = verdict.judge(shot, found, Route())
-  ends.map(((one, other)) => wording.stretch_result(measure(shot, found, one, other), shot, judged))
+  ends.map(((one, other)) => {
+    measured = measure(shot, found, units.to_float(one), units.to_float(other))
+    wording.stretch_result(measured, shot, judged)
+  })
 }
 
 test "each distance goes to the nearest sample, in either order, and both are fitted" {
@@ -17,7 +20,7 @@ test "each distance goes to the nearest sample, in either order, and both are fi
   measured = measure(shot, found, 4000.4, 999.6)
   expect (measured.from, measured.to) == (1000, 4000)
   expect measured.line()?.span == Span { from: 1000, to: 4001 }
-  expect measured == measure(shot, found, 1000, 4000)
+  expect measured == measure(shot, found, 1000.0, 4000.0)
 }
 
 test "wet cable is steeper, and the cable after it isn't" {
@@ -67,7 +70,7 @@ test "a stretch may reach half a sample outside the trace, and no more" {
   expect results(shot, [(48_998, 50_999), (48_998, 50_999.1), (998.9, 5000), (0, 500)])
     == ["It loses 0.20 dB, at 0.100 dB/km.", outside, outside, outside]
 
-  measured = measure(shot, Survey(shot), 1_000_000, 2000.9)
+  measured = measure(shot, Survey(shot), 1e6, 2000.9)
   expect (measured.from, measured.to) == (2000, 1_000_000)
 }
 
@@ -101,8 +104,8 @@ test "on a noisy line, each stretch is refused or agrees with the textbook's lea
   for first in 0..6000 by 173 {
     for last in first..6000 by 97 {
       (near, far) = (shot.distance_at(first), shot.distance_at(last))
-      measured = measure(shot, found, far, near)
-      expect measured == measure(shot, found, near, far)
+      measured = measure(shot, found, units.to_float(far), units.to_float(near))
+      expect measured == measure(shot, found, units.to_float(near), units.to_float(far))
       is_clear = found.events.all(it => far < it.at or it.clear_at <= near)
       expect (measured.line() is not none) == (is_clear and last > first and last < 5000)
 

@@ -7,6 +7,9 @@ pub const max_meters = 1_000_000
 
 pub type Length = Meters where 0 <= it <= 1_000_000, "must be from 0 to 1,000,000 m"
 
+// A distance that's still to go to its nearest sample, and so mustn't be rounded yet.
+pub type Distance = F64 where 0.0 <= it <= 1e6
+
 // Returns the nearest Length.
 pub fn length(meters: F64) -> Length {
   Meters.units((meters * 10.0).round().to_int_clamped(0, max_meters * 10))
@@ -64,6 +67,19 @@ pub fn read_number(text: Str) -> F64? {
   text.trim().replace("\"", "").replace(",", ".").replace("−", "-").to_float()
 }
 
+// Reads meters as a person types them. Whichever of the dot and the comma isn't their decimal mark
+// may set off the thousands.
+pub fn read_distance(text: Str, decimal_mark: Str) -> Distance? {
+  separator = if decimal_mark == "," { "." } else { "," }
+  groups = text.trim().cut_text(decimal_mark).0.split_text(separator).list()
+  has_thousands = groups[0].size <= 3 and groups[1..].all(group => group.size == 3)
+  Distance.of(try read_number(if has_thousands { text.replace(separator, "") } else { text }))
+}
+
+expect read_distance(" 2100.25 ", ".") == 2100.25 and read_distance("100,255", ",") == 100.255
+expect read_distance("12,100.255", ".") == 12_100.255 and read_distance("1.000,5", ",") == 1000.5
+expect read_distance("4099,755", ".") == 4099.755 and read_distance("100,25", ".") == 100.25
+expect read_distance(each("", "1,00.5", "1000000.01", "nan"), ".") is none
 expect unit_named_in("Distance_KM,Level (dB)") == :kilometers and unit_named_in("Column") is none
 expect length(12.34) == 12.3 and length(-5.0) == 0 and length(1e12) == 1_000_000
 expect decibels(-0.1236) == -0.124

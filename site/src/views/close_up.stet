@@ -1,11 +1,12 @@
 // The chosen event, spot or stretch at close range, with the lines that its loss was read from.
 import icons { Icon }
+import locale
 import ../drawing/frame { Frame, Range }
 import ../focus
 import ../job
 import ../rules/fit { Line, Measurement }
 import ../rules/stretch { Stretch }
-import ../rules/units { Length }
+import ../rules/units { Distance }
 import ../rules/wording
 import ./plot
 import ./tie_form { TieForm }
@@ -53,30 +54,43 @@ pub view CloseUp() {
 
 // The keyboard's way to do what a click on the trace does.
 view MeasureAt() {
-  var fiber: Length? = none
+  var fiber = ""
 
   <form
     class="measure-at"
-    on.submit={if @fiber is some(meters) { focus.go_to(units.to_float(meters)) }}
+    on.submit={if distance_in(@fiber) is some(meters) { focus.choose_distance(meters) }}
   >
-    <label>"Measure at (m of fiber)" <input inputmode="decimal" value={edit @fiber}/></label>
-    <button disabled={@fiber is none}>"Measure"</button>
+    <DistanceField label="Measure at" text={edit @fiber}/>
+    <button disabled={distance_in(@fiber) is none}>"Measure"</button>
   </form>
 }
 
 view MeasureStretch() {
-  var from: Length? = none
-  var to: Length? = none
+  var from = ""
+  var to = ""
+  live ends = (distance_in(@from), distance_in(@to))
 
   <form
     class="measure-stretch"
-    on.submit={if @from is some(one) and @to is some(other) { focus.choose_stretch(one, other) }}
+    on.submit={if @ends is (some(one), some(other)) { focus.choose_stretch(one, other) }}
   >
-    <label>"From (m of fiber)" <input inputmode="decimal" value={edit @from}/></label>
-    <label>"To (m of fiber)" <input inputmode="decimal" value={edit @to}/></label>
-    <button disabled={@from is none or @to is none}>"Measure the stretch"</button>
+    <DistanceField label="From" text={edit @from}/>
+    <DistanceField label="To" text={edit @to}/>
+    <button disabled={@ends is not (some(_), some(_))}>"Measure the stretch"</button>
   </form>
 }
+
+// It's tied to text, since a field for a number with three decimals refuses "1,000".
+view DistanceField(label: Str, edit text: Text) {
+  live is_wrong = not @text.is_blank() and distance_in(@text) is none
+
+  <label>
+    "{label} (m of fiber)"
+    <input inputmode="decimal" aria-invalid={@is_wrong} value={edit @text}/>
+  </label>
+}
+
+fn distance_in(text: Str) -> Distance? { units.read_distance(text, locale.decimal_mark()) }
 
 view StretchResult(of: Stretch) {
   if of.line() is some(line) { <StretchPicture line={line}/> }

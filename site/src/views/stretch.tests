@@ -129,6 +129,8 @@ test "the button is off until both fields hold a distance" {
     tab.type("From (m of fiber)", from)
     tab.type("To (m of fiber)", to)
     expect tab.is_disabled("Measure the stretch") == (from != "0")
+    is_wrong = to == "far" or from == "-5"
+    expect tab.count(css(".measure-stretch [aria-invalid=true]")) == if is_wrong { 1 } else { 0 }
   }
 }
 
