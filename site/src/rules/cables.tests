@@ -32,7 +32,10 @@ fn Cable.level_at(self, meters: Int) -> F64 {
 
 pub fn Cable.trace(self) -> Trace {
   var rng = random.new(@seed), levels = List<F64>()
-  for i in 0..@count { levels.push((@level_at(i * @spacing) + @noise * rng.normal()).round_to(4)) }
+  for i in 0..@count {
+    levels.push((@level_at(i * @spacing) + @noise * rng.normal()).round_to(4))
+  }
+
   Trace { start: 0.0, spacing: F64(@spacing), pulse: @pulse, levels }
 }
 

@@ -169,9 +169,10 @@ fn blind_until(signal: Signal, onset: Int, top_end: Int, off_top: Int) -> Size {
   loop {
     run = max(signal.shortest_run(), (settled - from) / 6)
     if settled + 3 * run > signal.levels.size { return signal.levels.size }
-    if signal.is_straight(settled, run)
-        and not signal.is_on_tail(settled)
-        and not signal.is_settling(settled) {
+
+    // The runs may have grown too long to fit between the splices in a row.
+    is_fiber = signal.is_straight(settled, run) or signal.is_plain_fiber(settled)
+    if is_fiber and not signal.is_on_tail(settled) and not signal.is_settling(settled) {
       return min(signal.levels.size, settled + max(run, (settled - from) / 4))
     }
 

@@ -1,19 +1,22 @@
 // A trace's levels, with the statistics that are needed to tell an event from the noise.
+import ./pieces { Piece }
 import ./trace { Trace }
 
-// `pulse` is the pulse's length in samples. `slope` is the typical change in level from one sample
-// to the next. Neighboring samples share their noise, and it takes `memory` of them to be worth
-// one that's independent. A rise or a step smaller than `least_change` is ignored. No fiber falls
-// by more than `steepest` from one sample to the next.
+// `pulse` is the pulse's length in samples. `slope` is the fiber's usual change in level from one
+// sample to the next. Neighboring samples share their noise, and it takes `memory` of them to be
+// worth one that's independent. A rise or a step smaller than `least_change` is ignored. No fiber
+// falls by more than `steepest` from one sample to the next. Each of `pieces` is straight.
 pub type Signal {
   pub readonly levels: List<F64>,
   pub readonly pulse: Int,
-  pub readonly slope: F64,
+  pub readonly slope: F64 = 0.0,
   pub readonly memory: F64,
   pub readonly least_change: F64,
   pub readonly steepest: F64,
+  pub readonly pieces: List<Piece> = [],
   ceiling: F64,
   sums: List<F64>,
+  moments: List<F64>,
   block_size: Int,
   block_noise: List<F64>,
 }
@@ -41,11 +44,10 @@ pub fn Signal.new(trace: Trace, count: Int) -> Signal {
 
   // A long top or tail may outnumber the fiber, and then even a median is misled.
   fiber = signal.undazzled_levels()
-  if 0 < fiber.size < count {
-    plain = signal_of(fiber, trace)
-    (signal.slope, signal.memory) = (plain.slope, plain.memory)
-  }
+  if 0 < fiber.size < count { signal.memory = signal_of(fiber, trace).memory }
 
+  signal.pieces = pieces.find(signal)
+  signal.slope = pieces.usual_slope(signal) else 0.0
   signal
 }
 
@@ -64,18 +66,15 @@ fn signal_of(levels: [F64], trace: Trace) -> Signal {
   blocks = max(1, count / max(96, 16 * pulse))
   block_size = max(1, count / blocks)
 
-  var sums: List<F64> = [0.0]
-  for i, level in levels { sums.push(sums[i] + level) }
-
   var signal = Signal {
     levels,
     pulse,
-    slope: typical_slope(levels, min(max(48, pulse / 2), count / 8)),
     memory: 1.0,
     least_change: max(least_event, 1.5 * resolution(levels)),
     steepest: most_attenuation * trace.spacing / 1000.0,
     ceiling: ceiling_of(levels),
-    sums,
+    sums: sums_of(levels),
+    moments: sums_of(List.filled_by(count, i => F64(i) * levels[i])),
     block_size,
     block_noise: List.filled_by(
       blocks,
@@ -85,6 +84,13 @@ fn signal_of(levels: [F64], trace: Trace) -> Signal {
 
   signal.memory = signal.measure_memory()
   signal
+}
+
+// Returns the sum of the values before each index.
+fn sums_of(values: [F64]) -> List<F64> {
+  var sums: List<F64> = [0.0]
+  for i, value in values { sums.push(sums[i] + value) }
+  sums
 }
 
 // Leaves out each window that's mostly at the ceiling, or is on a tail. The windows are too long
@@ -187,6 +193,20 @@ pub fn Signal.mean(self, from: Int, to: Int) -> F64 {
   (@sums[to] - @sums[from]) / F64(to - from)
 }
 
+// The slope of the least-squares line through these samples.
+pub fn Signal.fitted_slope(self, from: Int, to: Int) -> F64 {
+  if to - from < 2 { return 0.0 }
+  count = F64(to - from)
+  moment = @moments[to] - @moments[from] - F64(from + to - 1) / 2.0 * (@sums[to] - @sums[from])
+  12.0 * moment / (count * (count * count - 1.0))
+}
+
+// The pieces that have any of these samples.
+pub fn Signal.pieces_in(self, from: Int, to: Int) -> [Piece] {
+  rest = @pieces[@pieces.partition_point(it => it.to <= from)..]
+  rest[..rest.partition_point(it => it.from < to)]
+}
+
 pub fn Signal.level_before(self, index: Int) -> F64 {
   @mean(max(0, index - @shortest_run()), index)
 }
@@ -218,6 +238,15 @@ pub fn Signal.is_straight(self, from: Int, run: Int) -> Bool {
   middle = @leveled_mean(from + run, from + 2 * run)
   @leveled_mean(from, from + run).is_near(middle, tolerance)
     and @leveled_mean(from + 2 * run, from + 3 * run).is_near(middle, tolerance)
+}
+
+// Whether the trace plainly has the fiber's slope from here on, for long enough to fit a line.
+pub fn Signal.is_plain_fiber(self, from: Int) -> Bool {
+  piece = @pieces_in(from, from + 1)[0]
+  doubt = 3.0 * piece.slope_error(self)
+  from + @shortest_fit() <= piece.to
+    and doubt < 0.3 * @steepest
+    and piece.slope.is_near(@slope, doubt)
 }
 
 pub fn Signal.is_at_ceiling(self, level: F64) -> Bool { (level - @ceiling).abs() < 0.002 }

@@ -30,9 +30,15 @@ pub fn find(signal: Signal, stretch: Span) -> List<Mark> {
 fn clearest_step(signal: Signal, part: Span) -> Candidate? {
   window = 80 + 4 * signal.pulse
   ramp = signal.pulse + signal.pulse / 4 + 1
-  var best: Candidate? = none
+  fiber = signal.pieces_in(part.from, part.to).filter(it => it.is_fiber(signal))
+  var best: Candidate? = none, ahead = 0
   for at in part.from + signal.shortest_run()..=part.to - ramp - signal.shortest_run() {
-    (from, resumed, to) = (max(part.from, at - window), at + ramp, min(part.to, at + ramp + window))
+    (middle, resumed) = (at + ramp / 2, at + ramp)
+
+    // The windows keep to the pieces around the nearest cut, so that they take in no other step.
+    while fiber.get(ahead) is some(piece) and piece.middle() <= middle { ahead += 1 }
+    from = max(max(part.from, at - window), fiber.get(ahead - 1)?.from else 0)
+    to = min(min(part.to, resumed + window), fiber.get(ahead)?.to else part.to)
     drop = signal.leveled_mean(from, at) - signal.leveled_mean(resumed, to)
     if drop.abs() < signal.least_change { continue }
 
@@ -42,7 +48,6 @@ fn clearest_step(signal: Signal, part: Span) -> Candidate? {
     if score <= (best?.score else 0.0) or drop.abs() < certainty * error { continue }
 
     // Fiber that's steeper than the rest also seems to drop, but not once its own slope is used.
-    middle = at + ramp / 2
     own_drop = carried_to(signal, from, at, middle) - carried_to(signal, resumed, to, middle)
     if own_drop * drop.sign() > max(0.75 * signal.least_change, drop.abs() / 3.0) {
       best = Candidate { at, drop, score }

@@ -1,0 +1,131 @@
+// Cuts a trace into straight pieces, so that the fiber's slope can be read between its events,
+// however close together they are.
+import ./darkness
+import ./signal { Signal }
+
+// Two lines have to fit better than one by this many standard errors.
+const certainty = 5.5
+
+// The least-squares line through the samples from `from` up to `to`, which is left out. `level` is
+// its height at their middle.
+pub data Piece { from: Int, to: Int, level: F64, slope: F64 }
+
+fn piece_of(signal: Signal, from: Int, to: Int) -> Piece {
+  Piece { from, to, level: signal.mean(from, to), slope: signal.fitted_slope(from, to) }
+}
+
+pub fn Piece.size(self) -> Int { @to - @from }
+
+pub fn Piece.middle(self) -> Int { (@from + @to) / 2 }
+
+pub fn Piece.level_at(self, index: Int) -> F64 {
+  @level + @slope * (F64(index) - F64(@from + @to - 1) / 2.0)
+}
+
+// The standard error of its slope.
+pub fn Piece.slope_error(self, signal: Signal) -> F64 {
+  signal.error_at(@middle(), @size()) * (12.0).sqrt() / F64(@size())
+}
+
+// Whether it isn't a tail, a climb or a reflection's top.
+pub fn Piece.slopes_as_fiber(self, signal: Signal) -> Bool {
+  doubt = 3.0 * @slope_error(signal)
+  -signal.steepest - doubt <= @slope <= doubt + 0.01 / F64(@size())
+    and not (signal.is_at_ceiling(@level) and signal.is_at_ceiling(signal.levels[@middle()]))
+}
+
+// Anything shorter may be the ramp of a step.
+pub fn Piece.is_fiber(self, signal: Signal) -> Bool {
+  @size() >= signal.shortest_fit() and @slopes_as_fiber(signal)
+}
+
+// The slope that most of the fiber has. Noisy fiber counts for less, since it can hide steps.
+pub fn usual_slope(signal: Signal) -> F64? {
+  fiber = signal.pieces.filter(it => it.is_fiber(signal)).sorted_by(it => it.slope)
+  weights = fiber.map(it => F64(it.size()) / signal.noise_at(it.middle()))
+  var left = weights.sum() / 2.0
+  for index, piece in fiber {
+    left -= weights[index]
+    if left <= 0.0 { return piece.slope }
+  }
+
+  none
+}
+
+// Returns pieces that cover all of the signal, in order.
+pub fn find(signal: Signal) -> List<Piece> {
+  count = signal.levels.size
+  var ends = List<Int>()
+  while (ends.last() else 0) < count { ends.push(straight_until(signal, ends.last() else 0)) }
+
+  // Each cut was made with little of what follows in sight, so it's made again with the next piece.
+  var found = List<Piece>(), from = 0
+  for i in 1..ends.size {
+    cut = cut_between(signal, from, ends[i]) else continue
+    found.push(piece_of(signal, from, cut))
+    from = cut
+  }
+
+  found + [piece_of(signal, from, count)]
+}
+
+// Looks ever farther until the trace isn't straight, and then goes back to where it still was.
+fn straight_until(signal: Signal, from: Int) -> Int {
+  var size = signal.shortest_fit()
+  loop {
+    var to = min(signal.levels.size, from + size)
+    while cut_between(signal, from, to) is some(cut) { to = cut }
+    if to < from + size { return to }
+    size *= 2
+  }
+}
+
+// Returns none if one line will do for these samples.
+fn cut_between(signal: Signal, from: Int, to: Int) -> Int? {
+  if to - from < 4 { return none }
+  whole = piece_of(signal, from, to)
+  cut = best_cut(signal, whole, from + 2, to - 2)
+  memory = min(signal.memory, F64(min(cut - from, to - cut)))
+  is_sure = gain_by(cut, whole, signal) > (certainty * noise_at(signal, cut)).powi(2) * memory
+  shift = max(piece_of(signal, from, cut).gap_to(whole), piece_of(signal, cut, to).gap_to(whole))
+  if is_sure and shift > signal.least_change / 2.0 { cut } else { none }
+}
+
+// Noise that's rougher than any fiber mustn't hide the fiber beside it.
+fn noise_at(signal: Signal, index: Int) -> F64 {
+  min(signal.noise_at(index), darkness.roughest_fiber)
+}
+
+// Tries a hundred places from `first` to `last`, and then looks closer around the best.
+fn best_cut(signal: Signal, whole: Piece, first: Int, last: Int) -> Int {
+  stride = max(1, (last - first) / 100)
+  var best = first, most = -1.0
+  for cut in first..=last by stride {
+    gain = gain_by(cut, whole, signal)
+    if gain > most { (best, most) = (cut, gain) }
+  }
+
+  if stride == 1 { return best }
+  best_cut(signal, whole, max(first, best - stride), min(last, best + stride))
+}
+
+// How much a cut takes off the sum of the squared residuals.
+fn gain_by(cut: Int, whole: Piece, signal: Signal) -> F64 {
+  piece_of(signal, whole.from, cut).squares_to(whole)
+    + piece_of(signal, cut, whole.to).squares_to(whole)
+}
+
+// The sum of the squared gaps between its line and another, over its own samples.
+fn Piece.squares_to(self, other: Piece) -> F64 {
+  (count, tilt) = (F64(@size()), @slope - other.slope)
+  offset = @level_at(@from) - other.level_at(@from) + tilt * (count - 1.0) / 2.0
+  count * (offset * offset + tilt * tilt * (count * count - 1.0) / 12.0)
+}
+
+// The widest of those gaps.
+fn Piece.gap_to(self, other: Piece) -> F64 {
+  max(
+    (@level_at(@from) - other.level_at(@from)).abs(),
+    (@level_at(@to - 1) - other.level_at(@to - 1)).abs(),
+  )
+}
