@@ -7,6 +7,9 @@ import ./units
 // It's a connector if it has a spike, which is that many decibels high and a pulse long.
 pub data Joint { at: Int, loss: F64, spike: F64 = 0.0 }
 
+// It loses `extra` decibels a kilometer more than dry cable.
+pub data Wet { from: Int, to: Int, extra: F64 = 0.3 }
+
 // Distances are in meters. The fiber loses 0.2 dB a kilometer, and the trace is dark from `end` on.
 pub data Cable {
   pulse: Nanoseconds = 100,
@@ -14,6 +17,7 @@ pub data Cable {
   count: Int = 25_000,
   end: Int = 18_000,
   joints: List<Joint> = [],
+  wet: List<Wet> = [],
   noise: F64 = 0.0,
   seed: Int = 0,
 }
@@ -21,7 +25,9 @@ pub data Cable {
 pub fn Cable.pulse_meters(self) -> Int { max(@spacing, (102 * @pulse + 500) / 1000) }
 
 fn Cable.loss_to(self, meters: Int) -> F64 {
-  0.0002 * F64(meters) + @joints.sum(it => if it.at <= meters { it.loss } else { 0.0 })
+  0.0002 * F64(meters)
+    + @joints.sum(it => if it.at <= meters { it.loss } else { 0.0 })
+    + @wet.sum(it => it.extra * F64(meters.clamp(it.from, it.to) - it.from) / 1000.0)
 }
 
 fn Cable.level_at(self, meters: Int) -> F64 {
