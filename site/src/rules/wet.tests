@@ -1,10 +1,15 @@
 // Wet cable, which is steeper than the rest and leaves no step.
+import random
 import ./cables { Cable, Joint, Wet }
+import ./events { Kind }
+import ./helpers { cut, shoot }
 import ./route { Route }
 import ./sketches { headline }
 import ./stretch
 import ./survey { Survey }
 import ./tied_lines { long_poles }
+import ./trace { Trace }
+import ./units { Length }
 import ./verdict
 import ./wording
 
@@ -38,4 +43,59 @@ test "a little noise makes no splices where the slope changes" {
   set_time_limit(120s)
   wet: List<Wet> = [Wet { from: 8000, to: 12_000 }]
   expect Cable { pulse: 1000, wet, noise: 0.02, seed: each(0..30) }.mistakes() == []
+}
+
+// It's from `shortest` to 6,000 m long, and loses under 5 dB a kilometer. It adds at most 4 dB, so
+// that the fall into the dark is still deep enough for a break.
+fn random_wet(edit rng: random.Rng, shortest: Int, to: Int) -> Wet {
+  length = shortest + rng.below(rng.choice([shortest, 6000 - shortest]) else 1)
+  extra = rng.choice([0.3, 0.5, 1.0, 2.0, 4.7]) else 0.3
+  Wet { from: to - length, to, extra: min(extra, 4000.0 / F64(length)) }
+}
+
+fn events_of(shot: Trace) -> List<(Kind, Length)> {
+  Survey(shot).events.map(event => (event.kind(), event.at))
+}
+
+test "no change of slope moves the end or makes an event, at any pulse" {
+  set_time_limit(240s)
+  (pulse, seed) = (each(30, 100, 300, 1000, 3000), each(0..24))
+  var rng = random.new(seed), cable = Cable { pulse, seed, noise: 0.01 * F64(seed % 3) }
+  shortest = max(400, 5 * cable.pulse_meters())
+  last = random_wet(edit rng, shortest, if seed % 2 == 0 { 18_000 } else { 18_000 - shortest })
+  cable.wet = [last, random_wet(edit rng, shortest, 6000 + rng.below(2000))]
+  expect events_of(cable.trace()) == [(:launch, 0), (:end, 18_000)]
+}
+
+test "wet cable that runs up to the end doesn't move it, even if it's only a pulse long" {
+  set_time_limit(120s)
+  var cable = Cable { pulse: each(300, 1000, 3000, 10_000) }
+  length = cable.pulse_meters() * each(1, 2, 3)
+  cable.wet = [Wet { from: 18_000 - length, to: 18_000, extra: each(0.3, 1.0, 3.0) }]
+  expect events_of(cable.trace()) == [(:launch, 0), (:end, 18_000)]
+}
+
+test "wet cable doesn't move the simulator's break, whose pulse rounds every corner" {
+  set_time_limit(120s)
+  (pulse, seed) = (each(100, 300, 1000), each(0..10))
+  var shot = shoot([cut(5000.0, reflectance: each(none, -40.0))], pulse: pulse, seed: seed)
+  dry = events_of(shot)
+  (from, extra) = (1500 + 250 * seed, each(0.0003, 0.001))
+
+  // Only the light is dimmed, and not the noise beyond it.
+  for i in from..Survey(shot).lit_size() { shot.levels[i] -= extra * F64(min(i, 5000) - from) }
+  found = events_of(shot)
+  expect found.map(it => it.0) == dry.map(it => it.0)
+  expect (found[1].1 - 5000).abs() <= units.length(1.0 + shot.pulse_meters() / 2.0)
+}
+
+test "a bright break's slow tail isn't wet cable" {
+  var shot = shoot([cut(2000.0, reflectance: -20.0)], pulse: 1000, seed: each(0..5), signal: 8.0)
+  start = shot.levels[1999] - 3.0
+  for i in 2000..6000 {
+    tail = (10.0).pow((start - 0.003 * F64(i - 2000)) / 5.0)
+    shot.levels[i] = 5.0 * ((10.0).pow(shot.levels[i] / 5.0) + tail).log10()
+  }
+
+  expect events_of(shot) == [(:launch, 0), (:end, 2000)]
 }
