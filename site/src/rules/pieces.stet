@@ -27,6 +27,24 @@ pub fn Piece.slope_error(self, signal: Signal) -> F64 {
   signal.error_at(@middle(), @size()) * (12.0).sqrt() / F64(@size())
 }
 
+// The standard deviation of its samples about its line.
+pub fn Piece.scatter(self, signal: Signal) -> F64 {
+  var squares = 0.0
+  for at in @from..@to { squares += (signal.levels[at] - @level_at(at)).powi(2) }
+  (squares / F64(@size())).sqrt()
+}
+
+// Whether its slope differs from this one, by more than the noise and by enough to matter.
+pub fn Piece.is_unlike(self, slope: F64, signal: Signal) -> Bool {
+  tilt = (@slope - slope).abs()
+  tilt > 5.0 * @slope_error(signal) and tilt * F64(@size()) > signal.least_change
+}
+
+// Whether there's a reflection between its end and this sample.
+pub fn Piece.has_spike_before(self, index: Int, signal: Signal) -> Bool {
+  signal.levels[min(@to, index)..index].any(level => level > @level_at(@to) + 0.5)
+}
+
 // Whether it isn't a tail, a climb or a reflection's top.
 pub fn Piece.slopes_as_fiber(self, signal: Signal) -> Bool {
   doubt = 3.0 * @slope_error(signal)

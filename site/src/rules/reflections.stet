@@ -100,7 +100,7 @@ fn spike_at(signal: Signal, edge: Int) -> Mark? {
   // A reflection comes down soon after its top, or else has a tail that's on its way down.
   longest = max(edge, top_end - 2 * pulse) + 4 + pulse * (2.0 + height).to_int_clamped(2, 12)
   half = max(1, pulse / 2)
-  fallen = peak - 0.6 * height - signal.slope * F64(edge)
+  fallen = peak - 0.6 * height - signal.baseline_at(edge)
   var off_top = min(levels.size, edge + half)
   while off_top + half <= levels.size and signal.leveled_mean(off_top, off_top + half) > fallen {
     if off_top >= longest {

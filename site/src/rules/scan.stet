@@ -137,22 +137,49 @@ fn could_be_end(signal: Signal, mark: Mark, dark: Darkness?) -> Bool {
   mark.shape is :spike(_) or is_deep_step(signal, mark)
 }
 
-// A noisy tail can pass for fiber with steps in it. So if the trace falls steeply all the way from
-// the last reflection or deep step into the dark, that mark takes in all the rest.
+// A tail can pass for fiber. So if one runs into the dark, its source's mark takes in all the rest.
 fn mark_last_tail(signal: Signal, edit lit_marks: List<Mark>, dark: Darkness) {
-  count = signal.levels.size
+  source = source_of_steep_tail(signal, lit_marks)
+    else source_of_slow_tail(signal, lit_marks, dark)
+    else return
+  lit_marks.retain(
+    mark => mark != source and (mark.span.from < source.span.to or could_be_end(signal, mark, dark))
+  )
+  lit_marks.push(Mark { ..source, span: Span { from: source.span.from, to: signal.levels.size } })
+}
+
+// Noise can break a tail into steps, but it falls steeply from the last reflection or deep step.
+fn source_of_steep_tail(signal: Signal, lit_marks: [Mark]) -> Mark? {
   sources =
     lit_marks.filter(mark => mark.shape is :launch | :spike(_) or is_deep_step(signal, mark))
-  source = sources.max_by(mark => mark.span.to) else return
-  if source.shape is not :step and lit_marks.any(mark => mark.shape is :plunge) { return }
-
-  (from, run) = (source.span.to, (count - source.span.to) / 3)
-  if run == 0 or not signal.falls_by(from, run, 2, signal.steepest * F64(run)) { return }
-  lit_marks.retain(
-    mark => mark != source and (mark.span.from < from or could_be_end(signal, mark, dark))
-  )
-  lit_marks.push(Mark { ..source, span: Span { from: source.span.from, to: count } })
+  source = try sources.max_by(mark => mark.span.to)
+  if source.shape is not :step and lit_marks.any(mark => mark.shape is :plunge) { return none }
+  if falls_to_the_end(signal, source.span.to, signal.steepest) { source } else { none }
 }
+
+// A slow tail looks like wet cable, but it begins far from the fiber's level, after a bright spike,
+// and sinks into the noise with no end of its own.
+fn source_of_slow_tail(signal: Signal, lit_marks: [Mark], dark: Darkness) -> Mark? {
+  source = try lit_marks.filter(mark => is_bright(mark)).max_by(mark => mark.span.to)
+  (from, to) = (source.span.from, source.span.to)
+  has_own_end = lit_marks.any(mark => {
+    to <= mark.span.from
+      and mark.span.reaches(signal.levels.size)
+      and signal.level_before(mark.span.from) - dark.ceiling >= least_shift
+  })
+
+  is_shifted = (signal.level_before(from) - signal.levels[to - 1]).abs() >= least_shift
+  is_falling = falls_to_the_end(signal, to, 0.1 * signal.steepest - 2.0 * signal.slope)
+  if is_shifted and is_falling and not has_own_end { source } else { none }
+}
+
+// Whether the rest of the lit trace falls by more than `least` from one sample to the next.
+fn falls_to_the_end(signal: Signal, from: Int, least: F64) -> Bool {
+  run = (signal.levels.size - from) / 3
+  run > 0 and signal.falls_by(from, run, 2, least * F64(run))
+}
+
+fn is_bright(mark: Mark) -> Bool { units.to_level(mark.spike()?.height else 0) >= least_shift }
 
 fn is_deep_step(signal: Signal, mark: Mark) -> Bool {
   mark.shape is :step
@@ -171,7 +198,7 @@ fn ending_of(signal: Signal, lit_marks: [Mark], dark: Darkness, trace: Trace) ->
 fn level_without_last_event(signal: Signal, lit_marks: [Mark]) -> F64? {
   last = try marks.cluster(lit_marks, signal.shortest_fit()).last()
   if last.span.from == 0 { return none }
-  bright = last.marks.last_where(mark => units.to_level(mark.spike()?.height else 0) >= least_shift)
+  bright = last.marks.last_where(mark => is_bright(mark))
   to = bright?.span.from else signal.levels.size
   slope = signal.slope.clamp(-signal.steepest, 0.0)
   signal.level_before(last.span.from) + slope * F64(to - last.span.from)

@@ -1,11 +1,13 @@
 // A trace's levels, with the statistics that are needed to tell an event from the noise.
 import ./pieces { Piece }
+import ./sections
 import ./trace { Trace }
 
 // `pulse` is the pulse's length in samples. `slope` is the fiber's usual change in level from one
 // sample to the next. Neighboring samples share their noise, and it takes `memory` of them to be
 // worth one that's independent. A rise or a step smaller than `least_change` is ignored. No fiber
 // falls by more than `steepest` from one sample to the next. Each of `pieces` is straight.
+// `baseline` is how far the fiber alone has moved the level by each sample, wet or dry.
 pub type Signal {
   pub readonly levels: List<F64>,
   pub readonly pulse: Int,
@@ -17,6 +19,8 @@ pub type Signal {
   ceiling: F64,
   sums: List<F64>,
   moments: List<F64>,
+  baseline: List<F64> = [],
+  baseline_sums: List<F64> = [],
   block_size: Int,
   block_noise: List<F64>,
 }
@@ -48,6 +52,10 @@ pub fn Signal.new(trace: Trace, count: Int) -> Signal {
 
   signal.pieces = pieces.find(signal)
   signal.slope = pieces.usual_slope(signal) else 0.0
+
+  slopes = sections.slopes(sections.find(signal), count)
+  signal.baseline = sums_of(slopes)
+  signal.baseline_sums = sums_of(signal.baseline)
   signal
 }
 
@@ -213,8 +221,13 @@ pub fn Signal.level_before(self, index: Int) -> F64 {
 
 // The mean of these samples, as it would be if the fiber had no slope.
 pub fn Signal.leveled_mean(self, from: Int, to: Int) -> F64 {
-  @mean(from, to) - @slope * F64(from + to - 1) / 2.0
+  @mean(from, to) - (@baseline_sums[to] - @baseline_sums[from]) / F64(to - from)
 }
+
+// What turns a leveled mean back into the level at this sample.
+pub fn Signal.baseline_at(self, index: Int) -> F64 { @baseline[min(index, @levels.size)] }
+
+pub fn Signal.slope_at(self, index: Int) -> F64 { @baseline[index + 1] - @baseline[index] }
 
 // The fewest samples that a line is fitted to. Events with fewer between them can't be separated.
 pub fn Signal.shortest_fit(self) -> Size {
@@ -246,7 +259,7 @@ pub fn Signal.is_plain_fiber(self, from: Int) -> Bool {
   doubt = 3.0 * piece.slope_error(self)
   from + @shortest_fit() <= piece.to
     and doubt < 0.3 * @steepest
-    and piece.slope.is_near(@slope, doubt)
+    and piece.slope.is_near(@slope_at(from), doubt)
 }
 
 pub fn Signal.is_at_ceiling(self, level: F64) -> Bool { (level - @ceiling).abs() < 0.002 }

@@ -1,6 +1,7 @@
 // Finds the places where the trace steps down, or up, with no reflection.
 import ./marks { Mark, Span }
-import ./signal { Signal, median, typical_slope }
+import ./sections
+import ./signal { Signal, median }
 
 // A step has to be this many standard errors to count.
 const certainty = 5.0
@@ -18,7 +19,7 @@ pub fn find(signal: Signal, stretch: Span) -> List<Mark> {
 
   while waiting.pop() is some(part) {
     best = clearest_step(signal, part) else continue
-    span = span_of(signal, part, best)
+    span = with_long_ramp(signal, part, span_of(signal, part, best))
     found.push(Mark { span, shape: :step })
     waiting.push(Span { from: part.from, to: span.from })
     waiting.push(Span { from: span.to, to: part.to })
@@ -57,11 +58,12 @@ fn clearest_step(signal: Signal, part: Span) -> Candidate? {
   best
 }
 
-// Returns the level at `target` of a line through the means of the two halves of these samples.
+// Returns the height at `target` of a line through the leveled means of these samples' two halves.
 fn carried_to(signal: Signal, from: Int, to: Int, target: Int) -> F64 {
   middle = (from + to) / 2
-  slope = (signal.mean(middle, to) - signal.mean(from, middle)) / (F64(to - from) / 2.0)
-  signal.mean(from, to) + slope * (F64(target) - F64(from + to - 1) / 2.0)
+  rise = signal.leveled_mean(middle, to) - signal.leveled_mean(from, middle)
+  slope = rise / (F64(to - from) / 2.0)
+  signal.leveled_mean(from, to) + slope * (F64(target) - F64(from + to - 1) / 2.0)
 }
 
 // A step is a ramp as long as the pulse, and then a tail that's longer for a deeper step.
@@ -78,6 +80,20 @@ fn span_of(signal: Signal, part: Span, step: Candidate) -> Span {
   from = max(part.from, middle - lead)
   to = min(part.to, from + pulse + tail)
   Span { from: if is_sheer_step(signal, middle, step.drop) { middle } else { from }, to }
+}
+
+// Wet cable that's too short to be a section is read as a step, whose mark has to cover all of it.
+fn with_long_ramp(signal: Signal, part: Span, span: Span) -> Span {
+  ramp = signal.pieces_in(span.from, span.to).filter(it => {
+    signal.pulse + signal.shortest_run() <= it.size() < sections.fewest_pulses * signal.pulse
+      and it.slopes_as_fiber(signal)
+      and it.is_unlike(signal.slope_at(it.middle()), signal)
+  })
+
+  Span {
+    from: (ramp.first()?.from else span.from).clamp(part.from, span.from),
+    to: (ramp.last()?.to else span.to).clamp(span.to, part.to),
+  }
 }
 
 // Whether all of a step is made between this sample and the one before, so that it has no ramp.
@@ -97,7 +113,8 @@ fn unfinished_step(signal: Signal, stretch: Span) -> Mark? {
   run = signal.shortest_run()
   if stretch.size() < 4 * run { return none }
   (shelf, span) = last_fall(signal, stretch)
-  drop = shelf - signal.mean(stretch.to - run, stretch.to) + signal.slope * F64(span.size())
+  by_fiber = signal.baseline_at(span.from) - signal.baseline_at(span.to)
+  drop = shelf - signal.mean(stretch.to - run, stretch.to) - by_fiber
   if drop < max(signal.least_change, certainty * signal.error_of_difference(span.from, run)) {
     return none
   }
@@ -123,9 +140,11 @@ const plain_departure = 2.0
 // Marks the end of a stretch, if that has plainly left the line that most of it follows.
 // However the noise was judged, it excuses no more than `plain_departure`.
 pub fn departure(signal: Signal, stretch: Span, ceiling: F64?) -> Mark? {
-  levels = signal.levels[stretch.from..stretch.to]
-  slope = typical_slope(levels, levels.size / 8).clamp(-signal.steepest, 0.0)
-  leveled = List.filled_by(levels.size, i => levels[i] + slope * F64(levels.size - i))
+  leveled = List.filled_by(stretch.size(), i => {
+    at = stretch.from + i
+    signal.levels[at] + signal.baseline_at(stretch.to) - signal.baseline_at(at)
+  })
+
   shelf = median(leveled)
   if ceiling is some(top) and shelf - top < plain_departure { return none }
 
@@ -134,7 +153,7 @@ pub fn departure(signal: Signal, stretch: Span, ceiling: F64?) -> Mark? {
   span = Span { from: stretch.from + 1 + (try on_shelf), to: stretch.to }
   by_noise = (certainty * signal.noise_at(stretch.to)).clamp(0.25, plain_departure)
 
-  // Another kind of fiber leaves the line too, but by under a decibel a kilometer.
+  // A change of slope that the noise hides leaves the line too, but by under a decibel a kilometer.
   by_fiber = 0.2 * signal.steepest * F64(span.size())
   if offset.abs() > max(by_noise, by_fiber) { Mark { span, shape: :step } } else { none }
 }
@@ -147,7 +166,7 @@ fn last_fall(signal: Signal, stretch: Span) -> (F64, Span) {
   while from > stretch.from and not signal.is_straight(from, run) { from -= 1 }
 
   shelf_end = min(stretch.to, from + 2 * run)
-  shelf = signal.leveled_mean(from, shelf_end) + signal.slope * F64(from + 3 * run)
+  shelf = signal.leveled_mean(from, shelf_end) + signal.baseline_at(from + 3 * run)
   lowest = shelf - signal.noise_at(from)
   last_on_shelf = signal.levels[from..stretch.to].find_last_where(level => level >= lowest) else 0
   (shelf, Span { from: from + last_on_shelf + 1, to: stretch.to })
