@@ -8,7 +8,7 @@ import ./sketches { headline }
 import ./stretch
 import ./survey { Survey }
 import ./tied_lines { long_poles }
-import ./trace { Trace }
+import ./trace { Nanoseconds, Trace }
 import ./units { Length }
 import ./verdict
 import ./wording
@@ -98,4 +98,31 @@ test "a bright break's slow tail isn't wet cable" {
   }
 
   expect events_of(shot) == [(:launch, 0), (:end, 2000)]
+}
+
+// The cable is wet from 8,000 to 12,000 m.
+fn near_wet(joints: List<Joint>, pulse: Nanoseconds = 1000) -> Cable {
+  Cable { pulse, joints, wet: [Wet { from: 8000, to: 12_000 }] }
+}
+
+// A bright connector, and a spike where its echo arrives.
+fn echoed(at: Int, loss: F64) -> List<Joint> {
+  [Joint { at: at / 2, loss: 0.3, spike: 14.0 }, Joint { at, loss, spike: 3.0 }]
+}
+
+test "near wet cable, a connector with a loss isn't a ghost" {
+  expect near_wet(echoed(6600, 0.22)).mistakes() == []
+}
+
+test "near wet cable, an echo with no loss is a ghost" {
+  expect Survey(near_wet(echoed(6600, 0.0)).trace()).events[2].kind() == :ghost
+}
+
+test "near wet cable, a bad splice is high" {
+  cable = near_wet([Joint { at: 6600, loss: 0.4 }])
+  expect cable.mistakes() == [] and Survey(cable.trace()).events[1].is_too_lossy()
+}
+
+test "the total counts wet cable once, however long the pulse" {
+  expect near_wet([], pulse: each(1000, 3000)).mistakes() == []
 }
