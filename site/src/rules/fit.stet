@@ -72,6 +72,19 @@ pub spec fn Measurement.uses_all_it_can(
       or any mark in all_marks { mark.span.from == @after.span.to })
 }
 
+// Whether neither line runs through a bend, unless stopping there would leave it too short.
+pub spec fn Measurement.keeps_to_one_slope(self, signal: Signal) -> Bool {
+  leads_up_unbent(@before.span, signal) and leads_away_unbent(@after.span, signal)
+}
+
+pub spec fn leads_up_unbent(span: Span, signal: Signal) -> Bool {
+  every bend in signal.bends { bend <= span.from or span.to - bend < signal.shortest_fit() }
+}
+
+pub spec fn leads_away_unbent(span: Span, signal: Signal) -> Bool {
+  every bend in signal.bends { span.to <= bend or bend - span.from < signal.shortest_fit() }
+}
+
 // Whether the lit fiber is long enough for a line on each side of the span.
 pub spec fn has_room(span: Span, signal: Signal) -> Bool {
   signal.shortest_fit() <= span.from and span.to + signal.shortest_fit() <= signal.levels.size
@@ -123,6 +136,7 @@ pub fn measure(signal: Signal, all_marks: [Mark], span: Span, reach: Size) -> Me
   require span.to <= signal.levels.size
   claim if result is some(measured) { measured.flanks(span) and measured.avoids(all_marks) }
   claim if result is some(measured) { measured.is_read_from(signal.levels) }
+  claim if result is some(measured) { measured.keeps_to_one_slope(signal) }
   claim if result is some(measured) {
     measured.uses_all_it_can(all_marks, signal.levels.size, signal.shortest_fit(), reach)
   }

@@ -7,7 +7,8 @@ import ./trace { Trace }
 // sample to the next. Neighboring samples share their noise, and it takes `memory` of them to be
 // worth one that's independent. A rise or a step smaller than `least_change` is ignored. No fiber
 // falls by more than `steepest` from one sample to the next. Each of `pieces` is straight.
-// `baseline` is how far the fiber alone has moved the level by each sample, wet or dry.
+// `baseline` is how far the fiber alone has moved the level by each sample, wet or dry, and
+// its slope changes at each of `bends`.
 pub type Signal {
   pub readonly levels: List<F64>,
   pub readonly pulse: Int,
@@ -16,6 +17,7 @@ pub type Signal {
   pub readonly least_change: F64,
   pub readonly steepest: F64,
   pub readonly pieces: List<Piece> = [],
+  pub readonly bends: List<Size> = [],
   ceiling: F64,
   sums: List<F64>,
   moments: List<F64>,
@@ -53,8 +55,9 @@ pub fn Signal.new(trace: Trace, count: Int) -> Signal {
   signal.pieces = pieces.find(signal)
   signal.slope = pieces.usual_slope(signal) else 0.0
 
-  slopes = sections.slopes(sections.find(signal), count)
-  signal.baseline = sums_of(slopes)
+  found = sections.find(signal)
+  signal.bends = found[1..].map(section => section.from)
+  signal.baseline = sums_of(sections.slopes(found, count))
   signal.baseline_sums = sums_of(signal.baseline)
   signal
 }

@@ -19,7 +19,8 @@ pub type Survey {
   // Every mark that was found is in just one event.
   claim is_permutation(@events.map(event => event.cluster).flat_map(it => it.marks), @marks)
 
-  // No loss is fitted through a blind stretch, whether its own event's or another's.
+  // No loss is fitted through a blind stretch, whether its own event's or another's, or through
+  // a change of slope that it has room to stop at.
   claim every event in @events {
     is_sound(event.loss, event.cluster.span, @marks, @signal, @ending)
   }
@@ -67,7 +68,10 @@ spec fn is_sound(
 ) -> Bool {
   match loss {
     :measured(measured) =>
-      measured.flanks(span) and measured.avoids(all_marks) and measured.is_read_from(signal.levels)
+      measured.flanks(span)
+        and measured.avoids(all_marks)
+        and measured.is_read_from(signal.levels)
+        and measured.keeps_to_one_slope(signal)
     // Only a spike beyond the end of the light is excused from being measured.
     :unlit => ending is :stops and span.from > signal.levels.size
     :total => ending is :stops
@@ -246,6 +250,8 @@ fn Survey.outer_lines(self) -> (Line, Line)? {
       and first.is_fitted_to(@signal.levels)
       and marks.is_clear(last.span, @marks)
       and last.is_fitted_to(@signal.levels)
+      and fit.leads_away_unbent(first.span, @signal)
+      and fit.leads_up_unbent(last.span, @signal)
   }
 
   launch = (try @events.first()).cluster.span
@@ -275,7 +281,9 @@ pub fn Survey.chief_event(self) -> Event? {
 // Measures the loss where no event was found, as for a splice that's too good to be noticed.
 pub fn Survey.measure_at(self, index: Size) -> Measurement? {
   claim if result is some(measured) {
-    measured.avoids(@marks) and measured.is_read_from(@signal.levels)
+    measured.avoids(@marks)
+      and measured.is_read_from(@signal.levels)
+      and measured.keeps_to_one_slope(@signal)
   }
 
   // The lines are on each side of the click, and no event is between them.

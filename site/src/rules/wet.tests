@@ -1,7 +1,7 @@
 // Wet cable, which is steeper than the rest and leaves no step.
 import random
 import ./cables { Cable, Joint, Wet }
-import ./events { Kind }
+import ./events { Event, Kind }
 import ./helpers { cut, shoot }
 import ./route { Route }
 import ./sketches { headline }
@@ -125,4 +125,53 @@ test "near wet cable, a bad splice is high" {
 
 test "the total counts wet cable once, however long the pulse" {
   expect near_wet([], pulse: each(1000, 3000)).mistakes() == []
+}
+
+// Returns the last joint's event, wherever a bend has put its start.
+fn last_joint(cable: Cable) -> Event {
+  at = cable.joints[cable.joints.size - 1].at
+  Survey(cable.trace()).event_near(F64(at), F64(cable.pulse_meters())) else panic("it's missed")
+}
+
+test "wherever a joint is on or near wet cable, its loss is within its margin" {
+  set_time_limit(240s)
+  (pulse, extra) = each((100, 2.0), (300, 1.0), (1000, 0.3), (1000, 1.0), (3000, 0.3))
+  (bend, pulses) = (each(8000, 12_000), each(-12, -5, -3, -2, -1, 0, 1, 2, 3, 5, 12))
+  var cable = Cable { pulse, wet: [Wet { from: 8000, to: 12_000, extra }], noise: each(0.0, 0.02) }
+  at = bend + pulses * cable.pulse_meters()
+  loss = each(0.22, 0.4)
+  cable.joints = if loss == 0.4 { [Joint { at, loss }] } else { echoed(at, loss) }
+  measured = last_joint(cable).measurement() else panic("it has room")
+  expect units.to_level(measured.loss).is_near(loss, 0.01 + units.to_level(measured.margin))
+
+  // With a line's length of one slope on each side, the trace settles it.
+  if pulses.abs() >= 5 and cable.noise == 0.0 {
+    expect measured.margin == 0.01 and cable.mistakes() == []
+  }
+}
+
+test "a spike with a real loss is never a ghost, however the cable around it is wet" {
+  set_time_limit(240s)
+  seed = each(0..300)
+  var rng = random.new(seed)
+  var cable = Cable { pulse: rng.choice([100, 300, 1000, 3000]) else 100, seed }
+  (at, pulse) = (9000 + 2 * rng.below(1000), cable.pulse_meters())
+  from = at + pulse * (rng.below(24) - 16) + rng.below(pulse)
+  length = pulse + rng.below(12 * pulse)
+  extra = min(rng.choice([0.1, 0.3, 1.0, 4.7]) else 0.3, 4000.0 / F64(length))
+  cable.wet = [Wet { from, to: from + length, extra }]
+  (cable.joints, cable.noise) = (echoed(at, 0.0), 0.01 * F64(seed % 3))
+
+  // The loss that's easiest to hide is the one that cancels the error in measuring none.
+  error = units.to_level(last_joint(cable).measurement()?.loss else 0)
+  cable.joints = echoed(at, max(0.11, -error))
+  expect last_joint(cable).kind() != :ghost
+}
+
+test "a click near wet cable finds no loss" {
+  survey = Survey(near_wet([]).trace())
+  for at in 4000..16_000 by 100 {
+    measured = survey.measure_at(at) else panic("it's clear")
+    expect measured.loss.abs() <= measured.margin
+  }
 }
