@@ -55,20 +55,21 @@ pub spec fn Measurement.avoids(self, all_marks: [Mark]) -> Bool {
   is_clear(@before.span, all_marks) and is_clear(@after.span, all_marks)
 }
 
-// Whether each line has at least `fewest` samples, and goes on for `reach` unless a mark or an end
-// of the lit fiber stops it.
+// Whether each line is long enough, and goes on for `reach` unless a mark, a bend or an end of the
+// lit fiber stops it.
 pub spec fn Measurement.uses_all_it_can(
   self,
   all_marks: [Mark],
-  lit_size: Size,
-  fewest: Size,
+  signal: Signal,
   reach: Size,
 ) -> Bool {
-  @before.span.size() >= fewest
-    and @after.span.size() >= fewest
+  @before.span.size() >= signal.shortest_fit()
+    and @after.span.size() >= signal.shortest_fit()
     and (@before.span.from == max(0, @before.span.to - reach)
+      or signal.bends.has(@before.span.from)
       or any mark in all_marks { mark.span.to == @before.span.from })
-    and (@after.span.to == min(lit_size, @after.span.from + reach)
+    and (@after.span.to == min(signal.levels.size, @after.span.from + reach)
+      or signal.bends.has(@after.span.to)
       or any mark in all_marks { mark.span.from == @after.span.to })
 }
 
@@ -107,19 +108,52 @@ fn gap_between(before: Line, after: Line) -> Decibels {
   units.decibels(before.level_at(F64(before.span.to)) - after.level_at(F64(before.span.to)))
 }
 
-// Fits a line to as many as `reach` clear samples that end at `to`, if there are enough.
+// Fits a line to as many as `reach` clear samples that end at `to`, if there are enough. It stops
+// at the first bend that leaves it long enough.
 pub fn line_before(signal: Signal, all_marks: [Mark], to: Size, reach: Size) -> Line? {
   require to <= signal.levels.size
   claim if result is some(line) { is_clear(line.span, all_marks) and line.span.to == to }
+  claim if result is some(line) { leads_up_unbent(line.span, signal) }
 
-  line_in(signal, marks.clear_before(all_marks, to, max(0, to - reach)))
+  limit = limit_before(signal, to, reach)
+  line_in(signal, marks.clear_before(all_marks, to, limit))
+}
+
+fn limit_before(signal: Signal, to: Size, reach: Size) -> Size {
+  claim result == max(0, to - reach)
+    or (signal.bends.has(result) and result <= to - signal.shortest_fit())
+  claim result <= to and leads_up_unbent(Span { from: result, to }, signal)
+
+  var limit = max(0, to - reach)
+  for bend in signal.bends {
+    if limit < bend <= to - signal.shortest_fit() { limit = bend }
+  }
+
+  limit
 }
 
 pub fn line_after(signal: Signal, all_marks: [Mark], from: Size, reach: Size) -> Line? {
   require from <= signal.levels.size
   claim if result is some(line) { is_clear(line.span, all_marks) and line.span.from == from }
+  claim if result is some(line) { leads_away_unbent(line.span, signal) }
 
-  line_in(signal, marks.clear_after(all_marks, from, min(signal.levels.size, from + reach)))
+  limit = limit_after(signal, from, reach)
+  line_in(signal, marks.clear_after(all_marks, from, limit))
+}
+
+fn limit_after(signal: Signal, from: Size, reach: Size) -> Size {
+  require from <= signal.levels.size
+  claim result == min(signal.levels.size, from + reach)
+    or (signal.bends.has(result) and from + signal.shortest_fit() <= result)
+  claim from <= result <= signal.levels.size
+    and leads_away_unbent(Span { from, to: result }, signal)
+
+  var limit = min(signal.levels.size, from + reach)
+  for bend in signal.bends {
+    if from + signal.shortest_fit() <= bend < limit { limit = bend }
+  }
+
+  limit
 }
 
 // Fits a line to all of the span, if it has enough samples. The caller keeps it clear of the marks.
@@ -137,9 +171,7 @@ pub fn measure(signal: Signal, all_marks: [Mark], span: Span, reach: Size) -> Me
   claim if result is some(measured) { measured.flanks(span) and measured.avoids(all_marks) }
   claim if result is some(measured) { measured.is_read_from(signal.levels) }
   claim if result is some(measured) { measured.keeps_to_one_slope(signal) }
-  claim if result is some(measured) {
-    measured.uses_all_it_can(all_marks, signal.levels.size, signal.shortest_fit(), reach)
-  }
+  claim if result is some(measured) { measured.uses_all_it_can(all_marks, signal, reach) }
 
   claim if stands_apart(span, all_marks, signal.shortest_fit()) and reach >= signal.shortest_fit() {
     (result is not none) == has_room(span, signal)
@@ -148,10 +180,37 @@ pub fn measure(signal: Signal, all_marks: [Mark], span: Span, reach: Size) -> Me
   before = try line_before(signal, all_marks, span.from, reach)
   after = try line_after(signal, all_marks, span.to, reach)
   error = before.error_at(span.from, signal).hypot(after.error_at(span.from, signal))
+  doubt = doubt_from_bends(before, after, signal)
+    + before.misfit_at(span.from, signal)
+    + after.misfit_at(span.from, signal)
   Measurement {
     before,
     after,
     loss: gap_between(before, after),
-    margin: units.decibels(max(0.01, 3.0 * error)),
+    margin: units.decibels(max(0.01, 3.0 * error + doubt)),
   }
+}
+
+// If the slope changes in an event or right beside it, the trace can't show just where, and so how
+// much of the gap between the lines is the fiber's own loss.
+fn doubt_from_bends(before: Line, after: Line, signal: Signal) -> F64 {
+  if not signal.bends.any(bend => before.span.from < bend < after.span.to) { return 0.0 }
+  unseen = after.span.from - before.span.to + signal.shortest_fit()
+  (before.slope - after.slope).abs() * F64(unseen) + signal.least_change
+}
+
+// The trace under a line may be uneven with no bend in it, as at a step that's too small to list.
+// Returns how far the line is at `index` from what the nearest straight piece alone would give.
+fn Line.misfit_at(self, index: Size, signal: Signal) -> F64 {
+  parts = signal.pieces_in(@span.from, @span.to)
+    .map(it => Span { from: max(it.from, @span.from), to: min(it.to, @span.to) })
+
+  // A short piece is likely to be the foot of a tail, which the rest of the line outweighs.
+  long =
+    parts.filter(it => it.size() >= signal.shortest_fit() and signal.meters_in(it.size()) >= 100.0)
+  nearest = if index < @span.to { long.first() } else { long.last() }
+  part = nearest else parts.max_by(it => it.size()) else return 0.0
+  if part == @span or part.size() < signal.shortest_run() { return 0.0 }
+  alone = line_through(signal.levels[part.from..part.to], part)
+  (alone.level_at(F64(index)) - @level_at(F64(index))).abs()
 }

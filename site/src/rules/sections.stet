@@ -2,7 +2,7 @@
 // rest. Where one section meets the next, there's a bend.
 import ./darkness
 import ./pieces { Piece }
-import ./signal { Signal, most_attenuation }
+import ./signal { Signal }
 
 // A slope that no other fiber has shown has to stand out by this many standard errors.
 const certainty = 7.0
@@ -126,8 +126,7 @@ fn is_tail(index: Int, fiber: Piece?, current: F64, signal: Signal) -> Bool {
 
   excess = (current - piece.slope) * F64(piece.size())
   is_slowing = previous.slope < piece.slope and 6 * previous.size() > piece.size()
-  kilometers = F64(piece.size()) * signal.steepest / most_attenuation
-  (is_slowing and excess < 1.0) or (kilometers < 0.3 and excess < 0.3)
+  (is_slowing and excess < 1.0) or (signal.meters_in(piece.size()) < 300.0 and excess < 0.3)
 }
 
 // The slope changes where the two lines meet. If they miss each other there's a step, and then it

@@ -19,6 +19,7 @@ pub type Signal {
   pub readonly pieces: List<Piece> = [],
   pub readonly bends: List<Size> = [],
   ceiling: F64,
+  spacing: F64,
   sums: List<F64>,
   moments: List<F64>,
   baseline: List<F64> = [],
@@ -84,6 +85,7 @@ fn signal_of(levels: [F64], trace: Trace) -> Signal {
     least_change: max(least_event, 1.5 * resolution(levels)),
     steepest: most_attenuation * trace.spacing / 1000.0,
     ceiling: ceiling_of(levels),
+    spacing: trace.spacing,
     sums: sums_of(levels),
     moments: sums_of(List.filled_by(count, i => F64(i) * levels[i])),
     block_size,
@@ -181,6 +183,8 @@ fn Signal.measure_memory(self) -> F64 {
 
   (F64(run) * deviation_behind(bends).powi(2)).clamp(1.0, F64(run))
 }
+
+pub fn Signal.meters_in(self, samples: Int) -> F64 { F64(samples) * @spacing }
 
 fn Signal.block_of(self, index: Int) -> Int { min(index / @block_size, @block_noise.size - 1) }
 

@@ -26,7 +26,7 @@ pub type Survey {
   }
 
   // A loss is measured wherever it can be: only an end of the lit fiber can leave no room for a
-  // line. And each line uses all the clear fiber within reach.
+  // line. And each line uses all the clear fiber within reach, up to a bend.
   claim every event in @events {
     is_thorough(event.loss, event.cluster.span, @marks, @signal, @reach)
   }
@@ -67,11 +67,10 @@ spec fn is_sound(
   ending: Ending,
 ) -> Bool {
   match loss {
-    :measured(measured) =>
-      measured.flanks(span)
-        and measured.avoids(all_marks)
-        and measured.is_read_from(signal.levels)
-        and measured.keeps_to_one_slope(signal)
+    :measured(measured) => measured.flanks(span)
+      and measured.avoids(all_marks)
+      and measured.is_read_from(signal.levels)
+      and measured.keeps_to_one_slope(signal)
     // Only a spike beyond the end of the light is excused from being measured.
     :unlit => ending is :stops and span.from > signal.levels.size
     :total => ending is :stops
@@ -87,7 +86,7 @@ spec fn is_thorough(
   reach: Size,
 ) -> Bool {
   if loss is :measured(measured) {
-    measured.uses_all_it_can(all_marks, signal.levels.size, signal.shortest_fit(), reach)
+    measured.uses_all_it_can(all_marks, signal, reach)
   } else {
     not fit.has_room(span, signal)
   }

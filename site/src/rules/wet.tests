@@ -145,8 +145,9 @@ test "wherever a joint is on or near wet cable, its loss is within its margin" {
   expect units.to_level(measured.loss).is_near(loss, 0.01 + units.to_level(measured.margin))
 
   // With a line's length of one slope on each side, the trace settles it.
-  if pulses.abs() >= 5 and cable.noise == 0.0 {
-    expect measured.margin == 0.01 and cable.mistakes() == []
+  nearest = min((at - 8000).abs(), (at - 12_000).abs())
+  if nearest >= 5 * cable.pulse_meters() and cable.noise == 0.0 {
+    expect measured.margin == 0.01 and last_joint(cable).at == units.length(F64(at))
   }
 }
 
