@@ -10,6 +10,16 @@ pub data Joint { at: Int, loss: F64, spike: F64 = 0.0 }
 // It loses `extra` decibels a kilometer more than dry cable.
 pub data Wet { from: Int, to: Int, extra: F64 = 0.3 }
 
+// The trace is `depth` decibels low for this length, but no lower than the dark. It then climbs
+// back, by nearly two thirds of what's left in each `recovery` meters.
+pub data Dip { from: Int, length: Int, depth: F64 = 20.0, recovery: F64 = 0.0 }
+
+fn Dip.depth_at(self, meters: Int) -> F64 {
+  past = meters - (@from + @length)
+  if meters < @from or (past >= 0 and @recovery == 0.0) { return 0.0 }
+  if past < 0 { @depth } else { @depth * (-F64(past) / @recovery).exp() }
+}
+
 // Distances are in meters. The fiber loses 0.2 dB a kilometer, and the trace is dark from `end` on.
 pub data Cable {
   pulse: Nanoseconds = 100,
@@ -18,6 +28,7 @@ pub data Cable {
   end: Int = 18_000,
   joints: List<Joint> = [],
   wet: List<Wet> = [],
+  dips: List<Dip> = [],
   noise: F64 = 0.0,
   seed: Int = 0,
 }
@@ -33,7 +44,7 @@ fn Cable.loss_to(self, meters: Int) -> F64 {
 fn Cable.level_at(self, meters: Int) -> F64 {
   if meters >= @end { return -35.0 }
   spike = @joints.first_where(it => it.at <= meters < it.at + @pulse_meters())?.spike else 0.0
-  -15.0 - @loss_to(meters) + spike
+  max(-35.0, -15.0 - @loss_to(meters) + spike - @dips.sum(it => it.depth_at(meters)))
 }
 
 pub fn Cable.trace(self) -> Trace {
