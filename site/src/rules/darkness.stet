@@ -4,8 +4,9 @@ import ./signal { median, quantile }
 import ./trace { Trace, min_samples }
 import ./units
 
-// The trace is noise from the sample `from` on, and the noise seldom gets above `ceiling`.
-pub data Darkness { from: Size, ceiling: F64 }
+// The trace is noise from the sample `from` on, and the noise seldom gets above `ceiling`. Any
+// dips that sink as low are over by `lit_from`.
+pub data Darkness { from: Size, ceiling: F64, lit_from: Size }
 
 // Lit fiber is smoother than this, in decibels, and falls by more than this each kilometer.
 pub const roughest_fiber = 0.25
@@ -43,7 +44,8 @@ fn quiet_end(trace: Trace, block_size: Int) -> Darkness? {
   // Then all that seems dark gives a better one.
   guess = darkness_under(trace, ceiling_of(trace.levels[count / 10..], block_size, 0.0))
   dark_levels = trace.levels[min(guess.from, count - 12)..]
-  darkness = darkness_under(trace, ceiling_of(dark_levels, block_size, 0.3))
+  ceiling = ceiling_of(dark_levels, block_size, 0.3)
+  darkness = darkness_under(trace, ceiling, start: guess.lit_from)
   if could_be_fiber(trace, darkness) { none } else { darkness }
 }
 
@@ -71,8 +73,8 @@ fn ceiling_of(levels: [F64], block_size: Int, rank: F64) -> F64 {
   quantile(starts.map(from => quantile(levels[from..from + size], 0.85)), rank) + 2.1
 }
 
-// Finds where the trace sinks to the ceiling.
-fn darkness_under(trace: Trace, ceiling: F64) -> Darkness {
+// Finds where the trace sinks to the ceiling for good, from the sample `start` on.
+fn darkness_under(trace: Trace, ceiling: F64, start: Size = 0) -> Darkness {
   levels = trace.levels[..]
 
   // A trace may start a little before the pulse does.
@@ -80,13 +82,55 @@ fn darkness_under(trace: Trace, ceiling: F64) -> Darkness {
 
   // The trace has to stay down, or one bad sample would be taken for a break.
   stay = max(10, 2 * trace.pulse_samples())
+  var lit_from = start
   for i in launch..levels.size {
-    if levels[i] <= ceiling and median(levels[i..min(i + stay, levels.size)]) <= ceiling {
-      return Darkness { from: i, ceiling }
-    }
+    if i < lit_from or levels[i] > ceiling { continue }
+    if median(levels[i..min(i + stay, levels.size)]) > ceiling { continue }
+    darkness = Darkness { from: i, ceiling, lit_from }
+    lit_from = darkness.return_of_fiber(trace) else return darkness
   }
 
-  Darkness { from: levels.size, ceiling }
+  Darkness { from: levels.size, ceiling, lit_from }
+}
+
+// The most samples that a receiver is taken to undershoot for. A longer dip has to prove itself.
+pub fn longest_dip(pulse: Int) -> Int { max(50, 10 * pulse) }
+
+// Returns where clear fiber shows again, if it does. Then this was only a dip.
+fn Darkness.return_of_fiber(self, trace: Trace) -> Size? {
+  var from = @from
+  while from < trace.levels.size {
+    to = @end_of_light(from, trace)
+    if @is_fiber_beyond(from, to, trace) { return from }
+    from = to + 1
+  }
+
+  none
+}
+
+// Returns the first sample from here on that's in the noise.
+fn Darkness.end_of_light(self, from: Int, trace: Trace) -> Size {
+  rest = trace.levels[from..]
+  from + (rest.find_where(level => level <= @ceiling) else rest.size)
+}
+
+// Whether these samples are fiber, and not the top or the tail of a spike in the dark.
+fn Darkness.is_fiber_beyond(self, from: Int, to: Int, trace: Trace) -> Bool {
+  (levels, pulse) = (trace.levels[from..to], trace.pulse_samples())
+  fewest = max(20, 4 * pulse)
+  if levels.size < fewest { return false }
+  level = median(levels[fewest / 2..fewest])
+  if level <= @ceiling + 1.5 or is_rough(levels, pulse) { return false }
+
+  has_spike = levels[..fewest / 2].any(it => it > level + 1.0)
+  if not has_spike and is_plainly_fiber(levels, trace) { return true }
+
+  // After a short dip, it's enough that it may be fiber, and is no higher than the trace had been.
+  (attenuation, doubt) = attenuation_of(levels, trace)
+  lowest = median(levels) - 0.5
+  from - @from <= longest_dip(pulse)
+    and attenuation.abs() <= signal.most_attenuation + doubt
+    and trace.levels[max(0, @from - fewest)..@from].any(it => it > lowest)
 }
 
 // A smooth stretch counts as fiber unless it's plainly too flat, so that a short trace of a good
@@ -143,7 +187,7 @@ pub fn Darkness.spikes(self, trace: Trace) -> List<Mark> {
   levels = trace.levels[..]
   var found = List<Mark>(), from = @from
   while from < levels.size {
-    to = from + (levels[from..].find_where(level => level <= @ceiling) else (levels.size - from))
+    to = @end_of_light(from, trace)
     peak = levels[from..to].max() else @ceiling
     if peak > @ceiling + 1.5
         and 2 * (to - from) >= trace.pulse_samples()

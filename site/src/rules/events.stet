@@ -40,7 +40,7 @@ pub spec fn Event.is_placed_on(self, trace: Trace) -> Bool {
 }
 
 // A stray is a spike out in the noise that isn't known to be a ghost.
-pub type Kind = launch | splice | gainer | connector | ghost | group | end | stray
+pub type Kind = launch | splice | gainer | connector | ghost | group | end | stray | dip
 
 pub fn Event.count(self) -> Size { @cluster.marks.size }
 
@@ -91,6 +91,7 @@ pub fn Event.kind(self) -> Kind {
   if @loss is :total { return :end }
   if shape is :launch { return :launch }
   if @count() > 1 { return :group }
+  if shape is :dip { return :dip }
   if shape is not :spike(_) {
     return if (@measurement()?.loss else 0) < 0 { :gainer } else { :splice }
   }
@@ -102,12 +103,12 @@ pub fn Event.kind(self) -> Kind {
 // Only a lone event that's really out on the fiber can be at a pole.
 pub fn Event.can_be_tied(self) -> Bool {
   claim result == match @kind() {
-    :launch | :ghost | :group => false
+    :launch | :ghost | :group | :dip => false
     :splice | :gainer | :connector | :stray => true
     :end => @count() == 1 and @cluster.marks[0].shape is not :launch
   }
 
-  @count() == 1 and @cluster.marks[0].shape is not :launch and @kind() is not :ghost
+  @count() == 1 and @cluster.marks[0].shape is not :launch and @kind() is not :ghost | :dip
 }
 
 // Whether it begins within a sample and half a pulse of this distance.

@@ -17,8 +17,8 @@ pub fn Span.overlaps(self, other: Span) -> Bool { max(@from, other.from) < min(@
 // `peak` is the spike's level, and `height` is how far that is above the trace just before it.
 pub data Spike { peak: Decibels, height: Decibels, is_clipped: Bool = false }
 
-// A plunge is a fall into the noise.
-pub type Shape = launch | spike(Spike) | step | plunge
+// A plunge is a fall into the noise. The trace comes back from a dip.
+pub type Shape = launch | spike(Spike) | step | plunge | dip
 
 // A spike's span includes the blind stretch after it, in which the receiver is still recovering.
 pub data Mark { span: Span, shape: Shape }

@@ -1,6 +1,7 @@
 // Cuts a trace into straight pieces, so that the fiber's slope can be read between its events,
 // however close together they are.
 import ./darkness
+import ./dips
 import ./signal { Signal }
 
 // Two lines have to fit better than one by this many standard errors.
@@ -106,7 +107,19 @@ fn cut_between(signal: Signal, from: Int, to: Int) -> Int? {
   memory = min(signal.memory, F64(min(cut - from, to - cut)))
   is_sure = gain_by(cut, whole, signal) > (certainty * noise_at(signal, cut)).powi(2) * memory
   shift = max(piece_of(signal, from, cut).gap_to(whole), piece_of(signal, cut, to).gap_to(whole))
-  if is_sure and shift > signal.least_change / 2.0 { cut } else { none }
+  if is_sure and shift > signal.least_change / 2.0 { cut } else { cut_at_dip(signal, whole) }
+}
+
+// A few samples can be far under a long line without moving it.
+fn cut_at_dip(signal: Signal, whole: Piece) -> Int? {
+  for at in whole.from..whole.to {
+    depth = whole.level_at(at) - signal.levels[at]
+    if depth > dips.least_depth and depth > 8.0 * noise_at(signal, at) {
+      return max(at, whole.from + 1)
+    }
+  }
+
+  none
 }
 
 // Noise that's rougher than any fiber mustn't hide the fiber beside it.

@@ -1,5 +1,6 @@
 // Runs each search over a trace, and gathers their marks.
 import ./darkness { Darkness }
+import ./dips
 import ./marks { Cluster, Mark, Span }
 import ./reflections
 import ./signal { Signal }
@@ -41,7 +42,14 @@ pub fn run(trace: Trace) -> Scan {
 fn run_until(trace: Trace, dark: Darkness?) -> Scan {
   claim result.signal.is_start_of(trace) and result.ends_as_it_says(trace)
 
-  signal = Signal(trace, max(1, dark?.from else trace.levels.size))
+  var signal = Signal(trace, max(1, dark?.from else trace.levels.size))
+
+  // A dip would mislead every search, so they're run as if the fiber went straight across.
+  sunk = dips.find(signal)
+  if not sunk.is_empty() {
+    signal = Signal(dips.bridged(trace, sunk, signal.slope), signal.levels.size)
+  }
+
   var lit_marks = [reflections.launch(signal)] + reflections.find(signal)
 
   if dark is some(found) {
@@ -53,12 +61,19 @@ fn run_until(trace: Trace, dark: Darkness?) -> Scan {
     lit_marks.append(steps.find(signal, stretch))
   }
 
+  for dip in sunk { dip.mark(edit lit_marks, signal) }
   mark_missed_fall(signal, edit lit_marks, dark)
   mark_last_fall(signal, edit lit_marks, dark)
-  found = dark else return Scan { signal, lit_marks, dark_marks: [], ending: :runs_off }
+  found = dark else return Scan {
+    signal: signal.restored(trace),
+    lit_marks,
+    dark_marks: [],
+    ending: :runs_off,
+  }
+
   mark_last_tail(signal, edit lit_marks, found)
   ending = ending_of(signal, lit_marks, found, trace)
-  Scan { signal, lit_marks, dark_marks: found.spikes(trace), ending }
+  Scan { signal: signal.restored(trace), lit_marks, dark_marks: found.spikes(trace), ending }
 }
 
 // Sees to it that a mark runs up to the dark, unless the trace only sinks there little by little.

@@ -18,7 +18,7 @@ pub type Signal {
   pub readonly steepest: F64,
   pub readonly pieces: List<Piece> = [],
   pub readonly bends: List<Size> = [],
-  ceiling: F64,
+  pub readonly ceiling: F64,
   spacing: F64,
   sums: List<F64>,
   moments: List<F64>,
@@ -61,6 +61,13 @@ pub fn Signal.new(trace: Trace, count: Int) -> Signal {
   signal.baseline = sums_of(sections.slopes(found, count))
   signal.baseline_sums = sums_of(signal.baseline)
   signal
+}
+
+// Puts back a trace's own levels, if the statistics were taken from a mended copy of it.
+pub fn Signal.restored(take self, trace: Trace) -> Signal {
+  claim result.is_start_of(trace) and result.levels.size == old @levels.size
+
+  Signal { ..self, levels: trace.levels[..@levels.size], pulse: trace.pulse_samples() }
 }
 
 // Whether this has the trace's own pulse and its first levels, unchanged.

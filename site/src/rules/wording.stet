@@ -146,6 +146,7 @@ table kind_name(kind: Kind) -> Str {
   :group     => "Group"
   :end       => "End of fiber"
   :stray     => "Stray reflection"
+  :dip       => "Dip"
 }
 
 // Only the route can tell a break or a heavy loss from the fiber's proper end, and the far end from
@@ -200,6 +201,7 @@ pub fn explanation(event: Event, found: Verdict) -> Text {
     :group => "These are within {paces(event.last_at - event.at)}, which leaves no room for a line between them, so they're reported together. A shorter pulse may part them."
     :end if found is :heavy_loss(_, _) => "The trace falls into the noise here, which leaves no line to measure the loss by. The far end's spike shows that some light gets through."
     :end => "Only noise comes back from beyond here. {end_story(event)}"
+    :dip => "The trace sinks here and comes back, which no fault in the fiber can make it do. The lines stay clear of that stretch, so anything hidden in it counts toward this loss."
     :stray => "This stands out of the noise, and no echo explains it. A little light may be getting through to a real reflection."
   }
 }

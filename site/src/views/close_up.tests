@@ -1,4 +1,6 @@
 import test_tabs { BrowserTab, css, open_tab }
+import ../rules/cables { Cable, Dip, Joint, Wet }
+import ./page_helpers { open_job }
 
 with test_tabs
 
@@ -58,4 +60,25 @@ test "the choice follows a group as a shorter pulse parts it, but not to another
   expect heading(tab) == ["Connector at 1,952 m"]
   tab.click("After the storm")
   expect heading(tab) == ["Break at 5,411 m"]
+}
+
+test "a lone dip is named for what it is, and can't be tied" {
+  set_time_limit(120s)
+  tab = open_job(Cable { dips: [Dip { from: 6000, length: 1 }] }.trace())
+  expect tab.texts(css(".events tbody td:nth-child(3)")) == ["not measured", "0.00 dB", "all"]
+  tab.click("Event 2, Dip")
+  expect heading(tab) == ["Dip at 6,000 m"] and tab.count(css(".tie-form")) == 0
+  expect tab.has_text(css(".explanation"), "The trace sinks here and comes back")
+}
+
+test "a connector at the start of wet cable shows its wider margin, and the wet cable's rate" {
+  set_time_limit(120s)
+  joints: List<Joint> = [Joint { at: 8000, loss: 0.3, spike: 5.0 }]
+  tab = open_job(Cable { pulse: 1000, joints, wet: [Wet { from: 8000, to: 10_000 }] }.trace())
+  tab.click("Event 2, Connector")
+  expect tab.texts(css(".figures dd")) == [
+    "0.30 ± 0.15 dB",
+    "3,920 m to 7,999 m, falling 0.20 dB/km",
+    "8,153 m to 9,999 m, falling 0.50 dB/km",
+  ]
 }

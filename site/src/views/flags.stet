@@ -48,7 +48,7 @@ fn words_for(it: Event) -> Text {
   if wording.role(it, job.verdict) is some(role) { return role.lower_ascii() }
   match it.kind() {
     :end => "end"
-    :launch | :ghost | :stray => it.kind().name
+    :launch | :ghost | :stray | :dip => it.kind().name
     else => it.measurement().map(measured => wording.loss(measured.loss)) else ""
   }
 }
