@@ -1,0 +1,34 @@
+// Wet cable, rows of splices and dips, from the pasted text to what the page shows.
+import test_tabs { BrowserTab, css }
+import ../rules/cables { Cable, Dip, Joint, Wet }
+import ./page_helpers { headline, open_job, paste_poles }
+
+with test_tabs
+
+fn losses(tab: BrowserTab) -> List<Text> { tab.texts(css(".events tbody td:nth-child(3)")) }
+
+fn total(tab: BrowserTab) -> Text { tab.texts(css(".events .total")).join("") }
+
+test "a line with wet cable and a dip has its break, its losses and its total" {
+  set_time_limit(120s)
+  joints: List<Joint> = [
+    Joint { at: 3300, loss: 0.3, spike: 14.0 },
+    Joint { at: 6600, loss: 0.22, spike: 3.0 },
+  ]
+  wet: List<Wet> = [Wet { from: 8000, to: 12_000 }, Wet { from: 14_000, to: 18_000 }]
+  tab = open_job(
+    Cable { pulse: 1000, joints, wet, dips: [Dip { from: 3402, length: 300 }] }.trace()
+  )
+  expect headline(tab) == "Break 2,800 m past D"
+  expect losses(tab) == ["not measured", "0.30 dB", "0.22 dB", "all"]
+  expect tab.is_visible("Event 3, Connector") and total(tab) == "The lit fiber loses 6.52 dB in all"
+}
+
+test "a row of splices is whole, and each of them is high" {
+  joints = List.filled_by(6, i => Joint { at: 300 * (i + 1), loss: 0.5 })
+  tab = open_job(Cable { spacing: 4, count: 800, end: 2100, joints }.trace())
+  paste_poles(tab, text: "Pole,Distance (m),Coil (m)\nA,0,0\nB,500,0\nC,1000,0\nD,2100,0")
+  expect headline(tab) == "The fiber is whole"
+  expect losses(tab)[1..7] == List.filled(6, "high 0.50 dB")
+  expect total(tab) == "The lit fiber loses 3.42 dB in all"
+}
