@@ -1,5 +1,7 @@
 # Reviews
 
+Bugs 1 to 4, 9 and 10 have since been fixed, and are now tests. The others are open.
+
 ## 2027-01-09, at d5b38c5
 
 I tried wet cable beside each kind of event and at both ends, with pulses of 100 to 10,000 ns, both on hand-written traces and on ones from a separate simulator with noise and a smeared pulse. I also tried a stretch's edges, about 50 tables of poles, odd headers, files cut short or given twice, the page's own downloads, pasting into the grid, Undo, two tabs, full storage, 300,000 points, and 20,000 random traces. The simulated, largest and random traces went through the page's rules built as a command, and not through a browser. Nothing panicked or was slow, and I found no fault in a stretch's arithmetic.

@@ -55,7 +55,7 @@ pub spec fn Measurement.avoids(self, all_marks: [Mark]) -> Bool {
   is_clear(@before.span, all_marks) and is_clear(@after.span, all_marks)
 }
 
-// Whether each line is long enough, and goes on for `reach` unless a mark, a bend or an end of the
+// Whether each line is long enough, and goes on for `reach` unless a mark, a knee or an end of the
 // lit fiber stops it.
 pub spec fn Measurement.uses_all_it_can(
   self,
@@ -66,24 +66,24 @@ pub spec fn Measurement.uses_all_it_can(
   @before.span.size() >= signal.shortest_fit()
     and @after.span.size() >= signal.shortest_fit()
     and (@before.span.from == max(0, @before.span.to - reach)
-      or signal.bends.has(@before.span.from)
+      or signal.knees.has(@before.span.from)
       or any mark in all_marks { mark.span.to == @before.span.from })
     and (@after.span.to == min(signal.levels.size, @after.span.from + reach)
-      or signal.bends.has(@after.span.to)
+      or signal.knees.has(@after.span.to)
       or any mark in all_marks { mark.span.from == @after.span.to })
 }
 
-// Whether neither line runs through a bend, unless stopping there would leave it too short.
+// Whether neither line runs through a knee, unless stopping there would leave it too short.
 pub spec fn Measurement.keeps_to_one_slope(self, signal: Signal) -> Bool {
-  leads_up_unbent(@before.span, signal) and leads_away_unbent(@after.span, signal)
+  leads_up_straight(@before.span, signal) and leads_away_straight(@after.span, signal)
 }
 
-pub spec fn leads_up_unbent(span: Span, signal: Signal) -> Bool {
-  every bend in signal.bends { bend <= span.from or span.to - bend < signal.shortest_fit() }
+pub spec fn leads_up_straight(span: Span, signal: Signal) -> Bool {
+  every knee in signal.knees { knee <= span.from or span.to - knee < signal.shortest_fit() }
 }
 
-pub spec fn leads_away_unbent(span: Span, signal: Signal) -> Bool {
-  every bend in signal.bends { span.to <= bend or bend - span.from < signal.shortest_fit() }
+pub spec fn leads_away_straight(span: Span, signal: Signal) -> Bool {
+  every knee in signal.knees { span.to <= knee or knee - span.from < signal.shortest_fit() }
 }
 
 // Whether the lit fiber is long enough for a line on each side of the span.
@@ -109,11 +109,11 @@ fn gap_between(before: Line, after: Line) -> Decibels {
 }
 
 // Fits a line to as many as `reach` clear samples that end at `to`, if there are enough. It stops
-// at the first bend that leaves it long enough.
+// at the first knee that leaves it long enough.
 pub fn line_before(signal: Signal, all_marks: [Mark], to: Size, reach: Size) -> Line? {
   require to <= signal.levels.size
   claim if result is some(line) { is_clear(line.span, all_marks) and line.span.to == to }
-  claim if result is some(line) { leads_up_unbent(line.span, signal) }
+  claim if result is some(line) { leads_up_straight(line.span, signal) }
 
   limit = limit_before(signal, to, reach)
   line_in(signal, marks.clear_before(all_marks, to, limit))
@@ -121,12 +121,12 @@ pub fn line_before(signal: Signal, all_marks: [Mark], to: Size, reach: Size) -> 
 
 fn limit_before(signal: Signal, to: Size, reach: Size) -> Size {
   claim result == max(0, to - reach)
-    or (signal.bends.has(result) and result <= to - signal.shortest_fit())
-  claim result <= to and leads_up_unbent(Span { from: result, to }, signal)
+    or (signal.knees.has(result) and result <= to - signal.shortest_fit())
+  claim result <= to and leads_up_straight(Span { from: result, to }, signal)
 
   var limit = max(0, to - reach)
-  for bend in signal.bends {
-    if limit < bend <= to - signal.shortest_fit() { limit = bend }
+  for knee in signal.knees {
+    if limit < knee <= to - signal.shortest_fit() { limit = knee }
   }
 
   limit
@@ -135,7 +135,7 @@ fn limit_before(signal: Signal, to: Size, reach: Size) -> Size {
 pub fn line_after(signal: Signal, all_marks: [Mark], from: Size, reach: Size) -> Line? {
   require from <= signal.levels.size
   claim if result is some(line) { is_clear(line.span, all_marks) and line.span.from == from }
-  claim if result is some(line) { leads_away_unbent(line.span, signal) }
+  claim if result is some(line) { leads_away_straight(line.span, signal) }
 
   limit = limit_after(signal, from, reach)
   line_in(signal, marks.clear_after(all_marks, from, limit))
@@ -144,13 +144,13 @@ pub fn line_after(signal: Signal, all_marks: [Mark], from: Size, reach: Size) ->
 fn limit_after(signal: Signal, from: Size, reach: Size) -> Size {
   require from <= signal.levels.size
   claim result == min(signal.levels.size, from + reach)
-    or (signal.bends.has(result) and from + signal.shortest_fit() <= result)
+    or (signal.knees.has(result) and from + signal.shortest_fit() <= result)
   claim from <= result <= signal.levels.size
-    and leads_away_unbent(Span { from, to: result }, signal)
+    and leads_away_straight(Span { from, to: result }, signal)
 
   var limit = min(signal.levels.size, from + reach)
-  for bend in signal.bends {
-    if from + signal.shortest_fit() <= bend < limit { limit = bend }
+  for knee in signal.knees {
+    if from + signal.shortest_fit() <= knee < limit { limit = knee }
   }
 
   limit
@@ -180,7 +180,7 @@ pub fn measure(signal: Signal, all_marks: [Mark], span: Span, reach: Size) -> Me
   before = try line_before(signal, all_marks, span.from, reach)
   after = try line_after(signal, all_marks, span.to, reach)
   error = before.error_at(span.from, signal).hypot(after.error_at(span.from, signal))
-  doubt = doubt_from_bends(before, after, signal)
+  doubt = doubt_from_knees(before, after, signal)
     + before.misfit_at(span.from, signal)
     + after.misfit_at(span.from, signal)
   Measurement {
@@ -193,13 +193,13 @@ pub fn measure(signal: Signal, all_marks: [Mark], span: Span, reach: Size) -> Me
 
 // If the slope changes in an event or right beside it, the trace can't show just where, and so how
 // much of the gap between the lines is the fiber's own loss.
-fn doubt_from_bends(before: Line, after: Line, signal: Signal) -> F64 {
-  if not signal.bends.any(bend => before.span.from < bend < after.span.to) { return 0.0 }
+fn doubt_from_knees(before: Line, after: Line, signal: Signal) -> F64 {
+  if not signal.knees.any(knee => before.span.from < knee < after.span.to) { return 0.0 }
   unseen = after.span.from - before.span.to + signal.shortest_fit()
   (before.slope - after.slope).abs() * F64(unseen) + signal.least_change
 }
 
-// The trace under a line may be uneven with no bend in it, as at a step that's too small to list.
+// The trace under a line may be uneven with no knee in it, as at a step that's too small to list.
 // Returns how far the line is at `index` from what the nearest straight piece alone would give.
 fn Line.misfit_at(self, index: Size, signal: Signal) -> F64 {
   parts = signal.pieces_in(@span.from, @span.to)

@@ -1,5 +1,5 @@
 // Divides the fiber into sections by its slope, since wet or strained cable is steeper than the
-// rest. Where one section meets the next, there's a bend.
+// rest. Where one section meets the next, there's a knee.
 import ./darkness
 import ./pieces { Piece }
 import ./signal { Signal }
@@ -36,7 +36,7 @@ pub fn find(signal: Signal) -> List<Section> {
       after = short.first_where(it => takes_side(it, slope, current, signal)) else piece
       before =
         short.last_where(it => it.to <= after.from and takes_side(it, current, slope, signal))
-      found.push(Section { from: bend_between(before else fiber, after, signal), slope })
+      found.push(Section { from: knee_between(before else fiber, after, signal), slope })
     } else {
       found[0].slope = slope
     }
@@ -47,6 +47,7 @@ pub fn find(signal: Signal) -> List<Section> {
   found
 }
 
+// Whether the piece plainly has this slope, and not the other.
 fn takes_side(piece: Piece, slope: F64, other: F64, signal: Signal) -> Bool {
   not piece.is_unlike(slope, signal) and piece.is_unlike(other, signal)
 }
@@ -88,14 +89,17 @@ fn has_own_slope(piece: Piece, current: F64, is_final: Bool, signal: Signal) -> 
   error = piece.slope_error(signal) * noise / signal.noise_at(piece.middle())
   tilt = min((piece.slope - current).abs(), (piece.slope - signal.slope).abs())
   excess = tilt * F64(piece.size())
-
-  // Dry fiber wavers by about as much as the least step.
   is_long = piece.size() >= max(fewest_pulses * signal.pulse, signal.shortest_fit())
-  (if is_final {
+
+  // Dry fiber wavers by about as much as the least step. Just before the end, less will do, since a
+  // slope that's missed there would move the end.
+  is_enough = if is_final {
     is_long or excess >= 3.0 * noise
   } else {
     is_long and excess >= 2.0 * signal.least_change
-  })
+  }
+
+  is_enough
     and noise <= darkness.roughest_fiber
     and tilt >= certainty * error
     and -signal.steepest - error < piece.slope < 0.0
@@ -131,13 +135,13 @@ fn is_tail(index: Int, fiber: Piece?, current: F64, signal: Signal) -> Bool {
 
 // The slope changes where the two lines meet. If they miss each other there's a step, and then it
 // changes at whichever side of that leaves the step smallest.
-fn bend_between(before: Piece, after: Piece, signal: Signal) -> Size {
+fn knee_between(before: Piece, after: Piece, signal: Signal) -> Size {
   gap = before.level_at(before.to) - after.level_at(before.to)
   meeting = (F64(before.to) + gap / (after.slope - before.slope)).round()
     .to_int_clamped(before.middle(), after.middle())
   between = meeting.clamp(before.to, after.from)
 
-  // Noise can put a cut some way from the bend, and the lines then seem to miss each other.
+  // Noise can put a cut some way from the knee, and the lines then seem to miss each other.
   error = signal.error_at(between, max(1, (meeting - between).abs() / 3))
   step = (before.level_at(between) - after.level_at(between)).abs()
   if step > max(signal.least_change / 2.0, 5.0 * error) { between } else { meeting }

@@ -8,7 +8,7 @@ import ./trace { Trace }
 // worth one that's independent. A rise or a step smaller than `least_change` is ignored. No fiber
 // falls by more than `steepest` from one sample to the next. Each of `pieces` is straight.
 // `baseline` is how far the fiber alone has moved the level by each sample, wet or dry, and
-// its slope changes at each of `bends`.
+// its slope changes at each of `knees`.
 pub type Signal {
   pub readonly levels: List<F64>,
   pub readonly pulse: Int,
@@ -17,7 +17,7 @@ pub type Signal {
   pub readonly least_change: F64,
   pub readonly steepest: F64,
   pub readonly pieces: List<Piece> = [],
-  pub readonly bends: List<Size> = [],
+  pub readonly knees: List<Size> = [],
   pub readonly ceiling: F64,
   spacing: F64,
   sums: List<F64>,
@@ -57,7 +57,7 @@ pub fn Signal.new(trace: Trace, count: Int) -> Signal {
   signal.slope = pieces.usual_slope(signal) else 0.0
 
   found = sections.find(signal)
-  signal.bends = found[1..].map(section => section.from)
+  signal.knees = found[1..].map(section => section.from)
   signal.baseline = sums_of(sections.slopes(found, count))
   signal.baseline_sums = sums_of(signal.baseline)
   signal

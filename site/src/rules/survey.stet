@@ -26,7 +26,7 @@ pub type Survey {
   }
 
   // A loss is measured wherever it can be: only an end of the lit fiber can leave no room for a
-  // line. And each line uses all the clear fiber within reach, up to a bend.
+  // line. And each line uses all the clear fiber within reach, up to a knee.
   claim every event in @events {
     is_thorough(event.loss, event.cluster.span, @marks, @signal, @reach)
   }
@@ -249,8 +249,8 @@ fn Survey.outer_lines(self) -> (Line, Line)? {
       and first.is_fitted_to(@signal.levels)
       and marks.is_clear(last.span, @marks)
       and last.is_fitted_to(@signal.levels)
-      and fit.leads_away_unbent(first.span, @signal)
-      and fit.leads_up_unbent(last.span, @signal)
+      and fit.leads_away_straight(first.span, @signal)
+      and fit.leads_up_straight(last.span, @signal)
   }
 
   launch = (try @events.first()).cluster.span

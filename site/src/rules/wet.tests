@@ -127,7 +127,7 @@ test "the total counts wet cable once, however long the pulse" {
   expect near_wet([], pulse: each(1000, 3000)).mistakes() == []
 }
 
-// Returns the last joint's event, wherever a bend has put its start.
+// Returns the last joint's event, wherever a knee has put its start.
 fn last_joint(cable: Cable) -> Event {
   at = cable.joints[cable.joints.size - 1].at
   Survey(cable.trace()).event_near(F64(at), F64(cable.pulse_meters())) else panic("it's missed")
@@ -136,9 +136,9 @@ fn last_joint(cable: Cable) -> Event {
 test "wherever a joint is on or near wet cable, its loss is within its margin" {
   set_time_limit(240s)
   (pulse, extra) = each((100, 2.0), (300, 1.0), (1000, 0.3), (1000, 1.0), (3000, 0.3))
-  (bend, pulses) = (each(8000, 12_000), each(-12, -5, -3, -2, -1, 0, 1, 2, 3, 5, 12))
+  (knee, pulses) = (each(8000, 12_000), each(-12, -5, -3, -2, -1, 0, 1, 2, 3, 5, 12))
   var cable = Cable { pulse, wet: [Wet { from: 8000, to: 12_000, extra }], noise: each(0.0, 0.02) }
-  at = bend + pulses * cable.pulse_meters()
+  at = knee + pulses * cable.pulse_meters()
   loss = each(0.22, 0.4)
   cable.joints = if loss == 0.4 { [Joint { at, loss }] } else { echoed(at, loss) }
   measured = last_joint(cable).measurement() else panic("it has room")
