@@ -373,6 +373,21 @@ test "no crew is sent past a break with no spike, however slowly the receiver fo
   expect_no_pass(line, Receiver { ..random_receiver(seed), tail_share: 0.0, lag_meters })
 }
 
+test "a bright break is found at the longest pulses, though its tail is no steeper than wet cable" {
+  set_time_limit(120s)
+  (pulse, seed) = (each(10_000, 20_000), each(0..50))
+  var rng = random.stream(seed, 12)
+  shot = Shot { pulse, range: 120_000.0, seed, spacing: 16.0 }
+  line = bare_line(between(edit rng, 30_000.0, 80_000.0), between(edit rng, -30.0, -14.0), shot)
+  receiver = Receiver {
+    tail_share: 0.002 * (30.0).pow(rng.float()),
+    tail_meters: between(edit rng, 500.0, 1400.0),
+    is_rectified: rng.chance(0.5),
+  }
+
+  expect end_mistakes(line, receiver) == []
+}
+
 fn headline_of(line: Line, receiver: Receiver) -> Text {
   wording.headline(line.route(), judged(line, receiver))
 }
