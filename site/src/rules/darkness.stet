@@ -10,7 +10,7 @@ pub data Darkness { from: Size, ceiling: F64, lit_from: Size }
 
 // Lit fiber is smoother than this, in decibels, and falls by more than this each kilometer.
 pub const roughest_fiber = 0.25
-const least_attenuation = 0.08
+pub const least_attenuation = 0.08
 
 // Instruments call a fall of this many decibels the end of the fiber.
 pub const least_break = 5.0
@@ -167,9 +167,9 @@ fn attenuation_of(levels: [F64], trace: Trace) -> (F64, F64) {
 }
 
 // Whether the fall from `level` is too deep for a bad joint. After a shallower one, the fiber may
-// well go on, too faint to see.
-pub fn Darkness.is_far_below(self, level: F64, trace: Trace) -> Bool {
-  to = min(trace.levels.size, @from + max(200, 20 * trace.pulse_samples()))
+// well go on, too faint to see. The trace is given at least `sinking` samples to reach the bottom.
+pub fn Darkness.is_far_below(self, level: F64, trace: Trace, sinking: Int = 0) -> Bool {
+  to = min(trace.levels.size, @from + max(max(200, 20 * trace.pulse_samples()), sinking))
 
   // Half of the noise may be at the instrument's floor, which says nothing of how faint it is.
   level - max(median(trace.levels[@from..to]), @ceiling - noise_depth) >= least_break

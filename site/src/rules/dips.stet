@@ -52,10 +52,17 @@ fn dip_before(piece: Piece, earlier: [Piece], signal: Signal) -> Dip? {
   before = earlier.last_where(it => it.from + signal.shortest_fit() <= bottom.from)
   if before is some(it) and it.level_at(min(bottom.from, it.to)) < level - depth { return none }
 
+  // With a long pulse, the fiber's own slope takes it that far under a tail that starts above it.
+  ends_in_spike = levels[bottom.to..].any(sample => sample > level + depth)
+  if ends_in_spike and before is some(it) {
+    lowest = it.level_at(min(bottom.to, it.to)) - depth / 2.0
+    if levels[bottom.from..bottom.to].all(sample => sample > lowest) { return none }
+  }
+
   // Between a loss and a gain there's room for fiber, which a reflection of its own may end.
   is_undershoot = bottom.size() <= darkness.longest_dip(signal.pulse)
     and (before is not some(it) or it.has_spike_before(bottom.from, signal))
-    and levels[bottom.to..].all(sample => sample <= level + depth)
+    and not ends_in_spike
   if bottom.size() >= signal.shortest_fit()
       and not is_undershoot
       and not is_dark(bottom, level, signal) {

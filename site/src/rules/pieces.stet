@@ -11,7 +11,7 @@ const certainty = 5.5
 // its height at their middle.
 pub data Piece { from: Int, to: Int, level: F64, slope: F64 }
 
-fn piece_of(signal: Signal, from: Int, to: Int) -> Piece {
+pub fn piece_of(signal: Signal, from: Int, to: Int) -> Piece {
   Piece { from, to, level: signal.mean(from, to), slope: signal.fitted_slope(from, to) }
 }
 
@@ -26,6 +26,11 @@ pub fn Piece.level_at(self, index: Int) -> F64 {
 // The standard error of its slope.
 pub fn Piece.slope_error(self, signal: Signal) -> F64 {
   signal.error_at(@middle(), @size()) * (12.0).sqrt() / F64(@size())
+}
+
+// The same, allowing for noise that grows too fast toward the end for its neighborhood to show it.
+pub fn Piece.sure_slope_error(self, signal: Signal) -> F64 {
+  @slope_error(signal) * max(1.0, @scatter(signal) / signal.noise_at(@middle()))
 }
 
 // The standard deviation of its samples about its line.

@@ -13,6 +13,12 @@ const tall = 3.0
 // A tall reflection's top may waver by this many decibels.
 const waver = 0.25
 
+// A reflection that shifts the trace by this many decibels is likelier to have a tail than a loss.
+pub const least_shift = 2.0
+
+// A spike is lasting if the trace stays far up after it, and then falls no faster than wet cable.
+data Rise { mark: Mark, is_lasting: Bool }
+
 // Every trace starts blind, whether or not the instrument's own connector shows as a spike.
 pub fn launch(signal: Signal) -> Mark {
   (top, peak) = launch_peak(signal)
@@ -55,10 +61,19 @@ fn is_like_fiber(lit: Signal, levels: [F64]) -> Bool {
 }
 
 pub fn find(signal: Signal) -> List<Mark> {
+  rises(signal).filter(it => not it.is_lasting).map(it => it.mark)
+}
+
+// Each of these is a gainer, unless what follows it proves to be its tail.
+pub fn find_lasting(signal: Signal) -> List<Mark> {
+  rises(signal).filter(it => it.is_lasting).map(it => it.mark)
+}
+
+fn rises(signal: Signal) -> List<Rise> {
   half = max(1, signal.pulse / 2)
   last = signal.levels.size - half
 
-  var found = List<Mark>(), at = launch_peak(signal).0 + half
+  var found = List<Rise>(), at = launch_peak(signal).0 + half
   while at <= last {
     // Follow a rise to its end, and keep the steepest part as its edge.
     var edge: Int? = none
@@ -67,9 +82,9 @@ pub fn find(signal: Signal) -> List<Mark> {
       at += 1
     }
 
-    if edge is some(steepest) and spike_at(signal, steepest) is some(mark) {
-      found.push(mark)
-      at = max(at, mark.span.from + signal.pulse)
+    if edge is some(steepest) and spike_at(signal, steepest) is some(spike) {
+      found.push(spike)
+      if not spike.is_lasting { at = max(at, spike.mark.span.from + signal.pulse) }
     }
 
     at += 1
@@ -87,8 +102,8 @@ fn is_rising(signal: Signal, at: Int, half: Int) -> Bool {
     > max(signal.least_change, certainty * signal.error_of_difference(at, half))
 }
 
-// Returns none if the trace stays up, since that's a gainer and not a reflection.
-fn spike_at(signal: Signal, edge: Int) -> Mark? {
+// Returns none if the trace stays up after a low rise with no top, since that's surely a gainer.
+fn spike_at(signal: Signal, edge: Int) -> Rise? {
   (levels, pulse) = (signal.levels[..], signal.pulse)
   onset = foot_of(signal, edge)
   base = signal.mean(max(0, onset - max(1, pulse / 4)), onset)
@@ -101,11 +116,13 @@ fn spike_at(signal: Signal, edge: Int) -> Mark? {
   longest = max(edge, top_end - 2 * pulse) + 4 + pulse * (2.0 + height).to_int_clamped(2, 12)
   half = max(1, pulse / 2)
   fallen = peak - 0.6 * height - signal.baseline_at(edge)
-  var off_top = min(levels.size, edge + half)
+  var off_top = min(levels.size, edge + half), is_lasting = false
   while off_top + half <= levels.size and signal.leveled_mean(off_top, off_top + half) > fallen {
     if off_top >= longest {
       if signal.is_on_tail(top_end) { break }
-      return none
+      if height <= tall and not drops_soon_after(signal, edge) { return none }
+      (off_top, is_lasting) = (top_end, true)
+      break
     }
 
     off_top += 1
@@ -115,7 +132,16 @@ fn spike_at(signal: Signal, edge: Int) -> Mark? {
     and levels[edge..off_top].count(level => signal.is_at_ceiling(level)) > max(2, pulse)
   spike = Spike { peak: units.decibels(peak), height: units.decibels(height), is_clipped }
   to = blind_until(signal, onset, top_end, off_top)
-  Mark { span: Span { from: onset, to }, shape: :spike(spike) }
+  Rise { mark: Mark { span: Span { from: onset, to }, shape: :spike(spike) }, is_lasting }
+}
+
+fn drops_soon_after(signal: Signal, edge: Int) -> Bool {
+  half = max(1, signal.pulse / 2)
+  for at in edge + half..=min(edge + 2 * signal.pulse, signal.levels.size - half) {
+    if rise(signal, at, half) < -waver { return true }
+  }
+
+  false
 }
 
 // A dazzled receiver holds the trace at its ceiling, for any length of time. Returns where that

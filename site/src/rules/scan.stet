@@ -2,11 +2,11 @@
 import ./darkness { Darkness }
 import ./dips
 import ./marks { Cluster, Mark, Span }
-import ./reflections
+import ./reflections { least_shift }
 import ./signal { Signal }
 import ./steps
+import ./tails
 import ./trace { Trace }
-import ./units
 
 // How the light ends. It stops at an event, fades into the noise, or outlasts the trace.
 pub type Ending = stops | fades | runs_off
@@ -71,7 +71,7 @@ fn run_until(trace: Trace, dark: Darkness?) -> Scan {
     ending: :runs_off,
   }
 
-  mark_last_tail(signal, edit lit_marks, found)
+  mark_last_tail(signal, edit lit_marks, found, trace)
   ending = ending_of(signal, lit_marks, found, trace)
   Scan { signal: signal.restored(trace), lit_marks, dark_marks: found.spikes(trace), ending }
 }
@@ -129,9 +129,6 @@ fn mark_last_fall(signal: Signal, edit lit_marks: List<Mark>, dark: Darkness?) {
   }
 }
 
-// A reflection that shifts the trace by this many decibels is likelier to have a tail than a loss.
-const least_shift = 2.0
-
 fn leaves_the_fiber(signal: Signal, cluster: Cluster, after: Span) -> Bool {
   before = signal.level_before(cluster.span.from)
   if cluster.marks.all(mark => mark.spike() is none) {
@@ -153,13 +150,20 @@ fn could_be_end(signal: Signal, mark: Mark, dark: Darkness?) -> Bool {
 }
 
 // A tail can pass for fiber. So if one runs into the dark, its source's mark takes in all the rest.
-fn mark_last_tail(signal: Signal, edit lit_marks: List<Mark>, dark: Darkness) {
+fn mark_last_tail(signal: Signal, edit lit_marks: List<Mark>, dark: Darkness, trace: Trace) {
   source = source_of_steep_tail(signal, lit_marks)
-    else source_of_slow_tail(signal, lit_marks, dark)
+    else tails.slow_source(signal, lit_marks, dark, trace)
     else return
-  lit_marks.retain(
-    mark => mark != source and (mark.span.from < source.span.to or could_be_end(signal, mark, dark))
-  )
+  lit_marks.retain(mark => {
+    if mark.span.from >= source.span.to { return could_be_end(signal, mark, dark) }
+
+    // A lasting spike has been read as steps, and a step's mark can start two pulses early.
+    is_its_edge = mark.shape is :step
+      and source.span.from - 2 * signal.pulse <= mark.span.from
+      and source.span.from < mark.span.to
+    mark != source and not is_its_edge
+  })
+
   lit_marks.push(Mark { ..source, span: Span { from: source.span.from, to: signal.levels.size } })
 }
 
@@ -169,32 +173,9 @@ fn source_of_steep_tail(signal: Signal, lit_marks: [Mark]) -> Mark? {
     lit_marks.filter(mark => mark.shape is :launch | :spike(_) or is_deep_step(signal, mark))
   source = try sources.max_by(mark => mark.span.to)
   if source.shape is not :step and lit_marks.any(mark => mark.shape is :plunge) { return none }
-  if falls_to_the_end(signal, source.span.to, signal.steepest) { source } else { none }
+  is_steep = signal.falls_along(source.span.to, signal.levels.size, signal.steepest)
+  if is_steep { source } else { none }
 }
-
-// A slow tail looks like wet cable, but it begins far from the fiber's level, after a bright spike,
-// and sinks into the noise with no end of its own.
-fn source_of_slow_tail(signal: Signal, lit_marks: [Mark], dark: Darkness) -> Mark? {
-  source = try lit_marks.filter(mark => is_bright(mark)).max_by(mark => mark.span.to)
-  (from, to) = (source.span.from, source.span.to)
-  has_own_end = lit_marks.any(mark => {
-    to <= mark.span.from
-      and mark.span.reaches(signal.levels.size)
-      and signal.level_before(mark.span.from) - dark.ceiling >= least_shift
-  })
-
-  is_shifted = (signal.level_before(from) - signal.levels[to - 1]).abs() >= least_shift
-  is_falling = falls_to_the_end(signal, to, 0.1 * signal.steepest - 2.0 * signal.slope)
-  if is_shifted and is_falling and not has_own_end { source } else { none }
-}
-
-// Whether the rest of the lit trace falls by more than `least` from one sample to the next.
-fn falls_to_the_end(signal: Signal, from: Int, least: F64) -> Bool {
-  run = (signal.levels.size - from) / 3
-  run > 0 and signal.falls_by(from, run, 2, least * F64(run))
-}
-
-fn is_bright(mark: Mark) -> Bool { units.to_level(mark.spike()?.height else 0) >= least_shift }
 
 fn is_deep_step(signal: Signal, mark: Mark) -> Bool {
   mark.shape is :step
@@ -204,7 +185,13 @@ fn is_deep_step(signal: Signal, mark: Mark) -> Bool {
 fn ending_of(signal: Signal, lit_marks: [Mark], dark: Darkness, trace: Trace) -> Ending {
   if not lit_marks.any(mark => mark.span.reaches(signal.levels.size)) { return :fades }
   level = level_without_last_event(signal, lit_marks) else return :stops
-  if dark.is_far_below(level, trace) { :stops } else { :fades }
+
+  // A slow tail goes on sinking long after the dark begins.
+  tail = lit_marks.first_where(
+    mark => tails.is_bright(signal, mark) and mark.span.reaches(signal.levels.size)
+  )
+  sinking = 4 * (tail?.span.size() else 0)
+  if dark.is_far_below(level, trace, sinking: sinking) { :stops } else { :fades }
 }
 
 // Returns the level that plain fiber would have at the last event's last bright spike, or else
@@ -213,7 +200,7 @@ fn ending_of(signal: Signal, lit_marks: [Mark], dark: Darkness, trace: Trace) ->
 fn level_without_last_event(signal: Signal, lit_marks: [Mark]) -> F64? {
   last = try marks.cluster(lit_marks, signal.shortest_fit()).last()
   if last.span.from == 0 { return none }
-  bright = last.marks.last_where(mark => is_bright(mark))
+  bright = last.marks.last_where(mark => tails.is_bright(signal, mark))
   to = bright?.span.from else signal.levels.size
   slope = signal.slope.clamp(-signal.steepest, 0.0)
   signal.level_before(last.span.from) + slope * F64(to - last.span.from)

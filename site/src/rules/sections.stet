@@ -86,7 +86,7 @@ fn last_before_the_end(signal: Signal) -> Int? {
 fn has_own_slope(piece: Piece, current: F64, is_final: Bool, signal: Signal) -> Bool {
   // The noise can grow too fast toward the end for its neighborhood to show it.
   noise = max(signal.noise_at(piece.middle()), piece.scatter(signal))
-  error = piece.slope_error(signal) * noise / signal.noise_at(piece.middle())
+  error = piece.sure_slope_error(signal)
   tilt = min((piece.slope - current).abs(), (piece.slope - signal.slope).abs())
   excess = tilt * F64(piece.size())
   is_long = piece.size() >= max(fewest_pulses * signal.pulse, signal.shortest_fit())

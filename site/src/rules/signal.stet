@@ -351,6 +351,12 @@ pub fn Signal.falls_by(self, from: Int, run: Int, times: Int, least: F64) -> Boo
   true
 }
 
+// Whether these samples fall all the way, by more than `least` from one to the next.
+pub fn Signal.falls_along(self, from: Int, to: Int, least: F64) -> Bool {
+  run = (to - from) / 3
+  run > 0 and @falls_by(from, run, 2, least * F64(run))
+}
+
 // Returns the smallest change between neighbors, which shows how coarsely they were rounded.
 fn resolution(levels: [F64]) -> F64 {
   changes = List.filled_by(max(0, levels.size - 1), i => (levels[i + 1] - levels[i]).abs())
