@@ -388,6 +388,16 @@ test "a bright break is found at the longest pulses, though its tail is no steep
   expect end_mistakes(line, receiver) == []
 }
 
+test "a break with no spike is inside its search at the longest pulses, even on faint fiber" {
+  set_time_limit(240s)
+  (pulse, margin, seed) = (each(10_000, 20_000), each(6.0, 7.0, 12.0), each(0..30))
+  var rng = random.stream(seed, 13)
+  shot = Shot { pulse, range: 120_000.0, seed, spacing: 16.0 }
+  line = Line { ..bare_line(between(edit rng, 40_000.0, 90_000.0), none, shot), margin }
+  lag_meters = between(edit rng, 0.0, 0.015 * F64(pulse))
+  expect end_mistakes(line, Receiver { tail_share: 0.0, lag_meters, is_rectified: true }) == []
+}
+
 fn headline_of(line: Line, receiver: Receiver) -> Text {
   wording.headline(line.route(), judged(line, receiver))
 }
