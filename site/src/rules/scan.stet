@@ -55,6 +55,7 @@ fn run_until(trace: Trace, dark: Darkness?) -> Scan {
   if dark is some(found) {
     lit_marks.retain(mark => mark.spike() is not some(spike) or not found.could_make(spike))
     mark_end(signal, edit lit_marks, found)
+    mark_gentle_start(signal, edit lit_marks, trace)
   }
 
   for stretch in stretches_between(lit_marks, signal.levels.size) {
@@ -85,6 +86,25 @@ fn mark_end(signal: Signal, edit lit_marks: List<Mark>, dark: Darkness) {
     last.span = Span { from: last.span.from, to: count }
   } else if steps.plunge(signal, Span { from: clear_from, to: count }, dark.ceiling) is some(mark) {
     lit_marks.push(mark)
+  }
+}
+
+// A pulse smears a fall, so that it starts gently. That start is part of its plunge, or is all of
+// it if the dark begins before the fall gets steep.
+fn mark_gentle_start(signal: Signal, edit lit_marks: List<Mark>, trace: Trace) {
+  count = signal.levels.size
+  last = lit_marks.first_where(mark => mark.span.reaches(count))
+  if last is some(mark) and mark.shape is not :plunge { return }
+
+  stretch = marks.clear_before(lit_marks, last?.span.from else count, 0)
+  from = steps.gentle_start(signal, stretch, trace) else return
+
+  // One break drains the light within a pulse, so a longer fall is searched from both its starts.
+  if last is not none and count - from > signal.pulse + 1 {
+    lit_marks.push(Mark { span: Span { from, to: stretch.to }, shape: :step })
+  } else {
+    lit_marks.retain(mark => mark.shape is not :plunge)
+    lit_marks.push(Mark { span: Span { from, to: count }, shape: :plunge })
   }
 }
 
@@ -200,6 +220,11 @@ fn ending_of(signal: Signal, lit_marks: [Mark], dark: Darkness, trace: Trace) ->
 fn level_without_last_event(signal: Signal, lit_marks: [Mark]) -> F64? {
   last = try marks.cluster(lit_marks, signal.shortest_fit()).last()
   if last.span.from == 0 { return none }
+
+  // A fall's depth counts from where it begins.
+  is_one_fall = last.marks[0].shape is :plunge and last.span.size() <= signal.pulse + 1
+  if is_one_fall { return signal.level_before(last.span.from) }
+
   bright = last.marks.last_where(mark => tails.is_bright(signal, mark))
   to = bright?.span.from else signal.levels.size
   slope = signal.slope.clamp(-signal.steepest, 0.0)

@@ -5,7 +5,7 @@ import ./pieces { Piece }
 import ./signal { Signal }
 
 // A slope that no other fiber has shown has to stand out by this many standard errors.
-const certainty = 7.0
+pub const certainty = 7.0
 
 // Anything that's fewer pulses long may be the ramp of a step, as a slow receiver shows it.
 pub const fewest_pulses = 3
@@ -135,7 +135,7 @@ fn is_tail(index: Int, fiber: Piece?, current: F64, signal: Signal) -> Bool {
 
 // The slope changes where the two lines meet. If they miss each other there's a step, and then it
 // changes at whichever side of that leaves the step smallest.
-fn knee_between(before: Piece, after: Piece, signal: Signal) -> Size {
+pub fn knee_between(before: Piece, after: Piece, signal: Signal) -> Size {
   gap = before.level_at(before.to) - after.level_at(before.to)
   meeting = (F64(before.to) + gap / (after.slope - before.slope)).round()
     .to_int_clamped(before.middle(), after.middle())

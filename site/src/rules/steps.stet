@@ -1,7 +1,9 @@
 // Finds the places where the trace steps down, or up, with no reflection.
 import ./marks { Mark, Span }
+import ./pieces
 import ./sections
 import ./signal { Signal, median }
+import ./trace { Trace }
 
 // A step has to be this many standard errors to count.
 const certainty = 5.0
@@ -132,6 +134,39 @@ pub fn plunge(signal: Signal, stretch: Span, ceiling: F64) -> Mark? {
   dip = shelf - signal.levels[stretch.to - 1]
   is_sheer = dip < max(signal.least_change, 4.0 * signal.noise_at(span.from))
   Mark { span: if is_sheer { Span { from: span.to, to: span.to } } else { span }, shape: :plunge }
+}
+
+// Returns where the stretch turns steeper, if that slope runs to its end and lasts no longer than a
+// pulse. Either end of the slope may be out by half a sample.
+pub fn gentle_start(signal: Signal, stretch: Span, trace: Trace) -> Size? {
+  earliest = max(stretch.from + 1, stretch.to - signal.pulse - 1)
+  knee = signal.knees.first_where(
+    at => earliest <= at < stretch.to and signal.slope_at(at) < signal.slope_at(at - 1)
+  )
+  from = knee else try faint_knee(signal, Span { from: min(earliest, stretch.to), to: stretch.to })
+
+  // Wet cable may go on at the same slope after the dark begins.
+  (ramp, next) = (pieces.piece_of(signal, from, stretch.to), from + signal.pulse + 1)
+  leeway = signal.least_change + 3.0 * signal.noise_at(from)
+  for at in next..min(trace.levels.size, next + signal.shortest_run() / 4) {
+    if not trace.levels[at].is_near(ramp.level_at(at), leeway) { return from }
+  }
+
+  none
+}
+
+// Returns where the span turns plainly steeper, though too briefly to make a section.
+fn faint_knee(signal: Signal, span: Span) -> Size? {
+  fiber = signal.pieces_in(span.from - 1, span.from)[0]
+  if span.to - fiber.to < 3 or fiber.size() < signal.pulse or not fiber.slopes_as_fiber(signal) {
+    return none
+  }
+
+  ramp = pieces.piece_of(signal, fiber.to, span.to)
+  error = ramp.sure_slope_error(signal).hypot(fiber.sure_slope_error(signal))
+  if fiber.slope - ramp.slope < sections.certainty * error { return none }
+  knee = sections.knee_between(fiber, ramp, signal)
+  if span.has(knee) { knee } else { none }
 }
 
 // Fiber that's this many decibels above the noise's ceiling never strays so far from its own line.

@@ -67,10 +67,10 @@ test "no change of slope moves the end or makes an event, at any pulse" {
   expect events_of(cable.trace()) == [(:launch, 0), (:end, 18_000)]
 }
 
-test "wet cable that runs up to the end doesn't move it, even if it's only a pulse long" {
+test "wet cable that runs up to the end doesn't move it, even if it's under two pulses long" {
   set_time_limit(120s)
   var cable = Cable { pulse: each(300, 1000, 3000, 10_000) }
-  length = cable.pulse_meters() * each(1, 2, 3)
+  length = cable.pulse_meters() * each(3, 4, 6) / 2
   cable.wet = [Wet { from: 18_000 - length, to: 18_000, extra: each(0.3, 1.0, 3.0) }]
   expect events_of(cable.trace()) == [(:launch, 0), (:end, 18_000)]
 }
