@@ -56,6 +56,7 @@ fn run_until(trace: Trace, dark: Darkness?) -> Scan {
     lit_marks.retain(mark => mark.spike() is not some(spike) or not found.could_make(spike))
     mark_end(signal, edit lit_marks, found)
     mark_gentle_start(signal, edit lit_marks, trace)
+    mark_late_fall(signal, edit lit_marks, found)
   }
 
   for stretch in stretches_between(lit_marks, signal.levels.size) {
@@ -105,6 +106,20 @@ fn mark_gentle_start(signal: Signal, edit lit_marks: List<Mark>, trace: Trace) {
   } else {
     lit_marks.retain(mark => mark.shape is not :plunge)
     lit_marks.push(Mark { span: Span { from, to: count }, shape: :plunge })
+  }
+}
+
+// A search stops a pulse before the dark, but faint light drains away sooner. So if noise has begun
+// the plunge while the trace is still on the fiber, the real fall needs a mark of its own.
+fn mark_late_fall(signal: Signal, edit lit_marks: List<Mark>, dark: Darkness) {
+  early = lit_marks.first_where(mark => mark.shape is :plunge)?.span else return
+  if early.size() <= signal.pulse + signal.shortest_run() { return }
+
+  from = early.to - signal.pulse
+  (fiber, level) = (signal.level_before(early.from), signal.level_before(from))
+  by_fiber = signal.baseline_at(early.from) - signal.baseline_at(from)
+  if level - dark.ceiling < darkness.least_break and fiber - by_fiber - level < 1.0 {
+    lit_marks.push(Mark { span: Span { from, to: early.to }, shape: :plunge })
   }
 }
 
