@@ -1,4 +1,4 @@
-import ./helpers { connector, cut, shoot, splice }
+import ../test_helpers/simulated { connector, cut, shoot, splice }
 
 test "the dark begins just after a break" {
   darkness = find(shoot([cut(3000.0)], seed: each(1..5))) else panic("it's broken")

@@ -1,9 +1,9 @@
 // Reflections that hold the trace at its ceiling, or leave a long tail.
 import random
+import ../test_helpers/simulated { cut, shoot }
+import ../test_helpers/sketches { Dazzle, Sketch, five_poles, headline }
 import ./events { Kind }
-import ./helpers { cut, shoot }
 import ./route { Route }
-import ./sketches { Dazzle, Sketch, five_poles, headline }
 import ./survey { Survey }
 import ./trace { Trace }
 import ./units { Decibels, Meters }

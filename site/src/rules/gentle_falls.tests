@@ -1,6 +1,6 @@
 // Breaks with no spike, whose fall a long pulse smears so that it starts gently.
-import ./long_shots { far_poles, is_searched, is_total, long_shot }
-import ./sketches { headline }
+import ../test_helpers/long_shots { far_poles, is_searched, is_total, long_shot }
+import ../test_helpers/sketches { headline }
 import ./survey { Survey }
 import ./trace { Nanoseconds }
 import ./units

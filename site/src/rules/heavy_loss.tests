@@ -1,6 +1,6 @@
 // Fibers whose trace falls into the noise short of the cable's end, with and without a spike there.
+import ../test_helpers/sketches { Sketch, five_poles }
 import ./route { Route }
-import ./sketches { Sketch, five_poles }
 import ./survey { Survey }
 import ./trace { Trace }
 import ./units

@@ -1,4 +1,4 @@
-import ./helpers { connector, shoot, splice }
+import ../test_helpers/simulated { connector, shoot, splice }
 import ./trace { Trace }
 
 fn spikes(trace: Trace) -> List<Mark> { find(Signal(trace, trace.levels.size)) }

@@ -1,6 +1,6 @@
-import ./helpers { unit_words }
-import ./sketches { Sketch }
-import ./tied_lines
+import ../test_helpers/sketches { Sketch }
+import ../test_helpers/tied_lines
+import ../test_helpers/unit_words { unit_words }
 
 const lane = [
   Pole { name: "A", at: 0, coil: 20, note: "Hut" },

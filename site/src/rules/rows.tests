@@ -1,8 +1,8 @@
 // Splices that are close together, as in a row of short drums or after a repair.
 import random
-import ./cables { Cable, Joint }
+import ../test_helpers/cables { Cable, Joint }
+import ../test_helpers/sketches { headline }
 import ./route { Pole }
-import ./sketches { headline }
 
 test "a row of six splices is listed as just that, and the fiber is whole" {
   loss = each(0.5, 0.4, 0.2, 0.1)

@@ -1,4 +1,4 @@
-import ./helpers { connector, cut, shoot, splice }
+import ../test_helpers/simulated { connector, cut, shoot, splice }
 
 // Where each mark after the launch begins.
 fn starts(trace: Trace) -> List<Size> {

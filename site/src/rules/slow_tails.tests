@@ -1,7 +1,10 @@
 // Bright breaks whose tails fall no faster than wet cable, and wet cable that isn't such a tail.
 import random
-import ./long_shots { far_poles, is_searched, is_total, listed, long_shot, with_noise }
-import ./sketches { headline }
+import ../test_helpers/chance { between }
+import ../test_helpers/long_shots {
+  far_poles, is_searched, is_total, listed, long_shot, with_noise,
+}
+import ../test_helpers/sketches { headline }
 import ./stretch
 import ./survey { Survey }
 import ./trace { Nanoseconds, Trace }
@@ -94,8 +97,6 @@ fn Sinking.expect_break(self, shot: Trace) {
   expect listed(survey) == "launch at 0.0, end at {units.length(meters)}"
   expect is_searched(shot, units.length(meters)) and is_total(survey, 0.0002 * meters)
 }
-
-fn between(edit rng: random.Rng, low: F64, high: F64) -> F64 { low + (high - low) * rng.float() }
 
 test "a spike is the end if its tail is steep and brief, wherever that starts" {
   set_time_limit(240s)

@@ -1,7 +1,7 @@
-import ./helpers { connector, cut, shoot, splice }
+import ../test_helpers/simulated { connector, cut, shoot, splice }
+import ../test_helpers/stretch_lines { altered, plain, rippled, wet }
+import ../test_helpers/tied_lines { long_route, long_trace }
 import ./route { Route }
-import ./stretch_lines { altered, plain, rippled, wet }
-import ./tied_lines { long_route, long_trace }
 import ./verdict
 import ./wording
 

@@ -1,5 +1,5 @@
+import ../test_helpers/simulated { connector, cut, shoot, splice }
 import ./events { Kind }
-import ./helpers { connector, cut, shoot, splice }
 import ./simulator
 
 fn kinds(survey: Survey) -> List<Kind> { survey.events.map(event => event.kind()) }

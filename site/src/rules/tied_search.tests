@@ -1,12 +1,12 @@
 // How ties narrow the stretch to search, and leave the verdict alone.
 import random
+import ../test_helpers/simulated { connector, cut, shoot, splice }
+import ../test_helpers/tied_lines { both_ties, long_route, long_trace }
 import ./events
-import ./helpers { connector, cut, shoot, splice }
 import ./route { Pole, Route }
 import ./route_text
 import ./simulator { Feature }
 import ./survey { Survey }
-import ./tied_lines { both_ties, long_route, long_trace }
 import ./trace { Trace }
 import ./units
 import ./verdict

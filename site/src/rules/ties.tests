@@ -1,6 +1,6 @@
+import ../test_helpers/tied_lines { both_ties, long_poles, long_route, long_trace }
 import ./route { Place, Pole, Route }
 import ./survey { Survey }
-import ./tied_lines { both_ties, long_poles, long_route, long_trace }
 import ./trace { Trace }
 import ./verdict
 import ./wording

@@ -1,5 +1,6 @@
-import ./helpers { connector, cut, shoot, unit_words }
-import ./sketches { Dazzle, Sketch }
+import ../test_helpers/simulated { connector, cut, shoot }
+import ../test_helpers/sketches { Dazzle, Sketch }
+import ../test_helpers/unit_words { unit_words }
 
 // Sixty lines, falling 0.01 dB in each.
 fn lines(line: fn(Int, Text) -> Text) -> Text {

@@ -1,5 +1,5 @@
+import ../test_helpers/tied_lines { long_poles, long_route, long_trace }
 import ./survey { Survey }
-import ./tied_lines { long_poles, long_route, long_trace }
 
 fn splice_at(meters: Int) -> Event { Survey(long_trace(24_000, splices: [meters])).events[1] }
 

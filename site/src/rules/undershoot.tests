@@ -1,9 +1,9 @@
 // Dips that the trace comes back from, as when a dazzled receiver undershoots.
 import random
-import ./cables { Cable, Dip, Joint }
-import ./sketches { headline }
+import ../test_helpers/cables { Cable, Dip, Joint }
+import ../test_helpers/sketches { headline }
+import ../test_helpers/tied_lines { long_poles }
 import ./survey { Survey }
-import ./tied_lines { long_poles }
 import ./units
 
 fn undershot(length: Int) -> Cable {

@@ -1,4 +1,4 @@
-import ./helpers { connector, cut, shoot, splice }
+import ../test_helpers/simulated { connector, cut, shoot, splice }
 import ./route { Pole }
 
 // There are 4,000 m of route and 4,200 m of cable, which holds 4,242 m of fiber.

@@ -1,13 +1,13 @@
 // Wet cable, which is steeper than the rest and leaves no step.
 import random
-import ./cables { Cable, Joint, Wet }
+import ../test_helpers/cables { Cable, Joint, Wet }
+import ../test_helpers/simulated { cut, shoot }
+import ../test_helpers/sketches { headline }
+import ../test_helpers/tied_lines { long_poles }
 import ./events { Event, Kind }
-import ./helpers { cut, shoot }
 import ./route { Route }
-import ./sketches { headline }
 import ./stretch
 import ./survey { Survey }
-import ./tied_lines { long_poles }
 import ./trace { Nanoseconds, Trace }
 import ./units { Length }
 import ./verdict

@@ -1,5 +1,5 @@
+import ../test_helpers/tied_lines { both_ties, long_route }
 import ./route { Pole }
-import ./tied_lines { both_ties, long_route }
 import ./verdict { Estimate }
 
 fn lane() -> Route {

@@ -1,6 +1,6 @@
 import test_tabs { BrowserTab, css, open_tab }
-import ../rules/cables { Cable, Dip, Joint, Wet }
-import ./page_helpers { open_job }
+import ../test_helpers/cables { Cable, Dip, Joint, Wet }
+import ../test_helpers/page_steps { open_job }
 
 with test_tabs
 

@@ -1,8 +1,8 @@
 import test_tabs { css, open_tab }
 import ../rules/route_text
-import ../rules/sketches { Dazzle, Sketch, five_poles }
 import ../rules/trace_text
-import ./page_helpers { headline, paste_trace }
+import ../test_helpers/page_steps { headline, paste_trace }
+import ../test_helpers/sketches { Dazzle, Sketch, five_poles }
 
 test "the page lists each dazzle once, and sends the crew to the break" with test_tabs {
   set_time_limit(120s)

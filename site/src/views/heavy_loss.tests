@@ -1,7 +1,7 @@
 import test_tabs { BrowserTab, css, open_tab }
-import ../rules/sketches { Sketch }
 import ../rules/trace_text
-import ./page_helpers { headline, paste_poles, paste_trace, share }
+import ../test_helpers/page_steps { headline, paste_poles, paste_trace, share }
+import ../test_helpers/sketches { Sketch }
 
 with test_tabs
 
@@ -51,7 +51,7 @@ test "a heavy loss is drawn where a break would be, and nothing calls it one" {
   expect tab.count(css(".search")) == 1
 
   // With one more pole, the spike is no longer at the cable's end.
-  page_helpers.add_pole(tab, "F", "2100")
+  page_steps.add_pole(tab, "F", "2100")
   expect drawn(tab) == (["launch", "break", "stray"], [2, 1, 0, 0])
   expect tab.texts(css(".job")).join("").lower_ascii().contains("break")
   expect tab.attribute(css(".chart .break-mark"), "transform") == place

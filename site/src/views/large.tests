@@ -1,9 +1,9 @@
 import test_tabs { css, open_tab }
-import ../rules/helpers { connector, cut, splice }
 import ../rules/simulator { Fiber, Shot }
 import ../rules/trace { Trace }
 import ../rules/trace_text
-import ./page_helpers { headline, measure_stretch }
+import ../test_helpers/page_steps { headline, measure_stretch }
+import ../test_helpers/simulated { connector, cut, splice }
 
 test "the largest trace is read, kept and zoomed" with test_tabs {
   set_time_limit(180s)

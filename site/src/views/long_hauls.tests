@@ -1,9 +1,9 @@
 // Breaks on a long-haul shot, from the pasted text to what the page shows.
 import test_tabs { BrowserTab, css, open_tab }
-import ../rules/long_shots { long_shot }
 import ../rules/trace { Trace }
 import ../rules/trace_text
-import ./page_helpers { headline, measure_stretch, paste_poles, paste_trace }
+import ../test_helpers/long_shots { long_shot }
+import ../test_helpers/page_steps { headline, measure_stretch, paste_poles, paste_trace }
 
 with test_tabs
 

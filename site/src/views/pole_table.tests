@@ -1,5 +1,5 @@
 import test_tabs { BrowserTab, css, open_tab }
-import ./page_helpers { add_pole, headline, paste_trace, pole_column }
+import ../test_helpers/page_steps { add_pole, headline, paste_trace, pole_column }
 
 with test_tabs
 

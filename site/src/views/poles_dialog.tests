@@ -1,7 +1,7 @@
 import test_tabs { css, open_tab }
-import ../rules/sketches { Sketch }
 import ../rules/trace_text
-import ./page_helpers { headline, paste_trace }
+import ../test_helpers/page_steps { headline, paste_trace }
+import ../test_helpers/sketches { Sketch }
 
 with test_tabs
 

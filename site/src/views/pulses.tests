@@ -1,7 +1,7 @@
 import test_tabs { BrowserTab, css, open_tab }
-import ../rules/sketches { Sketch }
 import ../rules/trace_text
-import ./page_helpers { fill_in, headline, paste_poles, paste_trace, share }
+import ../test_helpers/page_steps { fill_in, headline, paste_poles, paste_trace, share }
+import ../test_helpers/sketches { Sketch }
 
 with test_tabs
 
@@ -105,7 +105,7 @@ test "wherever any verdict is shown or taken away, so is the warning of a guess"
     ("1200", "The fiber is whole"),
     ("2000", "Break at P1200"),
   ] {
-    page_helpers.add_pole(tab, "P{at}", at)
+    page_steps.add_pole(tab, "P{at}", at)
     expect headline(tab) == verdict
     expect times_shown(tab, warning) == times_shown(tab, verdict)
     expect warnings(tab) == (true, true)

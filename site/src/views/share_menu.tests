@@ -1,5 +1,5 @@
 import test_tabs { open_tab }
-import ./page_helpers { headline, share }
+import ../test_helpers/page_steps { headline, share }
 
 with test_tabs
 
@@ -31,7 +31,7 @@ test "a downloaded trace and its poles come back as the same job" {
   share(tab, "Download the poles")
   files = tab.downloads()
 
-  page_helpers.paste_trace(tab, text: files[0].text())
+  page_steps.paste_trace(tab, text: files[0].text())
   tab.click("Paste poles")
   tab.paste("A row for each pole", files[1].text())
   tab.click("Use these poles")

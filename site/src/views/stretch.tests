@@ -1,7 +1,9 @@
 import test_tabs { BrowserTab, css, open_tab }
-import ../rules/stretch_lines { plain, rippled, wet }
 import ../rules/trace_text
-import ./page_helpers { headline, measure_stretch, open_job, paste_trace, share, type_cell }
+import ../test_helpers/page_steps {
+  headline, measure_stretch, open_job, paste_trace, share, type_cell,
+}
+import ../test_helpers/stretch_lines { plain, rippled, wet }
 
 with test_tabs
 
@@ -178,7 +180,7 @@ test "a stretch changes no event and no verdict, and isn't kept or shared" {
   set_time_limit(120s)
   tab = open_tab("/")
   paste_trace(tab)
-  page_helpers.paste_poles(tab)
+  page_steps.paste_poles(tab)
   before = findings(tab)
   for (from, to, start) in [("450", "750", "It loses"), ("300", "900", "It runs into")] {
     measure_stretch(tab, from, to)

@@ -1,8 +1,8 @@
 import test_tabs { css, open_tab }
-import ../rules/receivers { Receiver, broken_line }
 import ../rules/trace { Trace }
 import ../rules/trace_text
-import ./page_helpers { headline, paste_trace }
+import ../test_helpers/page_steps { headline, paste_trace }
+import ../test_helpers/receivers { Receiver, broken_line }
 
 with test_tabs
 

@@ -1,10 +1,10 @@
 import test_tabs { BrowserTab, css, open_tab }
-import ../rules/tied_lines { long_trace }
 import ../rules/trace { Trace }
 import ../rules/trace_text
-import ./page_helpers {
+import ../test_helpers/page_steps {
   headline, long_table, open_job, paste_poles, paste_trace, pole_column, share, type_cell,
 }
+import ../test_helpers/tied_lines { long_trace }
 
 with test_tabs
 

@@ -1,5 +1,5 @@
 import test_tabs { css, open_tab }
-import ./page_helpers { fill_in, hand_made_trace, headline, paste_trace }
+import ../test_helpers/page_steps { fill_in, hand_made_trace, headline, paste_trace }
 
 with test_tabs
 

@@ -1,7 +1,7 @@
 // Wet cable, rows of splices and dips, from the pasted text to what the page shows.
 import test_tabs { BrowserTab, css }
-import ../rules/cables { Cable, Dip, Joint, Wet }
-import ./page_helpers { headline, open_job, paste_poles }
+import ../test_helpers/cables { Cable, Dip, Joint, Wet }
+import ../test_helpers/page_steps { headline, open_job, paste_poles }
 
 with test_tabs
 

@@ -1,3 +1,4 @@
+// What a person does on the page, and reads from it.
 import test_tabs { BrowserTab, css, open_tab }
 import ../rules/trace { Trace }
 import ../rules/trace_text

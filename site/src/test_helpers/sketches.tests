@@ -1,10 +1,10 @@
 // Traces that are drawn from straight lines, and owe nothing to the simulator.
 import random
-import ./route { Pole, Route }
-import ./survey { Survey }
-import ./trace { Nanoseconds, Trace }
-import ./verdict
-import ./wording
+import ../rules/route { Pole, Route }
+import ../rules/survey { Survey }
+import ../rules/trace { Nanoseconds, Trace }
+import ../rules/verdict
+import ../rules/wording
 
 const ceiling = -1.0
 const floor = -35.0

@@ -1,8 +1,8 @@
 // The line and the traces that the tests of ties share.
-import ./route { Pole, Route }
-import ./ties { Slack }
-import ./trace { Trace }
-import ./units { Length }
+import ../rules/route { Pole, Route }
+import ../rules/ties { Slack }
+import ../rules/trace { Trace }
+import ../rules/units { Length }
 
 // Five poles, 5 km apart, with a coil of 200 m on B. Each of `tied` is a pole's name and its tie.
 pub fn long_poles(tied: List<(Text, Length)> = []) -> List<Pole> {

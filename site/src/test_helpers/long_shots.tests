@@ -1,10 +1,10 @@
 // Long-haul traces, which are drawn by hand from the place where something happens.
 import random
-import ./route { Pole, Route }
-import ./survey { Survey }
-import ./trace { Nanoseconds, Trace }
-import ./units { Length }
-import ./verdict
+import ../rules/route { Pole, Route }
+import ../rules/survey { Survey }
+import ../rules/trace { Nanoseconds, Trace }
+import ../rules/units { Length }
+import ../rules/verdict
 
 // There are 7,500 points. The fiber loses 0.2 dB a kilometer, and comes to −31 dB at the point
 // numbered `at`. From there on, `level_past` gives the level so many meters farther.

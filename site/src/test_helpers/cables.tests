@@ -1,8 +1,8 @@
 // Cables whose traces are drawn from their plans, and a check of the page against the plan.
 import random
-import ./survey { Survey }
-import ./trace { Nanoseconds, Trace }
-import ./units
+import ../rules/survey { Survey }
+import ../rules/trace { Nanoseconds, Trace }
+import ../rules/units
 
 // It's a connector if it has a spike, which is that many decibels high and a pulse long.
 pub data Joint { at: Int, loss: F64, spike: F64 = 0.0 }

@@ -1,6 +1,6 @@
 // The traces that the tests of stretches share. Each is `long_trace`, with its fall at 18,000 m.
+import ../rules/trace { Trace }
 import ./tied_lines { long_trace }
-import ./trace { Trace }
 
 pub fn plain() -> Trace { long_trace(18_000) }
 
