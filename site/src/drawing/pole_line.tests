@@ -1,4 +1,4 @@
-import ../test_helpers/tied_lines { both_ties, long_route }
+import ../test_helpers/routes { both_ties, long_route }
 
 fn lane() -> Route {
   poles = List.filled_by(6, i => Pole {

@@ -1,7 +1,9 @@
 // Reflections that hold the trace at its ceiling, or leave a long tail.
 import random
+import ../test_helpers/findings { headline }
+import ../test_helpers/routes { short_route }
 import ../test_helpers/simulated { cut, shoot }
-import ../test_helpers/sketches { Dazzle, Sketch, five_poles, headline }
+import ../test_helpers/sketches { Dazzle, Sketch }
 import ./events { Kind }
 import ./route { Route }
 import ./survey { Survey }
@@ -36,9 +38,11 @@ fn Run.has_event(self, index: Int, at: Meters, loss: Decibels) -> Bool {
 fn Run.expect_break_150_past_c(self) {
   expect @kinds() == [:launch, :end] and @is_at(@survey.events[1].at, 1200)
   expect @is_loss(@survey.total_loss(), 0.42)
-  if not @is_noisy { expect headline(@trace) == "Break 150 m past C" }
-  :broken(location) =
-    verdict.judge(@trace, @survey, Route(five_poles[..])) else panic("it's broken")
+  if not @is_noisy {
+    expect headline(@trace, short_route()) == "Break 150 m past C"
+  }
+
+  :broken(location) = verdict.judge(@trace, @survey, short_route()) else panic("it's broken")
   expect @is_at(location.place.along, 1150)
   expect location.earliest.along <= 1150 <= location.latest.along
 }
@@ -60,7 +64,7 @@ test "a dazzling connector is one event, and is measured clear of its tail" {
   measured = found.survey.events[1].measurement() else panic("it has a loss")
   expect found.trace.meters_at(measured.before.span.to) <= 800.0
   expect found.trace.meters_at(measured.after.span.from) > 849.0
-  expect headline(found.trace) == "The fiber is whole"
+  expect headline(found.trace, short_route()) == "The fiber is whole"
 }
 
 test "a dazzling launch is blind to the end of its tail" {
@@ -79,7 +83,7 @@ test "a rise that goes on as fiber is still a gainer" {
 test "a slow, noisy tail after a bright break isn't fading" {
   dazzles: List<Dazzle> = [Dazzle { at: 1200.0, top: each(0.0, 40.0), fall: each(0.1, 0.05, 0.03) }]
   shot = Sketch { pulse: 30, end: 1200.0, dazzles, noise: each(0.02, 0.1) }.trace()
-  expect headline(shot) == "Break 150 m past C"
+  expect headline(shot, short_route()) == "Break 150 m past C"
 }
 
 // A line with a gainer, a splice, a connector and a break. The launch, the connector and the break

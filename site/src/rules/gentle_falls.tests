@@ -1,6 +1,7 @@
 // Breaks with no spike, whose fall a long pulse smears so that it starts gently.
-import ../test_helpers/long_shots { far_poles, is_searched, is_total, long_shot }
-import ../test_helpers/sketches { headline }
+import ../test_helpers/findings { headline, is_searched, is_total }
+import ../test_helpers/long_shots { long_shot }
+import ../test_helpers/routes { long_haul_route }
 import ./survey { Survey }
 import ./trace { Nanoseconds }
 import ./units
@@ -8,9 +9,9 @@ import ./units
 test "a break with no spike is placed where its fall begins" {
   floor = each(-45.0, -37.0)
   shot = long_shot(past => if past < 800.0 { -31.0 - 0.0025 * past } else { floor })
-  expect headline(shot, poles: far_poles()) == "Break 5,000 m past D"
-  expect is_searched(shot, 80_000) and is_total(Survey(shot), 16.0)
-  expect headline(shot, poles: far_poles(last: 80_000)) == "The fiber is whole"
+  expect headline(shot, long_haul_route()) == "Break 5,000 m past D"
+  expect is_searched(shot, long_haul_route(), 80_000) and is_total(Survey(shot), 16.0)
+  expect headline(shot, long_haul_route(last: 80_000)) == "The fiber is whole"
 }
 
 // From the 5,000th point, the trace falls by `rate` decibels a kilometer for so many pulses. It's

@@ -1,6 +1,7 @@
 // Random lines, as receivers other than the simulator's show them.
 import random
 import ../test_helpers/chance { between }
+import ../test_helpers/findings { headline, verdict_on, words_for }
 import ../test_helpers/receivers {
   Line, Receiver, bare_line, broken_line, random_line, random_receiver,
 }
@@ -10,7 +11,6 @@ import ./survey { Survey }
 import ./trace { Nanoseconds }
 import ./units
 import ./verdict { Verdict }
-import ./wording
 
 // Lists each way in which the page is wrong about where the light ends.
 fn end_mistakes(line: Line, receiver: Receiver) -> List<Text> {
@@ -24,9 +24,7 @@ fn end_mistakes(line: Line, receiver: Receiver) -> List<Text> {
   }
 
   var wrong = List<Text>()
-  if not is_right {
-    wrong.push("{wording.headline(route, found)}. {wording.advice(route, found)}")
-  }
+  if not is_right { wrong.push(words_for(shot, route).in_full()) }
 
   for event in survey.events {
     measured = event.measurement() else continue
@@ -117,8 +115,7 @@ test "splices soon after a connector aren't taken for its tail" {
 }
 
 fn judged(line: Line, receiver: Receiver) -> Verdict {
-  shot = receiver.trace(line)
-  verdict.judge(shot, Survey(shot), line.route())
+  verdict_on(receiver.trace(line), line.route())
 }
 
 test "light that sinks into any receiver's noise is only said to fade" {
@@ -197,7 +194,7 @@ test "faint fiber is seen after a deep loss, and a spike is heeded where it can'
   (gap, expected) = each((80.0, "The fiber is whole"), (8.0, "Too close to the far end to call"))
   var line = Line { ..broken_line(-40.0, 7.0, seed), cable: 1536.0 }
   line.fiber.features = [splice(1536.0 - gap, 8.0), cut(1536.0, reflectance: -40.0)]
-  expect wording.headline(line.route(), judged(line, random_receiver(seed))) == expected
+  expect headline(random_receiver(seed).trace(line), line.route()) == expected
   expect Survey(random_receiver(seed).trace(line)).end()?.reflectance is not none
 }
 
@@ -305,10 +302,6 @@ test "a break with no spike is inside its search at the longest pulses, even on 
   expect end_mistakes(line, Receiver { tail_share: 0.0, lag_meters, is_rectified: true }) == []
 }
 
-fn headline_of(line: Line, receiver: Receiver) -> Text {
-  wording.headline(line.route(), judged(line, receiver))
-}
-
 test "a fiber whose far end shows past a splitter has a heavy loss there, with any receiver" {
   set_time_limit(120s)
   (pulse, spacing) = each((10, 0.16), (30, 0.5), (100, 1.0))
@@ -322,7 +315,7 @@ test "a fiber whose far end shows past a splitter has a heavy loss there, with a
   line.fiber.features.extend([splice(splitter, loss), cut(line.end, reflectance: -14.0)])
 
   receiver = random_receiver(seed, pulse: pulse)
-  expect headline_of(line, receiver).starts_with("Heavy loss")
+  expect headline(receiver.trace(line), line.route()).starts_with("Heavy loss")
   expect judged(line, receiver).end() is some(it)
     and it.earliest.along <= units.length(splitter) <= it.latest.along
 }
@@ -343,7 +336,7 @@ test "ghosts at the cable's end never hide a break, whether they're alone or tog
   receiver = Receiver { is_rectified: rng.chance(0.5) }
   ghosts = Survey(receiver.trace(line)).event_near(line.cable, 1.0)
   expect ghosts?.count() == if gap == 0.0 { 1 } else { 3 }
-  expect headline_of(line, receiver).starts_with("Break")
+  expect headline(receiver.trace(line), line.route()).starts_with("Break")
 }
 
 // Lists the spikes beyond the end that aren't known for ghosts, though nothing is really there.

@@ -1,6 +1,8 @@
+import ../test_helpers/findings { headline }
 import ../test_helpers/sketches { Sketch }
 import ../test_helpers/tied_lines
 import ../test_helpers/unit_words { unit_words }
+import ./route { Route }
 
 const lane = [
   Pole { name: "A", at: 0, coil: 20, note: "Hut" },
@@ -44,10 +46,10 @@ test "what's written reads back the same" {
   expect read(write(poles)).poles == poles
 }
 
-// The ticket's fiber is broken at 1,200 m.
+// What these poles make of a fiber that ends at 1,200 m. A space in `rows` begins a new row.
 fn headline_for(heading: Str, rows: Str) -> Text {
   shot = Sketch { pulse: 30, end: 1200.0 }.trace()
-  sketches.headline(shot, poles: read("{heading}\n{rows.replace(" ", "\n")}").poles)
+  headline(shot, Route(read("{heading}\n{rows.replace(" ", "\n")}").poles))
 }
 
 test "storage, reserves and loops are coils" {
@@ -330,7 +332,7 @@ test "ties are written if there are any, and read back the same" (ties: List<uni
 
 // These fibers end at 18,000 m.
 fn long_headline(text: Str) -> Text {
-  sketches.headline(tied_lines.long_trace(18_000), poles: read(text).poles)
+  headline(tied_lines.long_trace(18_000), Route(read(text).poles))
 }
 
 test "a last row of totals is left out, with another word in its name or a number before it" {

@@ -1,8 +1,8 @@
 // Splices that are close together, as in a row of short drums or after a repair.
 import random
 import ../test_helpers/cables { Cable, Joint }
-import ../test_helpers/sketches { headline }
-import ./route { Pole }
+import ../test_helpers/findings { headline }
+import ./route { Pole, Route }
 
 test "a row of six splices is listed as just that, and the fiber is whole" {
   loss = each(0.5, 0.4, 0.2, 0.1)
@@ -14,7 +14,7 @@ test "a row of six splices is listed as just that, and the fiber is whole" {
     Pole { name: "C", at: 1000 },
     Pole { name: "D", at: 2100 },
   ]
-  expect headline(cable.trace(), poles: poles) == "The fiber is whole"
+  expect headline(cable.trace(), Route(poles)) == "The fiber is whole"
   expect cable.mistakes() == []
 }
 

@@ -1,10 +1,9 @@
 // Bright breaks whose tails fall no faster than wet cable, and wet cable that isn't such a tail.
 import random
 import ../test_helpers/chance { between }
-import ../test_helpers/long_shots {
-  far_poles, is_searched, is_total, listed, long_shot, with_noise,
-}
-import ../test_helpers/sketches { headline }
+import ../test_helpers/findings { headline, is_searched, is_total, listed }
+import ../test_helpers/long_shots { long_shot, with_noise }
+import ../test_helpers/routes { long_haul_route }
 import ./stretch
 import ./survey { Survey }
 import ./trace { Nanoseconds, Trace }
@@ -22,28 +21,26 @@ fn bright_break(start: F64, rate: F64, pulse: Nanoseconds = 10_000, floor: F64 =
 test "a bright break's slow tail is its blind stretch" {
   shot = bright_break(-28.0, 2.0)
   survey = Survey(shot)
-  expect headline(shot, poles: far_poles()) == "Break 5,000 m past D"
+  expect headline(shot, long_haul_route()) == "Break 5,000 m past D"
   expect listed(survey) == "launch at 0.0, end at 80000.0" and is_total(survey, 16.0)
   expect stretch.measure(shot, survey, 83_000.0, 86_000.0).outcome is :blocked(_)
-  expect headline(shot, poles: far_poles(last: 80_000)) == "The fiber is whole"
+  expect headline(shot, long_haul_route(last: 80_000)) == "The fiber is whole"
 }
 
 test "it's the same break wherever the tail starts, and however fast it falls" {
   shot = bright_break(each(-25.0, -28.0, -31.0, -34.0), each(1.0, 2.0, 4.0))
-  expect headline(shot, poles: far_poles()) == "Break 5,000 m past D"
+  expect headline(shot, long_haul_route()) == "Break 5,000 m past D"
 }
 
 test "it's the same break at the longest pulse" {
   shot = bright_break(each(-28.0, -31.0), 1.0, pulse: 20_000)
-  expect headline(shot, poles: far_poles()) == "Break 5,000 m past D"
+  expect headline(shot, long_haul_route()) == "Break 5,000 m past D"
 }
 
 test "the noise at the foot of a slow tail isn't the break" {
   set_time_limit(120s)
-  expect is_searched(
-    with_noise(bright_break(-28.0, 2.0, floor: -999.0), -45.0, each(0..100)),
-    80_000,
-  )
+  shot = with_noise(bright_break(-28.0, 2.0, floor: -999.0), -45.0, each(0..100))
+  expect is_searched(shot, long_haul_route(), 80_000)
 }
 
 test "wet cable that has an end of its own isn't a tail, even after a connector" {
@@ -54,8 +51,8 @@ test "wet cable that has an end of its own isn't a tail, even after a connector"
   })
 
   survey = Survey(shot)
-  expect headline(shot, poles: far_poles()) == "Break 11,000 m past D"
-  expect headline(shot, poles: far_poles(last: 86_000)) == "The fiber is whole"
+  expect headline(shot, long_haul_route()) == "Break 11,000 m past D"
+  expect headline(shot, long_haul_route(last: 86_000)) == "The fiber is whole"
   expect is_total(survey, 28.0 + loss)
   expect listed(survey).contains("connector at 80000.0") == (spike > 0.0)
 }
@@ -95,7 +92,8 @@ fn Sinking.level_past(self, meters: F64) -> F64 {
 fn Sinking.expect_break(self, shot: Trace) {
   (survey, meters) = (Survey(shot), F64(@at) * @spacing())
   expect listed(survey) == "launch at 0.0, end at {units.length(meters)}"
-  expect is_searched(shot, units.length(meters)) and is_total(survey, 0.0002 * meters)
+  expect is_searched(shot, long_haul_route(), units.length(meters))
+    and is_total(survey, 0.0002 * meters)
 }
 
 test "a spike is the end if its tail is steep and brief, wherever that starts" {

@@ -1,6 +1,7 @@
+import ../test_helpers/routes { long_route }
 import ../test_helpers/simulated { connector, cut, shoot, splice }
 import ../test_helpers/stretch_lines { altered, plain, rippled, wet }
-import ../test_helpers/tied_lines { long_route, long_trace }
+import ../test_helpers/tied_lines { long_trace }
 import ./route { Route }
 import ./verdict
 import ./wording

@@ -1,7 +1,9 @@
 // How ties narrow the stretch to search, and leave the verdict alone.
 import random
+import ../test_helpers/findings { verdict_on, words_for }
+import ../test_helpers/routes { both_ties, long_route }
 import ../test_helpers/simulated { connector, cut, shoot, splice }
-import ../test_helpers/tied_lines { both_ties, long_route, long_trace }
+import ../test_helpers/tied_lines { long_trace }
 import ./events
 import ./route { Pole, Route }
 import ./route_text
@@ -10,11 +12,9 @@ import ./survey { Survey }
 import ./trace { Trace }
 import ./units
 import ./verdict
-import ./wording
 
 fn words(shot: Trace, line: Route = long_route(tied: both_ties)) -> Text {
-  found = verdict.judge(shot, Survey(shot), line)
-  "{wording.headline(line, found)}. {wording.advice(line, found)}"
+  words_for(shot, line).in_full()
 }
 
 fn search_past(pole: Str, at: Str, from: Str, to: Str) -> Text {
@@ -76,7 +76,7 @@ test "a narrower search doesn't turn a whole fiber into a break, or lose the far
 test "a blind stretch is still searched" {
   line = Route([Pole { name: "A", at: 4500, tie: 4500 }, Pole { name: "B", at: 5900 }])
   shot = shoot([splice(4500.0, 0.3), connector(5000.0, 0.5, reflectance: -17.0), cut(5025.0)])
-  location = verdict.judge(shot, Survey(shot), line).end() else panic("it's broken")
+  location = verdict_on(shot, line).end() else panic("it's broken")
   expect location.earliest.along == 4986.8 and location.latest.along >= 5025
 }
 

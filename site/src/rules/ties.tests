@@ -1,15 +1,9 @@
-import ../test_helpers/tied_lines { both_ties, long_poles, long_route, long_trace }
+import ../test_helpers/findings { headline }
+import ../test_helpers/routes { both_ties, long_route }
+import ../test_helpers/tied_lines { long_trace }
 import ./route { Place, Pole, Route }
-import ./survey { Survey }
-import ./trace { Trace }
-import ./verdict
-import ./wording
 
 fn slacks(line: Route) -> List<Percent?> { line.ties.used.map(tie => tie.implied_slack()) }
-
-fn headline(shot: Trace, line: Route) -> Text {
-  wording.headline(line, verdict.judge(shot, Survey(shot), line))
-}
 
 test "the fiber is spread evenly from tie to tie, and the slack applies past the last" {
   line = long_route(tied: both_ties)
@@ -45,7 +39,7 @@ test "a tie is at the far end of a launch lead or of the last coil, and in the m
 }
 
 test "a tie that doesn't fit has no effect, until the route is changed to fit it" {
-  var poles = long_poles(tied: [("B", 5700), ("C", 10_455)])
+  var poles = long_route(tied: [("B", 5700), ("C", 10_455)]).poles
   expect Route(poles).ties.misfits.map(tie => (tie.pole, tie.implied_slack())) == [(1, 11.76)]
   expect slacks(Route(poles)) == [2.5] and Route(poles).place_of(11_455).along == 11_000
 

@@ -1,3 +1,5 @@
+import ../test_helpers/findings { headline }
+import ../test_helpers/routes { short_route }
 import ../test_helpers/simulated { connector, cut, shoot }
 import ../test_helpers/sketches { Dazzle, Sketch }
 import ../test_helpers/unit_words { unit_words }
@@ -92,7 +94,7 @@ test "any levels are read or refused" (levels: List<F64>, junk: Text) {
   )
 }
 
-// The ticket's fiber, which is broken at 1,200 m, with its distances in a unit of this many meters.
+// A fiber that ends at 1,200 m, with its distances in a unit of this many meters.
 fn written_in(heading: Str, size: F64) -> Text {
   shot = Sketch { pulse: 30, end: 1200.0 }.trace()
   rows = List.filled_by(5000, i => "{(shot.meters_at(i) / size).to_fixed(6)},{shot.levels[i]}")
@@ -106,7 +108,7 @@ test "the unit in the distance's heading is used" {
     ("Position (ft),Level", 0.3048),
     ("Distance (yards),Level (dB)", 0.9144),
   )
-  expect sketches.headline(read(written_in(heading, size)).trace) == "Break 150 m past C"
+  expect headline(read(written_in(heading, size)).trace, short_route()) == "Break 150 m past C"
 }
 
 test "a stated unit is used, however the heading is put" {

@@ -1,4 +1,5 @@
-import ../test_helpers/tied_lines { long_poles, long_route, long_trace }
+import ../test_helpers/routes { long_route }
+import ../test_helpers/tied_lines { long_trace }
 import ./survey { Survey }
 
 fn splice_at(meters: Int) -> Event { Survey(long_trace(24_000, splices: [meters])).events[1] }
@@ -13,7 +14,7 @@ test "the nearest pole is nearest along the route, and not along the fiber" {
 }
 
 fn ties_after(tied: List<(Text, Length)>, position: Size) -> List<Length?> {
-  poles = with_tie(long_poles(tied: tied), position, splice_at(5202), long_trace(24_000))
+  poles = with_tie(long_route(tied: tied).poles, position, splice_at(5202), long_trace(24_000))
   poles.map(pole => pole.tie)
 }
 

@@ -1,8 +1,8 @@
 // Dips that the trace comes back from, as when a dazzled receiver undershoots.
 import random
 import ../test_helpers/cables { Cable, Dip, Joint }
-import ../test_helpers/sketches { headline }
-import ../test_helpers/tied_lines { long_poles }
+import ../test_helpers/findings { headline }
+import ../test_helpers/routes { long_route }
 import ./survey { Survey }
 import ./units
 
@@ -12,12 +12,12 @@ fn undershot(length: Int) -> Cable {
 
 test "a dip after a reflection doesn't hide the fiber beyond it" {
   cable = undershot(each(11, 30))
-  expect headline(cable.trace(), poles: long_poles()) == "Break 2,800 m past D"
+  expect headline(cable.trace(), long_route()) == "Break 2,800 m past D"
   expect cable.mistakes() == []
 }
 
 test "a dip that the trace never comes back from is a break" {
-  expect headline(undershot(25_000).trace(), poles: long_poles()) == "Break 3,800 m past B"
+  expect headline(undershot(25_000).trace(), long_route()) == "Break 3,800 m past B"
 }
 
 test "one low sample makes no event but itself" {
@@ -25,8 +25,7 @@ test "one low sample makes no event but itself" {
   survey = Survey(shot)
   expect survey.events.map(it => (it.at, it.measurement()?.loss))
     == [(0, none), (6000, 0), (18_000, none)]
-  expect survey.total_loss() == 3.6
-    and headline(shot, poles: long_poles()) == "Break 2,800 m past D"
+  expect survey.total_loss() == 3.6 and headline(shot, long_route()) == "Break 2,800 m past D"
 }
 
 // Whether any line, for an event or a click, has a sample that the dips lower by 0.05 dB.

@@ -1,9 +1,9 @@
 // Wet cable, which is steeper than the rest and leaves no step.
 import random
 import ../test_helpers/cables { Cable, Joint, Wet }
+import ../test_helpers/findings { headline }
+import ../test_helpers/routes { long_route }
 import ../test_helpers/simulated { cut, shoot }
-import ../test_helpers/sketches { headline }
-import ../test_helpers/tied_lines { long_poles }
 import ./events { Event, Kind }
 import ./route { Route }
 import ./stretch
@@ -18,11 +18,11 @@ test "wet cable before the end doesn't move the break, or make a whole fiber bro
     Cable { pulse: 1000, wet: [Wet { from: 14_000, to: 18_000 }] },
     Cable { pulse: 300, wet: [Wet { from: 17_000, to: 18_000, extra: 1.0 }] },
   )
-  var poles = long_poles()
-  expect headline(cable.trace(), poles: poles) == "Break 2,800 m past D"
+  var poles = long_route().poles
+  expect headline(cable.trace(), Route(poles)) == "Break 2,800 m past D"
   expect cable.mistakes() == []
   poles[4].at = 17_800
-  expect headline(cable.trace(), poles: poles) == "The fiber is whole"
+  expect headline(cable.trace(), Route(poles)) == "The fiber is whole"
 }
 
 test "wet cable before the end can be measured" {

@@ -1,4 +1,4 @@
-import ../test_helpers/tied_lines { both_ties, long_route }
+import ../test_helpers/routes { both_ties, long_route }
 import ./route { Pole }
 import ./verdict { Estimate }
 

@@ -1,10 +1,6 @@
 // Long-haul traces, which are drawn by hand from the place where something happens.
 import random
-import ../rules/route { Pole, Route }
-import ../rules/survey { Survey }
 import ../rules/trace { Nanoseconds, Trace }
-import ../rules/units { Length }
-import ../rules/verdict
 
 // There are 7,500 points. The fiber loses 0.2 dB a kilometer, and comes to −31 dB at the point
 // numbered `at`. From there on, `level_past` gives the level so many meters farther.
@@ -31,28 +27,4 @@ pub fn with_noise(shot: Trace, noise: F64, seed: Int) -> Trace {
   }
 
   Trace { ..shot, levels }
-}
-
-pub fn far_poles(last: Length = 100_000) -> List<Pole> {
-  [
-    Pole { name: "A", at: 0 },
-    Pole { name: "B", at: 25_000 },
-    Pole { name: "C", at: 50_000 },
-    Pole { name: "D", at: 75_000 },
-    Pole { name: "E", at: last },
-  ]
-}
-
-// Whether a break is named, and a crew that searches for it will pass this place.
-pub fn is_searched(shot: Trace, at: Length) -> Bool {
-  verdict.judge(shot, Survey(shot), Route(far_poles())) is :broken(it)
-    and it.earliest.along <= at <= it.latest.along
-}
-
-pub fn is_total(survey: Survey, loss: F64) -> Bool {
-  survey.total_loss() is some(total) and units.to_level(total).is_near(loss, 0.02)
-}
-
-pub fn listed(survey: Survey) -> Text {
-  survey.events.map(event => "{event.kind().name} at {event.at}").join(", ")
 }

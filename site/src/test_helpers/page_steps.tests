@@ -28,7 +28,7 @@ pub fn paste_trace(tab: BrowserTab, text: Str = hand_made_trace()) {
   tab.click("Read the trace")
 }
 
-// Unless others are given, these are the `five_poles` of the sketches.
+// Unless others are given, these are the poles of `short_route`.
 pub fn paste_poles(
   tab: BrowserTab,
   text: Str = "Pole,Distance (m),Coil (m)\nA,0,0\nB,500,50\nC,1000,0\nD,1500,0\nE,2000,0",

@@ -1,10 +1,6 @@
 // Traces that are drawn from straight lines, and owe nothing to the simulator.
 import random
-import ../rules/route { Pole, Route }
-import ../rules/survey { Survey }
 import ../rules/trace { Nanoseconds, Trace }
-import ../rules/verdict
-import ../rules/wording
 
 const ceiling = -1.0
 const floor = -35.0
@@ -45,16 +41,4 @@ pub fn Sketch.trace(self) -> Trace {
   }
 
   Trace { start: 0.0, spacing: 0.5, pulse: @pulse, levels }
-}
-
-pub const five_poles = [
-  Pole { name: "A", at: 0 },
-  Pole { name: "B", at: 500, coil: 50 },
-  Pole { name: "C", at: 1000 },
-  Pole { name: "D", at: 1500 },
-  Pole { name: "E", at: 2000 },
-]
-
-pub fn headline(shot: Trace, poles: List<Pole> = five_poles[..]) -> Text {
-  wording.headline(Route(poles), verdict.judge(shot, Survey(shot), Route(poles)))
 }

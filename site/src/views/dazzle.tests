@@ -2,7 +2,8 @@ import test_tabs { css, open_tab }
 import ../rules/route_text
 import ../rules/trace_text
 import ../test_helpers/page_steps { headline, paste_trace }
-import ../test_helpers/sketches { Dazzle, Sketch, five_poles }
+import ../test_helpers/routes { short_route }
+import ../test_helpers/sketches { Dazzle, Sketch }
 
 test "the page lists each dazzle once, and sends the crew to the break" with test_tabs {
   set_time_limit(120s)
@@ -11,7 +12,7 @@ test "the page lists each dazzle once, and sends the crew to the break" with tes
   tab = open_tab("/")
   paste_trace(tab, text: trace_text.write(shot))
   tab.click("Add the poles")
-  tab.paste("A row for each pole", route_text.write(five_poles).replace("Coil", "Storage"))
+  tab.paste("A row for each pole", route_text.write(short_route().poles).replace("Coil", "Storage"))
   expect tab.has_text(css(".columns"), "The coils are from “Storage (m)”, in meters.")
   tab.click("Use these poles")
 
