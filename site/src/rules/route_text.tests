@@ -1,6 +1,6 @@
+import ../test_helpers/cables { Cable }
 import ../test_helpers/findings { headline }
 import ../test_helpers/sketches { Sketch }
-import ../test_helpers/tied_lines
 import ../test_helpers/unit_words { unit_words }
 import ./route { Route }
 
@@ -331,9 +331,7 @@ test "ties are written if there are any, and read back the same" (ties: List<uni
 }
 
 // These fibers end at 18,000 m.
-fn long_headline(text: Str) -> Text {
-  headline(tied_lines.long_trace(18_000), Route(read(text).poles))
-}
+fn long_headline(text: Str) -> Text { headline(Cable {}.trace(), Route(read(text).poles)) }
 
 test "a last row of totals is left out, with another word in its name or a number before it" {
   text = each(

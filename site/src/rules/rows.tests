@@ -1,6 +1,6 @@
 // Splices that are close together, as in a row of short drums or after a repair.
 import random
-import ../test_helpers/cables { Cable, Joint }
+import ../test_helpers/cables { Cable, Joint, splices }
 import ../test_helpers/findings { headline }
 import ./route { Pole, Route }
 
@@ -20,7 +20,7 @@ test "a row of six splices is listed as just that, and the fiber is whole" {
 
 test "two or three close splices are each listed where they are" {
   places: List<Int> = each([3118, 3236], [3118, 3184], [2158, 2283, 2763])
-  expect Cable { joints: places.map(at => Joint { at, loss: 0.2 }) }.mistakes() == []
+  expect Cable { joints: splices(places) }.mistakes() == []
 }
 
 // Its splices are from `nearest` to `farthest` samples apart, and are all alike for an odd seed.

@@ -1,7 +1,6 @@
+import ../test_helpers/cables { Cable, Wet, splices }
 import ../test_helpers/routes { long_route }
 import ../test_helpers/simulated { connector, cut, shoot, splice }
-import ../test_helpers/stretch_lines { altered, plain, rippled, wet }
-import ../test_helpers/tied_lines { long_trace }
 import ./route { Route }
 import ./verdict
 import ./wording
@@ -16,7 +15,7 @@ fn results(shot: Trace, ends: List<(Length, Length)>) -> List<Text> {
 }
 
 test "each distance goes to the nearest sample, in either order, and both are fitted" {
-  shot = plain()
+  shot = Cable {}.trace()
   found = Survey(shot)
   measured = measure(shot, found, 4000.4, 999.6)
   expect (measured.from, measured.to) == (1000, 4000)
@@ -25,7 +24,8 @@ test "each distance goes to the nearest sample, in either order, and both are fi
 }
 
 test "wet cable is steeper, and the cable after it isn't" {
-  expect results(wet(), [(8500, 11_500), (13_000, 17_000), (6000, 10_000)]) == [
+  shot = Cable { wet: [Wet { from: 8000, to: 12_000 }] }.trace()
+  expect results(shot, [(8500, 11_500), (13_000, 17_000), (6000, 10_000)]) == [
     "It loses 1.50 dB, at 0.500 dB/km.",
     "It loses 0.80 dB, at 0.200 dB/km.",
     "It loses 1.40 dB, at 0.350 dB/km.",
@@ -33,26 +33,26 @@ test "wet cable is steeper, and the cable after it isn't" {
 }
 
 test "the loss is the line's fall, and not the gap between the two samples" {
-  shot = rippled()
+  shot = Cable { ripple: 0.02 }.trace()
   expect (shot.levels[1000] - shot.levels[4001]).is_near(0.64, 0.001)
   expect results(shot, [(1000, 4001)]) == ["It loses 0.60 dB, at 0.200 dB/km."]
 }
 
 test "a rise has a minus sign" {
-  shot = altered(x => 0.0003 * F64(x.clamp(8000, 12_000) - 8000))
+  shot = Cable { wet: [Wet { from: 8000, to: 12_000, extra: -0.3 }] }.trace()
   expect results(shot, [(11_000, 9000)]) == ["It loses −0.20 dB, at −0.100 dB/km."]
 }
 
 test "the loss is only rounded once" {
-  expect results(plain(), [(1000, 4023), (1000, 4027)])
+  expect results(Cable {}.trace(), [(1000, 4023), (1000, 4027)])
     == ["It loses 0.60 dB, at 0.200 dB/km.", "It loses 0.61 dB, at 0.200 dB/km."]
 }
 
 test "a line needs two pulses' length, and at least 10 samples" {
   short = "It's too short to measure. With this pulse, a line needs 20 samples, or about 19 m."
-  expect results(plain(), [(2000, 2000), (2000, 2010), (2000, 2018), (2000, 2019)])
+  expect results(Cable {}.trace(), [(2000, 2000), (2000, 2010), (2000, 2018), (2000, 2019)])
     == [short, short, short, "It loses 0.00 dB, at 0.200 dB/km."]
-  expect results(Trace { ..plain(), pulse: 10 }, [(2000, 2008), (2000, 2009)]) == [
+  expect results(Trace { ..Cable {}.trace(), pulse: 10 }, [(2000, 2008), (2000, 2009)]) == [
     "It's too short to measure. With this pulse, a line needs 10 samples, or about 9 m.",
     "It loses 0.00 dB, at 0.200 dB/km.",
   ]
@@ -60,13 +60,13 @@ test "a line needs two pulses' length, and at least 10 samples" {
 
 test "a stretch may end on the last lit sample, and no later" {
   dark = "It reaches into the dark, where there's only noise to measure."
-  expect results(plain(), [(17_000, 17_999), (17_000, 18_000), (19_000, 22_000)])
+  expect results(Cable {}.trace(), [(17_000, 17_999), (17_000, 18_000), (19_000, 22_000)])
     == ["It loses 0.20 dB, at 0.200 dB/km.", dark, dark]
 }
 
 // There's a sample every 2 m, from 1,000 m to 50,998 m, and the fiber outlasts them.
 test "a stretch may reach half a sample outside the trace, and no more" {
-  shot = Trace { ..long_trace(25_000), start: 1000.0, spacing: 2.0 }
+  shot = Trace { ..Cable { end: 25_000 }.trace(), start: 1000.0, spacing: 2.0 }
   outside = "It reaches outside the trace, which runs from 1,000 m to 50,998 m."
   expect results(shot, [(48_998, 50_999), (48_998, 50_999.1), (998.9, 5000), (0, 500)])
     == ["It loses 0.20 dB, at 0.100 dB/km.", outside, outside, outside]
@@ -76,7 +76,7 @@ test "a stretch may reach half a sample outside the trace, and no more" {
 }
 
 test "no line is fitted through the launch, a connector or a splice, but one may touch them" {
-  shot = long_trace(18_000, splices: [3000, 9000], spikes: [(3000, -10.0)])
+  shot = Cable { joints: splices([3000, 9000]), spikes: [(3000, -10.0)] }.trace()
   advice = "No line is fitted through an event or its blind stretch, so keep to one side of it."
   launch = "It runs into event 1 (Launch), which covers 0 m to 14 m. {advice}"
   spike = "It runs into event 2 (Connector), which covers 3,000 m to 3,014 m. {advice}"

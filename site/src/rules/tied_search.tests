@@ -1,20 +1,19 @@
 // How ties narrow the stretch to search, and leave the verdict alone.
 import random
+import ../test_helpers/cables { Cable, splices }
 import ../test_helpers/findings { verdict_on, words_for }
 import ../test_helpers/routes { both_ties, long_route }
 import ../test_helpers/simulated { connector, cut, shoot, splice }
-import ../test_helpers/tied_lines { long_trace }
 import ./events
 import ./route { Pole, Route }
 import ./route_text
 import ./simulator { Feature }
 import ./survey { Survey }
-import ./trace { Trace }
 import ./units
 import ./verdict
 
-fn words(shot: Trace, line: Route = long_route(tied: both_ties)) -> Text {
-  words_for(shot, line).in_full()
+fn words(cable: Cable, line: Route = long_route(tied: both_ties)) -> Text {
+  words_for(cable.trace(), line).in_full()
 }
 
 fn search_past(pole: Str, at: Str, from: Str, to: Str) -> Text {
@@ -22,54 +21,57 @@ fn search_past(pole: Str, at: Str, from: Str, to: Str) -> Text {
 }
 
 test "the search goes by the fiber past the last tie that's confirmed" {
-  expect words(long_trace(11_455, splices: [5202, 10_455]))
+  expect words(Cable { end: 11_455, joints: splices([5202, 10_455]) })
     == search_past("C", "1,000", "986", "1,014")
-  expect words(long_trace(8292, splices: [5202])) == search_past("B", "2,900", "2,882", "2,918")
+  expect words(Cable { end: 8292, joints: splices([5202]) })
+    == search_past("B", "2,900", "2,882", "2,918")
 
   // Only B is confirmed, so it's 12.2 m and 0.2% of 6,253 m.
-  expect words(long_trace(11_455, splices: [5202])) == search_past("C", "1,000", "975", "1,025")
+  expect words(Cable { end: 11_455, joints: splices([5202]) })
+    == search_past("C", "1,000", "975", "1,025")
 }
 
 test "a tie is confirmed by an event within a sample and half a pulse of it" {
-  expect words(long_trace(8292, splices: [each(5196, 5208)]))
+  expect words(Cable { end: 8292, joints: splices([each(5196, 5208)]) })
     == search_past("B", "2,900", "2,882", "2,918")
-  expect words(long_trace(8292, splices: each([], [5195], [5209])))
+  expect words(Cable { end: 8292, joints: splices(each([], [5195], [5209])) })
     == search_past("B", "2,900", "2,878", "2,922")
 }
 
 test "a tie isn't confirmed by several events together, a ghost, or a spike past the fall" {
   unconfirmed = search_past("B", "2,900", "2,878", "2,922")
-  expect words(long_trace(8292, spikes: [(5202, -10.0)]))
+  expect words(Cable { end: 8292, spikes: [(5202, -10.0)] })
     == search_past("B", "2,900", "2,882", "2,918")
 
-  (shot, kind) = each(
-    (long_trace(8292, spikes: [(5202, -10.0), (5222, -10.0)]), events.Kind.group),
-    (long_trace(8292, spikes: [(2601, 3.0), (5202, -14.0)]), events.Kind.ghost),
-    (long_trace(8292, spikes: [(10_455, -24.0)]), events.Kind.stray),
+  (cable, kind) = each(
+    (Cable { end: 8292, spikes: [(5202, -10.0), (5222, -10.0)] }, events.Kind.group),
+    (Cable { end: 8292, spikes: [(2601, 3.0), (5202, -14.0)] }, events.Kind.ghost),
+    (Cable { end: 8292, spikes: [(10_455, -24.0)] }, events.Kind.stray),
   )
-  expect Survey(shot).events.any(it => it.kind() == kind and (it.at == 5202 or it.at == 10_455))
-  expect words(shot) == unconfirmed
+  expect Survey(cable.trace()).events
+    .any(it => it.kind() == kind and (it.at == 5202 or it.at == 10_455))
+  expect words(cable) == unconfirmed
 }
 
 test "a tie isn't confirmed by the fall itself, or if it doesn't fit" {
-  expect words(long_trace(10_455)).ends_with("Search from 4,974 m past B to 27 m past C.")
-  expect words(long_trace(8292, splices: [5700]), line: long_route(tied: [("B", 5700)]))
-    == words(long_trace(8292, splices: [5700]), line: long_route())
+  expect words(Cable { end: 10_455 }).ends_with("Search from 4,974 m past B to 27 m past C.")
+  expect words(Cable { end: 8292, joints: splices([5700]) }, line: long_route(tied: [("B", 5700)]))
+    == words(Cable { end: 8292, joints: splices([5700]) }, line: long_route())
 }
 
 test "a tie near the instrument doesn't widen the search" {
   line = Route([Pole { name: "A", at: 0, coil: 500, tie: 500 }, Pole { name: "B", at: 5000 }])
-  expect words(long_trace(1500, splices: [500]), line: line)
+  expect words(Cable { end: 1500, joints: splices([500]) }, line: line)
     == search_past("A", "1,000", "991", "1,009")
 }
 
 // The cable ends at 20,455 m of fiber. The usual tolerance there is 47 m, and the search's is 32 m.
 test "a narrower search doesn't turn a whole fiber into a break, or lose the far end's spike" {
-  splices: List<Int> = [5202, 10_455]
-  expect words(long_trace(each(20_415, 20_495), splices: splices)).starts_with("The fiber is whole")
-  expect words(long_trace(20_400, splices: splices)) == search_past("D", "4,945", "4,913", "4,977")
+  joints = splices([5202, 10_455])
+  expect words(Cable { end: each(20_415, 20_495), joints }).starts_with("The fiber is whole")
+  expect words(Cable { end: 20_400, joints }) == search_past("D", "4,945", "4,913", "4,977")
 
-  heavy = words(long_trace(11_455, splices: splices, spikes: [(20_415, -24.0)]))
+  heavy = words(Cable { end: 11_455, joints, spikes: [(20_415, -24.0)] })
   expect heavy.starts_with("Heavy loss") and heavy.ends_with("986 m past C to 1,014 m past C.")
 }
 
@@ -112,6 +114,6 @@ test "the most poles can all be tied" {
   })
 
   expect Route(poles).ties.used.size == 5000
-  expect words(long_trace(16_400, splices: [15_400]), line: Route(poles))
+  expect words(Cable { end: 16_400, joints: splices([15_400]) }, line: Route(poles))
     == "Break at P3999. Search from 2 m past P3995 to 2 m past P4002."
 }

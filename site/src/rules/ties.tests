@@ -1,6 +1,6 @@
+import ../test_helpers/cables { Cable }
 import ../test_helpers/findings { headline }
 import ../test_helpers/routes { both_ties, long_route }
-import ../test_helpers/tied_lines { long_trace }
 import ./route { Place, Pole, Route }
 
 fn slacks(line: Route) -> List<Percent?> { line.ties.used.map(tie => tie.implied_slack()) }
@@ -18,13 +18,13 @@ test "the fiber is spread evenly from tie to tie, and the slack applies past the
 }
 
 test "a tie at the last pole settles whether the fiber is whole" {
-  expect headline(long_trace(20_604), long_route()) == "The fiber outruns the route"
+  expect headline(Cable { end: 20_604 }.trace(), long_route()) == "The fiber outruns the route"
 
   line = long_route(tied: [("E", 20_604)])
   expect slacks(line) == [2]
-  expect headline(long_trace(each(20_604, 20_570)), line) == "The fiber is whole"
-  expect headline(long_trace(20_502), line) == "Break 4,900 m past D"
-  expect headline(long_trace(12_444, spikes: [(20_604, -24.0)]), line)
+  expect headline(Cable { end: each(20_604, 20_570) }.trace(), line) == "The fiber is whole"
+  expect headline(Cable { end: 20_502 }.trace(), line) == "Break 4,900 m past D"
+  expect headline(Cable { end: 12_444, spikes: [(20_604, -24.0)] }.trace(), line)
     == "Heavy loss 2,000 m past C"
 }
 

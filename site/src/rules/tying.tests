@@ -1,8 +1,10 @@
+import ../test_helpers/cables { Cable, splices }
 import ../test_helpers/routes { long_route }
-import ../test_helpers/tied_lines { long_trace }
 import ./survey { Survey }
 
-fn splice_at(meters: Int) -> Event { Survey(long_trace(24_000, splices: [meters])).events[1] }
+fn splice_at(meters: Int) -> Event {
+  Survey(Cable { end: 24_000, joints: splices([meters]) }.trace()).events[1]
+}
 
 test "the nearest pole is nearest along the route, and not along the fiber" {
   expect poles_near(long_route(), splice_at(7650)) == [1, 2, 0, 3, 4]
@@ -14,7 +16,8 @@ test "the nearest pole is nearest along the route, and not along the fiber" {
 }
 
 fn ties_after(tied: List<(Text, Length)>, position: Size) -> List<Length?> {
-  poles = with_tie(long_route(tied: tied).poles, position, splice_at(5202), long_trace(24_000))
+  poles =
+    with_tie(long_route(tied: tied).poles, position, splice_at(5202), Cable { end: 24_000 }.trace())
   poles.map(pole => pole.tie)
 }
 
@@ -27,7 +30,8 @@ test "tying an event again moves its tie, even one from an earlier trace, and no
 }
 
 test "a fall can't be tied if it's the launch's, or is joined to something else" {
-  (shot, number) = each((long_trace(15), 1), (long_trace(6000, splices: [5975]), 2))
+  (shot, number) =
+    each((Cable { end: 15 }.trace(), 1), (Cable { end: 6000, joints: splices([5975]) }.trace(), 2))
   end = Survey(shot).end() else panic("the light stops")
   expect end.number == number and not end.can_be_tied()
 }

@@ -7,6 +7,10 @@ import ../rules/units
 // It's a connector if it has a spike, which is that many decibels high and a pulse long.
 pub data Joint { at: Int, loss: F64, spike: F64 = 0.0 }
 
+pub fn splices(places: List<Int>, loss: F64 = 0.2) -> List<Joint> {
+  places.map(at => Joint { at, loss })
+}
+
 // It loses `extra` decibels a kilometer more than dry cable.
 pub data Wet { from: Int, to: Int, extra: F64 = 0.3 }
 
@@ -21,6 +25,8 @@ fn Dip.depth_at(self, meters: Int) -> F64 {
 }
 
 // Distances are in meters. The fiber loses 0.2 dB a kilometer, and the trace is dark from `end` on.
+// Each of `spikes` is a distance, lit or dark, and the level of the trace for a pulse from there.
+// The fiber's samples are `ripple` decibels high and low by turns.
 pub data Cable {
   pulse: Nanoseconds = 100,
   spacing: Int = 1,
@@ -29,6 +35,8 @@ pub data Cable {
   joints: List<Joint> = [],
   wet: List<Wet> = [],
   dips: List<Dip> = [],
+  spikes: List<(F64, F64)> = [],
+  ripple: F64 = 0.0,
   noise: F64 = 0.0,
   seed: Int = 0,
 }
@@ -42,9 +50,15 @@ fn Cable.loss_to(self, meters: Int) -> F64 {
 }
 
 fn Cable.level_at(self, meters: Int) -> F64 {
+  if @spikes.first_where(((at, _)) => 0.0 <= F64(meters) - at < F64(@pulse_meters()))
+      is some((_, level)) {
+    return level
+  }
+
   if meters >= @end { return -35.0 }
+  ripple = if meters / @spacing % 2 == 0 { @ripple } else { -@ripple }
   spike = @joints.first_where(it => it.at <= meters < it.at + @pulse_meters())?.spike else 0.0
-  max(-35.0, -15.0 - @loss_to(meters) + spike - @dips.sum(it => it.depth_at(meters)))
+  max(-35.0, -15.0 - @loss_to(meters) + spike + ripple - @dips.sum(it => it.depth_at(meters)))
 }
 
 pub fn Cable.trace(self) -> Trace {

@@ -1,11 +1,13 @@
 import test_tabs { BrowserTab, css, open_tab }
 import ../rules/trace_text
+import ../test_helpers/cables { Cable, Wet }
 import ../test_helpers/page_steps {
   headline, measure_stretch, open_job, paste_trace, share, type_cell,
 }
-import ../test_helpers/stretch_lines { plain, rippled, wet }
 
 with test_tabs
+
+const wet = Cable { wet: [Wet { from: 8000, to: 12_000 }] }
 
 // The heading, and each sentence under it.
 fn close_up(tab: BrowserTab) -> List<Text> {
@@ -27,7 +29,7 @@ const first_stretch: List<Text> = [
 
 test "a stretch has a heading, figures and places, whichever end comes first" {
   set_time_limit(120s)
-  tab = open_job(plain())
+  tab = open_job(Cable {}.trace())
   expect headline(tab) == "Break 2,800 m past D"
   for (from, to) in [("1000", "4000"), ("4000.4", "999.6"), ("1,000", "4,000")] {
     tab.click("Event 2, Break")
@@ -39,14 +41,14 @@ test "a stretch has a heading, figures and places, whichever end comes first" {
 test "with no poles, a stretch has no places" {
   set_time_limit(120s)
   tab = open_tab("/")
-  paste_trace(tab, text: trace_text.write(plain()))
+  paste_trace(tab, text: trace_text.write(Cable {}.trace()))
   measure_stretch(tab, "1000", "4000")
   expect close_up(tab) == first_stretch[..2]
 }
 
 test "wet cable shows in the rate, and a ripple doesn't" {
   set_time_limit(120s)
-  tab = open_job(wet())
+  tab = open_job(wet.trace())
   for (from, to, figures) in [
     ("8500", "11500", "It loses 1.50 dB, at 0.500 dB/km."),
     ("13000", "17000", "It loses 0.80 dB, at 0.200 dB/km."),
@@ -56,14 +58,14 @@ test "wet cable shows in the rate, and a ripple doesn't" {
     expect close_up(tab)[1] == figures
   }
 
-  paste_trace(tab, text: trace_text.write(rippled()))
+  paste_trace(tab, text: trace_text.write(Cable { ripple: 0.02 }.trace()))
   measure_stretch(tab, "1000", "4001")
   expect close_up(tab)[1] == "It loses 0.60 dB, at 0.200 dB/km."
 }
 
 test "the places follow a tie, and the figures stay" {
   set_time_limit(120s)
-  tab = open_job(plain())
+  tab = open_job(Cable {}.trace())
   measure_stretch(tab, "4000", "6000")
   figures = "It loses 0.40 dB, at 0.200 dB/km."
   expect close_up(tab)[1..] == [figures, "From 4,000 m past A to 800 m past B."]
@@ -73,7 +75,7 @@ test "the places follow a tie, and the figures stay" {
 
 test "another pulse width measures the stretch again" {
   set_time_limit(120s)
-  tab = open_job(plain())
+  tab = open_job(Cable {}.trace())
   for to in ["2010", "2000"] {
     measure_stretch(tab, "2000", to)
     expect close_up(tab)[1..]
@@ -97,7 +99,7 @@ test "another pulse width measures the stretch again" {
 
 test "a stretch in the dark or outside the trace says so" {
   set_time_limit(120s)
-  tab = open_job(plain())
+  tab = open_job(Cable {}.trace())
   measure_stretch(tab, "19000", "22000")
   expect line_count(tab) == (0, 0, 0)
   expect close_up(tab) == [
@@ -138,13 +140,13 @@ test "the button is off until both fields hold a distance" {
 
 test "choosing an event, reloading or opening another trace ends the stretch" {
   set_time_limit(120s)
-  tab = open_job(plain())
+  tab = open_job(Cable {}.trace())
   measure_stretch(tab, "1000", "4000")
   expect close_up(tab) == first_stretch and line_count(tab) == (1, 1, 0)
   match each("event", "reload", "trace") {
     "event" => tab.click("Event 2, Break")
     "reload" => tab.reload()
-    else => paste_trace(tab, text: trace_text.write(wet()))
+    else => paste_trace(tab, text: trace_text.write(wet.trace()))
   }
 
   expect heading(tab) == "Break at 18,000 m" and line_count(tab) == (0, 0, 0)
@@ -205,7 +207,7 @@ fn y_of(tab: BrowserTab, drawing: Str, label: Str) -> F64 {
 // under the knee, and as far above each end.
 test "both drawings have the fitted line, from one end of the stretch to the other" {
   set_time_limit(120s)
-  tab = open_job(wet())
+  tab = open_job(wet.trace())
   measure_stretch(tab, "10000", "6000")
   for (drawing, high, low) in [(".chart", -20.0, -30.0), (".picture", -16.5, -17.5)] {
     line = css("{drawing} .stretch line")
@@ -243,7 +245,7 @@ fn measure_at(tab: BrowserTab, meters: Str) -> List<Text> {
 
 test "a distance may be given in centimeters" {
   set_time_limit(120s)
-  tab = open_job(plain())
+  tab = open_job(Cable {}.trace())
   measure_stretch(tab, "2100.25", "4099.755")
   expect close_up(tab)[..2]
     == ["Your stretch from 2,100 m to 4,100 m", "It loses 0.40 dB, at 0.200 dB/km."]
@@ -254,7 +256,7 @@ test "a distance may be given in centimeters" {
 // Rounding to a tenth first would send the ones that are just under a half to the wrong sample.
 test "every field goes to the nearest sample, however many decimals it's given" {
   set_time_limit(120s)
-  tab = open_job(plain())
+  tab = open_job(Cable {}.trace())
   for places in [2, 3, 4, 9] {
     for (digits, nearest) in [("0", 700), ("25", 700), ("46", 700), ("499", 700), ("51", 701)] {
       decimals = digits.pad_end(places, fill: '0')

@@ -1,10 +1,10 @@
 import test_tabs { BrowserTab, css, open_tab }
 import ../rules/trace { Trace }
 import ../rules/trace_text
+import ../test_helpers/cables { Cable, splices }
 import ../test_helpers/page_steps {
   headline, long_table, open_job, paste_poles, paste_trace, pole_column, share, type_cell,
 }
-import ../test_helpers/tied_lines { long_trace }
 
 with test_tabs
 
@@ -15,7 +15,9 @@ const fiber_column = 4
 const tie_column = 5
 const slack_column = 6
 
-fn spliced() -> Trace { long_trace(11_455, splices: [5202, 10_455]) }
+fn spliced() -> Trace {
+  Cable { end: 11_455, joints: splices([5202, 10_455]) }.trace()
+}
 
 fn working(tab: BrowserTab) -> Text { tab.texts(css(".working dd")).join(" ") }
 
@@ -29,7 +31,7 @@ fn note(tab: BrowserTab) -> List<Text> {
 
 test "a tie on the launch lead can imply a negative slack, and the working then has a plus" {
   set_time_limit(120s)
-  tab = open_job(long_trace(1495))
+  tab = open_job(Cable { end: 1495 }.trace())
   type_cell(tab, "A", coil_column, "500")
   expect headline(tab) == "Break 995 m past A"
   type_cell(tab, "A", tie_column, "495")
@@ -46,7 +48,7 @@ const misfit = "The tie at B doesn't fit the route, so it isn't used."
 
 test "with no working, the ties in use aren't named, but one that doesn't fit still is" {
   set_time_limit(120s)
-  tab = open_job(long_trace(25_000))
+  tab = open_job(Cable { end: 25_000 }.trace())
   type_cell(tab, "B", tie_column, "5700")
   type_cell(tab, "C", tie_column, "10455")
   expect headline(tab) == "The trace ends before the fiber does"
@@ -142,16 +144,16 @@ test "ties outlast a reload, and are carried to a new trace" {
   tab = open_job(spliced())
   tie_both_splices(tab)
   tab.reload()
-  paste_trace(tab, text: trace_text.write(long_trace(8292, splices: [5202])))
+  paste_trace(tab, text: trace_text.write(Cable { end: 8292, joints: splices([5202]) }.trace()))
   expect verdict(tab)
     == ["Break 2,900 m past B", "Search from 2,882 m past B to 2,918 m past B.", "Tied at B and C."]
-  paste_trace(tab, text: trace_text.write(long_trace(8292)))
+  paste_trace(tab, text: trace_text.write(Cable { end: 8292 }.trace()))
   expect verdict(tab)[1] == "Search from 2,878 m past B to 2,922 m past B."
 }
 
 test "a fiber that outruns the route is whole once its end is tied to the last pole" {
   set_time_limit(120s)
-  tab = open_job(long_trace(20_604))
+  tab = open_job(Cable { end: 20_604 }.trace())
   expect headline(tab) == "The fiber outruns the route"
   tie_event(tab, "Event 2, End of fiber", "E")
   expect pole_column(tab, slack_column)[4] == "2.00%"
@@ -186,8 +188,8 @@ test "another pole can be typed or picked, and tying an event again moves its ti
 
 test "the launch, a ghost and several events together can't be tied" {
   set_time_limit(120s)
-  spikes: List<(Int, F64)> = [(3000, -10.0), (3020, -10.0), (6000, 3.0), (12_000, -24.0)]
-  tab = open_job(long_trace(6000, spikes: spikes))
+  spikes: List<(F64, F64)> = [(3000, -10.0), (3020, -10.0), (6000, 3.0), (12_000, -24.0)]
+  tab = open_job(Cable { end: 6000, spikes }.trace())
   for event in [
     "Event 1, Launch",
     "Event 2, 2 events together",
@@ -227,7 +229,7 @@ test "the poles whose ties are in use are marked in both drawings" {
 
 test "a break stays in the picture when the route is longer than its fiber" {
   set_time_limit(120s)
-  tab = open_job(long_trace(24_000))
+  tab = open_job(Cable { end: 24_000 }.trace())
   type_cell(tab, "E", route_column, "27000")
   type_cell(tab, "E", tie_column, "24752")
   expect headline(tab) == "Break 11,174 m past D"
