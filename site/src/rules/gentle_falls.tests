@@ -1,6 +1,6 @@
 // Breaks with no spike, whose fall a long pulse smears so that it starts gently.
+import ../test_helpers/cables { Cable, long_haul_cable }
 import ../test_helpers/findings { headline, is_searched, is_total }
-import ../test_helpers/long_shots { long_shot }
 import ../test_helpers/routes { long_haul_route }
 import ./survey { Survey }
 import ./trace { Nanoseconds }
@@ -8,7 +8,8 @@ import ./units
 
 test "a break with no spike is placed where its fall begins" {
   floor = each(-45.0, -37.0)
-  shot = long_shot(past => if past < 800.0 { -31.0 - 0.0025 * past } else { floor })
+  shot = long_haul_cable()
+    .trace_ending_in(past => if past < 800.0 { -31.0 - 0.0025 * past } else { floor })
   expect headline(shot, long_haul_route()) == "Break 5,000 m past D"
   expect is_searched(shot, long_haul_route(), 80_000) and is_total(Survey(shot), 16.0)
   expect headline(shot, long_haul_route(last: 80_000)) == "The fiber is whole"
@@ -18,7 +19,7 @@ test "a break with no spike is placed where its fall begins" {
 // then `depth` under where that began, after a spike if it has one.
 data Fall { pulse: Nanoseconds, pulses: F64, rate: F64, depth: F64 = 14.0, has_spike: Bool = false }
 
-fn Fall.spacing(self) -> F64 { min(16.0, F64(@pulse) / 250.0) }
+fn Fall.cable(self) -> Cable { long_haul_cable(pulse: @pulse) }
 
 fn Fall.length(self) -> F64 { @pulses * 0.102 * F64(@pulse) }
 
@@ -27,15 +28,13 @@ fn Fall.level_past(self, meters: F64) -> F64 {
   if @has_spike and meters < @length() + 0.102 * F64(@pulse) { -18.0 } else { -31.0 - @depth }
 }
 
-fn Fall.survey(self) -> Survey {
-  Survey(long_shot(past => @level_past(past), pulse: @pulse, spacing: @spacing()))
-}
+fn Fall.survey(self) -> Survey { Survey(@cable().trace_ending_in(past => @level_past(past))) }
 
 // The end has to be one event, within two samples of this far past the start of the slope.
 fn Fall.expect_end(self, past: F64) {
   survey = @survey()
   end = survey.end() else panic("it's a break")
-  expect units.to_float(end.at).is_near(5000.0 * @spacing() + past, 2.0 * @spacing())
+  expect units.to_float(end.at).is_near(F64(@cable().end) + past, 2.0 * @cable().spacing)
   expect survey.events.size == 2 and end.count() == 1
 }
 

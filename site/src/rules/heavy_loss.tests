@@ -1,7 +1,7 @@
 // Fibers whose trace falls into the noise short of the cable's end, with and without a spike there.
+import ../test_helpers/cables { Cable, short_cable }
 import ../test_helpers/findings { Words, words_for }
 import ../test_helpers/routes { short_route }
-import ../test_helpers/sketches { Sketch }
 import ./route { Route }
 import ./units
 import ./wording
@@ -11,18 +11,18 @@ const some_light =
 
 // Seed 0 has no noise.
 fn words_for_fall(
-  end: F64,
+  end: Int,
   spikes: List<(F64, F64)>,
   seed: Int,
   line: Route = short_route(),
 ) -> Words {
   noise = if seed == 0 { 0.0 } else { 0.02 }
-  words_for(Sketch { pulse: 30, end, spikes, noise, seed }.trace(), line)
+  words_for(Cable { ..short_cable, end, spikes, noise, seed }.trace(), line)
 }
 
 test "a fall is a heavy loss if the far end's spike shows beyond it" {
   (spike, at) = each((2050.0, "2,050 m"), (2055.0, "2,055 m"))
-  expect words_for_fall(1200.0, [(spike, -24.0)], each(0..10)) == Words {
+  expect words_for_fall(1200, [(spike, -24.0)], each(0..10)) == Words {
     headline: "Heavy loss 150 m past C",
     advice: "{some_light} Search from 146 m past C to 154 m past C.",
     events: ["Heavy loss at 1,200 m", "Far end at {at}"],
@@ -32,33 +32,32 @@ test "a fall is a heavy loss if the far end's spike shows beyond it" {
 test "a fall is a break if the spike is anywhere else, or there's none" {
   seed = each(0..10)
   (spike, at) = each((2060.0, "2,060 m"), (1800.0, "1,800 m"))
-  expect words_for_fall(1200.0, [(spike, -24.0)], seed) == Words {
+  expect words_for_fall(1200, [(spike, -24.0)], seed) == Words {
     headline: "Break 150 m past C",
     advice: "Search from 146 m past C to 154 m past C.",
     events: ["Break at 1,200 m", "Stray reflection at {at}"],
   }
 
-  expect words_for_fall(1200.0, [], seed).headline == "Break 150 m past C"
+  expect words_for_fall(1200, [], seed).headline == "Break 150 m past C"
 }
 
 test "a ghost at the cable's end leaves a break a break" {
-  words = words_for_fall(1025.0, [(1025.0, 3.0), (2050.0, -24.0)], each(0..10))
+  words = words_for_fall(1025, [(1025.0, 3.0), (2050.0, -24.0)], each(0..10))
   expect words.headline == "Break 475 m past B"
   expect words.events == ["Break at 1,025 m", "Ghost at 2,050 m"]
 }
 
 test "the cable's end is found with its slack, and not at all without poles" {
   (seed, slack) = (each(0..10), short_route(slack: 2))
-  expect words_for_fall(1224.0, [(2091.0, -24.0)], seed, line: slack).headline
+  expect words_for_fall(1224, [(2091.0, -24.0)], seed, line: slack).headline
     == "Heavy loss 150 m past C"
-  expect words_for_fall(1224.0, [(2050.0, -24.0)], seed, line: slack).headline
-    == "Break 150 m past C"
-  expect words_for_fall(1200.0, [(2050.0, -24.0)], seed, line: Route()).headline
+  expect words_for_fall(1224, [(2050.0, -24.0)], seed, line: slack).headline == "Break 150 m past C"
+  expect words_for_fall(1200, [(2050.0, -24.0)], seed, line: Route()).headline
     == "The fiber ends at 1,200 m"
 }
 
 test "a fall shortly before the far end is a heavy loss too" {
-  words = words_for_fall(1980.0, [(2050.0, -24.0)], each(0..10))
+  words = words_for_fall(1980, [(2050.0, -24.0)], each(0..10))
   expect words.headline == "Heavy loss 430 m past D"
   expect words.advice == "{some_light} Search from 424 m past D to 436 m past D."
 }
@@ -67,13 +66,13 @@ test "a fall shortly before the far end is a heavy loss too" {
 test "the far end's spike may begin up to the tolerance from the cable's end, on either side" {
   (spike, start) =
     each((2043.5, "Break"), (2044.0, "Heavy loss"), (2056.0, "Heavy loss"), (2056.5, "Break"))
-  expect words_for_fall(1200.0, [(spike, -24.0)], 0).headline == "{start} 150 m past C"
+  expect words_for_fall(1200, [(spike, -24.0)], 0).headline == "{start} 150 m past C"
 }
 
 test "the far end shows even if it's joined to a ghost or a stray, before it or after" {
   (source, other) = each((1021.5, 2043.0), (1028.5, 2057.0))
   level = each(3.0, -10.0)
-  words = words_for_fall(1200.0, [(source, level), (other, -24.0), (2050.0, -24.0)], each(0..4))
+  words = words_for_fall(1200, [(source, level), (other, -24.0), (2050.0, -24.0)], each(0..4))
   expect words.headline == "Heavy loss 150 m past C"
   expect words.events.last()
     == "Far end, with 1 more at {wording.paces(units.length(min(other, 2050.0)))}"
@@ -81,12 +80,12 @@ test "the far end shows even if it's joined to a ghost or a stray, before it or 
 
 test "a ghost at the cable's end doesn't show it by being joined to a stray that's too far off" {
   spikes: List<(F64, F64)> = [(1025.0, 3.0), (2050.0, -24.0), (each(2043.0, 2057.0), -24.0)]
-  expect words_for_fall(1200.0, spikes, each(0..4)).headline == "Break 150 m past C"
+  expect words_for_fall(1200, spikes, each(0..4)).headline == "Break 150 m past C"
 }
 
 test "only one spike is the far end, and the others keep their titles" {
   spikes: List<(F64, F64)> = [(1800.0, -24.0), (2044.0, -24.0), (2054.0, -24.0), (2200.0, -24.0)]
-  expect words_for_fall(1200.0, spikes, 0).events == [
+  expect words_for_fall(1200, spikes, 0).events == [
     "Heavy loss at 1,200 m", "Stray reflection at 1,800 m", "Stray reflection at 2,044 m",
     "Far end at 2,054 m", "Stray reflection at 2,200 m",
   ]

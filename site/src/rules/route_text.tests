@@ -1,6 +1,5 @@
-import ../test_helpers/cables { Cable }
+import ../test_helpers/cables { Cable, short_cable }
 import ../test_helpers/findings { headline }
-import ../test_helpers/sketches { Sketch }
 import ../test_helpers/unit_words { unit_words }
 import ./route { Route }
 
@@ -48,7 +47,7 @@ test "what's written reads back the same" {
 
 // What these poles make of a fiber that ends at 1,200 m. A space in `rows` begins a new row.
 fn headline_for(heading: Str, rows: Str) -> Text {
-  shot = Sketch { pulse: 30, end: 1200.0 }.trace()
+  shot = short_cable.trace()
   headline(shot, Route(read("{heading}\n{rows.replace(" ", "\n")}").poles))
 }
 

@@ -26,10 +26,11 @@ test "two or three close splices are each listed where they are" {
 // Its splices are from `nearest` to `farthest` samples apart, and are all alike for an odd seed.
 fn random_row(seed: Int, cable: Cable, nearest: Int, farthest: Int) -> Cable {
   var rng = random.new(seed), joints = List<Joint>(), at = 150
+  spacing = cable.spacing.to_int() else panic("it's a length")
   usual = 0.1 + 0.4 * rng.float()
-  while joints.size < 12 and (at + nearest) * cable.spacing < cable.end {
+  while joints.size < 12 and (at + nearest) * spacing < cable.end {
     loss = if seed % 2 == 1 { usual } else { 0.1 + 0.4 * rng.float() }
-    joints.push(Joint { at: at * cable.spacing, loss })
+    joints.push(Joint { at: at * spacing, loss })
     at += nearest + rng.below(farthest - nearest)
   }
 
@@ -39,7 +40,7 @@ fn random_row(seed: Int, cable: Cable, nearest: Int, farthest: Int) -> Cable {
 test "every splice in a row is found and measured, however the row is spaced or sampled" {
   set_time_limit(120s)
   (pulse, spacing) = each((30, 4), (100, 1), (100, 4), (300, 8), (1000, 8), (1000, 32))
-  cable = Cable { pulse, spacing, count: 1000, end: 800 * spacing }
+  cable = Cable { pulse, spacing: F64(spacing), count: 1000, end: 800 * spacing }
   nearest = 20 + 3 * cable.pulse_meters() / spacing
   expect random_row(each(0..40), cable, nearest, nearest + each(10, 120)).mistakes() == []
 }

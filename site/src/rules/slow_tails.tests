@@ -1,8 +1,8 @@
 // Bright breaks whose tails fall no faster than wet cable, and wet cable that isn't such a tail.
 import random
+import ../test_helpers/cables { Cable, long_haul_cable, with_noise }
 import ../test_helpers/chance { between }
 import ../test_helpers/findings { headline, is_searched, is_total, listed }
-import ../test_helpers/long_shots { long_shot, with_noise }
 import ../test_helpers/routes { long_haul_route }
 import ./stretch
 import ./survey { Survey }
@@ -12,10 +12,11 @@ import ./units
 // The tail begins at the level `start`, and falls by `rate` decibels a kilometer.
 fn bright_break(start: F64, rate: F64, pulse: Nanoseconds = 10_000, floor: F64 = -45.0) -> Trace {
   top = 1024.0 * F64(pulse) / 10_000.0
-  long_shot(
-    past => if past < top { -18.0 } else { max(floor, start - rate * (past - top) / 1000.0) },
-    pulse: pulse,
-  )
+  long_haul_cable(pulse: pulse).trace_ending_in(past => if past < top {
+    -18.0
+  } else {
+    max(floor, start - rate * (past - top) / 1000.0)
+  })
 }
 
 test "a bright break's slow tail is its blind stretch" {
@@ -45,7 +46,7 @@ test "the noise at the foot of a slow tail isn't the break" {
 
 test "wet cable that has an end of its own isn't a tail, even after a connector" {
   (loss, spike) = each((0.0, 0.0), (0.3, 13.0))
-  shot = long_shot(past => {
+  shot = long_haul_cable().trace_ending_in(past => {
     if past >= 6000.0 { return -55.0 }
     -31.0 - loss - 0.002 * past + (if past < 1024.0 { spike } else { 0.0 })
   })
@@ -59,7 +60,8 @@ test "wet cable that has an end of its own isn't a tail, even after a connector"
 
 test "dry fiber that fades after a connector isn't a tail" {
   set_time_limit(120s)
-  shot = long_shot(past => -31.3 - 0.0002 * past + (if past < 1024.0 { 13.0 } else { 0.0 }))
+  shot = long_haul_cable()
+    .trace_ending_in(past => -31.3 - 0.0002 * past + (if past < 1024.0 { 13.0 } else { 0.0 }))
   expect Survey(with_noise(shot, -36.0, each(0..100))).ending == :fades
 }
 
@@ -76,11 +78,9 @@ data Sinking {
   sudden: F64 = 0.0,
 }
 
-fn Sinking.spacing(self) -> F64 { min(16.0, F64(@pulse) / 250.0) }
+fn Sinking.cable(self) -> Cable { long_haul_cable(pulse: @pulse, at: @at) }
 
-fn Sinking.trace(self) -> Trace {
-  long_shot(past => -31.0 + @level_past(past), pulse: @pulse, spacing: @spacing(), at: @at)
-}
+fn Sinking.trace(self) -> Trace { @cable().trace_ending_in(past => -31.0 + @level_past(past)) }
 
 fn Sinking.level_past(self, meters: F64) -> F64 {
   top = 0.102 * F64(@pulse)
@@ -90,7 +90,7 @@ fn Sinking.level_past(self, meters: F64) -> F64 {
 
 // The light ends at the spike, and the total is the fiber's alone, so no line is on the tail.
 fn Sinking.expect_break(self, shot: Trace) {
-  (survey, meters) = (Survey(shot), F64(@at) * @spacing())
+  (survey, meters) = (Survey(shot), F64(@cable().end))
   expect listed(survey) == "launch at 0.0, end at {units.length(meters)}"
   expect is_searched(shot, long_haul_route(), units.length(meters))
     and is_total(survey, 0.0002 * meters)
@@ -160,7 +160,7 @@ test "a fall of under 5 dB in all only fades" {
 
 test "a connector isn't the end if fiber, a deep loss or another break shows after it" {
   (dry, loss, bright) = each((3000.0, 0.0, 0.0), (0.0, 6.0, 0.0), (0.0, -3.0, 13.0))
-  shot = long_shot(past => {
+  shot = long_haul_cable().trace_ending_in(past => {
     spike = if past < 1024.0 { 13.0 } else if 6000.0 <= past < 7024.0 { bright } else { 0.0 }
     wet = 0.0008 * max(0.0, past - dry) + (if past >= 6000.0 { loss } else { 0.0 })
     max(-50.0, -31.3 - 0.0002 * past - wet + spike)

@@ -1,7 +1,7 @@
+import ../test_helpers/cables { Cable, Dazzle, short_cable }
 import ../test_helpers/findings { headline }
 import ../test_helpers/routes { short_route }
 import ../test_helpers/simulated { connector, cut, shoot }
-import ../test_helpers/sketches { Dazzle, Sketch }
 import ../test_helpers/unit_words { unit_words }
 
 // Sixty lines, falling 0.01 dB in each.
@@ -61,8 +61,8 @@ test "a trace of rising loss is turned over" {
 }
 
 test "a trace that ends on a long top or tail isn't turned over" {
-  dazzles: List<Dazzle> = [Dazzle { at: 2000.0, top: each(40.0, 400.0), fall: each(0.5, 0.02) }]
-  shot = Sketch { pulse: 10, end: 2000.0, dazzles, noise: each(0.0, 0.02) }.trace()
+  dazzles: List<Dazzle> = [Dazzle { at: 2000, top: each(40.0, 400.0), fall: each(0.5, 0.02) }]
+  shot = Cable { ..short_cable, pulse: 10, end: 2000, dazzles, noise: each(0.0, 0.02) }.trace()
   expect not read(write(shot)).is_flipped
 }
 
@@ -96,7 +96,7 @@ test "any levels are read or refused" (levels: List<F64>, junk: Text) {
 
 // A fiber that ends at 1,200 m, with its distances in a unit of this many meters.
 fn written_in(heading: Str, size: F64) -> Text {
-  shot = Sketch { pulse: 30, end: 1200.0 }.trace()
+  shot = short_cable.trace()
   rows = List.filled_by(5000, i => "{(shot.meters_at(i) / size).to_fixed(6)},{shot.levels[i]}")
   "Pulse width: 30 ns\n{heading}\n{rows.join("\n")}"
 }

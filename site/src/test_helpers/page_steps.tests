@@ -2,19 +2,16 @@
 import test_tabs { BrowserTab, css, open_tab }
 import ../rules/trace { Trace }
 import ../rules/trace_text
+import ./cables { Cable, Joint }
 
-// A trace that's written by hand, and owes nothing to the simulator. It has a point every 2 m, a
-// 0.25 dB splice at 400 m, a 0.6 dB connector at 800 m, and a break at 1,200 m.
-pub fn hand_made_trace() -> Text {
-  rows = List.filled_by(800, i => "{2 * i},{level_at(2 * i).to_fixed(3)}")
+// A trace as an instrument might export it, in other words than the page's own. It has a 0.25 dB
+// splice at 400 m, a 0.6 dB connector at 800 m, and a break at 1,200 m.
+pub fn exported_trace() -> Text {
+  joints: List<Joint> = [Joint { at: 400, loss: 0.25 }, Joint { at: 800, loss: 0.6, spike: 5.0 }]
+  cable = Cable { spacing: 2, count: 800, start: -10.0, end: 1200, joints }
+  shot = cable.trace_ending_in(past => -40.0 + (1200.0 + past).powi(2) % 7.0 / 2.0)
+  rows = List.filled_by(cable.count, i => "{2 * i},{shot.levels[i].to_fixed(3)}")
   "Pulse width 100 ns\nDistance (m),Level (dB)\n" + rows.join("\n")
-}
-
-fn level_at(meters: Int) -> F64 {
-  if meters >= 1200 { return -40.0 + F64(meters * meters % 7) / 2.0 }
-  losses = (if meters >= 400 { 0.25 } else { 0.0 }) + (if meters >= 800 { 0.6 } else { 0.0 })
-  spike = if 800 <= meters < 810 { 5.0 } else { 0.0 }
-  -10.0 - 0.0002 * F64(meters) - losses + spike
 }
 
 pub fn fill_in(tab: BrowserTab, text: Str) {
@@ -22,7 +19,7 @@ pub fn fill_in(tab: BrowserTab, text: Str) {
   tab.paste("Distances and levels", text)
 }
 
-pub fn paste_trace(tab: BrowserTab, text: Str = hand_made_trace()) {
+pub fn paste_trace(tab: BrowserTab, text: Str = exported_trace()) {
   tab.click("Paste a trace")
   fill_in(tab, text)
   tab.click("Read the trace")

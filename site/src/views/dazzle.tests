@@ -1,14 +1,14 @@
 import test_tabs { css, open_tab }
 import ../rules/route_text
 import ../rules/trace_text
+import ../test_helpers/cables { Cable, Dazzle, Joint, short_cable }
 import ../test_helpers/page_steps { headline, paste_trace }
 import ../test_helpers/routes { short_route }
-import ../test_helpers/sketches { Dazzle, Sketch }
 
 test "the page lists each dazzle once, and sends the crew to the break" with test_tabs {
   set_time_limit(120s)
-  dazzles: List<Dazzle> = [Dazzle { at: 800.0, top: 20.0 }, Dazzle { at: 1200.0, top: 40.0 }]
-  shot = Sketch { pulse: 10, end: 1200.0, losses: [(800.0, 0.5)], dazzles }.trace()
+  dazzles: List<Dazzle> = [Dazzle { at: 800, top: 20.0 }, Dazzle { at: 1200, top: 40.0 }]
+  shot = Cable { ..short_cable, pulse: 10, joints: [Joint { at: 800, loss: 0.5 }], dazzles }.trace()
   tab = open_tab("/")
   paste_trace(tab, text: trace_text.write(shot))
   tab.click("Add the poles")

@@ -1,7 +1,7 @@
 import test_tabs { BrowserTab, css, open_tab }
 import ../rules/trace_text
+import ../test_helpers/cables { Cable, short_cable }
 import ../test_helpers/page_steps { headline, paste_poles, paste_trace, share }
-import ../test_helpers/sketches { Sketch }
 
 with test_tabs
 
@@ -10,7 +10,7 @@ const advice = "Some light still reaches the far end, so this may be a splitter,
 // The trace falls at 1,200 m, and has a spike at the cable's end.
 fn open_splitter() -> BrowserTab {
   tab = open_tab("/")
-  shot = Sketch { pulse: 30, end: 1200.0, spikes: [(2050.0, -24.0)] }.trace()
+  shot = Cable { ..short_cable, spikes: [(2050.0, -24.0)] }.trace()
   paste_trace(tab, text: trace_text.write(shot))
   paste_poles(tab)
   tab

@@ -2,7 +2,7 @@
 import test_tabs { BrowserTab, css, open_tab }
 import ../rules/trace { Trace }
 import ../rules/trace_text
-import ../test_helpers/long_shots { long_shot }
+import ../test_helpers/cables { long_haul_cable }
 import ../test_helpers/page_steps { headline, measure_stretch, paste_poles, paste_trace }
 
 with test_tabs
@@ -24,7 +24,7 @@ fn expect_only_the_break(tab: BrowserTab) {
 }
 
 test "a bright break is shown, and no stretch is measured along its slow tail" {
-  tab = open_long_haul(long_shot(past => if past < 1024.0 {
+  tab = open_long_haul(long_haul_cable().trace_ending_in(past => if past < 1024.0 {
     -18.0
   } else {
     max(-45.0, -28.0 - 0.002 * (past - 1024.0))
@@ -38,7 +38,8 @@ test "a bright break is shown, and no stretch is measured along its slow tail" {
 }
 
 test "a break with no spike is searched around the start of its fall" {
-  tab = open_long_haul(long_shot(past => if past < 800.0 { -31.0 - 0.0025 * past } else { -37.0 }))
+  tab = open_long_haul(long_haul_cable()
+    .trace_ending_in(past => if past < 800.0 { -31.0 - 0.0025 * past } else { -37.0 }))
   expect_only_the_break(tab)
   expect tab.screen().contains("Search from 4,314 m past D to 5,686 m past D.")
 }

@@ -3,7 +3,7 @@ import ../test_helpers/page_steps { add_pole, headline, paste_trace, pole_column
 
 with test_tabs
 
-// The hand-made trace breaks at 1,200 m. The poles are added out of order on purpose.
+// The exported trace breaks at 1,200 m. The poles are added out of order on purpose.
 fn open_own_job() -> BrowserTab {
   tab = open_tab("/")
   paste_trace(tab)

@@ -1,7 +1,7 @@
 import test_tabs { css, open_tab }
 import ../rules/trace_text
+import ../test_helpers/cables { short_cable }
 import ../test_helpers/page_steps { headline, paste_trace }
-import ../test_helpers/sketches { Sketch }
 
 with test_tabs
 
@@ -107,7 +107,7 @@ test "pasted poles are kept just when the page doesn't warn that they won't be" 
 test "poles in yards aren't read as meters, and nor are their coils" {
   set_time_limit(120s)
   tab = open_tab("/")
-  paste_trace(tab, text: trace_text.write(Sketch { pulse: 30, end: 1200.0 }.trace()))
+  paste_trace(tab, text: trace_text.write(short_cable.trace()))
   tab.click("Paste poles")
   tab.paste(
     "A row for each pole",

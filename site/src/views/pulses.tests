@@ -1,7 +1,7 @@
 import test_tabs { BrowserTab, css, open_tab }
 import ../rules/trace_text
+import ../test_helpers/cables { Cable, short_cable }
 import ../test_helpers/page_steps { fill_in, headline, paste_poles, paste_trace, share }
-import ../test_helpers/sketches { Sketch }
 
 with test_tabs
 
@@ -9,7 +9,7 @@ const warning = "The pulse width is a guess, so this may be wrong. Enter it if y
 
 // It falls at 1,200 m, and its one spike is 29 ns wide. It has no line about the pulse.
 fn bare_trace() -> Text {
-  shot = Sketch { pulse: 30, end: 1200.0, spikes: [(600.0, -8.0)] }.trace()
+  shot = Cable { ..short_cable, spikes: [(600.0, -8.0)] }.trace()
   trace_text.write(shot).cut('\n').1 else ""
 }
 
@@ -81,7 +81,7 @@ test "there's no warning if the width is in the header or the dialog, or on a sa
 
 test "a trace that was kept before guesses were recorded opens, and its width is known" {
   set_time_limit(120s)
-  levels = Sketch { pulse: 30, end: 1200.0 }.trace().levels.map(level => "{level}").join(",")
+  levels = short_cable.trace().levels.map(level => "{level}").join(",")
   tab = open_tab("/")
   old_trace = `{"start":0,"spacing":0.5,"pulse":29,"levels":[` + levels + "]}"
   tab.store(:local, "trace", `{"name":"north.csv","trace":` + old_trace + "}")

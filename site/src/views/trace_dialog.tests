@@ -1,5 +1,5 @@
 import test_tabs { css, open_tab }
-import ../test_helpers/page_steps { fill_in, hand_made_trace, headline, paste_trace }
+import ../test_helpers/page_steps { exported_trace, fill_in, headline, paste_trace }
 
 with test_tabs
 
@@ -23,7 +23,7 @@ test "the preview follows the text and the settings" {
   expect tab.texts(css(".outcome")) == ["Line 2 should be a distance and a level, but is “1,what”."]
   expect tab.is_disabled("Read the trace")
 
-  fill_in(tab, hand_made_trace())
+  fill_in(tab, exported_trace())
   expect tab.texts(css(".outcome"))
     == ["800 points in meters, out to 1,598 m. The pulse is 100 ns."]
   tab.type("Distances are in", "feet")
@@ -41,7 +41,7 @@ test "canceling changes nothing, and leaves nothing for next time" {
   set_time_limit(120s)
   tab = open_tab("/")
   tab.click("Paste a trace")
-  fill_in(tab, hand_made_trace())
+  fill_in(tab, exported_trace())
   tab.type("Pulse width in ns", "30")
   tab.click("Cancel")
   expect headline(tab) == "Break 34 m past Pole 60" and not tab.is_visible("Your trace")
@@ -51,11 +51,11 @@ test "canceling changes nothing, and leaves nothing for next time" {
 
 test "a trace can be pasted or dropped anywhere on the page" {
   tab = open_tab("/")
-  tab.paste(css(".chart"), hand_made_trace())
+  tab.paste(css(".chart"), exported_trace())
   expect tab.is_enabled("Read the trace")
   tab.click("Cancel")
 
-  tab.add_file("north.csv", "text/csv", hand_made_trace().bytes)
+  tab.add_file("north.csv", "text/csv", exported_trace().bytes)
   tab.drop_files(css(".summary"), ["north.csv"])
   tab.click("Read the trace")
   expect tab.texts(css(".story p")) == ["north.csv, with 800 points."]
@@ -67,7 +67,7 @@ test "an instrument's binary file is turned away with advice" {
   tab.add_file("north.sor", "application/octet-stream", [0x4d, 0xff, 0xfe, 0])
   tab.drop_files(css(".summary"), ["north.sor"])
   expect tab.has_text(css(".outcome"), "Export it from your instrument's software as CSV")
-  fill_in(tab, hand_made_trace())
+  fill_in(tab, exported_trace())
   expect tab.is_enabled("Read the trace")
 }
 
@@ -129,7 +129,7 @@ test "a trace with no fiber in it, or a pulse longer than itself, gets advice" {
 
 test "a trace that Windows wrote, with a µ in its header, is a text file" {
   tab = open_tab("/")
-  rows = hand_made_trace().cut('\n').1 else ""
+  rows = exported_trace().cut('\n').1 else ""
   tab.add_file("north.csv", "text/csv", concat(["Pulse width: 0.1 ", [u8(0xb5)], "s\n{rows}"]))
   tab.drop_files(css(".summary"), ["north.csv"])
   expect tab.texts(css(".outcome"))
