@@ -1,8 +1,9 @@
-// What a person does on the page, and reads from it.
+// What a person does on the page.
 import test_tabs { BrowserTab, css, open_tab }
 import ../rules/trace { Trace }
 import ../rules/trace_text
 import ./cables { Cable, Joint }
+import ./page_readings { PoleColumn, pole_column }
 
 // A trace as an instrument might export it, in other words than the page's own. It has a 0.25 dB
 // splice at 400 m, a 0.6 dB connector at 800 m, and a break at 1,200 m.
@@ -25,14 +26,26 @@ pub fn paste_trace(tab: BrowserTab, text: Str = exported_trace()) {
   tab.click("Read the trace")
 }
 
-// Unless others are given, these are the poles of `short_route`.
-pub fn paste_poles(
-  tab: BrowserTab,
-  text: Str = "Pole,Distance (m),Coil (m)\nA,0,0\nB,500,50\nC,1000,0\nD,1500,0\nE,2000,0",
-) {
+// These have the poles of `short_route`, `long_route` and `long_haul_route`.
+pub const short_table = "Pole,Distance (m),Coil (m)\nA,0,0\nB,500,50\nC,1000,0\nD,1500,0\nE,2000,0"
+
+pub const long_table =
+  "Pole,Distance (m),Coil (m)\nA,0,0\nB,5000,200\nC,10000,0\nD,15000,0\nE,20000,0"
+
+pub const long_haul_table =
+  "Pole,Distance (m),Coil (m)\nA,0,0\nB,25000,0\nC,50000,0\nD,75000,0\nE,100000,0"
+
+pub fn paste_poles(tab: BrowserTab, text: Str = short_table) {
   tab.click("Paste poles")
   tab.paste("A row for each pole", text)
   tab.click("Use these poles")
+}
+
+pub fn open_job(shot: Trace, poles: Str = long_table) -> BrowserTab {
+  tab = open_tab("/")
+  paste_trace(tab, text: trace_text.write(shot))
+  paste_poles(tab, text: poles)
+  tab
 }
 
 pub fn share(tab: BrowserTab, item: Str) {
@@ -40,7 +53,11 @@ pub fn share(tab: BrowserTab, item: Str) {
   tab.click(item)
 }
 
-pub fn headline(tab: BrowserTab) -> Text { tab.texts(css(".summary h2")).join("") }
+// Copies the note for the crew, and returns its lines.
+pub fn crew_note(tab: BrowserTab) -> List<Text> {
+  share(tab, "Copy a note for the crew")
+  (tab.copied() else panic("nothing was copied")).lines().map(line => copy line)
+}
 
 pub fn add_pole(tab: BrowserTab, name: Str, at: Str, coil: Str = "") {
   tab.type("New pole", name)
@@ -49,23 +66,9 @@ pub fn add_pole(tab: BrowserTab, name: Str, at: Str, coil: Str = "") {
   tab.click("Add")
 }
 
-pub fn pole_column(tab: BrowserTab, number: Int) -> List<Text> {
-  tab.texts(css(".pole-table tbody td:nth-child({number + 1})"))
-}
-
-pub const long_table =
-  "Pole,Distance (m),Coil (m)\nA,0,0\nB,5000,200\nC,10000,0\nD,15000,0\nE,20000,0"
-
-pub fn open_job(shot: Trace) -> BrowserTab {
-  tab = open_tab("/")
-  paste_trace(tab, text: trace_text.write(shot))
-  paste_poles(tab, text: long_table)
-  tab
-}
-
-pub fn type_cell(tab: BrowserTab, pole: Str, column: Int, typed: Str) {
-  row = ("ABCDE".bytes.find(pole[0]) else panic("no pole {pole}")) + 1
-  tab.double_click(css(".pole-table tr[aria-rowindex='{row + 1}'] td:nth-child({column + 1})"))
+pub fn type_cell(tab: BrowserTab, pole: Str, column: PoleColumn, typed: Str) {
+  row = (pole_column(tab, :pole).find(pole) else panic("no pole {pole}")) + 1
+  tab.double_click(css(".pole-table tr[aria-rowindex='{row + 1}'] td:nth-child({column.position})"))
   tab.type(css(".pole-table td input:not([type=checkbox])"), typed)
   tab.press("enter")
 }

@@ -1,22 +1,17 @@
-import test_tabs { BrowserTab, css, open_tab }
+import test_tabs { css, open_tab }
 import ../test_helpers/cables { Cable, Dip, Joint, Wet }
+import ../test_helpers/page_readings { event_column, heading, number_in }
 import ../test_helpers/page_steps { open_job }
 
 with test_tabs
 
-fn heading(tab: BrowserTab) -> List<Text> { tab.texts(css(".close-up h2 span:last-child")) }
-
-fn number_in(tab: BrowserTab, selector: Str, name: Str) -> F64 {
-  tab.attribute(css(selector), name)?.to_float() else panic("{selector} has no {name}")
-}
-
 test "the break is shown first, and the arrows stop at each end" {
   tab = open_tab("/")
-  expect heading(tab) == ["Break at 5,411 m"]
+  expect heading(tab) == "Break at 5,411 m"
   tab.click("Next event")
-  expect heading(tab) == ["Ghost at 7,340 m"] and tab.is_disabled("Next event")
+  expect heading(tab) == "Ghost at 7,340 m" and tab.is_disabled("Next event")
   for _ in 0..7 { tab.click("Previous event") }
-  expect heading(tab) == ["Launch at 0 m"] and tab.is_disabled("Previous event")
+  expect heading(tab) == "Launch at 0 m" and tab.is_disabled("Previous event")
 }
 
 test "a connector's lines stop at its blind stretch, and at its neighbors" {
@@ -30,13 +25,13 @@ test "a connector's lines stop at its blind stretch, and at its neighbors" {
   ]
 
   (left, width) = (
-    number_in(tab, ".picture .blind:nth-of-type(3)", "x"),
-    number_in(tab, ".picture .blind:nth-of-type(3)", "width"),
+    number_in(tab, css(".picture .blind:nth-of-type(3)"), "x"),
+    number_in(tab, css(".picture .blind:nth-of-type(3)"), "width"),
   )
-  expect number_in(tab, ".picture .fit > line:nth-child(1)", "x2") == left
-  expect number_in(tab, ".picture .fit > line:nth-child(2)", "x1").is_near(left + width, 0.11)
-  expect number_in(tab, ".picture .fit > line:nth-child(2)", "y1")
-    > number_in(tab, ".picture .fit > line:nth-child(1)", "y2")
+  expect number_in(tab, css(".picture .fit > line:nth-child(1)"), "x2") == left
+  expect number_in(tab, css(".picture .fit > line:nth-child(2)"), "x1").is_near(left + width, 0.11)
+  expect number_in(tab, css(".picture .fit > line:nth-child(2)"), "y1")
+    > number_in(tab, css(".picture .fit > line:nth-child(1)"), "y2")
 }
 
 test "a ghost is explained, and a real loss in a ghost's place isn't dismissed" {
@@ -57,17 +52,17 @@ test "the choice follows a group as a shorter pulse parts it, but not to another
   tab.click("Event 3, 2 events together")
   expect tab.texts(css(".figures strong")) == ["0.65 ± 0.01 dB"]
   tab.click("30 ns")
-  expect heading(tab) == ["Connector at 1,952 m"]
+  expect heading(tab) == "Connector at 1,952 m"
   tab.click("After the storm")
-  expect heading(tab) == ["Break at 5,411 m"]
+  expect heading(tab) == "Break at 5,411 m"
 }
 
 test "a lone dip is named for what it is, and can't be tied" {
   set_time_limit(120s)
   tab = open_job(Cable { dips: [Dip { from: 6000, length: 1 }] }.trace())
-  expect tab.texts(css(".events tbody td:nth-child(3)")) == ["not measured", "0.00 dB", "all"]
+  expect event_column(tab, :loss) == ["not measured", "0.00 dB", "all"]
   tab.click("Event 2, Dip")
-  expect heading(tab) == ["Dip at 6,000 m"] and tab.count(css(".tie-form")) == 0
+  expect heading(tab) == "Dip at 6,000 m" and tab.count(css(".tie-form")) == 0
   expect tab.has_text(css(".explanation"), "The trace sinks here and comes back")
 }
 

@@ -2,7 +2,8 @@ import test_tabs { css, open_tab }
 import ../rules/route_text
 import ../rules/trace_text
 import ../test_helpers/cables { Cable, Dazzle, Joint, short_cable }
-import ../test_helpers/page_steps { headline, paste_trace }
+import ../test_helpers/page_readings { event_column, headline, total }
+import ../test_helpers/page_steps { paste_trace }
 import ../test_helpers/routes { short_route }
 
 test "the page lists each dazzle once, and sends the crew to the break" with test_tabs {
@@ -19,7 +20,7 @@ test "the page lists each dazzle once, and sends the crew to the break" with tes
   // The tail is 5 dB under the fiber 80 m after the break, so nothing could hide beyond that.
   expect headline(tab) == "Break 150 m past C"
   expect tab.texts(css(".advice")) == ["Search from 147 m past C to 232 m past C."]
-  expect tab.texts(css(".events tbody td:nth-child(2)")) == ["0 m", "800 m", "1,200 m"]
-  expect tab.texts(css(".events tbody td:nth-child(3)")) == ["not measured", "0.50 dB", "all"]
-  expect tab.texts(css(".total")) == ["The lit fiber loses 0.92 dB in all"]
+  expect event_column(tab, :distance) == ["0 m", "800 m", "1,200 m"]
+  expect event_column(tab, :loss) == ["not measured", "0.50 dB", "all"]
+  expect total(tab) == "The lit fiber loses 0.92 dB in all"
 }

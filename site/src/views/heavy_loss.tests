@@ -1,7 +1,7 @@
-import test_tabs { BrowserTab, css, open_tab }
-import ../rules/trace_text
+import test_tabs { BrowserTab, css }
 import ../test_helpers/cables { Cable, short_cable }
-import ../test_helpers/page_steps { headline, paste_poles, paste_trace, share }
+import ../test_helpers/page_readings { event_column, headline, total }
+import ../test_helpers/page_steps { add_pole, crew_note, open_job, share, short_table }
 
 with test_tabs
 
@@ -9,11 +9,7 @@ const advice = "Some light still reaches the far end, so this may be a splitter,
 
 // The trace falls at 1,200 m, and has a spike at the cable's end.
 fn open_splitter() -> BrowserTab {
-  tab = open_tab("/")
-  shot = Cable { ..short_cable, spikes: [(2050.0, -24.0)] }.trace()
-  paste_trace(tab, text: trace_text.write(shot))
-  paste_poles(tab)
-  tab
+  open_job(Cable { ..short_cable, spikes: [(2050.0, -24.0)] }.trace(), poles: short_table)
 }
 
 test "a heavy loss has its working, its events and their explanations" {
@@ -21,9 +17,8 @@ test "a heavy loss has its working, its events and their explanations" {
   tab = open_splitter()
   expect headline(tab) == "Heavy loss 150 m past C" and tab.texts(css(".advice")) == [advice]
   expect tab.texts(css(".working dd")) == ["1,200 m", "− 0 m", "− 50 m", "= 1,150 m"]
-  expect tab.texts(css(".events tbody td:nth-child(3)"))
-    == ["not measured", "too deep to measure", "none"]
-  expect tab.texts(css(".total")) == ["The lit fiber loses 0.42 dB before the heavy loss"]
+  expect event_column(tab, :loss) == ["not measured", "too deep to measure", "none"]
+  expect total(tab) == "The lit fiber loses 0.42 dB before the heavy loss"
 
   expect tab.has_text(css(".close-up h2"), "Heavy loss at 1,200 m")
   expect tab.has_text(
@@ -51,7 +46,7 @@ test "a heavy loss is drawn where a break would be, and nothing calls it one" {
   expect tab.count(css(".search")) == 1
 
   // With one more pole, the spike is no longer at the cable's end.
-  page_steps.add_pole(tab, "F", "2100")
+  add_pole(tab, "F", "2100")
   expect drawn(tab) == (["launch", "break", "stray"], [2, 1, 0, 0])
   expect tab.texts(css(".job")).join("").lower_ascii().contains("break")
   expect tab.attribute(css(".chart .break-mark"), "transform") == place
@@ -61,8 +56,7 @@ test "a heavy loss is drawn where a break would be, and nothing calls it one" {
 test "the crew's note and the events' sheet agree that it's a heavy loss" {
   set_time_limit(120s)
   tab = open_splitter()
-  share(tab, "Copy a note for the crew")
-  expect tab.copied()?.lines()
+  expect crew_note(tab)
     == ["Heavy loss 150 m past C.", advice, "That's 1,200 m of fiber, and 1,150 m along the route."]
 
   share(tab, "Download the events")

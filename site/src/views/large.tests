@@ -2,7 +2,8 @@ import test_tabs { css, open_tab }
 import ../rules/simulator { Fiber, Shot }
 import ../rules/trace { Trace }
 import ../rules/trace_text
-import ../test_helpers/page_steps { headline, measure_stretch }
+import ../test_helpers/page_readings { event_column, headline }
+import ../test_helpers/page_steps { measure_stretch }
 import ../test_helpers/simulated { connector, cut, splice }
 
 test "the largest trace is read, kept and zoomed" with test_tabs {
@@ -28,8 +29,7 @@ test "the largest trace is read, kept and zoomed" with test_tabs {
   tab.reload()
   tab.click("Zoom in")
   expect headline(tab) == "The fiber ends at 45,000 m"
-  expect tab.texts(css(".events tbody td:nth-child(3)"))
-    == ["not measured", "0.20 dB", "0.50 dB", "all"]
+  expect event_column(tab, :loss) == ["not measured", "0.20 dB", "0.50 dB", "all"]
 }
 
 test "a stretch of nearly all the largest trace is measured" with test_tabs {

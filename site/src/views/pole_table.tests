@@ -1,5 +1,6 @@
 import test_tabs { BrowserTab, css, open_tab }
-import ../test_helpers/page_steps { add_pole, headline, paste_trace, pole_column }
+import ../test_helpers/page_readings { headline, pole_column }
+import ../test_helpers/page_steps { add_pole, paste_trace, type_cell }
 
 with test_tabs
 
@@ -13,28 +14,22 @@ fn open_own_job() -> BrowserTab {
   tab
 }
 
-fn change_cell(tab: BrowserTab, showing: Str, typed: Str) {
-  tab.double_click(css(".pole-table td", text: showing))
-  tab.type(css(".pole-table td input:not([type=checkbox])"), typed)
-  tab.press("enter")
-}
-
 test "poles turn the break into a place, and are there after a reload" {
   set_time_limit(120s)
   tab = open_own_job()
   tab.reload()
   expect headline(tab) == "Break 120 m past Bridge"
-  expect pole_column(tab, 1) == ["Hut", "Bridge", "Mill"]
-  expect pole_column(tab, 4) == ["0 m", "1,050 m", "1,580 m"]
+  expect pole_column(tab, :pole) == ["Hut", "Bridge", "Mill"]
+  expect pole_column(tab, :fiber) == ["0 m", "1,050 m", "1,580 m"]
   expect tab.texts(css(".totals strong")) == ["1,500 m", "80 m"]
 }
 
 test "a longer coil brings the break nearer, and leaves the route as long" {
   set_time_limit(120s)
   tab = open_own_job()
-  change_cell(tab, "50 m", "150")
+  type_cell(tab, "Hut", :coil, "150")
   expect headline(tab) == "Break 20 m past Bridge"
-  change_cell(tab, "30 m", "90")
+  type_cell(tab, "Bridge", :coil, "90")
   expect headline(tab) == "Break in the coil at Bridge"
   expect tab.texts(css(".totals strong")) == ["1,500 m", "240 m"]
   expect tab.texts(css(".result strong")) == [headline(tab)]
@@ -53,15 +48,15 @@ test "slack brings the break nearer too" {
 test "a negative coil is refused" {
   set_time_limit(120s)
   tab = open_own_job()
-  change_cell(tab, "30 m", "-30")
+  type_cell(tab, "Bridge", :coil, "-30")
   expect headline(tab) == "Break 120 m past Bridge"
 }
 
 test "a pole that's moved takes its place in order" {
   set_time_limit(120s)
   tab = open_own_job()
-  change_cell(tab, "1,000 m", "1600")
-  expect pole_column(tab, 1) == ["Hut", "Mill", "Bridge"]
+  type_cell(tab, "Bridge", :route, "1600")
+  expect pole_column(tab, :pole) == ["Hut", "Mill", "Bridge"]
   expect headline(tab) == "Break 1,150 m past Hut"
 }
 
@@ -70,9 +65,9 @@ test "ticked poles are removed, and the ticks go with them" {
   tab = open_own_job()
   tab.click(test_tabs.in_row("Bridge", css("input[type=checkbox]")))
   tab.click("Remove 1 pole")
-  expect pole_column(tab, 1) == ["Hut", "Mill"] and not tab.is_visible("Remove 1 pole")
+  expect pole_column(tab, :pole) == ["Hut", "Mill"] and not tab.is_visible("Remove 1 pole")
   tab.click("Undo")
-  expect pole_column(tab, 1) == ["Hut", "Bridge", "Mill"]
+  expect pole_column(tab, :pole) == ["Hut", "Bridge", "Mill"]
 }
 
 test "a pole needs a name and a distance" {
@@ -91,7 +86,7 @@ test "a sample's changes don't reach the person's own route, by Undo or otherwis
   expect tab.is_disabled("Undo")
   add_pole(tab, "Oak", "4850")
   tab.click("Your trace")
-  expect pole_column(tab, 1) == ["Hut", "Bridge", "Mill"] and tab.is_disabled("Undo")
+  expect pole_column(tab, :pole) == ["Hut", "Bridge", "Mill"] and tab.is_disabled("Undo")
   tab.click("After the storm")
   expect headline(tab) == "Break 34 m past Pole 60"
 }
@@ -103,7 +98,7 @@ test "two tabs build one route, and neither undoes the other's work" {
   add_pole(other, "Oak", "1100")
   expect headline(tab) == "Break 20 m past Oak" and tab.is_disabled("Undo")
   add_pole(tab, "Elm", "1110")
-  expect pole_column(other, 1) == ["Hut", "Bridge", "Oak", "Elm", "Mill"]
+  expect pole_column(other, :pole) == ["Hut", "Bridge", "Oak", "Elm", "Mill"]
 }
 
 test "a press on a row at the edge of the window doesn't move the row" {
@@ -127,7 +122,7 @@ test "a press on a row doesn't move it while another cell is being edited, and k
   tab.point_at(target, 5.0, 5.0)
   before = tab.bounding_box(target)
   tab.pointer_down()
-  expect tab.bounding_box(target) == before and pole_column(tab, 1)[0] == "Hut"
+  expect tab.bounding_box(target) == before and pole_column(tab, :pole)[0] == "Hut"
 }
 
 test "an empty table says what to do, and takes a click" {

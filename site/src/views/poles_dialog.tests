@@ -1,7 +1,8 @@
 import test_tabs { css, open_tab }
 import ../rules/trace_text
 import ../test_helpers/cables { short_cable }
-import ../test_helpers/page_steps { headline, paste_trace }
+import ../test_helpers/page_readings { event_column, headline }
+import ../test_helpers/page_steps { paste_trace }
 
 with test_tabs
 
@@ -9,7 +10,7 @@ test "pasted poles are summed up first, and then place the break" {
   set_time_limit(120s)
   tab = open_tab("/")
   paste_trace(tab)
-  expect tab.texts(css(".events tbody td:nth-child(5)")).all(place => place == "no poles yet")
+  expect event_column(tab, :place).all(place => place == "no poles yet")
   tab.click("Add the poles")
   tab.paste("A row for each pole", "Pole\tSpan\tCoil\nHut\t0\t50\nBridge\t1000\t30\nMill\t500\t\n")
   expect tab.texts(css(".outcome")) == ["3 poles along 1,500 m, with 80 m in coils."]

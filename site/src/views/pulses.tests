@@ -1,7 +1,8 @@
 import test_tabs { BrowserTab, css, open_tab }
 import ../rules/trace_text
 import ../test_helpers/cables { Cable, short_cable }
-import ../test_helpers/page_steps { fill_in, headline, paste_poles, paste_trace, share }
+import ../test_helpers/page_readings { headline }
+import ../test_helpers/page_steps { add_pole, crew_note, fill_in, paste_poles, paste_trace, share }
 
 with test_tabs
 
@@ -22,8 +23,7 @@ fn open_guessed() -> BrowserTab {
 
 // Whether the verdict has the warning, and whether the crew's note does.
 fn warnings(tab: BrowserTab) -> (Bool, Bool) {
-  share(tab, "Copy a note for the crew")
-  (tab.has_text(css(".summary"), warning), (tab.copied() else "").lines().has(warning))
+  (tab.has_text(css(".summary"), warning), crew_note(tab).has(warning))
 }
 
 fn downloaded(tab: BrowserTab, item: Str = "Download the trace") -> Text {
@@ -105,7 +105,7 @@ test "wherever any verdict is shown or taken away, so is the warning of a guess"
     ("1200", "The fiber is whole"),
     ("2000", "Break at P1200"),
   ] {
-    page_steps.add_pole(tab, "P{at}", at)
+    add_pole(tab, "P{at}", at)
     expect headline(tab) == verdict
     expect times_shown(tab, warning) == times_shown(tab, verdict)
     expect warnings(tab) == (true, true)

@@ -1,20 +1,12 @@
-import test_tabs { BrowserTab, css, open_tab }
+import test_tabs { css, open_tab }
+import ../test_helpers/page_readings { x_of_mark, x_of_pole }
 
 with test_tabs
-
-fn x_of_name(tab: BrowserTab, name: Str) -> F64 {
-  tab.attribute(css(".chart .poles text", text: name), "x")?.to_float() else panic("no {name}")
-}
-
-fn x_of_break(tab: BrowserTab) -> F64 {
-  transform = tab.attribute(css(".chart .break-mark"), "transform") else panic("no break")
-  transform.replace("translate(", "").cut(' ').0.to_float() else panic("it's a number")
-}
 
 test "a break in a coil is drawn on that coil's pole" {
   tab = open_tab("/")
   tab.click("The chewed coil")
-  expect x_of_break(tab) == x_of_name(tab, "Pole 46")
+  expect x_of_mark(tab, ".chart .break-mark") == x_of_pole(tab, ".chart", "Pole 46")
   expect tab.count(css(".funnel")) == 9 and tab.count(css(".chart .coil")) == 9
 }
 

@@ -1,10 +1,9 @@
 import test_tabs { BrowserTab, css, open_tab }
+import ../test_helpers/page_readings { heading }
 
 with test_tabs
 
 fn axis(tab: BrowserTab) -> List<Text> { tab.texts(css(".chart .distance")) }
-
-fn heading(tab: BrowserTab) -> Text { tab.texts(css(".close-up h2 span:last-child")).join("") }
 
 // Moves the pointer to a distance on the storm's whole trace, which is 7,999 m long.
 fn point_at_meters(tab: BrowserTab, meters: F64) {

@@ -1,12 +1,12 @@
 import test_tabs { open_tab }
-import ../test_helpers/page_steps { headline, share }
+import ../test_helpers/page_readings { headline }
+import ../test_helpers/page_steps { crew_note, paste_trace, share }
 
 with test_tabs
 
 test "the crew's note has the break, and the bad splice that's on the way" {
   tab = open_tab("/")
-  share(tab, "Copy a note for the crew")
-  expect tab.copied()?.lines() == [
+  expect crew_note(tab) == [
     "Break 34 m past Pole 60.",
     "Search from 17 m past Pole 60 to 52 m past Pole 60.",
     "That's 5,411 m of fiber, and 4,871 m along the route.",
@@ -31,7 +31,7 @@ test "a downloaded trace and its poles come back as the same job" {
   share(tab, "Download the poles")
   files = tab.downloads()
 
-  page_steps.paste_trace(tab, text: files[0].text())
+  paste_trace(tab, text: files[0].text())
   tab.click("Paste poles")
   tab.paste("A row for each pole", files[1].text())
   tab.click("Use these poles")

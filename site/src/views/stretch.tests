@@ -1,20 +1,14 @@
 import test_tabs { BrowserTab, css, open_tab }
 import ../rules/trace_text
 import ../test_helpers/cables { Cable, Wet }
+import ../test_helpers/page_readings { close_up, heading, headline, number_in }
 import ../test_helpers/page_steps {
-  headline, measure_stretch, open_job, paste_trace, share, type_cell,
+  measure_stretch, open_job, paste_poles, paste_trace, share, type_cell,
 }
 
 with test_tabs
 
 const wet = Cable { wet: [Wet { from: 8000, to: 12_000 }] }
-
-// The heading, and each sentence under it.
-fn close_up(tab: BrowserTab) -> List<Text> {
-  tab.texts(css(".close-up h2 span:last-child, .close-up .explanation"))
-}
-
-fn heading(tab: BrowserTab) -> Text { close_up(tab)[0] }
 
 // The stretch's lines on the trace and in the close-up, and any others that are drawn.
 fn line_count(tab: BrowserTab) -> (Int, Int, Int) {
@@ -69,7 +63,7 @@ test "the places follow a tie, and the figures stay" {
   measure_stretch(tab, "4000", "6000")
   figures = "It loses 0.40 dB, at 0.200 dB/km."
   expect close_up(tab)[1..] == [figures, "From 4,000 m past A to 800 m past B."]
-  type_cell(tab, "B", 5, "5202")
+  type_cell(tab, "B", :tie, "5202")
   expect close_up(tab)[1..] == [figures, "From 3,922 m past A to 698 m past B."]
 }
 
@@ -182,16 +176,12 @@ test "a stretch changes no event and no verdict, and isn't kept or shared" {
   set_time_limit(120s)
   tab = open_tab("/")
   paste_trace(tab)
-  page_steps.paste_poles(tab)
+  paste_poles(tab)
   before = findings(tab)
   for (from, to, start) in [("450", "750", "It loses"), ("300", "900", "It runs into")] {
     measure_stretch(tab, from, to)
     expect findings(tab) == before and close_up(tab)[1].starts_with(start)
   }
-}
-
-fn number_in(tab: BrowserTab, target: Str, name: Str) -> F64 {
-  tab.attribute(target, name)?.to_float() else panic("{target} has no {name}")
 }
 
 // Where the drawing's axis has this label.

@@ -1,7 +1,8 @@
 import test_tabs { css, open_tab }
 import ../rules/trace { Trace }
 import ../rules/trace_text
-import ../test_helpers/page_steps { headline, paste_trace }
+import ../test_helpers/page_readings { event_column, headline }
+import ../test_helpers/page_steps { paste_trace }
 import ../test_helpers/receivers { Receiver, broken_line }
 
 with test_tabs
@@ -16,7 +17,7 @@ test "the page finds a break in noise that's even in power" {
   tab = open_tab("/")
   paste_trace(tab, text: trace_text.write(broken_at_1536()))
   expect headline(tab) == "The fiber ends at 1,536 m"
-  expect tab.texts(css(".events tbody td:nth-child(3)")) == ["not measured", "0.20 dB", "all"]
+  expect event_column(tab, :loss) == ["not measured", "0.20 dB", "all"]
 }
 
 test "a trace that stops 5 m after a break only vouches for the fiber before it" {

@@ -2,45 +2,31 @@ import test_tabs { BrowserTab, css, open_tab }
 import ../rules/trace { Trace }
 import ../rules/trace_text
 import ../test_helpers/cables { Cable, splices }
+import ../test_helpers/page_readings {
+  event_column, headline, pole_column, verdict, working, x_of_mark, x_of_pole,
+}
 import ../test_helpers/page_steps {
-  headline, long_table, open_job, paste_poles, paste_trace, pole_column, share, type_cell,
+  crew_note, long_table, open_job, paste_poles, paste_trace, share, type_cell,
 }
 
 with test_tabs
-
-// The numbers of the pole table's columns.
-const route_column = 2
-const coil_column = 3
-const fiber_column = 4
-const tie_column = 5
-const slack_column = 6
 
 fn spliced() -> Trace {
   Cable { end: 11_455, joints: splices([5202, 10_455]) }.trace()
 }
 
-fn working(tab: BrowserTab) -> Text { tab.texts(css(".working dd")).join(" ") }
-
-// The headline, and each sentence under it.
-fn verdict(tab: BrowserTab) -> List<Text> { tab.texts(css(".summary [role=status] > *")) }
-
-fn note(tab: BrowserTab) -> List<Text> {
-  share(tab, "Copy a note for the crew")
-  (tab.copied() else panic("nothing was copied")).lines().map(line => copy line)
-}
-
 test "a tie on the launch lead can imply a negative slack, and the working then has a plus" {
   set_time_limit(120s)
   tab = open_job(Cable { end: 1495 }.trace())
-  type_cell(tab, "A", coil_column, "500")
+  type_cell(tab, "A", :coil, "500")
   expect headline(tab) == "Break 995 m past A"
-  type_cell(tab, "A", tie_column, "495")
-  expect pole_column(tab, slack_column) == ["−1.00%", "", "", "", ""]
+  type_cell(tab, "A", :tie, "495")
+  expect pole_column(tab, :slack) == ["−1.00%", "", "", "", ""]
   expect headline(tab) == "Break 1,000 m past A"
   expect working(tab) == "1,495 m + 5 m − 500 m = 1,000 m"
 
-  type_cell(tab, "A", tie_column, "")
-  expect pole_column(tab, tie_column) == ["", "", "", "", ""]
+  type_cell(tab, "A", :tie, "")
+  expect pole_column(tab, :tie) == ["", "", "", "", ""]
   expect headline(tab) == "Break 995 m past A"
 }
 
@@ -49,37 +35,37 @@ const misfit = "The tie at B doesn't fit the route, so it isn't used."
 test "with no working, the ties in use aren't named, but one that doesn't fit still is" {
   set_time_limit(120s)
   tab = open_job(Cable { end: 25_000 }.trace())
-  type_cell(tab, "B", tie_column, "5700")
-  type_cell(tab, "C", tie_column, "10455")
+  type_cell(tab, "B", :tie, "5700")
+  type_cell(tab, "C", :tie, "10455")
   expect headline(tab) == "The trace ends before the fiber does"
-  expect verdict(tab)[2..] == [misfit] and note(tab)[2..] == [misfit]
+  expect verdict(tab)[2..] == [misfit] and crew_note(tab)[2..] == [misfit]
 }
 
 test "a tie that doesn't fit is marked, and is judged afresh after every change" {
   set_time_limit(120s)
   tab = open_job(spliced())
-  type_cell(tab, "B", tie_column, "5700")
-  type_cell(tab, "C", tie_column, "10455")
-  expect pole_column(tab, tie_column) == ["", "5,700 m", "10,455 m", "", ""]
-  expect pole_column(tab, slack_column) == ["", "not used 11.76%", "2.50%", "", ""]
+  type_cell(tab, "B", :tie, "5700")
+  type_cell(tab, "C", :tie, "10455")
+  expect pole_column(tab, :tie) == ["", "5,700 m", "10,455 m", "", ""]
+  expect pole_column(tab, :slack) == ["", "not used 11.76%", "2.50%", "", ""]
   expect headline(tab) == "Break 1,000 m past C"
   expect verdict(tab)[2..] == ["Tied at C.", misfit]
-  expect note(tab)[2..]
+  expect crew_note(tab)[2..]
     == [misfit, "That's 11,455 m of fiber, and 11,000 m along the route.", "Tied at C."]
 
-  type_cell(tab, "B", route_column, "5500")
-  expect verdict(tab)[2..] == ["Tied at C."] and not note(tab).has(misfit)
-  expect pole_column(tab, slack_column) == ["", "1.79%", "3.37%", "", ""]
+  type_cell(tab, "B", :route, "5500")
+  expect verdict(tab)[2..] == ["Tied at C."] and not crew_note(tab).has(misfit)
+  expect pole_column(tab, :slack) == ["", "1.79%", "3.37%", "", ""]
 
-  type_cell(tab, "B", route_column, "5000")
+  type_cell(tab, "B", :route, "5000")
   for (tie, shown) in [
     ("5610", "10.00%"),
     ("4590", "−10.00%"),
     ("5610.1", "not used 10.00%"),
     ("4589.9", "not used −10.00%"),
   ] {
-    type_cell(tab, "B", tie_column, tie)
-    expect pole_column(tab, slack_column)[1] == shown
+    type_cell(tab, "B", :tie, tie)
+    expect pole_column(tab, :slack)[1] == shown
   }
 }
 
@@ -93,7 +79,7 @@ test "a route that was kept before there were ties opens with none" {
     `{"poles":[{"name":"A","at":0.0,"coil":50.0,"note":""},{"name":"B","at":1500.0,"coil":0.0,"note":"Mill"}],"slack":2.00}`,
   )
   tab.reload()
-  expect headline(tab) == "Break 1,127 m past A" and pole_column(tab, tie_column) == ["", ""]
+  expect headline(tab) == "Break 1,127 m past A" and pole_column(tab, :tie) == ["", ""]
 }
 
 // Ties an event to the pole that its close-up suggests.
@@ -109,14 +95,13 @@ fn tie_both_splices(tab: BrowserTab) {
 }
 
 fn expect_both_ties(tab: BrowserTab) {
-  expect pole_column(tab, slack_column) == ["", "2.00%", "3.00%", "", ""]
-  expect pole_column(tab, fiber_column) == ["0 m", "5,100 m", "10,455 m", "15,455 m", "20,455 m"]
-  expect tab.texts(css(".events tbody td:nth-child(5)"))
-    == ["at A", "in the coil at B", "at C", "1,000 m past C"]
+  expect pole_column(tab, :slack) == ["", "2.00%", "3.00%", "", ""]
+  expect pole_column(tab, :fiber) == ["0 m", "5,100 m", "10,455 m", "15,455 m", "20,455 m"]
+  expect event_column(tab, :place) == ["at A", "in the coil at B", "at C", "1,000 m past C"]
   expect verdict(tab)
     == ["Break 1,000 m past C", "Search from 986 m past C to 1,014 m past C.", "Tied at C."]
   expect working(tab) == "11,455 m − 255 m − 200 m = 11,000 m"
-  expect note(tab) == [
+  expect crew_note(tab) == [
     "Break 1,000 m past C.",
     "Search from 986 m past C to 1,014 m past C.",
     "That's 11,455 m of fiber, and 11,000 m along the route.",
@@ -156,7 +141,7 @@ test "a fiber that outruns the route is whole once its end is tied to the last p
   tab = open_job(Cable { end: 20_604 }.trace())
   expect headline(tab) == "The fiber outruns the route"
   tie_event(tab, "Event 2, End of fiber", "E")
-  expect pole_column(tab, slack_column)[4] == "2.00%"
+  expect pole_column(tab, :slack)[4] == "2.00%"
   expect headline(tab) == "The fiber is whole" and verdict(tab)[2] == "Tied at E."
 }
 
@@ -170,7 +155,7 @@ test "another pole can be typed or picked, and tying an event again moves its ti
   expect tab.is_disabled(css(".tie-form button"))
   tab.type("Tie to a pole", "d")
   tab.press("enter")
-  expect pole_column(tab, tie_column) == ["", "", "", "5,202 m", ""]
+  expect pole_column(tab, :tie) == ["", "", "", "5,202 m", ""]
   expect tab.texts(css(".tie-form .tied-to")) == ["Tied to D, but that doesn't fit the route."]
 
   tab.type("Tie to a pole", "")
@@ -178,7 +163,7 @@ test "another pole can be typed or picked, and tying an event again moves its ti
     == ["B 5,000 m", "C 10,000 m", "A 0 m", "D 15,000 m", "E 20,000 m"]
   tab.click(css("[role=option]", text: "C 10,000 m"))
   tab.click(css(".tie-form button"))
-  expect pole_column(tab, tie_column) == ["", "", "5,202 m", "", ""]
+  expect pole_column(tab, :tie) == ["", "", "5,202 m", "", ""]
 
   // One event's choice isn't offered for the next.
   tab.type("Tie to a pole", "A")
@@ -203,17 +188,8 @@ test "the launch, a ghost and several events together can't be tied" {
 
 fn marked(tab: BrowserTab, drawing: Str) -> List<F64> {
   List.filled_by(tab.count(css("{drawing} .tie-mark")), i => {
-    x_of(tab, "{drawing} :nth-child({i + 1} of .tie-mark)")
+    x_of_mark(tab, "{drawing} :nth-child({i + 1} of .tie-mark)")
   })
-}
-
-fn x_of(tab: BrowserTab, mark: Str) -> F64 {
-  transform = tab.attribute(css(mark), "transform") else panic("there's no {mark}")
-  transform.replace("translate(", "").cut(' ').0.to_float() else panic("it's a number")
-}
-
-fn x_of_pole(tab: BrowserTab, drawing: Str, name: Str) -> F64 {
-  tab.attribute(css("{drawing} .poles text", text: name), "x")?.to_float() else panic("no {name}")
 }
 
 test "the poles whose ties are in use are marked in both drawings" {
@@ -221,7 +197,7 @@ test "the poles whose ties are in use are marked in both drawings" {
   tab = open_job(spliced())
   expect tab.count(css(".tie-mark")) == 0
   tie_both_splices(tab)
-  type_cell(tab, "D", tie_column, "99")
+  type_cell(tab, "D", :tie, "99")
   for drawing in [".chart", ".sketch"] {
     expect marked(tab, drawing) == [x_of_pole(tab, drawing, "B"), x_of_pole(tab, drawing, "C")]
   }
@@ -230,12 +206,12 @@ test "the poles whose ties are in use are marked in both drawings" {
 test "a break stays in the picture when the route is longer than its fiber" {
   set_time_limit(120s)
   tab = open_job(Cable { end: 24_000 }.trace())
-  type_cell(tab, "E", route_column, "27000")
-  type_cell(tab, "E", tie_column, "24752")
+  type_cell(tab, "E", :route, "27000")
+  type_cell(tab, "E", :tie, "24752")
   expect headline(tab) == "Break 11,174 m past D"
   box = tab.attribute(css(".chart"), "viewBox") else panic("it has a box")
   width = box.split(' ').list()[2].to_float() else panic("it's a number")
-  expect x_of(tab, ".chart .break-mark") < x_of_pole(tab, ".chart", "E") <= width
+  expect x_of_mark(tab, ".chart .break-mark") < x_of_pole(tab, ".chart", "E") <= width
 }
 
 test "ties are pasted with the poles, and come back from a download" {

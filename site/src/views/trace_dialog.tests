@@ -1,5 +1,6 @@
 import test_tabs { css, open_tab }
-import ../test_helpers/page_steps { exported_trace, fill_in, headline, paste_trace }
+import ../test_helpers/page_readings { event_column, headline }
+import ../test_helpers/page_steps { exported_trace, fill_in, paste_trace }
 
 with test_tabs
 
@@ -8,8 +9,7 @@ test "a pasted trace is read, and is there after a reload" {
   tab = open_tab("/")
   paste_trace(tab)
   expect headline(tab) == "The fiber ends at 1,200 m"
-  expect tab.texts(css(".events tbody td:nth-child(3)"))
-    == ["not measured", "0.25 dB", "0.60 dB", "all"]
+  expect event_column(tab, :loss) == ["not measured", "0.25 dB", "0.60 dB", "all"]
   tab.reload()
   expect headline(tab) == "The fiber ends at 1,200 m"
 }

@@ -1,13 +1,10 @@
 // Wet cable, rows of splices and dips, from the pasted text to what the page shows.
-import test_tabs { BrowserTab, css }
+import test_tabs { css }
 import ../test_helpers/cables { Cable, Dip, Joint, Wet }
-import ../test_helpers/page_steps { headline, open_job, paste_poles }
+import ../test_helpers/page_readings { event_column, headline, total }
+import ../test_helpers/page_steps { open_job, paste_poles }
 
 with test_tabs
-
-fn losses(tab: BrowserTab) -> List<Text> { tab.texts(css(".events tbody td:nth-child(3)")) }
-
-fn total(tab: BrowserTab) -> Text { tab.texts(css(".events .total")).join("") }
 
 test "a line with wet cable and a dip has its break, its losses and its total" {
   set_time_limit(120s)
@@ -20,7 +17,7 @@ test "a line with wet cable and a dip has its break, its losses and its total" {
     Cable { pulse: 1000, joints, wet, dips: [Dip { from: 3402, length: 300 }] }.trace()
   )
   expect headline(tab) == "Break 2,800 m past D"
-  expect losses(tab) == ["not measured", "0.30 dB", "0.22 dB", "all"]
+  expect event_column(tab, :loss) == ["not measured", "0.30 dB", "0.22 dB", "all"]
   expect tab.is_visible("Event 3, Connector") and total(tab) == "The lit fiber loses 6.52 dB in all"
 }
 
@@ -29,6 +26,6 @@ test "a row of splices is whole, and each of them is high" {
   tab = open_job(Cable { spacing: 4, count: 800, end: 2100, joints }.trace())
   paste_poles(tab, text: "Pole,Distance (m),Coil (m)\nA,0,0\nB,500,0\nC,1000,0\nD,2100,0")
   expect headline(tab) == "The fiber is whole"
-  expect losses(tab)[1..7] == List.filled(6, "high 0.50 dB")
+  expect event_column(tab, :loss)[1..7] == List.filled(6, "high 0.50 dB")
   expect total(tab) == "The lit fiber loses 3.42 dB in all"
 }
