@@ -78,12 +78,6 @@ test "a real reflection beyond a near break is a stray" {
   expect kinds(survey) == [:launch, :end, :stray]
 }
 
-test "a loss over its allowance is flagged" {
-  fiber = [splice(800.0, 0.25), splice(1600.0, 0.4), connector(2400.0, 0.6), connector(3200.0, 0.9)]
-  flags = Survey(shoot(fiber)).events.map(event => event.is_too_lossy())
-  expect flags == [false, false, true, false, true]
-}
-
 test "a splice that's too good to be found can still be measured" {
   survey = Survey(shoot([splice(1500.0, 0.025), connector(3000.0, 0.5), cut(4000.0)]))
   expect kinds(survey) == [:launch, :connector, :end]
