@@ -1,8 +1,8 @@
 // Wet cable, rows of splices and dips, from the pasted text to what the page shows.
 import test_tabs { css }
 import ../test_helpers/cables { Cable, Dip, Joint, Wet }
-import ../test_helpers/page_readings { event_column, headline, total }
-import ../test_helpers/page_steps { open_job, paste_poles }
+import ../test_helpers/page_readings { close_up, event_column, headline, total }
+import ../test_helpers/page_steps { measure_stretch, open_job, paste_poles }
 
 with test_tabs
 
@@ -28,4 +28,24 @@ test "a row of splices is whole, and each of them is high" {
   expect headline(tab) == "The fiber is whole"
   expect event_column(tab, :loss)[1..7] == List.filled(6, "high 0.50 dB")
   expect total(tab) == "The lit fiber loses 3.42 dB in all"
+}
+
+test "a dip, a ghost and wet cable on one line are each read for what they are" {
+  set_time_limit(120s)
+  cable = Cable {
+    joints: [Joint { at: 3000, loss: 0.3, spike: 14.0 }, Joint { at: 6000, loss: 0.0, spike: 3.0 }],
+    dips: [Dip { from: 3010, length: 30 }],
+    wet: [Wet { from: 8000, to: 12_000 }],
+  }
+
+  tab = open_job(cable.trace())
+  expect event_column(tab, :event) == ["1 Launch", "2 Connector", "3 Ghost", "4 Break"]
+  expect event_column(tab, :loss) == ["not measured", "0.30 dB", "none", "all"]
+  expect headline(tab) == "Break 2,800 m past D"
+  expect total(tab) == "The lit fiber loses 5.10 dB in all"
+
+  measure_stretch(tab, "8500", "11500")
+  expect close_up(tab)[1] == "It loses 1.50 dB, at 0.500 dB/km."
+  measure_stretch(tab, "3020", "3500")
+  expect close_up(tab)[1].starts_with("It runs into event 2 (Connector)")
 }
