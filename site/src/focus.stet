@@ -83,10 +83,10 @@ pub fn choose_distance(meters: Distance) {
   go_to(stretches.sample_at(job.trace, meters).map(it => job.trace.meters_at(it)) else meters)
 }
 
-// Chooses the event that's within `slack` of this distance, or else the spot itself.
-pub fn choose_near(meters: F64, slack: F64) {
+// Chooses the event that's within `radius` of this distance, or else the spot itself.
+pub fn choose_near(meters: F64, radius: F64) {
   @chosen =
-    :point(job.survey.event_near(meters, slack).map(it => units.to_float(it.at)) else meters)
+    :point(job.survey.event_near(meters, radius).map(it => units.to_float(it.at)) else meters)
 }
 
 // Chooses a stretch, and brings all of its line onto the screen.

@@ -1,21 +1,20 @@
 // Finds where the fiber's own light gives out, and the trace is only noise.
 import ./marks { Mark, Span, Spike }
 import ./signal { median, quantile }
+import ./thresholds { least_attenuation, least_break, most_attenuation, roughest_fiber }
 import ./trace { Trace, min_samples }
 import ./units
 
-// The trace is noise from the sample `from` on, and the noise seldom gets above `ceiling`. Any
-// dips that sink as low are over by `lit_from`.
-pub data Darkness { from: Size, ceiling: F64, lit_from: Size }
+// The trace is noise from the sample `from` on. `crest` is the level that the noise seldom gets
+// above. Any dips that sink as low are over by `lit_from`.
+pub data Darkness { from: Size, crest: F64, lit_from: Size }
 
-// Lit fiber is smoother than this, in decibels, and falls by more than this each kilometer.
-pub const roughest_fiber = 0.25
-pub const least_attenuation = 0.08
+// The noise's crest is this many decibels above most of it, which is 2.6 times the power. For noise
+// that's even in power, 85% of the samples are within 1.4 deviations, so the crest is at 3.8, and
+// only about 1 sample in 7,000 gets above it.
+const crest_margin = 2.1
 
-// Instruments call a fall of this many decibels the end of the fiber.
-pub const least_break = 5.0
-
-// The middle of the noise is about this many decibels under its ceiling.
+// The middle of the noise is about this many decibels under its crest.
 const noise_depth = 3.0
 
 // Returns none if the fiber is still lit at the end of the trace.
@@ -42,17 +41,17 @@ fn quiet_end(trace: Trace, block_size: Int) -> Darkness? {
 
   // An echo may be anywhere in the dark, so the first guess is the quietest part of the trace.
   // Then all that seems dark gives a better one.
-  guess = darkness_under(trace, ceiling_of(trace.levels[count / 10..], block_size, 0.0))
+  guess = darkness_under(trace, crest_of(trace.levels[count / 10..], block_size, 0.0))
   dark_levels = trace.levels[min(guess.from, count - 12)..]
-  ceiling = ceiling_of(dark_levels, block_size, 0.3)
-  darkness = darkness_under(trace, ceiling, start: guess.lit_from)
+  crest = crest_of(dark_levels, block_size, 0.3)
+  darkness = darkness_under(trace, crest, start: guess.lit_from)
   if could_be_fiber(trace, darkness) { none } else { darkness }
 }
 
 // Returns the stretch that the trace ends on, unless it's plainly fiber. It may be a floor that's
 // too noisy to seem flat, or a tail that's still falling, so only a deep fall shows that it's dark.
 pub fn suspect(trace: Trace) -> Darkness? {
-  darkness = darkness_under(trace, last_level(trace) + 2.1)
+  darkness = darkness_under(trace, last_level(trace) + crest_margin)
   levels = trace.levels[darkness.from..]
   (first, second) = (levels[..levels.size / 2], levels[levels.size / 2..])
   if is_plainly_fiber(first, trace) and is_plainly_fiber(second, trace) { none } else { darkness }
@@ -65,32 +64,32 @@ pub fn ends_deep_below(level: F64, trace: Trace) -> Bool {
 
 fn last_level(trace: Trace) -> F64 { median(trace.levels[trace.levels.size - 12..]) }
 
-// Finds the top of the noise in each block of samples, and returns the one that's `rank` of the
+// Finds the noise's crest in each block of samples, and returns the one that's `rank` of the
 // way from the lowest to the highest.
-fn ceiling_of(levels: [F64], block_size: Int, rank: F64) -> F64 {
+fn crest_of(levels: [F64], block_size: Int, rank: F64) -> F64 {
   size = max(12, min(block_size, levels.size))
   starts = List.filled_by(levels.size / size, i => levels.size - (i + 1) * size)
-  quantile(starts.map(from => quantile(levels[from..from + size], 0.85)), rank) + 2.1
+  quantile(starts.map(from => quantile(levels[from..from + size], 0.85)), rank) + crest_margin
 }
 
-// Finds where the trace sinks to the ceiling for good, from the sample `start` on.
-fn darkness_under(trace: Trace, ceiling: F64, start: Size = 0) -> Darkness {
+// Finds where the trace sinks to the crest for good, from the sample `start` on.
+fn darkness_under(trace: Trace, crest: F64, start: Size = 0) -> Darkness {
   levels = trace.levels[..]
 
   // A trace may start a little before the pulse does.
-  launch = levels[..levels.size / 10].find_where(level => level > ceiling + 1.0) else 0
+  launch = levels[..levels.size / 10].find_where(level => level > crest + 1.0) else 0
 
   // The trace has to stay down, or one bad sample would be taken for a break.
   stay = max(10, 2 * trace.pulse_samples())
   var lit_from = start
   for i in launch..levels.size {
-    if i < lit_from or levels[i] > ceiling { continue }
-    if median(levels[i..min(i + stay, levels.size)]) > ceiling { continue }
-    darkness = Darkness { from: i, ceiling, lit_from }
+    if i < lit_from or levels[i] > crest { continue }
+    if median(levels[i..min(i + stay, levels.size)]) > crest { continue }
+    darkness = Darkness { from: i, crest, lit_from }
     lit_from = darkness.return_of_fiber(trace) else return darkness
   }
 
-  Darkness { from: levels.size, ceiling, lit_from }
+  Darkness { from: levels.size, crest, lit_from }
 }
 
 // The most samples that a receiver is taken to undershoot for. A longer dip has to prove itself.
@@ -111,7 +110,7 @@ fn Darkness.return_of_fiber(self, trace: Trace) -> Size? {
 // Returns the first sample from here on that's in the noise.
 fn Darkness.end_of_light(self, from: Int, trace: Trace) -> Size {
   rest = trace.levels[from..]
-  from + (rest.find_where(level => level <= @ceiling) else rest.size)
+  from + (rest.find_where(level => level <= @crest) else rest.size)
 }
 
 // Whether these samples are fiber, and not the top or the tail of a spike in the dark.
@@ -120,7 +119,7 @@ fn Darkness.is_fiber_beyond(self, from: Int, to: Int, trace: Trace) -> Bool {
   fewest = max(20, 4 * pulse)
   if levels.size < fewest { return false }
   level = median(levels[fewest / 2..fewest])
-  if level <= @ceiling + 1.5 or is_rough(levels, pulse) { return false }
+  if level <= @crest + 1.5 or is_rough(levels, pulse) { return false }
 
   has_spike = levels[..fewest / 2].any(it => it > level + 1.0)
   if not has_spike and is_plainly_fiber(levels, trace) { return true }
@@ -129,7 +128,7 @@ fn Darkness.is_fiber_beyond(self, from: Int, to: Int, trace: Trace) -> Bool {
   (attenuation, doubt) = attenuation_of(levels, trace)
   lowest = median(levels) - 0.5
   from - @from <= longest_dip(pulse)
-    and attenuation.abs() <= signal.most_attenuation + doubt
+    and attenuation.abs() <= most_attenuation + doubt
     and trace.levels[max(0, @from - fewest)..@from].any(it => it > lowest)
 }
 
@@ -137,7 +136,7 @@ fn Darkness.is_fiber_beyond(self, from: Int, to: Int, trace: Trace) -> Bool {
 // fiber isn't reported as a break.
 fn could_be_fiber(trace: Trace, darkness: Darkness) -> Bool {
   // A long dazzle would hide the slope.
-  levels = trace.levels[darkness.from..].filter(level => level <= darkness.ceiling + 1.0)
+  levels = trace.levels[darkness.from..].filter(level => level <= darkness.crest + 1.0)
   if is_rough(levels, trace.pulse_samples()) { return false }
 
   (attenuation, doubt) = attenuation_of(levels, trace)
@@ -153,7 +152,7 @@ pub fn is_rough(levels: [F64], pulse: Int) -> Bool {
 
 pub fn is_plainly_fiber(levels: [F64], trace: Trace) -> Bool {
   (attenuation, doubt) = attenuation_of(levels, trace)
-  least_attenuation + doubt <= attenuation <= signal.most_attenuation
+  least_attenuation + doubt <= attenuation <= most_attenuation
 }
 
 // Returns how many decibels these levels fall in a kilometer, and how much of that may be noise.
@@ -172,14 +171,14 @@ pub fn Darkness.is_far_below(self, level: F64, trace: Trace, sinking: Int = 0) -
   to = min(trace.levels.size, @from + max(max(200, 20 * trace.pulse_samples()), sinking))
 
   // Half of the noise may be at the instrument's floor, which says nothing of how faint it is.
-  level - max(median(trace.levels[@from..to]), @ceiling - noise_depth) >= least_break
+  level - max(median(trace.levels[@from..to]), @crest - noise_depth) >= least_break
 }
 
 // Whether the noise alone could make this spike. In decibels it grows as the light sinks, and on a
 // long tail it does that too fast to be measured.
 pub fn Darkness.could_make(self, spike: Spike) -> Bool {
   base = units.to_level(spike.peak - spike.height)
-  units.to_level(spike.height) < 3.0 * (10.0).pow((@ceiling - base) / 5.0)
+  units.to_level(spike.height) < 3.0 * (10.0).pow((@crest - base) / 5.0)
 }
 
 // Returns the spikes that stand out of the noise. Most of them will prove to be ghosts.
@@ -188,11 +187,11 @@ pub fn Darkness.spikes(self, trace: Trace) -> List<Mark> {
   var found = List<Mark>(), from = @from
   while from < levels.size {
     to = @end_of_light(from, trace)
-    peak = levels[from..to].max() else @ceiling
-    if peak > @ceiling + 1.5
+    peak = levels[from..to].max() else @crest
+    if peak > @crest + 1.5
         and 2 * (to - from) >= trace.pulse_samples()
         and @stands_out(peak, to, trace) {
-      spike = Spike { peak: units.decibels(peak), height: units.decibels(peak - @ceiling) }
+      spike = Spike { peak: units.decibels(peak), height: units.decibels(peak - @crest) }
       found.push(Mark { span: Span { from, to }, shape: :spike(spike) })
     }
 
@@ -207,7 +206,7 @@ fn Darkness.stands_out(self, peak: F64, after: Int, trace: Trace) -> Bool {
   following =
     trace.levels[after..min(trace.levels.size, after + max(20, 8 * trace.pulse_samples()))]
   if following.is_empty() { return true }
-  power_of(peak) - power_of(min(median(following), @ceiling)) > 1.7 * power_of(@ceiling)
+  power_of(peak) - power_of(min(median(following), @crest)) > 1.7 * power_of(@crest)
 }
 
 fn power_of(level: F64) -> F64 { (10.0).pow(level / 5.0) }

@@ -3,6 +3,7 @@ import ./darkness
 import ./marks { Mark, Span }
 import ./pieces { Piece }
 import ./signal { Signal, median }
+import ./thresholds { least_break, roughest_fiber }
 import ./trace { Trace }
 import ./units
 
@@ -39,7 +40,7 @@ fn dip_before(piece: Piece, earlier: [Piece], signal: Signal) -> Dip? {
 
   if levels[start..].all(sample => sample >= level - least_depth) { return none }
   noise = piece.scatter(signal)
-  if noise > darkness.roughest_fiber or is_top(piece, signal) { return none }
+  if noise > roughest_fiber or is_top(piece, signal) { return none }
 
   depth = max(least_depth, 8.0 * noise)
   first_low = start + try levels[start..].find_where(sample => sample < level - depth)
@@ -80,8 +81,7 @@ fn is_top(piece: Piece, signal: Signal) -> Bool {
 
 fn is_dark(span: Span, fiber_level: F64, signal: Signal) -> Bool {
   levels = signal.levels[span.from..span.to]
-  fiber_level - median(levels) >= 2.0 * darkness.least_break
-    or darkness.is_rough(levels, signal.pulse)
+  fiber_level - median(levels) >= 2.0 * least_break or darkness.is_rough(levels, signal.pulse)
 }
 
 // The climb that begins at `from` lasts until the trace is on the piece's line, and a little

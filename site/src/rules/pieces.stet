@@ -1,8 +1,8 @@
 // Cuts a trace into straight pieces, so that the fiber's slope can be read between its events,
 // however close together they are.
-import ./darkness
 import ./dips
 import ./signal { Signal }
+import ./thresholds { roughest_fiber }
 
 // Two lines have to fit better than one by this many standard errors.
 const certainty = 5.5
@@ -128,9 +128,7 @@ fn cut_at_dip(signal: Signal, whole: Piece) -> Int? {
 }
 
 // Noise that's rougher than any fiber mustn't hide the fiber beside it.
-fn noise_at(signal: Signal, index: Int) -> F64 {
-  min(signal.noise_at(index), darkness.roughest_fiber)
-}
+fn noise_at(signal: Signal, index: Int) -> F64 { min(signal.noise_at(index), roughest_fiber) }
 
 // Tries a hundred places from `first` to `last`, and then looks closer around the best.
 fn best_cut(signal: Signal, whole: Piece, first: Int, last: Int) -> Int {

@@ -1,7 +1,7 @@
 // Finds the spikes on lit fiber, and how long the receiver is blind after each.
-import ./darkness
 import ./marks { Mark, Span, Spike }
 import ./signal { Signal }
+import ./thresholds { roughest_fiber }
 import ./units
 
 // A rise has to be this many standard errors to count.
@@ -12,9 +12,6 @@ const tall = 3.0
 
 // A tall reflection's top may waver by this many decibels.
 const waver = 0.25
-
-// A reflection that shifts the trace by this many decibels is likelier to have a tail than a loss.
-pub const least_shift = 2.0
 
 // A spike is lasting if the trace stays far up after it, and then falls no faster than wet cable.
 data Rise { mark: Mark, is_lasting: Bool }
@@ -56,7 +53,7 @@ fn launch_peak(signal: Signal) -> (Int, F64) {
 // Before the pulse, a trace is either rough or dead flat.
 fn is_like_fiber(lit: Signal, levels: [F64]) -> Bool {
   levels.size >= lit.shortest_fit()
-    and signal.roughness(levels, lit.pulse) <= darkness.roughest_fiber
+    and signal.roughness(levels, lit.pulse) <= roughest_fiber
     and levels[..levels.size / 2].any(level => level != levels[0])
 }
 

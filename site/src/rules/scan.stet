@@ -2,10 +2,11 @@
 import ./darkness { Darkness }
 import ./dips
 import ./marks { Cluster, Mark, Span }
-import ./reflections { least_shift }
+import ./reflections
 import ./signal { Signal }
 import ./steps
 import ./tails
+import ./thresholds { least_break }
 import ./trace { Trace }
 
 // How the light ends. It stops at an event, fades into the noise, or outlasts the trace.
@@ -85,7 +86,7 @@ fn mark_end(signal: Signal, edit lit_marks: List<Mark>, dark: Darkness) {
   if count - clear_from < signal.shortest_fit() {
     edit last = lit_marks[lit_marks.size - 1]
     last.span = Span { from: last.span.from, to: count }
-  } else if steps.plunge(signal, Span { from: clear_from, to: count }, dark.ceiling) is some(mark) {
+  } else if steps.plunge(signal, Span { from: clear_from, to: count }, dark.crest) is some(mark) {
     lit_marks.push(mark)
   }
 }
@@ -118,7 +119,7 @@ fn mark_late_fall(signal: Signal, edit lit_marks: List<Mark>, dark: Darkness) {
   from = early.to - signal.pulse
   (fiber, level) = (signal.level_before(early.from), signal.level_before(from))
   by_fiber = signal.baseline_at(early.from) - signal.baseline_at(from)
-  if level - dark.ceiling < darkness.least_break and fiber - by_fiber - level < 1.0 {
+  if level - dark.crest < least_break and fiber - by_fiber - level < 1.0 {
     lit_marks.push(Mark { span: Span { from, to: early.to }, shape: :plunge })
   }
 }
@@ -132,7 +133,7 @@ fn mark_missed_fall(signal: Signal, edit lit_marks: List<Mark>, dark: Darkness?)
   stretch = marks.clear_before(lit_marks, to, max(0, to - max(200, 16 * signal.pulse)))
   if is_cramped_and_uneven(signal, stretch) {
     lit_marks.push(Mark { span: stretch, shape: :step })
-  } else if steps.departure(signal, stretch, dark?.ceiling) is some(mark) {
+  } else if steps.departure(signal, stretch, dark?.crest) is some(mark) {
     lit_marks.push(mark)
   }
 }
@@ -167,18 +168,18 @@ fn mark_last_fall(signal: Signal, edit lit_marks: List<Mark>, dark: Darkness?) {
 fn leaves_the_fiber(signal: Signal, cluster: Cluster, after: Span) -> Bool {
   before = signal.level_before(cluster.span.from)
   if cluster.marks.all(mark => mark.spike() is none) {
-    return before - signal.mean(after.from, after.to) >= darkness.least_break
+    return before - signal.mean(after.from, after.to) >= least_break
   }
 
   [min(after.to, after.from + signal.shortest_run()), after.to].any(
-    index => (before - signal.level_before(index)).abs() >= least_shift
+    index => (before - signal.level_before(index)).abs() >= tails.least_shift
   )
 }
 
 // The noise on a tail makes small steps. Anything more may be the real end, and has to be searched.
 fn could_be_end(signal: Signal, mark: Mark, dark: Darkness?) -> Bool {
   if mark.shape is :plunge and dark is some(found) {
-    return signal.level_before(mark.span.from) - found.ceiling >= darkness.least_break
+    return signal.level_before(mark.span.from) - found.crest >= least_break
   }
 
   mark.shape is :spike(_) or is_deep_step(signal, mark)
@@ -214,7 +215,7 @@ fn source_of_steep_tail(signal: Signal, lit_marks: [Mark]) -> Mark? {
 
 fn is_deep_step(signal: Signal, mark: Mark) -> Bool {
   mark.shape is :step
-    and signal.levels[mark.span.from - 1] - signal.levels[mark.span.to - 1] >= darkness.least_break
+    and signal.levels[mark.span.from - 1] - signal.levels[mark.span.to - 1] >= least_break
 }
 
 fn ending_of(signal: Signal, lit_marks: [Mark], dark: Darkness, trace: Trace) -> Ending {

@@ -1,8 +1,8 @@
 // Divides the fiber into sections by its slope, since wet or strained cable is steeper than the
 // rest. Where one section meets the next, there's a knee.
-import ./darkness
 import ./pieces { Piece }
 import ./signal { Signal }
+import ./thresholds { roughest_fiber }
 
 // A slope that no other fiber has shown has to stand out by this many standard errors.
 pub const certainty = 7.0
@@ -100,7 +100,7 @@ fn has_own_slope(piece: Piece, current: F64, is_final: Bool, signal: Signal) -> 
   }
 
   is_enough
-    and noise <= darkness.roughest_fiber
+    and noise <= roughest_fiber
     and tilt >= certainty * error
     and -signal.steepest - error < piece.slope < 0.0
     and not is_more_like_step(piece, current, signal)

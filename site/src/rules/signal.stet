@@ -1,6 +1,7 @@
 // A trace's levels, with the statistics that are needed to tell an event from the noise.
 import ./pieces { Piece }
 import ./sections
+import ./thresholds { most_attenuation }
 import ./trace { Trace }
 
 // `pulse` is the pulse's length in samples. `slope` is the fiber's usual change in level from one
@@ -33,9 +34,6 @@ const least_noise = 0.002
 
 // Instruments don't report anything smaller than about this, in decibels.
 const least_event = 0.04
-
-// In decibels a kilometer. Multimode fiber comes nearest, at about 3.
-pub const most_attenuation = 5.0
 
 // A tail that's worth the name falls by more than this from one half of a stretch to the other.
 const least_tail_fall = 0.2
@@ -157,38 +155,41 @@ pub fn typical_slope(levels: [F64], lag: Int) -> F64 {
   median(List.filled_by(max(0, levels.size - lag), i => levels[i + lag] - levels[i])) / F64(lag)
 }
 
-// A bend is the size of `a - 2b + c`. For independent values whose standard deviation is 1, a
-// fifth of the bends are under the first of these, and half are under the second.
-const low_bend = 0.62
-const median_bend = 1.652
+// The second difference of three values is the size of `a - 2b + c`, in which a steady slope
+// cancels out. For independent values whose standard deviation is 1, a fifth of those are under the
+// first of these figures, and half are under the second.
+const low_difference = 0.62
+const median_difference = 1.652
 
-// Returns the standard deviation that would give these bends. With a long pulse, most of them may
-// belong to events, so the smallest are used to decide which to leave out.
-fn deviation_behind(bends: [F64]) -> F64 {
-  largest = 12.0 * quantile(bends, 0.2) / low_bend
-  median(if largest > 0.0 { bends.filter(bend => bend <= largest) } else { bends }) / median_bend
+// Returns the standard deviation that would give these second differences. With a long pulse, most
+// of them may belong to events, so the smallest are used to decide which to leave out.
+fn deviation_behind(differences: [F64]) -> F64 {
+  largest = 12.0 * quantile(differences, 0.2) / low_difference
+  median(if largest > 0.0 { differences.filter(it => it <= largest) } else { differences })
+    / median_difference
 }
 
 // Estimates the standard deviation of the noise in one sample.
 pub fn roughness(levels: [F64], pulse: Int) -> F64 {
   lag = max(1, pulse / 2)
-  bends = List.filled_by(
+  differences = List.filled_by(
     max(0, levels.size - 2 * lag),
     i => (levels[i] - 2.0 * levels[i + lag] + levels[i + 2 * lag]).abs(),
   )
 
-  max(deviation_behind(bends), least_noise)
+  max(deviation_behind(differences), least_noise)
 }
 
 // Compares how much the means of short runs vary with how much single samples do.
 fn Signal.measure_memory(self) -> F64 {
   run = max(4, @pulse)
-  bends = List.filled_by(max(0, @levels.size - 3 * run), i => {
-    bend = @mean(i, i + run) - 2.0 * @mean(i + run, i + 2 * run) + @mean(i + 2 * run, i + 3 * run)
-    bend.abs() / @block_noise[@block_of(i + run)]
+  differences = List.filled_by(max(0, @levels.size - 3 * run), i => {
+    difference =
+      @mean(i, i + run) - 2.0 * @mean(i + run, i + 2 * run) + @mean(i + 2 * run, i + 3 * run)
+    difference.abs() / @block_noise[@block_of(i + run)]
   })
 
-  (F64(run) * deviation_behind(bends).powi(2)).clamp(1.0, F64(run))
+  (F64(run) * deviation_behind(differences).powi(2)).clamp(1.0, F64(run))
 }
 
 pub fn Signal.meters_in(self, samples: Int) -> F64 { F64(samples) * @spacing }

@@ -124,11 +124,11 @@ fn unfinished_step(signal: Signal, stretch: Span) -> Mark? {
   if span.size() > 2 * signal.pulse + run { none } else { Mark { span, shape: :step } }
 }
 
-// Finds where the last stretch of fiber falls into the noise, whose top is at `ceiling`. Returns
+// Finds where the last stretch of fiber falls into the noise, whose crest is at `crest`. Returns
 // none if it only sinks there little by little.
-pub fn plunge(signal: Signal, stretch: Span, ceiling: F64) -> Mark? {
+pub fn plunge(signal: Signal, stretch: Span, crest: F64) -> Mark? {
   (shelf, span) = last_fall(signal, stretch)
-  if shelf - ceiling < max(1.0, 4.0 * signal.noise_at(span.from)) { return none }
+  if shelf - crest < max(1.0, 4.0 * signal.noise_at(span.from)) { return none }
 
   // A sheer fall is all in the dark, and a dip just before it is only noise.
   dip = shelf - signal.levels[stretch.to - 1]
@@ -169,19 +169,19 @@ fn faint_knee(signal: Signal, span: Span) -> Size? {
   if span.has(knee) { knee } else { none }
 }
 
-// Fiber that's this many decibels above the noise's ceiling never strays so far from its own line.
+// Fiber that's this many decibels above the noise's crest never strays so far from its own line.
 const plain_departure = 2.0
 
 // Marks the end of a stretch, if that has plainly left the line that most of it follows.
 // However the noise was judged, it excuses no more than `plain_departure`.
-pub fn departure(signal: Signal, stretch: Span, ceiling: F64?) -> Mark? {
+pub fn departure(signal: Signal, stretch: Span, crest: F64?) -> Mark? {
   leveled = List.filled_by(stretch.size(), i => {
     at = stretch.from + i
     signal.levels[at] + signal.baseline_at(stretch.to) - signal.baseline_at(at)
   })
 
   shelf = median(leveled)
-  if ceiling is some(top) and shelf - top < plain_departure { return none }
+  if crest is some(level) and shelf - level < plain_departure { return none }
 
   offset = median(leveled[max(0, leveled.size - signal.shortest_run())..]) - shelf
   on_shelf = leveled.find_last_where(it => (it - shelf) * offset.sign() < signal.least_change)

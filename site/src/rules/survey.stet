@@ -263,9 +263,10 @@ fn Survey.outer_lines(self) -> (Line, Line)? {
   (first_line, last_line)
 }
 
-// Returns the event that covers this distance, or else the nearest one that's within `slack` of it.
-pub fn Survey.event_near(self, meters: F64, slack: F64) -> Event? {
-  @events.filter(event => gap_to(event, meters) <= slack).min_by(event => gap_to(event, meters))
+// Returns the event that covers this distance, or else the nearest one that's within `radius` of
+// it.
+pub fn Survey.event_near(self, meters: F64, radius: F64) -> Event? {
+  @events.filter(event => gap_to(event, meters) <= radius).min_by(event => gap_to(event, meters))
 }
 
 fn gap_to(event: Event, meters: F64) -> F64 {

@@ -3,10 +3,20 @@
 import ./darkness { Darkness }
 import ./marks { Mark, Span }
 import ./pieces
-import ./reflections { least_shift }
+import ./reflections
 import ./signal { Signal, median }
+import ./thresholds { least_attenuation, least_break }
 import ./trace { Trace }
 import ./units
+
+// A spike of this many decibels is bright enough to leave a long tail.
+const bright_height = 2.0
+
+// A reflection that shifts the trace by this many decibels is likelier to have a tail than a loss.
+pub const least_shift = 2.0
+
+// Up to this many decibels above its crest, the noise's own light slows the foot of a tail.
+const noise_glow = 2.0
 
 // A tail that starts near the fiber's level has to fall this many times as steeply as the fiber,
 // and reach the noise within so many pulses.
@@ -36,13 +46,13 @@ pub fn slow_source(signal: Signal, lit_marks: [Mark], dark: Darkness, trace: Tra
 pub fn is_bright(signal: Signal, mark: Mark) -> Bool {
   spike = mark.spike() else return false
   sunk = fiber_fall(signal, mark) * F64(signal.pulse / 4 + 1) / 2.0
-  units.to_level(spike.height) + sunk >= nearly * least_shift
+  units.to_level(spike.height) + sunk >= nearly * bright_height
 }
 
 // How far the fiber before the mark falls from one sample to the next. A knee that belongs at the
 // mark may have been put a little before it.
 fn fiber_fall(signal: Signal, mark: Mark) -> F64 {
-  least = darkness.least_attenuation * signal.meters_in(1) / 1000.0
+  least = least_attenuation * signal.meters_in(1) / 1000.0
   max(least, -signal.slope_at(max(0, mark.span.from - signal.pulse)))
 }
 
@@ -84,8 +94,7 @@ fn sinks(signal: Signal, tail: Span, least: F64) -> Bool {
 // sample to the next.
 fn levels_off(signal: Signal, from: Int, least: F64, dark: Darkness) -> Bool {
   signal.pieces_in(from + signal.shortest_run() - 1, signal.levels.size).any(piece => {
-    // The noise's own light slows the foot of a tail.
-    allowed = if piece.level < dark.ceiling + least_shift { least / 2.0 } else { least }
+    allowed = if piece.level < dark.crest + noise_glow { least / 2.0 } else { least }
     piece.size() >= max(signal.pulse, signal.shortest_run())
       and 5.0 * piece.sure_slope_error(signal) - piece.slope < allowed
       and piece.slopes_as_fiber(signal)
@@ -110,7 +119,7 @@ fn stands_out_of_tail(
   is_shifted = (before + slope * F64(to + run / 2 - from) - after).abs() >= least_shift
   is_spike = mark.shape is :spike(_)
   if to < signal.levels.size {
-    is_shifted and (is_spike or before - after >= darkness.least_break)
+    is_shifted and (is_spike or before - after >= least_break)
   } else {
     (is_shifted or is_spike) and dark.is_far_below(before, trace)
   }

@@ -1,11 +1,11 @@
 // Sets what the trace shows beside the route, to say whether the fiber is broken and where to go.
-import ./darkness
 import ./events { Event }
 import ./route { Place, Route, fibers_keep_their_order }
 import ./survey { Survey }
+import ./thresholds { least_attenuation, least_break, most_attenuation }
 import ./ties { Tie }
 import ./trace { Trace, distances_keep_their_order }
-import ./units { Length }
+import ./units { Decibels, Length }
 
 // The best estimate of a place, and the stretch of route that should be searched for it.
 pub data Location { fiber: Length, place: Place, earliest: Place, latest: Place }
@@ -308,6 +308,14 @@ fn last_seen(trace: Trace, survey: Survey) -> Length {
   min(last_lit, doubtful.map(event => event.at).min() else last_lit)
 }
 
+// These are in the exact decimals that a measurement has.
+const break_loss = units.decibels(least_break)
+const least_rate = units.decibels(least_attenuation)
+const most_rate = units.decibels(most_attenuation)
+
+// A loss with a wider margin than this was measured on something that may be noise.
+const sure_margin: Decibels = 0.1
+
 fn may_be_end(event: Event, trace: Trace, survey: Survey) -> Bool {
   if event.cluster.span.to >= survey.lit_size() { return true }
   measured = event.measurement() else return event.number > 1
@@ -315,8 +323,8 @@ fn may_be_end(event: Event, trace: Trace, survey: Survey) -> Bool {
   // If the dark was never found, it may have passed for the fiber after a deep loss.
   attenuation = measured.after.attenuation(trace.spacing)
   survey.ending is :runs_off
-    and measured.loss >= 5
-    and (measured.margin > 0.1 or attenuation < 0.08 or attenuation > 5)
+    and measured.loss >= break_loss
+    and (measured.margin > sure_margin or attenuation < least_rate or attenuation > most_rate)
 }
 
 // `doubt` only sets the search. The verdict keeps the usual tolerance, since a tie may have come
@@ -383,7 +391,7 @@ fn last_cover(trace: Trace, end: Event) -> Size {
   }
 
   span = end.cluster.span
-  lowest = trace.levels[max(0, span.from - 1)] - darkness.least_break
+  lowest = trace.levels[max(0, span.from - 1)] - least_break
   trace.levels[..span.to].find_last_where(level => level > lowest) else span.to
 }
 

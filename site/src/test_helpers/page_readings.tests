@@ -9,7 +9,7 @@ pub fn verdict(tab: BrowserTab) -> List<Text> { tab.texts(css(".summary [role=st
 pub fn working(tab: BrowserTab) -> Text { tab.texts(css(".working dd")).join(" ") }
 
 pub table EventColumn | position: Int {
-  event | 1
+  event               | 1
   distance            | 2
   loss                | 3
   reflectance         | 4
