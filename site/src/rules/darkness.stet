@@ -1,7 +1,10 @@
 // Finds where the fiber's own light gives out, and the trace is only noise.
+import ./fiber_signs {
+  is_no_steeper_than_fiber, is_rough, may_be_faint_fiber, surely_loses_as_fiber,
+}
 import ./marks { Mark, Span, Spike }
 import ./signal { median, quantile }
-import ./thresholds { least_attenuation, least_break, most_attenuation, roughest_fiber }
+import ./thresholds { least_break }
 import ./trace { Trace, min_samples }
 import ./units
 
@@ -45,7 +48,10 @@ fn quiet_end(trace: Trace, block_size: Int) -> Darkness? {
   dark_levels = trace.levels[min(guess.from, count - 12)..]
   crest = crest_of(dark_levels, block_size, 0.3)
   darkness = darkness_under(trace, crest, start: guess.lit_from)
-  if could_be_fiber(trace, darkness) { none } else { darkness }
+
+  // A long dazzle would hide the slope of what's left.
+  faint = trace.levels[darkness.from..].filter(level => level <= darkness.crest + 1.0)
+  if may_be_faint_fiber(faint, trace) { none } else { darkness }
 }
 
 // Returns the stretch that the trace ends on, unless it's plainly fiber. It may be a floor that's
@@ -54,7 +60,11 @@ pub fn suspect(trace: Trace) -> Darkness? {
   darkness = darkness_under(trace, last_level(trace) + crest_margin)
   levels = trace.levels[darkness.from..]
   (first, second) = (levels[..levels.size / 2], levels[levels.size / 2..])
-  if is_plainly_fiber(first, trace) and is_plainly_fiber(second, trace) { none } else { darkness }
+  if surely_loses_as_fiber(first, trace) and surely_loses_as_fiber(second, trace) {
+    none
+  } else {
+    darkness
+  }
 }
 
 // Whether the trace ends so far below `level` that a suspected darkness must be real.
@@ -100,7 +110,7 @@ fn Darkness.return_of_fiber(self, trace: Trace) -> Size? {
   var from = @from
   while from < trace.levels.size {
     to = @end_of_light(from, trace)
-    if @is_fiber_beyond(from, to, trace) { return from }
+    if @is_light_back(from, to, trace) { return from }
     from = to + 1
   }
 
@@ -114,7 +124,7 @@ fn Darkness.end_of_light(self, from: Int, trace: Trace) -> Size {
 }
 
 // Whether these samples are fiber, and not the top or the tail of a spike in the dark.
-fn Darkness.is_fiber_beyond(self, from: Int, to: Int, trace: Trace) -> Bool {
+fn Darkness.is_light_back(self, from: Int, to: Int, trace: Trace) -> Bool {
   (levels, pulse) = (trace.levels[from..to], trace.pulse_samples())
   fewest = max(20, 4 * pulse)
   if levels.size < fewest { return false }
@@ -122,47 +132,13 @@ fn Darkness.is_fiber_beyond(self, from: Int, to: Int, trace: Trace) -> Bool {
   if level <= @crest + 1.5 or is_rough(levels, pulse) { return false }
 
   has_spike = levels[..fewest / 2].any(it => it > level + 1.0)
-  if not has_spike and is_plainly_fiber(levels, trace) { return true }
+  if not has_spike and surely_loses_as_fiber(levels, trace) { return true }
 
   // After a short dip, it's enough that it may be fiber, and is no higher than the trace had been.
-  (attenuation, doubt) = attenuation_of(levels, trace)
   lowest = median(levels) - 0.5
   from - @from <= longest_dip(pulse)
-    and attenuation.abs() <= most_attenuation + doubt
+    and is_no_steeper_than_fiber(levels, trace)
     and trace.levels[max(0, @from - fewest)..@from].any(it => it > lowest)
-}
-
-// A smooth stretch counts as fiber unless it's plainly too flat, so that a short trace of a good
-// fiber isn't reported as a break.
-fn could_be_fiber(trace: Trace, darkness: Darkness) -> Bool {
-  // A long dazzle would hide the slope.
-  levels = trace.levels[darkness.from..].filter(level => level <= darkness.crest + 1.0)
-  if is_rough(levels, trace.pulse_samples()) { return false }
-
-  (attenuation, doubt) = attenuation_of(levels, trace)
-  is_constant = quantile(levels, 0.25) == quantile(levels, 0.6)
-  not is_constant and attenuation + doubt >= least_attenuation
-}
-
-// Half of the noise may be held at the instrument's floor, where it would seem smooth.
-pub fn is_rough(levels: [F64], pulse: Int) -> Bool {
-  floor = levels.min() else 0.0
-  signal.roughness(levels.filter(level => level > floor), pulse) > roughest_fiber
-}
-
-pub fn is_plainly_fiber(levels: [F64], trace: Trace) -> Bool {
-  (attenuation, doubt) = attenuation_of(levels, trace)
-  least_attenuation + doubt <= attenuation <= most_attenuation
-}
-
-// Returns how many decibels these levels fall in a kilometer, and how much of that may be noise.
-fn attenuation_of(levels: [F64], trace: Trace) -> (F64, F64) {
-  lag = max(1, levels.size / 4)
-  fall = -signal.typical_slope(levels, lag) * F64(lag)
-  noise = signal.roughness(levels, trace.pulse_samples())
-  doubt = 3.0 * noise * min(1.0, F64(trace.pulse_samples()) / F64(lag)).sqrt()
-  kilometers = F64(lag) * trace.spacing / 1000.0
-  (fall / kilometers, doubt / kilometers)
 }
 
 // Whether the fall from `level` is too deep for a bad joint. After a shallower one, the fiber may

@@ -1,5 +1,6 @@
 // Finds where the lit trace sinks and then comes back, as when a dazzled receiver undershoots.
 import ./darkness
+import ./fiber_signs { is_length_of_fiber, is_rough }
 import ./marks { Mark, Span }
 import ./pieces { Piece }
 import ./signal { Signal, median }
@@ -14,7 +15,7 @@ pub const least_depth = 0.5
 pub data Dip { span: Span, level: F64 }
 
 pub fn find(signal: Signal) -> List<Dip> {
-  fiber = signal.pieces.filter(it => it.is_fiber(signal))
+  fiber = signal.pieces.filter(it => is_length_of_fiber(it, signal))
   var found = List<Dip>()
   for index, piece in fiber {
     dip = dip_before(piece, fiber[..index], signal) else continue
@@ -81,7 +82,7 @@ fn is_top(piece: Piece, signal: Signal) -> Bool {
 
 fn is_dark(span: Span, fiber_level: F64, signal: Signal) -> Bool {
   levels = signal.levels[span.from..span.to]
-  fiber_level - median(levels) >= 2.0 * least_break or darkness.is_rough(levels, signal.pulse)
+  fiber_level - median(levels) >= 2.0 * least_break or is_rough(levels, signal.pulse)
 }
 
 // The climb that begins at `from` lasts until the trace is on the piece's line, and a little

@@ -1,6 +1,7 @@
 // Cuts a trace into straight pieces, so that the fiber's slope can be read between its events,
 // however close together they are.
 import ./dips
+import ./fiber_signs { is_length_of_fiber }
 import ./signal { Signal }
 import ./thresholds { roughest_fiber }
 
@@ -51,21 +52,9 @@ pub fn Piece.has_spike_before(self, index: Int, signal: Signal) -> Bool {
   signal.levels[min(@to, index)..index].any(level => level > @level_at(@to) + 0.5)
 }
 
-// Whether it isn't a tail, a climb or a reflection's top.
-pub fn Piece.slopes_as_fiber(self, signal: Signal) -> Bool {
-  doubt = 3.0 * @slope_error(signal)
-  -signal.steepest - doubt <= @slope <= doubt + 0.01 / F64(@size())
-    and not (signal.is_at_ceiling(@level) and signal.is_at_ceiling(signal.levels[@middle()]))
-}
-
-// Anything shorter may be the ramp of a step.
-pub fn Piece.is_fiber(self, signal: Signal) -> Bool {
-  @size() >= signal.shortest_fit() and @slopes_as_fiber(signal)
-}
-
 // The slope that most of the fiber has. Noisy fiber counts for less, since it can hide steps.
 pub fn usual_slope(signal: Signal) -> F64? {
-  fiber = signal.pieces.filter(it => it.is_fiber(signal)).sorted_by(it => it.slope)
+  fiber = signal.pieces.filter(it => is_length_of_fiber(it, signal)).sorted_by(it => it.slope)
   weights = fiber.map(it => F64(it.size()) / signal.noise_at(it.middle()))
   var left = weights.sum() / 2.0
   for index, piece in fiber {

@@ -1,7 +1,9 @@
 // Finds the spikes on lit fiber, and how long the receiver is blind after each.
+import ./fiber_signs {
+  fiber_resumes_at, is_neither_rough_nor_flat, is_too_sloped_for_top, steep_tail_begins_at,
+}
 import ./marks { Mark, Span, Spike }
 import ./signal { Signal }
-import ./thresholds { roughest_fiber }
 import ./units
 
 // A rise has to be this many standard errors to count.
@@ -22,13 +24,14 @@ pub fn launch(signal: Signal) -> Mark {
 
   // Nothing comes before the launch to show its height, so a top that wavers is known by its tail.
   level_end = end_of_top(signal, top, is_tall: true)
-  is_tall = peak > signal.mean(0, signal.levels.size) + tall and signal.is_on_tail(level_end)
+  is_tall =
+    peak > signal.mean(0, signal.levels.size) + tall and steep_tail_begins_at(signal, level_end)
   top_end = end_of_top(signal, top, is_tall: is_tall)
   nearby = signal.levels[top_end..min(signal.levels.size, top_end + 12 * signal.pulse + 12)]
   fallen = nearby.find_where(level => level < peak - 0.5).map(offset => top_end + offset)
-  off_top = if fallen is some(index) and not slopes_as_fiber(signal, top, index) {
+  off_top = if fallen is some(index) and not is_too_sloped_for_top(signal, top, index) {
     index
-  } else if signal.is_on_tail(top_end) {
+  } else if steep_tail_begins_at(signal, top_end) {
     top_end
   } else {
     top
@@ -44,17 +47,12 @@ fn launch_peak(signal: Signal) -> (Int, F64) {
   reached = levels.find_where(level => level >= usual - 3.0) else 0
 
   // A long dazzle farther on lifts the mean, and may leave the first of the fiber under it.
-  lit = if is_like_fiber(signal, levels[..reached]) { 0 } else { reached }
+  starts_lit =
+    reached >= signal.shortest_fit() and is_neither_rough_nor_flat(levels[..reached], signal.pulse)
+  lit = if starts_lit { 0 } else { reached }
   first = levels[lit..min(levels.size, lit + signal.pulse + 2)]
   peak = first.max() else usual
   (lit + (first.find_where(level => level == peak) else 0), peak)
-}
-
-// Before the pulse, a trace is either rough or dead flat.
-fn is_like_fiber(lit: Signal, levels: [F64]) -> Bool {
-  levels.size >= lit.shortest_fit()
-    and signal.roughness(levels, lit.pulse) <= roughest_fiber
-    and levels[..levels.size / 2].any(level => level != levels[0])
 }
 
 pub fn find(signal: Signal) -> List<Mark> {
@@ -116,7 +114,7 @@ fn spike_at(signal: Signal, edge: Int) -> Rise? {
   var off_top = min(levels.size, edge + half), is_lasting = false
   while off_top + half <= levels.size and signal.leveled_mean(off_top, off_top + half) > fallen {
     if off_top >= longest {
-      if signal.is_on_tail(top_end) { break }
+      if steep_tail_begins_at(signal, top_end) { break }
       if height <= tall and not drops_soon_after(signal, edge) { return none }
       (off_top, is_lasting) = (top_end, true)
       break
@@ -153,15 +151,7 @@ fn end_of_top(signal: Signal, near_summit: Int, is_tall: Bool = false) -> Int {
   if not is_tall { return held }
   level_end = summit + (rest.find_where(level => not level.is_near(rest[0], waver)) else rest.size)
   rises_again = (levels.get(level_end) else rest[0]) > rest[0]
-  if rises_again or slopes_as_fiber(signal, summit, level_end) { held } else { level_end }
-}
-
-// The last third is left out, since a tail may have begun there.
-fn slopes_as_fiber(signal: Signal, from: Int, to: Int) -> Bool {
-  run = (to - from) / 3
-  if run == 0 { return false }
-  fall = signal.mean(from, from + run) - signal.mean(from + run, from + 2 * run)
-  3.0 * signal.error_of_difference(from, run) < fall <= signal.steepest * F64(run)
+  if rises_again or is_too_sloped_for_top(signal, summit, level_end) { held } else { level_end }
 }
 
 // Returns the first sample of the climb that's steepest at `edge`.
@@ -192,10 +182,7 @@ fn blind_until(signal: Signal, onset: Int, top_end: Int, off_top: Int) -> Size {
   loop {
     run = max(signal.shortest_run(), (settled - from) / 6)
     if settled + 3 * run > signal.levels.size { return signal.levels.size }
-
-    // The runs may have grown too long to fit between the splices in a row.
-    is_fiber = signal.is_straight(settled, run) or signal.is_plain_fiber(settled)
-    if is_fiber and not signal.is_on_tail(settled) and not signal.is_settling(settled) {
+    if fiber_resumes_at(signal, settled, run) {
       return min(signal.levels.size, settled + max(run, (settled - from) / 4))
     }
 

@@ -1,6 +1,7 @@
 // Runs each search over a trace, and gathers their marks.
 import ./darkness { Darkness }
 import ./dips
+import ./fiber_signs { is_too_level_for_tail }
 import ./marks { Cluster, Mark, Span }
 import ./reflections
 import ./signal { Signal }
@@ -154,7 +155,7 @@ fn mark_last_fall(signal: Signal, edit lit_marks: List<Mark>, dark: Darkness?) {
   var fall: Span? = none
   for cluster in reverse marks.cluster(lit_marks, signal.shortest_fit()) {
     after = marks.clear_after(lit_marks, cluster.span.to, count)
-    if cluster.span.from == 0 or signal.is_too_level_for_tail(after.from, after.to) { break }
+    if cluster.span.from == 0 or is_too_level_for_tail(signal, after.from, after.to) { break }
     if after.size() > 0 and leaves_the_fiber(signal, cluster, after) { fall = cluster.span }
   }
 

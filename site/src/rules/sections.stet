@@ -1,5 +1,6 @@
 // Divides the fiber into sections by its slope, since wet or strained cable is steeper than the
 // rest. Where one section meets the next, there's a knee.
+import ./fiber_signs { has_fiber_slope, is_foot_of_tail, is_length_of_fiber }
 import ./pieces { Piece }
 import ./signal { Signal }
 import ./thresholds { roughest_fiber }
@@ -21,13 +22,13 @@ pub fn find(signal: Signal) -> List<Section> {
     if not shows_a_slope(piece, signal) { continue }
     current = found[found.size - 1].slope
     if not piece.is_unlike(current, signal) {
-      if piece.is_fiber(signal) { last = piece }
+      if is_length_of_fiber(piece, signal) { last = piece }
       continue
     }
 
     is_new = piece.is_unlike(signal.slope, signal)
     if is_new and not has_own_slope(piece, current, index == final, signal) { continue }
-    if is_new and is_tail(index, last, current, signal) { continue }
+    if is_new and is_foot_of_tail(index, last, current, signal) { continue }
 
     slope = if is_new { piece.slope } else { signal.slope }
     if last is some(fiber) {
@@ -64,18 +65,18 @@ pub fn slopes(sections: [Section], count: Size) -> List<F64> {
 
 fn shows_a_slope(piece: Piece, signal: Signal) -> Bool {
   piece.size() >= signal.shortest_run()
-    and piece.slopes_as_fiber(signal)
+    and has_fiber_slope(piece, signal)
     and 3.0 * piece.slope_error(signal) <= signal.steepest
 }
 
 // Returns the last piece before the trace rises or falls faster than fiber for good. However short
 // it is, it's no step's ramp, since no other fiber follows.
 fn last_before_the_end(signal: Signal) -> Int? {
-  var found = try signal.pieces.find_last_where(it => it.is_fiber(signal))
+  var found = try signal.pieces.find_last_where(it => is_length_of_fiber(it, signal))
   for index in found + 1..signal.pieces.size {
     piece = signal.pieces[index]
     is_higher = piece.level > signal.pieces[index - 1].level + signal.least_change
-    if is_higher or not piece.slopes_as_fiber(signal) { break }
+    if is_higher or not has_fiber_slope(piece, signal) { break }
     if piece.size() >= signal.shortest_run() { found = index }
   }
 
@@ -117,20 +118,6 @@ fn is_more_like_step(piece: Piece, slope: F64, signal: Signal) -> Bool {
   }
 
   false
-}
-
-// The last of a reflection's tail is no steeper than wet cable, but it slows down, or else is faint
-// and brief. `fiber` is the last that was seen before the piece at `index`.
-fn is_tail(index: Int, fiber: Piece?, current: F64, signal: Signal) -> Bool {
-  if index == 0 or index == signal.pieces.size - 1 { return false }
-  (previous, piece, next) =
-    (signal.pieces[index - 1], signal.pieces[index], signal.pieces[index + 1])
-  has_spike = fiber is not some(it) or it.has_spike_before(piece.from, signal)
-  if not has_spike or piece.slope > min(current, next.slope) { return false }
-
-  excess = (current - piece.slope) * F64(piece.size())
-  is_slowing = previous.slope < piece.slope and 6 * previous.size() > piece.size()
-  (is_slowing and excess < 1.0) or (signal.meters_in(piece.size()) < 300.0 and excess < 0.3)
 }
 
 // The slope changes where the two lines meet. If they miss each other there's a step, and then it

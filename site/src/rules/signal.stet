@@ -1,4 +1,5 @@
 // A trace's levels, with the statistics that are needed to tell an event from the noise.
+import ./fiber_signs { steep_tail_seen_until }
 import ./pieces { Piece }
 import ./sections
 import ./thresholds { most_attenuation }
@@ -34,12 +35,6 @@ const least_noise = 0.002
 
 // Instruments don't report anything smaller than about this, in decibels.
 const least_event = 0.04
-
-// A tail that's worth the name falls by more than this from one half of a stretch to the other.
-const least_tail_fall = 0.2
-
-// A tail that has more decibels than this still to fall is steep enough to be known by that.
-const most_settling = 0.15
 
 // Takes the statistics from the first `count` samples, which should all be lit.
 pub fn Signal.new(trace: Trace, count: Int) -> Signal {
@@ -119,7 +114,7 @@ fn Signal.undazzled_levels(self) -> List<F64> {
   for from in 0..@levels.size by size / 8 {
     to = min(@levels.size, from + size)
     is_top = 2 * @levels[from..to].count(level => @is_at_ceiling(level)) > size
-    end = if is_top { to } else { @tail_seen_until(from, size / 4) else continue }
+    end = if is_top { to } else { steep_tail_seen_until(self, from, size / 4) else continue }
     kept.extend(@levels[min(next, from)..from])
     next = max(next, end)
   }
@@ -205,6 +200,11 @@ pub fn Signal.noise_at(self, index: Int) -> F64 {
   )
 }
 
+// The noise in the last of these samples, taken from them alone.
+pub fn Signal.roughness_at_end(self, from: Int, to: Int) -> F64 {
+  roughness(@levels[max(from, to - @block_size)..to], @pulse)
+}
+
 // The standard error of the mean of `count` samples near this one.
 pub fn Signal.error_at(self, index: Int, count: Int) -> F64 {
   @noise_at(index) * min(1.0, @memory / F64(count)).sqrt()
@@ -260,88 +260,7 @@ pub fn Signal.error_of_difference(self, index: Int, count: Int) -> F64 {
   (2.0).sqrt() * @error_at(index, count)
 }
 
-// Whether three runs of samples in a row follow the fiber's slope, to within the noise.
-pub fn Signal.is_straight(self, from: Int, run: Int) -> Bool {
-  tolerance = max(0.01 + 0.5 * @slope.abs() * F64(run), 2.5 * @error_of_difference(from, run))
-  middle = @leveled_mean(from + run, from + 2 * run)
-  @leveled_mean(from, from + run).is_near(middle, tolerance)
-    and @leveled_mean(from + 2 * run, from + 3 * run).is_near(middle, tolerance)
-}
-
-// Whether the trace plainly has the fiber's slope from here on, for long enough to fit a line.
-pub fn Signal.is_plain_fiber(self, from: Int) -> Bool {
-  piece = @pieces_in(from, from + 1)[0]
-  doubt = 3.0 * piece.slope_error(self)
-  from + @shortest_fit() <= piece.to
-    and doubt < 0.3 * @steepest
-    and piece.slope.is_near(@slope_at(from), doubt)
-}
-
 pub fn Signal.is_at_ceiling(self, level: F64) -> Bool { (level - @ceiling).abs() < 0.002 }
-
-// Whether the trace falls from here on, faster than any fiber and for longer than a step.
-pub fn Signal.is_on_tail(self, from: Int) -> Bool {
-  @tail_seen_until(from, max(4, @pulse)) is not none
-}
-
-// Whether the trace is still settling from here on. The last of a tail may be no steeper than bad
-// fiber, but it slows down, and fiber doesn't. It has to sink three times, since one step can make
-// it sink twice. Two splices could do that, so it's only trusted while it's faint.
-pub fn Signal.is_settling(self, from: Int) -> Bool {
-  var run = @shortest_run()
-  while from + 8 * run <= @levels.size {
-    if @sink_across(from, from + run, from + 2 * run) is some(first)
-        and @sink_across(from + run, from + 2 * run, from + 4 * run) is some(second)
-        and @sink_across(from + 2 * run, from + 4 * run, from + 8 * run) is some(last)
-        and last < 2.0 * first
-        and first + second + last <= most_settling {
-      return true
-    }
-
-    // Runs that can show a decibel a kilometer are long enough.
-    if 0.2 * @steepest * F64(run) > 3.0 * @error_of_difference(from, run) { break }
-    run += run / 2
-  }
-
-  false
-}
-
-// Returns how much lower the samples after `middle` are than the fiber's slope would leave them,
-// unless that may only be noise.
-fn Signal.sink_across(self, from: Int, middle: Int, to: Int) -> F64? {
-  error = @error_at(from, middle - from).hypot(@error_at(from, to - middle))
-  sink = @leveled_mean(from, middle) - @leveled_mean(middle, to)
-  if sink > max(0.005, 3.0 * error) { sink } else { none }
-}
-
-// Returns the end of the four runs that show a tail here. The noise hides a slow fall from short
-// runs, so longer ones are tried until it can't.
-fn Signal.tail_seen_until(self, from: Int, shortest: Int) -> Int? {
-  var run = shortest
-  while from + 4 * run <= @levels.size {
-    (by_fiber, by_noise) = (@steepest * F64(run), 3.0 * @error_of_difference(from, run))
-    if @falls_by(from, run, 3, max(by_fiber, by_noise)) { return from + 4 * run }
-    if by_fiber > by_noise { break }
-    run *= 2
-  }
-
-  none
-}
-
-// Whether these samples fall too slowly to be a tail, even allowing for the noise.
-pub fn Signal.is_too_level_for_tail(self, from: Int, to: Int) -> Bool {
-  run = (to - from) / 2
-  if run == 0 { return false }
-  fall = @mean(from, from + run) - @mean(from + run, from + 2 * run)
-
-  // A short stretch may be far rougher than its neighborhood.
-  noise = max(@noise_at(from + run), roughness(@levels[max(from, to - @block_size)..to], @pulse))
-  error = noise * (2.0 * min(1.0, @memory / F64(run))).sqrt()
-
-  // Only a very short one can seem that level by chance.
-  allowed = if run < 2 * @shortest_fit() { 0.0 } else { least_tail_fall }
-  fall.abs() + 3.0 * error <= max(@steepest * F64(run), allowed)
-}
 
 // Whether the trace falls by more than `least` from one run to the next, so many times in a row.
 pub fn Signal.falls_by(self, from: Int, run: Int, times: Int, least: F64) -> Bool {

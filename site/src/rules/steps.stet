@@ -1,4 +1,5 @@
 // Finds the places where the trace steps down, or up, with no reflection.
+import ./fiber_signs { has_fiber_slope, is_length_of_fiber, is_straight }
 import ./marks { Mark, Span }
 import ./pieces
 import ./sections
@@ -33,7 +34,7 @@ pub fn find(signal: Signal, stretch: Span) -> List<Mark> {
 fn clearest_step(signal: Signal, part: Span) -> Candidate? {
   window = 80 + 4 * signal.pulse
   ramp = signal.pulse + signal.pulse / 4 + 1
-  fiber = signal.pieces_in(part.from, part.to).filter(it => it.is_fiber(signal))
+  fiber = signal.pieces_in(part.from, part.to).filter(it => is_length_of_fiber(it, signal))
   var best: Candidate? = none, ahead = 0
   for at in part.from + signal.shortest_run()..=part.to - ramp - signal.shortest_run() {
     (middle, resumed) = (at + ramp / 2, at + ramp)
@@ -88,7 +89,7 @@ fn span_of(signal: Signal, part: Span, step: Candidate) -> Span {
 fn with_long_ramp(signal: Signal, part: Span, span: Span) -> Span {
   ramp = signal.pieces_in(span.from, span.to).filter(it => {
     signal.pulse + signal.shortest_run() <= it.size() < sections.fewest_pulses * signal.pulse
-      and it.slopes_as_fiber(signal)
+      and has_fiber_slope(it, signal)
       and it.is_unlike(signal.slope_at(it.middle()), signal)
   })
 
@@ -158,7 +159,7 @@ pub fn gentle_start(signal: Signal, stretch: Span, trace: Trace) -> Size? {
 // Returns where the span turns plainly steeper, though too briefly to make a section.
 fn faint_knee(signal: Signal, span: Span) -> Size? {
   fiber = signal.pieces_in(span.from - 1, span.from)[0]
-  if span.to - fiber.to < 3 or fiber.size() < signal.pulse or not fiber.slopes_as_fiber(signal) {
+  if span.to - fiber.to < 3 or fiber.size() < signal.pulse or not has_fiber_slope(fiber, signal) {
     return none
   }
 
@@ -198,7 +199,7 @@ pub fn departure(signal: Signal, stretch: Span, crest: F64?) -> Mark? {
 fn last_fall(signal: Signal, stretch: Span) -> (F64, Span) {
   run = signal.shortest_run()
   var from = max(stretch.from, stretch.to - 3 * run)
-  while from > stretch.from and not signal.is_straight(from, run) { from -= 1 }
+  while from > stretch.from and not is_straight(signal, from, run) { from -= 1 }
 
   shelf_end = min(stretch.to, from + 2 * run)
   shelf = signal.leveled_mean(from, shelf_end) + signal.baseline_at(from + 3 * run)

@@ -1,6 +1,7 @@
 // Finds the reflection whose slow tail runs into the dark. Such a tail is no steeper than wet
 // cable, so it's known by how it starts and how it ends.
 import ./darkness { Darkness }
+import ./fiber_signs { has_fiber_slope }
 import ./marks { Mark, Span }
 import ./pieces
 import ./reflections
@@ -97,7 +98,7 @@ fn levels_off(signal: Signal, from: Int, least: F64, dark: Darkness) -> Bool {
     allowed = if piece.level < dark.crest + noise_glow { least / 2.0 } else { least }
     piece.size() >= max(signal.pulse, signal.shortest_run())
       and 5.0 * piece.sure_slope_error(signal) - piece.slope < allowed
-      and piece.slopes_as_fiber(signal)
+      and has_fiber_slope(piece, signal)
   })
 }
 

@@ -1,5 +1,6 @@
 // Reads and writes a trace as text, with a distance and a level on each line.
 import ./darkness
+import ./fiber_signs { is_rough, surely_loses_as_fiber }
 import ./pulse_text
 import ./reflections
 import ./signal { Signal, median, quantile }
@@ -164,11 +165,11 @@ fn check_spacing(points: [Point], step: F64, unit: Unit) {
 // start settles that, since a long dazzle can also leave a trace's end high.
 fn is_rising(found: Trace) -> Bool {
   (levels, fifth) = (found.levels[..], found.levels.size / 5)
-  if darkness.is_plainly_fiber(levels[..fifth], found) { return false }
+  if surely_loses_as_fiber(levels[..fifth], found) { return false }
 
   // This takes two fifths, since a trace of levels also rises while the pulse is going in.
   turned = levels[..2 * fifth].map(level => -level)
-  turned.chunks(fifth).all(part => darkness.is_plainly_fiber(part, found))
+  turned.chunks(fifth).all(part => surely_loses_as_fiber(part, found))
     or starts_below_end(levels, fifth)
 }
 
@@ -176,7 +177,7 @@ fn starts_below_end(levels: [F64], fifth: Int) -> Bool {
   // The end may be noise, so the start has to lie clear of most of it.
   end = levels[levels.size - fifth..]
   (low, high) = (quantile(end, 0.15), quantile(end, 0.85))
-  is_dark = [low, high].has(median(end)) or darkness.is_rough(end, min(16, fifth / 4))
+  is_dark = [low, high].has(median(end)) or is_rough(end, min(16, fifth / 4))
 
   // After an early break, only the very start is lit, and that's far from the noise.
   var size = fifth, gap = 0.2
