@@ -2,8 +2,7 @@
 import ./darkness
 import ./fiber_signs { is_length_of_fiber, is_rough }
 import ./marks { Mark, Span }
-import ./pieces { Piece }
-import ./signal { Signal, median }
+import ./signal { Piece, Signal, median }
 import ./thresholds { least_break, roughest_fiber }
 import ./trace { Trace }
 import ./units

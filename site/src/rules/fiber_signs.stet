@@ -23,8 +23,7 @@
 //   is_too_sloped_for_top       It's fiber, and not a reflection's top.
 //
 // None of these knows a slow tail from wet cable. That takes its source, which tails.stet finds.
-import ./pieces { Piece }
-import ./signal { Signal, quantile, roughness, typical_slope }
+import ./signal { Piece, Signal, quantile, roughness, typical_slope }
 import ./thresholds { least_attenuation, most_attenuation, roughest_fiber }
 import ./trace { Trace }
 

@@ -1,4 +1,5 @@
 import random
+import ./calibration { calibrate }
 import ./trace { Trace }
 
 // The fiber falls 0.001 dB a sample, and drops 0.5 dB more at 100, under a spike that ends at 130.
@@ -8,7 +9,7 @@ fn connector(height: F64) -> Signal {
     if i < 100 { level } else if i < 130 { level + height } else { level - 0.5 }
   })
 
-  Signal(Trace { start: 0.0, spacing: 1.0, pulse: 100, levels }, 300)
+  calibrate(Trace { start: 0.0, spacing: 1.0, pulse: 100, levels }, 300)
 }
 
 const blind = Span { from: 100, to: 130 }
@@ -45,7 +46,7 @@ test "the loss is read where the event begins, when the lines differ in slope" (
     second * F64(i - 100) - drop
   })
 
-  lit = Signal(Trace { start: 0.0, spacing: 1.0, pulse: 100, levels }, 300)
+  lit = calibrate(Trace { start: 0.0, spacing: 1.0, pulse: 100, levels }, 300)
   expect measure(lit, [spike], blind, 80)?.loss == units.decibels(drop)
 }
 
@@ -55,7 +56,7 @@ test "the margin nearly always holds the true loss, and isn't much wider than it
   for seed in 0..300 {
     var rng = random.new(seed)
     levels = connector(5.0).levels.map(level => level + 0.1 * rng.normal())
-    lit = Signal(Trace { start: 0.0, spacing: 1.0, pulse: 100, levels }, 300)
+    lit = calibrate(Trace { start: 0.0, spacing: 1.0, pulse: 100, levels }, 300)
     measured = measure(lit, [spike], blind, 80) else panic("there's room")
     error = (measured.loss - 0.5).abs()
     if error > measured.margin { misses += 1 }

@@ -2,59 +2,15 @@
 // however close together they are.
 import ./dips
 import ./fiber_signs { is_length_of_fiber }
-import ./signal { Signal }
+import ./signal { Piece, Signal }
 import ./thresholds { roughest_fiber }
 
 // Two lines have to fit better than one by this many standard errors.
 const certainty = 5.5
 
-// The least-squares line through the samples from `from` up to `to`, which is left out. `level` is
-// its height at their middle.
-pub data Piece { from: Int, to: Int, level: F64, slope: F64 }
-
-pub fn piece_of(signal: Signal, from: Int, to: Int) -> Piece {
-  Piece { from, to, level: signal.mean(from, to), slope: signal.fitted_slope(from, to) }
-}
-
-pub fn Piece.size(self) -> Int { @to - @from }
-
-pub fn Piece.middle(self) -> Int { (@from + @to) / 2 }
-
-pub fn Piece.level_at(self, index: Int) -> F64 {
-  @level + @slope * (F64(index) - F64(@from + @to - 1) / 2.0)
-}
-
-// The standard error of its slope.
-pub fn Piece.slope_error(self, signal: Signal) -> F64 {
-  signal.error_at(@middle(), @size()) * (12.0).sqrt() / F64(@size())
-}
-
-// The same, allowing for noise that grows too fast toward the end for its neighborhood to show it.
-pub fn Piece.sure_slope_error(self, signal: Signal) -> F64 {
-  @slope_error(signal) * max(1.0, @scatter(signal) / signal.noise_at(@middle()))
-}
-
-// The standard deviation of its samples about its line.
-pub fn Piece.scatter(self, signal: Signal) -> F64 {
-  var squares = 0.0
-  for at in @from..@to { squares += (signal.levels[at] - @level_at(at)).powi(2) }
-  (squares / F64(@size())).sqrt()
-}
-
-// Whether its slope differs from this one, by more than the noise and by enough to matter.
-pub fn Piece.is_unlike(self, slope: F64, signal: Signal) -> Bool {
-  tilt = (@slope - slope).abs()
-  tilt > 5.0 * @slope_error(signal) and tilt * F64(@size()) > signal.least_change
-}
-
-// Whether there's a reflection between its end and this sample.
-pub fn Piece.has_spike_before(self, index: Int, signal: Signal) -> Bool {
-  signal.levels[min(@to, index)..index].any(level => level > @level_at(@to) + 0.5)
-}
-
 // The slope that most of the fiber has. Noisy fiber counts for less, since it can hide steps.
-pub fn usual_slope(signal: Signal) -> F64? {
-  fiber = signal.pieces.filter(it => is_length_of_fiber(it, signal)).sorted_by(it => it.slope)
+pub fn usual_slope(found: [Piece], signal: Signal) -> F64? {
+  fiber = found.filter(it => is_length_of_fiber(it, signal)).sorted_by(it => it.slope)
   weights = fiber.map(it => F64(it.size()) / signal.noise_at(it.middle()))
   var left = weights.sum() / 2.0
   for index, piece in fiber {
@@ -75,11 +31,11 @@ pub fn find(signal: Signal) -> List<Piece> {
   var found = List<Piece>(), from = 0
   for i in 1..ends.size {
     cut = cut_between(signal, from, ends[i]) else continue
-    found.push(piece_of(signal, from, cut))
+    found.push(signal.piece_of(from, cut))
     from = cut
   }
 
-  found + [piece_of(signal, from, count)]
+  found + [signal.piece_of(from, count)]
 }
 
 // Looks ever farther until the trace isn't straight, and then goes back to where it still was.
@@ -96,11 +52,12 @@ fn straight_until(signal: Signal, from: Int) -> Int {
 // Returns none if one line will do for these samples.
 fn cut_between(signal: Signal, from: Int, to: Int) -> Int? {
   if to - from < 4 { return none }
-  whole = piece_of(signal, from, to)
+  whole = signal.piece_of(from, to)
   cut = best_cut(signal, whole, from + 2, to - 2)
   memory = min(signal.memory, F64(min(cut - from, to - cut)))
   is_sure = gain_by(cut, whole, signal) > (certainty * noise_at(signal, cut)).powi(2) * memory
-  shift = max(piece_of(signal, from, cut).gap_to(whole), piece_of(signal, cut, to).gap_to(whole))
+  shift =
+    max(widest_gap(signal.piece_of(from, cut), whole), widest_gap(signal.piece_of(cut, to), whole))
   if is_sure and shift > signal.least_change / 2.0 { cut } else { cut_at_dip(signal, whole) }
 }
 
@@ -134,21 +91,21 @@ fn best_cut(signal: Signal, whole: Piece, first: Int, last: Int) -> Int {
 
 // How much a cut takes off the sum of the squared residuals.
 fn gain_by(cut: Int, whole: Piece, signal: Signal) -> F64 {
-  piece_of(signal, whole.from, cut).squares_to(whole)
-    + piece_of(signal, cut, whole.to).squares_to(whole)
+  squared_gaps(signal.piece_of(whole.from, cut), whole)
+    + squared_gaps(signal.piece_of(cut, whole.to), whole)
 }
 
-// The sum of the squared gaps between its line and another, over its own samples.
-fn Piece.squares_to(self, other: Piece) -> F64 {
-  (count, tilt) = (F64(@size()), @slope - other.slope)
-  offset = @level_at(@from) - other.level_at(@from) + tilt * (count - 1.0) / 2.0
+// The sum of the squared gaps between a part's line and the whole's, over the part's samples.
+fn squared_gaps(part: Piece, whole: Piece) -> F64 {
+  (count, tilt) = (F64(part.size()), part.slope - whole.slope)
+  offset = part.level_at(part.from) - whole.level_at(part.from) + tilt * (count - 1.0) / 2.0
   count * (offset * offset + tilt * tilt * (count * count - 1.0) / 12.0)
 }
 
 // The widest of those gaps.
-fn Piece.gap_to(self, other: Piece) -> F64 {
+fn widest_gap(part: Piece, whole: Piece) -> F64 {
   max(
-    (@level_at(@from) - other.level_at(@from)).abs(),
-    (@level_at(@to - 1) - other.level_at(@to - 1)).abs(),
+    (part.level_at(part.from) - whole.level_at(part.from)).abs(),
+    (part.level_at(part.to - 1) - whole.level_at(part.to - 1)).abs(),
   )
 }

@@ -1,7 +1,8 @@
 import ../test_helpers/simulated { connector, shoot, splice }
+import ./calibration { calibrate }
 import ./trace { Trace }
 
-fn spikes(trace: Trace) -> List<Mark> { find(Signal(trace, trace.levels.size)) }
+fn spikes(trace: Trace) -> List<Mark> { find(calibrate(trace, trace.levels.size)) }
 
 test "a spike is placed at its foot, however long the pulse" {
   found =
@@ -37,7 +38,7 @@ test "a gainer isn't a reflection" {
 
 test "the launch is blind until its spike has died away" {
   trace = shoot([], port: -18.0)
-  expect 30 < launch(Signal(trace, 6000)).span.to < 70
+  expect 30 < launch(calibrate(trace, 6000)).span.to < 70
 }
 
 test "two splices soon after a connector aren't the last of its tail" {

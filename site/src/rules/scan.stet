@@ -1,4 +1,5 @@
 // Runs each search over a trace, and gathers their marks.
+import ./calibration { calibrate }
 import ./darkness { Darkness }
 import ./dips
 import ./fiber_signs { is_too_level_for_tail }
@@ -44,12 +45,12 @@ pub fn run(trace: Trace) -> Scan {
 fn run_until(trace: Trace, dark: Darkness?) -> Scan {
   claim result.signal.is_start_of(trace) and result.ends_as_it_says(trace)
 
-  var signal = Signal(trace, max(1, dark?.from else trace.levels.size))
+  var signal = calibrate(trace, max(1, dark?.from else trace.levels.size))
 
   // A dip would mislead every search, so they're run as if the fiber went straight across.
   sunk = dips.find(signal)
   if not sunk.is_empty() {
-    signal = Signal(dips.bridged(trace, sunk, signal.slope), signal.levels.size)
+    signal = calibrate(dips.bridged(trace, sunk, signal.slope), signal.levels.size)
   }
 
   var lit_marks = [reflections.launch(signal)] + reflections.find(signal)

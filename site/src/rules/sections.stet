@@ -1,8 +1,7 @@
 // Divides the fiber into sections by its slope, since wet or strained cable is steeper than the
 // rest. Where one section meets the next, there's a knee.
 import ./fiber_signs { has_fiber_slope, is_foot_of_tail, is_length_of_fiber }
-import ./pieces { Piece }
-import ./signal { Signal }
+import ./signal { Piece, Signal }
 import ./thresholds { roughest_fiber }
 
 // A slope that no other fiber has shown has to stand out by this many standard errors.

@@ -1,7 +1,5 @@
-// A trace's levels, with the statistics that are needed to tell an event from the noise.
-import ./fiber_signs { steep_tail_seen_until }
-import ./pieces { Piece }
-import ./sections
+// A trace's levels, with the statistics that are needed to tell an event from the noise. It only
+// measures. What the figures show is judged in fiber_signs.stet, and by each search.
 import ./thresholds { most_attenuation }
 import ./trace { Trace }
 
@@ -36,41 +34,8 @@ const least_noise = 0.002
 // Instruments don't report anything smaller than about this, in decibels.
 const least_event = 0.04
 
-// Takes the statistics from the first `count` samples, which should all be lit.
-pub fn Signal.new(trace: Trace, count: Int) -> Signal {
-  claim result.is_start_of(trace) and result.levels.size == count
-
-  var signal = signal_of(trace.levels[..count], trace)
-
-  // A long top or tail may outnumber the fiber, and then even a median is misled.
-  fiber = signal.undazzled_levels()
-  if 0 < fiber.size < count { signal.memory = signal_of(fiber, trace).memory }
-
-  signal.pieces = pieces.find(signal)
-  signal.slope = pieces.usual_slope(signal) else 0.0
-
-  found = sections.find(signal)
-  signal.knees = found[1..].map(section => section.from)
-  signal.baseline = sums_of(sections.slopes(found, count))
-  signal.baseline_sums = sums_of(signal.baseline)
-  signal
-}
-
-// Puts back a trace's own levels, if the statistics were taken from a mended copy of it.
-pub fn Signal.restored(take self, trace: Trace) -> Signal {
-  claim result.is_start_of(trace) and result.levels.size == old @levels.size
-
-  Signal { ..self, levels: trace.levels[..@levels.size], pulse: trace.pulse_samples() }
-}
-
-// Whether this has the trace's own pulse and its first levels, unchanged.
-pub spec fn Signal.is_start_of(self, trace: Trace) -> Bool {
-  @pulse == trace.pulse_samples()
-    and @levels.size <= trace.levels.size
-    and identical(@levels[..], trace.levels[..@levels.size])
-}
-
-fn signal_of(levels: [F64], trace: Trace) -> Signal {
+// This has only the noise. calibration.stet adds the pieces and the slopes, which are judged by it.
+pub fn Signal.new(levels: [F64], trace: Trace) -> Signal {
   claim identical(result.levels[..], levels) and result.pulse == trace.pulse_samples()
 
   count = levels.size
@@ -99,27 +64,39 @@ fn signal_of(levels: [F64], trace: Trace) -> Signal {
   signal
 }
 
+// Goes by another signal's memory, which was measured on the better part of these levels.
+pub fn Signal.take_memory_from(edit self, other: Signal) { @memory = other.memory }
+
+pub fn Signal.set_pieces(edit self, take pieces: List<Piece>, usual_slope: F64) {
+  (@pieces, @slope) = (pieces, usual_slope)
+}
+
+// `slopes` has the fiber's slope at each sample.
+pub fn Signal.set_slopes(edit self, slopes: [F64], take knees: List<Size>) {
+  @knees = knees
+  @baseline = sums_of(slopes)
+  @baseline_sums = sums_of(@baseline)
+}
+
+// Puts back a trace's own levels, if the statistics were taken from a mended copy of it.
+pub fn Signal.restored(take self, trace: Trace) -> Signal {
+  claim result.is_start_of(trace) and result.levels.size == old @levels.size
+
+  Signal { ..self, levels: trace.levels[..@levels.size], pulse: trace.pulse_samples() }
+}
+
+// Whether this has the trace's own pulse and its first levels, unchanged.
+pub spec fn Signal.is_start_of(self, trace: Trace) -> Bool {
+  @pulse == trace.pulse_samples()
+    and @levels.size <= trace.levels.size
+    and identical(@levels[..], trace.levels[..@levels.size])
+}
+
 // Returns the sum of the values before each index.
 fn sums_of(values: [F64]) -> List<F64> {
   var sums: List<F64> = [0.0]
   for i, value in values { sums.push(sums[i] + value) }
   sums
-}
-
-// Leaves out each window that's mostly at the ceiling, or is on a tail. The windows are too long
-// for an ordinary spike to fill.
-fn Signal.undazzled_levels(self) -> List<F64> {
-  size = max(96, 6 * @pulse)
-  var kept = List<F64>(), next = 0
-  for from in 0..@levels.size by size / 8 {
-    to = min(@levels.size, from + size)
-    is_top = 2 * @levels[from..to].count(level => @is_at_ceiling(level)) > size
-    end = if is_top { to } else { steep_tail_seen_until(self, from, size / 4) else continue }
-    kept.extend(@levels[min(next, from)..from])
-    next = max(next, end)
-  }
-
-  kept + @levels[next..]
 }
 
 // The instrument's ceiling isn't written down. It's taken to be the trace's highest level, or one
@@ -281,4 +258,48 @@ pub fn Signal.falls_along(self, from: Int, to: Int, least: F64) -> Bool {
 fn resolution(levels: [F64]) -> F64 {
   changes = List.filled_by(max(0, levels.size - 1), i => (levels[i + 1] - levels[i]).abs())
   changes.filter(change => 0.0 < change <= 0.11).min() else 0.0
+}
+
+// The least-squares line through the samples from `from` up to `to`, which is left out. `level` is
+// its height at their middle.
+pub data Piece { from: Int, to: Int, level: F64, slope: F64 }
+
+pub fn Signal.piece_of(self, from: Int, to: Int) -> Piece {
+  Piece { from, to, level: @mean(from, to), slope: @fitted_slope(from, to) }
+}
+
+pub fn Piece.size(self) -> Int { @to - @from }
+
+pub fn Piece.middle(self) -> Int { (@from + @to) / 2 }
+
+pub fn Piece.level_at(self, index: Int) -> F64 {
+  @level + @slope * (F64(index) - F64(@from + @to - 1) / 2.0)
+}
+
+// The standard error of its slope.
+pub fn Piece.slope_error(self, signal: Signal) -> F64 {
+  signal.error_at(@middle(), @size()) * (12.0).sqrt() / F64(@size())
+}
+
+// The same, allowing for noise that grows too fast toward the end for its neighborhood to show it.
+pub fn Piece.sure_slope_error(self, signal: Signal) -> F64 {
+  @slope_error(signal) * max(1.0, @scatter(signal) / signal.noise_at(@middle()))
+}
+
+// The standard deviation of its samples about its line.
+pub fn Piece.scatter(self, signal: Signal) -> F64 {
+  var squares = 0.0
+  for at in @from..@to { squares += (signal.levels[at] - @level_at(at)).powi(2) }
+  (squares / F64(@size())).sqrt()
+}
+
+// Whether its slope differs from this one, by more than the noise and by enough to matter.
+pub fn Piece.is_unlike(self, slope: F64, signal: Signal) -> Bool {
+  tilt = (@slope - slope).abs()
+  tilt > 5.0 * @slope_error(signal) and tilt * F64(@size()) > signal.least_change
+}
+
+// Whether there's a reflection between its end and this sample.
+pub fn Piece.has_spike_before(self, index: Int, signal: Signal) -> Bool {
+  signal.levels[min(@to, index)..index].any(level => level > @level_at(@to) + 0.5)
 }

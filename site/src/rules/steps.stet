@@ -1,7 +1,6 @@
 // Finds the places where the trace steps down, or up, with no reflection.
 import ./fiber_signs { has_fiber_slope, is_length_of_fiber, is_straight }
 import ./marks { Mark, Span }
-import ./pieces
 import ./sections
 import ./signal { Signal, median }
 import ./trace { Trace }
@@ -147,7 +146,7 @@ pub fn gentle_start(signal: Signal, stretch: Span, trace: Trace) -> Size? {
   from = knee else try faint_knee(signal, Span { from: min(earliest, stretch.to), to: stretch.to })
 
   // Wet cable may go on at the same slope after the dark begins.
-  (ramp, next) = (pieces.piece_of(signal, from, stretch.to), from + signal.pulse + 1)
+  (ramp, next) = (signal.piece_of(from, stretch.to), from + signal.pulse + 1)
   leeway = signal.least_change + 3.0 * signal.noise_at(from)
   for at in next..min(trace.levels.size, next + signal.shortest_run() / 4) {
     if not trace.levels[at].is_near(ramp.level_at(at), leeway) { return from }
@@ -163,7 +162,7 @@ fn faint_knee(signal: Signal, span: Span) -> Size? {
     return none
   }
 
-  ramp = pieces.piece_of(signal, fiber.to, span.to)
+  ramp = signal.piece_of(fiber.to, span.to)
   error = ramp.sure_slope_error(signal).hypot(fiber.sure_slope_error(signal))
   if fiber.slope - ramp.slope < sections.certainty * error { return none }
   knee = sections.knee_between(fiber, ramp, signal)

@@ -1,10 +1,11 @@
+import ./calibration { calibrate }
 import ./trace { Trace }
 
 // Fiber that loses 0.2 dB/km for 2,000 samples of 20 m, and `more` besides from the sample `from`.
 fn departure_with(from: Int, more: F64) -> Mark? {
   levels = List.filled_by(2000, i => -0.004 * F64(i) - 0.02 * more * F64(max(0, i - from)))
   drawn = Trace { start: 0.0, spacing: 20.0, pulse: 20_000, levels }
-  departure(Signal(drawn, 2000), Span { from: 400, to: 2000 }, none)
+  departure(calibrate(drawn, 2000), Span { from: 400, to: 2000 }, none)
 }
 
 test "a change to another kind of fiber isn't a departure" {

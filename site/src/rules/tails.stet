@@ -3,7 +3,6 @@
 import ./darkness { Darkness }
 import ./fiber_signs { has_fiber_slope }
 import ./marks { Mark, Span }
-import ./pieces
 import ./reflections
 import ./signal { Signal, median }
 import ./thresholds { least_attenuation, least_break }
@@ -61,7 +60,7 @@ fn is_steep_and_brief(signal: Signal, spike: Mark, tail: Span, dark: Darkness) -
   least = nearly * least_steepening * fiber_fall(signal, spike)
   signal.levels.size - spike.span.from <= most_pulses * signal.pulse
     and sinks(signal, tail, least)
-    and pieces.piece_of(signal, tail.from, tail.to).is_unlike(-fiber_fall(signal, spike), signal)
+    and signal.piece_of(tail.from, tail.to).is_unlike(-fiber_fall(signal, spike), signal)
     and not levels_off(signal, tail.from, least, dark)
 }
 

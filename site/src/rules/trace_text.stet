@@ -1,9 +1,10 @@
 // Reads and writes a trace as text, with a distance and a level on each line.
+import ./calibration { calibrate }
 import ./darkness
 import ./fiber_signs { is_rough, surely_loses_as_fiber }
 import ./pulse_text
 import ./reflections
-import ./signal { Signal, median, quantile }
+import ./signal { median, quantile }
 import ./trace { Nanoseconds, Trace }
 import ./units { Unit }
 
@@ -199,7 +200,7 @@ fn guess_pulse(unknown: Trace) -> Nanoseconds {
   if tallest > unknown.levels.size / 20 { return nanoseconds(4, unknown) }
 
   rough = Trace { ..unknown, pulse: nanoseconds(tallest, unknown) }
-  lit = Signal(rough, max(1, darkness.find(rough)?.from else rough.levels.size))
+  lit = calibrate(rough, max(1, darkness.find(rough)?.from else rough.levels.size))
   widths = reflections.find(lit).filter_map(mark => {
     spike = try mark.spike()
     if spike.height < 2 { return none }

@@ -1,5 +1,5 @@
 // Wet cable, rows of splices and dips, from the pasted text to what the page shows.
-import test_tabs { css }
+import test_tabs
 import ../test_helpers/cables { Cable, Dip, Joint, Wet }
 import ../test_helpers/page_readings { close_up, event_column, headline, total }
 import ../test_helpers/page_steps { measure_stretch, open_job, paste_poles }

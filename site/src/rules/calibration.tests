@@ -9,7 +9,7 @@ fn noisy(run: Int) -> Signal {
     0.05 * draws[i..i + run].sum() / F64(run).sqrt() - 0.0004 * F64(i) - step
   })
 
-  Signal(Trace { start: 0.0, spacing: 1.0, pulse: 200, levels }, 5000)
+  calibrate(Trace { start: 0.0, spacing: 1.0, pulse: 200, levels }, 5000)
 }
 
 test "the slope and the noise are found in spite of a step" {
