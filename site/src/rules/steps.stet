@@ -1,9 +1,10 @@
 // Finds the places where the trace steps down, or up, with no reflection.
-import ./fiber_signs { has_fiber_slope, is_length_of_fiber, is_straight }
+import ./falls
+import ./fiber_signs { has_fiber_slope, is_length_of_fiber }
 import ./marks { Mark, Span }
 import ./sections
-import ./signal { Signal, median }
-import ./trace { Trace }
+import ./signal { Signal }
+import ./thresholds { least_break }
 
 // A step has to be this many standard errors to count.
 const certainty = 5.0
@@ -114,7 +115,7 @@ fn fall_across(signal: Signal, part: Span, at: Int) -> F64 {
 fn unfinished_step(signal: Signal, stretch: Span) -> Mark? {
   run = signal.shortest_run()
   if stretch.size() < 4 * run { return none }
-  (shelf, span) = last_fall(signal, stretch)
+  (shelf, span) = falls.fall_at_end(signal, stretch)
   by_fiber = signal.baseline_at(span.from) - signal.baseline_at(span.to)
   drop = shelf - signal.mean(stretch.to - run, stretch.to) - by_fiber
   if drop < max(signal.least_change, certainty * signal.error_of_difference(span.from, run)) {
@@ -124,85 +125,8 @@ fn unfinished_step(signal: Signal, stretch: Span) -> Mark? {
   if span.size() > 2 * signal.pulse + run { none } else { Mark { span, shape: :step } }
 }
 
-// Finds where the last stretch of fiber falls into the noise, whose crest is at `crest`. Returns
-// none if it only sinks there little by little.
-pub fn plunge(signal: Signal, stretch: Span, crest: F64) -> Mark? {
-  (shelf, span) = last_fall(signal, stretch)
-  if shelf - crest < max(1.0, 4.0 * signal.noise_at(span.from)) { return none }
-
-  // A sheer fall is all in the dark, and a dip just before it is only noise.
-  dip = shelf - signal.levels[stretch.to - 1]
-  is_sheer = dip < max(signal.least_change, 4.0 * signal.noise_at(span.from))
-  Mark { span: if is_sheer { Span { from: span.to, to: span.to } } else { span }, shape: :plunge }
-}
-
-// Returns where the stretch turns steeper, if that slope runs to its end and lasts no longer than a
-// pulse. Either end of the slope may be out by half a sample.
-pub fn gentle_start(signal: Signal, stretch: Span, trace: Trace) -> Size? {
-  earliest = max(stretch.from + 1, stretch.to - signal.pulse - 1)
-  knee = signal.knees.first_where(
-    at => earliest <= at < stretch.to and signal.slope_at(at) < signal.slope_at(at - 1)
-  )
-  from = knee else try faint_knee(signal, Span { from: min(earliest, stretch.to), to: stretch.to })
-
-  // Wet cable may go on at the same slope after the dark begins.
-  (ramp, next) = (signal.piece_of(from, stretch.to), from + signal.pulse + 1)
-  leeway = signal.least_change + 3.0 * signal.noise_at(from)
-  for at in next..min(trace.levels.size, next + signal.shortest_run() / 4) {
-    if not trace.levels[at].is_near(ramp.level_at(at), leeway) { return from }
-  }
-
-  none
-}
-
-// Returns where the span turns plainly steeper, though too briefly to make a section.
-fn faint_knee(signal: Signal, span: Span) -> Size? {
-  fiber = signal.pieces_in(span.from - 1, span.from)[0]
-  if span.to - fiber.to < 3 or fiber.size() < signal.pulse or not has_fiber_slope(fiber, signal) {
-    return none
-  }
-
-  ramp = signal.piece_of(fiber.to, span.to)
-  error = ramp.sure_slope_error(signal).hypot(fiber.sure_slope_error(signal))
-  if fiber.slope - ramp.slope < sections.certainty * error { return none }
-  knee = sections.knee_between(fiber, ramp, signal)
-  if span.has(knee) { knee } else { none }
-}
-
-// Fiber that's this many decibels above the noise's crest never strays so far from its own line.
-const plain_departure = 2.0
-
-// Marks the end of a stretch, if that has plainly left the line that most of it follows.
-// However the noise was judged, it excuses no more than `plain_departure`.
-pub fn departure(signal: Signal, stretch: Span, crest: F64?) -> Mark? {
-  leveled = List.filled_by(stretch.size(), i => {
-    at = stretch.from + i
-    signal.levels[at] + signal.baseline_at(stretch.to) - signal.baseline_at(at)
-  })
-
-  shelf = median(leveled)
-  if crest is some(level) and shelf - level < plain_departure { return none }
-
-  offset = median(leveled[max(0, leveled.size - signal.shortest_run())..]) - shelf
-  on_shelf = leveled.find_last_where(it => (it - shelf) * offset.sign() < signal.least_change)
-  span = Span { from: stretch.from + 1 + (try on_shelf), to: stretch.to }
-  by_noise = (certainty * signal.noise_at(stretch.to)).clamp(0.25, plain_departure)
-
-  // A change of slope that the noise hides leaves the line too, but by under a decibel a kilometer.
-  by_fiber = 0.2 * signal.steepest * F64(span.size())
-  if offset.abs() > max(by_noise, by_fiber) { Mark { span, shape: :step } } else { none }
-}
-
-// Goes back from the end of a stretch until it runs straight. Returns the level there, and the
-// samples that have fallen below it.
-fn last_fall(signal: Signal, stretch: Span) -> (F64, Span) {
-  run = signal.shortest_run()
-  var from = max(stretch.from, stretch.to - 3 * run)
-  while from > stretch.from and not is_straight(signal, from, run) { from -= 1 }
-
-  shelf_end = min(stretch.to, from + 2 * run)
-  shelf = signal.leveled_mean(from, shelf_end) + signal.baseline_at(from + 3 * run)
-  lowest = shelf - signal.noise_at(from)
-  last_on_shelf = signal.levels[from..stretch.to].find_last_where(level => level >= lowest) else 0
-  (shelf, Span { from: from + last_on_shelf + 1, to: stretch.to })
+// Whether the mark is a step that falls as far as a break does.
+pub fn is_deep(signal: Signal, mark: Mark) -> Bool {
+  mark.shape is :step
+    and signal.levels[mark.span.from - 1] - signal.levels[mark.span.to - 1] >= least_break
 }

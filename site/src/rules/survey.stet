@@ -1,9 +1,10 @@
 // The whole reading of a trace: its events, each with its loss.
 import ./echoes { Echo, Mirror }
+import ./ending { Ending }
 import ./events { Event, Loss, Reflectance }
 import ./fit { Line, Measurement }
 import ./marks { Cluster, Mark, Span, Spike, is_chained }
-import ./scan { Ending }
+import ./scan
 import ./signal { Signal }
 import ./trace { Trace, backscatter }
 import ./units { Decibels, Length }

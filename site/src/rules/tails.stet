@@ -1,10 +1,11 @@
-// Finds the reflection whose slow tail runs into the dark. Such a tail is no steeper than wet
-// cable, so it's known by how it starts and how it ends.
+// Finds the source of a tail that runs on to the end of the lit trace. ending.stet decides what to
+// do with it.
 import ./darkness { Darkness }
-import ./fiber_signs { has_fiber_slope }
-import ./marks { Mark, Span }
+import ./fiber_signs { has_fiber_slope, is_too_level_for_tail }
+import ./marks { Cluster, Mark, Span }
 import ./reflections
 import ./signal { Signal, median }
+import ./steps
 import ./thresholds { least_attenuation, least_break }
 import ./trace { Trace }
 import ./units
@@ -13,21 +14,61 @@ import ./units
 const bright_height = 2.0
 
 // A reflection that shifts the trace by this many decibels is likelier to have a tail than a loss.
-pub const least_shift = 2.0
+const least_shift = 2.0
 
 // Up to this many decibels above its crest, the noise's own light slows the foot of a tail.
 const noise_glow = 2.0
 
-// A tail that starts near the fiber's level has to fall this many times as steeply as the fiber,
-// and reach the noise within so many pulses.
+// A slow tail that starts near the fiber's level has to fall this many times as steeply as the
+// fiber, and reach the noise within so many pulses.
 const least_steepening = 4.0
 const most_pulses = 20
 
 // The levels are rounded, so this share of a limit counts as meeting it.
 const nearly = 0.995
 
-// Returns the first bright spike that has nothing after it but its tail, and any ghosts on that.
-pub fn slow_source(signal: Signal, lit_marks: [Mark], dark: Darkness, trace: Trace) -> Mark? {
+// Returns the span of the first event that takes the trace far from its level, and has nothing
+// after it that's surely fiber. The foot of a tail is faint and rough, so its slope may not show.
+pub fn possible_source(signal: Signal, lit_marks: [Mark]) -> Span? {
+  var source: Span? = none
+  for cluster in reverse marks.cluster(lit_marks, signal.shortest_fit()) {
+    after = marks.clear_after(lit_marks, cluster.span.to, signal.levels.size)
+    if cluster.span.from == 0 or is_too_level_for_tail(signal, after.from, after.to) { break }
+    if after.size() > 0 and leaves_the_fiber(signal, cluster, after) { source = cluster.span }
+  }
+
+  source
+}
+
+fn leaves_the_fiber(signal: Signal, cluster: Cluster, after: Span) -> Bool {
+  before = signal.level_before(cluster.span.from)
+  if cluster.marks.all(mark => mark.spike() is none) {
+    return before - signal.mean(after.from, after.to) >= least_break
+  }
+
+  [min(after.to, after.from + signal.shortest_run()), after.to].any(
+    index => (before - signal.level_before(index)).abs() >= least_shift
+  )
+}
+
+// Returns the mark from which a tail is seen to run into the dark.
+pub fn known_source(signal: Signal, lit_marks: [Mark], dark: Darkness, trace: Trace) -> Mark? {
+  steep_source(signal, lit_marks) else slow_source(signal, lit_marks, dark, trace)
+}
+
+// Noise can break a tail into steps, but it falls steeply from the last reflection or deep step.
+fn steep_source(signal: Signal, lit_marks: [Mark]) -> Mark? {
+  sources =
+    lit_marks.filter(mark => mark.shape is :launch | :spike(_) or steps.is_deep(signal, mark))
+  source = try sources.max_by(mark => mark.span.to)
+  if source.shape is not :step and lit_marks.any(mark => mark.shape is :plunge) { return none }
+  is_steep = signal.falls_along(source.span.to, signal.levels.size, signal.steepest)
+  if is_steep { source } else { none }
+}
+
+// A slow tail is no steeper than wet cable, so it's known by how it starts and how it ends. Returns
+// the first bright spike that has nothing after it but such a tail, and any ghosts on that.
+fn slow_source(signal: Signal, lit_marks: [Mark], dark: Darkness, trace: Trace) -> Mark? {
   spikes = (reflections.find_lasting(signal) + lit_marks).filter(
     it => it.spike() is some(spike) and is_bright(signal, it) and not dark.could_make(spike)
   )

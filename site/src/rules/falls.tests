@@ -1,5 +1,4 @@
 import ./calibration { calibrate }
-import ./trace { Trace }
 
 // Fiber that loses 0.2 dB/km for 2,000 samples of 20 m, and `more` besides from the sample `from`.
 fn departure_with(from: Int, more: F64) -> Mark? {
