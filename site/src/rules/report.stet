@@ -1,6 +1,6 @@
-// What leaves the page: a note for the crew, and the events as a spreadsheet.
+// What leaves the page: a note for the crew, and the events and the poles as spreadsheets.
 import csv
-import ./route { Route }
+import ./route { Pole, Route }
 import ./survey { Survey }
 import ./trace { Trace }
 import ./verdict { Verdict }
@@ -55,4 +55,18 @@ pub fn event_sheet(trace: Trace, survey: Survey, route: Route, found: Verdict) -
 
   // Excel needs this mark to read the file as UTF-8.
   "\u{feff}{sheet.take_text()}"
+}
+
+// route_text.stet reads this back as the same poles.
+pub fn pole_sheet(poles: [Pole]) -> Text {
+  var sheet = csv.Writer.for_people(',')
+  columns = if poles.any(pole => pole.tie is not none) { 5 } else { 4 }
+  headings: List<Text> = ["Pole", "Distance (m)", "Coil (m)", "Note", "Tie (m)"]
+  sheet.write_row(headings[..columns])
+  for pole in poles {
+    tie = pole.tie.map(it => "{it}") else ""
+    sheet.write_row([pole.name, "{pole.at}", "{pole.coil}", pole.note, tie][..columns])
+  }
+
+  sheet.take_text()
 }

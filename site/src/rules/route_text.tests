@@ -1,7 +1,10 @@
 import ../test_helpers/cables { Cable, short_cable }
 import ../test_helpers/findings { headline }
 import ../test_helpers/unit_words { unit_words }
+import ./report
 import ./route { Route }
+import ./route_wording
+import ./units
 
 const lane = [
   Pole { name: "A", at: 0, coil: 20, note: "Hut" },
@@ -10,7 +13,7 @@ const lane = [
 ]
 
 fn reason(text: Str) -> Text {
-  _ = read(text).columns_in_words() catch problem { return problem.reason }
+  _ = route_wording.columns(read(text)) catch problem { return problem.reason }
   "It was read."
 }
 
@@ -42,7 +45,7 @@ test "any text is read or refused" (cells: List<List<Text>>) {
 
 test "what's written reads back the same" {
   poles = lane[..] + [Pole { name: "=D, \"east\"", at: 200, note: "Ask at the farm; dog" }]
-  expect read(write(poles)).poles == poles
+  expect read(report.pole_sheet(poles)).poles == poles
 }
 
 // What these poles make of a fiber that ends at 1,200 m. A space in `rows` begins a new row.
@@ -68,7 +71,7 @@ test "poles can be in miles" {
     == "Break 350 m past C"
 }
 
-fn columns(text: Str) -> Text { read(text).columns_in_words() }
+fn columns(text: Str) -> Text { route_wording.columns(read(text)) }
 
 test "the columns that are taken are named, each with its unit" {
   expect columns("Pole,Distance (ft),Coil\nA,0,0")
@@ -80,6 +83,8 @@ test "the columns that are taken are named, each with its unit" {
   expect columns("A,0,\nB,9,")
     == "The distances are from column 2, in meters. No coil column was found."
 }
+
+fn warnings(text: Str) -> List<Text> { read(text).warnings.map(it => route_wording.warning(it)) }
 
 fn left_out(text: Str) -> Text { columns(text).cut_text("The page leaves out ").1 else "" }
 
@@ -256,7 +261,7 @@ test "distances that may not be what they seem are pointed out" {
     ("A,0,0\nB,900,0\nC,1,250,30", "Row 3 is nearer than the one before"),
     ("Pole,Span to next,Coil\nA,80,0\nB,60,0", "The span in row 3 leads to no pole"),
   )
-  expect read(text).warnings.map(warning => warning.first_bytes(start.size)) == [start]
+  expect warnings(text).map(warning => warning.first_bytes(start.size)) == [start]
 }
 
 test "a mistake's row is the one that a spreadsheet shows" {
@@ -325,8 +330,8 @@ test "a mistake in the ties is explained" {
 
 test "ties are written if there are any, and read back the same" (ties: List<units.Length?>) {
   poles = lane[..] + ties.map(tie => Pole { name: "D", at: 200, tie })
-  expect read(write(poles)).poles == poles
-  expect write(lane).lines()[0] == "Pole,Distance (m),Coil (m),Note"
+  expect read(report.pole_sheet(poles)).poles == poles
+  expect report.pole_sheet(lane).lines()[0] == "Pole,Distance (m),Coil (m),Note"
 }
 
 // These fibers end at 18,000 m.
@@ -338,7 +343,7 @@ test "a last row of totals is left out, with another word in its name or a numbe
     "No,Pole,Span (m),Coil (m)\n1,A,0,0\n2,B,5000,200\n3,C,12800,0\n4,Total,17800,200",
     "Pole,Distance (m),Coil (m)\nA,0,0\nB,5000,200\nC,17800,0\nRoute total,17800,200",
   )
-  expect read(text).warnings == ["Row 5 is left out, as a total."]
+  expect warnings(text) == ["Row 5 is left out, as a total."]
   expect read(text).poles.map(pole => pole.at) == [0, 5000, 17_800]
   expect long_headline(text) == "The fiber is whole"
 }
@@ -372,7 +377,7 @@ test "a last row that's named for a total is one just when it adds up, however i
   is_total = farther == 0 and name != "Totalling Road"
   found = read(rows.join("\n"))
   expect found.poles.size == spans.size + if is_total { 0 } else { 1 }
-  expect found.warnings.has("Row {rows.size} is left out, as a total.") == is_total
+  expect warnings(rows.join("\n")).has("Row {rows.size} is left out, as a total.") == is_total
 }
 
 test "a pole just past the one before isn't a total, whatever it's called" {
@@ -381,7 +386,7 @@ test "a pole just past the one before isn't a total, whatever it's called" {
 
 test "a total is known with no column of names, and after a span that leads to no pole" {
   expect read("Mast,Span\nA,0\nB,500\nRoute total,500").poles.size == 2
-  expect read("Pole,Span to next\nA,500\nB,500\nRoute total,1000").warnings == [
+  expect warnings("Pole,Span to next\nA,500\nB,500\nRoute total,1000") == [
     "Row 4 is left out, as a total.",
     "The span in row 3 leads to no pole, so add a row for the far end.",
   ]

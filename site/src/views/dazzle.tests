@@ -1,5 +1,5 @@
 import test_tabs { css, open_tab }
-import ../rules/route_text
+import ../rules/report
 import ../rules/trace_text
 import ../test_helpers/cables { Cable, Dazzle, Joint, short_cable }
 import ../test_helpers/page_readings { event_column, headline, total }
@@ -13,7 +13,10 @@ test "the page lists each dazzle once, and sends the crew to the break" with tes
   tab = open_tab("/")
   paste_trace(tab, text: trace_text.write(shot))
   tab.click("Add the poles")
-  tab.paste("A row for each pole", route_text.write(short_route().poles).replace("Coil", "Storage"))
+  tab.paste(
+    "A row for each pole",
+    report.pole_sheet(short_route().poles).replace("Coil", "Storage"),
+  )
   expect tab.has_text(css(".columns"), "The coils are from “Storage (m)”, in meters.")
   tab.click("Use these poles")
 

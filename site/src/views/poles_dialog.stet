@@ -6,6 +6,7 @@ import ../job
 import ../rules/file_text
 import ../rules/route { Route }
 import ../rules/route_text { Reading }
+import ../rules/route_wording
 import ../rules/wording
 
 const example = "Pole, Distance (m), Coil (m), Note\nOffice, 0, 100, Launch lead\nPole 1, 70\nPole 2, 135, 30, Splice closure\n…"
@@ -64,8 +65,8 @@ pub view PolesDialog(on.close) {
       <p class="columns" role="status">
         if @preview is :ready(reading) {
           <span class.warning={reading.needs_a_look()}>
-            {reading.columns_in_words()}
-            for warning in reading.warnings { " {warning}" }
+            {route_wording.columns(reading)}
+            for i, warning in reading.warnings key i { " {route_wording.warning(warning)}" }
           </span>
         }
       </p>

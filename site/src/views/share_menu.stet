@@ -4,7 +4,6 @@ import widgets/menus
 import widgets/toasts
 import ../job
 import ../rules/report
-import ../rules/route_text
 import ../rules/trace_text
 
 action copy_note() {
@@ -38,7 +37,7 @@ pub view ShareMenu() {
     </menus.MenuItem>
     <menus.MenuItem
       disabled={job.route.poles.is_empty()}
-      on.click={download("poles.csv", route_text.write(job.route.poles))}
+      on.click={download("poles.csv", report.pole_sheet(job.route.poles))}
     >
       "Download the poles"
     </menus.MenuItem>
