@@ -5,6 +5,7 @@ import ./survey { Survey }
 import ./trace { Trace }
 import ./verdict { Verdict }
 import ./wording
+import ./working { working_for }
 
 pub fn crew_note(trace: Trace, survey: Survey, route: Route, found: Verdict) -> Text {
   claim if trace.is_pulse_guessed { result.contains(wording.guess_warning) }
@@ -14,7 +15,7 @@ pub fn crew_note(trace: Trace, survey: Survey, route: Route, found: Verdict) -> 
   if trace.is_pulse_guessed { lines.push(wording.guess_warning) }
   if wording.misfit_warning(route) is some(warning) { lines.push(warning) }
   if found.end() is some(location) {
-    sum = verdict.working(route, location)
+    sum = working_for(route, location)
     lines.push(
       "That's {sum.fiber.with_commas()} m of fiber, and {sum.route.with_commas()} m along the route."
     )

@@ -2,11 +2,12 @@
 import ./echoes { Echo }
 import ./events { Event, Kind }
 import ./route { Place, Route }
+import ./searching { Location }
 import ./stretch { Stretch }
 import ./ties { Percent }
 import ./trace { Trace }
 import ./units { Decibels, Meters }
-import ./verdict { Location, Verdict }
+import ./verdict { Verdict }
 
 // Shows a tenth of a meter only if there is one.
 pub fn distance(meters: Meters) -> Text {

@@ -1,6 +1,6 @@
 import ../test_helpers/routes { both_ties, long_route }
 import ./route { Pole }
-import ./verdict { Estimate }
+import ./searching { Estimate, locate }
 
 fn lane() -> Route {
   Route([
@@ -10,8 +10,8 @@ fn lane() -> Route {
   ])
 }
 
-fn searching(from: units.Length, to: units.Length) -> Text {
-  search(lane(), verdict.locate(lane(), Estimate { from, likely: from, to }))
+fn search_between(from: units.Length, to: units.Length) -> Text {
+  search(lane(), locate(lane(), Estimate { from, likely: from, to }))
 }
 
 expect distance(1234.5) == "1,234.5 m" and distance(12) == "12 m" and paces(1234.5) == "1,235 m"
@@ -31,9 +31,9 @@ test "a place is named from the pole behind it" {
 }
 
 test "a search names both of its limits, unless they're the same" {
-  expect searching(90, 120) == "Search from 80 m past A to the coil at B."
-  expect searching(10, 20) == "Search from A to 10 m past A."
-  expect searching(105, 125) == "The whole margin of error is in the coil at B."
+  expect search_between(90, 120) == "Search from 80 m past A to the coil at B."
+  expect search_between(10, 20) == "Search from A to 10 m past A."
+  expect search_between(105, 125) == "The whole margin of error is in the coil at B."
 }
 
 test "an echo's path is told in order" {
@@ -44,7 +44,7 @@ test "an echo's path is told in order" {
 // No claim covers the words, so each verdict's are spelled out, with a distance that's different in
 // each of its parts. 170 m of fiber is 140 m of route.
 test "each verdict is put into words with its own distances" {
-  location = verdict.locate(lane(), Estimate { from: 150, likely: 170, to: 200 })
+  location = locate(lane(), Estimate { from: 150, likely: 170, to: 200 })
   stretch = "Search from 20 m past B to 70 m past B."
   (found, words) = each(
     (Verdict.broken(location), "Break 40 m past B. {stretch}"),
@@ -82,7 +82,7 @@ test "each verdict is put into words with its own distances" {
 }
 
 fn tied_at_fiber(line: Route, fiber: units.Length) -> Text? {
-  tied_at(line, verdict.locate(line, Estimate { from: fiber, likely: fiber, to: fiber }))
+  tied_at(line, locate(line, Estimate { from: fiber, likely: fiber, to: fiber }))
 }
 
 test "the ties in use on each side of a place are named" {

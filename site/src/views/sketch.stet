@@ -2,8 +2,8 @@
 import ../drawing/frame { Frame, Range }
 import ../job
 import ../rules/route { Place }
+import ../rules/searching { Location }
 import ../rules/units
-import ../rules/verdict { Location }
 import ../rules/wording
 import ./poles { FaultMark, Poles }
 

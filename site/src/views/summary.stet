@@ -1,7 +1,9 @@
 // The answer: whether the fiber is broken, and where to go.
 import ../job
-import ../rules/verdict { Location, Verdict }
+import ../rules/searching { Location }
+import ../rules/verdict { Verdict }
 import ../rules/wording
+import ../rules/working { working_for }
 import ./sketch { Sketch }
 
 table tone(found: Verdict) -> Literal {
@@ -40,7 +42,7 @@ pub view GuessWarning() {
 }
 
 view Working(location: Location) {
-  sum = verdict.working(job.route, location)
+  sum = working_for(job.route, location)
 
   <dl class="working">
     <div><dt>"of fiber"</dt><dd>"{sum.fiber.with_commas()} m"</dd></div>
