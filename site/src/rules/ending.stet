@@ -2,18 +2,18 @@
 //
 // darkness.stet says where the noise begins, but that's only the foot of the end. The place to
 // visit is where the end's event begins, which may be a whole fall or tail earlier. So that event
-// is grown back from the dark, in these steps:
+// is grown back from the dark, in these stages:
 //
 // 1. Mark the fall into the dark. This comes before the search for steps, which would otherwise cut
 //    the fall into splices.
 // 2. Mark any start of the fall that's still unmarked, which only shows once every search has run.
 // 3. Take in what may be a tail. This goes back through the events, so it needs them all marked,
 //    and it stops at the first stretch that's too level for a tail.
-// 4. Take in what's known to be a tail. A slow one is level enough to stop step 3, so this looks
+// 4. Take in what's known to be a tail. A slow one is level enough to stop stage 3, so this looks
 //    for its source instead, and has the last word on where the end begins.
 // 5. Say whether the light stops there or fades, by how far it falls from where the end begins.
 //
-// Where the dark is only suspected, these steps are taken on trial, and `confirms_the_dark`
+// Where the dark is only suspected, these stages are run on trial, and `confirms_the_dark`
 // decides. falls.stet and tails.stet do the looking, and change no mark.
 import ./darkness { Darkness }
 import ./falls
@@ -27,7 +27,7 @@ import ./trace { Trace }
 // How the light ends. It stops at an event, fades into the noise, or outlasts the trace.
 pub type Ending = stops | fades | runs_off
 
-// Step 1. So far, `lit_marks` has only the launch and the spikes.
+// Stage 1. So far, `lit_marks` has only the launch and the spikes.
 pub fn mark_fall(signal: Signal, edit lit_marks: List<Mark>, dark: Darkness, trace: Trace) {
   count = signal.levels.size
   clear_from = lit_marks.map(mark => mark.span.to).max() else 0
@@ -40,7 +40,7 @@ pub fn mark_fall(signal: Signal, edit lit_marks: List<Mark>, dark: Darkness, tra
   }
 }
 
-// Steps 2 to 5. Now `lit_marks` has the steps and the dips too. The first two of these are taken
+// Stages 2 to 5. Now `lit_marks` has the steps and the dips too. The first two of these are run
 // even with no dark, since a trace may run out partway down a fall or a tail.
 pub fn settle(signal: Signal, edit lit_marks: List<Mark>, dark: Darkness?, trace: Trace) -> Ending {
   claim (result is :runs_off) == (dark is none)
@@ -48,19 +48,24 @@ pub fn settle(signal: Signal, edit lit_marks: List<Mark>, dark: Darkness?, trace
     any mark in lit_marks { mark.span.reaches(signal.levels.size) }
   }
 
-  // The searches judge by the noise, which is overrated where the end fills much of the trace, and
+  // 2. The searches judge by the noise, which is overrated where the end fills much of the trace,
+  //    and
   // a step's mark is too short for a slow fall. Either can leave the start of the end unmarked.
   if falls.unmarked_start(signal, lit_marks, dark) is some(mark) { lit_marks.push(mark) }
 
+  // 3. After a big change of level, fiber has to show itself.
   if tails.possible_source(signal, lit_marks) is some(source) {
     take_in_possible_tail(signal, edit lit_marks, source, dark)
   }
 
   found = dark else return :runs_off
+
+  // 4. A tail can pass for fiber, but its source gives it away.
   if tails.known_source(signal, lit_marks, found, trace) is some(source) {
     take_in_known_tail(signal, edit lit_marks, source, found)
   }
 
+  // 5. After a shallow fall, the fiber may well go on, too faint to see.
   if stops_in_the_dark(signal, lit_marks, found, trace) { :stops } else { :fades }
 }
 
