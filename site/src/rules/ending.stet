@@ -48,9 +48,8 @@ pub fn settle(signal: Signal, edit lit_marks: List<Mark>, dark: Darkness?, trace
     any mark in lit_marks { mark.span.reaches(signal.levels.size) }
   }
 
-  // 2. The searches judge by the noise, which is overrated where the end fills much of the trace,
-  //    and
-  // a step's mark is too short for a slow fall. Either can leave the start of the end unmarked.
+  // 2. The searches overrate the noise where the end fills much of the trace, and a step's mark is
+  //    too short for a slow fall. Either can leave the start of the end unmarked.
   if falls.unmarked_start(signal, lit_marks, dark) is some(mark) { lit_marks.push(mark) }
 
   // 3. After a big change of level, fiber has to show itself.
